@@ -1,0 +1,37 @@
+# Notes
+
+## Open questions
+The brief is silent on these. Each says what the app does today.
+
+- **May a seeker add tips to their own poster?** No. They could put themselves on the winning trail and keep part of the reward. They reply to tips instead, which earns nothing.
+- **Does the app move money?** No. It shows what's owed, in US dollars, and people pay each other however they like.
+- **Can a seeker change their mind about which tip worked?** No, since people may already have been paid. They see the trail and the shares before they confirm.
+- **Can a seeker give up once there are tips?** Yes, and they then owe nothing. The app can't tell whether they used a tip anyway, so the poster stays readable, and their other posters say how many they've called off.
+- **How small is a small reward?** From $1 to $500.
+
+## Rules that always hold
+
+### Who may see and do what
+- A visitor can join or sign in, and sees nothing of the board.
+- A member can read the board, put up posters, and add tips to other people's.
+- Only its seeker can edit a poster, call it off, reply to its tips, or mark the tip that worked.
+- Only its author can edit or retract a tip. Nobody can post in someone else's name.
+- Staff can hide other people's posters and tips, and show them again. They can't reword them, or change what's owed.
+- How you'd like to be paid is seen only by you, and by a seeker who owes you a share that you haven't yet received. Staff can't see it.
+- Your news is seen only by you, and your email address only by staff.
+
+### Tips
+- A tip is fresh, or builds on one earlier tip on the same poster. Who wrote it and what it builds on never change.
+- A tip can't be edited or retracted after someone builds on it, even if that was its own author.
+- Tips are added and edited only while the poster is open.
+- No poster or tip is ever deleted, so a trail always leads back to its start.
+
+### Rewards
+- The reward can't shrink once the poster has a tip, even one that has been retracted or hidden.
+- The reward is split equally among the different people on the winning trail. Several tips on it still earn one share.
+- Leftover cents go to the author of the tip that worked.
+- The shares add up to exactly the reward, and nobody off the trail gets any.
+- Once a tip is marked, the reward, the winning trail and the shares never change.
+- Only the seeker can say that a share was sent, and only the person it's owed to can say that it arrived.
+
+## Other rules
