@@ -1,0 +1,72 @@
+// The screens where a seeker writes a poster.
+import editing { Draft }
+import router
+import ../../share/details { Category, Details }
+import ../../src/posters
+import ./layout { Field, Shell }
+
+view NewPoster() at "/new" in Shell {
+  var draft = Draft<Details>.blank()
+
+  <title>"Put up a poster"</title>
+  <main class="flow narrow">
+    <h1>"Put up a poster"</h1>
+    <form
+      class="card"
+      edits={edit @draft}
+      key={1}
+      on.submit={
+        _ = await Server.posters.post(form)
+        form.reset()
+        router.push("/")
+      }
+    >
+      <PosterFields draft={edit @draft}/>
+      <footer><button class="primary">"Put it up"</button></footer>
+    </form>
+  </main>
+}
+
+view PosterFields(edit draft: Draft<Details>) {
+  <Field
+    label="What are you looking for?"
+    value={edit @draft.title}
+    placeholder="Green glass shade for a 1970s desk lamp"
+    required
+  />
+  <div>
+    <label>
+      "How would someone know it?"
+      <textarea
+        value={edit @draft.description}
+        placeholder="Its size, its maker, any markings, and where you've already looked"
+      ></textarea>
+    </label>
+  </div>
+  <div class="pair">
+    <label>
+      "Category"
+      <select value={edit @draft.category}>
+        for category in Category.all {
+          <option value={category.name}>{category.label}</option>
+        }
+      </select>
+    </label>
+    <Field
+      label="Where can you buy it?"
+      value={edit @draft.area}
+      placeholder="Near Tulsa, or online"
+    />
+  </div>
+  <div>
+    <label>
+      "Reward"
+      <span class="input amount">
+        "$" <input aria-label="Reward" inputmode="decimal" value={edit @draft.reward} required/>
+      </span>
+      <small>
+        "You pay only if a tip works. Once there are tips, you can raise it but not lower it."
+      </small>
+    </label>
+  </div>
+}
