@@ -35,3 +35,4 @@ The brief is silent on these. Each says what the app does today.
 - Only the seeker can say that a share was sent, and only the person it's owed to can say that it arrived.
 
 ## Other rules
+- A seeker can edit an open poster, which then says so, and can reopen one that they called off.

@@ -53,6 +53,30 @@ body { background: var(--wall) }
 .poster .reward { margin-top: auto; font: 600 0.8rem var(--font-heading); letter-spacing: 0.12em; text-transform: uppercase }
 .poster .reward strong { color: var(--string); font-size: 2.3em; font-weight: 800; letter-spacing: 0 }
 .small-print { color: var(--muted-foreground); font-size: 0.82rem }
+.wall .poster { transition: rotate 150ms; transform-origin: top center }
+.wall .poster:nth-child(3n + 1) { rotate: -0.7deg }
+.wall .poster:nth-child(3n) { rotate: 0.6deg }
+.wall .poster:is(:hover, :focus-within) { rotate: 0deg; outline-color: var(--string) }
+.wall .title a { color: inherit; font-weight: inherit; text-decoration: none }
+.wall .title a::after { content: ""; position: absolute; inset: 0 }
+.stamp { position: absolute; inset: 1.3rem 0 auto; width: fit-content; margin-inline: auto; padding: 0.15em 0.7em; border: 4px double; border-radius: 4px; background: var(--paper); font: 800 1.3rem/1.2 var(--font-heading); letter-spacing: 0.1em; text-transform: uppercase; rotate: -7deg }
+
+/* A poster's own screen */
+.poster-layout { display: grid; grid-template-columns: 21rem minmax(0, 1fr); gap: 2rem 2.5rem; align-items: start }
+.full-size { gap: 1rem; padding: 1.75rem 1.5rem 1.5rem }
+.full-size .masthead { font-size: 2.4rem }
+.full-size .title { font-size: 1.4rem }
+.full-size .reward { padding-top: 0.75rem; border-top: 1px solid var(--paper-edge); font-size: 1.05rem }
+.full-size .stamp { top: 1.6rem; font-size: 1.6rem }
+.typed { white-space: pre-line; overflow-wrap: anywhere }
+.description { text-align: start }
+.facts { display: flex; flex-wrap: wrap; gap: 0.25rem 1rem; padding: 0; list-style: none; font-size: 0.9rem }
+.facts li { display: flex; gap: 0.35rem; align-items: center; margin: 0; overflow-wrap: anywhere }
+.poster .facts, .centered { justify-content: center }
+
+@media (max-width: 56rem) {
+  .poster-layout { grid-template-columns: minmax(0, 1fr) }
+}
 
 /* Signing in */
 .welcome { display: flex; flex-wrap: wrap; gap: 2rem 4rem; place-content: center; align-items: center; min-height: 100dvh; padding: 2rem 1rem }

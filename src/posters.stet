@@ -1,6 +1,8 @@
 // What a seeker does with their own posters.
+import calls { Edit }
 import server/backend { Tx, User }
 import ../share/details { Details }
+import ./access
 import ./state { Poster, State }
 
 // Returns the new poster's id.
@@ -8,4 +10,34 @@ export mutation post(user: User, edit db: State, edit tx: Tx, details: Details) 
   id = tx.new_id()
   db.posters.insert(id, Poster { seeker_id: user.id, details, posted_at: tx.now })
   id
+}
+
+export query details_to_edit(user: User, db: State, id: Text) -> Details {
+  access.poster(db, user, id, :manage).details
+}
+
+export mutation update(
+  user: User,
+  edit db: State,
+  edit tx: Tx,
+  id: Text,
+  change: Edit<Details>,
+) -> Details {
+  saved = access.poster(db, user, id, :manage)
+  details = change.over(saved.details)
+  if details != saved.details {
+    db.posters.put(id, Poster { ..saved, details, edited_at: tx.now })
+  }
+
+  details
+}
+
+export mutation call_off(user: User, edit db: State, id: Text) {
+  saved = access.poster(db, user, id, :manage)
+  db.posters.put(id, Poster { ..saved, status: :called_off })
+}
+
+export mutation reopen(user: User, edit db: State, id: Text) {
+  saved = access.poster(db, user, id, :reopen)
+  db.posters.put(id, Poster { ..saved, status: :open })
 }

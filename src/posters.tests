@@ -5,10 +5,20 @@ import ../share/money { Reward }
 import ./account { joined }
 import ./board
 import ./main { play }
+import ./poster_page { PosterPage }
 
 // Puts up a poster, and returns its id.
 pub fn posted(seeker: TestClient, title: Title = "Lamp shade", reward: Reward = 10.00) -> Text {
   seeker.send(Server.posters.post(Details { title, reward }))
+}
+
+pub fn page_of(member: TestClient, id: Str) -> PosterPage {
+  member.send(Server.poster_page.get(id))
+}
+
+pub fn set_reward(member: TestClient, id: Str, reward: Reward) {
+  seen = page_of(member, id).details
+  _ = member.send(Server.posters.update(id, Edit.of(seen, Details { ..seen, reward })))
 }
 
 test "a poster goes up once, even if it's sent again after a restart" with scenarios {
@@ -26,7 +36,20 @@ test "a poster goes up once, even if it's sent again after a restart" with scena
 test "a visitor can't read the board or put up a poster" with scenarios {
   play(() => {
     expect anonymous().send(Server.board.list()) fails e and e.kind is :signed_out
+    expect page_of(anonymous(), posted(joined("ann"))) fails e and e.kind is :signed_out
     expect posted(anonymous()) fails e and e.kind is :signed_out
+  })
+}
+
+test "nobody else can edit, call off or reopen a poster" with scenarios {
+  play(() => {
+    (ann, bo) = (joined("ann"), joined("bo"))
+    id = posted(ann)
+    expect set_reward(bo, id, 500.00) fails e and e.kind is :forbidden
+    expect bo.send(Server.posters.call_off(id)) fails e and e.kind is :forbidden
+    ann.send(Server.posters.call_off(id))
+    expect bo.send(Server.posters.reopen(id)) fails e and e.kind is :forbidden
+    expect set_reward(ann, id, 20.00) fails e and e.message == "This search has been called off."
   })
 }
 
@@ -45,5 +68,36 @@ test "a seeker puts up a poster, once its reward is in range" with scenarios, te
     tab.click("Put it up")
     expect tab.texts(css(".poster .title")) == ["Lamp shade"]
     expect tab.texts(css(".poster .reward strong")) == ["$12.50"]
+  })
+}
+
+test "an edit doesn't overwrite one from another device unasked" with scenarios, test_tabs {
+  play(() => {
+    ann = joined("ann")
+    id = posted(ann)
+    (laptop, phone) =
+      (ann.open_tab("/posters/{id}"), ann.open_tab("/posters/{id}/edit", browser: "phone"))
+    laptop.click("Edit poster")
+    laptop.type("Reward", "15")
+    phone.type("Reward", "12")
+    laptop.click("Save")
+    phone.click("Save")
+    expect phone.has_text(css("body"), "while you were editing")
+    expect laptop.texts(css(".reward strong")) == ["$15"]
+  })
+}
+
+test "a seeker calls off a search, and reopens it" with scenarios, test_tabs {
+  play(() => {
+    ann = joined("ann")
+    tab = ann.open_tab("/posters/{posted(ann)}")
+    tab.click("Call off")
+    tab.click("Keep looking")
+    expect not tab.is_visible("Called off")
+    tab.click("Call off")
+    tab.click("Call it off")
+    expect tab.is_visible("Called off") and not tab.is_visible("Edit poster")
+    tab.click("Reopen the search")
+    expect tab.is_visible("Edit poster")
   })
 }

@@ -5,6 +5,7 @@ import ./account
 import ./account_mail
 import ./board
 import ./people
+import ./poster_page
 import ./posters
 import ./reset
 import ./state { database }
@@ -21,6 +22,7 @@ pub fn add(edit router: backend.Router) {
   account.add_routes(edit router)
   board.add_routes(edit router)
   people.add_routes(edit router)
+  poster_page.add_routes(edit router)
   posters.add_routes(edit router)
   reset.add_routes(edit router)
   backend.add_sign_out(edit router, database)

@@ -23,5 +23,11 @@ pub State is saved_state.Stored {
       posters.all_new_values(before.posters, poster => poster.seeker_id, id => id == tx.user_id),
     )
     proved require in_own_name
+
+    own_posters = tx.keeps_rule(
+      "only its seeker changes a poster",
+      posters.all_old_rows(before.posters, poster => poster.seeker_id == tx.user_id),
+    )
+    proved require own_posters
   }
 }

@@ -12,7 +12,25 @@ import ./roles { Role }
 pub type UserName = Text
   where not it.is_blank() and it.char_count() <= 100, "Enter a name of up to 100 characters."
 
-pub data Poster { seeker_id: Text, details: Details, posted_at: Moment }
+pub type Status = open | called_off
+
+pub data Poster {
+  seeker_id: Text,
+  details: Details,
+  posted_at: Moment,
+  edited_at: Moment? = none,
+  status: Status = :open,
+}
+
+// A poster's status, as the page is told it.
+pub type Stage = open | found | called_off
+
+pub fn Poster.stage(self) -> Stage {
+  match @status {
+    :open => :open
+    :called_off => :called_off
+  }
+}
 
 pub type State {
   // By user id. Show these to others, and not email addresses.

@@ -38,3 +38,15 @@ test "nobody puts up a poster in someone else's name" {
   expect broken_rule(sample(), "bo", db => db.posters.put("new", lamp_poster()))
     == "nobody puts up a poster in someone else's name"
 }
+
+fn change_lamp(edit db: State, change: fn(edit Poster)) { _ = db.posters.update("lamp", change) }
+
+fn call_off(edit db: State) {
+  change_lamp(edit db, poster => { poster.status = :called_off })
+}
+
+test "only its seeker changes a poster" {
+  expect broken_rule(sample(), "ann", call_off) is none
+  expect broken_rule(sample(), "bo", each(:member, :admin), call_off)
+    == "only its seeker changes a poster"
+}

@@ -2,11 +2,12 @@
 // import that file here.
 import calls { CallError }
 import site
-import ./layout { Layout }
 import ./account_screen
 import ./board_screen
+import ./layout { Layout }
 import ./people_screen
 import ./poster_forms
+import ./poster_screen
 import ./reset_screens
 import ./sign_in { SignInForm }
 

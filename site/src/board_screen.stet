@@ -3,6 +3,7 @@ import icons { Icon }
 import widgets/relative_time { RelativeTime }
 import ../../src/board { Card }
 import ./layout { Shell }
+import ./poster_sheet { Stamp }
 import ./wording { short_dollars }
 
 view BoardScreen() at "/" in Shell {
@@ -27,7 +28,8 @@ view BoardScreen() at "/" in Shell {
 view PosterCard(card: Card) {
   <li class="poster">
     <p class="masthead" aria-hidden="true">"Wanted"</p>
-    <h2 class="title">{card.details.title}</h2>
+    <Stamp stage={card.stage}/>
+    <h2 class="title"><a href="/posters/{card.id}">{card.details.title}</a></h2>
     <p class="reward"><strong>{short_dollars(card.details.reward)}</strong>" reward"</p>
     <p class="small-print">"{card.seeker} · " <RelativeTime at={card.posted_at} is_past/></p>
   </li>

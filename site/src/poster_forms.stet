@@ -16,13 +16,38 @@ view NewPoster() at "/new" in Shell {
       edits={edit @draft}
       key={1}
       on.submit={
-        _ = await Server.posters.post(form)
+        id = await Server.posters.post(form)
         form.reset()
-        router.push("/")
+        router.push("/posters/{id}")
       }
     >
       <PosterFields draft={edit @draft}/>
       <footer><button class="primary">"Put it up"</button></footer>
+    </form>
+  </main>
+}
+
+view EditPoster(id: Text) at "/posters/{id}/edit" in Shell {
+  live details = await Server.posters.details_to_edit(id)
+  var draft = Draft.of(@details)
+
+  <title>"Edit your poster"</title>
+  <main class="flow narrow">
+    <h1>"Edit your poster"</h1>
+    <form
+      class="card"
+      edits={edit @draft}
+      key={id}
+      on.submit={
+        await Server.posters.update(id, form)
+        router.push("/posters/{id}")
+      }
+    >
+      <PosterFields draft={edit @draft}/>
+      <footer>
+        <button class="primary">"Save"</button>
+        <button type="button" on.click={router.push("/posters/{id}")}>"Cancel"</button>
+      </footer>
     </form>
   </main>
 }

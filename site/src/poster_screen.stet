@@ -1,0 +1,18 @@
+// One poster, with its tips beside it.
+import ../../src/poster_page
+import ./layout { Shell }
+import ./poster_sheet { PosterSheet, SeekerButtons }
+
+view PosterScreen(id: Text) at "/posters/{id}" in Shell {
+  live poster = await Server.poster_page.get(id)
+
+  <title>"Wanted: {@poster.details.title}"</title>
+  <main class="flow">
+    <div class="poster-layout">
+      <div class="stack">
+        <PosterSheet poster={@poster}/>
+        <SeekerButtons poster={@poster}/>
+      </div>
+    </div>
+  </main>
+}

@@ -1,0 +1,62 @@
+// A poster at full size, and what its seeker can do with it.
+import icons { Icon }
+import widgets/dialog
+import widgets/relative_time { RelativeTime }
+import ../../src/poster_page { PosterPage }
+import ../../src/posters
+import ../../src/state { Stage }
+import ./wording { short_dollars }
+
+pub view PosterSheet(poster: PosterPage) {
+  details = poster.details
+
+  <article class="poster full-size">
+    <p class="masthead">"Wanted"</p>
+    <Stamp stage={poster.stage}/>
+    <h1 class="title">{details.title}</h1>
+    if not details.description.is_blank() { <p class="description typed">{details.description}</p> }
+    <ul class="facts">
+      <li><Icon name={icons.tag}/>{details.category.label}</li>
+      if not details.area.is_blank() { <li><Icon name={icons.map_pin}/>{details.area}</li> }
+    </ul>
+    <p class="reward"><strong>{short_dollars(details.reward)}</strong>" reward"</p>
+    <p class="small-print">
+      "Put up by {poster.seeker} "
+      <RelativeTime at={poster.posted_at} is_past/>
+      if poster.edited_at is some(edited_at) { ", edited " <RelativeTime at={edited_at} is_past/> }
+    </p>
+  </article>
+}
+
+pub view Stamp(stage: Stage) {
+  match stage {
+    :open => {}
+    :found => <p class="stamp success">"Found"</p>
+    :called_off => <p class="stamp muted">"Called off"</p>
+  }
+}
+
+pub view SeekerButtons(poster: PosterPage) {
+  fn call_off() {
+    is_sure = await dialog.confirm(
+      "Call off the search?",
+      detail: "Nobody gets the reward. If a tip helped you find it, mark that tip instead.",
+      accept: "Call it off",
+      decline: "Keep looking",
+      is_destructive: true,
+    )
+    if is_sure { await Server.posters.call_off(poster.id) }
+  }
+
+  <div class="row centered">
+    if poster.may_manage {
+      <a class="button" href="/posters/{poster.id}/edit">
+        <Icon name={icons.pencil}/>"Edit poster"
+      </a>
+      <button class="ghost" on.click={await call_off()}>"Call off"</button>
+    }
+    if poster.may_reopen {
+      <button on.click={await Server.posters.reopen(poster.id)}>"Reopen the search"</button>
+    }
+  </div>
+}
