@@ -36,3 +36,6 @@ The brief is silent on these. Each says what the app does today.
 
 ## Other rules
 - A seeker can edit an open poster, which then says so, and can reopen one that they called off.
+- A tip is refused if the reward was lowered, or the tip that it builds on was edited, since its author last saw them.
+- Retracting a tip erases its words for good. Nobody can then build on it or mark it.
+- A member can add at most 20 tips to one poster.

@@ -3,16 +3,17 @@
 // the server would allow.
 import calls
 import server/backend { User }
-import ./state { Poster, Stage, State }
+import ./state { Poster, Stage, State, Tip }
 
 // ## Posters
 
 // To manage a poster is to edit it, call it off, reply to its tips or mark the one that worked.
-pub type PosterAction = read | manage | reopen
+pub type PosterAction = read | add_tip | manage | reopen
 
 // Gives the reason for refusing, or none. The first row that matches wins.
 table poster_refusal(action: PosterAction, is_seeker: Bool, stage: Stage) -> Str? {
   :read              | _     | _           => none
+  :add_tip           | true  | _           => "You can't earn your own reward. Reply to a tip instead."
   :manage or :reopen | false | _           => "Only the person who put up this poster can do that."
   _                  | _     | :found      => "This has been found, so the poster is closed."
   :reopen            | _     | :called_off => none
@@ -35,4 +36,56 @@ pub fn poster(db: State, user: User, id: Str, action: PosterAction) -> Poster {
   }
 
   saved
+}
+
+// ## Tips
+
+pub type TipAction = build_on | change
+
+// What has become of a tip.
+pub type Standing = loose_end | built_on | retracted
+
+table TipAction.on_poster(self) -> PosterAction { :build_on or :change => :add_tip }
+
+table tip_refusal(action: TipAction, is_author: Bool, standing: Standing) -> Str? {
+  :change | false | _          => "That isn't your tip."
+  _       | _     | :retracted => "That tip has been retracted."
+  :change | _     | :built_on  => "Someone has built on this tip, so it can't be changed."
+  _       | _     | _          => none
+}
+
+pub fn standing(db: State, id: Str, number: Int, saved: Tip) -> Standing {
+  if saved.lead is none { return :retracted }
+  if db.is_built_on((id, number)) { :built_on } else { :loose_end }
+}
+
+pub fn tip_actions(user: User, on: Poster, saved: Tip, standing: Standing) -> List<TipAction> {
+  TipAction.all.filter(action => {
+    tip_refusal(action, saved.author_id == user.id, standing) is none
+      and may(user, on, action.on_poster())
+  })
+}
+
+// Returns the tip if `user` may do `action` to it.
+pub fn tip(db: State, user: User, id: Str, number: Int, action: TipAction) -> Tip {
+  _ = poster(db, user, id, :read)
+  saved = db.tips.get((id, number)) else fail calls.not_found("There's no such tip.")
+  if tip_refusal(action, saved.author_id == user.id, standing(db, id, number, saved))
+      is some(reason) {
+    fail calls.forbidden(reason)
+  }
+
+  _ = poster(db, user, id, action.on_poster())
+  saved
+}
+
+// The limit is each member's own, so that nobody can fill a poster and shut the others out.
+const max_tips_each = 20
+
+pub fn check_room_for_tip(db: State, user: User, id: Str) {
+  if db.tips.count_by(it => it.poster_and_author, (id, user.id)) >= max_tips_each {
+    fail calls.forbidden(
+      "You've added {max_tips_each} tips here, which is the most that anyone may."
+    )
+  }
 }

@@ -1,9 +1,22 @@
 // All that a poster's own screen shows.
 import server/backend { User }
 import ../share/details { Details }
-import ./access
+import ../share/lead { Lead }
+import ./access { Standing, TipAction }
 import ./account
-import ./state { Stage, State }
+import ./state { Poster, Stage, State, Tip, TipKey }
+
+pub data ShownTip {
+  key number: Int,
+  parent: Int?,
+  author_id: Text,
+  author: Text,
+  lead: Lead?,
+  standing: Standing,
+  posted_at: Moment,
+  is_edited: Bool,
+  actions: List<TipAction>,  // What this user may do with it.
+}
 
 pub data PosterPage {
   key id: Text,
@@ -12,7 +25,9 @@ pub data PosterPage {
   seeker: Text,
   posted_at: Moment,
   edited_at: Moment?,
+  tips: List<ShownTip>,  // In order of number.
   is_mine: Bool,
+  may_add_tip: Bool,
   may_manage: Bool,
   may_reopen: Bool,
 }
@@ -26,8 +41,26 @@ export query get(user: User, db: State, id: Text) -> PosterPage {
     seeker: account.name_of(db, poster.seeker_id),
     posted_at: poster.posted_at,
     edited_at: poster.edited_at,
+    tips: db.tips.all().under(id).map(row => shown_tip(db, user, poster, row.key(), row.value())),
     is_mine: access.is_seeker(user, poster),
+    may_add_tip: access.may(user, poster, :add_tip),
     may_manage: access.may(user, poster, :manage),
     may_reopen: access.may(user, poster, :reopen),
+  }
+}
+
+fn shown_tip(db: State, user: User, poster: Poster, key: TipKey, tip: Tip) -> ShownTip {
+  (id, number) = key
+  standing = access.standing(db, id, number, tip)
+  ShownTip {
+    number,
+    parent: tip.parent,
+    author_id: tip.author_id,
+    author: account.name_of(db, tip.author_id),
+    lead: tip.lead,
+    standing,
+    posted_at: tip.posted_at,
+    is_edited: tip.edited_at is not none,
+    actions: access.tip_actions(user, poster, tip, standing),
   }
 }

@@ -25,6 +25,14 @@ export mutation update(
 ) -> Details {
   saved = access.poster(db, user, id, :manage)
   details = change.over(saved.details)
+  promised = saved.details.reward
+  if details.reward < promised and db.tips.count_under(id) > 0 {
+    fail calls.invalid(
+      "There are tips already, so the reward can't go below ${promised}.",
+      field: "reward",
+    )
+  }
+
   if details != saved.details {
     db.posters.put(id, Poster { ..saved, details, edited_at: tx.now })
   }

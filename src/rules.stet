@@ -10,7 +10,7 @@ pub State is saved_state.Stored {
 
   fn rules(before: State, after: State, edit tx: saved_state.Tx) {
     // A new table won't compile until it's listed here.
-    State { names, posters } = after
+    State { names, posters, tips: _ } = after
 
     only_own_name = names.all_changes(before.names, (member_id, _, _) => member_id == tx.user_id)
     tx.guard_rule(
@@ -29,5 +29,79 @@ pub State is saved_state.Stored {
       posters.all_old_rows(before.posters, poster => poster.seeker_id == tx.user_id),
     )
     proved require own_posters
+
+    reward_holds =
+      tx.keeps_rule("the reward can't shrink once there are tips", rewards_hold(before, after))
+    proved require reward_holds
+
+    fair_tips = tx.keeps_rule(
+      "a tip is added in one's own name, to someone else's open poster",
+      new_tips_are_fair(before, after, tx.user_id),
+    )
+    proved require fair_tips
+
+    whole_trails =
+      tx.keeps_rule("a trail always leads back to its start", trails_stay_whole(before, after))
+    proved require whole_trails
+
+    own_tips = tx.keeps_rule(
+      "only its author edits a tip, while the poster is open",
+      edits_are_by_authors(before, after, tx.user_id),
+    )
+    proved require own_tips
+
+    locked_tips = tx.keeps_rule(
+      "a tip can't be edited after someone builds on it",
+      built_on_tips_hold(before, after),
+    )
+    proved require locked_tips
   }
+}
+
+// In `all_changes`, a row is none before it's added, and after it's removed.
+
+fn rewards_hold(before: State, after: State) -> Bool {
+  after.posters.all_changes(before.posters, (id, old_poster, new_poster) => {
+    (some(was), some(now)) = (old_poster, new_poster) else return true
+    now.details.reward >= was.details.reward or after.tips.count_under(id) == 0
+  })
+}
+
+fn new_tips_are_fair(before: State, after: State, user_id: Str) -> Bool {
+  after.tips.all_changes(before.tips, ((id, _), old_tip, new_tip) => {
+    (none, some(tip)) = (old_tip, new_tip) else return true
+    poster = before.posters.get(id) else return false
+    tip.author_id == user_id and poster.seeker_id != user_id and poster.status is :open
+  })
+}
+
+// Nothing is deleted, a tip keeps its author and its place, and a new one builds on an earlier one.
+fn trails_stay_whole(before: State, after: State) -> Bool {
+  posters_stay = after.posters.all_changes(before.posters, (_, _, poster) => poster is not none)
+  tips_stay = after.tips.all_changes(before.tips, ((id, number), old_tip, new_tip) => {
+    tip = new_tip else return false
+    if old_tip is some(was) {
+      return tip.author_id == was.author_id and tip.parent == was.parent
+    }
+
+    parent = tip.parent else return true
+    parent < number and after.tips.has((id, parent))
+  })
+
+  posters_stay and tips_stay
+}
+
+fn edits_are_by_authors(before: State, after: State, user_id: Str) -> Bool {
+  after.tips.all_changes(before.tips, ((id, _), old_tip, new_tip) => {
+    (some(was), some(now)) = (old_tip, new_tip) else return true
+    now.lead == was.lead
+      or (was.author_id == user_id and before.posters.get(id)?.status is some(:open))
+  })
+}
+
+fn built_on_tips_hold(before: State, after: State) -> Bool {
+  after.tips.all_changes(before.tips, (key, old_tip, new_tip) => {
+    (some(was), some(now)) = (old_tip, new_tip) else return true
+    now.lead == was.lead or before.tips.count_by(it => it.parent, key) == 0
+  })
 }

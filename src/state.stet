@@ -6,6 +6,7 @@ import server/members
 import server/saved_state
 import server/store
 import ../share/details { Details }
+import ../share/lead { Lead }
 import ./roles { Role }
 
 // A form shows the message that follows each `where`.
@@ -32,15 +33,38 @@ pub fn Poster.stage(self) -> Stage {
   }
 }
 
+// A tip's poster, and its number there. A poster's tips are numbered from 1.
+pub type TipKey = (Text, Int)
+
+pub data Tip {
+  author_id: Text,
+  parent: Int?,  // The number of the tip that it builds on.
+  lead: Lead?,   // This is none once it has been retracted.
+  posted_at: Moment,
+  edited_at: Moment? = none,
+}
+
+pub data TipIndexes { parent: store.Index<TipKey>, poster_and_author: store.Index<(Text, Text)> }
+
+pub TipIndexes is store.Indexes<TipKey, Tip> {
+  fn add_keys(edit self, key: TipKey, tip: Tip) {
+    if tip.parent is some(parent) { @parent.add((key.0, parent)) }
+    @poster_and_author.add((key.0, tip.author_id))
+  }
+}
+
 pub type State {
   // By user id. Show these to others, and not email addresses.
   pub names: store.Table<Text, UserName> = store.Table(),
 
   // By id, which puts the oldest first.
   pub posters: store.Table<Text, Poster> = store.Table(),
+  pub tips: store.Table<TipKey, Tip, store.InMemory, TipIndexes> = store.Table(),
 }
 
 pub State is store.Tables
+
+pub fn State.is_built_on(self, key: TipKey) -> Bool { @tips.count_by(it => it.parent, key) > 0 }
 
 pub const database = saved_state.Database<State>.new()
 

@@ -6,10 +6,22 @@ fn lamp_poster() -> Poster {
   Poster { seeker_id: "ann", details, posted_at: Moment.epoch() }
 }
 
-// Ann wants a lamp shade.
+fn tip_by(author_id: Str, parent: Int? = none) -> Tip {
+  Tip { author_id, parent, lead: Lead { text: "A lead" }, posted_at: Moment.epoch() }
+}
+
+// Ann wants a lamp shade. Bo has given a tip, and Cy has built on it.
 fn sample() -> State {
   var db = State {}
   db.posters.insert("lamp", lamp_poster())
+  db.tips.insert(("lamp", 1), tip_by("bo"))
+  db.tips.insert(("lamp", 2), tip_by("cy", parent: 1))
+  db
+}
+
+fn sample_after(make_edit: fn(edit State)) -> State {
+  var db = sample()
+  make_edit(edit db)
   db
 }
 
@@ -49,4 +61,51 @@ test "only its seeker changes a poster" {
   expect broken_rule(sample(), "ann", call_off) is none
   expect broken_rule(sample(), "bo", each(:member, :admin), call_off)
     == "only its seeker changes a poster"
+}
+
+test "the reward can't shrink once there are tips" {
+  expect broken_rule(sample(), "ann", db => change_lamp(edit db, it => {
+    it.details.reward = 10.01
+  })) is none
+
+  expect broken_rule(sample(), "ann", db => change_lamp(edit db, it => {
+    it.details.reward = 9.99
+  })) == "the reward can't shrink once there are tips"
+}
+
+test "a tip is added in one's own name, to someone else's open poster" {
+  rule = "a tip is added in one's own name, to someone else's open poster"
+  expect broken_rule(sample(), "di", db => db.tips.put(("lamp", 3), tip_by("di", 2))) is none
+  expect broken_rule(sample(), "di", db => db.tips.put(("lamp", 3), tip_by("bo"))) == rule
+  expect broken_rule(sample(), "ann", db => db.tips.put(("lamp", 3), tip_by("ann"))) == rule
+  expect broken_rule(sample(), "di", db => db.tips.put(("vase", 1), tip_by("di"))) == rule
+  expect broken_rule(sample_after(call_off), "di", db => db.tips.put(("lamp", 3), tip_by("di")))
+    == rule
+}
+
+test "a trail always leads back to its start" {
+  rule = "a trail always leads back to its start"
+  expect broken_rule(sample(), "ann", db => db.posters.remove("lamp")) == rule
+  expect broken_rule(sample(), "cy", db => db.tips.remove(("lamp", 2))) == rule
+  expect broken_rule(sample(), "cy", db => db.tips.put(("lamp", 2), tip_by("cy"))) == rule
+  expect broken_rule(sample(), "cy", db => db.tips.put(("lamp", 1), tip_by("cy"))) == rule
+  for parent in [0, 3] {
+    expect broken_rule(sample(), "di", db => db.tips.put(("lamp", 3), tip_by("di", parent))) == rule
+  }
+}
+
+fn reword(edit db: State, number: Int) {
+  _ = db.tips.update(("lamp", number), tip => { tip.lead = Lead { text: "Reworded" } })
+}
+
+test "only its author edits a tip, while the poster is open" {
+  rule = "only its author edits a tip, while the poster is open"
+  expect broken_rule(sample(), "cy", db => reword(edit db, 2)) is none
+  expect broken_rule(sample(), "ann", :admin, db => reword(edit db, 2)) == rule
+  expect broken_rule(sample_after(call_off), "cy", db => reword(edit db, 2)) == rule
+}
+
+test "a tip can't be edited after someone builds on it" {
+  expect broken_rule(sample(), "bo", db => reword(edit db, 1))
+    == "a tip can't be edited after someone builds on it"
 }

@@ -1,0 +1,69 @@
+// Adding, editing and retracting tips.
+import calls { Edit, Seen }
+import server/backend { Tx, User }
+import ../share/lead { Lead }
+import ../share/money { Reward }
+import ./access
+import ./state { State, Tip }
+
+// What someone relies on when they build on a tip, or mark it as the one that worked. Its author
+// can edit it until then, so the page sends back what it showed.
+pub data Quote { key number: Int, lead: Lead? }
+
+// Returns the new tip's number. The reward can be lowered until the first tip arrives, so
+// `offered` is the one that the tipster was shown.
+export mutation add(
+  user: User,
+  edit db: State,
+  edit tx: Tx,
+  id: Text,
+  offered: Reward,
+  building_on: Seen<Quote?>,
+  lead: Lead,
+) -> Int {
+  poster = access.poster(db, user, id, :add_tip)
+  access.check_room_for_tip(db, user, id)
+  if poster.details.reward < offered {
+    fail calls.invalid(
+      "The reward has just been lowered to ${poster.details.reward}, so your tip wasn't sent."
+    )
+  }
+
+  number = db.tips.count_under(id) + 1
+  parent = building_on.value?.number
+  if parent is some(earlier_number) {
+    earlier = access.tip(db, user, id, earlier_number, :build_on)
+    if earlier_number >= number { panic("tips are numbered from 1, with no gaps") }
+    building_on.check_unchanged(
+      Quote { number: earlier_number, lead: earlier.lead },
+      "That tip has just been edited. Read it again before you build on it.",
+    )
+  }
+
+  db.tips.insert((id, number), Tip { author_id: user.id, parent, lead, posted_at: tx.now })
+  number
+}
+
+export mutation update(
+  user: User,
+  edit db: State,
+  edit tx: Tx,
+  id: Text,
+  number: Int,
+  change: Edit<Lead>,
+) -> Lead {
+  saved = access.tip(db, user, id, number, :change)
+  lead = change.over(saved.lead else panic("a retracted tip can't be changed"))
+  if saved.lead != lead {
+    db.tips.put((id, number), Tip { ..saved, lead, edited_at: tx.now })
+  }
+
+  lead
+}
+
+export mutation retract(user: User, edit db: State, id: Text, seen: Seen<Quote>) {
+  number = seen.value.number
+  saved = access.tip(db, user, id, number, :change)
+  seen.check_unchanged(Quote { number, lead: saved.lead })
+  db.tips.put((id, number), Tip { ..saved, lead: none })
+}
