@@ -19,7 +19,7 @@ body { background: var(--wall) }
 .account-menu .wide-only { max-width: 12rem; overflow: hidden; text-overflow: ellipsis }
 
 /* Forms */
-.pair { display: grid; grid-template-columns: repeat(auto-fit, minmax(12rem, 1fr)); gap: 1rem; align-items: start }
+.pair { display: grid; grid-template-columns: repeat(auto-fit, minmax(9rem, 1fr)); gap: 1rem; align-items: start }
 .input.amount { max-width: 9rem }
 
 /* A poster is a sheet of paper with a pin in it. */
@@ -74,7 +74,25 @@ body { background: var(--wall) }
 .facts li { display: flex; gap: 0.35rem; align-items: center; margin: 0; overflow-wrap: anywhere }
 .poster .facts, .centered { justify-content: center }
 
+/* Tips. Each step along a trail adds a rail beside the tip. */
+.tips { gap: 2rem }
+.thread { --indent: 1.5rem; padding: 0; margin-top: -0.75rem; list-style: none }
+.thread > li {
+  margin: 0;
+  padding: 0.75rem 0 0 calc(var(--depth) * var(--indent));
+  background: repeating-linear-gradient(to right, var(--paper-edge) 0 2px, transparent 2px var(--indent))
+    calc(var(--indent) / 2) 0 / calc(var(--depth) * var(--indent)) no-repeat;
+}
+.tip { display: grid; gap: 0.5rem; padding: 0.875rem 1rem; border: 1px solid var(--border); border-radius: var(--radius); background: var(--card); scroll-margin: 6rem }
+.tip > header, .tip > footer { display: flex; flex-wrap: wrap; gap: 0.25rem 0.5rem; align-items: center; overflow-wrap: anywhere }
+.tip > footer:empty, .facts:empty { display: none }
+.tip .facts { font-weight: 600 }
+.tip > .tip-form { margin-top: 0.25rem; padding-top: 0.75rem; border-top: 1px dashed var(--paper-edge) }
+.pin { display: inline-grid; flex: none; place-items: center; min-width: 1.6rem; height: 1.6rem; border: 2px solid var(--paper-edge); border-radius: 1rem; background: var(--paper); font-size: 0.78rem; font-weight: 700 }
+.locked { display: inline-flex; gap: 0.25rem; align-items: center }
+
 @media (max-width: 56rem) {
+  .thread { --indent: 0.6rem }
   .poster-layout { grid-template-columns: minmax(0, 1fr) }
 }
 

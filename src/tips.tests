@@ -1,5 +1,6 @@
 import tasks
-import server/scenarios { TestClient }
+import test_tabs { css }
+import server/scenarios { TestClient, becomes_true, wait }
 import ../share/details { Details }
 import ../share/lead { TipText }
 import ./account { joined }
@@ -140,5 +141,84 @@ test "of a cut in the reward and a first tip, just one is saved" with scenarios 
         tasks.map_index(2, i => if i == 0 { ann.post_call(cutting) } else { bo.post_call(tipping) })
       expect replies.count(reply => reply.status() == 200) == 1
     })
+  })
+}
+
+// ## Through the page
+
+test "a vague lead grows into a shop and a price" with scenarios, test_tabs {
+  play(() => {
+    ann = joined("ann")
+    address = "/posters/{posted(ann)}"
+    (seeker, bo, cy) =
+      (ann.open_tab(address), joined("bo").open_tab(address), joined("cy").open_tab(address))
+    for text in ["Try the market", "Ask a glazier"] {
+      bo.click("Add a fresh tip")
+      bo.type("What do you know?", text)
+      bo.click("Send tip")
+    }
+
+    expect bo.is_visible("Edit tip 1")
+    wait(2s)
+    cy.click("Build on tip 1")
+    cy.type("What do you know?", "It's stall 4")
+    cy.type("Shop or seller", "Lumen")
+    cy.type("Price ($)", "24.5")
+    cy.type("Link", "lumen.example")
+    cy.click("Send tip")
+    expect cy.is_visible("Enter a whole web address, beginning with https://.")
+    cy.type("Link", "https://lumen.example/shades")
+    cy.click("Send tip")
+
+    expect becomes_true(3s, () => seeker.is_visible("3 tips") and bo.is_visible("3 tips"))
+    expect seeker.texts(css(".tip .typed")) == ["Try the market", "It's stall 4", "Ask a glazier"]
+    expect seeker.texts(css(".tip header strong")) == ["bo", "cy", "bo"]
+    expect seeker.texts(css("#tip-3 .facts li")) == ["Lumen", "$24.50", "lumen.example"]
+    expect not seeker.is_visible("Add a fresh tip") and not seeker.is_visible("Build on tip 1")
+    expect bo.has_text(css("#tip-1"), "Locked") and not bo.is_visible("Edit tip 1")
+  })
+}
+
+test "a tipster edits a tip, and then retracts it" with scenarios, test_tabs {
+  play(() => {
+    (id, bo) = (posted(joined("ann")), joined("bo"))
+    add_tip(bo, id)
+    tab = bo.open_tab("/posters/{id}")
+    tab.click("Edit tip 1")
+    tab.type("What do you know?", "A better lead")
+    tab.click("Save")
+    expect tab.is_visible("A better lead") and tab.has_text(css("#tip-1"), "edited")
+    tab.click("Retract tip 1")
+    tab.click("Retract it")
+    expect tab.is_visible("Its author retracted this tip.") and tab.count(css(".tip button")) == 0
+  })
+}
+
+test "an editor that was open when someone built on its tip says why it can't save"
+    with scenarios, test_tabs {
+  play(() => {
+    (id, bo) = (posted(joined("ann")), joined("bo"))
+    add_tip(bo, id)
+    tab = bo.open_tab("/posters/{id}")
+    tab.click("Edit tip 1")
+    tab.type("What do you know?", "Too late")
+    add_tip(joined("cy"), id, on: 1)
+    wait(2s)
+    tab.click("Save")
+    expect tab.is_visible("Someone has built on this tip, so it can't be changed.")
+    expect tab.value("What do you know?") == "Too late"
+  })
+}
+
+test "a tip is added once, whatever the network does" with scenarios, test_tabs {
+  play(() => {
+    (id, bo) = (posted(joined("ann")), joined("bo"))
+    tab = bo.open_tab("/posters/{id}")
+    tab.click("Add a fresh tip")
+    tab.type("What do you know?", "Try the market")
+    tab.set_network(each(:lost_request(1), :lost_reply(1), :repeat(5s)))
+    tab.click("Send tip")
+    wait(45s)
+    expect page_of(bo, id).tips.size == 1 and tab.is_visible("1 tip")
   })
 }

@@ -2,6 +2,7 @@
 import ../../src/poster_page
 import ./layout { Shell }
 import ./poster_sheet { PosterSheet, SeekerButtons }
+import ./tip_list { TipList }
 
 view PosterScreen(id: Text) at "/posters/{id}" in Shell {
   live poster = await Server.poster_page.get(id)
@@ -12,6 +13,9 @@ view PosterScreen(id: Text) at "/posters/{id}" in Shell {
       <div class="stack">
         <PosterSheet poster={@poster}/>
         <SeekerButtons poster={@poster}/>
+      </div>
+      <div class="stack tips">
+        <TipList poster={@poster}/>
       </div>
     </div>
   </main>

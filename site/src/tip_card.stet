@@ -1,0 +1,104 @@
+// One tip, and what can be done with it.
+import calls
+import icons { Icon }
+import widgets/dialog
+import widgets/relative_time { RelativeTime }
+import ../../share/lead { Lead }
+import ../../src/poster_page { PosterPage, ShownTip }
+import ../../src/tips { Quote }
+import ./tip_forms { NewTipForm, TipEditor }
+import ./wording { dollars }
+
+type Mode = reading | building_on | editing
+
+pub view TipCard(poster: PosterPage, tip: ShownTip) {
+  live quote = Quote { number: tip.number, lead: tip.lead }
+  var mode = Mode.reading
+
+  <article id="tip-{tip.number}" class="tip" aria-label="Tip {tip.number}" tabindex="-1">
+    <TipHeader tip={tip}/>
+    if tip.lead is some(lead) {
+      if @mode is :editing {
+        <TipEditor
+          poster_id={poster.id}
+          number={tip.number}
+          lead={lead}
+          on.close={@mode = :reading}
+        />
+      } else {
+        <LeadText lead={lead}/>
+      }
+    } else {
+      <p class="muted">"Its author retracted this tip."</p>
+    }
+    match @mode {
+      :reading => <TipButtons poster={poster} tip={tip} mode={edit @mode}/>
+      :building_on => <NewTipForm poster={poster} building_on={@quote} on.close={@mode = :reading}/>
+      :editing => {}
+    }
+  </article>
+}
+
+view TipHeader(tip: ShownTip) {
+  <header>
+    <span class="pin">{tip.number}</span>
+    <strong>{tip.author}</strong>
+    <span class="small-print">
+      if tip.parent is some(parent) { "builds on tip {parent} · " }
+      <RelativeTime at={tip.posted_at} is_past/>
+      if tip.is_edited { " · edited" }
+    </span>
+    if tip.standing is :built_on {
+      <span
+        class="small-print locked end"
+        title="Someone has built on this tip, so it can't be edited."
+      >
+        <Icon name={icons.lock}/>"Locked"
+      </span>
+    }
+  </header>
+}
+
+pub view LeadText(lead: Lead) {
+  <p class="typed">{lead.text}</p>
+  <ul class="facts">
+    if not lead.shop.is_blank() { <li><Icon name={icons.store}/>{lead.shop}</li> }
+    if lead.price is some(price) { <li><Icon name={icons.tag}/>{dollars(price)}</li> }
+    if lead.link is some(link) and safe_href(link) is some(href) {
+      <li>
+        <Icon name={icons.external_link}/>
+        <a href={href} target="_blank" rel="noopener noreferrer nofollow">{href.host_and_port()}</a>
+      </li>
+    }
+  </ul>
+}
+
+view TipButtons(poster: PosterPage, tip: ShownTip, edit mode: Mode) {
+  live decision = calls.deciding_on(Quote { number: tip.number, lead: tip.lead })
+
+  fn retract() {
+    is_sure = await dialog.confirm(
+      "Retract tip {tip.number}?",
+      detail: "Its words are erased, and it can no longer earn a share.",
+      accept: "Retract it",
+      is_destructive: true,
+    )
+    if is_sure { await Server.tips.retract(poster.id, @decision.seen) }
+  }
+
+  <footer>
+    if tip.actions.has(:build_on) {
+      <button class="small" aria-label="Build on tip {tip.number}" on.click={@mode = :building_on}>
+        <Icon name={icons.corner_down_right}/>"Build on this"
+      </button>
+    }
+    if tip.actions.has(:change) {
+      <button class="small ghost" aria-label="Edit tip {tip.number}" on.click={@mode = :editing}>
+        "Edit"
+      </button>
+      <button class="small ghost" aria-label="Retract tip {tip.number}" on.click={await retract()}>
+        "Retract"
+      </button>
+    }
+  </footer>
+}

@@ -1,0 +1,68 @@
+// The forms for writing a tip.
+import calls
+import editing { Draft }
+import ../../share/lead { Lead }
+import ../../src/poster_page { PosterPage }
+import ../../src/tips { Quote }
+import ./layout { Field }
+
+pub view NewTipForm(poster: PosterPage, building_on: Quote? = none, on.close) {
+  live decision = calls.deciding_on(building_on)
+  var draft = Draft<Lead>.blank()
+
+  <form
+    class="tip-form"
+    edits={edit @draft}
+    key={poster.id}
+    on.submit={
+      _ = await Server.tips.add(poster.id, poster.details.reward, @decision.seen, form)
+      form.reset()
+      await on.close()
+    }
+  >
+    <LeadFields draft={edit @draft}/>
+    <footer>
+      <button class="primary">"Send tip"</button>
+      <button type="button" on.click={on.close()}>"Cancel"</button>
+    </footer>
+  </form>
+}
+
+pub view TipEditor(poster_id: Str, number: Int, lead: Lead, on.close) {
+  var draft = Draft.of(lead)
+
+  <form
+    class="tip-form"
+    edits={edit @draft}
+    key={number}
+    on.submit={
+      await Server.tips.update(poster_id, number, form)
+      await on.close()
+    }
+  >
+    <LeadFields draft={edit @draft}/>
+    <footer>
+      <button class="primary">"Save"</button>
+      <button type="button" on.click={on.close()}>"Cancel"</button>
+    </footer>
+  </form>
+}
+
+view LeadFields(edit draft: Draft<Lead>) {
+  <div>
+    <label>
+      "What do you know?"
+      <textarea
+        value={edit @draft.text}
+        placeholder="A hunch is enough. The rest is optional."
+        required
+        autofocus
+      ></textarea>
+    </label>
+  </div>
+  <div class="pair">
+    <Field label="Shop or seller" value={edit @draft.shop}/>
+    <Field label="Price ($)" inputmode="decimal" value={edit @draft.price}/>
+    <Field label="Link" inputmode="url" value={edit @draft.link}/>
+  </div>
+}
