@@ -39,3 +39,4 @@ The brief is silent on these. Each says what the app does today.
 - A tip is refused if the reward was lowered, or the tip that it builds on was edited, since its author last saw them.
 - Retracting a tip erases its words for good. Nobody can then build on it or mark it.
 - A member can add at most 20 tips to one poster.
+- The seeker can mark a tip in the middle of a thread. The trail ends there, and later tips earn nothing.

@@ -40,12 +40,16 @@ pub fn poster(db: State, user: User, id: Str, action: PosterAction) -> Poster {
 
 // ## Tips
 
-pub type TipAction = build_on | change
+// To change a tip is to edit or retract it. To judge one is to reply, or say that it worked.
+pub type TipAction = build_on | change | judge
 
 // What has become of a tip.
 pub type Standing = loose_end | built_on | retracted
 
-table TipAction.on_poster(self) -> PosterAction { :build_on or :change => :add_tip }
+table TipAction.on_poster(self) -> PosterAction {
+  :build_on or :change => :add_tip
+  :judge               => :manage
+}
 
 table tip_refusal(action: TipAction, is_author: Bool, standing: Standing) -> Str? {
   :change | false | _          => "That isn't your tip."

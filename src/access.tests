@@ -2,6 +2,7 @@ import server/access_test { Customer }
 import server/scenarios { TestClient, anonymous }
 import server/two_worlds
 import ./account { joined, signed_in }
+import ./finds { mark_tip }
 import ./main { play }
 import ./people { invited }
 import ./posters { posted }
@@ -70,4 +71,8 @@ fn use_the_board(seeker: TestClient, tipster: TestClient) {
   add_tip(tipster, id)
   edit_tip(tipster, id, 1)
   retract_tip(tipster, id, 2)
+
+  found_id = posted(seeker)
+  add_tip(tipster, found_id)
+  mark_tip(seeker, found_id, 1)
 }

@@ -2,9 +2,10 @@
 import server/backend { User }
 import ../share/details { Details }
 import ../share/lead { Lead }
+import ../share/money { Usd }
 import ./access { Standing, TipAction }
 import ./account
-import ./state { Poster, Stage, State, Tip, TipKey }
+import ./state { Find, Poster, Stage, State, Tip, TipKey }
 
 pub data ShownTip {
   key number: Int,
@@ -18,6 +19,9 @@ pub data ShownTip {
   actions: List<TipAction>,  // What this user may do with it.
 }
 
+pub data ShownShare { key person_id: Text, name: Text, amount: Usd }
+pub data ShownFind { tip: Int, shares: List<ShownShare>, thanks: Text, found_at: Moment }
+
 pub data PosterPage {
   key id: Text,
   details: Details,
@@ -26,6 +30,7 @@ pub data PosterPage {
   posted_at: Moment,
   edited_at: Moment?,
   tips: List<ShownTip>,  // In order of number.
+  find: ShownFind?,
   is_mine: Bool,
   may_add_tip: Bool,
   may_manage: Bool,
@@ -42,6 +47,7 @@ export query get(user: User, db: State, id: Text) -> PosterPage {
     posted_at: poster.posted_at,
     edited_at: poster.edited_at,
     tips: db.tips.all().under(id).map(row => shown_tip(db, user, poster, row.key(), row.value())),
+    find: poster.find().map(find => shown_find(db, find)),
     is_mine: access.is_seeker(user, poster),
     may_add_tip: access.may(user, poster, :add_tip),
     may_manage: access.may(user, poster, :manage),
@@ -63,4 +69,14 @@ fn shown_tip(db: State, user: User, poster: Poster, key: TipKey, tip: Tip) -> Sh
     is_edited: tip.edited_at is not none,
     actions: access.tip_actions(user, poster, tip, standing),
   }
+}
+
+fn shown_find(db: State, find: Find) -> ShownFind {
+  shares = find.shares.map(share => ShownShare {
+    person_id: share.person_id,
+    name: account.name_of(db, share.person_id),
+    amount: share.amount,
+  })
+
+  ShownFind { tip: find.tip, shares, thanks: find.thanks, found_at: find.found_at }
 }

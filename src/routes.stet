@@ -4,6 +4,7 @@ import server/http
 import ./account
 import ./account_mail
 import ./board
+import ./finds
 import ./people
 import ./poster_page
 import ./posters
@@ -22,6 +23,7 @@ pub fn config() -> http.Config {
 pub fn add(edit router: backend.Router) {
   account.add_routes(edit router)
   board.add_routes(edit router)
+  finds.add_routes(edit router)
   people.add_routes(edit router)
   poster_page.add_routes(edit router)
   posters.add_routes(edit router)

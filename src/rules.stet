@@ -55,6 +55,15 @@ pub State is saved_state.Stored {
       built_on_tips_hold(before, after),
     )
     proved require locked_tips
+
+    fair_shares = tx.keeps_rule(
+      "the shares are the reward, split along the winning trail",
+      new_finds_are_fair(before, after),
+    )
+    proved require fair_shares
+
+    final_finds = tx.keeps_rule("a find is final", finds_hold(before, after))
+    proved require final_finds
   }
 }
 
@@ -103,5 +112,21 @@ fn built_on_tips_hold(before: State, after: State) -> Bool {
   after.tips.all_changes(before.tips, (key, old_tip, new_tip) => {
     (some(was), some(now)) = (old_tip, new_tip) else return true
     now.lead == was.lead or before.tips.count_by(it => it.parent, key) == 0
+  })
+}
+
+fn new_finds_are_fair(before: State, after: State) -> Bool {
+  after.posters.all_changes(before.posters, (id, old_poster, new_poster) => {
+    poster = new_poster else return true
+    :found(find) = poster.status else return true
+    if old_poster?.status is some(:found(_)) { return true }
+    find.shares == shares_along(before.tips_of(id), find.tip, poster.details.reward)
+  })
+}
+
+fn finds_hold(before: State, after: State) -> Bool {
+  after.posters.all_changes(before.posters, (_, old_poster, new_poster) => {
+    (some(was), some(now)) = (old_poster, new_poster) else return true
+    was.status is not :found(_) or (now.status == was.status and now.details == was.details)
   })
 }

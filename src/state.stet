@@ -7,13 +7,21 @@ import server/saved_state
 import server/store
 import ../share/details { Details }
 import ../share/lead { Lead }
+import ../share/money { Reward }
+import ../share/split { Share, split }
+import ../share/trail { trail_to }
 import ./roles { Role }
 
 // A form shows the message that follows each `where`.
 pub type UserName = Text
   where not it.is_blank() and it.char_count() <= 100, "Enter a name of up to 100 characters."
 
-pub type Status = open | called_off
+pub type Note = Text where it.char_count() <= 300, "Keep it to 300 characters."
+
+// How a search ended. `tip` is the number of the one that worked.
+pub data Find { tip: Int, shares: List<Share>, thanks: Note, found_at: Moment }
+
+pub type Status = open | found(Find) | called_off
 
 pub data Poster {
   seeker_id: Text,
@@ -29,8 +37,13 @@ pub type Stage = open | found | called_off
 pub fn Poster.stage(self) -> Stage {
   match @status {
     :open => :open
+    :found(_) => :found
     :called_off => :called_off
   }
+}
+
+pub fn Poster.find(self) -> Find? {
+  if @status is :found(find) { find } else { none }
 }
 
 // A tip's poster, and its number there. A poster's tips are numbered from 1.
@@ -42,6 +55,12 @@ pub data Tip {
   lead: Lead?,   // This is none once it has been retracted.
   posted_at: Moment,
   edited_at: Moment? = none,
+}
+
+// Splits a reward among the authors of the trail that ends with tip `last`, out of a poster's tips.
+pub fn shares_along(tips: [Tip], last: Int, reward: Reward) -> List<Share> {
+  numbers = trail_to(last, tips.map(tip => tip.parent))
+  split(reward, numbers.map(number => tips[number - 1].author_id))
 }
 
 pub data TipIndexes { parent: store.Index<TipKey>, poster_and_author: store.Index<(Text, Text)> }
@@ -63,6 +82,9 @@ pub type State {
 }
 
 pub State is store.Tables
+
+// A poster's tips, in order of number.
+pub fn State.tips_of(self, id: Str) -> List<Tip> { @tips.all().under(id).values() }
 
 pub fn State.is_built_on(self, key: TipKey) -> Bool { @tips.count_by(it => it.parent, key) > 0 }
 

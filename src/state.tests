@@ -109,3 +109,31 @@ test "a tip can't be edited after someone builds on it" {
   expect broken_rule(sample(), "bo", db => reword(edit db, 1))
     == "a tip can't be edited after someone builds on it"
 }
+
+fn settle(edit db: State, shares: List<Share>) {
+  find = Find { tip: 2, shares, thanks: "", found_at: Moment.epoch() }
+  change_lamp(edit db, poster => { poster.status = :found(find) })
+}
+
+fn settle_fairly(edit db: State) {
+  settle(edit db, [
+    Share { person_id: "bo", amount: 5.00 },
+    Share { person_id: "cy", amount: 5.00 },
+  ])
+}
+
+fn give_all_to_cy(edit db: State) { settle(edit db, [Share { person_id: "cy", amount: 10.00 }]) }
+
+test "the shares are the reward, split along the winning trail" {
+  expect broken_rule(sample(), "ann", settle_fairly) is none
+  expect broken_rule(sample(), "ann", give_all_to_cy)
+    == "the shares are the reward, split along the winning trail"
+}
+
+test "a find is final" {
+  found = sample_after(settle_fairly)
+  expect broken_rule(found, "ann", call_off) == "a find is final"
+  expect broken_rule(found, "ann", give_all_to_cy) == "a find is final"
+  expect broken_rule(found, "ann", db => change_lamp(edit db, it => { it.details.reward = 11.00 }))
+    == "a find is final"
+}

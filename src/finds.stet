@@ -1,0 +1,32 @@
+// Marking the tip that worked, which closes a poster and settles what its seeker owes.
+import calls { Seen }
+import server/backend { Tx, User }
+import ../share/money { Reward }
+import ./access
+import ./state { Find, Poster, State }
+import ./tips { Quote }
+
+pub type Note = state.Note
+
+// What the seeker saw when they decided. The shares follow from this, since the rest of the trail
+// has been built on, and so can't have changed.
+pub data Choice { tip: Quote, reward: Reward }
+
+export mutation mark(
+  user: User,
+  edit db: State,
+  edit tx: Tx,
+  id: Text,
+  seen: Seen<Choice>,
+  thanks: Note,
+) {
+  number = seen.value.tip.number
+  poster = access.poster(db, user, id, :manage)
+  tip = access.tip(db, user, id, number, :judge)
+  reward = poster.details.reward
+  seen.check_unchanged(Choice { tip: Quote { number, lead: tip.lead }, reward })
+
+  shares = state.shares_along(db.tips_of(id), number, reward)
+  find = Find { tip: number, shares, thanks, found_at: tx.now }
+  db.posters.put(id, Poster { ..poster, status: :found(find) })
+}

@@ -1,0 +1,114 @@
+import tasks
+import server/scenarios { TestClient }
+import ./account { joined }
+import ./main { play }
+import ./posters { page_of, posted, set_reward }
+import ./tips { add_tip, edit_tip, quote, retract_tip }
+
+pub data Hunt {
+  id: Text,
+  ann: TestClient,
+  bo: TestClient,
+  cy: TestClient,
+  di: TestClient,
+  ed: TestClient,
+}
+
+// Ann offers $20, and gets these tips. Tip 6 is the one that works in most tests, and it pays Bo
+// $6.68, and Cy and Di $6.66 each.
+//
+//     1 Cy ─┬─ 2 Bo ─── 5 Di ─── 6 Bo ─── 7 Ed
+//           └─ 3 Ed
+//     4 Ed
+pub fn lamp_hunt() -> Hunt {
+  ann = joined("ann")
+  (id, bo, cy, di, ed) =
+    (posted(ann, reward: 20.00), joined("bo"), joined("cy"), joined("di"), joined("ed"))
+  add_tip(cy, id, "Try the market")
+  add_tip(bo, id, "On Sundays", on: 1)
+  add_tip(ed, id, "Or the other market", on: 1)
+  add_tip(ed, id, "Ask a glazier")
+  add_tip(di, id, "Near the gate", on: 2)
+  add_tip(bo, id, "It's stall 4", on: 5)
+  add_tip(ed, id, "Me too", on: 6)
+  Hunt { id, ann, bo, cy, di, ed }
+}
+
+fn marking(member: TestClient, id: Str, number: Int) -> calls.ExportCall<()> {
+  choice = Choice { tip: quote(member, id, number), reward: page_of(member, id).details.reward }
+  Server.finds.mark(id, Seen.of(choice), "")
+}
+
+pub fn mark_tip(member: TestClient, id: Str, number: Int) {
+  member.send(marking(member, id, number))
+}
+
+fn shares_of(member: TestClient, id: Str) -> List<Text> {
+  find = page_of(member, id).find else return []
+  find.shares.map(share => "{share.name} {share.amount}")
+}
+
+test "the reward goes to the different people on the trail, and to nobody else" with scenarios {
+  play(() => {
+    Hunt { id, ann, ed, .. } = lamp_hunt()
+    mark_tip(ann, id, 6)
+    expect shares_of(ed, id) == ["cy 6.66", "bo 6.68", "di 6.66"]
+  })
+}
+
+test "only the seeker marks a tip, and not one that's retracted" with scenarios {
+  play(() => {
+    Hunt { id, ann, bo, ed, .. } = lamp_hunt()
+    expect mark_tip(bo, id, 6) fails e and e.kind is :forbidden
+    retract_tip(ed, id, 7)
+    expect mark_tip(ann, id, 7) fails e and e.message == "That tip has been retracted."
+    expect shares_of(ann, id).is_empty()
+  })
+}
+
+test "a tip isn't marked if it or the reward has changed since the seeker looked" with scenarios {
+  play(() => {
+    Hunt { id, ann, ed, .. } = lamp_hunt()
+    late = marking(ann, id, 4)
+    if each(true, false) { edit_tip(ed, id, 4) } else { set_reward(ann, id, 30.00) }
+    expect ann.send(late) fails e and e.code == "changed_elsewhere"
+  })
+}
+
+test "nothing about a poster changes once it's found" with scenarios {
+  play(() => {
+    Hunt { id, ann, ed, .. } = lamp_hunt()
+    mark_tip(ann, id, 4)
+    closed = "This has been found, so the poster is closed."
+    expect mark_tip(ann, id, 6) fails e and e.message == closed
+    expect set_reward(ann, id, 30.00) fails e and e.message == closed
+    expect ann.send(Server.posters.call_off(id)) fails e and e.message == closed
+    expect ann.send(Server.posters.reopen(id)) fails e and e.message == closed
+    expect add_tip(ed, id) fails e and e.message == closed
+    expect edit_tip(ed, id, 4) fails e and e.message == closed
+    expect retract_tip(ed, id, 4) fails e and e.message == closed
+    expect shares_of(ann, id) == ["ed 20.00"]
+  })
+}
+
+test "of two tips that are marked at once, just one wins" with scenarios {
+  play(() => {
+    Hunt { id, ann, .. } = lamp_hunt()
+    both = [marking(ann, id, 4), marking(ann, id, 6)]
+    simulate(only: [], () => {
+      replies = tasks.map_index(2, i => ann.post_call(both[i]))
+      expect replies.count(reply => reply.status() == 200) == 1
+    })
+  })
+}
+
+test "a find is saved whole, even if the server crashes or its disk fails" with scenarios {
+  set_time_limit(2m)
+  play(() => {
+    Hunt { id, ann, .. } = lamp_hunt()
+    (same_call, call) = (ann.with_header("idempotency-key", "k1"), marking(ann, id, 6))
+    _ = simulate(() => same_call.post_call(call))
+    same_call.send(call)
+    expect shares_of(ann, id) == ["cy 6.66", "bo 6.68", "di 6.66"]
+  })
+}
