@@ -91,6 +91,22 @@ body { background: var(--wall) }
 .pin { display: inline-grid; flex: none; place-items: center; min-width: 1.6rem; height: 1.6rem; border: 2px solid var(--paper-edge); border-radius: 1rem; background: var(--paper); font-size: 0.78rem; font-weight: 700 }
 .locked { display: inline-flex; gap: 0.25rem; align-items: center }
 
+/* A trail is a red string through its tips' pins. */
+.pin.on-trail { border-color: var(--string); background: var(--string); color: var(--paper) }
+.trail { padding: 0; list-style: none }
+.trail > li { display: flex; gap: 0.75rem; margin: 0; overflow-wrap: anywhere }
+.trail > li:not(:last-child) { padding-bottom: 1rem; background: linear-gradient(var(--string) 0 0) calc(0.8rem - 1.5px) 0 / 3px 100% no-repeat }
+.trail > li > div { display: grid; gap: 0.2rem }
+.trail .facts { font-weight: 600 }
+.shares { display: grid; grid-template-columns: repeat(auto-fill, minmax(11.5rem, 1fr)); gap: 0.5rem; padding: 0; list-style: none }
+.shares > li { display: flex; gap: 0.6rem; margin: 0; padding: 0.6rem 0.7rem; border: 1px dashed var(--paper-edge); border-radius: var(--radius); background: var(--paper); overflow-wrap: anywhere }
+.shares div { display: grid; align-content: start; justify-items: start }
+.shares strong { font: 700 1.25rem/1.3 var(--font-heading) }
+.thanks { padding: 0.75rem 1rem; border-radius: var(--radius); background: var(--success-soft); font-style: italic }
+.mark-dialog { width: 42rem }
+.mark-dialog h2 { outline: none }
+#winning-trail { scroll-margin: 5rem }
+
 @media (max-width: 56rem) {
   .thread { --indent: 0.6rem }
   .poster-layout { grid-template-columns: minmax(0, 1fr) }

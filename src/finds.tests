@@ -1,5 +1,6 @@
 import tasks
-import server/scenarios { TestClient }
+import test_tabs { css }
+import server/scenarios { TestClient, becomes_true, wait }
 import ./account { joined }
 import ./main { play }
 import ./posters { page_of, posted, set_reward }
@@ -110,5 +111,53 @@ test "a find is saved whole, even if the server crashes or its disk fails" with 
     _ = simulate(() => same_call.post_call(call))
     same_call.send(call)
     expect shares_of(ann, id) == ["cy 6.66", "bo 6.68", "di 6.66"]
+  })
+}
+
+// ## Through the page
+
+test "a seeker sees the trail and the shares, both before and after marking a tip"
+    with scenarios, test_tabs {
+  play(() => {
+    Hunt { id, ann, ed, .. } = lamp_hunt()
+    (seeker, onlooker) = (ann.open_tab("/posters/{id}"), ed.open_tab("/posters/{id}"))
+    expect not onlooker.is_visible("Tip 6 worked")
+    seeker.click("Tip 6 worked")
+    expect seeker.is_visible("You'll owe $20.00")
+    expect_trail_to_tip_6(seeker, "dialog")
+
+    seeker.type("A word of thanks (optional)", "It fits!")
+    seeker.click("Yes, I found it")
+    expect seeker.is_visible("What you owe") and seeker.count(css(".tip button, dialog")) == 0
+    expect_trail_to_tip_6(seeker, "#winning-trail")
+
+    expect becomes_true(3s, () => onlooker.is_visible("What ann owes"))
+    expect onlooker.is_visible("“It fits!” — ann") and onlooker.count(css(".tip button")) == 0
+    expect_trail_to_tip_6(onlooker, "#winning-trail")
+  })
+}
+
+fn expect_trail_to_tip_6(tab: test_tabs.BrowserTab, inside: Str) {
+  expect tab.texts(css("{inside} .trail p")) == [
+    "cy started the trail", "Try the market",
+    "bo built on that", "On Sundays",
+    "di built on that", "Near the gate",
+    "bo tracked it down", "It's stall 4",
+  ]
+  expect tab.texts(css("{inside} .shares :is(.name, strong, small)"))
+    == ["cy", "$6.66", "bo", "$6.68", "with the leftover 2¢", "di", "$6.66"]
+}
+
+test "a seeker is stopped once if the tip is edited while they decide" with scenarios, test_tabs {
+  play(() => {
+    Hunt { id, ann, ed, .. } = lamp_hunt()
+    tab = ann.open_tab("/posters/{id}")
+    tab.click("Tip 4 worked")
+    edit_tip(ed, id, 4)
+    wait(3s)
+    tab.click("Yes, I found it")
+    expect tab.has_text(css("body"), "has changed since") and shares_of(ann, id).is_empty()
+    tab.click("Yes, I found it")
+    expect shares_of(ann, id) == ["ed 20.00"]
   })
 }

@@ -1,5 +1,6 @@
 // One poster, with its tips beside it.
 import ../../src/poster_page
+import ./find_views { WinningTrail }
 import ./layout { Shell }
 import ./poster_sheet { PosterSheet, SeekerButtons }
 import ./tip_list { TipList }
@@ -15,6 +16,7 @@ view PosterScreen(id: Text) at "/posters/{id}" in Shell {
         <SeekerButtons poster={@poster}/>
       </div>
       <div class="stack tips">
+        if @poster.find is some(find) { <WinningTrail poster={@poster} find={find}/> }
         <TipList poster={@poster}/>
       </div>
     </div>

@@ -1,7 +1,8 @@
 // Arranges a poster's tips by what builds on what. `tips` is always all of them, in order of
 // number.
+import ../../share/split { split }
 import ../../share/trail { trail_to }
-import ../../src/poster_page { ShownTip }
+import ../../src/poster_page { PosterPage, ShownShare, ShownTip }
 
 // `depth` is how many tips lead up to this one.
 pub data Threaded { key number: Int, depth: Int }
@@ -13,6 +14,21 @@ pub fn threaded(parents: [Int?]) -> List<Threaded> {
 }
 
 pub fn parents_of(tips: [ShownTip]) -> List<Int?> { tips.map(tip => tip.parent) }
+
+// The tips from the start of a trail to tip `last`.
+pub fn trail(tips: [ShownTip], last: Int) -> List<ShownTip> {
+  trail_to(last, parents_of(tips)).map(number => tips[number - 1])
+}
+
+pub fn shares_if_marked(poster: PosterPage, last: Int) -> List<ShownShare> {
+  steps = trail(poster.tips, last)
+  names = Map.of(steps, tip => (tip.author_id, tip.author))
+  split(poster.details.reward, steps.map(tip => tip.author_id)).map(share => ShownShare {
+    person_id: share.person_id,
+    name: names.get(share.person_id) else panic("each share is for someone on the trail"),
+    amount: share.amount,
+  })
+}
 
 test "a late tip is listed under the one that it builds on" {
   places = threaded([none, none, 1, 1, 3]).map(it => (it.number, it.depth))

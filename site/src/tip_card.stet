@@ -6,6 +6,7 @@ import widgets/relative_time { RelativeTime }
 import ../../share/lead { Lead }
 import ../../src/poster_page { PosterPage, ShownTip }
 import ../../src/tips { Quote }
+import ./find_views { MarkDialog }
 import ./tip_forms { NewTipForm, TipEditor }
 import ./wording { dollars }
 
@@ -75,6 +76,7 @@ pub view LeadText(lead: Lead) {
 
 view TipButtons(poster: PosterPage, tip: ShownTip, edit mode: Mode) {
   live decision = calls.deciding_on(Quote { number: tip.number, lead: tip.lead })
+  var is_marking = false
 
   fn retract() {
     is_sure = await dialog.confirm(
@@ -87,6 +89,11 @@ view TipButtons(poster: PosterPage, tip: ShownTip, edit mode: Mode) {
   }
 
   <footer>
+    if tip.actions.has(:judge) {
+      <button class="small" aria-label="Tip {tip.number} worked" on.click={@is_marking = true}>
+        <Icon name={icons.circle_check}/>"This one worked"
+      </button>
+    }
     if tip.actions.has(:build_on) {
       <button class="small" aria-label="Build on tip {tip.number}" on.click={@mode = :building_on}>
         <Icon name={icons.corner_down_right}/>"Build on this"
@@ -101,4 +108,7 @@ view TipButtons(poster: PosterPage, tip: ShownTip, edit mode: Mode) {
       </button>
     }
   </footer>
+  if @is_marking {
+    <MarkDialog poster={poster} tip={tip} on.close={@is_marking = false}/>
+  }
 }

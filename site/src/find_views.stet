@@ -1,0 +1,56 @@
+// Marking the tip that worked, and what a poster shows afterwards.
+import calls
+import widgets/dialog
+import widgets/relative_time { RelativeTime }
+import ../../src/finds { Choice }
+import ../../src/poster_page { PosterPage, ShownFind, ShownTip }
+import ../../src/tips { Quote }
+import ./layout { Field }
+import ./threads
+import ./trail_views { ShareList, TrailSteps }
+import ./wording { dollars }
+
+pub view MarkDialog(poster: PosterPage, tip: ShownTip, on.close) {
+  live decision = calls.deciding_on(Choice {
+    tip: Quote { number: tip.number, lead: tip.lead },
+    reward: poster.details.reward,
+  })
+
+  <dialog.Dialog class="mark-dialog" aria-label="Mark the tip that worked" on.close={on.close()}>
+    <form
+      on.submit={
+        await Server.finds.mark(poster.id, @decision.seen, form)
+        await on.close()
+        Window.scroll_to("winning-trail")
+      }
+    >
+      <h2 tabindex="-1" autofocus>"Did tip {tip.number} lead you to it?"</h2>
+      <TrailSteps trail={threads.trail(poster.tips, tip.number)}/>
+      <h3>"You'll owe {dollars(poster.details.reward)}"</h3>
+      <ShareList shares={threads.shares_if_marked(poster, tip.number)}/>
+      <Field label="A word of thanks (optional)" name="thanks"/>
+      <p class="muted">"This closes the poster, and can't be undone."</p>
+      <footer>
+        <button class="primary">"Yes, I found it"</button>
+        <button type="button" on.click={on.close()}>"Not yet"</button>
+      </footer>
+    </form>
+  </dialog.Dialog>
+}
+
+pub view WinningTrail(poster: PosterPage, find: ShownFind) {
+  <section id="winning-trail" class="card stack">
+    <div class="row">
+      <h2>"The winning trail"</h2>
+      <span class="small-print end">"Found " <RelativeTime at={find.found_at} is_past/></span>
+    </div>
+    <TrailSteps trail={threads.trail(poster.tips, find.tip)}/>
+    if not find.thanks.is_blank() {
+      <p class="thanks typed">"“{find.thanks}” — {poster.seeker}"</p>
+    }
+    <h3>
+      if poster.is_mine { "What you owe" } else { "What {poster.seeker} owes" }
+    </h3>
+    <ShareList shares={find.shares}/>
+  </section>
+}
