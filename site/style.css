@@ -8,15 +8,21 @@
   --font-size: 15px;
   --radius: 6px;
   --wall: light-dark(#f7f1e6, #191512);
+  --secondary: light-dark(#ece2cf, #352d24);
   --paper: light-dark(#fffaeb, #2c251c);
   --paper-edge: light-dark(#d9c7a0, #574932);
   --paper-ink: light-dark(#35251a, #f1e4c9);
+  --cork: light-dark(#eee0c3, #241e16);
+  --twine: light-dark(#a08b63, #7d6b4c);
   --string: light-dark(#b8321c, #f0836b);
 }
 
 body { background: var(--wall) }
 .brand { font-family: var(--font-heading); letter-spacing: 0.1em; text-transform: uppercase }
 .account-menu .wide-only { max-width: 12rem; overflow: hidden; text-overflow: ellipsis }
+
+/* These space their parts with a gap. */
+:where(.poster, .tip, .trail div, .mark-dialog form) > * { margin-block: 0 }
 
 /* Forms */
 .pair { display: grid; grid-template-columns: repeat(auto-fit, minmax(9rem, 1fr)); gap: 1rem; align-items: start }
@@ -102,10 +108,29 @@ body { background: var(--wall) }
 .shares > li { display: flex; gap: 0.6rem; margin: 0; padding: 0.6rem 0.7rem; border: 1px dashed var(--paper-edge); border-radius: var(--radius); background: var(--paper); overflow-wrap: anywhere }
 .shares div { display: grid; align-content: start; justify-items: start }
 .shares strong { font: 700 1.25rem/1.3 var(--font-heading) }
+.shares small { color: var(--muted-foreground); font-size: 0.78rem }
 .thanks { padding: 0.75rem 1rem; border-radius: var(--radius); background: var(--success-soft); font-style: italic }
 .mark-dialog { width: 42rem }
 .mark-dialog h2 { outline: none }
 #winning-trail { scroll-margin: 5rem }
+
+/* The map of trails. Its pins are placed by their middles. */
+.corkboard {
+  position: relative;
+  max-height: 24rem;
+  overflow: auto;
+  border: 1px solid var(--paper-edge);
+  border-radius: var(--radius);
+  background: radial-gradient(var(--paper-edge) 1px, transparent 1px) 0 0 / 12px 12px local var(--cork);
+}
+.corkboard > svg { display: block; max-width: none }
+.corkboard > svg path { fill: none; stroke: var(--twine); stroke-width: 2; stroke-linejoin: round }
+.corkboard > svg .on-trail { stroke: var(--string); stroke-width: 4 }
+.corkboard .origin { position: absolute; display: grid; place-items: center; width: 30px; height: 38px; background: var(--paper); box-shadow: 0 1px 3px #0006; translate: -50% -50% }
+.corkboard button { position: absolute; display: grid; gap: 0; justify-items: center; width: 84px; padding: 0; background: none; opacity: 1; translate: -50% -16px }
+.corkboard .pin { min-width: 32px; height: 32px; box-shadow: 0 1px 3px #0006; font-size: 0.9rem }
+.corkboard :is([aria-pressed=true], :enabled:hover) .pin { outline: 2px solid var(--string); outline-offset: 1px }
+.corkboard .name { max-width: 84px; margin-top: 2px; overflow: hidden; color: var(--paper-ink); font-size: 0.75rem; text-overflow: ellipsis; white-space: nowrap }
 
 @media (max-width: 56rem) {
   .thread { --indent: 0.6rem }

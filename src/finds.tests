@@ -161,3 +161,26 @@ test "a seeker is stopped once if the tip is edited while they decide" with scen
     expect shares_of(ann, id) == ["ed 20.00"]
   })
 }
+
+test "the map lights the trail that's picked, and says what it would pay"
+    with scenarios, test_tabs {
+  play(() => {
+    Hunt { id, ann, ed, .. } = lamp_hunt()
+    tab = ed.open_tab("/posters/{id}")
+    (lit, shares) =
+      (css(".corkboard .pin.on-trail"), css("#trail-map .shares :is(.name, strong, small)"))
+    expect tab.texts(lit) == ["1", "2", "5", "6", "7"]
+      and tab.count(css(".corkboard > svg path")) == 7
+    expect tab.texts(shares) == ["cy", "$5.00", "bo", "$5.00", "di", "$5.00", "ed", "$5.00"]
+
+    tab.click("Trail to tip 3, by ed")
+    expect tab.texts(lit) == ["1", "3"] and tab.texts(shares) == ["cy", "$10.00", "ed", "$10.00"]
+
+    // Tip 1 is in the first column and row, and tip 3 in the second of each.
+    expect tab.count(css("path.on-trail")) == 2
+    expect tab.attribute(css("path.on-trail:last-of-type"), "d") == "M 126 30 h 48 V 92 H 222"
+
+    mark_tip(ann, id, 4)
+    expect becomes_true(3s, () => tab.texts(lit) == ["4"]) and tab.texts(shares).is_empty()
+  })
+}

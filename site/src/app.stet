@@ -34,7 +34,7 @@ view Welcome() {
       <p class="masthead">"Wanted"</p>
       <p class="title">"With a reward"</p>
       <ol>
-        <li><strong>"Post"</strong>" the thing you can't find, and name a small reward."</li>
+        <li><strong>"Post."</strong>" Say what you can't find, and name a small reward."</li>
         <li><strong>"Tip."</strong>" One person's hunch becomes another's shop name and price."</li>
         <li><strong>"Share."</strong>" Everyone on the trail that worked gets an equal part."</li>
       </ol>

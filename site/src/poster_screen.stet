@@ -4,6 +4,7 @@ import ./find_views { WinningTrail }
 import ./layout { Shell }
 import ./poster_sheet { PosterSheet, SeekerButtons }
 import ./tip_list { TipList }
+import ./trail_map { TrailMap }
 
 view PosterScreen(id: Text) at "/posters/{id}" in Shell {
   live poster = await Server.poster_page.get(id)
@@ -17,6 +18,7 @@ view PosterScreen(id: Text) at "/posters/{id}" in Shell {
       </div>
       <div class="stack tips">
         if @poster.find is some(find) { <WinningTrail poster={@poster} find={find}/> }
+        if not @poster.tips.is_empty() { <TrailMap poster={@poster}/> }
         <TipList poster={@poster}/>
       </div>
     </div>

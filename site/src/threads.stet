@@ -4,13 +4,31 @@ import ../../share/split { split }
 import ../../share/trail { trail_to }
 import ../../src/poster_page { PosterPage, ShownShare, ShownTip }
 
-// `depth` is how many tips lead up to this one.
-pub data Threaded { key number: Int, depth: Int }
+// `depth` is how many tips lead up to this one. The rows are those of the map, where the poster
+// itself is in row 0.
+pub data Threaded { key number: Int, depth: Int, row: Int, parent_row: Int }
 
-// Puts each tip just ahead of all that has grown from it, with older branches first.
+// Puts each tip just ahead of all that has grown from it, with older branches first. The first tip
+// that builds on another stays in its row, and each later branch begins a new one.
 pub fn threaded(parents: [Int?]) -> List<Threaded> {
-  trails = List.filled_by(parents.size, i => trail_to(i + 1, parents))
-  trails.sorted().map(trail => Threaded { number: trail[trail.size - 1], depth: trail.size - 1 })
+  var places = List<Threaded>(), rows = List.filled(parents.size, 0), row = 0
+  for numbers in List.filled_by(parents.size, i => trail_to(i + 1, parents)).sorted() {
+    depth = numbers.size - 1
+    number = numbers[depth]
+    if places.last() is some(previous) and depth <= previous.depth { row += 1 }
+    rows[number - 1] = row
+    parent_row = if parents[number - 1] is some(parent) { rows[parent - 1] } else { 0 }
+    places.push(Threaded { number, depth, row, parent_row })
+  }
+
+  places
+}
+
+// Returns the tip that was picked, or else the one with the longest trail, out of those that could
+// still be marked.
+pub fn tip_to_preview(tips: [ShownTip], places: [Threaded], picked: Int?) -> Int? {
+  candidates = places.filter(place => tips[place.number - 1].lead is not none)
+  candidates.max_by(place => (picked == place.number, place.depth, place.number))?.number
 }
 
 pub fn parents_of(tips: [ShownTip]) -> List<Int?> { tips.map(tip => tip.parent) }
@@ -33,4 +51,9 @@ pub fn shares_if_marked(poster: PosterPage, last: Int) -> List<ShownShare> {
 test "a late tip is listed under the one that it builds on" {
   places = threaded([none, none, 1, 1, 3]).map(it => (it.number, it.depth))
   expect places == [(1, 0), (3, 1), (5, 2), (4, 1), (2, 0)]
+}
+
+test "each branch has a row of its own, and starts from its parent's" {
+  places = threaded([none, none, 1, 1, 2, 2]).map(it => (it.number, it.parent_row, it.row))
+  expect places == [(1, 0, 0), (3, 0, 0), (4, 0, 1), (2, 0, 2), (5, 2, 2), (6, 2, 3)]
 }

@@ -52,7 +52,7 @@ view TipHeader(tip: ShownTip) {
     if tip.standing is :built_on {
       <span
         class="small-print locked end"
-        title="Someone has built on this tip, so it can't be edited."
+        data-tip="Someone has built on this tip, so it can't be edited."
       >
         <Icon name={icons.lock}/>"Locked"
       </span>

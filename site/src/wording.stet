@@ -8,3 +8,9 @@ pub fn dollars(amount: Usd) -> Text { locale.money(amount, "USD") }
 pub fn short_dollars(amount: Usd) -> Text {
   if amount.units % 100 == 0 { locale.money(amount, "USD", decimals: 0) } else { dollars(amount) }
 }
+
+// The start of a text that may be long.
+pub fn excerpt(text: Str) -> Text {
+  start = text.first_bytes(140)
+  if start.size < text.size { "{start}…" } else { text }
+}
