@@ -8,7 +8,7 @@
   --font-size: 15px;
   --radius: 6px;
   --wall: light-dark(#f7f1e6, #191512);
-  --secondary: light-dark(#ece2cf, #352d24);
+  --secondary: light-dark(#f1e7d5, #322a22);
   --paper: light-dark(#fffaeb, #2c251c);
   --paper-edge: light-dark(#d9c7a0, #574932);
   --paper-ink: light-dark(#35251a, #f1e4c9);
@@ -136,6 +136,9 @@ body { background: var(--wall) }
   .thread { --indent: 0.6rem }
   .poster-layout { grid-template-columns: minmax(0, 1fr) }
 }
+
+/* Rewards */
+.payment-buttons { display: flex; gap: 0.25rem; justify-content: end }
 
 /* Signing in */
 .welcome { display: flex; flex-wrap: wrap; gap: 2rem 4rem; place-content: center; align-items: center; min-height: 100dvh; padding: 2rem 1rem }

@@ -3,7 +3,7 @@
 // the server would allow.
 import calls
 import server/backend { User }
-import ./state { Poster, Stage, State, Tip }
+import ./state { Payment, Poster, Stage, State, Tip }
 
 // ## Posters
 
@@ -92,4 +92,39 @@ pub fn check_room_for_tip(db: State, user: User, id: Str) {
       "You've added {max_tips_each} tips here, which is the most that anyone may."
     )
   }
+}
+
+// ## Payments
+
+// What a user has to do with a share.
+pub type Party = seeker | payee | outsider
+
+pub fn party(user: User, on: Poster, payee_id: Str) -> Party {
+  if is_seeker(user, on) { :seeker } else if payee_id == user.id { :payee } else { :outsider }
+}
+
+table payment_refusal(who: Party, was: Payment, now: Payment) -> Str? {
+  :outsider | _         | _         => "That share is between two other people."
+  _         | :received | _         => "That share has already been received."
+  :seeker   | _         | :received => "Only the person it's owed to can say that it arrived."
+  :payee    | _         | :sent     => "Only the seeker can say that it was sent."
+  _         | _         | _         => none
+}
+
+pub fn next_payments(who: Party, was: Payment) -> List<Payment> {
+  Payment.all.filter(now => now != was and payment_refusal(who, was, now) is none)
+}
+
+// Returns how far a share's payment has got, if `user` may change that to `wanted`.
+pub fn payment(db: State, user: User, id: Str, payee_id: Str, wanted: Payment) -> Payment {
+  on = db.posters.get(id) else fail calls.not_found("There's no such poster.")
+  shares = on.shares()
+  share = shares.first_where(it => it.person_id == payee_id)
+    else fail calls.not_found("There's no such share.")
+  saved = db.payment_of(id, share)
+  if payment_refusal(party(user, on, payee_id), saved, wanted) is some(reason) {
+    fail calls.forbidden(reason)
+  }
+
+  saved
 }

@@ -3,6 +3,7 @@ import server/scenarios { TestClient, anonymous }
 import server/two_worlds
 import ./account { joined, signed_in }
 import ./finds { mark_tip }
+import ./ledger { debt_to, say }
 import ./main { play }
 import ./people { invited }
 import ./posters { posted }
@@ -75,4 +76,5 @@ fn use_the_board(seeker: TestClient, tipster: TestClient) {
   found_id = posted(seeker)
   add_tip(tipster, found_id)
   mark_tip(seeker, found_id, 1)
+  say(seeker, debt_to(tipster), :sent)
 }

@@ -5,7 +5,7 @@ import ../share/lead { Lead }
 import ../share/money { Usd }
 import ./access { Standing, TipAction }
 import ./account
-import ./state { Find, Poster, Stage, State, Tip, TipKey }
+import ./state { Find, Payment, Poster, Stage, State, Tip, TipKey }
 
 pub data ShownTip {
   key number: Int,
@@ -19,7 +19,8 @@ pub data ShownTip {
   actions: List<TipAction>,  // What this user may do with it.
 }
 
-pub data ShownShare { key person_id: Text, name: Text, amount: Usd }
+// `payment` is none for a share that's only being previewed.
+pub data ShownShare { key person_id: Text, name: Text, amount: Usd, payment: Payment? = none }
 pub data ShownFind { tip: Int, shares: List<ShownShare>, thanks: Text, found_at: Moment }
 
 pub data PosterPage {
@@ -47,7 +48,7 @@ export query get(user: User, db: State, id: Text) -> PosterPage {
     posted_at: poster.posted_at,
     edited_at: poster.edited_at,
     tips: db.tips.all().under(id).map(row => shown_tip(db, user, poster, row.key(), row.value())),
-    find: poster.find().map(find => shown_find(db, find)),
+    find: poster.find().map(find => shown_find(db, id, find)),
     is_mine: access.is_seeker(user, poster),
     may_add_tip: access.may(user, poster, :add_tip),
     may_manage: access.may(user, poster, :manage),
@@ -71,11 +72,12 @@ fn shown_tip(db: State, user: User, poster: Poster, key: TipKey, tip: Tip) -> Sh
   }
 }
 
-fn shown_find(db: State, find: Find) -> ShownFind {
+fn shown_find(db: State, id: Str, find: Find) -> ShownFind {
   shares = find.shares.map(share => ShownShare {
     person_id: share.person_id,
     name: account.name_of(db, share.person_id),
     amount: share.amount,
+    payment: db.payment_of(id, share),
   })
 
   ShownFind { tip: find.tip, shares, thanks: find.thanks, found_at: find.found_at }

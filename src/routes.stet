@@ -5,6 +5,7 @@ import ./account
 import ./account_mail
 import ./board
 import ./finds
+import ./ledger
 import ./people
 import ./poster_page
 import ./posters
@@ -24,6 +25,7 @@ pub fn add(edit router: backend.Router) {
   account.add_routes(edit router)
   board.add_routes(edit router)
   finds.add_routes(edit router)
+  ledger.add_routes(edit router)
   people.add_routes(edit router)
   poster_page.add_routes(edit router)
   posters.add_routes(edit router)

@@ -10,7 +10,7 @@ pub State is saved_state.Stored {
 
   fn rules(before: State, after: State, edit tx: saved_state.Tx) {
     // A new table won't compile until it's listed here.
-    State { names, posters, tips: _ } = after
+    State { names, posters, tips: _, payments: _ } = after
 
     only_own_name = names.all_changes(before.names, (member_id, _, _) => member_id == tx.user_id)
     tx.guard_rule(
@@ -64,6 +64,12 @@ pub State is saved_state.Stored {
 
     final_finds = tx.keeps_rule("a find is final", finds_hold(before, after))
     proved require final_finds
+
+    honest_payments = tx.keeps_rule(
+      "a seeker sends a share, and its payee receives it for good",
+      payments_are_by_parties(before, after, tx.user_id),
+    )
+    proved require honest_payments
   }
 }
 
@@ -128,5 +134,17 @@ fn finds_hold(before: State, after: State) -> Bool {
   after.posters.all_changes(before.posters, (_, old_poster, new_poster) => {
     (some(was), some(now)) = (old_poster, new_poster) else return true
     was.status is not :found(_) or (now.status == was.status and now.details == was.details)
+  })
+}
+
+fn payments_are_by_parties(before: State, after: State, user_id: Str) -> Bool {
+  after.payments.all_changes(before.payments, ((id, payee_id), was, now) => {
+    if was is some(:received) { return false }
+    is_seeker = before.posters.get(id)?.seeker_id == user_id
+    match now else :owed {
+      :sent => is_seeker
+      :received => payee_id == user_id
+      :owed => is_seeker or payee_id == user_id
+    }
   })
 }

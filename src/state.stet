@@ -46,6 +46,18 @@ pub fn Poster.find(self) -> Find? {
   if @status is :found(find) { find } else { none }
 }
 
+pub fn Poster.shares(self) -> List<Share> { @find()?.shares else [] }
+
+// A poster's parties are its seeker, and everyone who has a share of its reward.
+pub data PosterIndexes { party: store.Index<Text> }
+
+pub PosterIndexes is store.Indexes<Text, Poster> {
+  fn add_keys(edit self, _id: Text, poster: Poster) {
+    @party.add(poster.seeker_id)
+    for share in poster.shares() { @party.add(share.person_id) }
+  }
+}
+
 // A tip's poster, and its number there. A poster's tips are numbered from 1.
 pub type TipKey = (Text, Int)
 
@@ -72,13 +84,18 @@ pub TipIndexes is store.Indexes<TipKey, Tip> {
   }
 }
 
+pub type Payment = owed | sent | received
+
 pub type State {
   // By user id. Show these to others, and not email addresses.
   pub names: store.Table<Text, UserName> = store.Table(),
 
   // By id, which puts the oldest first.
-  pub posters: store.Table<Text, Poster> = store.Table(),
+  pub posters: store.Table<Text, Poster, store.InMemory, PosterIndexes> = store.Table(),
   pub tips: store.Table<TipKey, Tip, store.InMemory, TipIndexes> = store.Table(),
+
+  // By poster and payee. A share that has no row here is owed.
+  pub payments: store.Table<(Text, Text), Payment> = store.Table(),
 }
 
 pub State is store.Tables
@@ -87,6 +104,10 @@ pub State is store.Tables
 pub fn State.tips_of(self, id: Str) -> List<Tip> { @tips.all().under(id).values() }
 
 pub fn State.is_built_on(self, key: TipKey) -> Bool { @tips.count_by(it => it.parent, key) > 0 }
+
+pub fn State.payment_of(self, id: Str, share: Share) -> Payment {
+  @payments.get((id, share.person_id)) else :owed
+}
 
 pub const database = saved_state.Database<State>.new()
 

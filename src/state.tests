@@ -137,3 +137,18 @@ test "a find is final" {
   expect broken_rule(found, "ann", db => change_lamp(edit db, it => { it.details.reward = 11.00 }))
     == "a find is final"
 }
+
+fn pay_bo(edit db: State, payment: Payment) { db.payments.put(("lamp", "bo"), payment) }
+
+test "a seeker sends a share, and its payee receives it for good" {
+  rule = "a seeker sends a share, and its payee receives it for good"
+  var found = sample_after(settle_fairly)
+  expect broken_rule(found, "ann", db => pay_bo(edit db, :sent)) is none
+  expect broken_rule(found, "bo", db => pay_bo(edit db, :received)) is none
+  expect broken_rule(found, "bo", db => pay_bo(edit db, :sent)) == rule
+  expect broken_rule(found, "ann", db => pay_bo(edit db, :received)) == rule
+  expect broken_rule(found, "cy", :admin, db => pay_bo(edit db, :owed)) == rule
+
+  pay_bo(edit found, :received)
+  expect broken_rule(found, "bo", db => pay_bo(edit db, :owed)) == rule
+}

@@ -5,6 +5,7 @@ import site
 import ./account_screen
 import ./board_screen
 import ./layout { Layout }
+import ./ledger_screen
 import ./people_screen
 import ./poster_forms
 import ./poster_screen

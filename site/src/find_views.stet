@@ -49,8 +49,17 @@ pub view WinningTrail(poster: PosterPage, find: ShownFind) {
       <p class="thanks typed">"“{find.thanks}” — {poster.seeker}"</p>
     }
     <h3>
-      if poster.is_mine { "What you owe" } else { "What {poster.seeker} owes" }
+      if find.shares.all(share => share.payment is some(:received)) {
+        "Paid in full"
+      } else if poster.is_mine {
+        "What you owe"
+      } else {
+        "What {poster.seeker} owes"
+      }
     </h3>
     <ShareList shares={find.shares}/>
+    if poster.is_mine and find.shares.any(share => share.payment is some(:owed)) {
+      <div><a class="button primary" href="/rewards">"Settle up"</a></div>
+    }
   </section>
 }

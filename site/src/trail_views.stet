@@ -1,6 +1,7 @@
 // A trail of tips, and what each person on it gets.
 import avatar { Avatar }
 import ../../src/poster_page { ShownShare, ShownTip }
+import ../../src/state { Payment }
 import ./tip_card { LeadText }
 import ./wording { dollars }
 
@@ -40,6 +41,7 @@ pub view ShareList(shares: [ShownShare]) {
         <div>
           <span class="name">{share.name}</span>
           <strong>{dollars(share.amount)}</strong>
+          if share.payment is some(payment) { <PaymentBadge payment={payment}/> }
           if share.amount > equal_part {
             <small>"with the leftover {(share.amount - equal_part).units}¢"</small>
           }
@@ -47,4 +49,12 @@ pub view ShareList(shares: [ShownShare]) {
       </li>
     }
   </ul>
+}
+
+pub view PaymentBadge(payment: Payment) {
+  match payment {
+    :owed => <span class="badge warning">"Owed"</span>
+    :sent => <span class="badge">"Sent"</span>
+    :received => <span class="badge success">"Received"</span>
+  }
 }

@@ -1,0 +1,56 @@
+// What a member owes and is owed. They pay each other outside the app, and keep track of it here.
+import calls { Seen }
+import fields
+import server/backend { User }
+import ../share/money { Usd }
+import ../share/split { Share }
+import ./access
+import ./account
+import ./state { Payment, Poster, State }
+
+// A share, and how far its payment has got.
+pub data Debt { poster_id: Text, payee_id: Text, payment: Payment }
+
+// `person` is the other party, and `may_become` is what this user may say about the payment.
+pub data Entry { debt: Debt, title: Text, person: Text, amount: Usd, may_become: List<Payment> }
+
+pub Debt is fields.Fields
+pub Entry is fields.Fields
+
+// The newest posters come first.
+pub data Ledger { to_pay: List<Entry> = [], to_collect: List<Entry> = [] }
+
+export query mine(user: User, db: State) -> Ledger {
+  var ledger = Ledger {}
+  for row in db.posters.all_with_key(it => it.party, user.id).reversed() {
+    (id, poster) = (row.key(), row.value())
+    for share in poster.shares() {
+      match access.party(user, poster, share.person_id) {
+        :seeker => ledger.to_pay.push(entry(db, user, id, poster, share))
+        :payee => ledger.to_collect.push(entry(db, user, id, poster, share))
+        :outsider => {}
+      }
+    }
+  }
+
+  ledger
+}
+
+fn entry(db: State, user: User, id: Str, poster: Poster, share: Share) -> Entry {
+  party = access.party(user, poster, share.person_id)
+  payment = db.payment_of(id, share)
+  Entry {
+    debt: Debt { poster_id: id, payee_id: share.person_id, payment },
+    title: poster.details.title,
+    person: account.name_of(db, if party is :seeker { share.person_id } else { poster.seeker_id }),
+    amount: share.amount,
+    may_become: access.next_payments(party, payment),
+  }
+}
+
+export mutation record(user: User, edit db: State, seen: Seen<Debt>, payment: Payment) {
+  Debt { poster_id, payee_id, .. } = seen.value
+  saved = access.payment(db, user, poster_id, payee_id, payment)
+  seen.check_unchanged(Debt { poster_id, payee_id, payment: saved })
+  db.payments.put((poster_id, payee_id), payment)
+}
