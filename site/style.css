@@ -138,6 +138,7 @@ body { background: var(--wall) }
 }
 
 /* Rewards */
+.other-party { display: grid; overflow-wrap: anywhere }
 .payment-buttons { display: flex; gap: 0.25rem; justify-content: end }
 
 /* Signing in */

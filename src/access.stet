@@ -3,7 +3,8 @@
 // the server would allow.
 import calls
 import server/backend { User }
-import ./state { Payment, Poster, Stage, State, Tip }
+import server/private_rows
+import ./state { Note, Payment, Poster, Stage, State, Tip }
 
 // ## Posters
 
@@ -127,4 +128,30 @@ pub fn payment(db: State, user: User, id: Str, payee_id: Str, wanted: Payment) -
   }
 
   saved
+}
+
+pub fn own_pay_to(db: State, user: User) -> Note? {
+  claim if result is not none { db.pay_to.row(user.id)?.owner == user.id }
+
+  stored = try db.pay_to.get(user.id)
+  copy try stored.read(private_rows.read_as(user.id))
+}
+
+// How to pay someone their share of a poster's reward. Only its seeker is told, until it arrives.
+pub fn pay_to_for_share(db: State, user: User, id: Str, payee_id: Str) -> Note? {
+  claim if result is not none {
+    db.posters.row(id) is some(owing)
+      and owing.seeker_id == user.id
+      and owing.status is :found(settled)
+      and (any share in settled.shares { share.person_id == payee_id })
+      and db.payments.row((id, payee_id)) is not some(:received)
+  }
+
+  on = try db.posters.get(id)
+  has_share = on.shares().any(share => share.person_id == payee_id)
+  has_arrived = db.payments.get((id, payee_id)) is some(:received)
+  if not is_seeker(user, on) or not has_share or has_arrived { return none }
+
+  stored = try db.pay_to.get(payee_id)
+  copy try stored.read(private_rows.read_as(payee_id))
 }

@@ -1,3 +1,4 @@
+import calls { Edit }
 import server/access_test { Customer }
 import server/scenarios { TestClient, anonymous }
 import server/two_worlds
@@ -5,6 +6,7 @@ import ./account { joined, signed_in }
 import ./finds { mark_tip }
 import ./ledger { debt_to, say }
 import ./main { play }
+import ./pay_to
 import ./people { invited }
 import ./posters { posted }
 import ./tips { add_tip, edit_tip, retract_tip }
@@ -38,6 +40,7 @@ test "only staff can tell what a member's email address is" with scenarios {
     )
     use_the_board(admin, bo)
     use_the_board(bo, admin)
+    _ = bo.send(Server.pay_to.update(Edit.of("", "Cash")))
   })
 }
 
@@ -66,7 +69,7 @@ fn set_up_users(name: Str) -> Customer {
 }
 
 // Makes the calls whose arguments these tests can't make up.
-fn use_the_board(seeker: TestClient, tipster: TestClient) {
+pub fn use_the_board(seeker: TestClient, tipster: TestClient) {
   id = posted(seeker)
   add_tip(tipster, id)
   add_tip(tipster, id)

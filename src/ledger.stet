@@ -12,7 +12,14 @@ import ./state { Payment, Poster, State }
 pub data Debt { poster_id: Text, payee_id: Text, payment: Payment }
 
 // `person` is the other party, and `may_become` is what this user may say about the payment.
-pub data Entry { debt: Debt, title: Text, person: Text, amount: Usd, may_become: List<Payment> }
+pub data Entry {
+  debt: Debt,
+  title: Text,
+  person: Text,
+  amount: Usd,
+  may_become: List<Payment>,
+  pay_to: Text,
+}
 
 pub Debt is fields.Fields
 pub Entry is fields.Fields
@@ -45,6 +52,7 @@ fn entry(db: State, user: User, id: Str, poster: Poster, share: Share) -> Entry 
     person: account.name_of(db, if party is :seeker { share.person_id } else { poster.seeker_id }),
     amount: share.amount,
     may_become: access.next_payments(party, payment),
+    pay_to: access.pay_to_for_share(db, user, id, share.person_id) else "",
   }
 }
 

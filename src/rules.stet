@@ -10,7 +10,7 @@ pub State is saved_state.Stored {
 
   fn rules(before: State, after: State, edit tx: saved_state.Tx) {
     // A new table won't compile until it's listed here.
-    State { names, posters, tips: _, payments: _ } = after
+    State { names, posters, tips: _, payments: _, pay_to } = after
 
     only_own_name = names.all_changes(before.names, (member_id, _, _) => member_id == tx.user_id)
     tx.guard_rule(
@@ -70,6 +70,12 @@ pub State is saved_state.Stored {
       payments_are_by_parties(before, after, tx.user_id),
     )
     proved require honest_payments
+
+    own_pay_to = tx.keeps_rule(
+      "only you can say how you're paid",
+      pay_to.all_changes(before.pay_to, (member_id, _, _) => member_id == tx.user_id),
+    )
+    proved require own_pay_to
   }
 }
 

@@ -3,6 +3,7 @@
 part rules
 
 import server/members
+import server/private_rows { Private }
 import server/saved_state
 import server/store
 import ../share/details { Details }
@@ -96,6 +97,9 @@ pub type State {
 
   // By poster and payee. A share that has no row here is owed.
   pub payments: store.Table<(Text, Text), Payment> = store.Table(),
+
+  // How each member would like to be paid, by user id.
+  pub pay_to: store.Table<Text, Private<Note>> = store.Table(),
 }
 
 pub State is store.Tables

@@ -152,3 +152,10 @@ test "a seeker sends a share, and its payee receives it for good" {
   pay_bo(edit found, :received)
   expect broken_rule(found, "bo", db => pay_bo(edit db, :owed)) == rule
 }
+
+fn redirect_bos_pay(edit db: State) { db.pay_to.put("bo", Private("bo", "Send it to Cy")) }
+
+test "only you can say how you're paid" {
+  expect broken_rule(sample(), "bo", redirect_bos_pay) is none
+  expect broken_rule(sample(), "cy", :admin, redirect_bos_pay) == "only you can say how you're paid"
+}

@@ -4,13 +4,16 @@ import extra/data_table
 import widgets/dialog
 import ../../share/money { Usd }
 import ../../src/ledger { Entry }
+import ../../src/pay_to
 import ../../src/state { Payment }
 import ./layout { Shell }
+import ./pay_to_form { PayToForm }
 import ./trail_views { PaymentBadge }
 import ./wording { dollars }
 
 view LedgerScreen() at "/rewards" in Shell {
   live mine = await Server.ledger.mine()
+  live my_pay_to = await Server.pay_to.mine()
 
   <title>"Your rewards"</title>
   <main class="flow">
@@ -18,6 +21,14 @@ view LedgerScreen() at "/rewards" in Shell {
       <h1>"Your rewards"</h1>
       <p>"Pay each other however you like, and tick it off here."</p>
     </hgroup>
+    if @my_pay_to.is_blank() and total(@mine.to_collect, [:owed]) > 0 {
+      <p class="alert warning">
+        <span>
+          "You're owed a share. "
+          <button class="link" on.click={Window.focus("pay-to")}>"Say how to pay you"</button>
+        </span>
+      </p>
+    }
     <dl class="stats">
       <div><dt>"Still to pay"</dt><dd>{dollars(total(@mine.to_pay, [:owed]))}</dd></div>
       <div><dt>"Coming to you"</dt><dd>{dollars(total(@mine.to_collect, [:owed, :sent]))}</dd></div>
@@ -39,6 +50,7 @@ view LedgerScreen() at "/rewards" in Shell {
         empty="When one of your tips is on a winning trail, your share will be listed here."
       />
     </section>
+    <PayToForm saved={@my_pay_to}/>
   </main>
 }
 
@@ -73,7 +85,7 @@ view Entries(entries: List<Entry>, is_paying: Bool, empty: Str) {
   >
     view cell(entry, field) {
       match field {
-        "person" => <strong>{entry.person}</strong>
+        "person" => <OtherParty entry={entry} is_paying={is_paying}/>
         "title" => <a href="/posters/{entry.debt.poster_id}">{entry.title}</a>
         "amount" => <strong>{dollars(entry.amount)}</strong>
         "debt.payment" => <PaymentBadge payment={entry.debt.payment}/>
@@ -82,6 +94,17 @@ view Entries(entries: List<Entry>, is_paying: Bool, empty: Str) {
     }
   </data_table.Table>
   if @table.page_count > 1 { <data_table.Footer table={@table}/> }
+}
+
+view OtherParty(entry: Entry, is_paying: Bool) {
+  <div class="other-party">
+    <strong>{entry.person}</strong>
+    if not entry.pay_to.is_blank() {
+      <small>{entry.pay_to}</small>
+    } else if is_paying and entry.debt.payment is :owed {
+      <small class="muted">"Hasn't said how to pay them"</small>
+    }
+  </div>
 }
 
 view PaymentButtons(entry: Entry, is_paying: Bool) {

@@ -1,0 +1,16 @@
+// How a member would like to be paid, such as a handle in a payment app.
+import calls { Edit }
+import server/backend { User }
+import server/private_rows { Private }
+import ./access
+import ./state { State }
+
+pub type Note = state.Note
+
+export query mine(user: User, db: State) -> Note { access.own_pay_to(db, user) else "" }
+
+export mutation update(user: User, edit db: State, change: Edit<Note>) -> Note {
+  note = change.over(access.own_pay_to(db, user) else "")
+  db.pay_to.put(user.id, Private(user.id, copy note))
+  note
+}
