@@ -1,4 +1,4 @@
-// What a tipster writes. A form shows the message that follows each `where`.
+// What a tipster writes, and what the seeker replies. A form shows the message after each `where`.
 import ./money { Usd }
 
 pub type TipText = Text
@@ -10,6 +10,16 @@ pub type Link = Text where is_web_address(it), "Enter a whole web address, begin
 
 // A vague lead has just its text.
 pub data Lead { text: TipText, shop: Shop = "", price: Price? = none, link: Link? = none }
+
+pub type Note = Text where it.char_count() <= 300, "Keep it to 300 characters."
+
+pub table Verdict | label: Str {
+  warm            | "Getting warm"
+  unsure          | "Not sure yet"
+  dead_end        | "Dead end"
+}
+
+pub data Reply { verdict: Verdict = :warm, note: Note = "" }
 
 pub fn is_web_address(text: Str) -> Bool {
   lower = text.trim().lower_ascii()

@@ -95,6 +95,7 @@ body { background: var(--wall) }
 .tip .facts { font-weight: 600 }
 .tip > .tip-form { margin-top: 0.25rem; padding-top: 0.75rem; border-top: 1px dashed var(--paper-edge) }
 .pin { display: inline-grid; flex: none; place-items: center; min-width: 1.6rem; height: 1.6rem; border: 2px solid var(--paper-edge); border-radius: 1rem; background: var(--paper); font-size: 0.78rem; font-weight: 700 }
+.reply { padding-inline-start: 0.75rem; border-inline-start: 3px solid var(--paper-edge); color: var(--muted-foreground); font-size: 0.92rem }
 .locked { display: inline-flex; gap: 0.25rem; align-items: center }
 
 /* A trail is a red string through its tips' pins. */

@@ -4,7 +4,8 @@
 import calls
 import server/backend { User }
 import server/private_rows
-import ./state { Note, Payment, Poster, Stage, State, Tip }
+import ../share/lead { Note }
+import ./state { Payment, Poster, Stage, State, Tip }
 
 // ## Posters
 

@@ -2,6 +2,7 @@ import calls { Edit }
 import server/access_test { Customer }
 import server/scenarios { TestClient, anonymous }
 import server/two_worlds
+import ../share/lead { Reply }
 import ./account { joined, signed_in }
 import ./finds { mark_tip }
 import ./ledger { debt_to, say }
@@ -74,6 +75,7 @@ pub fn use_the_board(seeker: TestClient, tipster: TestClient) {
   add_tip(tipster, id)
   add_tip(tipster, id)
   edit_tip(tipster, id, 1)
+  _ = seeker.send(Server.tips.reply(id, 1, Edit.of(Reply {}, Reply { note: "Thanks" })))
   retract_tip(tipster, id, 2)
 
   found_id = posted(seeker)

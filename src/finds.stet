@@ -1,12 +1,11 @@
 // Marking the tip that worked, which closes a poster and settles what its seeker owes.
 import calls { Seen }
 import server/backend { Tx, User }
+import ../share/lead { Note }
 import ../share/money { Reward }
 import ./access
 import ./state { Find, Poster, State }
 import ./tips { Quote }
-
-pub type Note = state.Note
 
 // What the seeker saw when they decided. The shares follow from this, since the rest of the trail
 // has been built on, and so can't have changed.

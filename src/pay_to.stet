@@ -2,10 +2,9 @@
 import calls { Edit }
 import server/backend { User }
 import server/private_rows { Private }
+import ../share/lead { Note }
 import ./access
 import ./state { State }
-
-pub type Note = state.Note
 
 export query mine(user: User, db: State) -> Note { access.own_pay_to(db, user) else "" }
 

@@ -1,7 +1,7 @@
 // All that a poster's own screen shows.
 import server/backend { User }
 import ../share/details { Details }
-import ../share/lead { Lead }
+import ../share/lead { Lead, Reply }
 import ../share/money { Usd }
 import ./access { Standing, TipAction }
 import ./account
@@ -13,6 +13,7 @@ pub data ShownTip {
   author_id: Text,
   author: Text,
   lead: Lead?,
+  reply: Reply?,
   standing: Standing,
   posted_at: Moment,
   is_edited: Bool,
@@ -65,6 +66,7 @@ fn shown_tip(db: State, user: User, poster: Poster, key: TipKey, tip: Tip) -> Sh
     author_id: tip.author_id,
     author: account.name_of(db, tip.author_id),
     lead: tip.lead,
+    reply: tip.reply,
     standing,
     posted_at: tip.posted_at,
     is_edited: tip.edited_at is not none,

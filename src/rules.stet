@@ -56,6 +56,12 @@ pub State is saved_state.Stored {
     )
     proved require locked_tips
 
+    own_replies = tx.keeps_rule(
+      "only the seeker replies to a tip",
+      replies_are_by_seekers(before, after, tx.user_id),
+    )
+    proved require own_replies
+
     fair_shares = tx.keeps_rule(
       "the shares are the reward, split along the winning trail",
       new_finds_are_fair(before, after),
@@ -124,6 +130,12 @@ fn built_on_tips_hold(before: State, after: State) -> Bool {
   after.tips.all_changes(before.tips, (key, old_tip, new_tip) => {
     (some(was), some(now)) = (old_tip, new_tip) else return true
     now.lead == was.lead or before.tips.count_by(it => it.parent, key) == 0
+  })
+}
+
+fn replies_are_by_seekers(before: State, after: State, user_id: Str) -> Bool {
+  after.tips.all_changes(before.tips, ((id, _), was, now) => {
+    now?.reply == was?.reply or before.posters.get(id)?.seeker_id == user_id
   })
 }
 

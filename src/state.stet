@@ -7,7 +7,7 @@ import server/private_rows { Private }
 import server/saved_state
 import server/store
 import ../share/details { Details }
-import ../share/lead { Lead }
+import ../share/lead { Lead, Note, Reply }
 import ../share/money { Reward }
 import ../share/split { Share, split }
 import ../share/trail { trail_to }
@@ -16,8 +16,6 @@ import ./roles { Role }
 // A form shows the message that follows each `where`.
 pub type UserName = Text
   where not it.is_blank() and it.char_count() <= 100, "Enter a name of up to 100 characters."
-
-pub type Note = Text where it.char_count() <= 300, "Keep it to 300 characters."
 
 // How a search ended. `tip` is the number of the one that worked.
 pub data Find { tip: Int, shares: List<Share>, thanks: Note, found_at: Moment }
@@ -66,6 +64,7 @@ pub data Tip {
   author_id: Text,
   parent: Int?,  // The number of the tip that it builds on.
   lead: Lead?,   // This is none once it has been retracted.
+  reply: Reply? = none,
   posted_at: Moment,
   edited_at: Moment? = none,
 }

@@ -159,3 +159,12 @@ test "only you can say how you're paid" {
   expect broken_rule(sample(), "bo", redirect_bos_pay) is none
   expect broken_rule(sample(), "cy", :admin, redirect_bos_pay) == "only you can say how you're paid"
 }
+
+fn reply_to_bo(edit db: State) {
+  _ = db.tips.update(("lamp", 1), tip => { tip.reply = Reply {} })
+}
+
+test "only the seeker replies to a tip" {
+  expect broken_rule(sample(), "ann", reply_to_bo) is none
+  expect broken_rule(sample(), "bo", reply_to_bo) == "only the seeker replies to a tip"
+}

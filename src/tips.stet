@@ -1,7 +1,7 @@
-// Adding, editing and retracting tips.
+// Adding, editing, retracting and replying to tips.
 import calls { Edit, Seen }
 import server/backend { Tx, User }
-import ../share/lead { Lead }
+import ../share/lead { Lead, Reply }
 import ../share/money { Reward }
 import ./access
 import ./state { State, Tip }
@@ -66,4 +66,17 @@ export mutation retract(user: User, edit db: State, id: Text, seen: Seen<Quote>)
   saved = access.tip(db, user, id, number, :change)
   seen.check_unchanged(Quote { number, lead: saved.lead })
   db.tips.put((id, number), Tip { ..saved, lead: none })
+}
+
+export mutation reply(
+  user: User,
+  edit db: State,
+  id: Text,
+  number: Int,
+  change: Edit<Reply>,
+) -> Reply {
+  saved = access.tip(db, user, id, number, :judge)
+  answer = change.over(saved.reply else Reply {})
+  db.tips.put((id, number), Tip { ..saved, reply: answer })
+  answer
 }

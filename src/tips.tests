@@ -222,3 +222,25 @@ test "a tip is added once, whatever the network does" with scenarios, test_tabs 
     expect page_of(bo, id).tips.size == 1 and tab.is_visible("1 tip")
   })
 }
+
+test "a seeker's reply is shown to everyone, and doesn't lock the tip" with scenarios, test_tabs {
+  play(() => {
+    (ann, bo) = (joined("ann"), joined("bo"))
+    id = posted(ann)
+    add_tip(bo, id)
+    tab = ann.open_tab("/posters/{id}")
+    tab.click("Reply to tip 1")
+    tab.click("Send reply")
+    expect tab.texts(css(".reply")) == ["Getting warm says ann"]
+
+    tab.click("Reply to tip 1")
+    tab.click("Dead end")
+    tab.type("Anything to add?", "They've shut.")
+    tab.click("Send reply")
+    tipster = bo.open_tab("/posters/{id}")
+    expect tipster.texts(css(".reply")) == ["Dead end ann: They've shut."]
+    expect tipster.is_visible("Edit tip 1") and not tipster.is_visible("Reply to tip 1")
+    expect bo.send(Server.tips.reply(id, 1, Edit.of(Reply {}, Reply {}))) fails e
+      and e.kind is :forbidden
+  })
+}

@@ -1,7 +1,8 @@
 // Where a member says how they'd like to be paid.
 import editing { Draft }
 import widgets/toasts
-import ../../src/pay_to { Note }
+import ../../share/lead { Note }
+import ../../src/pay_to
 import ./layout { Field }
 
 pub view PayToForm(saved: Note) {

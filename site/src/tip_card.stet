@@ -7,10 +7,11 @@ import ../../share/lead { Lead }
 import ../../src/poster_page { PosterPage, ShownTip }
 import ../../src/tips { Quote }
 import ./find_views { MarkDialog }
+import ./reply_views { ReplyForm, ReplyText }
 import ./tip_forms { NewTipForm, TipEditor }
 import ./wording { dollars }
 
-type Mode = reading | building_on | editing
+type Mode = reading | building_on | editing | replying
 
 pub view TipCard(poster: PosterPage, tip: ShownTip) {
   live quote = Quote { number: tip.number, lead: tip.lead }
@@ -32,9 +33,18 @@ pub view TipCard(poster: PosterPage, tip: ShownTip) {
     } else {
       <p class="muted">"Its author retracted this tip."</p>
     }
+    if tip.lead is not none and tip.reply is some(reply) {
+      <ReplyText seeker={poster.seeker} reply={reply}/>
+    }
     match @mode {
       :reading => <TipButtons poster={poster} tip={tip} mode={edit @mode}/>
       :building_on => <NewTipForm poster={poster} building_on={@quote} on.close={@mode = :reading}/>
+      :replying => <ReplyForm
+        poster_id={poster.id}
+        number={tip.number}
+        saved={tip.reply}
+        on.close={@mode = :reading}
+      />
       :editing => {}
     }
   </article>
@@ -92,6 +102,13 @@ view TipButtons(poster: PosterPage, tip: ShownTip, edit mode: Mode) {
     if tip.actions.has(:judge) {
       <button class="small" aria-label="Tip {tip.number} worked" on.click={@is_marking = true}>
         <Icon name={icons.circle_check}/>"This one worked"
+      </button>
+      <button
+        class="small ghost"
+        aria-label="Reply to tip {tip.number}"
+        on.click={@mode = :replying}
+      >
+        "Reply"
       </button>
     }
     if tip.actions.has(:build_on) {
