@@ -42,3 +42,4 @@ The brief is silent on these. Each says what the app does today.
 - The seeker can mark a tip in the middle of a thread. The trail ends there, and later tips earn nothing.
 - Every member can see a found poster's shares, and whether each is owed, sent or received. Either side can put a sent share back to owed. Received is final.
 - A seeker's reply says that a tip is getting warm, is a dead end, or that they aren't sure. It doesn't lock the tip, or stop it from winning.
+- The board's search looks for every word in a poster's title, description and area. A poster that's called off is listed only for its seeker and its tipsters.

@@ -28,6 +28,16 @@ body { background: var(--wall) }
 .pair { display: grid; grid-template-columns: repeat(auto-fit, minmax(9rem, 1fr)); gap: 1rem; align-items: start }
 .input.amount { max-width: 9rem }
 
+/* The board's tabs and filters */
+#board-tools { display: flex; flex-wrap: wrap; gap: 0.75rem 2rem; align-items: center; justify-content: space-between; scroll-margin: 5rem }
+.filters { display: grid; flex: 0 1 36rem; grid-template-columns: 1.4fr 1fr 1fr; gap: 0.5rem }
+.filters > * { width: 100%; min-width: 0 }
+
+@media (max-width: 36rem) {
+  .filters { grid-template-columns: 1fr 1fr }
+  .filters input { grid-column: 1 / -1 }
+}
+
 /* A poster is a sheet of paper with a pin in it. */
 .wall { display: grid; grid-template-columns: repeat(auto-fill, minmax(15rem, 1fr)); gap: 2rem 1.5rem; padding: 0.5rem 0 0; list-style: none }
 .poster {
@@ -65,6 +75,9 @@ body { background: var(--wall) }
 .wall .poster:is(:hover, :focus-within) { rotate: 0deg; outline-color: var(--string) }
 .wall .title a { color: inherit; font-weight: inherit; text-decoration: none }
 .wall .title a::after { content: ""; position: absolute; inset: 0 }
+.wall footer { display: flex; gap: 0.5rem; justify-content: space-between; padding-top: 0.6rem; border-top: 1px solid var(--paper-edge); text-align: start }
+.wall footer strong { flex: none; color: var(--paper-ink) }
+.teaser { display: -webkit-box; overflow: hidden; font-size: 0.9rem; -webkit-box-orient: vertical; -webkit-line-clamp: 3 }
 .stamp { position: absolute; inset: 1.3rem 0 auto; width: fit-content; margin-inline: auto; padding: 0.15em 0.7em; border: 4px double; border-radius: 4px; background: var(--paper); font: 800 1.3rem/1.2 var(--font-heading); letter-spacing: 0.1em; text-transform: uppercase; rotate: -7deg }
 
 /* A poster's own screen */

@@ -85,11 +85,15 @@ pub fn tip(db: State, user: User, id: Str, number: Int, action: TipAction) -> Ti
   saved
 }
 
+pub fn count_own_tips(db: State, user: User, id: Str) -> Int {
+  db.tips.count_by(it => it.poster_and_author, (id, user.id))
+}
+
 // The limit is each member's own, so that nobody can fill a poster and shut the others out.
 const max_tips_each = 20
 
 pub fn check_room_for_tip(db: State, user: User, id: Str) {
-  if db.tips.count_by(it => it.poster_and_author, (id, user.id)) >= max_tips_each {
+  if count_own_tips(db, user, id) >= max_tips_each {
     fail calls.forbidden(
       "You've added {max_tips_each} tips here, which is the most that anyone may."
     )

@@ -29,7 +29,7 @@ test "a poster goes up once, even if it's sent again after a restart" with scena
     kill()
     start([])
     expect posted(same_call) == id
-    expect ann.send(Server.board.list()).size == 1
+    expect ann.send(Server.board.list()).cards.size == 1
   })
 }
 

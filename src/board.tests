@@ -1,0 +1,82 @@
+import test_tabs { BrowserTab, css }
+import server/scenarios { wait }
+import ./account { joined }
+import ./finds { mark_tip }
+import ./main { play }
+import ./posters { posted }
+import ./tips { add_tip }
+
+fn titles(tab: BrowserTab) -> List<Text> {
+  wait(1s)
+  tab.texts(css(".wall .title"))
+}
+
+// Returns Ann's tab. She has two posters, and has given tips on two of Bo's.
+fn busy_board() -> BrowserTab {
+  (ann, bo) = (joined("ann"), joined("bo"))
+  lamp = posted(ann, "Lamp shade", 9.00)
+  ann.send(Server.posters.call_off(posted(ann, "Kite")))
+  _ = bo.send(Server.posters.post(Details {
+    title: "Café cups",
+    description: "Green rims",
+    category: :home,
+    reward: 5.00,
+  }))
+
+  (belt, teapot) = (posted(bo, "Green belt", 7.50), posted(bo, "Teapot"))
+  add_tip(bo, lamp)
+  for id in [copy belt, belt, copy teapot] { add_tip(ann, id) }
+  mark_tip(bo, teapot, 1)
+  ann.open_tab("/")
+}
+
+test "each section lists its own posters, newest first" with scenarios, test_tabs {
+  play(() => {
+    tab = busy_board()
+    expect titles(tab) == ["Green belt", "Café cups", "Lamp shade"]
+    expect tab.texts(css(".wall strong")) == ["$7.50", "2 tips", "$5", "No tips", "$9", "1 tip"]
+    tab.click("Found")
+    expect titles(tab) == ["Teapot"]
+    tab.click("My posters")
+    expect titles(tab) == ["Kite", "Lamp shade"] and tab.texts(css(".stamp")) == ["Called off"]
+    tab.click("My tips")
+    expect titles(tab) == ["Teapot", "Green belt"]
+  })
+}
+
+test "the board is sorted, searched and narrowed to a category" with scenarios, test_tabs {
+  play(() => {
+    tab = busy_board()
+    tab.type("Order", "Biggest reward")
+    expect titles(tab) == ["Lamp shade", "Green belt", "Café cups"]
+    tab.type("Order", "Fewest tips")
+    expect titles(tab) == ["Café cups", "Lamp shade", "Green belt"]
+
+    tab.type("Search", "GREEN cafe")
+    expect titles(tab) == ["Café cups"]
+    tab.type("Search", "green")
+    expect titles(tab) == ["Café cups", "Green belt"]
+    tab.type("Category", "Home")
+    expect titles(tab) == ["Café cups"]
+    tab.type("Search", "teapot")
+    expect titles(tab).is_empty() and tab.is_visible("No poster here matches that.")
+  })
+}
+
+test "the second page starts where the first ends, and a new search starts over"
+    with scenarios, test_tabs {
+  play(() => {
+    ann = joined("ann")
+    for number in 1..=26 { _ = posted(ann, "Thing {number}") }
+    tab = ann.open_tab("/?page={each(2, 99)}")
+    expect titles(tab) == ["Thing 2", "Thing 1"]
+    tab.type("Search", "thing")
+    expect titles(tab).size == 24 and titles(tab)[23] == "Thing 3"
+  })
+}
+
+test "an empty board says so" with scenarios, test_tabs {
+  play(() => {
+    expect joined("ann").open_tab("/").has_text(css(".empty"), "Nothing is wanted")
+  })
+}
