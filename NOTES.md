@@ -43,3 +43,4 @@ The brief is silent on these. Each says what the app does today.
 - Every member can see a found poster's shares, and whether each is owed, sent or received. Either side can put a sent share back to owed. Received is final.
 - A seeker's reply says that a tip is getting warm, is a dead end, or that they aren't sure. It doesn't lock the tip, or stop it from winning.
 - The board's search looks for every word in a poster's title, description and area. A poster that's called off is listed only for its seeker and its tipsters.
+- News is shown in the app, and isn't mailed. Each member keeps their newest 100 items, and opening the News screen marks them as read.

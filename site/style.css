@@ -155,6 +155,15 @@ body { background: var(--wall) }
 .other-party { display: grid; overflow-wrap: anywhere }
 .payment-buttons { display: flex; gap: 0.25rem; justify-content: end }
 
+/* News */
+nav .count { min-width: 1.25rem; padding-inline: 0.3rem; border-radius: 1rem; background: var(--primary); color: var(--primary-foreground); font-size: 0.75rem; line-height: 1.25rem; text-align: center }
+.news { display: grid; gap: 0.5rem; padding: 0; list-style: none }
+.news li { position: relative; display: flex; gap: 0.75rem; align-items: center; margin: 0; padding: 0.75rem 1rem; border: 1px solid var(--border); border-radius: var(--radius); background: var(--card); overflow-wrap: anywhere }
+.news li:is(.new, :hover) { border-color: var(--string) }
+.news div { display: grid; flex: 1 }
+.news a { color: inherit; font-weight: 600; text-decoration: none }
+.news a::after { content: ""; position: absolute; inset: 0 }
+
 /* Signing in */
 .welcome { display: flex; flex-wrap: wrap; gap: 2rem 4rem; place-content: center; align-items: center; min-height: 100dvh; padding: 2rem 1rem }
 .welcome .poster { width: min(26rem, 100%); padding: 2.5rem 2rem; rotate: -1.5deg }

@@ -4,6 +4,7 @@ import server/backend { Tx, User }
 import ../share/lead { Note }
 import ../share/money { Reward }
 import ./access
+import ./news
 import ./state { Find, Poster, State }
 import ./tips { Quote }
 
@@ -28,4 +29,11 @@ export mutation mark(
   shares = state.shares_along(db.tips_of(id), number, reward)
   find = Find { tip: number, shares, thanks, found_at: tx.now }
   db.posters.put(id, Poster { ..poster, status: :found(find) })
+  news.tell_tipsters(edit db, edit tx, id, tipster_id => {
+    if shares.first_where(it => it.person_id == tipster_id) is some(share) {
+      :won(share.amount)
+    } else {
+      :missed
+    }
+  })
 }

@@ -1,11 +1,12 @@
 // What a member owes and is owed. They pay each other outside the app, and keep track of it here.
 import calls { Seen }
 import fields
-import server/backend { User }
+import server/backend { Tx, User }
 import ../share/money { Usd }
 import ../share/split { Share }
 import ./access
 import ./account
+import ./news
 import ./state { Payment, Poster, State }
 
 // A share, and how far its payment has got.
@@ -56,9 +57,22 @@ fn entry(db: State, user: User, id: Str, poster: Poster, share: Share) -> Entry 
   }
 }
 
-export mutation record(user: User, edit db: State, seen: Seen<Debt>, payment: Payment) {
+export mutation record(
+  user: User,
+  edit db: State,
+  edit tx: Tx,
+  seen: Seen<Debt>,
+  payment: Payment,
+) {
   Debt { poster_id, payee_id, .. } = seen.value
   saved = access.payment(db, user, poster_id, payee_id, payment)
   seen.check_unchanged(Debt { poster_id, payee_id, payment: saved })
+  if payment == saved { return }
   db.payments.put((poster_id, payee_id), payment)
+
+  // This reaches whichever of the two isn't the caller.
+  seeker_id = db.posters.get(poster_id)?.seeker_id else panic("its share has just been found")
+  for party_id in [seeker_id, payee_id] {
+    news.tell(edit db, edit tx, party_id, poster_id, :payment(payment))
+  }
 }

@@ -3,6 +3,7 @@ import calls { Edit }
 import server/backend { Tx, User }
 import ../share/details { Details }
 import ./access
+import ./news
 import ./state { Poster, State }
 
 // Returns the new poster's id.
@@ -37,15 +38,21 @@ export mutation update(
     db.posters.put(id, Poster { ..saved, details, edited_at: tx.now })
   }
 
+  if details.reward > promised {
+    news.tell_tipsters(edit db, edit tx, id, _ => :raised(details.reward))
+  }
+
   details
 }
 
-export mutation call_off(user: User, edit db: State, id: Text) {
+export mutation call_off(user: User, edit db: State, edit tx: Tx, id: Text) {
   saved = access.poster(db, user, id, :manage)
   db.posters.put(id, Poster { ..saved, status: :called_off })
+  news.tell_tipsters(edit db, edit tx, id, _ => :called_off)
 }
 
-export mutation reopen(user: User, edit db: State, id: Text) {
+export mutation reopen(user: User, edit db: State, edit tx: Tx, id: Text) {
   saved = access.poster(db, user, id, :reopen)
   db.posters.put(id, Poster { ..saved, status: :open })
+  news.tell_tipsters(edit db, edit tx, id, _ => :reopened)
 }

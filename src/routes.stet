@@ -6,6 +6,7 @@ import ./account_mail
 import ./board
 import ./finds
 import ./ledger
+import ./news
 import ./pay_to
 import ./people
 import ./poster_page
@@ -27,6 +28,7 @@ pub fn add(edit router: backend.Router) {
   board.add_routes(edit router)
   finds.add_routes(edit router)
   ledger.add_routes(edit router)
+  news.add_routes(edit router)
   pay_to.add_routes(edit router)
   people.add_routes(edit router)
   poster_page.add_routes(edit router)

@@ -8,7 +8,7 @@ import server/saved_state
 import server/store
 import ../share/details { Details }
 import ../share/lead { Lead, Note, Reply }
-import ../share/money { Reward }
+import ../share/money { Reward, Usd }
 import ../share/split { Share, split }
 import ../share/trail { trail_to }
 import ./roles { Role }
@@ -86,6 +86,20 @@ pub TipIndexes is store.Indexes<TipKey, Tip> {
 
 pub type Payment = owed | sent | received
 
+// Something that a member is told of.
+pub type Event =
+  | tipped(tip: Int)
+  | built_on(tip: Int)
+  | replied(tip: Int)
+  | raised(reward: Usd)
+  | called_off
+  | reopened
+  | won(share: Usd)
+  | missed
+  | payment(Payment)
+
+pub data Notice { event: Event, actor_id: Text, poster_id: Text, at: Moment, is_read: Bool = false }
+
 pub type State {
   // By user id. Show these to others, and not email addresses.
   pub names: store.Table<Text, UserName> = store.Table(),
@@ -99,6 +113,9 @@ pub type State {
 
   // How each member would like to be paid, by user id.
   pub pay_to: store.Table<Text, Private<Note>> = store.Table(),
+
+  // By the member who is told, and then by id.
+  pub notices: store.Table<(Text, Text), Notice> = store.Table(),
 }
 
 pub State is store.Tables

@@ -4,6 +4,7 @@ import server/backend { Tx, User }
 import ../share/lead { Lead, Reply }
 import ../share/money { Reward }
 import ./access
+import ./news
 import ./state { State, Tip }
 
 // What someone relies on when they build on a tip, or mark it as the one that worked. Its author
@@ -38,9 +39,11 @@ export mutation add(
       Quote { number: earlier_number, lead: earlier.lead },
       "That tip has just been edited. Read it again before you build on it.",
     )
+    news.tell(edit db, edit tx, earlier.author_id, id, :built_on(number))
   }
 
   db.tips.insert((id, number), Tip { author_id: user.id, parent, lead, posted_at: tx.now })
+  news.tell(edit db, edit tx, poster.seeker_id, id, :tipped(number))
   number
 }
 
@@ -71,6 +74,7 @@ export mutation retract(user: User, edit db: State, id: Text, seen: Seen<Quote>)
 export mutation reply(
   user: User,
   edit db: State,
+  edit tx: Tx,
   id: Text,
   number: Int,
   change: Edit<Reply>,
@@ -78,5 +82,9 @@ export mutation reply(
   saved = access.tip(db, user, id, number, :judge)
   answer = change.over(saved.reply else Reply {})
   db.tips.put((id, number), Tip { ..saved, reply: answer })
+  if saved.reply != answer {
+    news.tell(edit db, edit tx, saved.author_id, id, :replied(number))
+  }
+
   answer
 }

@@ -6,6 +6,7 @@ import ./account_screen
 import ./board_screen
 import ./layout { Layout }
 import ./ledger_screen
+import ./news_screen
 import ./people_screen
 import ./poster_forms
 import ./poster_screen

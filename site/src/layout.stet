@@ -7,6 +7,7 @@ import widgets/menus
 import widgets/toasts
 import widgets/tooltips
 import ../../src/account
+import ../../src/news
 import ./sign_in { SignInAgain }
 
 // Goes around every screen, including the sign-in form.
@@ -25,6 +26,7 @@ pub view Layout(children: view()) {
 pub view Shell(children: view()) in Layout {
   live name = await Server.account.my_name()
   live is_staff = await Server.account.is_staff()
+  live unread = await Server.news.unread_count()
 
   // Shows what other members do as they do it.
   task live { await Server.follow_changes() }
@@ -35,6 +37,10 @@ pub view Shell(children: view()) in Layout {
       <nav>
         <NavLink section="" href="/"><Icon name={icons.pin}/>"Board"</NavLink>
         <NavLink section="rewards" href="/rewards"><Icon name={icons.coins}/>"Rewards"</NavLink>
+        <NavLink section="news" href="/news">
+          <Icon name={icons.bell}/>"News"
+          if @unread > 0 { <span class="count">{@unread}</span> }
+        </NavLink>
       </nav>
       <div class="row"><AccountMenu name={@name} is_staff={@is_staff}/></div>
     </header>

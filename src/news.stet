@@ -1,0 +1,56 @@
+// Tells each member what others have done with their posters, tips and shares.
+import server/backend { Tx, User }
+import ./account
+import ./state { Event, Notice, State }
+
+pub data Item {
+  key id: Text,
+  event: Event,
+  actor: Text,
+  poster_id: Text,
+  title: Text,
+  at: Moment,
+  is_read: Bool,
+}
+
+const max_notices_each = 100
+
+// The newest comes first.
+export query list(user: User, db: State) -> List<Item> {
+  db.notices.all().under(user.id).reversed().map(row => {
+    Notice { event, actor_id, poster_id, at, is_read } = row.value()
+    poster = db.posters.get(poster_id) else panic("a poster is never deleted")
+    actor = account.name_of(db, actor_id)
+    Item { id: row.key().1, event, actor, poster_id, title: poster.details.title, at, is_read }
+  })
+}
+
+export query unread_count(user: User, db: State) -> Int {
+  db.notices.all().under(user.id).values().count(notice => not notice.is_read)
+}
+
+// `newest_id` is the newest one that was shown, so any that have come since stay unread.
+export mutation mark_read(user: User, edit db: State, newest_id: Text) {
+  for key in db.notices.all().under(user.id).keys() {
+    if key.1 <= newest_id and db.notices.get(key) is some(notice) and not notice.is_read {
+      db.notices.put(key, Notice { ..notice, is_read: true })
+    }
+  }
+}
+
+// Tells a member what the caller has done, unless they are the caller.
+pub fn tell(edit db: State, edit tx: Tx, member_id: Str, poster_id: Str, event: Event) {
+  if member_id == tx.user_id { return }
+  notice = Notice { event, actor_id: tx.user_id, poster_id, at: tx.now }
+  db.notices.insert((member_id, tx.new_id()), notice)
+
+  if db.notices.count_under(member_id) > max_notices_each {
+    db.notices.remove(db.notices.all().under(member_id).limit(1).keys()[0])
+  }
+}
+
+pub fn tell_tipsters(edit db: State, edit tx: Tx, poster_id: Str, event_for: fn(Str) -> Event) {
+  for member_id in Set.of(db.tips_of(poster_id).map(tip => tip.author_id)) {
+    tell(edit db, edit tx, member_id, poster_id, event_for(member_id))
+  }
+}

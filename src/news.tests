@@ -1,0 +1,76 @@
+import calls { Edit }
+import test_tabs { css }
+import server/saved_state
+import server/scenarios { TestClient, becomes_true, wait }
+import ../share/lead { Reply }
+import ./account { joined }
+import ./finds { Hunt, lamp_hunt, mark_tip }
+import ./ledger { debt_to, say }
+import ./main { play }
+import ./posters { posted, set_reward }
+import ./tips { add_tip }
+
+fn headlines(member: TestClient) -> List<Text> { member.open_tab("/news").texts(css(".news a")) }
+
+test "each member hears once of what concerns them, newest first" with scenarios, test_tabs {
+  play(() => {
+    Hunt { id, ann, bo, ed, .. } = lamp_hunt()
+    add_tip(ed, id, on: 4)
+    _ = ann.send(Server.tips.reply(id, 4, Edit.of(Reply {}, Reply { verdict: :dead_end })))
+    set_reward(ann, id, 25.00)
+    mark_tip(ann, id, 6)
+    say(ann, debt_to(bo), :sent)
+    say(bo, debt_to(bo), :received)
+
+    expect headlines(bo) == [
+      "ann has sent your share",
+      "ann found it, and owes you $8.34",
+      "ann raised the reward to $25.00",
+      "ed built on your tip",
+      "di built on your tip",
+    ]
+    expect headlines(ed) == [
+      "ann found it, but your tips weren't on the winning trail",
+      "ann raised the reward to $25.00",
+      "ann replied to your tip",
+    ]
+    for_ann = headlines(ann)
+    expect for_ann.size == 9
+      and for_ann[..2] == ["bo has received their share", "ed gave you a tip"]
+  })
+}
+
+test "tipsters hear when a search is called off or reopened" with scenarios, test_tabs {
+  play(() => {
+    Hunt { id, ann, ed, .. } = lamp_hunt()
+    ann.send(Server.posters.call_off(id))
+    ann.send(Server.posters.reopen(id))
+    expect headlines(ed) == ["ann reopened the search", "ann called off the search"]
+  })
+}
+
+test "news is counted until it's read, and leads to its tip" with scenarios, test_tabs {
+  play(() => {
+    (ann, bo) = (joined("ann"), joined("bo"))
+    (id, tab) = (posted(ann), ann.open_tab("/"))
+    add_tip(bo, id)
+    read_id = ann.send(Server.news.list())[0].id
+    for _ in 0..2 { add_tip(bo, id) }
+    ann.send(Server.news.mark_read(read_id))
+    wait(3s)
+    expect tab.texts(css("nav .count")) == ["2"]
+
+    tab.click(css("nav a[href='/news']"))
+    expect becomes_true(3s, () => tab.count(css("nav .count")) == 0)
+    expect tab.count(css(".news li")) == 3 and tab.count(css(".news .new")) == 2
+    tab.click(css(".news li:first-child a"))
+    expect tab.address() == "/posters/{id}#tip-3"
+  })
+}
+
+test "a member keeps their newest hundred notices" {
+  var db = State {}, tx = saved_state.fake_tx("bo", Moment.epoch())
+  for number in 1..=102 { tell(edit db, edit tx, "ann", "lamp", :tipped(number)) }
+  kept = db.notices.all().values()
+  expect kept.size == 100 and kept[0].event is :tipped(3)
+}
