@@ -4,65 +4,94 @@
 import calls
 import server/backend { User }
 import server/private_rows
-import ../share/lead { Note }
+import ../share/lead { Lead, Note }
+import ./roles { Role }
 import ./state { Payment, Poster, Stage, State, Tip }
 
 // ## Posters
 
 // To manage a poster is to edit it, call it off, reply to its tips or mark the one that worked.
-pub type PosterAction = read | add_tip | manage | reopen
+pub type PosterAction = read | add_tip | manage | reopen | moderate
+
+// What a user is to a poster. On their own, staff are just seekers.
+type Reader = seeker | staff | member
 
 // Gives the reason for refusing, or none. The first row that matches wins.
-table poster_refusal(action: PosterAction, is_seeker: Bool, stage: Stage) -> Str? {
-  :read              | _     | _           => none
-  :add_tip           | true  | _           => "You can't earn your own reward. Reply to a tip instead."
-  :manage or :reopen | false | _           => "Only the person who put up this poster can do that."
-  _                  | _     | :found      => "This has been found, so the poster is closed."
-  :reopen            | _     | :called_off => none
-  :reopen            | _     | :open       => "This poster is already open."
-  _                  | _     | :called_off => "This search has been called off."
-  _                  | _     | :open       => none
+table poster_refusal(action: PosterAction, who: Reader, stage: Stage) -> Str? {
+  :moderate          | :staff            | _           => none
+  :moderate          | _                 | _           => "That's for other staff to decide."
+  :read              | :member           | :hidden     => "Staff have hidden this poster."
+  :read              | _                 | _           => none
+  :add_tip           | :seeker           | _           => "You can't earn your own reward. Reply instead."
+  :manage or :reopen | :staff or :member | _           => "That isn't your poster."
+  _                  | _                 | :hidden     => "Staff have hidden this poster."
+  _                  | _                 | :found      => "This has been found, so the poster is closed."
+  :reopen            | _                 | :called_off => none
+  :reopen            | _                 | :open       => "This poster is already open."
+  _                  | _                 | :called_off => "This search has been called off."
+  _                  | _                 | :open       => none
 }
 
 pub fn is_seeker(user: User, saved: Poster) -> Bool { saved.seeker_id == user.id }
 
+fn reader(user: User, saved: Poster) -> Reader {
+  if is_seeker(user, saved) { return :seeker }
+  if user.role >= Role.staff.rank() { :staff } else { :member }
+}
+
 pub fn may(user: User, saved: Poster, action: PosterAction) -> Bool {
-  poster_refusal(action, is_seeker(user, saved), saved.stage()) is none
+  poster_refusal(action, reader(user, saved), saved.stage()) is none
 }
 
 // Returns the poster if `user` may do `action` to it. Otherwise the page shows why they may not.
 pub fn poster(db: State, user: User, id: Str, action: PosterAction) -> Poster {
   saved = db.posters.get(id) else fail calls.not_found("There's no such poster.")
-  if poster_refusal(action, is_seeker(user, saved), saved.stage()) is some(reason) {
+  if poster_refusal(action, reader(user, saved), saved.stage()) is some(reason) {
     fail calls.forbidden(reason)
   }
 
   saved
 }
 
+// For a notice or a share, which is still listed if its poster is hidden.
+pub fn title(db: State, user: User, id: Str) -> Text {
+  saved = db.posters.get(id) else panic("a poster is never deleted")
+  if may(user, saved, :read) { saved.details.title } else { "A hidden poster" }
+}
+
 // ## Tips
 
 // To change a tip is to edit or retract it. To judge one is to reply, or say that it worked.
-pub type TipAction = build_on | change | judge
+pub type TipAction = build_on | change | judge | moderate
 
 // What has become of a tip.
-pub type Standing = loose_end | built_on | retracted
+pub type Standing = loose_end | built_on | retracted | hidden
 
 table TipAction.on_poster(self) -> PosterAction {
   :build_on or :change => :add_tip
   :judge               => :manage
+  :moderate            => :moderate
 }
 
 table tip_refusal(action: TipAction, is_author: Bool, standing: Standing) -> Str? {
-  :change | false | _          => "That isn't your tip."
-  _       | _     | :retracted => "That tip has been retracted."
-  :change | _     | :built_on  => "Someone has built on this tip, so it can't be changed."
-  _       | _     | _          => none
+  :moderate | true  | _          => "That's for other staff to decide."
+  :moderate | false | _          => none
+  _         | _     | :hidden    => "Staff have hidden that tip."
+  :change   | false | _          => "That isn't your tip."
+  _         | _     | :retracted => "That tip has been retracted."
+  :change   | _     | :built_on  => "Someone has built on this tip, so it can't be changed."
+  _         | _     | _          => none
 }
 
 pub fn standing(db: State, id: Str, number: Int, saved: Tip) -> Standing {
   if saved.lead is none { return :retracted }
+  if saved.is_hidden { return :hidden }
   if db.is_built_on((id, number)) { :built_on } else { :loose_end }
+}
+
+// Only staff can read a hidden tip.
+pub fn lead_of(user: User, on: Poster, saved: Tip) -> Lead? {
+  if saved.is_hidden and not may(user, on, :moderate) { none } else { saved.lead }
 }
 
 pub fn tip_actions(user: User, on: Poster, saved: Tip, standing: Standing) -> List<TipAction> {

@@ -6,7 +6,7 @@ import ./access
 import ./account
 import ./state { Poster, Stage, State }
 
-pub type Section = open | found | mine | helping
+pub type Section = open | found | mine | helping | hidden
 pub type Order = newest | biggest_reward | fewest_tips
 
 pub data Search {
@@ -54,8 +54,9 @@ export query list(user: User, db: State, search: Search = Search {}) -> Results 
 fn is_in_section(db: State, user: User, id: Str, poster: Poster, section: Section) -> Bool {
   if not access.may(user, poster, :read) { return false }
   match section {
-    :open => poster.status is :open
-    :found => poster.status is :found(_)
+    :open => poster.stage() is :open
+    :found => poster.stage() is :found
+    :hidden => poster.stage() is :hidden
     :mine => access.is_seeker(user, poster)
     :helping => access.count_own_tips(db, user, id) > 0
   }

@@ -49,7 +49,7 @@ fn entry(db: State, user: User, id: Str, poster: Poster, share: Share) -> Entry 
   payment = db.payment_of(id, share)
   Entry {
     debt: Debt { poster_id: id, payee_id: share.person_id, payment },
-    title: poster.details.title,
+    title: access.title(db, user, id),
     person: account.name_of(db, if party is :seeker { share.person_id } else { poster.seeker_id }),
     amount: share.amount,
     may_become: access.next_payments(party, payment),

@@ -1,5 +1,6 @@
 // Tells each member what others have done with their posters, tips and shares.
 import server/backend { Tx, User }
+import ./access
 import ./account
 import ./state { Event, Notice, State }
 
@@ -19,9 +20,9 @@ const max_notices_each = 100
 export query list(user: User, db: State) -> List<Item> {
   db.notices.all().under(user.id).reversed().map(row => {
     Notice { event, actor_id, poster_id, at, is_read } = row.value()
-    poster = db.posters.get(poster_id) else panic("a poster is never deleted")
+    title = access.title(db, user, poster_id)
     actor = account.name_of(db, actor_id)
-    Item { id: row.key().1, event, actor, poster_id, title: poster.details.title, at, is_read }
+    Item { id: row.key().1, event, actor, poster_id, title, at, is_read }
   })
 }
 

@@ -37,6 +37,7 @@ pub data PosterPage {
   may_add_tip: Bool,
   may_manage: Bool,
   may_reopen: Bool,
+  may_moderate: Bool,
 }
 
 export query get(user: User, db: State, id: Text) -> PosterPage {
@@ -54,6 +55,7 @@ export query get(user: User, db: State, id: Text) -> PosterPage {
     may_add_tip: access.may(user, poster, :add_tip),
     may_manage: access.may(user, poster, :manage),
     may_reopen: access.may(user, poster, :reopen),
+    may_moderate: access.may(user, poster, :moderate),
   }
 }
 
@@ -65,7 +67,7 @@ fn shown_tip(db: State, user: User, poster: Poster, key: TipKey, tip: Tip) -> Sh
     parent: tip.parent,
     author_id: tip.author_id,
     author: account.name_of(db, tip.author_id),
-    lead: tip.lead,
+    lead: access.lead_of(user, poster, tip),
     reply: tip.reply,
     standing,
     posted_at: tip.posted_at,

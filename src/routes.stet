@@ -6,6 +6,7 @@ import ./account_mail
 import ./board
 import ./finds
 import ./ledger
+import ./moderation
 import ./news
 import ./pay_to
 import ./people
@@ -28,6 +29,7 @@ pub fn add(edit router: backend.Router) {
   board.add_routes(edit router)
   finds.add_routes(edit router)
   ledger.add_routes(edit router)
+  moderation.add_routes(edit router)
   news.add_routes(edit router)
   pay_to.add_routes(edit router)
   people.add_routes(edit router)

@@ -26,7 +26,7 @@ pub State is saved_state.Stored {
 
     own_posters = tx.keeps_rule(
       "only its seeker changes a poster",
-      posters.all_old_rows(before.posters, poster => poster.seeker_id == tx.user_id),
+      changes_are_by_seekers(before, after, tx.user_id),
     )
     proved require own_posters
 
@@ -82,10 +82,24 @@ pub State is saved_state.Stored {
       pay_to.all_changes(before.pay_to, (member_id, _, _) => member_id == tx.user_id),
     )
     proved require own_pay_to
+
+    staff_hide = tx.keeps_rule(
+      "only staff hide a poster or a tip, or show it again",
+      tx.role >= Role.staff.rank() or nothing_is_moderated(before, after),
+    )
+    proved require staff_hide
   }
 }
 
 // In `all_changes`, a row is none before it's added, and after it's removed.
+
+// All that anyone else can do to a poster is hide it, or show it again.
+fn changes_are_by_seekers(before: State, after: State, user_id: Str) -> Bool {
+  after.posters.all_changes(before.posters, (_, old_poster, new_poster) => {
+    (some(was), some(now)) = (old_poster, new_poster) else return true
+    was.seeker_id == user_id or now == Poster { ..was, is_hidden: now.is_hidden }
+  })
+}
 
 fn rewards_hold(before: State, after: State) -> Bool {
   after.posters.all_changes(before.posters, (id, old_poster, new_poster) => {
@@ -165,4 +179,15 @@ fn payments_are_by_parties(before: State, after: State, user_id: Str) -> Bool {
       :owed => is_seeker or payee_id == user_id
     }
   })
+}
+
+fn nothing_is_moderated(before: State, after: State) -> Bool {
+  after.posters.all_changes(
+    before.posters,
+    (_, was, now) => (was?.is_hidden else false) == (now?.is_hidden else false),
+  )
+    and after.tips.all_changes(
+      before.tips,
+      (_, was, now) => (was?.is_hidden else false) == (now?.is_hidden else false),
+    )
 }

@@ -28,12 +28,14 @@ pub data Poster {
   posted_at: Moment,
   edited_at: Moment? = none,
   status: Status = :open,
+  is_hidden: Bool = false,
 }
 
 // A poster's status, as the page is told it.
-pub type Stage = open | found | called_off
+pub type Stage = open | found | called_off | hidden
 
 pub fn Poster.stage(self) -> Stage {
+  if @is_hidden { return :hidden }
   match @status {
     :open => :open
     :found(_) => :found
@@ -67,6 +69,7 @@ pub data Tip {
   reply: Reply? = none,
   posted_at: Moment,
   edited_at: Moment? = none,
+  is_hidden: Bool = false,
 }
 
 // Splits a reward among the authors of the trail that ends with tip `last`, out of a poster's tips.

@@ -168,3 +168,21 @@ test "only the seeker replies to a tip" {
   expect broken_rule(sample(), "ann", reply_to_bo) is none
   expect broken_rule(sample(), "bo", reply_to_bo) == "only the seeker replies to a tip"
 }
+
+fn hide_lamp(edit db: State) {
+  change_lamp(edit db, poster => { poster.is_hidden = true })
+}
+
+fn hide_bos_tip(edit db: State) {
+  _ = db.tips.update(("lamp", 1), tip => { tip.is_hidden = true })
+}
+
+test "only staff hide a poster or a tip, or show it again" {
+  rule = "only staff hide a poster or a tip, or show it again"
+  expect broken_rule(sample(), "di", :staff, hide_lamp) is none
+  expect broken_rule(sample(), "di", :staff, hide_bos_tip) is none
+  expect broken_rule(sample(), "ann", hide_lamp) == rule
+  expect broken_rule(sample(), "bo", hide_bos_tip) == rule
+  expect broken_rule(sample_after(hide_lamp), "ann", db => db.posters.put("lamp", lamp_poster()))
+    == rule
+}

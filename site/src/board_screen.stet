@@ -4,6 +4,7 @@ import extra/data_table/pagination { Pagination }
 import widgets/relative_time { RelativeTime }
 import widgets/tabs
 import ../../share/details { Category }
+import ../../src/account
 import ../../src/board { Card, Order, Search, Section }
 import ./layout { Shell }
 import ./poster_sheet { Stamp }
@@ -24,6 +25,7 @@ view BoardScreen(
     page: @page,
   })
 
+  live is_staff = await Server.account.is_staff()
   live is_narrowed = not @words.is_blank() or @category is not none
 
   <title>"The board"</title>
@@ -39,7 +41,7 @@ view BoardScreen(
       <tabs.Tabs
         id="board"
         aria-label="Posters"
-        items={Section.all}
+        items={Section.all.filter(it => @is_staff or it is not :hidden)}
         selected={@section}
         on.select={
           @section = value
@@ -81,6 +83,7 @@ table section_label(section: Section) -> Str {
   :found   => "Found"
   :mine    => "My posters"
   :helping => "My tips"
+  :hidden  => "Hidden"
 }
 
 table empty_message(section: Section, is_narrowed: Bool) -> Str {
@@ -89,6 +92,7 @@ table empty_message(section: Section, is_narrowed: Bool) -> Str {
   :found   | _    => "Nothing has been found yet."
   :mine    | _    => "You haven't put up a poster yet."
   :helping | _    => "Posters that you add a tip to will be kept here."
+  :hidden  | _    => "No poster is hidden."
 }
 
 view Filters(edit words: Text, edit category: Category?, edit order: Order, on.narrow) {

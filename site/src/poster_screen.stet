@@ -2,7 +2,7 @@
 import ../../src/poster_page
 import ./find_views { WinningTrail }
 import ./layout { Shell }
-import ./poster_sheet { PosterSheet, SeekerButtons }
+import ./poster_sheet { PosterButtons, PosterSheet }
 import ./tip_list { TipList }
 import ./trail_map { TrailMap }
 
@@ -14,7 +14,7 @@ view PosterScreen(id: Text) at "/posters/{id}" in Shell {
     <div class="poster-layout">
       <div class="stack">
         <PosterSheet poster={@poster}/>
-        <SeekerButtons poster={@poster}/>
+        <PosterButtons poster={@poster}/>
       </div>
       <div class="stack tips">
         if @poster.find is some(find) { <WinningTrail poster={@poster} find={find}/> }

@@ -1,7 +1,8 @@
-// A poster at full size, and what its seeker can do with it.
+// A poster at full size, and what its seeker and staff can do with it.
 import icons { Icon }
 import widgets/dialog
 import widgets/relative_time { RelativeTime }
+import ../../src/moderation
 import ../../src/poster_page { PosterPage }
 import ../../src/posters
 import ../../src/state { Stage }
@@ -33,10 +34,11 @@ pub view Stamp(stage: Stage) {
     :open => {}
     :found => <p class="stamp success">"Found"</p>
     :called_off => <p class="stamp muted">"Called off"</p>
+    :hidden => <p class="stamp danger">"Hidden"</p>
   }
 }
 
-pub view SeekerButtons(poster: PosterPage) {
+pub view PosterButtons(poster: PosterPage) {
   fn call_off() {
     is_sure = await dialog.confirm(
       "Call off the search?",
@@ -48,7 +50,20 @@ pub view SeekerButtons(poster: PosterPage) {
     if is_sure { await Server.posters.call_off(poster.id) }
   }
 
+  if poster.stage is :hidden {
+    <p class="alert warning">"Staff have hidden this poster from other members."</p>
+  }
   <div class="row centered">
+    if poster.may_moderate {
+      is_hidden = poster.stage is :hidden
+      <button
+        class="ghost"
+        on.click={await Server.moderation.set_poster_hidden(poster.id, not is_hidden)}
+      >
+        <Icon name={icons.shield}/>
+        if is_hidden { "Show this poster" } else { "Hide this poster" }
+      </button>
+    }
     if poster.may_manage {
       <a class="button" href="/posters/{poster.id}/edit">
         <Icon name={icons.pencil}/>"Edit poster"

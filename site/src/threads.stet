@@ -24,10 +24,12 @@ pub fn threaded(parents: [Int?]) -> List<Threaded> {
   places
 }
 
+pub fn is_in_play(tip: ShownTip) -> Bool { tip.standing is :loose_end | :built_on }
+
 // Returns the tip that was picked, or else the one with the longest trail, out of those that could
 // still be marked.
 pub fn tip_to_preview(tips: [ShownTip], places: [Threaded], picked: Int?) -> Int? {
-  candidates = places.filter(place => tips[place.number - 1].lead is not none)
+  candidates = places.filter(place => is_in_play(tips[place.number - 1]))
   candidates.max_by(place => (picked == place.number, place.depth, place.number))?.number
 }
 

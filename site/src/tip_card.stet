@@ -3,13 +3,14 @@ import calls
 import icons { Icon }
 import widgets/dialog
 import widgets/relative_time { RelativeTime }
-import ../../share/lead { Lead }
+import ../../src/moderation
 import ../../src/poster_page { PosterPage, ShownTip }
 import ../../src/tips { Quote }
 import ./find_views { MarkDialog }
 import ./reply_views { ReplyForm, ReplyText }
+import ./threads
 import ./tip_forms { NewTipForm, TipEditor }
-import ./wording { dollars }
+import ./tip_text { TipText }
 
 type Mode = reading | building_on | editing | replying
 
@@ -19,21 +20,12 @@ pub view TipCard(poster: PosterPage, tip: ShownTip) {
 
   <article id="tip-{tip.number}" class="tip" aria-label="Tip {tip.number}" tabindex="-1">
     <TipHeader tip={tip}/>
-    if tip.lead is some(lead) {
-      if @mode is :editing {
-        <TipEditor
-          poster_id={poster.id}
-          number={tip.number}
-          lead={lead}
-          on.close={@mode = :reading}
-        />
-      } else {
-        <LeadText lead={lead}/>
-      }
+    if @mode is :editing and tip.lead is some(lead) {
+      <TipEditor poster_id={poster.id} number={tip.number} lead={lead} on.close={@mode = :reading}/>
     } else {
-      <p class="muted">"Its author retracted this tip."</p>
+      <TipText tip={tip}/>
     }
-    if tip.lead is not none and tip.reply is some(reply) {
+    if threads.is_in_play(tip) and tip.reply is some(reply) {
       <ReplyText seeker={poster.seeker} reply={reply}/>
     }
     match @mode {
@@ -68,20 +60,6 @@ view TipHeader(tip: ShownTip) {
       </span>
     }
   </header>
-}
-
-pub view LeadText(lead: Lead) {
-  <p class="typed">{lead.text}</p>
-  <ul class="facts">
-    if not lead.shop.is_blank() { <li><Icon name={icons.store}/>{lead.shop}</li> }
-    if lead.price is some(price) { <li><Icon name={icons.tag}/>{dollars(price)}</li> }
-    if lead.link is some(link) and safe_href(link) is some(href) {
-      <li>
-        <Icon name={icons.external_link}/>
-        <a href={href} target="_blank" rel="noopener noreferrer nofollow">{href.host_and_port()}</a>
-      </li>
-    }
-  </ul>
 }
 
 view TipButtons(poster: PosterPage, tip: ShownTip, edit mode: Mode) {
@@ -124,8 +102,24 @@ view TipButtons(poster: PosterPage, tip: ShownTip, edit mode: Mode) {
         "Retract"
       </button>
     }
+    if tip.actions.has(:moderate) and tip.standing is not :retracted {
+      <HideButton poster_id={poster.id} tip={tip}/>
+    }
   </footer>
   if @is_marking {
     <MarkDialog poster={poster} tip={tip} on.close={@is_marking = false}/>
   }
+}
+
+view HideButton(poster_id: Str, tip: ShownTip) {
+  is_hidden = tip.standing is :hidden
+  verb = if is_hidden { "Show" } else { "Hide" }
+
+  <button
+    class="small ghost end"
+    aria-label="{verb} tip {tip.number}"
+    on.click={await Server.moderation.set_tip_hidden(poster_id, tip.number, not is_hidden)}
+  >
+    <Icon name={icons.shield}/>{verb}
+  </button>
 }

@@ -64,7 +64,7 @@ view Corkboard(poster: PosterPage, places: [Threaded], last: Int?, on.pick: Int)
         place={place}
         is_lit={lit.has(tip.number)}
         aria-pressed={last == tip.number}
-        disabled={poster.stage is not :open or tip.lead is none}
+        disabled={poster.stage is not :open or not threads.is_in_play(tip)}
         on.click={on.pick(place.number)}
       />
     }

@@ -2,7 +2,7 @@
 import avatar { Avatar }
 import ../../src/poster_page { ShownShare, ShownTip }
 import ../../src/state { Payment }
-import ./tip_card { LeadText }
+import ./tip_text { TipText }
 import ./wording { dollars }
 
 // Draws the tips on one string, from the first to the one that worked.
@@ -18,7 +18,7 @@ pub view TrailSteps(trail: [ShownTip]) {
               " {part_played(is_first: i == 0, is_last: i == trail.size - 1)}"
             </span>
           </p>
-          if tip.lead is some(lead) { <LeadText lead={lead}/> }
+          <TipText tip={tip}/>
         </div>
       </li>
     }
