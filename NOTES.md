@@ -47,3 +47,4 @@ The brief is silent on these. Each says what the app does today.
 - A hidden poster is seen only by its seeker and by staff, and takes no tips or edits. Shares that were already owed on it still are.
 - A hidden tip is read only by staff, and can't be built on or marked. If it's on a winning trail all the same, its author gets their share.
 - Staff can't hide or show their own tips, or anything on their own posters.
+- A poster has at most one photo, which the page redraws at up to 1,200 pixels a side, without its location. A member's photos can take up 100 MB.

@@ -22,7 +22,7 @@ body { background: var(--wall) }
 .account-menu .wide-only { max-width: 12rem; overflow: hidden; text-overflow: ellipsis }
 
 /* These space their parts with a gap. */
-:where(.poster, .tip, .trail div, .mark-dialog form) > * { margin-block: 0 }
+:where(.poster, .tip, .trail div, .mark-dialog form) > :where(:not(dialog)) { margin-block: 0 }
 
 /* Forms */
 .pair { display: grid; grid-template-columns: repeat(auto-fit, minmax(9rem, 1fr)); gap: 1rem; align-items: start }
@@ -92,6 +92,14 @@ body { background: var(--wall) }
 .facts { display: flex; flex-wrap: wrap; gap: 0.25rem 1rem; padding: 0; list-style: none; font-size: 0.9rem }
 .facts li { display: flex; gap: 0.35rem; align-items: center; margin: 0; overflow-wrap: anywhere }
 .poster .facts, .centered { justify-content: center }
+
+/* Photos */
+.photo { display: block; width: 100%; max-height: 22rem; border: 1px solid var(--paper-edge); object-fit: cover }
+.wall .photo { height: 9rem }
+.enlarge { height: auto; padding: 0; cursor: zoom-in }
+.photo-dialog { width: 60rem }
+.photo-dialog .frame { height: 70dvh; margin-bottom: 1rem }
+.photo-picker { padding: 0.75rem; border: 1px dashed var(--twine); border-radius: var(--radius) }
 
 /* Tips. Each step along a trail adds a rail beside the tip. */
 .tips { gap: 2rem }

@@ -9,6 +9,7 @@ import ./ledger { debt_to, say }
 import ./main { play }
 import ./pay_to
 import ./people { invited }
+import ./photos { set_photo }
 import ./posters { posted }
 import ./tips { add_tip, edit_tip, retract_tip }
 
@@ -23,6 +24,7 @@ test "each route keeps users apart" with scenarios {
     :shared("/_calls/board/list"),
     :shared("/_calls/poster_page/get"),
     :shared("/_calls/tips/add"),
+    :shared("/photos/:id"),
   ])
 }
 
@@ -72,6 +74,7 @@ fn set_up_users(name: Str) -> Customer {
 // Makes the calls whose arguments these tests can't make up.
 pub fn use_the_board(seeker: TestClient, tipster: TestClient) {
   id = posted(seeker)
+  set_photo(seeker, id)
   add_tip(tipster, id)
   add_tip(tipster, id)
   edit_tip(tipster, id, 1)

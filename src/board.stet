@@ -20,6 +20,7 @@ pub data Search {
 pub data Card {
   key id: Text,
   details: Details,
+  photo_version: Text?,
   stage: Stage,
   seeker: Text,
   posted_at: Moment,
@@ -82,6 +83,7 @@ fn card(db: State, id: Str, poster: Poster) -> Card {
   Card {
     id,
     details: poster.details,
+    photo_version: poster.photo?.version,
     stage: poster.stage(),
     seeker: account.name_of(db, poster.seeker_id),
     posted_at: poster.posted_at,

@@ -27,6 +27,7 @@ pub data ShownFind { tip: Int, shares: List<ShownShare>, thanks: Text, found_at:
 pub data PosterPage {
   key id: Text,
   details: Details,
+  photo_version: Text?,
   stage: Stage,
   seeker: Text,
   posted_at: Moment,
@@ -45,6 +46,7 @@ export query get(user: User, db: State, id: Text) -> PosterPage {
   PosterPage {
     id,
     details: poster.details,
+    photo_version: poster.photo?.version,
     stage: poster.stage(),
     seeker: account.name_of(db, poster.seeker_id),
     posted_at: poster.posted_at,

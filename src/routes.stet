@@ -1,6 +1,7 @@
 // The server's routes.
 import server/backend
 import server/http
+import server/verbs { Verbs }
 import ./account
 import ./account_mail
 import ./board
@@ -10,6 +11,7 @@ import ./moderation
 import ./news
 import ./pay_to
 import ./people
+import ./photos
 import ./poster_page
 import ./posters
 import ./reset
@@ -33,10 +35,12 @@ pub fn add(edit router: backend.Router) {
   news.add_routes(edit router)
   pay_to.add_routes(edit router)
   people.add_routes(edit router)
+  photos.add_routes(edit router)
   poster_page.add_routes(edit router)
   posters.add_routes(edit router)
   reset.add_routes(edit router)
   tips.add_routes(edit router)
+  router.stream("GET /photos/:id", photos.send)
   backend.add_sign_out(edit router, database)
   router.background(() => account_mail.send_codes(database))
   router.background(() => account_mail.send_links(database))

@@ -2,6 +2,8 @@
 // the reply is sent. rules.stet has the rules that every change has to follow.
 part rules
 
+import server/attachments
+import server/backend_uploads { SavedFile }
 import server/members
 import server/private_rows { Private }
 import server/saved_state
@@ -22,9 +24,13 @@ pub data Find { tip: Int, shares: List<Share>, thanks: Note, found_at: Moment }
 
 pub type Status = open | found(Find) | called_off
 
+// `version` goes in the photo's address, so that a browser doesn't go on showing an earlier one.
+pub data Photo { version: Text, file: SavedFile }
+
 pub data Poster {
   seeker_id: Text,
   details: Details,
+  photo: Photo? = none,
   posted_at: Moment,
   edited_at: Moment? = none,
   status: Status = :open,
@@ -140,7 +146,8 @@ pub const store_options: saved_state.Options = saved_state.Options {
     token_transport: :cookie,
     names: :confirmed_emails,
     // So that an admin who leaves can be removed by another. Any admin can then demote or disable
-    // the rest, so say that in your README.
+    // the rest.
     top_role: Role.admin.rank(),
   },
+  files: attachments.Options { max_bytes_per_owner: 100_000_000, max_files_per_owner: 1_000 },
 }

@@ -7,6 +7,7 @@ import ../../share/details { Category }
 import ../../src/account
 import ../../src/board { Card, Order, Search, Section }
 import ./layout { Shell }
+import ./photo_views { PosterPhoto }
 import ./poster_sheet { Stamp }
 import ./wording { short_dollars }
 
@@ -124,12 +125,17 @@ view PosterCard(card: Card) {
   <li class="poster">
     <p class="masthead" aria-hidden="true">"Wanted"</p>
     <Stamp stage={card.stage}/>
+    if card.photo_version is some(version) {
+      <PosterPhoto poster_id={card.id} version={version} class="photo" alt="" loading="lazy"/>
+    }
     <h2 class="title"><a href="/posters/{card.id}">{details.title}</a></h2>
     <p class="small-print">
       {details.category.label}
       if not details.area.is_blank() { " · {details.area}" }
     </p>
-    if not details.description.is_blank() { <p class="teaser">{details.description}</p> }
+    if card.photo_version is none and not details.description.is_blank() {
+      <p class="teaser">{details.description}</p>
+    }
     <p class="reward"><strong>{short_dollars(details.reward)}</strong>" reward"</p>
     <footer class="small-print">
       <span>"{card.seeker}, " <RelativeTime at={card.posted_at} is_past/></span>

@@ -10,7 +10,7 @@ view NewPoster() at "/new" in Shell {
 
   <title>"Put up a poster"</title>
   <main class="flow narrow">
-    <h1>"Put up a poster"</h1>
+    <hgroup><h1>"Put up a poster"</h1><p>"You can add a photo once it's up."</p></hgroup>
     <form
       class="card"
       edits={edit @draft}

@@ -6,6 +6,7 @@ import ../../src/moderation
 import ../../src/poster_page { PosterPage }
 import ../../src/posters
 import ../../src/state { Stage }
+import ./photo_views { EnlargeablePhoto, PhotoPicker }
 import ./wording { short_dollars }
 
 pub view PosterSheet(poster: PosterPage) {
@@ -14,6 +15,9 @@ pub view PosterSheet(poster: PosterPage) {
   <article class="poster full-size">
     <p class="masthead">"Wanted"</p>
     <Stamp stage={poster.stage}/>
+    if poster.photo_version is some(version) {
+      <EnlargeablePhoto poster_id={poster.id} version={version} title={details.title}/>
+    }
     <h1 class="title">{details.title}</h1>
     if not details.description.is_blank() { <p class="description typed">{details.description}</p> }
     <ul class="facts">
@@ -52,6 +56,9 @@ pub view PosterButtons(poster: PosterPage) {
 
   if poster.stage is :hidden {
     <p class="alert warning">"Staff have hidden this poster from other members."</p>
+  }
+  if poster.may_manage {
+    <PhotoPicker poster_id={poster.id} has_photo={poster.photo_version is not none}/>
   }
   <div class="row centered">
     if poster.may_moderate {

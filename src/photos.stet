@@ -1,0 +1,33 @@
+// A poster's photo. The page shrinks it before it's sent.
+import calls
+import server/backend { After, Request, Tx, User }
+import server/backend_uploads { SavedFile }
+import server/http
+import ./access
+import ./state { Photo, Poster, State, database }
+
+export mutation set(_: User, id: Text, photo: calls.Upload<2_000_000>) -> After<NewPhoto, ()> {
+  After(NewPhoto { poster_id: id, photo })
+}
+
+data NewPhoto { poster_id: Text, photo: calls.Upload<2_000_000> }
+
+NewPhoto is backend_uploads.Change {
+  fn save(self, user: User, edit db: State, edit tx: Tx, file: SavedFile) {
+    saved = access.poster(db, user, @poster_id, :manage)
+    if not file.is_picture() { fail calls.invalid("That file isn't a picture.") }
+    db.posters.put(@poster_id, Poster { ..saved, photo: Photo { version: tx.new_id(), file } })
+  }
+}
+
+export mutation remove(user: User, edit db: State, id: Text) {
+  saved = access.poster(db, user, id, :manage)
+  db.posters.put(id, Poster { ..saved, photo: none })
+}
+
+pub fn send(caller: http.SignedIn<Text>, edit out: http.Stream, request: Request, id: Str) {
+  folder = database.upload_folder()
+  backend_uploads.send(request, caller, database.state(), folder, edit out, (db, user) => {
+    access.poster(db, user, id, :read).photo?.file else fail calls.not_found()
+  })
+}

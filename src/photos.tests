@@ -1,0 +1,68 @@
+import codec
+import test_tabs { css }
+import server/scenarios { TestClient, anonymous, becomes_true }
+import ./account { joined, signed_in }
+import ./main { play }
+import ./moderation
+import ./posters { posted }
+
+const green_dot =
+  "iVBORw0KGgoAAAANSUhEUgAAAAEAAAABCAIAAACQd1PeAAAADElEQVR4nGNgaGAAAAEEAIFw9selAAAAAElFTkSuQmCC"
+
+// A picture whose file gives away where it was taken.
+fn png() -> List<u8> {
+  concat([codec.from_base64(green_dot) else never, "12 Elm Street"])
+}
+
+pub fn set_photo(member: TestClient, id: Str, bytes: [u8]? = none) {
+  photo = calls.Upload<2_000_000> {
+    client_file_name: "a.png",
+    client_content_type: "image/png",
+    bytes: bytes?.list() else png(),
+  }
+
+  member.send(Server.photos.set(id, photo))
+}
+
+test "only its seeker changes a poster's photo, and only to a picture" with scenarios {
+  play(() => {
+    (ann, bo) = (joined("ann"), joined("bo"))
+    id = posted(ann)
+    expect set_photo(bo, id) fails e and e.kind is :forbidden
+    expect bo.send(Server.photos.remove(id)) fails e and e.kind is :forbidden
+    expect set_photo(ann, id, "<script>".bytes) fails e
+      and e.message == "That file isn't a picture."
+  })
+}
+
+test "a photo is sent only to those who may read its poster" with scenarios {
+  play(() => {
+    (ann, bo) = (joined("ann"), joined("bo"))
+    id = posted(ann)
+    set_photo(ann, id)
+    expect bo.get("/photos/{id}").status() == 200
+      and anonymous().get("/photos/{id}").status() == 401
+    signed_in("admin").send(Server.moderation.set_poster_hidden(id, true))
+    expect bo.get("/photos/{id}").status() == 403
+  })
+}
+
+test "the page sends a photo's pixels, and nothing else from its file" with scenarios, test_tabs {
+  play(() => {
+    ann = joined("ann")
+    id = posted(ann)
+    tab = ann.open_tab("/posters/{id}")
+    tab.add_file("notes.txt", "text/plain", "Not a picture")
+    tab.drop_files(css(".photo-picker"), ["notes.txt"])
+    expect becomes_true(10s, () => tab.has_text(css("body"), "can't be read as a picture"))
+
+    tab.add_file("lamp.png", "image/png", png())
+    tab.drop_files(css(".photo-picker"), ["lamp.png"])
+    expect becomes_true(10s, () => tab.is_visible("Enlarge the photo"))
+    sent = ann.get("/photos/{id}")
+    expect sent.contains("JFIF") and not sent.contains("Elm Street")
+
+    tab.click("Remove photo")
+    expect not tab.is_visible("Enlarge the photo") and ann.get("/photos/{id}").status() == 404
+  })
+}
