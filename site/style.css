@@ -159,7 +159,8 @@ body { background: var(--wall) }
   .poster-layout { grid-template-columns: minmax(0, 1fr) }
 }
 
-/* Rewards */
+/* Rewards and finders */
+.finder { display: flex; gap: 0.6rem; align-items: center; overflow-wrap: anywhere }
 .other-party { display: grid; overflow-wrap: anywhere }
 .payment-buttons { display: flex; gap: 0.25rem; justify-content: end }
 

@@ -23,6 +23,7 @@ test "each route keeps users apart" with scenarios {
     :shared("/_calls/reset/*"),
     :shared("/_calls/board/list"),
     :shared("/_calls/poster_page/get"),
+    :shared("/_calls/records/top_finders"),
     :shared("/_calls/tips/add"),
     :shared("/photos/:id"),
   ])

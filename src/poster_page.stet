@@ -5,6 +5,7 @@ import ../share/lead { Lead, Reply }
 import ../share/money { Usd }
 import ./access { Standing, TipAction }
 import ./account
+import ./records { SeekerRecord }
 import ./state { Find, Payment, Poster, Stage, State, Tip, TipKey }
 
 pub data ShownTip {
@@ -30,6 +31,7 @@ pub data PosterPage {
   photo_version: Text?,
   stage: Stage,
   seeker: Text,
+  record: SeekerRecord,
   posted_at: Moment,
   edited_at: Moment?,
   tips: List<ShownTip>,  // In order of number.
@@ -49,6 +51,7 @@ export query get(user: User, db: State, id: Text) -> PosterPage {
     photo_version: poster.photo?.version,
     stage: poster.stage(),
     seeker: account.name_of(db, poster.seeker_id),
+    record: records.of_seeker(db, poster.seeker_id),
     posted_at: poster.posted_at,
     edited_at: poster.edited_at,
     tips: db.tips.all().under(id).map(row => shown_tip(db, user, poster, row.key(), row.value())),

@@ -14,6 +14,7 @@ import ./people
 import ./photos
 import ./poster_page
 import ./posters
+import ./records
 import ./reset
 import ./state { database }
 import ./tips
@@ -38,6 +39,7 @@ pub fn add(edit router: backend.Router) {
   photos.add_routes(edit router)
   poster_page.add_routes(edit router)
   posters.add_routes(edit router)
+  records.add_routes(edit router)
   reset.add_routes(edit router)
   tips.add_routes(edit router)
   router.stream("GET /photos/:id", photos.send)

@@ -4,6 +4,7 @@ import calls { CallError }
 import site
 import ./account_screen
 import ./board_screen
+import ./finders_screen
 import ./layout { Layout }
 import ./ledger_screen
 import ./news_screen

@@ -37,6 +37,7 @@ pub view Shell(children: view()) in Layout {
       <nav>
         <NavLink section="" href="/"><Icon name={icons.pin}/>"Board"</NavLink>
         <NavLink section="rewards" href="/rewards"><Icon name={icons.coins}/>"Rewards"</NavLink>
+        <NavLink section="finders" href="/finders"><Icon name={icons.trophy}/>"Finders"</NavLink>
         <NavLink section="news" href="/news">
           <Icon name={icons.bell}/>"News"
           if @unread > 0 { <span class="count">{@unread}</span> }

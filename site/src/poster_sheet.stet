@@ -5,6 +5,7 @@ import widgets/relative_time { RelativeTime }
 import ../../src/moderation
 import ../../src/poster_page { PosterPage }
 import ../../src/posters
+import ../../src/records { SeekerRecord }
 import ../../src/state { Stage }
 import ./photo_views { EnlargeablePhoto, PhotoPicker }
 import ./wording { short_dollars }
@@ -30,7 +31,23 @@ pub view PosterSheet(poster: PosterPage) {
       <RelativeTime at={poster.posted_at} is_past/>
       if poster.edited_at is some(edited_at) { ", edited " <RelativeTime at={edited_at} is_past/> }
     </p>
+    <TrackRecord seeker={poster.seeker} record={poster.record}/>
   </article>
+}
+
+view TrackRecord(seeker: Str, record: SeekerRecord) {
+  things = record.found.with_noun("thing", "things")
+  shares = record.shares.with_noun("share", "shares")
+  searches = record.called_off.with_noun("search", "searches")
+
+  if record.found > 0 {
+    <p class="small-print record">
+      "{seeker} has found {things}, and paid {record.paid} of {shares}."
+    </p>
+  }
+  if record.called_off > 0 {
+    <p class="small-print record">"{seeker} has called off {searches} that had tips."</p>
+  }
 }
 
 pub view Stamp(stage: Stage) {

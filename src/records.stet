@@ -1,0 +1,50 @@
+// Members' track records, as seekers and as finders.
+import fields
+import server/backend { User }
+import ../share/money { Usd }
+import ./account
+import ./state { State }
+
+// This lets a tipster judge whether a seeker is likely to pay. `called_off` counts only searches
+// that had tips, and a share is paid once its payee says so.
+pub data SeekerRecord { found: Int = 0, called_off: Int = 0, shares: Int = 0, paid: Int = 0 }
+
+pub fn of_seeker(db: State, seeker_id: Str) -> SeekerRecord {
+  var record = SeekerRecord {}
+  for row in db.posters.all_with_key(it => it.party, seeker_id) {
+    (id, poster) = (row.key(), row.value())
+    if poster.seeker_id != seeker_id { continue }
+    match poster.status {
+      :found(find) => {
+        record.found += 1
+        record.shares += find.shares.size
+        record.paid += find.shares.count(share => db.payment_of(id, share) is :received)
+      }
+      :called_off if db.tips.count_under(id) > 0 => record.called_off += 1
+      else => {}
+    }
+  }
+
+  record
+}
+
+// `trails` counts the winning trails that they were on.
+pub data Finder { id: Text, name: Text, trails: Int = 0, earned: Usd = 0 }
+
+pub Finder is fields.Fields
+
+const max_finders = 25
+
+export query top_finders(_: User, db: State) -> List<Finder> {
+  var finders = Map<Text, Finder>()
+  for row in db.posters.all() {
+    for share in row.value().shares() {
+      id = share.person_id
+      edit finder = finders.get_or_insert(id, Finder { id, name: account.name_of(db, id) })
+      finder.trails += 1
+      finder.earned += share.amount
+    }
+  }
+
+  finders.values().sorted_by(it => (-it.trails, -it.earned.units)).first_items(max_finders).list()
+}
