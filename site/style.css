@@ -25,6 +25,7 @@ body { background: var(--wall) }
 :where(.poster, .tip, .trail div, .mark-dialog form) > :where(:not(dialog)) { margin-block: 0 }
 
 /* Forms */
+form.card, .tip-form, p.alert { max-width: none }
 .pair { display: grid; grid-template-columns: repeat(auto-fit, minmax(9rem, 1fr)); gap: 1rem; align-items: start }
 .input.amount { max-width: 9rem }
 
@@ -77,7 +78,6 @@ body { background: var(--wall) }
 .wall .title a::after { content: ""; position: absolute; inset: 0 }
 .wall footer { display: flex; gap: 0.5rem; justify-content: space-between; padding-top: 0.6rem; border-top: 1px solid var(--paper-edge); text-align: start }
 .wall footer strong { flex: none; color: var(--paper-ink) }
-.teaser { display: -webkit-box; overflow: hidden; font-size: 0.9rem; -webkit-box-orient: vertical; -webkit-line-clamp: 3 }
 .stamp { position: absolute; inset: 1.3rem 0 auto; width: fit-content; margin-inline: auto; padding: 0.15em 0.7em; border: 4px double; border-radius: 4px; background: var(--paper); font: 800 1.3rem/1.2 var(--font-heading); letter-spacing: 0.1em; text-transform: uppercase; rotate: -7deg }
 
 /* A poster's own screen */
@@ -96,7 +96,9 @@ body { background: var(--wall) }
 /* Photos */
 .photo { display: block; width: 100%; max-height: 22rem; border: 1px solid var(--paper-edge); object-fit: cover }
 .wall .photo { height: 9rem }
-.enlarge { height: auto; padding: 0; cursor: zoom-in }
+.no-photo { display: grid; place-items: center; background: repeating-linear-gradient(-45deg, var(--cork) 0 1px, transparent 1px 6px); color: var(--twine) }
+.no-photo svg { width: 4.5rem; height: 4.5rem; stroke-width: 1 }
+.enlarge { width: 100%; height: auto; margin: 0; padding: 0; cursor: zoom-in }
 .photo-dialog { width: 60rem }
 .photo-dialog .frame { height: 70dvh; margin-bottom: 1rem }
 .photo-picker { padding: 0.75rem; border: 1px dashed var(--twine); border-radius: var(--radius) }
@@ -126,7 +128,7 @@ body { background: var(--wall) }
 .trail > li:not(:last-child) { padding-bottom: 1rem; background: linear-gradient(var(--string) 0 0) calc(0.8rem - 1.5px) 0 / 3px 100% no-repeat }
 .trail > li > div { display: grid; gap: 0.2rem }
 .trail .facts { font-weight: 600 }
-.shares { display: grid; grid-template-columns: repeat(auto-fill, minmax(11.5rem, 1fr)); gap: 0.5rem; padding: 0; list-style: none }
+.shares { display: grid; grid-template-columns: repeat(auto-fill, minmax(min(11.5rem, 48%), 1fr)); gap: 0.5rem; padding: 0; list-style: none }
 .shares > li { display: flex; gap: 0.6rem; margin: 0; padding: 0.6rem 0.7rem; border: 1px dashed var(--paper-edge); border-radius: var(--radius); background: var(--paper); overflow-wrap: anywhere }
 .shares div { display: grid; align-content: start; justify-items: start }
 .shares strong { font: 700 1.25rem/1.3 var(--font-heading) }
@@ -160,12 +162,14 @@ body { background: var(--wall) }
 }
 
 /* Rewards and finders */
+.rewards > :not(hgroup) { margin-block: 1.25rem 0 }
 .finder { display: flex; gap: 0.6rem; align-items: center; overflow-wrap: anywhere }
 .other-party { display: grid; overflow-wrap: anywhere }
 .payment-buttons { display: flex; gap: 0.25rem; justify-content: end }
 
 /* News */
-nav .count { min-width: 1.25rem; padding-inline: 0.3rem; border-radius: 1rem; background: var(--primary); color: var(--primary-foreground); font-size: 0.75rem; line-height: 1.25rem; text-align: center }
+.bell { position: relative; display: grid }
+.bell .count { position: absolute; inset: -0.5rem -0.35rem auto auto; min-width: 1rem; padding-inline: 0.2rem; border-radius: 1rem; background: var(--primary); color: var(--primary-foreground); font-size: 0.68rem; line-height: 1rem; text-align: center }
 .news { display: grid; gap: 0.5rem; padding: 0; list-style: none }
 .news li { position: relative; display: flex; gap: 0.75rem; align-items: center; margin: 0; padding: 0.75rem 1rem; border: 1px solid var(--border); border-radius: var(--radius); background: var(--card); overflow-wrap: anywhere }
 .news li:is(.new, :hover) { border-color: var(--string) }

@@ -127,15 +127,14 @@ view PosterCard(card: Card) {
     <Stamp stage={card.stage}/>
     if card.photo_version is some(version) {
       <PosterPhoto poster_id={card.id} version={version} class="photo" alt="" loading="lazy"/>
+    } else {
+      <div class="photo no-photo"><CategoryIcon category={details.category}/></div>
     }
     <h2 class="title"><a href="/posters/{card.id}">{details.title}</a></h2>
     <p class="small-print">
       {details.category.label}
       if not details.area.is_blank() { " · {details.area}" }
     </p>
-    if card.photo_version is none and not details.description.is_blank() {
-      <p class="teaser">{details.description}</p>
-    }
     <p class="reward"><strong>{short_dollars(details.reward)}</strong>" reward"</p>
     <footer class="small-print">
       <span>"{card.seeker}, " <RelativeTime at={card.posted_at} is_past/></span>
@@ -144,4 +143,18 @@ view PosterCard(card: Card) {
       </strong>
     </footer>
   </li>
+}
+
+view CategoryIcon(category: Category) {
+  icon = match category {
+    :home => icons.lamp
+    :parts => icons.cog
+    :books => icons.book_open
+    :clothes => icons.shirt
+    :toys => icons.puzzle
+    :food => icons.wine
+    :other => icons.package_search
+  }
+
+  <Icon name={icon}/>
 }

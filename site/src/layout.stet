@@ -39,8 +39,11 @@ pub view Shell(children: view()) in Layout {
         <NavLink section="rewards" href="/rewards"><Icon name={icons.coins}/>"Rewards"</NavLink>
         <NavLink section="finders" href="/finders"><Icon name={icons.trophy}/>"Finders"</NavLink>
         <NavLink section="news" href="/news">
-          <Icon name={icons.bell}/>"News"
-          if @unread > 0 { <span class="count">{@unread}</span> }
+          <span class="bell">
+            <Icon name={icons.bell}/>
+            if @unread > 0 { <span class="count">{@unread}</span> }
+          </span>
+          "News"
         </NavLink>
       </nav>
       <div class="row"><AccountMenu name={@name} is_staff={@is_staff}/></div>

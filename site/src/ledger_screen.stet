@@ -16,7 +16,7 @@ view LedgerScreen() at "/rewards" in Shell {
   live my_pay_to = await Server.pay_to.mine()
 
   <title>"Your rewards"</title>
-  <main class="flow">
+  <main class="flow rewards">
     <hgroup>
       <h1>"Your rewards"</h1>
       <p>"Pay each other however you like, and tick it off here."</p>

@@ -87,7 +87,8 @@ view PosterFields(edit draft: Draft<Details>) {
     <label>
       "Reward"
       <span class="input amount">
-        "$" <input aria-label="Reward" inputmode="decimal" value={edit @draft.reward} required/>
+        <span>"$"</span>
+        <input aria-label="Reward" inputmode="decimal" value={edit @draft.reward} required/>
       </span>
       <small>
         "You pay only if a tip works. Once there are tips, you can raise it but not lower it."

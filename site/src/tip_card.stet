@@ -56,7 +56,7 @@ view TipHeader(tip: ShownTip) {
         class="small-print locked end"
         data-tip="Someone has built on this tip, so it can't be edited."
       >
-        <Icon name={icons.lock}/>"Locked"
+        <Icon name={icons.lock}/><span class="wide-only">"Locked"</span>
       </span>
     }
   </header>
