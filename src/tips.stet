@@ -27,7 +27,7 @@ export mutation add(
   if poster.details.reward < offered {
     fail calls.invalid(
       "The reward has just been lowered to ${poster.details.reward}, so your tip wasn't sent."
-    )
+    ).with_code("reward_lowered")
   }
 
   number = db.tips.count_under(id) + 1

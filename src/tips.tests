@@ -244,3 +244,34 @@ test "a seeker's reply is shown to everyone, and doesn't lock the tip" with scen
       and e.kind is :forbidden
   })
 }
+
+test "someone who is typing the first tip is told if the reward is cut" with scenarios, test_tabs {
+  play(() => {
+    ann = joined("ann")
+    id = posted(ann, reward: 10.00)
+    tab = joined("bo").open_tab("/posters/{id}")
+    tab.click("Add a fresh tip")
+    tab.type("What do you know?", "Try the market")
+    set_reward(ann, id, 2.00)
+    wait(3s)
+    tab.click("Send tip")
+    expect tab.is_visible("The reward has just been lowered to $2.00, so your tip wasn't sent.")
+    tab.click("Send tip")
+    expect tab.is_visible("1 tip")
+
+    editor = ann.open_tab("/posters/{id}/edit")
+    editor.type("Reward", "1.99")
+    editor.click("Save")
+    expect editor.texts(css(".field-error"))
+      == ["There are tips already, so the reward can't go below $2.00."]
+  })
+}
+
+test "a huge price doesn't break the poster for its readers" with scenarios, test_tabs {
+  play(() => {
+    (id, bo) = (posted(joined("ann")), joined("bo"))
+    lead = Lead { text: "Not cheap", price: 90_000_000_000_000_000.00 }
+    _ = bo.send(Server.tips.add(id, 10.00, Seen.of(none), lead))
+    expect bo.open_tab("/posters/{id}").is_visible("$90,000,000,000,000,000.00")
+  })
+}

@@ -19,7 +19,7 @@ view PosterScreen(id: Text) at "/posters/{id}" in Shell {
       <div class="stack tips">
         if @poster.find is some(find) { <WinningTrail poster={@poster} find={find}/> }
         if not @poster.tips.is_empty() { <TrailMap poster={@poster}/> }
-        <TipList poster={@poster}/>
+        <TipList key={id} poster={@poster}/>
       </div>
     </div>
   </main>

@@ -10,12 +10,19 @@ pub view NewTipForm(poster: PosterPage, building_on: Quote? = none, on.close) {
   live decision = calls.deciding_on(building_on)
   var draft = Draft<Lead>.blank()
 
+  // This doesn't follow the poster, since someone who is typing may not notice a cut in the reward.
+  // The server refuses their tip once, and they can then send it again.
+  var offered = poster.details.reward
+
   <form
     class="tip-form"
     edits={edit @draft}
     key={poster.id}
     on.submit={
-      _ = await Server.tips.add(poster.id, poster.details.reward, @decision.seen, form)
+      _ = await Server.tips.add(poster.id, @offered, @decision.seen, form) catch refusal {
+        if refusal.code == "reward_lowered" { @offered = (await Server.poster_page.get(poster.id)).details.reward }
+        fail refusal
+      }
       form.reset()
       await on.close()
     }
