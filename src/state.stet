@@ -80,6 +80,23 @@ pub data Tip {
 
 // Splits a reward among the authors of the trail that ends with tip `last`, out of a poster's tips.
 pub fn shares_along(tips: [Tip], last: Int, reward: Reward) -> List<Share> {
+  require 1 <= last <= tips.size
+
+  // A rule and a mutation both call this, so only these claims would notice a mistake in it.
+  spec trail = trail_to(last, tips.map(tip => tip.parent))
+  claim every step in trail {
+    any share in result { share.person_id == tips[step - 1].author_id }
+  }
+
+  claim every share in result {
+    any step in trail { share.person_id == tips[step - 1].author_id }
+  }
+
+  claim result.sum(share => share.amount.units) == reward.units
+  claim every share in result {
+    share.person_id == tips[last - 1].author_id or share.amount.units == reward.units / result.size
+  }
+
   numbers = trail_to(last, tips.map(tip => tip.parent))
   split(reward, numbers.map(number => tips[number - 1].author_id))
 }

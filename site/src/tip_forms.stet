@@ -20,7 +20,10 @@ pub view NewTipForm(poster: PosterPage, building_on: Quote? = none, on.close) {
     key={poster.id}
     on.submit={
       _ = await Server.tips.add(poster.id, @offered, @decision.seen, form) catch refusal {
-        if refusal.code == "reward_lowered" { @offered = (await Server.poster_page.get(poster.id)).details.reward }
+        if refusal.code == "reward_lowered" {
+          @offered = (await Server.poster_page.get(poster.id)).details.reward
+        }
+
         fail refusal
       }
       form.reset()
