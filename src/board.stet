@@ -31,8 +31,12 @@ pub data Results { cards: List<Card>, page: Size, page_count: Size }
 
 const page_size = 24
 
+// Each word is looked for in every poster, so an endless search would keep the server busy.
+const max_search_bytes = 400
+
 export query list(user: User, db: State, search: Search = Search {}) -> Results {
-  words = Set.of(text_search.fold(search.words).words().list().map(word => Text(word)))
+  typed = text_search.fold(search.words.first_bytes(max_search_bytes))
+  words = Set.of(typed.words().list().map(word => Text(word)))
   var cards = List<Card>()
   for row in db.posters.all().reversed() {
     (id, poster) = (row.key(), row.value())

@@ -80,3 +80,12 @@ test "an empty board says so" with scenarios, test_tabs {
     expect joined("ann").open_tab("/").has_text(css(".empty"), "Nothing is wanted")
   })
 }
+
+test "only the start of a very long search counts" with scenarios {
+  play(() => {
+    ann = joined("ann")
+    _ = posted(ann, "Lamp shade")
+    words = "lamp ".repeat(80) + "teapot"
+    expect ann.send(Server.board.list(Search { words })).cards.size == 1
+  })
+}
