@@ -61,7 +61,10 @@ fn set_up_users(name: Str) -> Customer {
   expect signed_out.post("/_calls/sign_out", "").status() == 204
   ((clerk, _), (leaver, leaver_id)) =
     (invited("clerk-{name}", :staff), invited("left-{name}", :staff))
-  tipster = joined("tipster-{name}")
+
+  // Changing a password signs its owner out everywhere else.
+  joined("tipster-{name}").send(Server.account.change_password("a-password", "a-password"))
+  tipster = signed_in("tipster-{name}")
   use_the_board(user, tipster)
   Customer {
     people: [user, tipster],
