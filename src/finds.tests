@@ -1,7 +1,7 @@
 import tasks
 import test_tabs { css }
-import server/scenarios { TestClient, becomes_true, wait }
-import ./account { joined }
+import server/scenarios { TestClient, anonymous, becomes_true, checkpoint, wait }
+import ./account { joined, mailed_code, signed_in }
 import ./main { play }
 import ./posters { page_of, posted, set_reward }
 import ./tips { add_tip, edit_tip, quote, retract_tip }
@@ -182,5 +182,32 @@ test "the map lights the trail that's picked, and says what it would pay"
 
     mark_tip(ann, id, 4)
     expect becomes_true(3s, () => tab.texts(lit) == ["4"]) and tab.texts(shares).is_empty()
+  })
+}
+
+test "the map doesn't offer a trail that ends in a retracted tip" with scenarios, test_tabs {
+  play(() => {
+    Hunt { id, ed, .. } = lamp_hunt()
+    retract_tip(ed, id, 7)
+    tab = ed.open_tab("/posters/{id}")
+    expect tab.is_visible("If tip 6 is the one that works")
+      and tab.is_disabled("Trail to tip 7, by ed")
+  })
+}
+
+test "two people who have the same name get a share each" with scenarios, test_tabs {
+  play(() => {
+    (ann, since) = (joined("ann"), checkpoint())
+    anonymous().send(Server.account.join("bo", "other@example.com", "a-password", none))
+    code = mailed_code("other", since)
+    anonymous().send(Server.account.join("bo", "other@example.com", "a-password", code))
+
+    id = posted(ann, reward: 10.01)
+    add_tip(joined("bo"), id)
+    add_tip(signed_in("other"), id, on: 1)
+    tab = ann.open_tab("/posters/{id}")
+    expect tab.texts(css(".shares strong")) == ["$5.00", "$5.01"]
+    mark_tip(ann, id, 2)
+    expect shares_of(ann, id) == ["bo 5.00", "bo 5.01"]
   })
 }

@@ -96,3 +96,18 @@ test "a newcomer owes nothing and is owed nothing" with scenarios, test_tabs {
     expect totals(joined("ann").open_tab("/rewards")) == ["$0.00", "$0.00", "$0.00"]
   })
 }
+
+test "a poster is paid in full only once every share has arrived" with scenarios, test_tabs {
+  play(() => {
+    Hunt { id, ann, bo, cy, di, .. } = lamp_hunt()
+    mark_tip(ann, id, 6)
+    tab = ann.open_tab("/posters/{id}")
+    for payee in [bo, cy, di] {
+      expect tab.is_visible("What you owe")
+      say(payee, debt_to(payee), :received)
+      wait(3s)
+    }
+
+    expect tab.is_visible("Paid in full") and not tab.is_visible("Settle up")
+  })
+}
