@@ -7,6 +7,7 @@ The brief is silent on these. Each says what the app does today.
 - **Does the app move money?** No. It shows what's owed, in US dollars, and people pay each other however they like.
 - **Can a seeker change their mind about which tip worked?** No, since people may already have been paid. They see the trail and the shares before they confirm.
 - **Can a seeker give up once there are tips?** Yes, and they then owe nothing. The app can't tell whether they used a tip anyway, so the poster stays readable, and their other posters say how many they've called off.
+- **Who counts as a different person?** Each account does. Anyone can join, so someone with two email addresses could take two shares, or tip on their own poster. Staff can disable such accounts, and share/joining.stet can make the board invitation only.
 - **How small is a small reward?** From $1 to $500.
 
 ## Rules that always hold
@@ -35,8 +36,8 @@ The brief is silent on these. Each says what the app does today.
 - Only the seeker can say that a share was sent, and only the person it's owed to can say that it arrived.
 
 ## Other rules
-- A seeker can edit an open poster, which then says so, and can reopen one that they called off.
-- A tip is refused if the reward was lowered, or the tip that it builds on was edited, since its author last saw them.
+- A seeker can edit an open poster, which then says so unless only its photo changed, and can reopen one that they called off.
+- A tip is refused once if the reward was lowered, or the tip that it builds on was edited, while it was being written.
 - Retracting a tip erases its words for good. Nobody can then build on it or mark it.
 - A member can add at most 20 tips to one poster.
 - The seeker can mark a tip in the middle of a thread. The trail ends there, and later tips earn nothing.
@@ -48,3 +49,5 @@ The brief is silent on these. Each says what the app does today.
 - A hidden tip is read only by staff, and can't be built on or marked. If it's on a winning trail all the same, its author gets their share.
 - Staff can't hide or show their own tips, or anything on their own posters.
 - A poster has at most one photo, which the page redraws at up to 1,200 pixels a side, without its location. A member's photos can take up 100 MB.
+- A poster shows its seeker's record: how many things they've found, how many shares their payees have confirmed, and how many searches with tips they've called off.
+- The top 25 finders are ranked by winning trails, and then by what they've earned, whether or not it has been paid.
