@@ -92,9 +92,18 @@ pub fn shares_along(tips: [Tip], last: Int, reward: Reward) -> List<Share> {
     any step in trail { share.person_id == tips[step - 1].author_id }
   }
 
+  // Nobody is paid twice, however many of the tips are theirs.
+  claim every i in 0..result.size {
+    every j in 0..i { result[i].person_id != result[j].person_id }
+  }
+
   claim result.sum(share => share.amount.units) == reward.units
   claim every share in result {
-    share.person_id == tips[last - 1].author_id or share.amount.units == reward.units / result.size
+    if share.person_id == tips[last - 1].author_id {
+      share.amount.units == reward.units / result.size + reward.units % result.size
+    } else {
+      share.amount.units == reward.units / result.size
+    }
   }
 
   numbers = trail_to(last, tips.map(tip => tip.parent))

@@ -130,6 +130,12 @@ test "the shares are the reward, split along the winning trail" {
     == "the shares are the reward, split along the winning trail"
 }
 
+test "someone with two tips on the winning trail isn't paid twice" {
+  db = sample_after(it => it.tips.insert(("lamp", 3), tip_by("bo", parent: 2)))
+  shares = shares_along(db.tips_of("lamp"), 3, 10.01)
+  expect shares.map(share => "{share.person_id} {share.amount}") == ["bo 5.01", "cy 5.00"]
+}
+
 test "a find is final" {
   found = sample_after(settle_fairly)
   expect broken_rule(found, "ann", call_off) == "a find is final"
