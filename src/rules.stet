@@ -89,6 +89,20 @@ pub State is saved_state.Stored {
       tx.role >= Role.staff.rank() or nothing_is_moderated(before, after),
     )
     proved require staff_hide
+
+    // Only the tests that break rules on purpose may skip a proof (see package.stet).
+    if not tx.skips_proof {
+      proved require if before.has_no_gaps() { after.has_no_gaps() }
+    }
+  }
+
+  // These are also tested at a start, on rows that another release saved.
+  fn invariants(before: State, after: State, edit checks: saved_state.Checks) {
+    numbered = checks.keeps_rule(
+      "tips are numbered from 1, with no gaps",
+      new_tips_are_numbered(before, after),
+    )
+    proved require numbered
   }
 }
 
@@ -114,6 +128,12 @@ fn new_tips_are_fair(before: State, after: State, user_id: Str) -> Bool {
     (none, some(tip)) = (old_tip, new_tip) else return true
     poster = before.posters.get(id) else return false
     tip.author_id == user_id and poster.seeker_id != user_id and poster.status is :open
+  })
+}
+
+fn new_tips_are_numbered(before: State, after: State) -> Bool {
+  after.tips.all_changes(before.tips, ((id, number), was, _) => {
+    was is not none or 1 <= number <= after.tips.count_under(id)
   })
 }
 

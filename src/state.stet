@@ -155,8 +155,24 @@ pub type State {
 
 pub State is store.Tables
 
-// A poster's tips, in order of number.
-pub fn State.tips_of(self, id: Str) -> List<Tip> { @tips.all().under(id).values() }
+// Each poster's tips are numbered from 1, with no gaps. rules.stet proves that this stays true.
+spec fn State.has_no_gaps(self) -> Bool {
+  every key: TipKey {
+    (@tips.row(key) is not none) == (1 <= key.1 <= @tips.count_in(:under(key.0)))
+  }
+}
+
+pub proof fn new_state_has_no_gaps() { claim State {}.has_no_gaps() }
+
+// All of a poster's tips, in order of number.
+pub fn State.tips_of(self, id: Str) -> List<Tip> {
+  claim result.size == @tips.count_under(id)
+  claim every i in 0..result.size { @tips.row((id, i + 1)) == result[i] }
+
+  List.filled_by(@tips.count_under(id), i => {
+    @tips.get((id, i + 1)) else panic("tips are numbered from 1, with no gaps")
+  })
+}
 
 pub fn State.is_built_on(self, key: TipKey) -> Bool { @tips.count_by(it => it.parent, key) > 0 }
 

@@ -83,6 +83,12 @@ test "a tip is added in one's own name, to someone else's open poster" {
     == rule
 }
 
+test "tips are numbered from 1, with no gaps" {
+  number = each(-1, 0, 4)
+  expect broken_rule(sample(), "di", db => db.tips.put(("lamp", number), tip_by("di")))
+    == "tips are numbered from 1, with no gaps"
+}
+
 test "a trail always leads back to its start" {
   rule = "a trail always leads back to its start"
   expect broken_rule(sample(), "ann", db => db.posters.remove("lamp")) == rule
