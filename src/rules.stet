@@ -90,6 +90,24 @@ pub State is saved_state.Stored {
     )
     proved require staff_hide
 
+    impartial_staff = tx.keeps_rule(
+      "nobody hides or shows their own tips, or anything on their own posters",
+      moderators_are_impartial(before, after, tx.user_id),
+    )
+    proved require impartial_staff
+
+    closed_posters = tx.keeps_rule(
+      "a poster that's found, called off or hidden takes no tips, replies, edits or find",
+      closed_posters_hold(before, after) and tips_on_closed_posters_hold(before, after),
+    )
+    proved require closed_posters
+
+    out_of_play = tx.keeps_rule(
+      "a tip that's retracted or hidden isn't changed, built on or marked",
+      only_tips_in_play_are_used(before, after),
+    )
+    proved require out_of_play
+
     // Only the tests that break rules on purpose may skip a proof (see package.stet).
     if not tx.skips_proof {
       proved require if before.has_no_gaps() { after.has_no_gaps() }
@@ -211,4 +229,66 @@ fn nothing_is_moderated(before: State, after: State) -> Bool {
       before.tips,
       (_, was, now) => (was?.is_hidden else false) == (now?.is_hidden else false),
     )
+}
+
+fn moderators_are_impartial(before: State, after: State, user_id: Str) -> Bool {
+  others_posters = after.posters.all_changes(before.posters, (_, was, new_poster) => {
+    now = new_poster else return true
+    now.is_hidden == (was?.is_hidden else false) or now.seeker_id != user_id
+  })
+
+  others_tips = after.tips.all_changes(before.tips, ((id, _), was, new_tip) => {
+    now = new_tip else return true
+    now.is_hidden == (was?.is_hidden else false)
+      or (now.author_id != user_id and before.posters.get(id)?.seeker_id != user_id)
+  })
+
+  others_posters and others_tips
+}
+
+// These two don't use `Poster.stage` or `access.standing`, as the mutations do, or a mistake there
+// would change the rules too.
+fn is_open(poster: Poster?) -> Bool {
+  poster is some(saved) and saved.status is :open and not saved.is_hidden
+}
+
+fn is_in_play(tip: Tip?) -> Bool {
+  tip is some(saved) and saved.lead is not none and not saved.is_hidden
+}
+
+// A poster starts out open. Any other can only be hidden or shown, or reopened if it isn't hidden.
+fn closed_posters_hold(before: State, after: State) -> Bool {
+  after.posters.all_changes(before.posters, (_, old_poster, new_poster) => {
+    (some(was), some(now)) = (old_poster, new_poster) else return is_open(new_poster)
+    may_reopen = was.status is :called_off and not was.is_hidden
+    is_open(old_poster)
+      or now == Poster { ..was, is_hidden: now.is_hidden }
+      or (may_reopen and now == Poster { ..was, status: :open })
+  })
+}
+
+fn tips_on_closed_posters_hold(before: State, after: State) -> Bool {
+  after.tips.all_changes(before.tips, ((id, _), was, now) => {
+    is_open(before.posters.get(id)) or is_only_moderated(was, now)
+  })
+}
+
+fn is_only_moderated(old_tip: Tip?, new_tip: Tip?) -> Bool {
+  (some(was), some(now)) = (old_tip, new_tip) else return false
+  now == Tip { ..was, is_hidden: now.is_hidden }
+}
+
+fn only_tips_in_play_are_used(before: State, after: State) -> Bool {
+  changed_or_built_on = after.tips.all_changes(before.tips, ((id, _), was, now) => {
+    if was is not none { return is_in_play(was) or is_only_moderated(was, now) }
+    parent = now?.parent else return true
+    is_in_play(after.tips.get((id, parent)))
+  })
+
+  marked = after.posters.all_changes(before.posters, (id, was, now) => {
+    some(:found(find)) = now?.status else return true
+    was?.status is some(:found(_)) or is_in_play(after.tips.get((id, find.tip)))
+  })
+
+  changed_or_built_on and marked
 }

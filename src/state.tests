@@ -198,3 +198,73 @@ test "only staff hide a poster or a tip, or show it again" {
   expect broken_rule(sample_after(hide_lamp), "ann", db => db.posters.put("lamp", lamp_poster()))
     == rule
 }
+
+test "nobody hides or shows their own tips, or anything on their own posters" {
+  rule = "nobody hides or shows their own tips, or anything on their own posters"
+  expect broken_rule(sample(), "ann", :admin, hide_lamp) == rule
+  expect broken_rule(sample(), each("ann", "bo"), :admin, hide_bos_tip) == rule
+  hidden = sample_after(hide_bos_tip)
+  expect broken_rule(hidden, "bo", :admin, db => db.tips.put(("lamp", 1), tip_by("bo"))) == rule
+}
+
+const closed_rule =
+  "a poster that's found, called off or hidden takes no tips, replies, edits or find"
+
+fn reopen(edit db: State) {
+  change_lamp(edit db, poster => { poster.status = :open })
+}
+
+fn retitle(edit db: State) {
+  change_lamp(edit db, poster => { poster.details.title = "Green lamp shade" })
+}
+
+test "a poster that's called off has to be reopened before anything else" {
+  called_off = sample_after(call_off)
+  expect broken_rule(called_off, "ann", reopen) is none
+  expect broken_rule(called_off, "di", :staff, hide_lamp) is none
+  expect broken_rule(called_off, "ann", settle_fairly) == closed_rule
+  expect broken_rule(called_off, "ann", retitle) == closed_rule
+  expect broken_rule(called_off, "ann", reply_to_bo) == closed_rule
+}
+
+test "a poster starts out open, and takes no replies once it's found" {
+  closed = Poster { ..lamp_poster(), status: :called_off }
+  expect broken_rule(sample(), "ann", db => db.posters.put("new", closed)) == closed_rule
+  expect broken_rule(sample_after(settle_fairly), "ann", reply_to_bo) == closed_rule
+}
+
+test "a hidden poster can only be moderated" {
+  var hidden = sample_after(hide_lamp)
+  expect broken_rule(hidden, "di", :staff, hide_bos_tip) is none
+  expect broken_rule(hidden, "di", :staff, db => db.posters.put("lamp", lamp_poster())) is none
+  expect broken_rule(hidden, "di", :staff, db => db.tips.put(("lamp", 3), tip_by("di")))
+    == closed_rule
+  expect broken_rule(hidden, "cy", db => reword(edit db, 2)) == closed_rule
+  expect broken_rule(hidden, "ann", reply_to_bo) == closed_rule
+  expect broken_rule(hidden, "ann", retitle) == closed_rule
+  expect broken_rule(hidden, "ann", settle_fairly) == closed_rule
+  expect broken_rule(hidden, "ann", call_off) == closed_rule
+
+  call_off(edit hidden)
+  expect broken_rule(hidden, "ann", reopen) == closed_rule
+}
+
+fn change_cys_tip(edit db: State, change: fn(edit Tip)) { _ = db.tips.update(("lamp", 2), change) }
+
+test "a tip that's retracted or hidden isn't changed, built on or marked" {
+  rule = "a tip that's retracted or hidden isn't changed, built on or marked"
+  is_retracted = each(true, false)
+  before = sample_after(db => change_cys_tip(edit db, tip => {
+    if is_retracted { tip.lead = none } else { tip.is_hidden = true }
+  }))
+
+  expect broken_rule(before, "cy", db => reword(edit db, 2)) == rule
+  expect broken_rule(before, "ann", db => change_cys_tip(edit db, tip => { tip.reply = Reply {} }))
+    == rule
+  expect broken_rule(before, "di", db => db.tips.put(("lamp", 3), tip_by("di", 2))) == rule
+  expect broken_rule(before, "ann", settle_fairly) == rule
+}
+
+test "a hidden tip that's further up the winning trail still earns its share" {
+  expect broken_rule(sample_after(hide_bos_tip), "ann", settle_fairly) is none
+}
