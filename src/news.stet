@@ -33,6 +33,10 @@ export query unread_count(user: User, db: State) -> Int {
 // `newest_id` is the newest one that was shown, so any that have come since stay unread.
 export mutation mark_read(user: User, edit db: State, newest_id: Text) {
   for key in db.notices.all().under(user.id).keys() {
+    invariant every other: (Text, Text) {
+      db.notices.row(other) == (old db).notices.row(other) or db.notices.row(other)?.is_read == true
+    }
+
     if key.1 <= newest_id and db.notices.get(key) is some(notice) and not notice.is_read {
       db.notices.put(key, Notice { ..notice, is_read: true })
     }

@@ -108,6 +108,24 @@ pub State is saved_state.Stored {
     )
     proved require out_of_play
 
+    real_payments = tx.keeps_rule(
+      "a payment is only recorded for someone who has a share",
+      payments_are_for_shares(before, after),
+    )
+    proved require real_payments
+
+    true_dates = tx.keeps_rule(
+      "a date says when something was posted, edited or found",
+      poster_dates_are_true(before, after, tx.now) and tip_dates_are_true(before, after, tx.now),
+    )
+    proved require true_dates
+
+    true_news = tx.keeps_rule(
+      "news names who acted, and only its reader marks it as read",
+      news_is_true(before, after, tx.user_id),
+    )
+    proved require true_news
+
     // Only the tests that break rules on purpose may skip a proof (see package.stet).
     if not tx.skips_proof {
       proved require if before.has_no_gaps() { after.has_no_gaps() }
@@ -182,7 +200,7 @@ fn edits_are_by_authors(before: State, after: State, user_id: Str) -> Bool {
 fn built_on_tips_hold(before: State, after: State) -> Bool {
   after.tips.all_changes(before.tips, (key, old_tip, new_tip) => {
     (some(was), some(now)) = (old_tip, new_tip) else return true
-    now.lead == was.lead or before.tips.count_by(it => it.parent, key) == 0
+    now.lead == was.lead or not before.is_built_on(key)
   })
 }
 
@@ -291,4 +309,44 @@ fn only_tips_in_play_are_used(before: State, after: State) -> Bool {
   })
 
   changed_or_built_on and marked
+}
+
+fn payments_are_for_shares(before: State, after: State) -> Bool {
+  after.payments.all_changes(before.payments, ((id, payee_id), _, _) => {
+    some(:found(find)) = before.posters.get(id)?.status else return false
+    find.shares.any(share => share.person_id == payee_id)
+  })
+}
+
+fn poster_dates_are_true(before: State, after: State, time: Moment) -> Bool {
+  after.posters.all_changes(before.posters, (_, old_poster, new_poster) => {
+    now = new_poster else return true
+    was = old_poster else return now.posted_at == time and now.edited_at is none
+    if was.status is not :found(_) and now.status is :found(find) and find.found_at != time {
+      return false
+    }
+
+    edited_at = if now.details == was.details { was.edited_at } else { some(time) }
+    now.posted_at == was.posted_at and now.edited_at == edited_at
+  })
+}
+
+// Retracting a tip doesn't count as editing it.
+fn tip_dates_are_true(before: State, after: State, time: Moment) -> Bool {
+  after.tips.all_changes(before.tips, (_, old_tip, new_tip) => {
+    now = new_tip else return true
+    was = old_tip else return now.posted_at == time and now.edited_at is none
+    edited_at = if now.lead == was.lead or now.lead is none { was.edited_at } else { some(time) }
+    now.posted_at == was.posted_at and now.edited_at == edited_at
+  })
+}
+
+// Anyone may add a notice in their own name. It may take an older one's place.
+fn news_is_true(before: State, after: State, user_id: Str) -> Bool {
+  after.notices.all_changes(before.notices, ((reader_id, _), old_notice, new_notice) => {
+    now = new_notice else return true
+    if now.actor_id == user_id and not now.is_read { return true }
+    was = old_notice else return false
+    reader_id == user_id and now == Notice { ..was, is_read: now.is_read }
+  })
 }

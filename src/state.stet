@@ -174,7 +174,12 @@ pub fn State.tips_of(self, id: Str) -> List<Tip> {
   })
 }
 
-pub fn State.is_built_on(self, key: TipKey) -> Bool { @tips.count_by(it => it.parent, key) > 0 }
+pub fn State.is_built_on(self, key: TipKey) -> Bool {
+  // A rule and the mutations both call this, so only this claim would notice a wrong index.
+  claim result == any number: Int { @tips.row((key.0, number))?.parent == key.1 }
+
+  @tips.count_by(it => it.parent, key) > 0
+}
 
 pub fn State.payment_of(self, id: Str, share: Share) -> Payment {
   @payments.get((id, share.person_id)) else :owed

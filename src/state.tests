@@ -66,6 +66,7 @@ test "only its seeker changes a poster" {
 test "the reward can't shrink once there are tips" {
   expect broken_rule(sample(), "ann", db => change_lamp(edit db, it => {
     it.details.reward = 10.01
+    it.edited_at = Moment.epoch()
   })) is none
 
   expect broken_rule(sample(), "ann", db => change_lamp(edit db, it => {
@@ -101,7 +102,10 @@ test "a trail always leads back to its start" {
 }
 
 fn reword(edit db: State, number: Int) {
-  _ = db.tips.update(("lamp", number), tip => { tip.lead = Lead { text: "Reworded" } })
+  _ = db.tips.update(("lamp", number), tip => {
+    tip.lead = Lead { text: "Reworded" }
+    tip.edited_at = Moment.epoch()
+  })
 }
 
 test "only its author edits a tip, while the poster is open" {
@@ -267,4 +271,58 @@ test "a tip that's retracted or hidden isn't changed, built on or marked" {
 
 test "a hidden tip that's further up the winning trail still earns its share" {
   expect broken_rule(sample_after(hide_bos_tip), "ann", settle_fairly) is none
+}
+
+test "a payment is only recorded for someone who has a share" {
+  rule = "a payment is only recorded for someone who has a share"
+  expect broken_rule(sample(), "ann", db => pay_bo(edit db, :sent)) == rule
+  found = sample_after(settle_fairly)
+  expect broken_rule(found, "ann", db => db.payments.put(("lamp", "di"), :sent)) == rule
+  expect broken_rule(found, "di", db => db.payments.put(("lamp", "di"), :received)) == rule
+}
+
+const dates_rule = "a date says when something was posted, edited or found"
+
+// Each change in these tests is made at the epoch, so this is never when it happened.
+fn wrong_time() -> Moment { Moment.epoch() + 1h }
+
+test "nobody changes a tip's date, or edits it without its saying so" {
+  (edited, who) = (sample_after(db => reword(edit db, 2)), each("cy", "di"))
+  expect broken_rule(edited, who, db => change_cys_tip(edit db, it => { it.edited_at = none }))
+    == dates_rule
+  redated = Tip { ..tip_by("cy", 1), posted_at: wrong_time() }
+  expect broken_rule(sample(), who, db => db.tips.put(("lamp", 2), redated)) == dates_rule
+  expect broken_rule(sample(), "cy", db => db.tips.put(("lamp", 3), redated)) == dates_rule
+  unmarked = Tip { ..tip_by("cy", 1), lead: Lead { text: "Reworded" } }
+  expect broken_rule(sample(), "cy", db => db.tips.put(("lamp", 2), unmarked)) == dates_rule
+}
+
+test "nobody changes a poster's dates, or edits it without its saying so" {
+  expect broken_rule(sample(), "ann", retitle) == dates_rule
+  redated = Poster { ..lamp_poster(), posted_at: wrong_time() }
+  for id in ["lamp", "new"] {
+    expect broken_rule(sample(), "ann", db => db.posters.put(id, redated)) == dates_rule
+  }
+
+  shares: List<Share> = [Share { person_id: "bo", amount: 10.00 }]
+  find = Find { tip: 1, shares, thanks: "", found_at: wrong_time() }
+  misdated = Poster { ..lamp_poster(), status: :found(find) }
+  expect broken_rule(sample(), "ann", db => db.posters.put("lamp", misdated)) == dates_rule
+}
+
+fn tell_ann(edit db: State, event: Event, is_read: Bool = false) {
+  notice = Notice { event, actor_id: "bo", poster_id: "lamp", at: Moment.epoch(), is_read }
+  db.notices.put(("ann", "1"), notice)
+}
+
+test "news names who acted, and only its reader marks it as read" {
+  rule = "news names who acted, and only its reader marks it as read"
+  expect broken_rule(sample(), "bo", db => tell_ann(edit db, :tipped(1))) is none
+  expect broken_rule(sample(), "cy", db => tell_ann(edit db, :tipped(1))) == rule
+  expect broken_rule(sample(), "bo", db => tell_ann(edit db, :tipped(1), is_read: true)) == rule
+
+  told = sample_after(db => tell_ann(edit db, :tipped(1)))
+  expect broken_rule(told, "ann", db => tell_ann(edit db, :tipped(1), is_read: true)) is none
+  expect broken_rule(told, "bo", db => tell_ann(edit db, :tipped(1), is_read: true)) == rule
+  expect broken_rule(told, "ann", db => tell_ann(edit db, :missed)) == rule
 }
