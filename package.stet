@@ -9,6 +9,8 @@ limits src/main.stet
   may edit ($DATA or data) including $MORE_DATA
   // Otherwise a mutation could leave itself out of the proofs in src/rules.stet.
   nobody may use saved_state.Tx.skip_proof
+  // Otherwise another export could call one of these, and pass on or save how someone is paid.
+  only src/privacy may use src/ledger.mine, src/pay_to.mine, src/pay_to.update
 
 // The sites that the page may load from or send to. It checks each address against this as it runs (stet doc NEEDS, Pages).
 limits site

@@ -173,13 +173,7 @@ pub fn own_pay_to(db: State, user: User) -> Note? {
 
 // How to pay someone their share of a poster's reward. Only its seeker is told, until it arrives.
 pub fn pay_to_for_share(db: State, user: User, id: Str, payee_id: Str) -> Note? {
-  claim if result is not none {
-    db.posters.row(id) is some(owing)
-      and owing.seeker_id == user.id
-      and owing.status is :found(settled)
-      and (any share in settled.shares { share.person_id == payee_id })
-      and db.payments.row((id, payee_id)) is not some(:received)
-  }
+  claim if result is not none { db.still_owes(user.id, id, payee_id) }
 
   on = try db.posters.get(id)
   has_share = on.shares().any(share => share.person_id == payee_id)

@@ -19,7 +19,7 @@ pub data Entry {
   person: Text,
   amount: Usd,
   may_become: List<Payment>,
-  pay_to: Text,
+  pay_to: Text = "",
 }
 
 pub Debt is fields.Fields
@@ -29,6 +29,17 @@ pub Entry is fields.Fields
 pub data Ledger { to_pay: List<Entry> = [], to_collect: List<Entry> = [] }
 
 export query mine(user: User, db: State) -> Ledger {
+  // privacy.stet can't follow a secret that's read in a loop, so this adds it afterwards.
+  Ledger { to_pay, to_collect } = without_pay_to(db, user)
+  Ledger { to_pay: to_pay.map(owed => with_pay_to(db, user, owed)), to_collect }
+}
+
+fn with_pay_to(db: State, user: User, owed: Entry) -> Entry {
+  Debt { poster_id, payee_id, .. } = owed.debt
+  Entry { ..owed, pay_to: access.pay_to_for_share(db, user, poster_id, payee_id) else "" }
+}
+
+fn without_pay_to(db: State, user: User) -> Ledger {
   var ledger = Ledger {}
   for row in db.posters.all_with_key(it => it.party, user.id).reversed() {
     (id, poster) = (row.key(), row.value())
@@ -53,7 +64,6 @@ fn entry(db: State, user: User, id: Str, poster: Poster, share: Share) -> Entry 
     person: account.name_of(db, if party is :seeker { share.person_id } else { poster.seeker_id }),
     amount: share.amount,
     may_become: access.next_payments(party, payment),
-    pay_to: access.pay_to_for_share(db, user, id, share.person_id) else "",
   }
 }
 

@@ -13,12 +13,20 @@ import server/http
 import server/private_rows
 import server/saved_state
 import ./access
+import ./ledger
+import ./pay_to
 import ./people
+import ./privacy
 import ./routes
 import ./state { database }
 
 // Only these two can look at how someone is paid, and each has a claim about whom it tells.
 claim never uses private_rows.read_as except [access.own_pay_to, access.pay_to_for_share]
+
+// What they find goes only to these exports. privacy.stet covers the queries, and `update` claims
+// that it saves no copy.
+claim never uses access.own_pay_to except [pay_to.mine, pay_to.update]
+claim never uses access.pay_to_for_share except [ledger.mine]
 
 fn main() {
   system.private_file_modes()  // so that this machine's other users can't read what it saves

@@ -185,6 +185,15 @@ pub fn State.payment_of(self, id: Str, share: Share) -> Payment {
   @payments.get((id, share.person_id)) else :owed
 }
 
+// Whether poster `id` is this seeker's, and has a share that this payee hasn't yet received.
+pub spec fn State.still_owes(self, seeker_id: Str, id: Str, payee_id: Str) -> Bool {
+  @posters.row(id) is some(owing)
+    and owing.seeker_id == seeker_id
+    and owing.status is :found(settled)
+    and (any share in settled.shares { share.person_id == payee_id })
+    and @payments.row((id, payee_id)) is not some(:received)
+}
+
 pub const database = saved_state.Database<State>.new()
 
 // Users sign in with an email address that they've shown is theirs. Their session is in a cookie.

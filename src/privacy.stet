@@ -1,0 +1,82 @@
+// Proves that a secret makes no difference to what a query tells someone who may not see it. Each
+// proof asks a query, changes the secret, and asks again. Nothing calls this code.
+//
+// The proofs don't ask access.stet who may see what, or a mistake there would change them too.
+import calls { CallError }
+import error
+import server/backend { User }
+import server/private_rows { Private }
+import ../share/details { Details }
+import ../share/lead { Lead, Note }
+import ./account
+import ./board { Results, Search }
+import ./ledger { Ledger }
+import ./news { Item }
+import ./pay_to
+import ./poster_page { PosterPage }
+import ./posters
+import ./records { Finder }
+import ./state { State, Tip, Notice }
+
+// Each query that takes the State, with its arguments. Add a case for each new one.
+pub type Query =
+  | board(Search)
+  | poster(id: Text)
+  | details_to_edit(id: Text)
+  | ledger
+  | pay_to
+  | news
+  | unread_count
+  | top_finders
+  | my_name
+
+type Answer =
+  | board(Results)
+  | poster(PosterPage)
+  | details(Details)
+  | ledger(Ledger)
+  | news(List<Item>)
+  | finders(List<Finder>)
+  | count(Int)
+  | text(Text)
+  | refusal(CallError)
+  | fault(error.Error)
+
+fn ask(db: State, user: User, query: Query) -> Answer {
+  match query {
+    :board(search) => Answer.board(board.list(user, db, search))
+    :poster(id) => :poster(poster_page.get(user, db, id))
+    :details_to_edit(id) => :details(posters.details_to_edit(user, db, id))
+    :ledger => :ledger(ledger.mine(user, db))
+    :pay_to => :text(pay_to.mine(user, db))
+    :news => :news(news.list(user, db))
+    :unread_count => :count(news.unread_count(user, db))
+    :top_finders => :finders(records.top_finders(user, db))
+    :my_name => :text(account.my_name(user, db))
+  } catch failure {
+    match failure {
+      CallError(refusal) => :refusal(refusal)
+      error.Error(fault) => :fault(fault)
+    }
+  }
+}
+
+// How you're paid makes a difference only to you, and to a seeker who still owes you a share.
+pub fn pay_to_is_private(
+  edit db: State,
+  user: User,
+  query: Query,
+  payee_id: Str,
+  other: Private<Note>,
+) -> ProofOnly<Bool> fails nothing {
+  claim result
+
+  before = ask(db, user, query)
+  db.pay_to.put(payee_id, other)
+  after = ask(db, user, query)
+  proof_only(
+    user.id == payee_id
+      or (any id: Text { db.still_owes(user.id, id, payee_id) })
+      or identical(before, after)
+  )
+}
