@@ -6,7 +6,7 @@ import server/backend { User }
 import server/private_rows
 import ../share/lead { Lead, Note }
 import ./roles { Role }
-import ./state { Payment, Poster, Stage, State, Tip }
+import ./state { Notice, Payment, Poster, Stage, State, Tip }
 
 // ## Posters
 
@@ -182,4 +182,13 @@ pub fn pay_to_for_share(db: State, user: User, id: Str, payee_id: Str) -> Note? 
 
   stored = try db.pay_to.get(payee_id)
   copy try stored.read(private_rows.read_as(payee_id))
+}
+
+// ## News
+
+// Each notice comes with its key, and the newest is first.
+pub fn own_notices(db: State, user: User) -> List<((Text, Text), Notice)> {
+  claim every (key, notice) in result { key.0 == user.id and db.notices.row(key) == notice }
+
+  db.notices.all().under(user.id).reversed().to_list()
 }

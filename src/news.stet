@@ -18,16 +18,27 @@ const max_notices_each = 100
 
 // The newest comes first.
 export query list(user: User, db: State) -> List<Item> {
-  db.notices.all().under(user.id).reversed().map(row => {
-    Notice { event, actor_id, poster_id, at, is_read } = row.value()
+  // Each item is from one of the user's own notices.
+  claim succeeds and every item in result {
+    db.notices.row((user.id, item.id)) is some(notice)
+      and (item.event, item.poster_id, item.at) == (notice.event, notice.poster_id, notice.at)
+      and item.actor == account.name_of(db, notice.actor_id)
+      and item.is_read == notice.is_read
+  }
+
+  access.own_notices(db, user).map(((key, notice)) => {
+    Notice { event, actor_id, poster_id, at, is_read } = notice
     title = access.title(db, user, poster_id)
     actor = account.name_of(db, actor_id)
-    Item { id: row.key().1, event, actor, poster_id, title, at, is_read }
+    Item { id: key.1, event, actor, poster_id, title, at, is_read }
   })
 }
 
 export query unread_count(user: User, db: State) -> Int {
-  db.notices.all().under(user.id).values().count(notice => not notice.is_read)
+  claim succeeds
+    and result == access.own_notices(db, user).count(((_, notice)) => not notice.is_read)
+
+  access.own_notices(db, user).count(((_, notice)) => not notice.is_read)
 }
 
 // `newest_id` is the newest one that was shown, so any that have come since stay unread.

@@ -1,12 +1,16 @@
 import calls { Edit }
 import test_tabs { css }
 import server/saved_state
-import server/scenarios { TestClient, becomes_true, wait }
+import server/scenarios { TestClient, anonymous, becomes_true, wait }
+import server/two_worlds
 import ../share/lead { Reply }
-import ./account { joined }
+import ./access { use_the_board }
+import ./account { joined, signed_in }
 import ./finds { Hunt, lamp_hunt, mark_tip }
 import ./ledger { debt_to, say }
 import ./main { play }
+import ./pay_to
+import ./people { invited }
 import ./posters { posted, set_reward }
 import ./tips { add_tip }
 
@@ -73,4 +77,21 @@ test "a member keeps their newest hundred notices" {
   for number in 1..=102 { tell(edit db, edit tx, "ann", "lamp", :tipped(number)) }
   kept = db.notices.all().values()
   expect kept.size == 100 and kept[0].event is :tipped(3)
+}
+
+test "nobody can tell how much of your news you've read, not even an admin" with scenarios {
+  set_time_limit(5m)
+  two_worlds.run(play, worlds => {
+    (admin, bo) = (signed_in("admin"), invited("bo").0)
+    use_the_board(bo, admin)
+    use_the_board(admin, bo)
+    _ = admin.send(Server.pay_to.update(Edit.of("", "Cash")))
+    items = bo.send(Server.news.list())
+    _ = worlds.secretly_either(
+      owner: bo,
+      outsiders: [admin, anonymous()],
+      () => bo.post_call(Server.news.mark_read(items[0].id)),
+      () => bo.post_call(Server.news.mark_read(items[2].id)),
+    )
+  })
 }

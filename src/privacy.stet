@@ -6,6 +6,7 @@ import calls { CallError }
 import error
 import server/backend { User }
 import server/private_rows { Private }
+import server/store
 import ../share/details { Details }
 import ../share/lead { Lead, Note }
 import ./account
@@ -79,4 +80,21 @@ pub fn pay_to_is_private(
       or (any id: Text { db.still_owes(user.id, id, payee_id) })
       or identical(before, after)
   )
+}
+
+// Nobody's news makes a difference to any query but two, and each of those claims that it tells
+// only of the user's own.
+pub fn news_is_private(
+  edit db: State,
+  user: User,
+  query: Query,
+  take other: store.Table<(Text, Text), Notice>,
+) -> ProofOnly<Bool> fails nothing {
+  claim result
+
+  if query is :news | :unread_count { return proof_only(true) }
+  before = ask(db, user, query)
+  db.notices = take other
+  after = ask(db, user, query)
+  proof_only(identical(before, after))
 }
