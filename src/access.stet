@@ -94,9 +94,9 @@ pub fn lead_of(user: User, on: Poster, saved: Tip) -> Lead? {
   if saved.is_hidden and not may(user, on, :moderate) { none } else { saved.lead }
 }
 
-pub fn tip_actions(user: User, on: Poster, saved: Tip, standing: Standing) -> List<TipAction> {
+pub fn tip_actions(user: User, on: Poster, author_id: Str, standing: Standing) -> List<TipAction> {
   TipAction.all.filter(action => {
-    tip_refusal(action, saved.author_id == user.id, standing) is none
+    tip_refusal(action, author_id == user.id, standing) is none
       and may(user, on, action.on_poster())
   })
 }

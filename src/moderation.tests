@@ -1,13 +1,19 @@
+import calls { Edit, Seen }
 import test_tabs { css }
-import server/scenarios { wait }
+import server/scenarios { TestClient, anonymous, wait }
+import server/two_worlds
+import ../share/lead { Lead, TipText }
+import ./access { use_the_board }
 import ./account { joined, signed_in }
 import ./board { Search, Section }
-import ./finds { Hunt, lamp_hunt, mark_tip }
+import ./finds { Choice, Hunt, lamp_hunt, mark_tip }
 import ./ledger { debt_to, say }
 import ./main { play }
 import ./news
+import ./pay_to
+import ./people { invited }
 import ./posters { page_of, posted }
-import ./tips { add_tip, edit_tip }
+import ./tips { Quote, add_tip, edit_tip }
 
 test "a hidden tip isn't sent to members, but keeps its place and its share"
     with scenarios, test_tabs {
@@ -81,5 +87,39 @@ test "members can't moderate, and staff can't moderate themselves" with scenario
           and e.kind is :forbidden
       }
     }
+  })
+}
+
+// ## Leaks
+
+fn tip_on_both(tipster: TestClient, ids: (Text, Text), text: TipText) -> scenarios.Reply {
+  add_tip(tipster, ids.0, text)
+  tipster.post_call(Server.tips.add(ids.1, 10.00, Seen.of(none), Lead { text }))
+}
+
+test "a member can't tell what a hidden tip says, even by searching or guessing" with scenarios {
+  set_time_limit(5m)
+  two_worlds.run(play, worlds => {
+    (admin, bo, cy) = (signed_in("admin"), invited("bo").0, invited("cy").0)
+    (bos, dis) = (posted(bo), posted(invited("di").0))
+    _ = worlds.secretly_either(
+      owner: admin,
+      outsiders: [copy bo, anonymous()],
+      () => tip_on_both(cy, (bos, dis), "market"),
+      () => tip_on_both(cy, (bos, dis), "glazier"),
+    )
+    for id in [copy bos, copy dis] { admin.send(Server.moderation.set_tip_hidden(id, 1, true)) }
+
+    use_the_board(bo, cy)
+    use_the_board(cy, bo)
+    _ = bo.send(Server.pay_to.update(Edit.of("", "Cash")))
+
+    guess = Lead { text: "market" }
+    quote = Quote { number: 1, lead: guess }
+    _ = bo.post_call(Server.board.list(Search { words: "market" }))
+    _ = bo.post_call(Server.finds.mark(bos, Seen.of(Choice { tip: quote, reward: 10.00 }), ""))
+    _ = bo.post_call(Server.tips.add(dis, 10.00, Seen.of(some(quote)), guess))
+    _ = bo.post_call(Server.tips.update(dis, 1, Edit.of(guess, guess)))
+    _ = bo.post_call(Server.tips.retract(dis, Seen.of(quote)))
   })
 }

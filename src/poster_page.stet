@@ -6,7 +6,7 @@ import ../share/money { Usd }
 import ./access { Standing, TipAction }
 import ./account
 import ./records { SeekerRecord }
-import ./state { Find, Payment, Poster, Stage, State, Tip, TipKey }
+import ./state { Find, Payment, Poster, Stage, State }
 
 pub data ShownTip {
   key number: Int,
@@ -45,6 +45,7 @@ pub data PosterPage {
 
 export query get(user: User, db: State, id: Text) -> PosterPage {
   poster = access.poster(db, user, id, :read)
+  numbers = List.filled_by(db.tips.count_under(id), i => i + 1)
   PosterPage {
     id,
     details: poster.details,
@@ -54,7 +55,7 @@ export query get(user: User, db: State, id: Text) -> PosterPage {
     record: records.of_seeker(db, poster.seeker_id),
     posted_at: poster.posted_at,
     edited_at: poster.edited_at,
-    tips: db.tips.all().under(id).map(row => shown_tip(db, user, poster, row.key(), row.value())),
+    tips: numbers.map(number => shown_tip(db, user, poster, id, number)),
     find: poster.find().map(find => shown_find(db, id, find)),
     is_mine: access.is_seeker(user, poster),
     may_add_tip: access.may(user, poster, :add_tip),
@@ -64,8 +65,8 @@ export query get(user: User, db: State, id: Text) -> PosterPage {
   }
 }
 
-fn shown_tip(db: State, user: User, poster: Poster, key: TipKey, tip: Tip) -> ShownTip {
-  (id, number) = key
+fn shown_tip(db: State, user: User, poster: Poster, id: Str, number: Int) -> ShownTip {
+  tip = db.numbered_tip(id, number)
   standing = access.standing(db, id, number, tip)
   ShownTip {
     number,
@@ -77,7 +78,7 @@ fn shown_tip(db: State, user: User, poster: Poster, key: TipKey, tip: Tip) -> Sh
     standing,
     posted_at: tip.posted_at,
     is_edited: tip.edited_at is not none,
-    actions: access.tip_actions(user, poster, tip, standing),
+    actions: access.tip_actions(user, poster, tip.author_id, standing),
   }
 }
 

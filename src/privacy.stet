@@ -17,7 +17,8 @@ import ./pay_to
 import ./poster_page { PosterPage }
 import ./posters
 import ./records { Finder }
-import ./state { State, Tip, Notice }
+import ./roles { Role }
+import ./state { Notice, State, Tip, TipKey }
 
 // Each query that takes the State, with its arguments. Add a case for each new one.
 pub type Query =
@@ -96,5 +97,54 @@ pub fn news_is_private(
   before = ask(db, user, query)
   db.notices = take other
   after = ask(db, user, query)
+  proof_only(identical(before, after))
+}
+
+// Tips make no difference to any query but two. The proof below covers a poster's screen. The board
+// counts tips in a loop, which a proof can't follow, so moderation.tests covers that.
+pub fn tips_stay_on_their_posters(
+  edit db: State,
+  user: User,
+  query: Query,
+  key: TipKey,
+  other: Tip,
+) -> ProofOnly<Bool> fails nothing {
+  claim result
+
+  if query is :poster(_) | :board(_) { return proof_only(true) }
+  before = ask(db, user, query)
+  db.tips.put(key, other)
+  after = ask(db, user, query)
+  proof_only(identical(before, after))
+}
+
+// A hidden tip's words make a difference only to staff, and not to them on their own posters.
+pub fn hidden_tip_is_private(
+  edit db: State,
+  user: User,
+  asked_id: Text,
+  key: TipKey,
+  other: Lead,
+) -> ProofOnly<Bool> fails nothing {
+  claim result
+
+  tip = db.tips.get(key) else return proof_only(true)
+  is_secret = tip.is_hidden and tip.lead is not none
+  may_see = user.role >= Role.staff.rank() and db.posters.get(key.0)?.seeker_id != user.id
+  if not is_secret or may_see { return proof_only(true) }
+
+  before = ask(db, user, :poster(asked_id))
+  db.tips.put(key, Tip { ..tip, lead: other })
+  after = ask(db, user, :poster(asked_id))
+  if before is :poster(was) and after is :poster(now) {
+    prove was.tips.size == now.tips.size
+    prove every i in 0..was.tips.size { identical(was.tips[i].standing, now.tips[i].standing) }
+    prove every i in 0..was.tips.size { identical(was.tips[i].actions, now.tips[i].actions) }
+    prove every i in 0..was.tips.size { identical(was.tips[i], now.tips[i]) }
+    prove identical(was.tips, now.tips)
+    prove identical(was.record, now.record)
+    prove identical(was.find, now.find)
+  }
+
   proof_only(identical(before, after))
 }

@@ -10,7 +10,15 @@ import ./state { State }
 pub data SeekerRecord { found: Int = 0, called_off: Int = 0, shares: Int = 0, paid: Int = 0 }
 
 pub fn of_seeker(db: State, seeker_id: Str) -> SeekerRecord {
-  var record = SeekerRecord {}
+  // privacy.stet can't follow tips that are read in a loop, so this counts them afterwards.
+  (record, called_off_ids) = past_searches(db, seeker_id)
+  tip_counts = called_off_ids.map(id => db.tips.count_under(id))
+  SeekerRecord { ..record, called_off: tip_counts.count(count => count > 0) }
+}
+
+// Returns the record of a seeker's finds, and the ids of the posters that they've called off.
+fn past_searches(db: State, seeker_id: Str) -> (SeekerRecord, List<Text>) {
+  var record = SeekerRecord {}, called_off_ids = List<Text>()
   for row in db.posters.all_with_key(it => it.party, seeker_id) {
     (id, poster) = (row.key(), row.value())
     if poster.seeker_id != seeker_id { continue }
@@ -20,12 +28,12 @@ pub fn of_seeker(db: State, seeker_id: Str) -> SeekerRecord {
         record.shares += find.shares.size
         record.paid += find.shares.count(share => db.payment_of(id, share) is :received)
       }
-      :called_off if db.tips.count_under(id) > 0 => record.called_off += 1
-      else => {}
+      :called_off => called_off_ids.push(id)
+      :open => {}
     }
   }
 
-  record
+  (record, called_off_ids)
 }
 
 // `trails` counts the winning trails that they were on.

@@ -169,9 +169,12 @@ pub fn State.tips_of(self, id: Str) -> List<Tip> {
   claim result.size == @tips.count_under(id)
   claim every i in 0..result.size { @tips.row((id, i + 1)) == result[i] }
 
-  List.filled_by(@tips.count_under(id), i => {
-    @tips.get((id, i + 1)) else panic("tips are numbered from 1, with no gaps")
-  })
+  List.filled_by(@tips.count_under(id), i => @numbered_tip(id, i + 1))
+}
+
+// `number` has to be from 1 to the poster's count of tips.
+pub fn State.numbered_tip(self, id: Str, number: Int) -> Tip {
+  @tips.get((id, number)) else panic("tips are numbered from 1, with no gaps")
 }
 
 pub fn State.is_built_on(self, key: TipKey) -> Bool {
