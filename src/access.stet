@@ -32,6 +32,17 @@ table poster_refusal(action: PosterAction, who: Reader, stage: Stage) -> Str? {
   _                  | _                 | :open       => none
 }
 
+// What the queries claim of each poster that they show. It doesn't use the table above, or a
+// mistake there would change their claims too.
+pub spec fn is_visible(user: User, saved: Poster) -> Bool {
+  not saved.is_hidden or saved.seeker_id == user.id or user.role >= Role.staff.rank()
+}
+
+pub spec fn is_title_for(db: State, user: User, id: Str, shown: Str) -> Bool {
+  saved = db.posters.row(id) else return false
+  if is_visible(user, saved) { shown == saved.details.title } else { shown == "A hidden poster" }
+}
+
 pub fn is_seeker(user: User, saved: Poster) -> Bool { saved.seeker_id == user.id }
 
 fn reader(user: User, saved: Poster) -> Reader {
@@ -55,6 +66,8 @@ pub fn poster(db: State, user: User, id: Str, action: PosterAction) -> Poster {
 
 // For a notice or a share, which is still listed if its poster is hidden.
 pub fn title(db: State, user: User, id: Str) -> Text {
+  claim is_title_for(db, user, id, result)
+
   saved = db.posters.get(id) else panic("a poster is never deleted")
   if may(user, saved, :read) { saved.details.title } else { "A hidden poster" }
 }

@@ -35,6 +35,8 @@ const page_size = 24
 const max_search_bytes = 400
 
 export query list(user: User, db: State, search: Search = Search {}) -> Results {
+  claim succeeds and every shown in result.cards { is_card_for(db, user, shown) }
+
   typed = text_search.fold(search.words.first_bytes(max_search_bytes))
   words = Set.of(typed.words().list().map(word => Text(word)))
   var cards = List<Card>()
@@ -54,6 +56,11 @@ export query list(user: User, db: State, search: Search = Search {}) -> Results 
   }
 
   page_of(cards, search.page)
+}
+
+spec fn is_card_for(db: State, user: User, shown: Card) -> Bool {
+  saved = db.posters.row(shown.id) else return false
+  access.is_visible(user, saved) and shown.details == saved.details
 }
 
 fn is_in_section(db: State, user: User, id: Str, poster: Poster, section: Section) -> Bool {

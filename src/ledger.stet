@@ -29,9 +29,31 @@ pub Entry is fields.Fields
 pub data Ledger { to_pay: List<Entry> = [], to_collect: List<Entry> = [] }
 
 export query mine(user: User, db: State) -> Ledger {
+  claim succeeds and is_ledger_for(db, user, result)
+
   // privacy.stet can't follow a secret that's read in a loop, so this adds it afterwards.
   Ledger { to_pay, to_collect } = without_pay_to(db, user)
   Ledger { to_pay: to_pay.map(owed => with_pay_to(db, user, owed)), to_collect }
+}
+
+spec fn is_ledger_for(db: State, user: User, ledger: Ledger) -> Bool {
+  only_own_debts = every shown in ledger.to_pay {
+    is_entry_for(db, user, shown) and db.posters.row(shown.debt.poster_id)?.seeker_id == user.id
+  }
+
+  only_own_shares = every shown in ledger.to_collect {
+    is_entry_for(db, user, shown) and shown.debt.payee_id == user.id
+  }
+
+  only_own_debts and only_own_shares
+}
+
+// An entry is for a share that was saved, and doesn't give away a hidden poster's title.
+spec fn is_entry_for(db: State, user: User, shown: Entry) -> Bool {
+  some(:found(find)) = db.posters.row(shown.debt.poster_id)?.status else return false
+  access.is_title_for(db, user, shown.debt.poster_id, shown.title) and any share in find.shares {
+    share.person_id == shown.debt.payee_id and share.amount == shown.amount
+  }
 }
 
 fn with_pay_to(db: State, user: User, owed: Entry) -> Entry {
@@ -40,10 +62,17 @@ fn with_pay_to(db: State, user: User, owed: Entry) -> Entry {
 }
 
 fn without_pay_to(db: State, user: User) -> Ledger {
+  claim is_ledger_for(db, user, result)
+
   var ledger = Ledger {}
   for row in db.posters.all_with_key(it => it.party, user.id).reversed() {
+    invariant is_ledger_for(db, user, ledger)
+
     (id, poster) = (row.key(), row.value())
+    prove db.posters.row(id) == poster
     for share in poster.shares() {
+      invariant is_ledger_for(db, user, ledger)
+
       match access.party(user, poster, share.person_id) {
         :seeker => ledger.to_pay.push(entry(db, user, id, poster, share))
         :payee => ledger.to_collect.push(entry(db, user, id, poster, share))

@@ -2,6 +2,7 @@ import calls { Edit, Seen }
 import test_tabs { css }
 import server/scenarios { TestClient, anonymous, wait }
 import server/two_worlds
+import ../share/details { Details }
 import ../share/lead { Lead, TipText }
 import ./access { use_the_board }
 import ./account { joined, signed_in }
@@ -12,6 +13,7 @@ import ./main { play }
 import ./news
 import ./pay_to
 import ./people { invited }
+import ./photos { set_photo }
 import ./posters { page_of, posted }
 import ./tips { Quote, add_tip, edit_tip }
 
@@ -121,5 +123,34 @@ test "a member can't tell what a hidden tip says, even by searching or guessing"
     _ = bo.post_call(Server.tips.add(dis, 10.00, Seen.of(some(quote)), guess))
     _ = bo.post_call(Server.tips.update(dis, 1, Edit.of(guess, guess)))
     _ = bo.post_call(Server.tips.retract(dis, Seen.of(quote)))
+  })
+}
+
+test "a member can't tell what a hidden poster says, even if it owes them" with scenarios {
+  set_time_limit(5m)
+  two_worlds.run(play, worlds => {
+    (admin, ann, bo) = (signed_in("admin"), invited("ann").0, invited("bo").0)
+    (id, was) = (posted(ann), Details { title: "Lamp shade", reward: 10.00 })
+    kite = Details { ..was, title: "Kite", description: "Silk", category: :toys, area: "Leeds" }
+    _ = worlds.secretly_either(
+      owner: ann,
+      outsiders: [copy bo, anonymous()],
+      () => ann.post_call(Server.posters.update(id, Edit.of(was, kite))),
+      () => ann.post_call(Server.posters.update(id, Edit.of(was, was))),
+    )
+
+    // Bo doesn't use `add_tip`, which would read the poster while he still may.
+    _ = bo.send(Server.tips.add(id, 10.00, Seen.of(none), Lead { text: "A lead" }))
+    set_photo(ann, id)
+    mark_tip(ann, id, 1)
+    admin.send(Server.moderation.set_poster_hidden(id, true))
+
+    use_the_board(bo, ann)
+    use_the_board(ann, bo)
+    _ = bo.send(Server.pay_to.update(Edit.of("", "Cash")))
+    _ = bo.post_call(Server.posters.update(id, Edit.of(kite, kite)))
+    for section in Section.all {
+      _ = bo.post_call(Server.board.list(Search { section, words: "kite" }))
+    }
   })
 }

@@ -26,6 +26,9 @@ export query list(user: User, db: State) -> List<Item> {
       and item.is_read == notice.is_read
   }
 
+  claim succeeds
+    and every item in result { access.is_title_for(db, user, item.poster_id, item.title) }
+
   access.own_notices(db, user).map(((key, notice)) => {
     Notice { event, actor_id, poster_id, at, is_read } = notice
     title = access.title(db, user, poster_id)

@@ -28,6 +28,16 @@ export mutation remove(user: User, edit db: State, id: Text) {
 pub fn send(caller: http.SignedIn<Text>, edit out: http.Stream, request: Request, id: Str) {
   folder = database.upload_folder()
   backend_uploads.send(request, caller, database.state(), folder, edit out, (db, user) => {
-    access.poster(db, user, id, :read).photo?.file else fail calls.not_found()
+    file_of(db, user, id)
   })
+}
+
+fn file_of(db: State, user: User, id: Str) -> SavedFile {
+  claim if succeeds {
+    db.posters.row(id) is some(saved)
+      and access.is_visible(user, saved)
+      and saved.photo?.file == result
+  }
+
+  access.poster(db, user, id, :read).photo?.file else fail calls.not_found()
 }

@@ -44,6 +44,9 @@ pub data PosterPage {
 }
 
 export query get(user: User, db: State, id: Text) -> PosterPage {
+  claim succeeds == (db.posters.row(id) is some(saved) and access.is_visible(user, saved))
+  claim if succeeds { db.posters.row(id)?.details == result.details }
+
   poster = access.poster(db, user, id, :read)
   numbers = List.filled_by(db.tips.count_under(id), i => i + 1)
   PosterPage {

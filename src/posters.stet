@@ -14,6 +14,10 @@ export mutation post(user: User, edit db: State, edit tx: Tx, details: Details) 
 }
 
 export query details_to_edit(user: User, db: State, id: Text) -> Details {
+  claim if succeeds {
+    db.posters.row(id) is some(saved) and saved.seeker_id == user.id and result == saved.details
+  }
+
   access.poster(db, user, id, :manage).details
 }
 
