@@ -1,8 +1,8 @@
-import tasks
+import sim
 import test_tabs { css }
 import server/scenarios { TestClient, anonymous, becomes_true, checkpoint, wait }
 import ./account { joined, mailed_code, signed_in }
-import ./main { play }
+import ./main { play, race }
 import ./posters { page_of, posted, set_reward }
 import ./tips { add_tip, edit_tip, quote, retract_tip }
 
@@ -92,14 +92,17 @@ test "nothing about a poster changes once it's found" with scenarios {
   })
 }
 
-test "of two tips that are marked at once, just one wins" with scenarios {
+test "of two tips that are marked at once, just one wins" (seed: sim.Seed) with scenarios {
   play(() => {
     Hunt { id, ann, .. } = lamp_hunt()
-    both = [marking(ann, id, 4), marking(ann, id, 6)]
-    simulate(only: [], () => {
-      replies = tasks.map_index(2, i => ann.post_call(both[i]))
-      expect replies.count(reply => reply.status() == 200) == 1
-    })
+    accepted = race(seed, [4, 6].map(number => ann.new_call(marking(ann, id, number))))
+    expect accepted[0] != accepted[1]
+    shares = shares_of(ann, id)
+    if accepted[0] {
+      expect shares == ["ed 20.00"]
+    } else {
+      expect shares == ["cy 6.66", "bo 6.68", "di 6.66"]
+    }
   })
 }
 

@@ -1,5 +1,8 @@
 // Scenes run the real main on a simulated network, disk and clock.
-import server/scenarios
+import random
+import sim
+import tasks
+import server/scenarios { Call, wait }
 import ./account { joined }  // so that stet eval has it
 
 // Starts the server and runs a scene. Put any settings that the server needs here, as in "LIMIT=5".
@@ -13,4 +16,20 @@ pub fn play(scene: fn()) {
   ]
 
   scenarios.run(main, settings: settings, scene)
+}
+
+// Sends calls at about the same moment, and says whether each was accepted. A scene is too long for
+// one simulation to try many orders, so each seed has its own, and also holds some calls back a
+// little.
+pub fn race(seed: sim.Seed, rivals: [Call]) -> List<Bool> {
+  var rng = random.new(seed)
+  delays = List.filled_by(rivals.size, _ => 1ms * rng.below(3))
+  statuses = simulate(only: [], () => tasks.map_index(rivals.size, i => {
+    wait(delays[i])
+    rivals[i].send().status()
+  }))
+
+  // A 500 would mean that only a rule stopped the loser, who then isn't told why.
+  expect statuses.all(status => status is 200 | 400..=499)
+  statuses.map(status => status == 200)
 }

@@ -1,10 +1,10 @@
-import tasks
+import sim
 import test_tabs { css }
 import server/scenarios { TestClient, becomes_true, wait }
 import ../share/details { Details }
 import ../share/lead { TipText }
 import ./account { joined }
-import ./main { play }
+import ./main { play, race }
 import ./posters { page_of, posted, set_reward }
 
 pub fn quote(member: TestClient, id: Str, number: Int) -> Quote {
@@ -115,32 +115,46 @@ test "one member can't flood a poster, or use up anyone else's room" with scenar
 
 // ## At the same moment
 
-test "of an edit and a tip that builds on the old words, just one is saved" with scenarios {
+test "of an edit and a tip that builds on the old words, just one is saved" (seed: sim.Seed)
+    with scenarios {
   play(() => {
     (id, bo, cy) = (posted(joined("ann")), joined("bo"), joined("cy"))
     add_tip(bo, id, "Old words")
     editing = Server.tips.update(id, 1, Edit.of(Lead { text: "Old words" }, Lead { text: "New" }))
     building = Server.tips.add(id, 10.00, Seen.of(some(quote(cy, id, 1))), Lead { text: "More" })
-    simulate(only: [], () => {
-      replies =
-        tasks.map_index(2, i => if i == 0 { bo.post_call(editing) } else { cy.post_call(building) })
-      expect replies.count(reply => reply.status() == 200) == 1
-    })
+    accepted = race(seed, [bo.new_call(editing), cy.new_call(building)])
+    expect accepted[0] != accepted[1]
+    texts = page_of(cy, id).tips.filter_map(tip => tip.lead?.text).join(", ")
+    if accepted[0] { expect texts == "New" } else { expect texts == "Old words, More" }
   })
 }
 
-test "of a cut in the reward and a first tip, just one is saved" with scenarios {
+test "of a cut in the reward and a first tip, just one is saved" (seed: sim.Seed) with scenarios {
   play(() => {
     (ann, bo) = (joined("ann"), joined("bo"))
     id = posted(ann, reward: 10.00)
     seen = page_of(ann, id).details
     cutting = Server.posters.update(id, Edit.of(seen, Details { ..seen, reward: 1.00 }))
     tipping = Server.tips.add(id, 10.00, Seen.of(none), Lead { text: "A lead" })
-    simulate(only: [], () => {
-      replies =
-        tasks.map_index(2, i => if i == 0 { ann.post_call(cutting) } else { bo.post_call(tipping) })
-      expect replies.count(reply => reply.status() == 200) == 1
-    })
+    accepted = race(seed, [ann.new_call(cutting), bo.new_call(tipping)])
+    expect accepted[0] != accepted[1]
+    page = page_of(bo, id)
+    if accepted[0] {
+      expect page.details.reward == 1.00 and page.tips.is_empty()
+    } else {
+      expect page.details.reward == 10.00 and page.tips.size == 1
+    }
+  })
+}
+
+test "tips that are added at once each get a number of their own" (seed: sim.Seed) with scenarios {
+  play(() => {
+    (id, bo, cy) = (posted(joined("ann")), joined("bo"), joined("cy"))
+    tipping = Server.tips.add(id, 10.00, Seen.of(none), Lead { text: "A lead" })
+    expect race(seed, [bo, cy, cy].map(member => member.new_call(tipping))) == [true, true, true]
+    saved = page_of(bo, id).tips
+    expect saved.map(tip => tip.number) == [1, 2, 3]
+    expect saved.map(tip => tip.author).sorted() == ["bo", "cy", "cy"]
   })
 }
 
