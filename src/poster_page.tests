@@ -1,0 +1,199 @@
+// Compares a poster's life with a plain model of NOTES.md. A server that refused everything would
+// keep every proved rule, so this checks that whatever is allowed is accepted, saved and shown.
+import calls { Edit, Seen }
+import server/scenarios { TestClient }
+import ../share/money { Reward }
+import ./account { joined }
+import ./finds { Choice }
+import ./main { play }
+import ./moderation
+import ./people { invited }
+import ./posters { page_of, posted }
+import ./tips { Quote }
+
+// Ann is the seeker.
+type Person = ann | bo | cy | staff
+
+// One of the tips so far, counting back from the newest.
+type Pick = Int where 0 <= it <= 3
+
+type Action =
+  | tip
+  | build_on(Pick)
+  | reword(Pick)
+  | retract(Pick)
+  | reply(Pick)
+  | mark(Pick)
+  | toggle_tip(Pick)
+  | toggle_poster
+  | set_reward(Reward)
+  | call_off
+  | reopen
+
+// Everyone tries the action in turn, beginning with `first`, until one of them may.
+data Step { action: Action, first: Person }
+type Steps = List<Step> where it.size <= 16
+
+data ModelTip {
+  author: Person,
+  parent: Int?,
+  lead: Lead?,
+  is_edited: Bool = false,
+  has_reply: Bool = false,
+  is_hidden: Bool = false,
+}
+
+data Model {
+  reward: Reward = 10.01,
+  tips: List<ModelTip> = [],
+  winner: Int? = none,
+  is_called_off: Bool = false,
+  is_hidden: Bool = false,
+}
+
+fn Model.number_for(self, action: Action) -> Int {
+  match action {
+    :build_on(pick)
+      | :reword(pick)
+      | :retract(pick)
+      | :reply(pick)
+      | :mark(pick)
+      | :toggle_tip(pick) => @tips.size - pick % @tips.size
+    else => 0
+  }
+}
+
+fn Model.allows(self, who: Person, action: Action) -> Bool {
+  number = @number_for(action)
+  is_open = @winner is none and not @is_called_off and not @is_hidden
+  tip = @tips.get(number - 1)
+  is_usable = is_open and tip?.lead is not none and tip?.is_hidden == false
+  is_locked = @tips.any(other => other.parent == number)
+  match action {
+    :tip => is_open and who != :ann
+    :build_on(_) => is_usable and who != :ann
+    :reword(_) | :retract(_) => is_usable and tip?.author == who and not is_locked
+    :reply(_) | :mark(_) => is_usable and who == :ann
+    :toggle_tip(_) => who == :staff and tip?.author != who
+    :toggle_poster => who == :staff
+    :set_reward(reward) => is_open and who == :ann and (reward >= @reward or @tips.is_empty())
+    :call_off => is_open and who == :ann
+    :reopen => @is_called_off and not @is_hidden and who == :ann
+  }
+}
+
+fn Model.apply(edit self, who: Person, action: Action, lead: Lead) {
+  number = @number_for(action)
+  match action {
+    :tip => @tips.push(ModelTip { author: who, parent: none, lead })
+    :build_on(_) => @tips.push(ModelTip { author: who, parent: number, lead })
+    :reword(_) => @tips[number - 1] = ModelTip { ..@tips[number - 1], lead, is_edited: true }
+    :retract(_) => @tips[number - 1].lead = none
+    :reply(_) => @tips[number - 1].has_reply = true
+    :mark(_) => @winner = number
+    :toggle_tip(_) => @tips[number - 1].is_hidden = not @tips[number - 1].is_hidden
+    :toggle_poster => @is_hidden = not @is_hidden
+    :set_reward(reward) => @reward = reward
+    :call_off => @is_called_off = true
+    :reopen => @is_called_off = false
+  }
+}
+
+// Each payee's name and cents, in order of name.
+fn Model.shares(self) -> List<Text> {
+  winner = @winner else return []
+  var people = Set<Person>(), next = @winner
+  while next is some(number) {
+    _ = people.add(@tips[number - 1].author)
+    next = @tips[number - 1].parent
+  }
+
+  shares = Person.all.filter(person => people.has(person)).map(person => {
+    leftover = if person == @tips[winner - 1].author { @reward.units % people.size } else { 0 }
+    Text("{person.name} {@reward.units / people.size + leftover}")
+  })
+
+  shares.sorted()
+}
+
+// Sends the action as a screen that's up to date would.
+fn send(member: TestClient, id: Str, model: Model, action: Action, lead: Lead) {
+  (number, reward) = (model.number_for(action), model.reward)
+  tip = model.tips.get(number - 1)
+  quote = Quote { number, lead: tip?.lead }
+  match action {
+    :tip => _ = member.send(Server.tips.add(id, reward, Seen.of(none), lead))
+    :build_on(_) => _ = member.send(Server.tips.add(id, reward, Seen.of(some(quote)), lead))
+    :reword(_) =>
+      _ = member.send(Server.tips.update(id, number, Edit.of(quote.lead else lead, lead)))
+    :retract(_) => member.send(Server.tips.retract(id, Seen.of(quote)))
+    :reply(_) => _ = member.send(Server.tips.reply(id, number, Edit.of(Reply {}, Reply {})))
+    :mark(_) => member.send(Server.finds.mark(id, Seen.of(Choice { tip: quote, reward }), ""))
+    :toggle_tip(_) =>
+      member.send(Server.moderation.set_tip_hidden(id, number, tip?.is_hidden == false))
+    :toggle_poster => member.send(Server.moderation.set_poster_hidden(id, not model.is_hidden))
+    :set_reward(wanted) => {
+      seen = Details { title: "Lamp shade", reward }
+      _ = member.send(Server.posters.update(id, Edit.of(seen, Details { ..seen, reward: wanted })))
+    }
+    :call_off => member.send(Server.posters.call_off(id))
+    :reopen => member.send(Server.posters.reopen(id))
+  }
+}
+
+fn expect_page(member: TestClient, who: Person, id: Str, model: Model) {
+  if model.is_hidden and who is :bo | :cy {
+    expect page_of(member, id) fails e and e.kind is :forbidden
+    return
+  }
+
+  page = page_of(member, id)
+  expect page.details.reward == model.reward and page.find?.tip == model.winner
+  expect page.may_add_tip == model.allows(who, :tip)
+  expect page.may_manage == model.allows(who, :call_off)
+  expect page.may_reopen == model.allows(who, :reopen)
+  expect page.tips.size == model.tips.size
+  for i, shown in page.tips {
+    tip = model.tips[i]
+    expect shown.number == i + 1 and shown.author == tip.author.name and shown.parent == tip.parent
+    expect shown.lead == if tip.is_hidden and who != :staff { none } else { tip.lead }
+    expect shown.is_edited == tip.is_edited and (shown.reply is not none) == tip.has_reply
+  }
+
+  if page.find is some(find) {
+    expect find.shares.map(it => Text("{it.name} {it.amount.units}")).sorted() == model.shares()
+  }
+}
+
+test "a poster does just what a plain model of the rules does" (trail: [Person; 3], later: Steps)
+    with scenarios {
+  set_time_limit(2m)
+
+  // It begins with a trail of three tips, since generated steps would seldom build one.
+  opening = List.filled_by(3, i => Step {
+    action: if i == 0 { :tip } else { :build_on(0) },
+    first: trail[i],
+  })
+
+  play(() => {
+    members = [joined("ann"), joined("bo"), joined("cy"), invited("staff", :staff).0]
+    var model = Model {}
+    id = posted(members[0], reward: model.reward)
+    for i, step in opening + later {
+      lead = Lead { text: "Lead {i}" }
+      for turn in 0..members.size {
+        who = Person.all[(Int(step.first) + turn) % members.size]
+        if model.allows(who, step.action) {
+          send(members[Int(who)], id, model, step.action, lead)
+          model.apply(who, step.action, lead)
+          break
+        }
+
+        expect send(members[Int(who)], id, model, step.action, lead) fails e
+          and e.kind is :forbidden | :invalid
+      }
+
+      for who in Person.all { expect_page(members[Int(who)], who, id, model) }
+    }
+  })
+}
