@@ -8,6 +8,7 @@ The brief is silent on these. Each says what the app does today.
 - **Can a seeker change their mind about which tip worked?** No, since people may already have been paid. They see the trail and the shares before they confirm.
 - **Can a seeker give up once there are tips?** Yes, and they then owe nothing. The app can't tell whether they used a tip anyway, so the poster stays readable, and their other posters say how many they've called off.
 - **Who counts as a different person?** Each account does. Anyone can join, so someone with two email addresses could take two shares, or tip on their own poster. Staff can disable such accounts, and share/joining.stet can make the board invitation only.
+- **Does a hidden poster still count in track records?** Yes. Its find or calling off is in its seeker's record, and its shares are in the top finders' totals, so other members can work out who earned what on it. They can't read its words or see its photo.
 - **How small is a small reward?** From $1 to $500.
 
 ## Rules that always hold
@@ -22,7 +23,7 @@ The brief is silent on these. Each says what the app does today.
 - Your news is seen only by you, and your email address only by staff.
 
 ### Tips
-- A tip is fresh, or builds on one earlier tip on the same poster. Who wrote it and what it builds on never change.
+- A tip is fresh, or builds on one earlier tip on the same poster. Who wrote it, when, and what it builds on never change. Once it's edited, it always says so.
 - A tip can't be edited or retracted after someone builds on it, even if that was its own author.
 - Tips are added and edited only while the poster is open.
 - No poster or tip is ever deleted, so a trail always leads back to its start.
@@ -33,7 +34,7 @@ The brief is silent on these. Each says what the app does today.
 - Leftover cents go to the author of the tip that worked.
 - The shares add up to exactly the reward, and nobody off the trail gets any.
 - Once a tip is marked, the reward, the winning trail and the shares never change.
-- Only the seeker can say that a share was sent, and only the person it's owed to can say that it arrived.
+- A payment is only recorded for someone who has a share. Only the seeker can say that it was sent, and only the person it's owed to can say that it arrived.
 
 ## Other rules
 - A seeker can edit an open poster, which then says so unless only its photo changed, and can reopen one that they called off.
@@ -46,7 +47,7 @@ The brief is silent on these. Each says what the app does today.
 - The board's search looks for every word in a poster's title, description and area, and ignores what's typed after 400 bytes. A poster that's called off is listed only for its seeker and its tipsters.
 - News is shown in the app, and isn't mailed. Each member keeps their newest 100 items, and opening the News screen marks them as read.
 - A hidden poster is seen only by its seeker and by staff, and takes no tips or edits. Shares that were already owed on it still are.
-- A hidden tip is read only by staff, and can't be built on or marked. If it's on a winning trail all the same, its author gets their share.
+- A hidden tip is read only by staff, and not by them on their own posters. It can't be edited, retracted, replied to, built on or marked. If it's on a winning trail all the same, its author gets their share.
 - Staff can't hide or show their own tips, or anything on their own posters.
 - A poster has at most one photo, which the page redraws at up to 1,200 pixels a side, without its location. A member's photos can take up 100 MB.
 - A poster shows its seeker's record: how many things they've found, how many shares their payees have confirmed, and how many searches with tips they've called off.

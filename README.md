@@ -16,27 +16,54 @@ To have someone in charge, set ADMIN_EMAIL and ADMIN_PASSWORD. Admins give roles
 
 ## What's proved
 
+The proofs are about calls that return, and take Stet's store and sign-in on trust.
+
 For every trail and reward (share/trail.stet, share/split.stet, and `shares_along` in src/state.stet):
 - A trail runs from a fresh tip to the one that's marked, and each tip on it builds on the one before.
 - Each different member on it gets one share, and nobody else gets any. The shares are equal, apart from the leftover cents, which go to the last tipster. They add up to exactly the reward.
 
-For every change that the server can make (src/rules.stet):
+For every change that the server can make, though not for rows that another release saved (src/rules.stet):
 - The reward can't shrink once there are tips, and a tip can't be edited or retracted after someone builds on it.
 - The shares that are saved are the ones above. After that they never change, and nor do the winning tip and the reward.
-- No poster or tip is deleted, and a tip keeps its author and what it builds on.
-- Nobody posts in another's name, or adds a tip to a poster that's their own, found or called off.
-- Only its author edits a tip. Only its seeker changes a poster or replies to its tips. Hiding either is the exception, which only staff can do.
-- Only the seeker says that a share was sent, and only its payee that it arrived, which is final. Only you can change how you're paid.
+- No poster or tip is deleted, and a tip keeps its author and what it builds on. A poster's tips are numbered from 1, with no gaps.
+- Nobody posts in another's name, or adds a tip to their own poster.
+- A poster that's found, called off or hidden takes no tips, replies or edits, and can't be marked found.
+- A retracted or hidden tip can't be edited, replied to, built on or marked. A retracted one never gets words again.
+- Only its author edits a tip. Only its seeker changes a poster or replies to its tips. Hiding or showing either is the exception, which only staff can do, and not to their own tips or on their own posters.
+- A poster or a tip keeps the date that it was posted. Editing its words or reward marks it as edited, for good.
+- A payment is only recorded for someone who has a share. Only the seeker says that it was sent, and only its payee that it arrived, which is final. Only you can change how you're paid.
+- News names the member who acted, and only you can mark yours as read.
 
-How you're paid can be read by just two functions, in src/access.stet. One tells only you, and the other only a seeker whose share you haven't yet received. That their answers go nowhere else is only tested.
+For who may read what (src/privacy.stet, and claims on the queries):
+
+| What's proved | Where that stops, and only tests go on |
+|-|-|
+| How you're paid makes no difference to any query's answer or refusal, except for you and a seeker whose share you haven't yet received. The only mutation that reads it is the one that changes it, which saves no copy. | That mutation's own answer. |
+| A hidden tip's words make no difference to any query but the board's, except for staff on someone else's poster. | The board and its search. |
+| Your news lists and counts only your own notices, and no other query depends on anyone's. | That none of yours is left out, and their order. |
+| A hidden poster's screen and photo go only to its seeker and staff. Nobody else gets its card on the board, or its title in their news or ledger. | That it doesn't affect the board's count of pages, or other parts of an answer. It does count in track records (NOTES.md). |
+| Your ledger lists only saved shares that you owe or are owed, at their saved amounts. | That none is left out, and how far each has got. |
+
+"Any query" means those listed in `Query` in src/privacy.stet, which today is all but the staff's list of people and the two that tell you your role. None of these proofs covers timing, or what a mutation's answer or refusal gives away.
+
+## What's checked as it runs
+
+- Only staff can set someone else's name. That's checked at every change, as the proved rules on changes also are.
+- Two proofs rest on a check that's made on every call: that a new tip builds on an earlier one, and that whoever hides something is the user that the change is made for.
+- A start checks the numbers of tips that another release saved.
 
 ## What's only tested
 
-Everything else. That includes that an allowed request succeeds and saves what was asked, that a poster's tips are numbered from 1 with no gaps, who may read what, the refusal of out-of-date screens, search, news, photos, and all that the page shows. Tests also cover people acting at once, lost replies, restarts and disk faults.
+Everything else. That includes:
+- That an allowed request succeeds and saves what was asked. src/poster_page.tests compares generated lives of a poster with a plain model of the rules.
+- That no route gives away an email address, payment details, a hidden poster's or tip's words, or how much news you've read. Each is played twice with a different secret, and what outsiders are sent is compared.
+- People acting at once, with 128 seeds for each race, and lost replies, restarts and disk faults.
+- That a photo is drawn. test/photo.mjs uploads one to the built server from Chromium, and reads the screen's pixels.
+- That visitors are kept out, the limits on tips and news, the refusal of out-of-date screens, search, track records, who is told of what, and all that the page shows.
 
 ## Finding your way
 
-Start at src/state.stet (what's saved), src/rules.stet (how it may change) and src/access.stet (who may do what). The other files in src/ export what the screens in site/src/ call, and share/ has what both sides use.
+Start at src/state.stet (what's saved), src/rules.stet (how it may change) and src/access.stet (who may do what). src/privacy.stet has only proofs. Most other files in src/ export what the screens in site/src/ call, and share/ has what both sides use.
 
 The page uses Stet's look, data tables, tabs, dialogs, menus, toasts, tooltips, uploads, icons and zoomable pictures. It leaves out these parts:
 - **tree_view,** for the tips. Its rows are labels to select, and a tip is a paragraph with links and a form.

@@ -136,6 +136,8 @@ pub fn hidden_tip_is_private(
   before = ask(db, user, :poster(asked_id))
   db.tips.put(key, Tip { ..tip, lead: other })
   after = ask(db, user, :poster(asked_id))
+
+  // The prover has to compare the two screens a part at a time.
   if before is :poster(was) and after is :poster(now) {
     prove was.tips.size == now.tips.size
     prove every i in 0..was.tips.size { identical(was.tips[i].standing, now.tips[i].standing) }
