@@ -46,6 +46,7 @@ pub data PosterPage {
 export query get(user: User, db: State, id: Text) -> PosterPage {
   claim succeeds == (db.posters.row(id) is some(saved) and access.is_visible(user, saved))
   claim if succeeds { db.posters.row(id)?.details == result.details }
+  claim if succeeds { result.tips.size == db.tips.count_in(:under(id)) }
 
   poster = access.poster(db, user, id, :read)
   numbers = List.filled_by(db.tips.count_under(id), i => i + 1)

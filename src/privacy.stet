@@ -137,15 +137,10 @@ pub fn hidden_tip_is_private(
   db.tips.put(key, Tip { ..tip, lead: other })
   after = ask(db, user, :poster(asked_id))
 
-  // The prover has to compare the two screens a part at a time.
+  // The prover has to compare the two screens a tip at a time.
   if before is :poster(was) and after is :poster(now) {
     prove was.tips.size == now.tips.size
-    prove every i in 0..was.tips.size { identical(was.tips[i].standing, now.tips[i].standing) }
-    prove every i in 0..was.tips.size { identical(was.tips[i].actions, now.tips[i].actions) }
     prove every i in 0..was.tips.size { identical(was.tips[i], now.tips[i]) }
-    prove identical(was.tips, now.tips)
-    prove identical(was.record, now.record)
-    prove identical(was.find, now.find)
   }
 
   proof_only(identical(before, after))
