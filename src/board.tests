@@ -1,9 +1,13 @@
+import tasks
 import test_tabs { BrowserTab, css }
 import server/scenarios { wait }
+import ../share/lead { Lead }
+import ../share/split { Share }
 import ./account { joined }
 import ./finds { mark_tip }
 import ./main { play }
 import ./posters { posted }
+import ./state { Find, Status, Tip }
 import ./tips { add_tip }
 
 fn titles(tab: BrowserTab) -> List<Text> {
@@ -88,4 +92,32 @@ test "only the start of a very long search counts" with scenarios {
     words = "lamp ".repeat(80) + "teapot"
     expect ann.send(Server.board.list(Search { words })).cards.size == 1
   })
+}
+
+// ## A large board
+
+// A request may use 256 MiB. This stands in for that, so that a test needs fewer posters.
+pub const little_memory = tasks.Limits { memory: 2_000_000 }
+
+// A thousand posters of Ann's, with 8 MB of words in all. Bo's tip has found every other one.
+pub fn wordy_board() -> State {
+  details = Details { title: "Lamp shade", description: "💡".repeat(2_000), reward: 10.00 }
+  (time, shares) = (Moment.epoch(), [Share { person_id: "bo", amount: 10.00 }])
+  find = Find { tip: 1, shares, thanks: "", found_at: time }
+  tip = Tip { author_id: "bo", parent: none, lead: Lead { text: "A lead" }, posted_at: time }
+
+  var db = State {}
+  for number in 0..1_000 {
+    status: Status = if number % 2 == 0 { :open } else { :found(find) }
+    db.posters.insert("{number}", Poster { seeker_id: "ann", details, posted_at: time, status })
+    db.tips.insert(("{number}", 1), tip)
+  }
+
+  db
+}
+
+test "the board opens when its posters' words wouldn't all fit in a request's memory" {
+  db = wordy_board()
+  results = tasks.isolated(limits: little_memory, () => list(backend.fake_user("cy"), db))
+  expect results.cards.size == 24 and results.page_count == 21
 }
