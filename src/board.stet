@@ -39,23 +39,37 @@ export query list(user: User, db: State, search: Search = Search {}) -> Results 
 
   typed = text_search.fold(search.words.first_bytes(max_search_bytes))
   words = Set.of(typed.words().list().map(word => Text(word)))
-  var cards = List<Card>()
+
+  // There may be more posters than a request has room for, so only one page of them is copied.
+  var hits = List<Hit>()
   for row in db.posters.all().reversed() {
+    invariant every hit in hits { is_hit_for(db, user, hit) }
+
     (id, poster) = (row.key(), row.value())
+    prove db.posters.row(id) == poster
     if is_in_section(db, user, id, poster, search.section)
         and matches(poster.details, search.category, words) {
-      cards.push(card(db, id, poster))
+      hits.push(Hit { id, rank: rank(db, id, poster, search.order) })
     }
   }
 
-  // The sorts are stable, so ties keep the newest first.
-  match search.order {
-    :newest => {}
-    :biggest_reward => cards.sort_by(it => -it.details.reward.units)
-    :fewest_tips => cards.sort_by(it => it.tip_count)
-  }
+  hits.sort_by(hit => hit.rank)  // This is stable, so ties keep the newest first.
+  page_of(db, hits, search.page)
+}
 
-  page_of(cards, search.page)
+// A poster that fits a search. The lowest rank is listed first.
+data Hit { id: Text, rank: Int }
+
+fn rank(db: State, id: Str, poster: Poster, order: Order) -> Int {
+  match order {
+    :newest => 0
+    :biggest_reward => -poster.details.reward.units
+    :fewest_tips => db.tips.count_under(id)
+  }
+}
+
+spec fn is_hit_for(db: State, user: User, hit: Hit) -> Bool {
+  db.posters.row(hit.id) is some(saved) and access.is_visible(user, saved)
 }
 
 spec fn is_card_for(db: State, user: User, shown: Card) -> Bool {
@@ -83,14 +97,15 @@ fn matches(details: Details, category: Category?, words: Set<Text>) -> Bool {
 
 // A page that's out of range gives the nearest one, since posters may have gone since it was
 // listed.
-fn page_of(cards: [Card], wanted: Int) -> Results {
-  page_count = max(1, Int(cards.size).ceil_div(page_size))
+fn page_of(db: State, hits: [Hit], wanted: Int) -> Results {
+  page_count = max(1, Int(hits.size).ceil_div(page_size))
   page = wanted.clamp(1, page_count)
-  shown = cards[(page - 1) * page_size..].first_items(page_size)
-  Results { cards: shown.list(), page, page_count }
+  shown = hits[(page - 1) * page_size..].first_items(page_size)
+  Results { cards: shown.map(hit => card(db, hit.id)), page, page_count }
 }
 
-fn card(db: State, id: Str, poster: Poster) -> Card {
+fn card(db: State, id: Str) -> Card {
+  poster = db.posters.get(id) else panic("it has just been found")
   Card {
     id,
     details: poster.details,
