@@ -1,5 +1,5 @@
 import test_tabs { css }
-import server/scenarios { TestClient, anonymous, kill, start }
+import server/scenarios { TestClient, anonymous, kill, start, wait }
 import ../share/details { Title }
 import ../share/money { Reward }
 import ./account { joined }
@@ -50,6 +50,22 @@ test "nobody else can edit, call off or reopen a poster" with scenarios {
     ann.send(Server.posters.call_off(id))
     expect bo.send(Server.posters.reopen(id)) fails e and e.kind is :forbidden
     expect set_reward(ann, id, 20.00) fails e and e.message == "This search has been called off."
+  })
+}
+
+test "one member can't bury the board, or use up anyone else's room" with scenarios {
+  play(() => {
+    ann = joined("ann")
+    for _ in 0..49 { _ = posted(ann) }
+
+    // Neither calling one off nor a restart makes room.
+    ann.send(Server.posters.call_off(posted(ann)))
+    kill()
+    start([])
+    expect posted(ann) fails e and e.message.contains("50 posters")
+    _ = posted(joined("bo"))
+    wait(24h)
+    _ = posted(ann)
   })
 }
 
