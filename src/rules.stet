@@ -25,6 +25,10 @@ pub State is saved_state.Stored {
     )
     proved require in_own_name
 
+    no_flood =
+      tx.keeps_rule("nobody puts up too many posters in a day", new_posters_are_few(before, after))
+    proved require no_flood
+
     own_posters = tx.keeps_rule(
       "only its seeker changes a poster",
       changes_are_by_seekers(before, after, tx.user_id),
@@ -143,6 +147,14 @@ pub State is saved_state.Stored {
 }
 
 // In `all_changes`, a row is none before it's added, and after it's removed.
+
+fn new_posters_are_few(before: State, after: State) -> Bool {
+  after.posters.all_new_values(
+    before.posters,
+    poster => (poster.seeker_id, time.date(poster.posted_at)),
+    key => after.posters.count_by(it => it.seeker_and_day, key) <= max_daily_posters,
+  )
+}
 
 // All that anyone else can do to a poster is hide it, or show it again.
 fn changes_are_by_seekers(before: State, after: State, user_id: Str) -> Bool {

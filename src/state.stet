@@ -2,6 +2,7 @@
 // the reply is sent. rules.stet has the rules that every change has to follow.
 part rules
 
+import time
 import server/attachments
 import server/backend_uploads { SavedFile }
 import server/members
@@ -55,11 +56,15 @@ pub fn Poster.find(self) -> Find? {
 
 pub fn Poster.shares(self) -> List<Share> { @find()?.shares else [] }
 
+// Posters are never deleted, so without this one member could bury everyone else's for good.
+pub const max_daily_posters = 50
+
 // A poster's parties are its seeker, and everyone who has a share of its reward.
-pub data PosterIndexes { party: store.Index<Text> }
+pub data PosterIndexes { party: store.Index<Text>, seeker_and_day: store.Index<(Text, time.Date)> }
 
 pub PosterIndexes is store.Indexes<Text, Poster> {
   fn add_keys(edit self, _id: Text, poster: Poster) {
+    @seeker_and_day.add((poster.seeker_id, time.date(poster.posted_at)))
     @party.add(poster.seeker_id)
     for share in poster.shares() { @party.add(share.person_id) }
   }

@@ -51,6 +51,19 @@ test "nobody puts up a poster in someone else's name" {
     == "nobody puts up a poster in someone else's name"
 }
 
+test "nobody puts up too many posters in a day" {
+  var busy = sample()
+  for number in 2..=49 { busy.posters.insert("{number}", lamp_poster()) }
+  expect broken_rule(busy, "ann", db => db.posters.put("50", lamp_poster())) is none
+  busy.posters.insert("50", lamp_poster())
+  expect broken_rule(busy, "ann", db => db.posters.put("51", lamp_poster()))
+    == "nobody puts up too many posters in a day"
+
+  // An earlier release may have saved more, which can still be changed.
+  busy.posters.insert("51", lamp_poster())
+  expect broken_rule(busy, "ann", call_off) is none
+}
+
 fn change_lamp(edit db: State, change: fn(edit Poster)) { _ = db.posters.update("lamp", change) }
 
 fn call_off(edit db: State) {
