@@ -2,11 +2,12 @@
 // test the user themselves. The page's buttons come from the same tables, so it offers only what
 // the server would allow.
 import calls
+import time
 import server/backend { User }
 import server/private_rows
 import ../share/lead { Lead, Note }
 import ./roles { Role }
-import ./state { Notice, Payment, Poster, Stage, State, Tip }
+import ./state { Notice, Payment, Poster, Stage, State, Tip, max_daily_posters }
 
 // ## Posters
 
@@ -70,6 +71,14 @@ pub fn title(db: State, user: User, id: Str) -> Text {
 
   saved = db.posters.get(id) else panic("a poster is never deleted")
   if may(user, saved, :read) { saved.details.title } else { "A hidden poster" }
+}
+
+pub fn check_room_for_poster(db: State, user: User, now: Moment) {
+  if db.posters.count_by(it => it.seeker_and_day, (user.id, time.date(now))) >= max_daily_posters {
+    fail calls.forbidden(
+      "You've put up {max_daily_posters} posters in a day, which is the most that anyone may."
+    )
+  }
 }
 
 // ## Tips

@@ -8,6 +8,7 @@ import ./state { Poster, State }
 
 // Returns the new poster's id.
 export mutation post(user: User, edit db: State, edit tx: Tx, details: Details) -> Text {
+  access.check_room_for_poster(db, user, tx.now)
   id = tx.new_id()
   db.posters.insert(id, Poster { seeker_id: user.id, details, posted_at: tx.now })
   id
