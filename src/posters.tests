@@ -2,7 +2,7 @@ import test_tabs { css }
 import server/scenarios { TestClient, anonymous, kill, start, wait }
 import ../share/details { Title }
 import ../share/money { Reward }
-import ./account { joined }
+import ./account { joined, signed_in }
 import ./board
 import ./main { play }
 import ./poster_page { PosterPage }
@@ -66,6 +66,25 @@ test "one member can't bury the board, or use up anyone else's room" with scenar
     _ = posted(joined("bo"))
     wait(24h)
     _ = posted(ann)
+  })
+}
+
+test "one member can't fill the server by saving over and over" with scenarios {
+  set_time_limit(2m)
+  play(() => {
+    ann = joined("ann")
+    id = posted(ann)
+    same = page_of(ann, id).details
+    saving = Server.posters.update(id, Edit.of(same, same))
+    for _ in 1..2_000 { _ = ann.send(saving) }
+    expect ann.post_call(saving).status() == 429
+
+    // She can still sign in, read and sign out, and nobody else is held up.
+    phone = signed_in("ann")
+    expect page_of(phone, id).details == same and phone.post("/_calls/sign_out", "").status() == 204
+    _ = posted(joined("bo"))
+    wait(25h)
+    _ = ann.send(saving)
   })
 }
 
