@@ -41,6 +41,7 @@ The brief is silent on these. Each says what the app does today.
 - A tip is refused once if the reward was lowered, or the tip that it builds on was edited, while it was being written.
 - Retracting a tip erases its words for good. Nobody can then build on it or mark it.
 - A member can put up at most 50 posters in a day, which ends at midnight UTC, and add at most 20 tips to one poster.
+- An account can save at most 2,000 changes of any kind in 24 hours. It can still read and sign in after that.
 - The seeker can mark a tip in the middle of a thread. The trail ends there, and later tips earn nothing.
 - Every member can see a found poster's shares, and whether each is owed, sent or received. Either side can put a sent share back to owed. Received is final.
 - A seeker's reply says that a tip is getting warm, is a dead end, or that they aren't sure. It doesn't lock the tip, or stop it from winning.

@@ -214,4 +214,6 @@ pub const store_options: saved_state.Options = saved_state.Options {
     top_role: Role.admin.rank(),
   },
   files: attachments.Options { max_bytes_per_owner: 100_000_000, max_files_per_owner: 1_000 },
+  // Each save's answer is kept in memory for a day, in case the save is sent again.
+  max_idempotency_keys_per_caller: 2_000,
 }
