@@ -66,3 +66,20 @@ test "the page sends a photo's pixels, and nothing else from its file" with scen
     expect not tab.is_visible("Enlarge the photo") and ann.get("/photos/{id}").status() == 404
   })
 }
+
+// ## Size
+
+// The start of a PNG, which is all that says how large it is.
+fn png_header(width: u16, height: u16) -> List<u8> {
+  var bytes = png()[..16].list()
+  bytes.put_be32(width)
+  bytes.put_be32(height)
+  bytes
+}
+
+test "a small file can't hold a picture that would stall its readers' browsers" with scenarios {
+  play(() => {
+    ann = joined("ann")
+    expect set_photo(ann, posted(ann), png_header(20_000, 20_000)) fails e and e.kind is :invalid
+  })
+}
