@@ -83,3 +83,41 @@ test "a small file can't hold a picture that would stall its readers' browsers" 
     expect set_photo(ann, posted(ann), png_header(20_000, 20_000)) fails e and e.kind is :invalid
   })
 }
+
+fn jpeg_segment(marker: u8, body: [u8]) -> List<u8> {
+  var bytes: List<u8> = [0xff, marker]
+  bytes.put_be16(u16(body.size + 2))
+  concat([bytes, body])
+}
+
+// The start of a gray JPEG, up to where it says how large it is.
+fn jpeg_header(width: u16, height: u16, metadata: [u8] = []) -> List<u8> {
+  var frame: List<u8> = [8]
+  frame.put_be16(height)
+  frame.put_be16(width)
+  frame.extend([1, 1, 0x11, 0])
+  concat([[0xff, 0xd8], jpeg_segment(0xe1, metadata), jpeg_segment(0xc0, frame)])
+}
+
+test "a photo is accepted only at a size that the page could have sent" (drawn: u16)
+    with scenarios {
+  sides: [u16] = [drawn, 1_200, 1_201]
+  play(() => {
+    ann = joined("ann")
+    id = posted(ann)
+    for width in sides {
+      for height in sides {
+        // A camera puts a thumbnail first, whose size mustn't be taken for the photo's.
+        photo = jpeg_header(width, height, metadata: jpeg_header(160, 120))
+        if 1 <= width <= 1_200 and 1 <= height <= 1_200 {
+          set_photo(ann, id, photo)
+          continue
+        }
+
+        for bytes in [photo, png_header(width, height)] {
+          expect set_photo(ann, id, bytes) fails e and e.kind is :invalid
+        }
+      }
+    }
+  })
+}
