@@ -50,6 +50,6 @@ The brief is silent on these. Each says what the app does today.
 - A hidden poster is seen only by its seeker and by staff, and takes no tips or edits. Shares that were already owed on it still are.
 - A hidden tip is read only by staff, and not by them on their own posters. It can't be edited, retracted, replied to, built on or marked. If it's on a winning trail all the same, its author gets their share.
 - Staff can't hide or show their own tips, or anything on their own posters.
-- A poster has at most one photo, which the page redraws at up to 1,200 pixels a side, without its location. A member's photos can take up 100 MB.
+- A poster has at most one photo, which the page redraws as a JPEG of up to 1,200 pixels a side, without its location. The server refuses any other format or size. A member can have 1,000 photos, of 100 MB in all.
 - A poster shows its seeker's record: how many things they've found, how many shares their payees have confirmed, and how many searches with tips they've called off.
 - The top 25 finders are ranked by winning trails, and then by what they've earned, whether or not it has been paid.

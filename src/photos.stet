@@ -3,7 +3,9 @@ import calls
 import server/backend { After, Request, Tx, User }
 import server/backend_uploads { SavedFile }
 import server/http
+import ../share/photo_size { longest_side }
 import ./access
+import ./jpeg_size
 import ./state { Photo, Poster, State, database }
 
 export mutation set(_: User, id: Text, photo: calls.Upload<2_000_000>) -> After<NewPhoto, ()> {
@@ -16,8 +18,18 @@ NewPhoto is backend_uploads.Change {
   fn save(self, user: User, edit db: State, edit tx: Tx, file: SavedFile) {
     saved = access.poster(db, user, @poster_id, :manage)
     if not file.is_picture() { fail calls.invalid("That file isn't a picture.") }
+    if not is_small_jpeg(@photo.bytes) {
+      fail calls.invalid("Send a JPEG of up to {longest_side} pixels a side.")
+    }
+
     db.posters.put(@poster_id, Poster { ..saved, photo: Photo { version: tx.new_id(), file } })
   }
+}
+
+// A script needn't use the page, and a small file can hold enough pixels to stall a browser.
+fn is_small_jpeg(bytes: [u8]) -> Bool {
+  (width, height) = jpeg_size.of(bytes) else return false
+  1 <= width <= longest_side and 1 <= height <= longest_side
 }
 
 export mutation remove(user: User, edit db: State, id: Text) {

@@ -2,6 +2,7 @@ import codec
 import test_tabs { css }
 import server/scenarios { TestClient, anonymous, becomes_true }
 import ./account { joined, signed_in }
+import ./jpeg_size { sample_jpeg }
 import ./main { play }
 import ./moderation
 import ./posters { posted }
@@ -16,9 +17,9 @@ fn png() -> List<u8> {
 
 pub fn set_photo(member: TestClient, id: Str, bytes: [u8]? = none) {
   photo = calls.Upload<2_000_000> {
-    client_file_name: "a.png",
-    client_content_type: "image/png",
-    bytes: bytes?.list() else png(),
+    client_file_name: "photo.jpg",
+    client_content_type: "image/jpeg",
+    bytes: bytes?.list() else sample_jpeg(),
   }
 
   member.send(Server.photos.set(id, photo))

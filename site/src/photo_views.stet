@@ -5,6 +5,7 @@ import icons { Icon }
 import uploads
 import extra/zoomable { Zoomable }
 import widgets/dialog
+import ../../share/photo_size { longest_side }
 import ../../src/photos
 
 pub view PosterPhoto(poster_id: Str, version: Str, ...img) {
@@ -57,8 +58,6 @@ pub view PhotoPicker(poster_id: Text, has_photo: Bool) {
     <uploads.UploadList group={poster_id}/>
   </uploads.DropZone>
 }
-
-const longest_side = 1200
 
 // Redrawing a photo makes it small, and leaves behind any record of where it was taken.
 fn shrunk(file: File) -> File {
