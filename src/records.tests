@@ -1,8 +1,10 @@
 import test_tabs { css }
 import server/scenarios
+import ./account { joined, signed_in }
 import ./finds { Hunt, lamp_hunt, mark_tip }
 import ./ledger { debt_to, say }
 import ./main { play }
+import ./moderation
 import ./posters { posted }
 import ./tips { add_tip }
 
@@ -40,5 +42,26 @@ test "finders are ranked by their trails, and then by what they've earned"
     tab = ann.open_tab("/finders")
     expect tab.texts(css("td strong")) == ["ann", "bo", "cy", "di"]
     expect tab.texts(css("td + td")) == ["2", "$3.00", "1", "$6.68", "1", "$6.66", "1", "$6.66"]
+  })
+}
+
+test "a poster doesn't count in anyone's record while it's hidden" with scenarios, test_tabs {
+  play(() => {
+    (ann, accomplice, admin) = (joined("ann"), joined("bo"), signed_in("admin"))
+    (sham, given_up) = (posted(ann, reward: 500.00), posted(ann))
+    for id in [copy sham, copy given_up] { add_tip(accomplice, id) }
+    mark_tip(ann, sham, 1)
+    say(accomplice, debt_to(accomplice), :received)
+    ann.send(Server.posters.call_off(given_up))
+
+    cy = joined("cy")
+    for id in [copy sham, given_up] { admin.send(Server.moderation.set_poster_hidden(id, true)) }
+    expect cy.open_tab("/finders").texts(css("td strong")).is_empty()
+    expect cy.open_tab("/posters/{posted(ann)}").texts(css(".record")).is_empty()
+
+    admin.send(Server.moderation.set_poster_hidden(sham, false))
+    expect cy.open_tab("/finders").texts(css("td + td")) == ["1", "$500.00"]
+    expect cy.open_tab("/posters/{posted(ann)}").texts(css(".record"))
+      == ["ann has found 1 thing, and paid 1 of 1 share."]
   })
 }
