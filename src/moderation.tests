@@ -8,14 +8,14 @@ import ./access { use_the_board }
 import ./account { joined, signed_in }
 import ./board { Search, Section }
 import ./finds { Choice, Hunt, lamp_hunt, mark_tip }
-import ./ledger { debt_to, say }
+import ./ledger { Debt, debt_to, say }
 import ./main { play }
 import ./news
 import ./pay_to
 import ./people { invited }
 import ./photos { set_photo }
 import ./posters { page_of, posted }
-import ./tips { Quote, add_tip, edit_tip }
+import ./tips { Quote, add_tip, edit_tip, quote }
 
 test "a hidden tip isn't sent to members, but keeps its place and its share"
     with scenarios, test_tabs {
@@ -152,5 +152,28 @@ test "a member can't tell what a hidden poster says, even if it owes them" with 
     for section in Section.all {
       _ = bo.post_call(Server.board.list(Search { section, words: "kite" }))
     }
+  })
+}
+
+test "a member can't tell how a hidden search ended, or whom it paid" with scenarios {
+  set_time_limit(5m)
+  two_worlds.run(play, worlds => {
+    (admin, ann, bo) = (signed_in("admin"), invited("ann").0, invited("bo").0)
+    ((cy, cy_id), id) = (invited("cy"), posted(ann))
+    add_tip(cy, id)
+    choice = Choice { tip: quote(ann, id, 1), reward: 10.00 }
+    _ = worlds.secretly_either(
+      owner: ann,
+      outsiders: [copy bo, anonymous()],
+      () => ann.post_call(Server.finds.mark(id, Seen.of(choice), "")),
+      () => ann.post_call(Server.posters.call_off(id)),
+    )
+    admin.send(Server.moderation.set_poster_hidden(id, true))
+
+    use_the_board(bo, ann)
+    use_the_board(ann, bo)
+    _ = bo.send(Server.pay_to.update(Edit.of("", "Cash")))
+    guess = Debt { poster_id: id, payee_id: cy_id, payment: :owed }
+    _ = bo.post_call(Server.ledger.record(Seen.of(guess), :sent))
   })
 }
