@@ -8,7 +8,7 @@ The brief is silent on these. Each says what the app does today.
 - **Can a seeker change their mind about which tip worked?** No, since people may already have been paid. They see the trail and the shares before they confirm.
 - **Can a seeker give up once there are tips?** Yes, and they then owe nothing. The app can't tell whether they used a tip anyway, so the poster stays readable, and their other posters say how many they've called off.
 - **Who counts as a different person?** Each account does. Anyone can join, so someone with two email addresses could take two shares, or tip on their own poster. Staff can disable such accounts, and share/joining.stet can make the board invitation only.
-- **Does a hidden poster still count in track records?** Yes. Its find or calling off is in its seeker's record, and its shares are in the top finders' totals, so other members can work out who earned what on it. They can't read its words or see its photo.
+- **Does a hidden poster count in track records?** No, so staff can undo a sham find. The price is that its honest finders lose their credit, and its seeker's unpaid shares leave their record, until it's shown again.
 - **How small is a small reward?** From $1 to $500.
 
 ## Rules that always hold

@@ -41,7 +41,7 @@ For who may read what (src/privacy.stet, and claims on the queries):
 | How you're paid makes no difference to any query's answer or refusal, except for you and a seeker whose share you haven't yet received. The only mutation that reads it is the one that changes it, which saves no copy. | That mutation's own answer. |
 | A hidden tip's words make no difference to any query but the board's, except for staff on someone else's poster. | The board and its search. |
 | Your news lists and counts only your own notices, and no other query depends on anyone's. | That none of yours is left out, and their order. |
-| A hidden poster's screen and photo go only to its seeker and staff. Nobody else gets its card on the board, or its title in their news or ledger. | That it doesn't affect the board's count of pages, or other parts of an answer. It does count in track records (NOTES.md). |
+| A hidden poster's screen and photo go only to its seeker and staff. Nobody else gets its card on the board, or its title in their news or ledger. | That it doesn't affect track records, the board's count of pages, or other parts of an answer. |
 | Your ledger lists only saved shares that you owe or are owed, at their saved amounts. | That none is left out, and how far each has got. |
 
 "Any query" means those listed in `Query` in src/privacy.stet, which today is all but the staff's list of people and the two that tell you your role. None of these proofs covers timing, or what a mutation's answer or refusal gives away.
@@ -56,7 +56,7 @@ For who may read what (src/privacy.stet, and claims on the queries):
 
 Everything else. That includes:
 - That an allowed request succeeds and saves what was asked. src/poster_page.tests compares generated lives of a poster with a plain model of the rules.
-- That no route gives away an email address, payment details, a hidden poster's or tip's words, or how much news you've read. Each is played twice with a different secret, and what outsiders are sent is compared.
+- That no route gives away an email address, payment details, a hidden poster's or tip's words, how a hidden search ended, or how much news you've read. Each is played twice with a different secret, and what outsiders are sent is compared.
 - People acting at once, with 128 seeds for each race, and lost replies, restarts and disk faults.
 - That a photo is drawn. test/photo.mjs uploads one to the built server from Chromium, and reads the screen's pixels.
 - That visitors are kept out, the limits on tips and news, the refusal of out-of-date screens, search, track records, who is told of what, and all that the page shows.

@@ -175,14 +175,14 @@ pub fn next_payments(who: Party, was: Payment) -> List<Payment> {
 // Returns how far a share's payment has got, if `user` may change that to `wanted`.
 pub fn payment(db: State, user: User, id: Str, payee_id: Str, wanted: Payment) -> Payment {
   on = db.posters.get(id) else fail calls.not_found("There's no such poster.")
-  shares = on.shares()
-  share = shares.first_where(it => it.person_id == payee_id)
-    else fail calls.not_found("There's no such share.")
-  saved = db.payment_of(id, share)
+  saved = db.payment_of(id, payee_id)
+
+  // This comes first, so that an outsider can't find out who has a share on a hidden poster.
   if payment_refusal(party(user, on, payee_id), saved, wanted) is some(reason) {
     fail calls.forbidden(reason)
   }
 
+  if not on.has_share_for(payee_id) { fail calls.not_found("There's no such share.") }
   saved
 }
 
@@ -198,9 +198,8 @@ pub fn pay_to_for_share(db: State, user: User, id: Str, payee_id: Str) -> Note? 
   claim if result is not none { db.still_owes(user.id, id, payee_id) }
 
   on = try db.posters.get(id)
-  has_share = on.shares().any(share => share.person_id == payee_id)
   has_arrived = db.payments.get((id, payee_id)) is some(:received)
-  if not is_seeker(user, on) or not has_share or has_arrived { return none }
+  if not is_seeker(user, on) or not on.has_share_for(payee_id) or has_arrived { return none }
 
   stored = try db.pay_to.get(payee_id)
   copy try stored.read(private_rows.read_as(payee_id))

@@ -86,7 +86,7 @@ fn without_pay_to(db: State, user: User) -> Ledger {
 
 fn entry(db: State, user: User, id: Str, poster: Poster, share: Share) -> Entry {
   party = access.party(user, poster, share.person_id)
-  payment = db.payment_of(id, share)
+  payment = db.payment_of(id, share.person_id)
   Entry {
     debt: Debt { poster_id: id, payee_id: share.person_id, payment },
     title: access.title(db, user, id),

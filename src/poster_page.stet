@@ -91,7 +91,7 @@ fn shown_find(db: State, id: Str, find: Find) -> ShownFind {
     person_id: share.person_id,
     name: account.name_of(db, share.person_id),
     amount: share.amount,
-    payment: db.payment_of(id, share),
+    payment: db.payment_of(id, share.person_id),
   })
 
   ShownFind { tip: find.tip, shares, thanks: find.thanks, found_at: find.found_at }

@@ -1,4 +1,5 @@
-// Members' track records, as seekers and as finders.
+// Members' track records, as seekers and as finders. Hidden posters don't count, so that staff can
+// undo a sham find.
 import fields
 import server/backend { User }
 import ../share/money { Usd }
@@ -21,12 +22,12 @@ fn past_searches(db: State, seeker_id: Str) -> (SeekerRecord, List<Text>) {
   var record = SeekerRecord {}, called_off_ids = List<Text>()
   for row in db.posters.all_with_key(it => it.party, seeker_id) {
     (id, poster) = (row.key(), row.value())
-    if poster.seeker_id != seeker_id { continue }
+    if poster.seeker_id != seeker_id or poster.is_hidden { continue }
     match poster.status {
       :found(find) => {
         record.found += 1
         record.shares += find.shares.size
-        record.paid += find.shares.count(share => db.payment_of(id, share) is :received)
+        record.paid += find.shares.count(share => db.payment_of(id, share.person_id) is :received)
       }
       :called_off => called_off_ids.push(id)
       :open => {}
@@ -46,7 +47,9 @@ const max_finders = 25
 export query top_finders(_: User, db: State) -> List<Finder> {
   var finders = Map<Text, Finder>()
   for row in db.posters.all() {
-    for share in row.value().shares() {
+    poster = row.value()
+    if poster.is_hidden { continue }
+    for share in poster.shares() {
       id = share.person_id
       edit finder = finders.get_or_insert(id, Finder { id, name: account.name_of(db, id) })
       finder.trails += 1

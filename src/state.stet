@@ -56,6 +56,10 @@ pub fn Poster.find(self) -> Find? {
 
 pub fn Poster.shares(self) -> List<Share> { @find()?.shares else [] }
 
+pub fn Poster.has_share_for(self, person_id: Str) -> Bool {
+  @shares().any(share => share.person_id == person_id)
+}
+
 // Posters are never deleted, so without this one member could bury everyone else's for good.
 pub const max_daily_posters = 50
 
@@ -189,8 +193,8 @@ pub fn State.is_built_on(self, key: TipKey) -> Bool {
   @tips.count_by(it => it.parent, key) > 0
 }
 
-pub fn State.payment_of(self, id: Str, share: Share) -> Payment {
-  @payments.get((id, share.person_id)) else :owed
+pub fn State.payment_of(self, id: Str, payee_id: Str) -> Payment {
+  @payments.get((id, payee_id)) else :owed
 }
 
 // Whether poster `id` is this seeker's, and has a share that this payee hasn't yet received.
