@@ -3,7 +3,7 @@ import test_tabs { css }
 import server/scenarios { TestClient, anonymous, wait }
 import server/two_worlds
 import ../share/details { Details }
-import ../share/lead { Lead, TipText }
+import ../share/lead { Lead, Reply, TipText }
 import ./access { use_the_board }
 import ./account { joined, signed_in }
 import ./board { Search, Section }
@@ -15,7 +15,7 @@ import ./pay_to
 import ./people { invited }
 import ./photos { set_photo }
 import ./posters { page_of, posted }
-import ./tips { Quote, add_tip, edit_tip, quote }
+import ./tips { Quote, add_tip, edit_tip, quote, retract_tip }
 
 test "a hidden tip isn't sent to members, but keeps its place and its share"
     with scenarios, test_tabs {
@@ -34,6 +34,20 @@ test "a hidden tip isn't sent to members, but keeps its place and its share"
     wait(3s)
     office.click("Show tip 5")
     expect page_of(bo, id).tips[4].lead?.text == "Near the gate"
+  })
+}
+
+test "a reply goes when its tip is hidden or retracted, since it may quote it" with scenarios {
+  play(() => {
+    Hunt { id, ann, bo, ed, .. } = lamp_hunt()
+    _ = ann.send(Server.tips.reply(id, 4, Edit.of(Reply {}, Reply { note: "Which glazier?" })))
+    if each(true, false) {
+      signed_in("admin").send(Server.moderation.set_tip_hidden(id, 4, true))
+    } else {
+      retract_tip(ed, id, 4)
+    }
+
+    expect page_of(bo, id).tips[3].reply is none
   })
 }
 
