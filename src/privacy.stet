@@ -8,7 +8,7 @@ import server/backend { User }
 import server/private_rows { Private }
 import server/store
 import ../share/details { Details }
-import ../share/lead { Lead, Note }
+import ../share/lead { Lead, Note, Reply }
 import ./account
 import ./board { Results, Search }
 import ./ledger { Ledger }
@@ -118,23 +118,26 @@ pub fn tips_stay_on_their_posters(
   proof_only(identical(before, after))
 }
 
-// A hidden tip's words make a difference only to staff, and not to them on their own posters.
+// A hidden tip's words and its reply make a difference only to staff, and not to them on their own
+// posters. The reply to a retracted tip makes no difference to anyone.
 pub fn hidden_tip_is_private(
   edit db: State,
   user: User,
   asked_id: Text,
   key: TipKey,
-  other: Lead,
+  other_lead: Lead,
+  other_reply: Reply?,
 ) -> ProofOnly<Bool> fails nothing {
   claim result
 
   tip = db.tips.get(key) else return proof_only(true)
-  is_secret = tip.is_hidden and tip.lead is not none
   may_see = user.role >= Role.staff.rank() and db.posters.get(key.0)?.seeker_id != user.id
-  if not is_secret or may_see { return proof_only(true) }
+  is_retracted = tip.lead is none
+  if not is_retracted and (not tip.is_hidden or may_see) { return proof_only(true) }
 
   before = ask(db, user, :poster(asked_id))
-  db.tips.put(key, Tip { ..tip, lead: other })
+  lead = if is_retracted { none } else { some(copy other_lead) }
+  db.tips.put(key, Tip { ..tip, lead, reply: other_reply })
   after = ask(db, user, :poster(asked_id))
 
   // The prover has to compare the two screens a tip at a time.
