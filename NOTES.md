@@ -44,7 +44,7 @@ The brief is silent on these. Each says what the app does today.
 - An account can save at most 2,000 changes of any kind in 24 hours. It can still read and sign in after that.
 - The seeker can mark a tip in the middle of a thread. The trail ends there, and later tips earn nothing.
 - Every member can see a found poster's shares, and whether each is owed, sent or received. Either side can put a sent share back to owed. Received is final.
-- A seeker's reply says that a tip is getting warm, is a dead end, or that they aren't sure. It doesn't lock the tip, or stop it from winning.
+- A seeker's reply says that a tip is getting warm, is a dead end, or that they aren't sure. It doesn't lock the tip, or stop it from winning. Whoever can't read a hidden or retracted tip can't read its reply either.
 - The board's search looks for every word in a poster's title, description and area, and ignores what's typed after 400 bytes. A poster that's called off is listed only for its seeker and its tipsters.
 - News is shown in the app, and isn't mailed. Each member keeps their newest 100 items, and opening the News screen marks them as read.
 - A hidden poster is seen only by its seeker and by staff, and takes no tips or edits. Shares that were already owed on it still are.

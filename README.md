@@ -39,7 +39,7 @@ For who may read what (src/privacy.stet, and claims on the queries):
 | What's proved | Where that stops, and only tests go on |
 |-|-|
 | How you're paid makes no difference to any query's answer or refusal, except for you and a seeker whose share you haven't yet received. The only mutation that reads it is the one that changes it, which saves no copy. | That mutation's own answer. |
-| A hidden tip's words make no difference to any query but the board's, except for staff on someone else's poster. | The board and its search. |
+| A hidden tip's words and its reply make no difference to any query but the board's, except for staff on someone else's poster. Nor does a retracted tip's reply, even for them. | The board and its search. |
 | Your news lists and counts only your own notices, and no other query depends on anyone's. | That none of yours is left out, and their order. |
 | A hidden poster's screen and photo go only to its seeker and staff. Nobody else gets its card on the board, or its title in their news or ledger. | That it doesn't affect track records, the board's count of pages, or other parts of an answer. |
 | Your ledger lists only saved shares that you owe or are owed, at their saved amounts. | That none is left out, and how far each has got. |

@@ -5,7 +5,7 @@ import calls
 import time
 import server/backend { User }
 import server/private_rows
-import ../share/lead { Lead, Note }
+import ../share/lead { Note }
 import ./roles { Role }
 import ./state { Notice, Payment, Poster, Stage, State, Tip, max_daily_posters }
 
@@ -111,9 +111,9 @@ pub fn standing(db: State, id: Str, number: Int, saved: Tip) -> Standing {
   if db.is_built_on((id, number)) { :built_on } else { :loose_end }
 }
 
-// Only staff can read a hidden tip.
-pub fn lead_of(user: User, on: Poster, saved: Tip) -> Lead? {
-  if saved.is_hidden and not may(user, on, :moderate) { none } else { saved.lead }
+// This goes for the seeker's reply too, which may quote the tip.
+pub fn may_read_tip(user: User, on: Poster, saved: Tip) -> Bool {
+  saved.lead is not none and (not saved.is_hidden or may(user, on, :moderate))
 }
 
 pub fn tip_actions(user: User, on: Poster, author_id: Str, standing: Standing) -> List<TipAction> {

@@ -72,13 +72,14 @@ export query get(user: User, db: State, id: Text) -> PosterPage {
 fn shown_tip(db: State, user: User, poster: Poster, id: Str, number: Int) -> ShownTip {
   tip = db.numbered_tip(id, number)
   standing = access.standing(db, id, number, tip)
+  may_read = access.may_read_tip(user, poster, tip)
   ShownTip {
     number,
     parent: tip.parent,
     author_id: tip.author_id,
     author: account.name_of(db, tip.author_id),
-    lead: access.lead_of(user, poster, tip),
-    reply: tip.reply,
+    lead: if may_read { tip.lead } else { none },
+    reply: if may_read { tip.reply } else { none },
     standing,
     posted_at: tip.posted_at,
     is_edited: tip.edited_at is not none,

@@ -157,7 +157,8 @@ fn expect_page(member: TestClient, who: Person, id: Str, model: Model) {
     tip = model.tips[i]
     expect shown.number == i + 1 and shown.author == tip.author.name and shown.parent == tip.parent
     expect shown.lead == if tip.is_hidden and who != :staff { none } else { tip.lead }
-    expect shown.is_edited == tip.is_edited and (shown.reply is not none) == tip.has_reply
+    expect shown.is_edited == tip.is_edited
+    expect (shown.reply is not none) == (tip.has_reply and shown.lead is not none)
   }
 
   if page.find is some(find) {

@@ -8,7 +8,6 @@ import ../../src/poster_page { PosterPage, ShownTip }
 import ../../src/tips { Quote }
 import ./find_views { MarkDialog }
 import ./reply_views { ReplyForm, ReplyText }
-import ./threads
 import ./tip_forms { NewTipForm, TipEditor }
 import ./tip_text { TipText }
 
@@ -25,7 +24,7 @@ pub view TipCard(poster: PosterPage, tip: ShownTip) {
     } else {
       <TipText tip={tip}/>
     }
-    if threads.is_in_play(tip) and tip.reply is some(reply) {
+    if tip.reply is some(reply) {
       <ReplyText seeker={poster.seeker} reply={reply}/>
     }
     match @mode {
