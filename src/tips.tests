@@ -282,6 +282,22 @@ test "someone who is typing the first tip is told if the reward is cut" with sce
   })
 }
 
+test "a raise can't be taken back from someone who is typing the first tip without telling them"
+    with scenarios, test_tabs {
+  play(() => {
+    ann = joined("ann")
+    id = posted(ann, reward: 10.00)
+    tab = joined("bo").open_tab("/posters/{id}")
+    tab.click("Add a fresh tip")
+    set_reward(ann, id, 200.00)
+    expect becomes_true(3s, () => tab.is_visible("$200"))
+    tab.type("What do you know?", "Try the market")
+    set_reward(ann, id, 10.00)
+    tab.click("Send tip")
+    expect tab.is_visible("The reward has just been lowered to $10.00, so your tip wasn't sent.")
+  })
+}
+
 test "a huge price doesn't break the poster for its readers" with scenarios, test_tabs {
   play(() => {
     (id, bo) = (posted(joined("ann")), joined("bo"))
