@@ -298,6 +298,31 @@ test "a raise can't be taken back from someone who is typing the first tip witho
   })
 }
 
+test "a tip is refused once, just if the reward is below one that its writer was shown"
+    with scenarios, test_tabs {
+  amounts: [Reward] = [10.00, 10.01, 500.00]
+  rewards = List.filled_by(3, _ => amounts[each(0..3)])
+  play(() => {
+    ann = joined("ann")
+    id = posted(ann, reward: rewards[0])
+    tab = joined("bo").open_tab("/posters/{id}")
+    tab.click("Add a fresh tip")
+    tab.type("What do you know?", "Try the market")
+    for reward in rewards[1..] {
+      set_reward(ann, id, reward)
+      wait(3s)
+    }
+
+    if rewards.any(shown => shown > rewards[2]) {
+      tab.click("Send tip")
+      expect page_of(ann, id).tips.is_empty()
+    }
+
+    tab.click("Send tip")
+    expect page_of(ann, id).tips.size == 1
+  })
+}
+
 test "a huge price doesn't break the poster for its readers" with scenarios, test_tabs {
   play(() => {
     (id, bo) = (posted(joined("ann")), joined("bo"))
