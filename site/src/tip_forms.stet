@@ -10,9 +10,15 @@ pub view NewTipForm(poster: PosterPage, building_on: Quote? = none, on.close) {
   live decision = calls.deciding_on(building_on)
   var draft = Draft<Lead>.blank()
 
-  // This doesn't follow the poster, since someone who is typing may not notice a cut in the reward.
+  // This follows a raise but not a cut, which someone who is typing may not notice.
   // The server refuses their tip once, and they can then send it again.
   var offered = poster.details.reward
+
+  task follow_raises {
+    restart on poster.details.reward
+
+    if poster.details.reward > @offered { @offered = poster.details.reward }
+  }
 
   <form
     class="tip-form"
