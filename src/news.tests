@@ -79,6 +79,21 @@ test "a member keeps their newest hundred notices" {
   expect kept.size == 100 and kept[0].event is :tipped(3)
 }
 
+test "one member can't wipe out your unread news of the others" with scenarios {
+  play(() => {
+    Hunt { id, ann, bo, cy, .. } = lamp_hunt()
+    mark_tip(ann, id, 6)
+    cys = posted(cy)
+    add_tip(bo, cys)
+    for _ in 0..50 {
+      cy.send(Server.posters.call_off(cys))
+      cy.send(Server.posters.reopen(cys))
+    }
+
+    expect bo.send(Server.news.list()).any(item => item.event is :won(_))
+  })
+}
+
 test "nobody can tell how much of your news you've read, not even an admin" with scenarios {
   set_time_limit(5m)
   two_worlds.run(play, worlds => {
