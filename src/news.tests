@@ -94,6 +94,37 @@ test "one member can't wipe out your unread news of the others" with scenarios {
   })
 }
 
+type Sender = bo | cy | di
+data Burst { sender: Sender, size: u8, is_read: Bool }
+
+test "whatever the others send, each of three senders keeps a third of the room for unread news" (
+  bursts: [Burst; 5],
+) {
+  var db = State {}, unread = List<(Sender, Int)>(), total = 0
+  for burst in bursts {
+    for _ in 0..burst.size {
+      total += 1
+      var tx = saved_state.fake_tx(burst.sender.name, Moment.epoch() + 1s * total)
+      tell(edit db, edit tx, "ann", "lamp", :tipped(total))
+      unread.push((burst.sender, total))
+    }
+
+    if burst.is_read and db.notices.all().keys().last() is some(newest) {
+      mark_read(backend.fake_user("ann"), edit db, newest.1)
+      unread.clear()
+    }
+  }
+
+  kept = db.notices.all().values().map(notice => notice.event)
+  expect kept.size == min(total, 100)
+  for sender in Sender.all {
+    theirs = unread.filter(it => it.0 == sender).reversed()
+    for (_, number) in theirs.first_items(if unread.size <= 100 { 100 } else { 33 }) {
+      expect kept.has(:tipped(number))
+    }
+  }
+}
+
 test "nobody can tell how much of your news you've read, not even an admin" with scenarios {
   set_time_limit(5m)
   two_worlds.run(play, worlds => {
