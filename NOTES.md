@@ -46,7 +46,7 @@ The brief is silent on these. Each says what the app does today.
 - Every member can see a found poster's shares, and whether each is owed, sent or received. Either side can put a sent share back to owed. Received is final.
 - A seeker's reply says that a tip is getting warm, is a dead end, or that they aren't sure. It doesn't lock the tip, or stop it from winning. Whoever can't read a hidden or retracted tip can't read its reply either.
 - The board's search looks for every word in a poster's title, description and area, and ignores what's typed after 400 bytes. A poster that's called off is listed only for its seeker and its tipsters.
-- News is shown in the app, and isn't mailed. Each member keeps their newest 100 items, and opening the News screen marks them as read.
+- News is shown in the app, and isn't mailed. Opening the News screen marks it as read. Each member keeps 100 items. To make room, the oldest read one goes, or else the oldest from whoever has sent the most.
 - A hidden poster is seen only by its seeker and by staff, and takes no tips or edits. Shares that were already owed on it still are.
 - A hidden tip is read only by staff, and not by them on their own posters. It can't be edited, retracted, replied to, built on or marked. If it's on a winning trail all the same, its author gets their share.
 - Staff can't hide or show their own tips, or anything on their own posters.

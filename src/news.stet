@@ -64,8 +64,23 @@ pub fn tell(edit db: State, edit tx: Tx, member_id: Str, poster_id: Str, event: 
   db.notices.insert((member_id, tx.new_id()), notice)
 
   if db.notices.count_under(member_id) > max_notices_each {
-    db.notices.remove(db.notices.all().under(member_id).limit(1).keys()[0])
+    db.notices.remove(key_to_drop(db, member_id))
   }
+}
+
+// What has been read goes first. After that it's the oldest from whoever has sent the most, so that
+// one member can't push out news of the others.
+fn key_to_drop(db: State, member_id: Str) -> (Text, Text) {
+  oldest_first = db.notices.all().under(member_id).to_list()
+  var counts = Map<Text, Int>()
+  for (_, notice) in oldest_first { counts.get_or_insert(notice.actor_id, 0) += 1 }
+
+  most = counts.values().max()
+  for (key, notice) in oldest_first {
+    if notice.is_read or counts.get(notice.actor_id) == most { return key }
+  }
+
+  panic("someone has sent the most")
 }
 
 pub fn tell_tipsters(edit db: State, edit tx: Tx, poster_id: Str, event_for: fn(Str) -> Event) {
