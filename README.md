@@ -22,6 +22,10 @@ For every trail and reward (share/trail.stet, share/split.stet, and `shares_alon
 - A trail runs from a fresh tip to the one that's marked, and each tip on it builds on the one before.
 - Each different member on it gets one share, and nobody else gets any. The shares are equal, apart from the leftover cents, which go to the last tipster. They add up to exactly the reward.
 
+From the request to the answer (`tips.add`, `finds.mark` and `poster_page.get`):
+- A new tip is saved as building on the tip that its author chose, and the winner is the one that the seeker chose.
+- A poster's screen is sent the saved winner and shares, and each tip's saved author and parent. Drawing them, and the names beside them, is only tested.
+
 For every change that the server can make, though not for rows that another release saved (src/rules.stet):
 - The reward can't shrink once there are tips, and a tip can't be edited or retracted after someone builds on it.
 - The shares that are saved are the ones above. After that they never change, and nor do the winning tip and the reward.

@@ -20,6 +20,13 @@ export mutation mark(
   seen: Seen<Choice>,
   thanks: Note,
 ) {
+  // The rules would accept a fair split along any trail. This says that it's the one they chose.
+  claim if succeeds {
+    db.posters.row(id) is some(saved)
+      and saved.status is :found(settled)
+      and settled.tip == seen.value.tip.number
+  }
+
   number = seen.value.tip.number
   poster = access.poster(db, user, id, :manage)
   tip = access.tip(db, user, id, number, :judge)

@@ -48,6 +48,20 @@ export query get(user: User, db: State, id: Text) -> PosterPage {
   claim if succeeds { db.posters.row(id)?.details == result.details }
   claim if succeeds { result.tips.size == db.tips.count_in(:under(id)) }
 
+  // The page draws the trail and what's owed from these, so they have to be the saved ones.
+  claim if succeeds {
+    every i in 0..result.tips.size {
+      db.tips.row((id, i + 1)) is some(saved)
+        and result.tips[i].number == i + 1
+        and result.tips[i].parent == saved.parent
+        and result.tips[i].author_id == saved.author_id
+    }
+  }
+
+  claim if succeeds and db.posters.row(id)?.status is some(:found(saved)) {
+    result.find is some(shown) and is_same_find(shown, saved)
+  }
+
   poster = access.poster(db, user, id, :read)
   numbers = List.filled_by(db.tips.count_under(id), i => i + 1)
   PosterPage {
@@ -66,6 +80,14 @@ export query get(user: User, db: State, id: Text) -> PosterPage {
     may_manage: access.may(user, poster, :manage),
     may_reopen: access.may(user, poster, :reopen),
     may_moderate: access.may(user, poster, :moderate),
+  }
+}
+
+spec fn is_same_find(shown: ShownFind, saved: Find) -> Bool {
+  if shown.tip != saved.tip or shown.shares.size != saved.shares.size { return false }
+  every i in 0..saved.shares.size {
+    shown.shares[i].person_id == saved.shares[i].person_id
+      and shown.shares[i].amount == saved.shares[i].amount
   }
 }
 

@@ -22,6 +22,13 @@ export mutation add(
   building_on: Seen<Quote?>,
   lead: Lead,
 ) -> Int {
+  // The rules would let it build on any earlier tip or none, which changes who is paid.
+  claim if succeeds {
+    db.tips.row((id, result)) is some(added)
+      and added.parent == building_on.value?.number
+      and added.lead == lead
+  }
+
   poster = access.poster(db, user, id, :add_tip)
   access.check_room_for_tip(db, user, id)
   if poster.details.reward < offered {
