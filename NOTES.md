@@ -3,11 +3,16 @@
 ## Open questions
 The brief is silent on these. Each says what the app does today.
 
+- **May staff compete for a reward?** Yes, and they can abuse that: hide a rival's tip, so that the seeker can't read or mark it, and post its words as their own. The alternative is that staff can't add tips.
+- **Should a reply outlive an edit of its tip?** It does. So a tipster who is told "They're genuine" can then swap in another shop or link, and only "edited" warns of it. Clearing the reply would let them erase a "Dead end", and locking the tip goes beyond the brief.
+- **Must names differ?** No. Anyone can join as "Admin" or under another member's name, and members can't tell the two apart, even when paying them. Names can't be changed, even by staff.
+- **What becomes of a disabled member's posters?** They stay open and take tips that nobody can mark, until staff hide each one. The alternative is to close them with the account.
+- **Must payment details be safe from someone who watches a seeker's network?** They aren't quite. Answers are compressed, so a payee who also sees their lengths can test guesses at another payee's details. Removing `Gzipped` from src/main.stet would stop that, and make every answer larger.
 - **May a seeker add tips to their own poster?** No. They could put themselves on the winning trail and keep part of the reward. They reply to tips instead, which earns nothing.
 - **Does the app move money?** No. It shows what's owed, in US dollars, and people pay each other however they like.
 - **Can a seeker change their mind about which tip worked?** No, since people may already have been paid. They see the trail and the shares before they confirm.
 - **Can a seeker give up once there are tips?** Yes, and they then owe nothing. The app can't tell whether they used a tip anyway, so the poster stays readable, and their other posters say how many they've called off.
-- **Who counts as a different person?** Each account does. Anyone can join, so someone with two email addresses could take two shares, or tip on their own poster. Staff can disable such accounts, and share/joining.stet can make the board invitation only.
+- **Who counts as a different person?** Each account does. Anyone can join, and bo+1@ and bo+2@ count as different addresses. So one person can take several shares, tip on their own poster, or multiply the limits below, and thousands of tips make a poster slow to open. Staff can disable such accounts, and share/joining.stet can make the board invitation only.
 - **Does a hidden poster count in track records?** No, so staff can undo a sham find. The price is that its honest finders lose their credit, and its seeker's unpaid shares leave their record, until it's shown again.
 - **How small is a small reward?** From $1 to $500.
 
@@ -17,7 +22,7 @@ The brief is silent on these. Each says what the app does today.
 - A visitor can join or sign in, and sees nothing of the board.
 - A member can read the board, put up posters, and add tips to other people's.
 - Only its seeker can edit a poster, call it off, reply to its tips, or mark the tip that worked.
-- Only its author can edit or retract a tip. Nobody can post in someone else's name.
+- Only its author can edit or retract a tip. Nobody can post from someone else's account.
 - Staff can hide other people's posters and tips, and show them again. They can't reword them, or change what's owed.
 - How you'd like to be paid is seen only by you, and by a seeker who owes you a share that you haven't yet received. Staff can't see it.
 - Your news is seen only by you, and your email address only by staff.
@@ -39,7 +44,7 @@ The brief is silent on these. Each says what the app does today.
 ## Other rules
 - A seeker can edit an open poster, which then says so unless only its photo changed, and can reopen one that they called off.
 - A tip is refused once if the reward was lowered, or the tip that it builds on was edited, while it was being written.
-- Retracting a tip erases its words for good. Nobody can then build on it or mark it.
+- Once a tip is retracted, the app never shows its words again, though the server's data files and backups may still have them. Nobody can then build on it or mark it.
 - A member can put up at most 50 posters in a day, which ends at midnight UTC, and add at most 20 tips to one poster.
 - An account can save at most 2,000 changes of any kind in 24 hours. It can still read and sign in after that.
 - The seeker can mark a tip in the middle of a thread. The trail ends there, and later tips earn nothing.

@@ -30,13 +30,13 @@ For every change that the server can make, though not for rows that another rele
 - The reward can't shrink once there are tips, and a tip can't be edited or retracted after someone builds on it.
 - The shares that are saved are the ones above. After that they never change, and nor do the winning tip and the reward.
 - No poster or tip is deleted, and a tip keeps its author and what it builds on. A poster's tips are numbered from 1, with no gaps.
-- Nobody posts in another's name, or adds a tip to their own poster.
+- No account posts as another, adds a tip to its own poster, or puts up over 50 posters in a day. Two accounts can have the same name, or the same owner.
 - A poster that's found, called off or hidden takes no tips, replies or edits, and can't be marked found.
 - A retracted or hidden tip can't be edited, replied to, built on or marked. A retracted one never gets words again.
 - Only its author edits a tip. Only its seeker changes a poster or replies to its tips. Hiding or showing either is the exception, which only staff can do, and not to their own tips or on their own posters.
 - A poster or a tip keeps the date that it was posted. Editing its words or reward marks it as edited, for good.
 - A payment is only recorded for someone who has a share. Only the seeker says that it was sent, and only its payee that it arrived, which is final. Only you can change how you're paid.
-- News names the member who acted, and only you can mark yours as read.
+- News names the member who acted, and only you can mark yours as read. What it says, and which items are dropped to make room, is only tested.
 
 For who may read what (src/privacy.stet, and claims on the queries):
 
@@ -48,7 +48,7 @@ For who may read what (src/privacy.stet, and claims on the queries):
 | A hidden poster's screen and photo go only to its seeker and staff. Nobody else gets its card on the board, or its title in their news or ledger. | That it doesn't affect track records, the board's count of pages, or other parts of an answer. |
 | Your ledger lists only saved shares that you owe or are owed, at their saved amounts. | That none is left out, and how far each has got. |
 
-"Any query" means those listed in `Query` in src/privacy.stet, which today is all but the staff's list of people and the two that tell you your role. None of these proofs covers timing, or what a mutation's answer or refusal gives away.
+"Any query" means those listed in `Query` in src/privacy.stet, which today is all but the staff's list of people and the two that tell you your role. None of these proofs covers timing, the length of a compressed answer, or what a mutation's answer or refusal gives away.
 
 ## What's checked as it runs
 
@@ -63,7 +63,8 @@ Everything else. That includes:
 - That no route gives away an email address, payment details, a hidden poster's or tip's words, how a hidden search ended, or how much news you've read. Each is played twice with a different secret, and what outsiders are sent is compared.
 - People acting at once, with 128 seeds for each race, and lost replies, restarts and disk faults.
 - That a photo is drawn. test/photo.mjs uploads one to the built server from Chromium, and reads the screen's pixels.
-- That visitors are kept out, the limits on tips and news, the refusal of out-of-date screens, search, track records, who is told of what, and all that the page shows.
+- That no query holds every poster's words in memory at once, and that the server refuses an oversized photo.
+- That visitors are kept out, the limits on tips, saves and news, the refusal of out-of-date screens, search, track records, who is told of what, and all that the page shows.
 
 ## Finding your way
 
