@@ -12,7 +12,7 @@ The brief is silent on these. Each says what the app does today.
 - **Does the app move money?** No. It shows what's owed, in US dollars, and people pay each other however they like.
 - **Can a seeker change their mind about which tip worked?** No, since people may already have been paid. They see the trail and the shares before they confirm.
 - **Can a seeker give up once there are tips?** Yes, and they then owe nothing. The app can't tell whether they used a tip anyway, so the poster stays readable, and their other posters say how many they've called off.
-- **Who counts as a different person?** Each account does. Anyone can join, and bo+1@ and bo+2@ count as different addresses. So one person can take several shares, tip on their own poster, or multiply the limits below, and thousands of tips make a poster slow to open. Staff can disable such accounts, and share/joining.stet can make the board invitation only.
+- **Who counts as a different person?** Each account does. Anyone can join, and bo+1@ and bo+2@ count as different addresses. So one person can take several shares, tip on their own poster, or multiply the limits below. Thousands of tips make a poster slow to open, and tens of thousands of long posters make a search take seconds. Staff can disable such accounts, and share/joining.stet can make the board invitation only.
 - **Does a hidden poster count in track records?** No, so staff can undo a sham find. The price is that its honest finders lose their credit, and its seeker's unpaid shares leave their record, until it's shown again.
 - **How small is a small reward?** From $1 to $500.
 

@@ -72,7 +72,7 @@ test "news is counted until it's read, and leads to its tip" with scenarios, tes
   })
 }
 
-test "a member keeps their newest hundred notices" {
+test "of one sender's notices, a member keeps the newest hundred" {
   var db = State {}, tx = saved_state.fake_tx("bo", Moment.epoch())
   for number in 1..=102 { tell(edit db, edit tx, "ann", "lamp", :tipped(number)) }
   kept = db.notices.all().values()
