@@ -7,20 +7,12 @@ The brief is silent on these. Each says what the app does today.
 - **Should a reply outlive an edit of its tip?** It does. So a tipster who is told "They're genuine" can then swap in another shop or link, and only "edited" warns of it. Clearing the reply would let them erase a "Dead end", and locking the tip goes beyond the brief.
 - **Must names differ?** No. Anyone can join as "Admin" or under another member's name, and members can't tell the two apart, even when paying them. Names can't be changed, even by staff.
 - **What becomes of a disabled member's posters?** They stay open and take tips that nobody can mark, until staff hide each one. The alternative is to close them with the account.
-- **Must payment details be safe from someone who watches a seeker's network?** They aren't quite. Answers are compressed, so a payee who also sees their lengths can test guesses at another payee's details. Removing `Gzipped` from src/main.stet would stop that, and make every answer larger.
-- **May a seeker add tips to their own poster?** No. They could put themselves on the winning trail and keep part of the reward. They reply to tips instead, which earns nothing.
-- **Does the app move money?** No. It shows what's owed, in US dollars, and people pay each other however they like.
-- **Can a seeker change their mind about which tip worked?** No, since people may already have been paid. They see the trail and the shares before they confirm.
-- **Can a seeker give up once there are tips?** Yes, and they then owe nothing. The app can't tell whether they used a tip anyway, so the poster stays readable, and their other posters say how many they've called off.
-- **Who counts as a different person?** Each account does. Anyone can join, and bo+1@ and bo+2@ count as different addresses. So one person can take several shares, tip on their own poster, or multiply the limits below. Thousands of tips make a poster slow to open, and tens of thousands of long posters make a search take seconds. Staff can disable such accounts, and share/joining.stet can make the board invitation only.
-- **Does a hidden poster count in track records?** No, so staff can undo a sham find. The price is that its honest finders lose their credit, and its seeker's unpaid shares leave their record, until it's shown again.
-- **How small is a small reward?** From $1 to $500.
 
 ## Rules that always hold
 
 ### Who may see and do what
 - A visitor can join or sign in, and sees nothing of the board.
-- A member can read the board, put up posters, and add tips to other people's.
+- A member can read the board, put up posters, and add tips to other people's. On their own they reply instead, which earns nothing.
 - Only its seeker can edit a poster, call it off, reply to its tips, or mark the tip that worked.
 - Only its author can edit or retract a tip. Nobody can post from someone else's account.
 - Staff can hide other people's posters and tips, and show them again. They can't reword them, or change what's owed.
@@ -42,6 +34,10 @@ The brief is silent on these. Each says what the app does today.
 - A payment is only recorded for someone who has a share. Only the seeker can say that it was sent, and only the person it's owed to can say that it arrived.
 
 ## Other rules
+- A reward is from $1 to $500. The app shows what's owed, in US dollars, and people pay each other however they like.
+- Each account counts as a different person.
+- A seeker sees the trail and the shares before they confirm which tip worked.
+- A seeker can call off a search even once it has tips, and then owes nothing. The poster stays readable.
 - A seeker can edit an open poster, which then says so unless only its photo changed, and can reopen one that they called off.
 - A tip is refused once if the reward was lowered, or the tip that it builds on was edited, while it was being written.
 - Once a tip is retracted, the app never shows its words again, though the server's data files and backups may still have them. Nobody can then build on it or mark it.
@@ -53,6 +49,7 @@ The brief is silent on these. Each says what the app does today.
 - The board's search looks for every word in a poster's title, description and area, and ignores what's typed after 400 bytes. A poster that's called off is listed only for its seeker and its tipsters.
 - News is shown in the app, and isn't mailed. Opening the News screen marks it as read. Each member keeps 100 items. To make room, the oldest read one goes, or else the oldest from whoever has sent the most.
 - A hidden poster is seen only by its seeker and by staff, and takes no tips or edits. Shares that were already owed on it still are.
+- A hidden poster is left out of track records, so that staff can undo a sham find. Until it's shown again, its honest finders lose their credit too, and its seeker's unpaid shares leave their record.
 - A hidden tip is read only by staff, and not by them on their own posters. It can't be edited, retracted, replied to, built on or marked. If it's on a winning trail all the same, its author gets their share.
 - Staff can't hide or show their own tips, or anything on their own posters.
 - A poster has at most one photo, which the page redraws as a JPEG of up to 1,200 pixels a side, without its location. The server refuses any other format or size. A member can have 1,000 photos, of 100 MB in all.

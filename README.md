@@ -66,6 +66,11 @@ Everything else. That includes:
 - That no query holds every poster's words in memory at once, and that the server refuses an oversized photo.
 - That visitors are kept out, the limits on tips, saves and news, the refusal of out-of-date screens, search, track records, who is told of what, and all that the page shows.
 
+## Known limits
+
+- One person can have several accounts, since anyone can join, and bo+1@ and bo+2@ count as different addresses. So they can take several shares, tip on their own poster, or multiply the daily limits. Thousands of tips make a poster slow to open, and tens of thousands of long posters make a search take seconds. Staff can disable such accounts, and share/joining.stet can make the board invitation only.
+- Answers are compressed, so a payee who can watch a seeker's network can use their lengths to test guesses at another payee's payment details.
+
 ## Finding your way
 
 Start at src/state.stet (what's saved), src/rules.stet (how it may change) and src/access.stet (who may do what). src/privacy.stet has only proofs. Most other files in src/ export what the screens in site/src/ call, and share/ has what both sides use.
