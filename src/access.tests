@@ -11,7 +11,7 @@ import ./pay_to
 import ./people { invited }
 import ./photos { set_photo }
 import ./posters { posted }
-import ./tips { add_tip, edit_tip, retract_tip }
+import ./tips { add_tip, edit_tip, reply_to_tip, retract_tip }
 
 // This fails if a user can see or change what's another's, or use what's only for staff. It finds
 // each export by itself, so keep it when you replace the example. If the app is meant to share
@@ -82,7 +82,7 @@ pub fn use_the_board(seeker: TestClient, tipster: TestClient) {
   add_tip(tipster, id)
   add_tip(tipster, id)
   edit_tip(tipster, id, 1)
-  _ = seeker.send(Server.tips.reply(id, 1, Edit.of(Reply {}, Reply { note: "Thanks" })))
+  reply_to_tip(seeker, id, 1, Reply { note: "Thanks" })
   retract_tip(tipster, id, 2)
 
   found_id = posted(seeker)

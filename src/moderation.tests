@@ -15,7 +15,7 @@ import ./pay_to
 import ./people { invited }
 import ./photos { set_photo }
 import ./posters { page_of, posted }
-import ./tips { Quote, add_tip, edit_tip, quote, retract_tip }
+import ./tips { Quote, add_tip, edit_tip, quote, reply_to_tip, retract_tip }
 
 test "a hidden tip isn't sent to members, but keeps its place and its share"
     with scenarios, test_tabs {
@@ -40,7 +40,7 @@ test "a hidden tip isn't sent to members, but keeps its place and its share"
 test "a reply goes when its tip is hidden or retracted, since it may quote it" with scenarios {
   play(() => {
     Hunt { id, ann, bo, ed, .. } = lamp_hunt()
-    _ = ann.send(Server.tips.reply(id, 4, Edit.of(Reply {}, Reply { note: "Which glazier?" })))
+    reply_to_tip(ann, id, 4, Reply { note: "Which glazier?" })
     if each(true, false) {
       signed_in("admin").send(Server.moderation.set_tip_hidden(id, 4, true))
     } else {

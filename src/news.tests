@@ -12,15 +12,15 @@ import ./main { play }
 import ./pay_to
 import ./people { invited }
 import ./posters { posted, set_reward }
-import ./tips { add_tip }
+import ./tips { add_tip, reply_to_tip }
 
-fn headlines(member: TestClient) -> List<Text> { member.open_tab("/news").texts(css(".news a")) }
+pub fn headlines(member: TestClient) -> List<Text> { member.open_tab("/news").texts(css(".news a")) }
 
 test "each member hears once of what concerns them, newest first" with scenarios, test_tabs {
   play(() => {
     Hunt { id, ann, bo, ed, .. } = lamp_hunt()
     add_tip(ed, id, on: 4)
-    _ = ann.send(Server.tips.reply(id, 4, Edit.of(Reply {}, Reply { verdict: :dead_end })))
+    reply_to_tip(ann, id, 4, Reply { verdict: :dead_end })
     set_reward(ann, id, 25.00)
     mark_tip(ann, id, 6)
     say(ann, debt_to(bo), :sent)

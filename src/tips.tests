@@ -5,6 +5,7 @@ import ../share/details { Details }
 import ../share/lead { TipText }
 import ./account { joined }
 import ./main { play, race }
+import ./news { headlines }
 import ./posters { page_of, posted, set_reward }
 
 pub fn quote(member: TestClient, id: Str, number: Int) -> Quote {
@@ -26,6 +27,11 @@ pub fn edit_tip(member: TestClient, id: Str, number: Int, text: TipText = "Rewor
 
 pub fn retract_tip(member: TestClient, id: Str, number: Int) {
   member.send(Server.tips.retract(id, Seen.of(quote(member, id, number))))
+}
+
+pub fn reply_to_tip(member: TestClient, id: Str, number: Int, answer: Reply = Reply {}) {
+  seen = page_of(member, id).tips[number - 1]
+  _ = member.send(Server.tips.reply(id, number, Edit.of(seen.reply else Reply {}, answer)))
 }
 
 test "a tip can be edited until someone builds on it, even its own author" with scenarios {
@@ -255,8 +261,7 @@ test "a seeker's reply is shown to everyone, and doesn't lock the tip" with scen
     tipster = bo.open_tab("/posters/{id}")
     expect tipster.texts(css(".reply")) == ["Dead end ann: They've shut."]
     expect tipster.is_visible("Edit tip 1") and not tipster.is_visible("Reply to tip 1")
-    expect bo.send(Server.tips.reply(id, 1, Edit.of(Reply {}, Reply {}))) fails e
-      and e.kind is :forbidden
+    expect reply_to_tip(bo, id, 1) fails e and e.kind is :forbidden
   })
 }
 
@@ -329,5 +334,42 @@ test "a huge price doesn't break the poster for its readers" with scenarios, tes
     lead = Lead { text: "Not cheap", price: 90_000_000_000_000_000.00 }
     _ = bo.send(Server.tips.add(id, 10.00, Seen.of(none), lead))
     expect bo.open_tab("/posters/{id}").is_visible("$90,000,000,000,000,000.00")
+  })
+}
+
+// ## Replies to tips that change
+
+const mark = "Replied before this tip was edited"
+
+test "a reply is marked once its tip changes, until the seeker replies again"
+    with scenarios, test_tabs {
+  play(() => {
+    (ann, bo, cy) = (joined("ann"), joined("bo"), joined("cy"))
+    id = posted(ann)
+    add_tip(bo, id)
+    reply_to_tip(ann, id, 1)
+    tabs = [copy ann, bo, cy].map(member => member.open_tab("/posters/{id}"))
+    (seeker, tipster) = (tabs[0], tabs[1])
+
+    tipster.click("Edit tip 1")
+    tipster.click("Save")
+    wait(3s)
+    expect tabs.all(tab => not tab.is_visible(mark))
+    expect headlines(ann) == ["bo gave you a tip"]
+
+    // The second edit puts the tip back as it was.
+    for link in ["https://crook.example", ""] {
+      tipster.click("Edit tip 1")
+      tipster.type("Link", link)
+      tipster.click("Save")
+      wait(3s)
+      expect tabs.all(tab => tab.is_visible(mark) and tab.is_visible("Getting warm"))
+      expect headlines(ann) == ["bo edited a tip after you replied to it", "bo gave you a tip"]
+    }
+
+    seeker.click("Reply to tip 1")
+    seeker.click("Send reply")
+    wait(3s)
+    expect tabs.all(tab => tab.texts(css(".reply")) == ["Getting warm says ann"])
   })
 }
