@@ -373,3 +373,64 @@ test "a reply is marked once its tip changes, until the seeker replies again"
     expect tabs.all(tab => tab.texts(css(".reply")) == ["Getting warm says ann"])
   })
 }
+
+type Part = text | shop | price | link
+
+// Each part has two values, so changing it twice puts it back.
+fn with_changed(lead: Lead, part: Part) -> Lead {
+  match part {
+    :text => Lead { ..lead, text: if lead.text == "A lead" { "Another" } else { "A lead" } }
+    :shop => Lead { ..lead, shop: if lead.shop == "" { "Crook's" } else { "" } }
+    :price => Lead { ..lead, price: if lead.price is none { 5.00 } else { none } }
+    :link => Lead { ..lead, link: if lead.link is none { "https://crook.example" } else { none } }
+  }
+}
+
+// The seeker's button opens the reply form, or sends it if it's open.
+type Turn = tipster_changes(Part) | tipster_saves_unchanged | seeker_presses
+type Turns = List<Turn> where it.size <= 10
+
+test "a reply passes as current only if its tip is untouched since the seeker read it" (
+  later: Turns,
+) with scenarios, test_tabs {
+  set_time_limit(2m)
+  play(() => {
+    (ann, bo) = (joined("ann"), joined("bo"))
+    id = posted(ann)
+    add_tip(bo, id)
+    reply_to_tip(ann, id, 1)
+    tab = ann.open_tab("/posters/{id}")
+    var is_marked = false, times_marked = 0, is_writing = false, has_missed_edit = false
+    for turn in later {
+      lead = quote(bo, id, 1).lead else panic("it isn't retracted")
+      match turn {
+        :tipster_changes(part) => {
+          _ = bo.send(Server.tips.update(id, 1, Edit.of(lead, with_changed(lead, part))))
+          if not is_marked { times_marked += 1 }
+          is_marked = true
+          has_missed_edit = is_writing
+        }
+        :tipster_saves_unchanged => _ = bo.send(Server.tips.update(id, 1, Edit.of(lead, lead)))
+        :seeker_presses if is_writing => {
+          tab.click("Send reply")
+          if not has_missed_edit {
+            is_marked = false
+            is_writing = false
+          }
+
+          has_missed_edit = false
+        }
+        :seeker_presses => {
+          tab.click("Reply to tip 1")
+          is_writing = true
+        }
+      }
+
+      wait(3s)
+      expect tab.is_visible(mark) == is_marked
+      expect tab.is_visible(css(".reply .warning")) != is_marked
+      expect tab.is_visible("Send reply") == is_writing
+      expect ann.send(Server.news.list()).size == 1 + times_marked
+    }
+  })
+}
