@@ -4,7 +4,6 @@
 The brief is silent on these. Each says what the app does today.
 
 - **May staff compete for a reward?** Yes, and they can abuse that: hide a rival's tip, so that the seeker can't read or mark it, and post its words as their own. The alternative is that staff can't add tips.
-- **Should a reply outlive an edit of its tip?** It does. So a tipster who is told "They're genuine" can then swap in another shop or link, and only "edited" warns of it. Clearing the reply would let them erase a "Dead end", and locking the tip goes beyond the brief.
 - **Must names differ?** No. Anyone can join as "Admin" or under another member's name, and members can't tell the two apart, even when paying them. Names can't be changed, even by staff.
 - **What becomes of a disabled member's posters?** They stay open and take tips that nobody can mark, until staff hide each one. The alternative is to close them with the account.
 
@@ -23,6 +22,7 @@ The brief is silent on these. Each says what the app does today.
 - A tip is fresh, or builds on one earlier tip on the same poster. Who wrote it, when, and what it builds on never change. Once it's edited, it always says so.
 - A tip can't be edited or retracted after someone builds on it, even if that was its own author.
 - Tips are added and edited only while the poster is open.
+- A reply is never shown beside a tip that has changed since, without the mark "Replied before this tip was edited".
 - No poster or tip is ever deleted, so a trail always leads back to its start.
 
 ### Rewards
@@ -46,6 +46,8 @@ The brief is silent on these. Each says what the app does today.
 - The seeker can mark a tip in the middle of a thread. The trail ends there, and later tips earn nothing.
 - Every member can see a found poster's shares, and whether each is owed, sent or received. Either side can put a sent share back to owed. Received is final.
 - A seeker's reply says that a tip is getting warm, is a dead end, or that they aren't sure. It doesn't lock the tip, or stop it from winning. Whoever can't read a hidden or retracted tip can't read its reply either.
+- Changing any part of a tip marks its reply, which is then not highlighted as warm, and the seeker gets news when the mark appears. Only a new reply clears it, even one in the same words, though the tipster only gets news of one that differs. A reply from before there were marks has one if its tip was ever edited.
+- A reply is refused once if its tip was edited while it was being written, even if the edit was undone.
 - The board's search looks for every word in a poster's title, description and area, and ignores what's typed after 400 bytes. A poster that's called off is listed only for its seeker and its tipsters.
 - News is shown in the app, and isn't mailed. Opening the News screen marks it as read. Each member keeps 100 items. To make room, the oldest read one goes, or else the oldest from whoever has sent the most.
 - A hidden poster is seen only by its seeker and by staff, and takes no tips or edits. Shares that were already owed on it still are.

@@ -15,9 +15,10 @@ pub data ShownTip {
   author: Text,
   lead: Lead?,
   reply: Reply?,
+  is_reply_outdated: Bool,
   standing: Standing,
   posted_at: Moment,
-  is_edited: Bool,
+  edited_at: Moment?,
   actions: List<TipAction>,  // What this user may do with it.
 }
 
@@ -102,9 +103,10 @@ fn shown_tip(db: State, user: User, poster: Poster, id: Str, number: Int) -> Sho
     author: account.name_of(db, tip.author_id),
     lead: if may_read { tip.lead } else { none },
     reply: if may_read { tip.reply } else { none },
+    is_reply_outdated: may_read and tip.is_reply_outdated(),
     standing,
     posted_at: tip.posted_at,
-    is_edited: tip.edited_at is not none,
+    edited_at: tip.edited_at,
     actions: access.tip_actions(user, poster, tip.author_id, standing),
   }
 }

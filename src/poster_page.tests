@@ -9,7 +9,7 @@ import ./main { play }
 import ./moderation
 import ./people { invited }
 import ./posters { page_of, posted }
-import ./tips { Quote }
+import ./tips { Quote, replying }
 
 // Ann is the seeker.
 type Person = ann | bo | cy | staff
@@ -39,7 +39,7 @@ data ModelTip {
   parent: Int?,
   lead: Lead?,
   is_edited: Bool = false,
-  has_reply: Bool = false,
+  replied_to: Lead? = none,  // What the tip said at the last reply. No two leads are the same.
   is_hidden: Bool = false,
 }
 
@@ -89,7 +89,7 @@ fn Model.apply(edit self, who: Person, action: Action, lead: Lead) {
     :build_on(_) => @tips.push(ModelTip { author: who, parent: number, lead })
     :reword(_) => @tips[number - 1] = ModelTip { ..@tips[number - 1], lead, is_edited: true }
     :retract(_) => @tips[number - 1].lead = none
-    :reply(_) => @tips[number - 1].has_reply = true
+    :reply(_) => @tips[number - 1].replied_to = @tips[number - 1].lead
     :mark(_) => @winner = number
     :toggle_tip(_) => @tips[number - 1].is_hidden = not @tips[number - 1].is_hidden
     :toggle_poster => @is_hidden = not @is_hidden
@@ -117,7 +117,8 @@ fn Model.shares(self) -> List<Text> {
 }
 
 // Sends the action as a screen that's up to date would.
-fn send(member: TestClient, id: Str, model: Model, action: Action, lead: Lead) {
+fn send(members: [TestClient], who: Person, id: Str, model: Model, action: Action, lead: Lead) {
+  member = members[Int(who)]
   (number, reward) = (model.number_for(action), model.reward)
   tip = model.tips.get(number - 1)
   quote = Quote { number, lead: tip?.lead }
@@ -127,7 +128,7 @@ fn send(member: TestClient, id: Str, model: Model, action: Action, lead: Lead) {
     :reword(_) =>
       _ = member.send(Server.tips.update(id, number, Edit.of(quote.lead else lead, lead)))
     :retract(_) => member.send(Server.tips.retract(id, Seen.of(quote)))
-    :reply(_) => _ = member.send(Server.tips.reply(id, number, Edit.of(Reply {}, Reply {})))
+    :reply(_) => _ = member.send(replying(members[Int(Person.staff)], id, number))
     :mark(_) => member.send(Server.finds.mark(id, Seen.of(Choice { tip: quote, reward }), ""))
     :toggle_tip(_) =>
       member.send(Server.moderation.set_tip_hidden(id, number, tip?.is_hidden == false))
@@ -157,8 +158,9 @@ fn expect_page(member: TestClient, who: Person, id: Str, model: Model) {
     tip = model.tips[i]
     expect shown.number == i + 1 and shown.author == tip.author.name and shown.parent == tip.parent
     expect shown.lead == if tip.is_hidden and who != :staff { none } else { tip.lead }
-    expect shown.is_edited == tip.is_edited
-    expect (shown.reply is not none) == (tip.has_reply and shown.lead is not none)
+    expect (shown.edited_at is not none) == tip.is_edited
+    expect (shown.reply is not none) == (tip.replied_to is not none and shown.lead is not none)
+    expect shown.is_reply_outdated == (shown.reply is not none and tip.replied_to != tip.lead)
   }
 
   if page.find is some(find) {
@@ -185,12 +187,12 @@ test "a poster does just what a plain model of the rules does" (trail: [Person; 
       for turn in 0..members.size {
         who = Person.all[(Int(step.first) + turn) % members.size]
         if model.allows(who, step.action) {
-          send(members[Int(who)], id, model, step.action, lead)
+          send(members, who, id, model, step.action, lead)
           model.apply(who, step.action, lead)
           break
         }
 
-        expect send(members[Int(who)], id, model, step.action, lead) fails e
+        expect send(members, who, id, model, step.action, lead) fails e
           and e.kind is :forbidden | :invalid
       }
 

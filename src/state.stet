@@ -84,7 +84,13 @@ pub data Tip {
   reply: Reply? = none,
   posted_at: Moment,
   edited_at: Moment? = none,
+  has_reply_since_edit: Bool = false,  // An earlier release didn't save this, so its rows say no.
   is_hidden: Bool = false,
+}
+
+// Whether the seeker's reply may be about something that the tip no longer says.
+pub fn Tip.is_reply_outdated(self) -> Bool {
+  @reply is not none and @edited_at is not none and not @has_reply_since_edit
 }
 
 // Splits a reward among the authors of the trail that ends with tip `last`, out of a poster's tips.
@@ -141,6 +147,7 @@ pub type Event =
   | won(share: Usd)
   | missed
   | payment(Payment)
+  | edited_after_reply(tip: Int)
 
 pub data Notice { event: Event, actor_id: Text, poster_id: Text, at: Moment, is_read: Bool = false }
 

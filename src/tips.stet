@@ -65,7 +65,11 @@ export mutation update(
   saved = access.tip(db, user, id, number, :change)
   lead = change.over(saved.lead else panic("a retracted tip can't be changed"))
   if saved.lead != lead {
-    db.tips.put((id, number), Tip { ..saved, lead, edited_at: tx.now })
+    db.tips.put((id, number), Tip { ..saved, lead, edited_at: tx.now, has_reply_since_edit: false })
+    if saved.reply is not none and not saved.is_reply_outdated() {
+      poster = access.poster(db, user, id, :read)
+      news.tell(edit db, edit tx, poster.seeker_id, id, :edited_after_reply(number))
+    }
   }
 
   lead
@@ -78,17 +82,25 @@ export mutation retract(user: User, edit db: State, id: Text, seen: Seen<Quote>)
   db.tips.put((id, number), Tip { ..saved, lead: none })
 }
 
+// A tip as it was when the seeker began their reply. The date tells of an edit that was undone.
+pub data Revision { number: Int, lead: Lead?, edited_at: Moment? }
+
 export mutation reply(
   user: User,
   edit db: State,
   edit tx: Tx,
   id: Text,
-  number: Int,
+  seen: Revision,
   change: Edit<Reply>,
 ) -> Reply {
+  number = seen.number
   saved = access.tip(db, user, id, number, :judge)
+  if seen.lead != saved.lead or seen.edited_at != saved.edited_at {
+    fail calls.invalid("That tip has just been edited. Read it again before you reply.").with_code("tip_edited")
+  }
+
   answer = change.over(saved.reply else Reply {})
-  db.tips.put((id, number), Tip { ..saved, reply: answer })
+  db.tips.put((id, number), Tip { ..saved, reply: answer, has_reply_since_edit: true })
   if saved.reply != answer {
     news.tell(edit db, edit tx, saved.author_id, id, :replied(number))
   }

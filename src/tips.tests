@@ -29,9 +29,19 @@ pub fn retract_tip(member: TestClient, id: Str, number: Int) {
   member.send(Server.tips.retract(id, Seen.of(quote(member, id, number))))
 }
 
+pub fn replying(
+  member: TestClient,
+  id: Str,
+  number: Int,
+  answer: Reply = Reply {},
+) -> calls.ExportCall<Reply> {
+  shown = page_of(member, id).tips[number - 1]
+  seen = Revision { number, lead: shown.lead, edited_at: shown.edited_at }
+  Server.tips.reply(id, seen, Edit.of(shown.reply else Reply {}, answer))
+}
+
 pub fn reply_to_tip(member: TestClient, id: Str, number: Int, answer: Reply = Reply {}) {
-  seen = page_of(member, id).tips[number - 1]
-  _ = member.send(Server.tips.reply(id, number, Edit.of(seen.reply else Reply {}, answer)))
+  _ = member.send(replying(member, id, number, answer))
 }
 
 test "a tip can be edited until someone builds on it, even its own author" with scenarios {
@@ -371,6 +381,52 @@ test "a reply is marked once its tip changes, until the seeker replies again"
     seeker.click("Send reply")
     wait(3s)
     expect tabs.all(tab => tab.texts(css(".reply")) == ["Getting warm says ann"])
+  })
+}
+
+test "a reply to a tip that was edited meanwhile is refused once, and keeps its words"
+    with scenarios, test_tabs {
+  play(() => {
+    (ann, bo) = (joined("ann"), joined("bo"))
+    (id, lead) = (posted(ann), Lead { text: "A lead" })
+    add_tip(bo, id)
+    tab = ann.open_tab("/posters/{id}")
+    tab.click("Reply to tip 1")
+    tab.type("Anything to add?", "They're genuine")
+    _ = bo.send(Server.tips.update(id, 1, Edit.of(lead, Lead { ..lead, shop: "Crook's" })))
+    wait(each(0s, 3s))  // The page may or may not have heard of the edit.
+    tab.click("Send reply")
+    expect page_of(ann, id).tips[0].reply is none
+    expect tab.value("Anything to add?") == "They're genuine" and tab.is_visible("Crook's")
+    expect tab.is_visible("That tip has just been edited. Read it again before you reply.")
+
+    tab.click("Send reply")
+    expect tab.texts(css(".reply")) == ["Getting warm ann: They're genuine"]
+    expect headlines(ann) == ["bo gave you a tip"]
+  })
+}
+
+test "a reply is refused even if the edit that it missed has been undone" with scenarios {
+  play(() => {
+    (ann, bo) = (joined("ann"), joined("bo"))
+    id = posted(ann)
+    add_tip(bo, id, "Harlow's")
+    begun = replying(ann, id, 1)
+    for text in ["Crook's", "Harlow's"] { edit_tip(bo, id, 1, text) }
+    expect ann.send(begun) fails e and e.code == "tip_edited"
+  })
+}
+
+test "a reply that races an edit is either refused or marked" (seed: sim.Seed) with scenarios {
+  play(() => {
+    (ann, bo) = (joined("ann"), joined("bo"))
+    id = posted(ann)
+    add_tip(bo, id, "Old words")
+    editing = Server.tips.update(id, 1, Edit.of(Lead { text: "Old words" }, Lead { text: "New" }))
+    accepted = race(seed, [bo.new_call(editing), ann.new_call(replying(ann, id, 1))])
+    shown = page_of(bo, id).tips[0]
+    expect accepted[0] and (shown.reply is not none) == accepted[1]
+    expect shown.is_reply_outdated == accepted[1]
   })
 }
 

@@ -48,6 +48,7 @@ fn what_happened(item: Item) -> Text {
     :tipped(_) => "gave you a tip"
     :built_on(_) => "built on your tip"
     :replied(_) => "replied to your tip"
+    :edited_after_reply(_) => "edited a tip after you replied to it"
     :raised(reward) => "raised the reward to {dollars(reward)}"
     :called_off => "called off the search"
     :reopened => "reopened the search"
@@ -61,7 +62,7 @@ fn what_happened(item: Item) -> Text {
 
 fn address_of(item: Item) -> Href {
   match item.event {
-    :tipped(number) | :built_on(number) | :replied(number) =>
+    :tipped(number) | :built_on(number) | :replied(number) | :edited_after_reply(number) =>
       "/posters/{item.poster_id}#tip-{number}"
     :payment(_) => "/rewards"
     else => "/posters/{item.poster_id}"

@@ -1,25 +1,37 @@
 // A seeker's reply to a tip, which tells the others whether it's worth building on.
 import editing { Draft }
 import ../../share/lead { Reply, Verdict }
-import ../../src/tips
+import ../../src/poster_page { ShownTip }
+import ../../src/tips { Revision }
 import ./layout { Field }
 
-pub view ReplyText(seeker: Str, reply: Reply) {
+pub view ReplyText(seeker: Str, reply: Reply, is_outdated: Bool) {
   <p class="reply typed">
-    <span class="badge" class.warning={reply.verdict is :warm}>{reply.verdict.label}</span>
+    if is_outdated { <strong>"Replied before this tip was edited"</strong> }
+    <span class="badge" class.warning={reply.verdict is :warm and not is_outdated}>{reply.verdict.label}</span>
     if reply.note.is_blank() { " says {seeker}" } else { " {seeker}: {reply.note}" }
   </p>
 }
 
-pub view ReplyForm(poster_id: Str, number: Int, saved: Reply?, on.close) {
-  var draft = Draft.of(saved else Reply {})
+pub view ReplyForm(poster_id: Str, tip: ShownTip, on.close) {
+  var draft = Draft.of(tip.reply else Reply {})
+
+  // This doesn't follow an edit, which someone who is typing may not notice. The server refuses
+  // their reply once, and they can then send it again.
+  var seen = revision_of(tip)
 
   <form
     class="tip-form"
     edits={edit @draft}
-    key={number}
+    key={tip.number}
     on.submit={
-      await Server.tips.reply(poster_id, number, form)
+      _ = await Server.tips.reply(poster_id, @seen, form) catch refusal {
+        if refusal.code == "tip_edited" {
+          @seen = revision_of((await Server.poster_page.get(poster_id)).tips[tip.number - 1])
+        }
+
+        fail refusal
+      }
       await on.close()
     }
   >
@@ -36,4 +48,8 @@ pub view ReplyForm(poster_id: Str, number: Int, saved: Reply?, on.close) {
       <button type="button" on.click={on.close()}>"Cancel"</button>
     </footer>
   </form>
+}
+
+fn revision_of(tip: ShownTip) -> Revision {
+  Revision { number: tip.number, lead: tip.lead, edited_at: tip.edited_at }
 }

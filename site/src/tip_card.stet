@@ -25,17 +25,12 @@ pub view TipCard(poster: PosterPage, tip: ShownTip) {
       <TipText tip={tip}/>
     }
     if tip.reply is some(reply) {
-      <ReplyText seeker={poster.seeker} reply={reply}/>
+      <ReplyText seeker={poster.seeker} reply={reply} is_outdated={tip.is_reply_outdated}/>
     }
     match @mode {
       :reading => <TipButtons poster={poster} tip={tip} mode={edit @mode}/>
       :building_on => <NewTipForm poster={poster} building_on={@quote} on.close={@mode = :reading}/>
-      :replying => <ReplyForm
-        poster_id={poster.id}
-        number={tip.number}
-        saved={tip.reply}
-        on.close={@mode = :reading}
-      />
+      :replying => <ReplyForm poster_id={poster.id} tip={tip} on.close={@mode = :reading}/>
       :editing => {}
     }
   </article>
@@ -48,7 +43,7 @@ view TipHeader(tip: ShownTip) {
     <span class="small-print">
       if tip.parent is some(parent) { "builds on tip {parent} · " }
       <RelativeTime at={tip.posted_at} is_past/>
-      if tip.is_edited { " · edited" }
+      if tip.edited_at is not none { " · edited" }
     </span>
     if tip.standing is :built_on {
       <span

@@ -48,6 +48,7 @@
   color: var(--muted-foreground);
   font-size: 0.92rem;
 }
+.reply strong { display: block; margin-bottom: 0.25rem; color: var(--foreground) }
 .locked { display: inline-flex; gap: 0.25rem; align-items: center }
 
 /* A trail is a red string through its tips' pins. */
