@@ -1,6 +1,6 @@
 import calls { Edit, Seen }
 import test_tabs { css }
-import server/scenarios { TestClient, anonymous, wait }
+import server/scenarios { TestClient, anonymous, kill, start, wait }
 import server/two_worlds
 import ../share/details { Details }
 import ../share/lead { Lead, Reply, TipText }
@@ -103,6 +103,53 @@ test "members can't moderate, and staff can't moderate themselves" with scenario
           and e.kind is :forbidden
       }
     }
+  })
+}
+
+// ## Staff who compete
+
+const has_tip = "You have a tip on this poster, so its tips are for other staff to hide or show."
+const has_hidden = "You've hidden a tip on this poster, so you can't add one."
+
+fn hide_tip(staff: TestClient, id: Str, number: Int) {
+  staff.send(Server.moderation.set_tip_hidden(id, number, true))
+}
+
+fn show_tip(staff: TestClient, id: Str, number: Int) {
+  staff.send(Server.moderation.set_tip_hidden(id, number, false))
+}
+
+test "staff who have a tip on a poster can't hide or show its tips, but can hide all of it"
+    with scenarios {
+  play(() => {
+    (id, (sam, _), admin) = (posted(joined("ann")), invited("sam", :staff), signed_in("admin"))
+    add_tip(joined("bo"), id)
+    add_tip(sam, id)
+    if each(true, false) { retract_tip(sam, id, 2) } else { hide_tip(admin, id, 2) }
+
+    expect hide_tip(sam, id, 1) fails e and e.message == has_tip
+    hide_tip(admin, id, 1)
+    expect show_tip(sam, id, 1) fails e and e.message == has_tip
+    sam.send(Server.moderation.set_poster_hidden(id, true))
+    expect page_of(sam, id).stage is :hidden
+  })
+}
+
+test "whoever has hidden a tip on a poster can never add one there" with scenarios {
+  play(() => {
+    (ann, (sam, sam_id)) = (joined("ann"), invited("sam", :staff))
+    id = posted(ann)
+    add_tip(joined("bo"), id)
+    hide_tip(sam, id, 1)
+    show_tip(sam, id, 1)
+    expect add_tip(sam, id) fails e and e.message == has_hidden
+
+    signed_in("admin").send(Server.people.set_role(sam_id, :member))
+    kill()
+    start([])
+    expect add_tip(sam, id) fails e and e.message == has_hidden
+    expect add_tip(sam, id, on: 1) fails e and e.message == has_hidden
+    add_tip(sam, posted(ann))
   })
 }
 
