@@ -3,7 +3,7 @@
 import calls { Edit, Seen }
 import server/scenarios { TestClient }
 import ../share/money { Reward }
-import ./account { joined }
+import ./account { joined, signed_in }
 import ./finds { Choice }
 import ./main { play }
 import ./moderation
@@ -12,7 +12,9 @@ import ./posters { page_of, posted }
 import ./tips { Quote, replying }
 
 // Ann is the seeker.
-type Person = ann | bo | cy | staff
+type Person = ann | bo | cy | staff | admin
+
+fn Person.is_staff(self) -> Bool { self is :staff | :admin }
 
 // One of the tips so far, counting back from the newest.
 type Pick = Int where 0 <= it <= 3
@@ -47,6 +49,7 @@ data Model {
   reward: Reward = 10.01,
   tips: List<ModelTip> = [],
   winner: Int? = none,
+  tip_hiders: List<Person> = [],
   is_called_off: Bool = false,
   is_hidden: Bool = false,
 }
@@ -69,13 +72,14 @@ fn Model.allows(self, who: Person, action: Action) -> Bool {
   tip = @tips.get(number - 1)
   is_usable = is_open and tip?.lead is not none and tip?.is_hidden == false
   is_locked = @tips.any(other => other.parent == number)
+  may_compete = who != :ann and not @tip_hiders.has(who)
   match action {
-    :tip => is_open and who != :ann
-    :build_on(_) => is_usable and who != :ann
+    :tip => is_open and may_compete
+    :build_on(_) => is_usable and may_compete
     :reword(_) | :retract(_) => is_usable and tip?.author == who and not is_locked
     :reply(_) | :mark(_) => is_usable and who == :ann
-    :toggle_tip(_) => who == :staff and tip?.author != who
-    :toggle_poster => who == :staff
+    :toggle_tip(_) => who.is_staff() and @tips.all(other => other.author != who)
+    :toggle_poster => who.is_staff()
     :set_reward(reward) => is_open and who == :ann and (reward >= @reward or @tips.is_empty())
     :call_off => is_open and who == :ann
     :reopen => @is_called_off and not @is_hidden and who == :ann
@@ -91,7 +95,10 @@ fn Model.apply(edit self, who: Person, action: Action, lead: Lead) {
     :retract(_) => @tips[number - 1].lead = none
     :reply(_) => @tips[number - 1].replied_to = @tips[number - 1].lead
     :mark(_) => @winner = number
-    :toggle_tip(_) => @tips[number - 1].is_hidden = not @tips[number - 1].is_hidden
+    :toggle_tip(_) => {
+      @tips[number - 1].is_hidden = not @tips[number - 1].is_hidden
+      if @tips[number - 1].is_hidden { @tip_hiders.push(who) }
+    }
     :toggle_poster => @is_hidden = not @is_hidden
     :set_reward(reward) => @reward = reward
     :call_off => @is_called_off = true
@@ -156,15 +163,27 @@ fn expect_page(member: TestClient, who: Person, id: Str, model: Model) {
   expect page.tips.size == model.tips.size
   for i, shown in page.tips {
     tip = model.tips[i]
-    expect shown.number == i + 1 and shown.author == tip.author.name and shown.parent == tip.parent
-    expect shown.lead == if tip.is_hidden and who != :staff { none } else { tip.lead }
+    expect shown.number == i + 1
+      and shown.author.lower_ascii() == tip.author.name
+      and shown.parent == tip.parent
+    expect shown.lead == if tip.is_hidden and not who.is_staff() { none } else { tip.lead }
     expect (shown.edited_at is not none) == tip.is_edited
     expect (shown.reply is not none) == (tip.replied_to is not none and shown.lead is not none)
     expect shown.is_reply_outdated == (shown.reply is not none and tip.replied_to != tip.lead)
   }
 
+  // The page offers just what would be accepted.
+  for pick in 0..min(page.tips.size, 4) {
+    offered = page.tips[page.tips.size - 1 - pick].actions
+    expect offered.has(:build_on) == model.allows(who, :build_on(pick))
+    expect offered.has(:change) == model.allows(who, :reword(pick))
+    expect offered.has(:judge) == model.allows(who, :reply(pick))
+    expect offered.has(:moderate) == model.allows(who, :toggle_tip(pick))
+  }
+
   if page.find is some(find) {
-    expect find.shares.map(it => Text("{it.name} {it.amount.units}")).sorted() == model.shares()
+    expect find.shares.map(it => Text("{it.name.lower_ascii()} {it.amount.units}")).sorted()
+      == model.shares()
   }
 }
 
@@ -179,7 +198,13 @@ test "a poster does just what a plain model of the rules does" (trail: [Person; 
   })
 
   play(() => {
-    members = [joined("ann"), joined("bo"), joined("cy"), invited("staff", :staff).0]
+    members = [
+      joined("ann"),
+      joined("bo"),
+      joined("cy"),
+      invited("staff", :staff).0,
+      signed_in("admin"),
+    ]
     var model = Model {}
     id = posted(members[0], reward: model.reward)
     for i, step in opening + later {
