@@ -3,10 +3,13 @@ import server/scenarios { anonymous, becomes_true }
 import server/two_worlds
 import ./access { use_the_board }
 import ./account { signed_in }
+import ./board
 import ./finds { Hunt, lamp_hunt, mark_tip }
 import ./ledger { debt_to, say }
 import ./main { play }
 import ./people { invited }
+import ./posters { page_of }
+import ./tips { retract_tip }
 
 test "a seeker is told how to pay someone, until the share has arrived" with scenarios, test_tabs {
   play(() => {
@@ -40,9 +43,14 @@ test "nobody who doesn't owe you can tell how you're paid, not even an admin" wi
     say(bo, debt_to(bo), :received)
     _ = worlds.secretly_either(
       owner: bo,
-      outsiders: [admin, anonymous()],
+      outsiders: [copy admin, anonymous()],
       () => bo.post_call(Server.pay_to.update(Edit.of("", "Venmo @bo"))),
       () => bo.post_call(Server.pay_to.update(Edit.of("", "Cash, at 12 Elm Street"))),
     )
+
+    // The admin could still mark Bo's other tip, and would then owe him.
+    id = admin.send(Server.board.list()).cards[0].id
+    _ = (page_of(admin, id), admin.send(Server.ledger.mine()))
+    retract_tip(bo, id, 1)
   })
 }
