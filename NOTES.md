@@ -3,7 +3,6 @@
 ## Open questions
 The brief is silent on these. Each says what the app does today.
 
-- **May staff compete for a reward?** Yes, and they can abuse that: hide a rival's tip, so that the seeker can't read or mark it, and post its words as their own. The alternative is that staff can't add tips.
 - **Must names differ?** No. Anyone can join as "Admin" or under another member's name, and members can't tell the two apart, even when paying them. Names can't be changed, even by staff.
 - **What becomes of a disabled member's posters?** They stay open and take tips that nobody can mark, until staff hide each one. The alternative is to close them with the account.
 
@@ -15,6 +14,7 @@ The brief is silent on these. Each says what the app does today.
 - Only its seeker can edit a poster, call it off, reply to its tips, or mark the tip that worked.
 - Only its author can edit or retract a tip. Nobody can post from someone else's account.
 - Staff can hide other people's posters and tips, and show them again. They can't reword them, or change what's owed.
+- Nobody both hides a tip and adds a tip on the same poster, in either order.
 - How you'd like to be paid is seen only by you, and by a seeker who owes you a share that you haven't yet received. Staff can't see it.
 - Your news is seen only by you, and your email address only by staff.
 
@@ -53,7 +53,8 @@ The brief is silent on these. Each says what the app does today.
 - A hidden poster is seen only by its seeker and by staff, and takes no tips or edits. Shares that were already owed on it still are.
 - A hidden poster is left out of track records, so that staff can undo a sham find. Until it's shown again, its honest finders lose their credit too, and its seeker's unpaid shares leave their record.
 - A hidden tip is read only by staff, and not by them on their own posters. It can't be edited, retracted, replied to, built on or marked. If it's on a winning trail all the same, its author gets their share.
-- Staff can't hide or show their own tips, or anything on their own posters.
+- Staff may compete for a reward. They can't hide or show anything on their own posters, or any tip on a poster where they have one, even a retracted or hidden one.
+- Whoever hides a tip can never add one to that poster, even after showing it again or ceasing to be staff, and even if other staff had just hidden it too. The page warns them first. Showing a tip or hiding a whole poster bars nobody, and nor does a tip that was hidden before there was this rule.
 - A poster has at most one photo, which the page redraws as a JPEG of up to 1,200 pixels a side, without its location. The server refuses any other format or size. A member can have 1,000 photos, of 100 MB in all.
 - A poster shows its seeker's record: how many things they've found, how many shares their payees have confirmed, and how many searches with tips they've called off.
 - The top 25 finders are ranked by winning trails, and then by what they've earned, whether or not it has been paid.

@@ -12,25 +12,25 @@ import ./state { Notice, Payment, Poster, Stage, State, Tip, max_daily_posters }
 // ## Posters
 
 // To manage a poster is to edit it, call it off, reply to its tips or mark the one that worked.
-pub type PosterAction = read | add_tip | manage | reopen | moderate
+pub type PosterAction = read | add_tip | change_tip | manage | reopen | moderate | moderate_tip
 
 // What a user is to a poster. On their own, staff are just seekers.
 type Reader = seeker | staff | member
 
 // Gives the reason for refusing, or none. The first row that matches wins.
 table poster_refusal(action: PosterAction, who: Reader, stage: Stage) -> Str? {
-  :moderate          | :staff            | _           => none
-  :moderate          | _                 | _           => "That's for other staff to decide."
-  :read              | :member           | :hidden     => "Staff have hidden this poster."
-  :read              | _                 | _           => none
-  :add_tip           | :seeker           | _           => "You can't earn your own reward. Reply instead."
-  :manage or :reopen | :staff or :member | _           => "That isn't your poster."
-  _                  | _                 | :hidden     => "Staff have hidden this poster."
-  _                  | _                 | :found      => "This has been found, so the poster is closed."
-  :reopen            | _                 | :called_off => none
-  :reopen            | _                 | :open       => "This poster is already open."
-  _                  | _                 | :called_off => "This search has been called off."
-  _                  | _                 | :open       => none
+  :moderate or :moderate_tip | :staff            | _           => none
+  :moderate or :moderate_tip | _                 | _           => "That's for other staff to decide."
+  :read                      | :member           | :hidden     => "Staff have hidden this poster."
+  :read                      | _                 | _           => none
+  :add_tip or :change_tip    | :seeker           | _           => "You can't earn your own reward. Reply instead."
+  :manage or :reopen         | :staff or :member | _           => "That isn't your poster."
+  _                          | _                 | :hidden     => "Staff have hidden this poster."
+  _                          | _                 | :found      => "This has been found, so the poster is closed."
+  :reopen                    | _                 | :called_off => none
+  :reopen                    | _                 | :open       => "This poster is already open."
+  _                          | _                 | :called_off => "This search has been called off."
+  _                          | _                 | :open       => none
 }
 
 // What the queries claim of each poster that they show. It doesn't use the table above, or a
@@ -51,16 +51,36 @@ fn reader(user: User, saved: Poster) -> Reader {
   if user.role >= Role.staff.rank() { :staff } else { :member }
 }
 
-pub fn may(user: User, saved: Poster, action: PosterAction) -> Bool {
-  poster_refusal(action, reader(user, saved), saved.stage()) is none
+pub fn is_tip_hider(db: State, user: User, id: Str) -> Bool { db.tip_hiders.has((id, user.id)) }
+
+// Anyone who could both hide tips and add them could take a rival's reward.
+fn conflict_of_interest(db: State, user: User, id: Str, action: PosterAction) -> Literal? {
+  match action {
+    :add_tip if is_tip_hider(db, user, id) =>
+      "You've hidden a tip on this poster, so you can't add one."
+    :moderate_tip if count_own_tips(db, user, id) > 0 =>
+      "You have a tip on this poster, so its tips are for other staff to hide or show."
+    else => none
+  }
+}
+
+fn refusal(db: State, user: User, id: Str, saved: Poster, action: PosterAction) -> Text? {
+  if poster_refusal(action, reader(user, saved), saved.stage()) is some(reason) { return reason }
+  try conflict_of_interest(db, user, id, action)
+}
+
+pub fn may(db: State, user: User, id: Str, saved: Poster, action: PosterAction) -> Bool {
+  refusal(db, user, id, saved, action) is none
+}
+
+pub fn may_read(user: User, saved: Poster) -> Bool {
+  poster_refusal(:read, reader(user, saved), saved.stage()) is none
 }
 
 // Returns the poster if `user` may do `action` to it. Otherwise the page shows why they may not.
 pub fn poster(db: State, user: User, id: Str, action: PosterAction) -> Poster {
   saved = db.posters.get(id) else fail calls.not_found("There's no such poster.")
-  if poster_refusal(action, reader(user, saved), saved.stage()) is some(reason) {
-    fail calls.forbidden(reason)
-  }
+  if refusal(db, user, id, saved, action) is some(reason) { fail calls.forbidden(reason) }
 
   saved
 }
@@ -70,7 +90,7 @@ pub fn title(db: State, user: User, id: Str) -> Text {
   claim is_title_for(db, user, id, result)
 
   saved = db.posters.get(id) else panic("a poster is never deleted")
-  if may(user, saved, :read) { saved.details.title } else { "A hidden poster" }
+  if may_read(user, saved) { saved.details.title } else { "A hidden poster" }
 }
 
 pub fn check_room_for_poster(db: State, user: User, now: Moment) {
@@ -90,9 +110,10 @@ pub type TipAction = build_on | change | judge | moderate
 pub type Standing = loose_end | built_on | retracted | hidden
 
 table TipAction.on_poster(self) -> PosterAction {
-  :build_on or :change => :add_tip
-  :judge               => :manage
-  :moderate            => :moderate
+  :build_on => :add_tip
+  :change   => :change_tip
+  :judge    => :manage
+  :moderate => :moderate_tip
 }
 
 table tip_refusal(action: TipAction, is_author: Bool, standing: Standing) -> Str? {
@@ -113,13 +134,20 @@ pub fn standing(db: State, id: Str, number: Int, saved: Tip) -> Standing {
 
 // This goes for the seeker's reply too, which may quote the tip.
 pub fn may_read_tip(user: User, on: Poster, saved: Tip) -> Bool {
-  saved.lead is not none and (not saved.is_hidden or may(user, on, :moderate))
+  saved.lead is not none and (not saved.is_hidden or reader(user, on) is :staff)
 }
 
-pub fn tip_actions(user: User, on: Poster, author_id: Str, standing: Standing) -> List<TipAction> {
+pub fn tip_actions(
+  db: State,
+  user: User,
+  id: Str,
+  on: Poster,
+  author_id: Str,
+  standing: Standing,
+) -> List<TipAction> {
   TipAction.all.filter(action => {
     tip_refusal(action, author_id == user.id, standing) is none
-      and may(user, on, action.on_poster())
+      and may(db, user, id, on, action.on_poster())
   })
 }
 

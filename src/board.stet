@@ -78,7 +78,7 @@ spec fn is_card_for(db: State, user: User, shown: Card) -> Bool {
 }
 
 fn is_in_section(db: State, user: User, id: Str, poster: Poster, section: Section) -> Bool {
-  if not access.may(user, poster, :read) { return false }
+  if not access.may_read(user, poster) { return false }
   match section {
     :open => poster.stage() is :open
     :found => poster.stage() is :found

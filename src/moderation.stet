@@ -24,6 +24,7 @@ export mutation set_tip_hidden(
 ) {
   saved = access.tip(db, moderator(staff, tx), id, number, :moderate)
   db.tips.put((id, number), Tip { ..saved, is_hidden })
+  if is_hidden { db.tip_hiders.put((id, tx.user_id), ()) }
 }
 
 // The rules are about `tx.user_id`, and their proofs don't otherwise know that it's the staff's id.

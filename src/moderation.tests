@@ -1,4 +1,5 @@
 import calls { Edit, Seen }
+import sim
 import test_tabs { css }
 import server/scenarios { TestClient, anonymous, kill, start, wait }
 import server/two_worlds
@@ -9,7 +10,7 @@ import ./account { joined, signed_in }
 import ./board { Search, Section }
 import ./finds { Choice, Hunt, lamp_hunt, mark_tip }
 import ./ledger { Debt, debt_to, say }
-import ./main { play }
+import ./main { play, race }
 import ./news
 import ./pay_to
 import ./people { invited }
@@ -23,6 +24,7 @@ test "a hidden tip isn't sent to members, but keeps its place and its share"
     Hunt { id, ann, bo, .. } = lamp_hunt()
     office = signed_in("admin").open_tab("/posters/{id}")
     office.click("Hide tip 5")
+    office.click("Hide it")
     expect office.is_visible("Near the gate") and page_of(bo, id).tips[4].lead is none
     expect add_tip(bo, id, on: 5) fails e and e.message == "Staff have hidden that tip."
     expect mark_tip(ann, id, 5) fails e and e.message == "Staff have hidden that tip."
@@ -150,6 +152,51 @@ test "whoever has hidden a tip on a poster can never add one there" with scenari
     expect add_tip(sam, id) fails e and e.message == has_hidden
     expect add_tip(sam, id, on: 1) fails e and e.message == has_hidden
     add_tip(sam, posted(ann))
+  })
+}
+
+test "showing a tip, or hiding a whole poster, bars nobody" with scenarios {
+  play(() => {
+    (id, (sam, _)) = (posted(joined("ann")), invited("sam", :staff))
+    add_tip(joined("bo"), id)
+    hide_tip(signed_in("admin"), id, 1)
+    show_tip(sam, id, 1)
+    for is_hidden in [true, false] { sam.send(Server.moderation.set_poster_hidden(id, is_hidden)) }
+    add_tip(sam, id)
+    expect page_of(sam, id).tips.size == 2
+  })
+}
+
+test "of hiding a tip and adding one at the same moment, just one is saved" (seed: sim.Seed)
+    with scenarios {
+  play(() => {
+    (id, admin) = (posted(joined("ann")), signed_in("admin"))
+    add_tip(joined("bo"), id)
+    hiding = Server.moderation.set_tip_hidden(id, 1, true)
+    tipping = Server.tips.add(id, 10.00, Seen.of(none), Lead { text: "A lead" })
+    accepted = race(seed, [admin.new_call(hiding), admin.new_call(tipping)])
+    saved = page_of(admin, id).tips
+    expect accepted[0] != accepted[1]
+    expect accepted == [saved[0].standing is :hidden, saved.size == 2]
+  })
+}
+
+test "the page warns staff before they hide a tip, and then doesn't offer to add one"
+    with scenarios, test_tabs {
+  play(() => {
+    id = posted(joined("ann"))
+    add_tip(joined("bo"), id)
+    office = signed_in("admin").open_tab("/posters/{id}")
+    office.click("Hide tip 1")
+    expect office.has_text(css("dialog"), "You'll never be able to add a tip to this poster")
+    office.click("Cancel")
+    expect office.is_visible("Add a fresh tip") and office.is_visible("Build on tip 1")
+
+    office.click("Hide tip 1")
+    office.click("Hide it")
+    office.click("Show tip 1")
+    expect not office.is_visible("Add a fresh tip") and not office.is_visible("Build on tip 1")
+    expect office.is_visible("You can't add a tip here, because you've hidden one.")
   })
 }
 

@@ -14,7 +14,9 @@ import ./people { invited }
 import ./posters { posted, set_reward }
 import ./tips { add_tip, reply_to_tip }
 
-pub fn headlines(member: TestClient) -> List<Text> { member.open_tab("/news").texts(css(".news a")) }
+pub fn headlines(member: TestClient) -> List<Text> {
+  member.open_tab("/news").texts(css(".news a"))
+}
 
 test "each member hears once of what concerns them, newest first" with scenarios, test_tabs {
   play(() => {

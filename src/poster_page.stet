@@ -38,6 +38,7 @@ pub data PosterPage {
   tips: List<ShownTip>,  // In order of number.
   find: ShownFind?,
   is_mine: Bool,
+  is_tip_hider: Bool,  // Whether this user has ever hidden a tip here.
   may_add_tip: Bool,
   may_manage: Bool,
   may_reopen: Bool,
@@ -77,10 +78,11 @@ export query get(user: User, db: State, id: Text) -> PosterPage {
     tips: numbers.map(number => shown_tip(db, user, poster, id, number)),
     find: poster.find().map(find => shown_find(db, id, find)),
     is_mine: access.is_seeker(user, poster),
-    may_add_tip: access.may(user, poster, :add_tip),
-    may_manage: access.may(user, poster, :manage),
-    may_reopen: access.may(user, poster, :reopen),
-    may_moderate: access.may(user, poster, :moderate),
+    is_tip_hider: access.is_tip_hider(db, user, id),
+    may_add_tip: access.may(db, user, id, poster, :add_tip),
+    may_manage: access.may(db, user, id, poster, :manage),
+    may_reopen: access.may(db, user, id, poster, :reopen),
+    may_moderate: access.may(db, user, id, poster, :moderate),
   }
 }
 
@@ -107,7 +109,7 @@ fn shown_tip(db: State, user: User, poster: Poster, id: Str, number: Int) -> Sho
     standing,
     posted_at: tip.posted_at,
     edited_at: tip.edited_at,
-    actions: access.tip_actions(user, poster, tip.author_id, standing),
+    actions: access.tip_actions(db, user, id, poster, tip.author_id, standing),
   }
 }
 

@@ -159,6 +159,9 @@ pub type State {
   pub posters: store.Table<Text, Poster, store.InMemory, PosterIndexes> = store.Table(),
   pub tips: store.Table<TipKey, Tip, store.InMemory, TipIndexes> = store.Table(),
 
+  // By poster, and then by the id of each person who has ever hidden a tip on it.
+  pub tip_hiders: store.Table<(Text, Text), ()> = store.Table(),
+
   // By poster and payee. A share that has no row here is owed.
   pub payments: store.Table<(Text, Text), Payment> = store.Table(),
 

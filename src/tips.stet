@@ -96,7 +96,8 @@ export mutation reply(
   number = seen.number
   saved = access.tip(db, user, id, number, :judge)
   if seen.lead != saved.lead or seen.edited_at != saved.edited_at {
-    fail calls.invalid("That tip has just been edited. Read it again before you reply.").with_code("tip_edited")
+    fail calls.invalid("That tip has just been edited. Read it again before you reply.")
+      .with_code("tip_edited")
   }
 
   answer = change.over(saved.reply else Reply {})

@@ -8,7 +8,9 @@ import ./layout { Field }
 pub view ReplyText(seeker: Str, reply: Reply, is_outdated: Bool) {
   <p class="reply typed">
     if is_outdated { <strong>"Replied before this tip was edited"</strong> }
-    <span class="badge" class.warning={reply.verdict is :warm and not is_outdated}>{reply.verdict.label}</span>
+    <span class="badge" class.warning={reply.verdict is :warm and not is_outdated}>
+      {reply.verdict.label}
+    </span>
     if reply.note.is_blank() { " says {seeker}" } else { " {seeker}: {reply.note}" }
   </p>
 }

@@ -106,13 +106,27 @@ view TipButtons(poster: PosterPage, tip: ShownTip, edit mode: Mode) {
 }
 
 view HideButton(poster_id: Str, tip: ShownTip) {
+  fn set_hidden(should_hide: Bool) {
+    if should_hide {
+      is_sure = await dialog.confirm(
+        "Hide tip {tip.number}?",
+        detail: "You'll never be able to add a tip to this poster, even if you show this one again.",
+        accept: "Hide it",
+        is_destructive: true,
+      )
+      if not is_sure { return }
+    }
+
+    await Server.moderation.set_tip_hidden(poster_id, tip.number, should_hide)
+  }
+
   is_hidden = tip.standing is :hidden
   verb = if is_hidden { "Show" } else { "Hide" }
 
   <button
     class="small ghost end"
     aria-label="{verb} tip {tip.number}"
-    on.click={await Server.moderation.set_tip_hidden(poster_id, tip.number, not is_hidden)}
+    on.click={await set_hidden(not is_hidden)}
   >
     <Icon name={icons.shield}/>{verb}
   </button>

@@ -21,6 +21,9 @@ pub view TipList(poster: PosterPage) {
         </button>
       }
     </div>
+    if poster.is_tip_hider and poster.stage is :open {
+      <p class="muted">"You can't add a tip here, because you've hidden one."</p>
+    }
     if @is_adding {
       <div class="card"><NewTipForm poster={poster} on.close={@is_adding = false}/></div>
     } else if poster.tips.is_empty() and poster.stage is :open {
