@@ -161,3 +161,66 @@ test "of several who ask for a name at once, just one gets it" (seed: sim.Seed) 
     expect accepted.count(it => it) == 1 and all_names(admin) == ["Admin", "Flo"]
   })
 }
+
+// Spellings that have the same `family` count as one name.
+table Spelling | typed: Str                        | family: Str {
+  plain        | "Zoë Weiß"                        | "zoë"
+  shouted      | " ZOË  WEISS "                    | "zoë"
+  run_together | "zoëweiß"                         | "zoë"
+  odd_spaces   | "Z\toë\u{a0}We\u{200b}iß\u{3000}" | "zoë"
+  loose_accent | "Zoe\u{308} Weiß"                 | "zoë"
+  no_accent    | "Zoe Weiß"                        | "zoe"
+  longer       | "Zoë Weißer"                      | "longer"
+  reserved     | "ad MIN"                          | "admin"
+}
+
+type Guest = di | ed
+
+type NameStep =
+  | join(Spelling)
+  | join_and_be_disabled(Spelling)
+  | invite(Guest, Spelling)
+  | withdraw(Guest)
+
+type NameSteps = List<NameStep> where it.size <= 8
+
+test "a name is given just if no other account has it" (steps: NameSteps) with scenarios {
+  set_time_limit(2m)
+  play(() => {
+    admin = signed_in("admin")
+    var held = Map<Text, Spelling>()
+    for i, step in steps {
+      (who, wanted) = match step {
+        :join(spelling) | :join_and_be_disabled(spelling) => (Text("member{i}"), spelling)
+        :invite(guest, spelling) => (Text(guest.name), spelling)
+        :withdraw(guest) => {
+          if held.swap_remove(guest.name) is not none {
+            admin.send(Server.people.withdraw(id_of(admin, guest.name)))
+          }
+
+          continue
+        }
+      }
+
+      asking = if step is :invite(_, _) {
+        admin.new_call(Server.people.invite(wanted.typed, "{who}@example.com", :member))
+      } else {
+        anonymous().new_call(joining(who, wanted.typed, code_to_join(who, wanted.typed)))
+      }
+
+      if wanted is :reserved
+          or held.any((other, name) => other != who and name.family == wanted.family) {
+        expect asking.send().contains(taken)
+        continue
+      }
+
+      expect asking.send().status() == 200
+      held[who] = wanted
+      if step is :join_and_be_disabled(_) {
+        admin.send(Server.people.set_disabled(id_of(admin, who), true))
+      }
+    }
+
+    expect all_names(admin)[1..].sorted() == held.values().map(name => Text(name.typed)).sorted()
+  })
+}
