@@ -3,13 +3,13 @@
 ## Open questions
 The brief is silent on these. Each says what the app does today.
 
-- **Must names differ?** No. Anyone can join as "Admin" or under another member's name, and members can't tell the two apart, even when paying them. Names can't be changed, even by staff.
 - **What becomes of a disabled member's posters?** They stay open and take tips that nobody can mark, until staff hide each one. The alternative is to close them with the account.
 
 ## Rules that always hold
 
 ### Who may see and do what
 - A visitor can join or sign in, and sees nothing of the board.
+- No new account gets a name that another has, even when two people join at once.
 - A member can read the board, put up posters, and add tips to other people's. On their own they reply instead, which earns nothing.
 - Only its seeker can edit a poster, call it off, reply to its tips, or mark the tip that worked.
 - Only its author can edit or retract a tip. Nobody can post from someone else's account.
@@ -36,6 +36,10 @@ The brief is silent on these. Each says what the app does today.
 ## Other rules
 - A reward is from $1 to $500. The app shows what's owed, in US dollars, and people pay each other however they like.
 - Each account counts as a different person.
+- Joining or inviting is refused if another account has the name, even an invited or disabled one, or if it's "Admin". Case, spaces and invisible characters make no difference, but accents do. Withdrawing an invitation frees its name.
+- Someone who is joining only gets their name, or learns that it's taken, when they bring their code. The same code then works for another name.
+- An admin added by ADMIN_EMAIL gets the first of "Admin", "Admin 2" and so on that nobody has.
+- Names can't be changed, except by inviting someone again before they've accepted. Accounts that shared a name before names had to differ still do.
 - A seeker sees the trail and the shares before they confirm which tip worked.
 - A seeker can call off a search even once it has tips, and then owes nothing. The poster stays readable.
 - A seeker can edit an open poster, which then says so unless only its photo changed, and can reopen one that they called off.

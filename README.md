@@ -30,7 +30,7 @@ For every change that the server can make, though not for rows that another rele
 - The reward can't shrink once there are tips, and a tip can't be edited or retracted after someone builds on it.
 - The shares that are saved are the ones above. After that they never change, and nor do the winning tip and the reward.
 - No poster or tip is deleted, and a tip keeps its author and what it builds on. A poster's tips are numbered from 1, with no gaps.
-- No account posts as another, adds a tip to its own poster, or puts up over 50 posters in a day. Two accounts can have the same name, or the same owner.
+- No account posts as another, adds a tip to its own poster, or puts up over 50 posters in a day.
 - A poster that's found, called off or hidden takes no tips, replies or edits, and can't be marked found.
 - A retracted or hidden tip can't be edited, replied to, built on or marked. A retracted one never gets words again.
 - Only its author edits a tip. Only its seeker changes a poster or replies to its tips. Hiding or showing either is the exception, which only staff can do, and not to their own tips or on their own posters.
@@ -69,6 +69,7 @@ Everything else. That includes:
 ## Known limits
 
 - One person can have several accounts, since anyone can join, and bo+1@ and bo+2@ count as different addresses. So they can take several shares, tip on their own poster, or multiply the daily limits. Thousands of tips make a poster slow to open, and tens of thousands of long posters make a search take seconds. Staff can disable such accounts, and share/joining.stet can make the board invitation only.
+- Look-alike letters can still fool people. "Bo" with a Cyrillic "о", or "AI" beside "Al", counts as a different name. Only "Admin" itself is reserved, so a member can be "Admin 2" if no admin is.
 - Answers are compressed, so a payee who can watch a seeker's network can use their lengths to test guesses at another payee's payment details.
 
 ## Finding your way

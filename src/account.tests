@@ -2,9 +2,9 @@
 import sim
 import test_tabs { BrowserTab, css, open_tab }
 import server/scenarios {
-  Checkpoint, Reply, TestClient, anonymous, as_user, becomes_true, checkpoint, last_as_reply,
+  Checkpoint, Reply, TestClient, anonymous, as_user, becomes_true, checkpoint, last_as_reply, start,
 }
-import ./main { play, race }
+import ./main { play, play_with_admin, race }
 import ./people { id_of, invited }
 
 // `Server.FILE.NAME(…)` makes the call that the page would. A client's `send` sends it and returns
@@ -112,8 +112,10 @@ test "nobody joins or is invited under a member's name, however it's typed" with
     (admin, name) = (signed_in("admin"), each("bo lee", " BO  LEE ", "BoLee"))
     join_as("bo", "Bo Lee")
     expect join_as("cy", name) fails e and e.message == taken
+    since = checkpoint()
     expect invite_as(admin, "di", name) fails e and e.message == taken
     join_as("ed", "Bo Leeds")
+    expect since.outgoing_calls("MAIL di@").is_empty()
     expect all_names(admin) == ["Admin", "Bo Lee", "Bo Leeds"]
   })
 }
@@ -159,6 +161,24 @@ test "of several who ask for a name at once, just one gets it" (seed: sim.Seed) 
       admin.new_call(Server.people.invite("Flo", "di@example.com", :member)),
     ])
     expect accepted.count(it => it) == 1 and all_names(admin) == ["Admin", "Flo"]
+  })
+}
+
+test "nobody joins under the name Admin, and each admin who's added gets the first that's free"
+    with scenarios {
+  play_with_admin("", () => {
+    expect join_as("bo", "admin") fails e and e.message == taken
+    join_as("cy", "admin3")
+    for who in ["di", "ed", "ed", "flo"] { start(["ADMIN_EMAIL={who}@example.com"]) }
+    expect all_names(signed_in("di")) == ["admin3", "Admin", "Admin 2", "Admin 4"]
+  })
+}
+
+test "a name can be as long as the form allows, even if its key is longer" with scenarios {
+  play(() => {
+    name = each("\u{1d160}", "ΐ").repeat(100)
+    join_as("bo", name)
+    expect join_as("cy", name) fails e and e.message == taken
   })
 }
 

@@ -3,6 +3,7 @@
 part rules
 
 import time
+import unicode
 import server/attachments
 import server/backend_uploads { SavedFile }
 import server/members
@@ -19,6 +20,20 @@ import ./roles { Role }
 // A form shows the message that follows each `where`.
 pub type UserName = Text
   where not it.is_blank() and it.char_count() <= 100, "Enter a name of up to 100 characters."
+
+// Two names count as the same if they have the same key. It leaves out case, spaces, and characters
+// that can't be seen, such as a space of no width.
+pub fn name_key(name: Str) -> Text {
+  parts = unicode.split_where(name, c => c.is_space() or unicode.is_default_ignorable(c))
+  unicode.name_key(parts.join(""))
+}
+
+// This isn't unique, because accounts that an earlier release saved may share a name.
+pub data NameIndexes { folded: store.Index<Text> }
+
+pub NameIndexes is store.Indexes<Text, UserName> {
+  fn add_keys(edit self, _id: Text, name: UserName) { @folded.add(name_key(name)) }
+}
 
 // How a search ended. `tip` is the number of the one that worked.
 pub data Find { tip: Int, shares: List<Share>, thanks: Note, found_at: Moment }
@@ -153,7 +168,7 @@ pub data Notice { event: Event, actor_id: Text, poster_id: Text, at: Moment, is_
 
 pub type State {
   // By user id. Show these to others, and not email addresses.
-  pub names: store.Table<Text, UserName> = store.Table(),
+  pub names: store.Table<Text, UserName, store.InMemory, NameIndexes> = store.Table(),
 
   // By id, which puts the oldest first.
   pub posters: store.Table<Text, Poster, store.InMemory, PosterIndexes> = store.Table(),
@@ -182,6 +197,8 @@ spec fn State.has_no_gaps(self) -> Bool {
 }
 
 pub proof fn new_state_has_no_gaps() { claim State {}.has_no_gaps() }
+
+pub fn State.count_named(self, name: Str) -> Int { @names.count_by(it => it.folded, name_key(name)) }
 
 // All of a poster's tips, in order of number.
 pub fn State.tips_of(self, id: Str) -> List<Tip> {
