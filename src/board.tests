@@ -10,7 +10,7 @@ import ./posters { posted }
 import ./state { Find, Status, Tip }
 import ./tips { add_tip }
 
-fn titles(tab: BrowserTab) -> List<Text> {
+pub fn titles(tab: BrowserTab) -> List<Text> {
   wait(1s)
   tab.texts(css(".wall .title"))
 }
