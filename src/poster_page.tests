@@ -4,10 +4,11 @@ import calls { Edit, Seen }
 import server/scenarios { TestClient }
 import ../share/money { Reward }
 import ./account { joined, signed_in }
+import ./board { Search, Section }
 import ./finds { Choice }
 import ./main { play }
 import ./moderation
-import ./people { invited }
+import ./people { id_of, invited }
 import ./posters { page_of, posted }
 import ./tips { Quote, replying }
 
@@ -28,6 +29,7 @@ type Action =
   | mark(Pick)
   | toggle_tip(Pick)
   | toggle_poster
+  | toggle_seeker
   | set_reward(Reward)
   | call_off
   | reopen
@@ -51,6 +53,7 @@ data Model {
   winner: Int? = none,
   tip_hiders: List<Person> = [],
   is_called_off: Bool = false,
+  is_seeker_disabled: Bool = false,
   is_hidden: Bool = false,
 }
 
@@ -67,19 +70,20 @@ fn Model.number_for(self, action: Action) -> Int {
 }
 
 fn Model.allows(self, who: Person, action: Action) -> Bool {
+  if who == :ann and @is_seeker_disabled { return false }
   number = @number_for(action)
   is_open = @winner is none and not @is_called_off and not @is_hidden
   tip = @tips.get(number - 1)
   is_usable = is_open and tip?.lead is not none and tip?.is_hidden == false
   is_locked = @tips.any(other => other.parent == number)
-  may_compete = who != :ann and not @tip_hiders.has(who)
+  may_compete = who != :ann and not @tip_hiders.has(who) and not @is_seeker_disabled
   match action {
     :tip => is_open and may_compete
     :build_on(_) => is_usable and may_compete
     :reword(_) | :retract(_) => is_usable and tip?.author == who and not is_locked
     :reply(_) | :mark(_) => is_usable and who == :ann
     :toggle_tip(_) => who.is_staff() and @tips.all(other => other.author != who)
-    :toggle_poster => who.is_staff()
+    :toggle_poster | :toggle_seeker => who.is_staff()
     :set_reward(reward) => is_open and who == :ann and (reward >= @reward or @tips.is_empty())
     :call_off => is_open and who == :ann
     :reopen => @is_called_off and not @is_hidden and who == :ann
@@ -100,6 +104,7 @@ fn Model.apply(edit self, who: Person, action: Action, lead: Lead) {
       if @tips[number - 1].is_hidden { @tip_hiders.push(who) }
     }
     :toggle_poster => @is_hidden = not @is_hidden
+    :toggle_seeker => @is_seeker_disabled = not @is_seeker_disabled
     :set_reward(reward) => @reward = reward
     :call_off => @is_called_off = true
     :reopen => @is_called_off = false
@@ -140,6 +145,10 @@ fn send(members: [TestClient], who: Person, id: Str, model: Model, action: Actio
     :toggle_tip(_) =>
       member.send(Server.moderation.set_tip_hidden(id, number, tip?.is_hidden == false))
     :toggle_poster => member.send(Server.moderation.set_poster_hidden(id, not model.is_hidden))
+    :toggle_seeker => {
+      ann_id = id_of(members[Int(Person.staff)], "ann")
+      member.send(Server.people.set_disabled(ann_id, not model.is_seeker_disabled))
+    }
     :set_reward(wanted) => {
       seen = Details { title: "Lamp shade", reward }
       _ = member.send(Server.posters.update(id, Edit.of(seen, Details { ..seen, reward: wanted })))
@@ -149,11 +158,24 @@ fn send(members: [TestClient], who: Person, id: Str, model: Model, action: Actio
   }
 }
 
+fn is_listed(member: TestClient, section: Section) -> Bool {
+  not member.send(Server.board.list(Search { section })).cards.is_empty()
+}
+
 fn expect_page(member: TestClient, who: Person, id: Str, model: Model) {
+  if model.is_seeker_disabled and who == :ann {
+    expect page_of(member, id) fails e and e.kind is :signed_out
+    return
+  }
+
   if model.is_hidden and who is :bo | :cy {
     expect page_of(member, id) fails e and e.kind is :forbidden
     return
   }
+
+  // Bo is never barred, so the poster is wanted just while he could add a tip.
+  expect is_listed(member, :open) == model.allows(:bo, :tip)
+  expect is_listed(member, :helping) == model.tips.any(tip => tip.author == who)
 
   page = page_of(member, id)
   expect page.details.reward == model.reward and page.find?.tip == model.winner
@@ -198,7 +220,7 @@ test "a poster does just what a plain model of the rules does" (trail: [Person; 
   })
 
   play(() => {
-    members = [
+    var members = [
       joined("ann"),
       joined("bo"),
       joined("cy"),
@@ -214,11 +236,16 @@ test "a poster does just what a plain model of the rules does" (trail: [Person; 
         if model.allows(who, step.action) {
           send(members, who, id, model, step.action, lead)
           model.apply(who, step.action, lead)
+          if step.action is :toggle_seeker and not model.is_seeker_disabled {
+            members[0] = signed_in("ann")
+          }
+
           break
         }
 
+        is_signed_out = who == :ann and model.is_seeker_disabled
         expect send(members, who, id, model, step.action, lead) fails e
-          and e.kind is :forbidden | :invalid
+          and if is_signed_out { e.kind is :signed_out } else { e.kind is :forbidden | :invalid }
       }
 
       for who in Person.all { expect_page(members[Int(who)], who, id, model) }
