@@ -1,8 +1,11 @@
 // Scenes get their users from `joined`, `signed_in` and `join_by_form`, and from people.tests.
 import sim
 import test_tabs { BrowserTab, css, open_tab }
+import server/rules
+import server/saved_state
 import server/scenarios {
-  Checkpoint, Reply, TestClient, anonymous, as_user, becomes_true, checkpoint, last_as_reply, start,
+  Checkpoint, Reply, TestClient, anonymous, as_user, becomes_true, checkpoint, kill, last_as_reply,
+  main_host, start,
 }
 import ./main { play, play_with_admin, race }
 import ./people { id_of, invited }
@@ -100,6 +103,23 @@ test "nobody joins without the code that was mailed to their address" with scena
 }
 
 // ## Names
+
+// Saves a name even if it's taken, as an earlier release would, and restarts the server.
+pub fn name_as_earlier_release(id: Str, name: UserName) {
+  kill()
+  main_host().run_function(() => {
+    var opened = database.open(state.store_options)
+    operator = opened.operator()
+    with saved_state.Store = edit opened {
+      database.change(rules.no_caller(), (db, tx) => {
+        tx.act_for(operator, id)
+        db.names.put(id, name)
+      })
+    }
+  })
+
+  start([])
+}
 
 const taken = "That name is taken. Choose another."
 

@@ -1,8 +1,9 @@
 import sim
 import test_tabs { css }
-import server/scenarios { TestClient, anonymous, becomes_true, checkpoint, wait }
-import ./account { joined, mailed_code, signed_in }
+import server/scenarios { TestClient, becomes_true, wait }
+import ./account { joined, name_as_earlier_release }
 import ./main { play, race }
+import ./people { invited }
 import ./posters { page_of, posted, set_reward }
 import ./tips { add_tip, edit_tip, quote, retract_tip }
 
@@ -200,14 +201,12 @@ test "the map doesn't offer a trail that ends in a retracted tip" with scenarios
 
 test "two people who have the same name get a share each" with scenarios, test_tabs {
   play(() => {
-    (ann, since) = (joined("ann"), checkpoint())
-    anonymous().send(Server.account.join("bo", "other@example.com", "a-password", none))
-    code = mailed_code("other", since)
-    anonymous().send(Server.account.join("bo", "other@example.com", "a-password", code))
+    (ann, bo, (other, other_id)) = (joined("ann"), joined("bo"), invited("other"))
+    name_as_earlier_release(other_id, "bo")
 
     id = posted(ann, reward: 10.01)
-    add_tip(joined("bo"), id)
-    add_tip(signed_in("other"), id, on: 1)
+    add_tip(bo, id)
+    add_tip(other, id, on: 1)
     tab = ann.open_tab("/posters/{id}")
     expect tab.texts(css(".shares strong")) == ["$5.00", "$5.01"]
     mark_tip(ann, id, 2)
