@@ -3,7 +3,6 @@
 ## Open questions
 The brief is silent on these. Each says what the app does today.
 
-- **What becomes of a disabled member's posters?** They stay open and take tips that nobody can mark, until staff hide each one. The alternative is to close them with the account.
 
 ## Rules that always hold
 
@@ -54,6 +53,7 @@ The brief is silent on these. Each says what the app does today.
 - A reply is refused once if its tip was edited while it was being written, even if the edit was undone.
 - The board's search looks for every word in a poster's title, description and area, and ignores what's typed after 400 bytes. A poster that's called off is listed only for its seeker and its tipsters.
 - News is shown in the app, and isn't mailed. Opening the News screen marks it as read. Each member keeps 100 items. To make room, the oldest read one goes, or else the oldest from whoever has sent the most.
+- While its seeker is disabled, an open poster leaves the board's open section, takes no new tips, and says that its seeker is away. It can still be read, and its tipsters still find it under My tips, and can edit or retract theirs. It doesn't count as called off, and enabling the seeker brings it back.
 - A hidden poster is seen only by its seeker and by staff, and takes no tips or edits. Shares that were already owed on it still are.
 - A hidden poster is left out of track records, so that staff can undo a sham find. Until it's shown again, its honest finders lose their credit too, and its seeker's unpaid shares leave their record.
 - A hidden tip is read only by staff, and not by them on their own posters. It can't be edited, retracted, replied to, built on or marked. If it's on a winning trail all the same, its author gets their share.

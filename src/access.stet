@@ -19,18 +19,19 @@ type Reader = seeker | staff | member
 
 // Gives the reason for refusing, or none. The first row that matches wins.
 table poster_refusal(action: PosterAction, who: Reader, stage: Stage) -> Str? {
-  :moderate or :moderate_tip | :staff            | _           => none
-  :moderate or :moderate_tip | _                 | _           => "That's for other staff to decide."
-  :read                      | :member           | :hidden     => "Staff have hidden this poster."
-  :read                      | _                 | _           => none
-  :add_tip or :change_tip    | :seeker           | _           => "You can't earn your own reward. Reply instead."
-  :manage or :reopen         | :staff or :member | _           => "That isn't your poster."
-  _                          | _                 | :hidden     => "Staff have hidden this poster."
-  _                          | _                 | :found      => "This has been found, so the poster is closed."
-  :reopen                    | _                 | :called_off => none
-  :reopen                    | _                 | :open       => "This poster is already open."
-  _                          | _                 | :called_off => "This search has been called off."
-  _                          | _                 | :open       => none
+  :moderate or :moderate_tip | :staff            | _              => none
+  :moderate or :moderate_tip | _                 | _              => "That's for other staff to decide."
+  :read                      | :member           | :hidden        => "Staff have hidden this poster."
+  :read                      | _                 | _              => none
+  :add_tip or :change_tip    | :seeker           | _              => "You can't earn your own reward. Reply instead."
+  :manage or :reopen         | :staff or :member | _              => "That isn't your poster."
+  _                          | _                 | :hidden        => "Staff have hidden this poster."
+  _                          | _                 | :found         => "This has been found, so the poster is closed."
+  :reopen                    | _                 | :called_off    => none
+  :reopen                    | _                 | :open or :away => "This poster is already open."
+  _                          | _                 | :called_off    => "This search has been called off."
+  :add_tip                   | _                 | :away          => "This poster's seeker is away, so it takes no new tips."
+  _                          | _                 | :open or :away => none
 }
 
 // What the queries claim of each poster that they show. It doesn't use the table above, or a
@@ -65,7 +66,7 @@ fn conflict_of_interest(db: State, user: User, id: Str, action: PosterAction) ->
 }
 
 fn refusal(db: State, user: User, id: Str, saved: Poster, action: PosterAction) -> Text? {
-  if poster_refusal(action, reader(user, saved), saved.stage()) is some(reason) { return reason }
+  if poster_refusal(action, reader(user, saved), saved.stage(db)) is some(reason) { return reason }
   try conflict_of_interest(db, user, id, action)
 }
 
@@ -73,8 +74,8 @@ pub fn may(db: State, user: User, id: Str, saved: Poster, action: PosterAction) 
   refusal(db, user, id, saved, action) is none
 }
 
-pub fn may_read(user: User, saved: Poster) -> Bool {
-  poster_refusal(:read, reader(user, saved), saved.stage()) is none
+pub fn may_read(db: State, user: User, saved: Poster) -> Bool {
+  poster_refusal(:read, reader(user, saved), saved.stage(db)) is none
 }
 
 // Returns the poster if `user` may do `action` to it. Otherwise the page shows why they may not.
@@ -90,7 +91,7 @@ pub fn title(db: State, user: User, id: Str) -> Text {
   claim is_title_for(db, user, id, result)
 
   saved = db.posters.get(id) else panic("a poster is never deleted")
-  if may_read(user, saved) { saved.details.title } else { "A hidden poster" }
+  if may_read(db, user, saved) { saved.details.title } else { "A hidden poster" }
 }
 
 pub fn check_room_for_poster(db: State, user: User, now: Moment) {

@@ -78,11 +78,11 @@ spec fn is_card_for(db: State, user: User, shown: Card) -> Bool {
 }
 
 fn is_in_section(db: State, user: User, id: Str, poster: Poster, section: Section) -> Bool {
-  if not access.may_read(user, poster) { return false }
+  if not access.may_read(db, user, poster) { return false }
   match section {
-    :open => poster.stage() is :open
-    :found => poster.stage() is :found
-    :hidden => poster.stage() is :hidden
+    :open => poster.stage(db) is :open
+    :found => poster.stage(db) is :found
+    :hidden => poster.stage(db) is :hidden
     :mine => access.is_seeker(user, poster)
     :helping => access.count_own_tips(db, user, id) > 0
   }
@@ -110,7 +110,7 @@ fn card(db: State, id: Str) -> Card {
     id,
     details: poster.details,
     photo_version: poster.photo?.version,
-    stage: poster.stage(),
+    stage: poster.stage(db),
     seeker: account.name_of(db, poster.seeker_id),
     posted_at: poster.posted_at,
     tip_count: db.tips.count_under(id),

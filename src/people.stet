@@ -7,6 +7,7 @@
 import server/backend { After, Staff, Tx }
 import server/members
 import server/password_reset
+import server/rules
 import ./account
 import ./account { UserName }
 import ./account_mail
@@ -26,6 +27,18 @@ pub fn add_first_admin() {
       draft.state.names.insert(admin.id, account.free_admin_name(draft.state))
     },
   )
+}
+
+// An earlier release may have disabled or enabled people without recording it in the State.
+pub fn copy_all_disabled() {
+  database.change(rules.no_caller(), (db, tx) => {
+    for member in tx.members.list().items { copy_disabled(edit db, member.id, member.disabled) }
+  })
+}
+
+fn copy_disabled(edit db: State, id: Str, is_disabled: Bool) {
+  if db.disabled.has(id) == is_disabled { return }
+  if is_disabled { db.disabled.insert(id, ()) } else { db.disabled.remove(id) }
 }
 
 pub data Person {
@@ -74,6 +87,7 @@ Invitation is backend.Change {
 export mutation withdraw(staff: Staff, edit db: State, edit tx: Tx, id: Text) {
   members.withdraw_invitation(edit tx, id, members.as_staff(staff), database)
   db.names.remove(id)
+  db.disabled.remove(id)
 }
 
 export mutation set_role(staff: Staff, edit _db: State, edit tx: Tx, id: Text, role: Role) {
@@ -84,7 +98,7 @@ export mutation set_role(staff: Staff, edit _db: State, edit tx: Tx, id: Text, r
 // For someone who has left. They're signed out and can't sign in, and their rows stay.
 export mutation set_disabled(
   staff: Staff,
-  edit _db: State,
+  edit db: State,
   edit tx: Tx,
   id: Text,
   is_disabled: Bool,
@@ -94,4 +108,6 @@ export mutation set_disabled(
   } else {
     members.enable(edit tx, id, members.as_staff(staff), database)
   }
+
+  copy_disabled(edit db, id, is_disabled)
 }

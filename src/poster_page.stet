@@ -70,7 +70,7 @@ export query get(user: User, db: State, id: Text) -> PosterPage {
     id,
     details: poster.details,
     photo_version: poster.photo?.version,
-    stage: poster.stage(),
+    stage: poster.stage(db),
     seeker: account.name_of(db, poster.seeker_id),
     record: records.of_seeker(db, poster.seeker_id),
     posted_at: poster.posted_at,

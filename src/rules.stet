@@ -11,7 +11,8 @@ pub State is saved_state.Stored {
 
   fn rules(before: State, after: State, edit tx: saved_state.Tx) {
     // A new table won't compile until it's listed here.
-    State { names, posters, tips: _, tip_hiders: _, payments: _, pay_to, notices: _ } = after
+    State { names, disabled: _, posters, tips: _, tip_hiders: _, payments: _, pay_to, notices: _ } =
+      after
 
     only_own_name = names.all_changes(before.names, (member_id, _, _) => member_id == tx.user_id)
     tx.guard_rule(

@@ -53,12 +53,13 @@ pub data Poster {
   is_hidden: Bool = false,
 }
 
-// A poster's status, as the page is told it.
-pub type Stage = open | found | called_off | hidden
+// A poster's status, as the page is told it. An open one is away while its seeker is disabled.
+pub type Stage = open | away | found | called_off | hidden
 
-pub fn Poster.stage(self) -> Stage {
+pub fn Poster.stage(self, db: State) -> Stage {
   if @is_hidden { return :hidden }
   match @status {
+    :open if db.disabled.has(@seeker_id) => :away
     :open => :open
     :found(_) => :found
     :called_off => :called_off
@@ -170,6 +171,9 @@ pub type State {
   // By user id. Show these to others, and not email addresses.
   pub names: store.Table<Text, UserName, store.InMemory, NameIndexes> = store.Table(),
 
+  // The ids of disabled accounts. This is a copy, since a query of the State can't read accounts.
+  pub disabled: store.Table<Text, ()> = store.Table(),
+
   // By id, which puts the oldest first.
   pub posters: store.Table<Text, Poster, store.InMemory, PosterIndexes> = store.Table(),
   pub tips: store.Table<TipKey, Tip, store.InMemory, TipIndexes> = store.Table(),
@@ -198,7 +202,9 @@ spec fn State.has_no_gaps(self) -> Bool {
 
 pub proof fn new_state_has_no_gaps() { claim State {}.has_no_gaps() }
 
-pub fn State.count_named(self, name: Str) -> Int { @names.count_by(it => it.folded, name_key(name)) }
+pub fn State.count_named(self, name: Str) -> Int {
+  @names.count_by(it => it.folded, name_key(name))
+}
 
 // All of a poster's tips, in order of number.
 pub fn State.tips_of(self, id: Str) -> List<Tip> {

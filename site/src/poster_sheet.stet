@@ -53,6 +53,7 @@ view TrackRecord(seeker: Str, record: SeekerRecord) {
 pub view Stamp(stage: Stage) {
   match stage {
     :open => {}
+    :away => <p class="stamp muted">"Seeker away"</p>
     :found => <p class="stamp success">"Found"</p>
     :called_off => <p class="stamp muted">"Called off"</p>
     :hidden => <p class="stamp danger">"Hidden"</p>
@@ -71,6 +72,11 @@ pub view PosterButtons(poster: PosterPage) {
     if is_sure { await Server.posters.call_off(poster.id) }
   }
 
+  if poster.stage is :away {
+    <p class="alert warning">
+      "{poster.seeker} is away, so this poster takes no new tips for now."
+    </p>
+  }
   if poster.stage is :hidden {
     <p class="alert warning">"Staff have hidden this poster from other members."</p>
   }

@@ -14,6 +14,8 @@ const margin = 30
 fn x_of(depth: Int) -> Int { margin + (depth + 1) * column_width }
 fn y_of(row: Int) -> Int { margin + row * row_height }
 
+fn is_undecided(poster: PosterPage) -> Bool { poster.stage is :open | :away }
+
 pub view TrailMap(poster: PosterPage) {
   var picked: Int? = none
   live places = threads.threaded(threads.parents_of(poster.tips))
@@ -22,12 +24,12 @@ pub view TrailMap(poster: PosterPage) {
   <section id="trail-map" class="stack">
     <hgroup>
       <h2>
-        if poster.stage is :open { "The trails so far" } else { "All the trails" }
+        if is_undecided(poster) { "The trails so far" } else { "All the trails" }
       </h2>
-      if poster.stage is :open { <p>"Pick a pin to see who would share the reward."</p> }
+      if is_undecided(poster) { <p>"Pick a pin to see who would share the reward."</p> }
     </hgroup>
     <Corkboard poster={poster} places={@places} last={@last} on.pick={@picked = value}/>
-    if poster.stage is :open and @last is some(last) {
+    if is_undecided(poster) and @last is some(last) {
       <div class="row">
         <h3>"If tip {last} is the one that works"</h3>
         <button class="link end" on.click={Window.focus("tip-{last}")}>"Read tip {last}"</button>
@@ -64,7 +66,7 @@ view Corkboard(poster: PosterPage, places: [Threaded], last: Int?, on.pick: Int)
         place={place}
         is_lit={lit.has(tip.number)}
         aria-pressed={last == tip.number}
-        disabled={poster.stage is not :open or not threads.is_in_play(tip)}
+        disabled={not is_undecided(poster) or not threads.is_in_play(tip)}
         on.click={on.pick(place.number)}
       />
     }
