@@ -59,7 +59,7 @@ fn conflict_of_interest(db: State, user: User, id: Str, action: PosterAction) ->
   match action {
     :add_tip if is_tip_hider(db, user, id) =>
       "You've hidden a tip on this poster, so you can't add one."
-    :moderate_tip if count_own_tips(db, user, id) > 0 =>
+    :moderate_tip if db.has_tip_by(id, user.id) =>
       "You have a tip on this poster, so its tips are for other staff to hide or show."
     else => none
   }

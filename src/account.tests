@@ -112,6 +112,7 @@ pub fn name_as_earlier_release(id: Str, name: UserName) {
     operator = opened.operator()
     with saved_state.Store = edit opened {
       database.change(rules.no_caller(), (db, tx) => {
+        tx.skip_proof()
         tx.act_for(operator, id)
         db.names.put(id, name)
       })

@@ -60,6 +60,15 @@ export query get(user: User, db: State, id: Text) -> PosterPage {
     }
   }
 
+  // A reply always comes with its mark, if it has one.
+  claim if succeeds {
+    every i in 0..result.tips.size {
+      if result.tips[i].reply is not none {
+        db.tips.row((id, i + 1))?.is_reply_outdated() == result.tips[i].is_reply_outdated
+      }
+    }
+  }
+
   claim if succeeds and db.posters.row(id)?.status is some(:found(saved)) {
     result.find is some(shown) and is_same_find(shown, saved)
   }

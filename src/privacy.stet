@@ -127,6 +127,7 @@ pub fn hidden_tip_is_private(
   key: TipKey,
   other_lead: Lead,
   other_reply: Reply?,
+  has_reply_since_edit: Bool,
 ) -> ProofOnly<Bool> fails nothing {
   claim result
 
@@ -137,12 +138,13 @@ pub fn hidden_tip_is_private(
 
   before = ask(db, user, :poster(asked_id))
   lead = if is_retracted { none } else { some(copy other_lead) }
-  db.tips.put(key, Tip { ..tip, lead, reply: other_reply })
+  db.tips.put(key, Tip { ..tip, lead, reply: other_reply, has_reply_since_edit })
   after = ask(db, user, :poster(asked_id))
 
   // The prover has to compare the two screens a tip at a time.
   if before is :poster(was) and after is :poster(now) {
     prove was.tips.size == now.tips.size
+    prove every i in 0..was.tips.size { was.tips[i].standing == now.tips[i].standing }
     prove every i in 0..was.tips.size { identical(was.tips[i], now.tips[i]) }
   }
 

@@ -68,6 +68,12 @@ pub State is saved_state.Stored {
     )
     proved require own_replies
 
+    marked_replies = tx.keeps_rule(
+      "editing a tip marks its reply, until the seeker replies again",
+      outdated_replies_are_marked(before, after, tx.user_id),
+    )
+    proved require marked_replies
+
     fair_shares = tx.keeps_rule(
       "the shares are the reward, split along the winning trail",
       new_finds_are_fair(before, after),
@@ -100,6 +106,18 @@ pub State is saved_state.Stored {
       moderators_are_impartial(before, after, tx.user_id),
     )
     proved require impartial_staff
+
+    no_conflicts = tx.keeps_rule(
+      "nobody both hides a tip and adds one on the same poster",
+      hiders_and_tipsters_differ(before, after, tx.user_id),
+    )
+    proved require no_conflicts
+
+    present_seekers = tx.keeps_rule(
+      "a disabled seeker's poster takes no new tips",
+      new_tips_have_seekers(before, after),
+    )
+    proved require present_seekers
 
     closed_posters = tx.keeps_rule(
       "a poster that's found, called off or hidden takes no tips, replies, edits or find",
@@ -134,6 +152,8 @@ pub State is saved_state.Stored {
     // Only the tests that break rules on purpose may skip a proof (see package.stet).
     if not tx.skips_proof {
       proved require if before.has_no_gaps() { after.has_no_gaps() }
+      proved require if before.has_no_tips_by_hiders() { after.has_no_tips_by_hiders() }
+      proved require new_names_are_unique(before, after)
     }
   }
 
@@ -148,6 +168,19 @@ pub State is saved_state.Stored {
 }
 
 // In `all_changes`, a row is none before it's added, and after it's removed.
+
+spec fn new_names_are_unique(before: State, after: State) -> Bool {
+  every id: Text {
+    every other_id: Text {
+      if after.names.row(id) is some(name)
+          and before.names.row(id) != name
+          and other_id != id
+          and after.names.row(other_id) is some(other) {
+        name_key(name) != name_key(other)
+      }
+    }
+  }
+}
 
 fn new_posters_are_few(before: State, after: State) -> Bool {
   after.posters.all_new_values(
@@ -177,6 +210,13 @@ fn new_tips_are_fair(before: State, after: State, user_id: Str) -> Bool {
     (none, some(tip)) = (old_tip, new_tip) else return true
     poster = before.posters.get(id) else return false
     tip.author_id == user_id and poster.seeker_id != user_id and poster.status is :open
+  })
+}
+
+fn new_tips_have_seekers(before: State, after: State) -> Bool {
+  after.tips.all_changes(before.tips, ((id, _), was, _) => {
+    poster = before.posters.get(id) else return true
+    was is not none or not before.disabled.has(poster.seeker_id)
   })
 }
 
@@ -220,6 +260,16 @@ fn built_on_tips_hold(before: State, after: State) -> Bool {
 fn replies_are_by_seekers(before: State, after: State, user_id: Str) -> Bool {
   after.tips.all_changes(before.tips, ((id, _), was, now) => {
     now?.reply == was?.reply or before.posters.get(id)?.seeker_id == user_id
+  })
+}
+
+fn outdated_replies_are_marked(before: State, after: State, user_id: Str) -> Bool {
+  after.tips.all_changes(before.tips, ((id, _), old_tip, new_tip) => {
+    (some(was), some(now)) = (old_tip, new_tip) else return true
+    if was.reply is none or now.lead is none { return true }
+    if now.lead != was.lead { return now.is_reply_outdated() }
+    now.is_reply_outdated() == was.is_reply_outdated()
+      or before.posters.get(id)?.seeker_id == user_id
   })
 }
 
@@ -275,6 +325,17 @@ fn moderators_are_impartial(before: State, after: State, user_id: Str) -> Bool {
   })
 
   others_posters and others_tips
+}
+
+fn hiders_and_tipsters_differ(before: State, after: State, user_id: Str) -> Bool {
+  hiders_stay = after.tip_hiders.all_changes(before.tip_hiders, (_, _, now) => now is not none)
+  hiders_stay and after.tips.all_changes(before.tips, ((id, _), old_tip, new_tip) => {
+    now = new_tip else return true
+    is_hider = after.tip_hiders.has((id, user_id))
+    was = old_tip else return not is_hider
+    has_tip = after.has_tip_by(id, user_id)
+    now.is_hidden == was.is_hidden or (not has_tip and (is_hider or not now.is_hidden))
+  })
 }
 
 // These two don't use `Poster.stage` or `access.standing`, as the mutations do, or a mistake there

@@ -202,6 +202,13 @@ spec fn State.has_no_gaps(self) -> Bool {
 
 pub proof fn new_state_has_no_gaps() { claim State {}.has_no_gaps() }
 
+// Nobody has a tip on a poster where they've hidden one. rules.stet proves that this stays true.
+spec fn State.has_no_tips_by_hiders(self) -> Bool {
+  every key: TipKey {
+    if @tips.row(key) is some(tip) { @tip_hiders.row((key.0, tip.author_id)) is none }
+  }
+}
+
 pub fn State.count_named(self, name: Str) -> Int {
   @names.count_by(it => it.folded, name_key(name))
 }
@@ -224,6 +231,12 @@ pub fn State.is_built_on(self, key: TipKey) -> Bool {
   claim result == any number: Int { @tips.row((key.0, number))?.parent == key.1 }
 
   @tips.count_by(it => it.parent, key) > 0
+}
+
+pub fn State.has_tip_by(self, id: Str, author_id: Str) -> Bool {
+  claim result == any number: Int { @tips.row((id, number))?.author_id == author_id }
+
+  @tips.count_by(it => it.poster_and_author, (id, author_id)) > 0
 }
 
 pub fn State.payment_of(self, id: Str, payee_id: Str) -> Payment {

@@ -118,6 +118,7 @@ fn reword(edit db: State, number: Int) {
   _ = db.tips.update(("lamp", number), tip => {
     tip.lead = Lead { text: "Reworded" }
     tip.edited_at = Moment.epoch()
+    tip.has_reply_since_edit = false
   })
 }
 
@@ -198,12 +199,41 @@ test "only the seeker replies to a tip" {
   expect broken_rule(sample(), "bo", reply_to_bo) == "only the seeker replies to a tip"
 }
 
+fn reply_to_cy(edit db: State) {
+  change_cys_tip(edit db, tip => {
+    tip.reply = Reply {}
+    tip.has_reply_since_edit = true
+  })
+}
+
+test "editing a tip marks its reply, until the seeker replies again" {
+  rule = "editing a tip marks its reply, until the seeker replies again"
+  var replied = sample_after(reply_to_cy)
+  expect broken_rule(replied, "cy", db => reword(edit db, 2)) is none
+  expect broken_rule(replied, "cy", db => {
+    reword(edit db, 2)
+    reply_to_cy(edit db)
+  }) == rule
+
+  reword(edit replied, 2)
+  expect broken_rule(replied, "ann", reply_to_cy) is none
+  expect broken_rule(replied, "cy", reply_to_cy) == rule
+}
+
+test "a disabled seeker's poster takes no new tips" {
+  away = sample_after(db => db.disabled.put("ann", ()))
+  expect broken_rule(away, "cy", db => reword(edit db, 2)) is none
+  expect broken_rule(away, "di", db => db.tips.put(("lamp", 3), tip_by("di")))
+    == "a disabled seeker's poster takes no new tips"
+}
+
 fn hide_lamp(edit db: State) {
   change_lamp(edit db, poster => { poster.is_hidden = true })
 }
 
 fn hide_bos_tip(edit db: State) {
   _ = db.tips.update(("lamp", 1), tip => { tip.is_hidden = true })
+  db.tip_hiders.put(("lamp", "di"), ())
 }
 
 test "only staff hide a poster or a tip, or show it again" {
@@ -222,6 +252,22 @@ test "nobody hides or shows their own tips, or anything on their own posters" {
   expect broken_rule(sample(), each("ann", "bo"), :admin, hide_bos_tip) == rule
   hidden = sample_after(hide_bos_tip)
   expect broken_rule(hidden, "bo", :admin, db => db.tips.put(("lamp", 1), tip_by("bo"))) == rule
+}
+
+test "nobody both hides a tip and adds one on the same poster" {
+  rule = "nobody both hides a tip and adds one on the same poster"
+  expect broken_rule(sample(), "cy", :staff, db => {
+    hide_bos_tip(edit db)
+    db.tip_hiders.put(("lamp", "cy"), ())
+  }) == rule
+
+  expect broken_rule(sample(), "ed", :staff, hide_bos_tip) == rule  // It's recorded as Di's doing.
+
+  hidden = sample_after(hide_bos_tip)
+  expect broken_rule(hidden, "ed", :staff, db => db.tips.put(("lamp", 1), tip_by("bo"))) is none
+  expect broken_rule(hidden, "cy", :staff, db => db.tips.put(("lamp", 1), tip_by("bo"))) == rule
+  expect broken_rule(hidden, "di", db => db.tips.put(("lamp", 3), tip_by("di"))) == rule
+  expect broken_rule(hidden, "di", :admin, db => db.tip_hiders.remove(("lamp", "di"))) == rule
 }
 
 const closed_rule =

@@ -93,6 +93,15 @@ export mutation reply(
   seen: Revision,
   change: Edit<Reply>,
 ) -> Reply {
+  // The rules would let the seeker reply to words that they haven't seen.
+  claim if succeeds {
+    db.tips.row((id, seen.number)) is some(replied)
+      and replied.lead == seen.lead
+      and replied.edited_at == seen.edited_at
+      and replied.reply == result
+      and not replied.is_reply_outdated()
+  }
+
   number = seen.number
   saved = access.tip(db, user, id, number, :judge)
   if seen.lead != saved.lead or seen.edited_at != saved.edited_at {
