@@ -1,8 +1,7 @@
 # Notes
 
 ## Open questions
-The brief is silent on these. Each says what the app does today.
-
+- **Should staff who compete be able to read a tip that other staff hid?** They can, as all staff can. So one can hide a tip and another post its words. The alternative is that reading a hidden tip bars you, as hiding one does.
 
 ## Rules that always hold
 

@@ -22,12 +22,17 @@ For every trail and reward (share/trail.stet, share/split.stet, and `shares_alon
 - A trail runs from a fresh tip to the one that's marked, and each tip on it builds on the one before.
 - Each different member on it gets one share, and nobody else gets any. The shares are equal, apart from the leftover cents, which go to the last tipster. They add up to exactly the reward.
 
-From the request to the answer (`tips.add`, `finds.mark` and `poster_page.get`):
+From the request to the answer (`tips.add`, `tips.reply`, `finds.mark` and `poster_page.get`):
 - A new tip is saved as building on the tip that its author chose, and the winner is the one that the seeker chose.
-- A poster's screen is sent the saved winner and shares, and each tip's saved author and parent. Drawing them, and the names beside them, is only tested.
+- A reply is only saved if the tip is still as the request says that the seeker saw it. That the form says so truly is only tested.
+- A poster's screen is sent the saved winner and shares, each tip's saved author and parent, and each reply's mark. Drawing them, and the names beside them, is only tested.
 
 For every change that the server can make, though not for rows that another release saved (src/rules.stet):
 - The reward can't shrink once there are tips, and a tip can't be edited or retracted after someone builds on it.
+- Any edit of a tip marks its reply as coming before the edit, and only the seeker can clear that mark.
+- Nobody both hides a tip and adds one on the same poster, in either order. Whoever has a tip there can't show one either.
+- No account is given a name that has the same `name_key` as another's. That the key ignores case and spaces, and that "Admin" is reserved, is only tested.
+- A poster takes no new tips while its seeker is on the saved list of disabled accounts. Keeping that list in step with the accounts is only tested.
 - The shares that are saved are the ones above. After that they never change, and nor do the winning tip and the reward.
 - No poster or tip is deleted, and a tip keeps its author and what it builds on. A poster's tips are numbered from 1, with no gaps.
 - No account posts as another, adds a tip to its own poster, or puts up over 50 posters in a day.
@@ -52,7 +57,7 @@ For who may read what (src/privacy.stet, and claims on the queries):
 
 ## What's checked as it runs
 
-- Only staff can set someone else's name. That's checked at every change, as the proved rules on changes also are.
+- Only staff can set someone else's name. That's checked at every change, as the proved rules on changes also are, apart from the one that names differ.
 - Two proofs rest on a check that's made on every call: that a new tip builds on an earlier one, and that whoever hides something is the user that the change is made for.
 - A start checks the numbers of tips that another release saved.
 
@@ -62,9 +67,10 @@ Everything else. That includes:
 - That an allowed request succeeds and saves what was asked. src/poster_page.tests compares generated lives of a poster with a plain model of the rules.
 - That no route gives away an email address, payment details, a hidden poster's or tip's words, how a hidden search ended, or how much news you've read. Each is played twice with a different secret, and what outsiders are sent is compared.
 - People acting at once, with 128 seeds for each race, and lost replies, restarts and disk faults.
+- That the last release's data opens. test/upgrade.mjs starts the built server on some that has a shared name, replies, a hidden tip and a disabled seeker.
 - That a photo is drawn. test/photo.mjs uploads one to the built server from Chromium, and reads the screen's pixels.
 - That no query holds every poster's words in memory at once, and that the server refuses an oversized photo.
-- That visitors are kept out, the limits on tips, saves and news, the refusal of out-of-date screens, search, track records, who is told of what, and all that the page shows.
+- That visitors are kept out, the limits on tips, saves and news, the refusal of out-of-date screens, which section lists a poster, search, track records, who is told of what, and all that the page shows.
 
 ## Known limits
 
@@ -87,6 +93,6 @@ Stet's pages are experimental, and `stet doc KNOWN.pages` lists their known bugs
 For a hosting service, run `stet release --verify --target x86_64-linux-gnu` and then `stet deploy docker`, which adds a Dockerfile and out/backup. Ship everything in out/, and give it these settings. `stet doc DEPLOY BACKUPS` has the rest.
 - HOST=0.0.0.0 serves other machines, and PORT is 8080 by default. HOSTS lists the names that people call it by, separated by commas, such as notes.example.com or a router's nas.lan or nas.fritz.box. The server refuses any other, apart from an address or a local name such as localhost.
 - STET_BEHIND_PROXY=https says that a proxy in front of it handles TLS. With no proxy, as on a local network, set it to `none`. Passwords and cookies then travel unencrypted.
-- DATA is the folder that it saves in, which has to be on a disk that lasts. After the first start, set DATA_THERE=1, so that it won't start empty if that disk is missing. Back it up with `out/backup --from FOLDER --to NEW_FOLDER`, and never with cp.
+- DATA is the folder that it saves in, which has to be on a disk that lasts. After the first start, set DATA_THERE=1, so that it won't start empty if that disk is missing. Back it up with `out/backup --from FOLDER --to NEW_FOLDER`, and never with cp. Do that before an upgrade too, since an earlier release may refuse what a later one has saved.
 - ADMIN_EMAIL and ADMIN_PASSWORD add an admin. Use an address that's yours, since its mail can reset the password. If no admin can sign in, a new address adds another.
 - SMTP is the mail relay's HOST:PORT, and SMTP_LOGIN is user:password@HOST if it needs a login. MAIL_FROM is the sender's address, and SITE_URL is where a mail's links lead.

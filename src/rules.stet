@@ -149,7 +149,7 @@ pub State is saved_state.Stored {
     )
     proved require true_news
 
-    // Only the tests that break rules on purpose may skip a proof (see package.stet).
+    // These are proved, and never run. Only tests may skip a proof (see package.stet).
     if not tx.skips_proof {
       proved require if before.has_no_gaps() { after.has_no_gaps() }
       proved require if before.has_no_tips_by_hiders() { after.has_no_tips_by_hiders() }
