@@ -1,7 +1,7 @@
 # Notes
 
 ## Open questions
-- **Should staff who compete be able to read a tip that other staff hid?** They can, as all staff can. So one can hide a tip and another post its words. The alternative is that reading a hidden tip bars you, as hiding one does.
+None.
 
 ## Rules that always hold
 
@@ -17,18 +17,20 @@
 - Your news is seen only by you, and your email address only by staff.
 
 ### Tips
-- A tip is fresh, or builds on one earlier tip on the same poster. Who wrote it, when, and what it builds on never change. Once it's edited, it always says so.
-- A tip can't be edited or retracted after someone builds on it, even if that was its own author.
+- A tip is fresh, or builds on up to three different earlier tips on the same poster. Who wrote it, when, and what it builds on never change. Once it's edited, it always says so.
+- A tip can't be edited or retracted once any tip builds on it, alone or among others, even one by its own author.
 - Tips are added and edited only while the poster is open.
 - A reply is never shown beside a tip that has changed since, without the mark "Replied before this tip was edited".
 - No poster or tip is ever deleted, so a trail always leads back to its start.
 
 ### Rewards
 - The reward can't shrink once the poster has a tip, even one that has been retracted or hidden.
-- The reward is split equally among the different people on the winning trail. Several tips on it still earn one share.
-- Leftover cents go to the author of the tip that worked.
-- The shares add up to exactly the reward, and nobody off the trail gets any.
-- Once a tip is marked, the reward, the winning trail and the shares never change.
+- The winning trail is the tip that worked, the tips that the seeker credited, and all that they build on, however far back.
+- No tip on a winning trail was posted after the winner got its final words.
+- The reward is split equally among the different people on the winning trail. Several tips on it, or several ways to one, still earn one share.
+- Leftover cents go to the author of the tip that worked, even if a credited tip has a higher number.
+- The shares add up to exactly the reward, and nobody off the trail gets any. They're the ones that the seeker saw when confirming.
+- Once a tip is marked, the reward, the credits, the winning trail and the shares never change.
 - A payment is only recorded for someone who has a share. Only the seeker can say that it was sent, and only the person it's owed to can say that it arrived.
 
 ## Other rules
@@ -41,11 +43,20 @@
 - A seeker sees the trail and the shares before they confirm which tip worked.
 - A seeker can call off a search even once it has tips, and then owes nothing. The poster stays readable.
 - A seeker can edit an open poster, which then says so unless only its photo changed, and can reopen one that they called off.
-- A tip is refused once if the reward was lowered, or the tip that it builds on was edited, while it was being written.
-- Once a tip is retracted, the app never shows its words again, though the server's data files and backups may still have them. Nobody can then build on it or mark it.
+- When marking the winner, a seeker may credit up to three different tips that aren't on its own trail. One may lie behind another. Nothing is credited unless they pick it, and every member then sees "Credited by the seeker" on it.
+- A credited tip has a lower number than the winner, or was posted before the winner was last edited. Saving a tip unchanged isn't an edit. For an edit from before there were credits, the dates decide, and the same millisecond is too late.
+- A mark is refused once if a credited tip was edited after it was picked, even if the edit was undone.
+- One of the tips that a tip builds on may lie behind another. Each of their authors, apart from the writer, gets one item of news.
+- A tip's form shows who would get what if it worked.
+- A tip is refused once if the reward was lowered while it was being written, or a tip that it builds on was edited after it was chosen, even if the edit was undone. Its writer keeps their words and choices.
+- A tip that's retracted or hidden after it was chosen, to build on or to credit, stays chosen. The new tip or the mark is refused until it's taken off, or staff show it again.
+- The list shows each tip once, under the highest-numbered tip that it builds on, and names all that it builds on.
+- The map has a string from each tip to each that it builds on, and a dashed one for each credit. No string runs through another tip's pin. Picking a pin lights its whole trail, and nothing else.
+- A winning trail is listed in order of number, with the winner last. It never suggests that a tip built on one that it didn't.
+- Once a tip is retracted, the app never shows its words again, though the server's data files and backups may still have them. Nobody can then build on it, credit it or mark it.
 - A member can put up at most 50 posters in a day, which ends at midnight UTC, and add at most 20 tips to one poster.
 - An account can save at most 2,000 changes of any kind in 24 hours. It can still read and sign in after that.
-- The seeker can mark a tip in the middle of a thread. The trail ends there, and later tips earn nothing.
+- The seeker can mark a tip in the middle of a thread. The trail ends there, and the tips that build on it earn nothing.
 - Every member can see a found poster's shares, and whether each is owed, sent or received. Either side can put a sent share back to owed. Received is final.
 - A seeker's reply says that a tip is getting warm, is a dead end, or that they aren't sure. It doesn't lock the tip, or stop it from winning. Whoever can't read a hidden or retracted tip can't read its reply either.
 - Changing any part of a tip marks its reply, which is then not highlighted as warm, and the seeker gets news when the mark appears. Only a new reply clears it, even one in the same words, though the tipster only gets news of one that differs. A reply from before there were marks has one if its tip was ever edited.
@@ -55,7 +66,7 @@
 - While its seeker is disabled, an open poster leaves the board's open section, takes no new tips, and says that its seeker is away. It can still be read, and its tipsters still find it under My tips, and can edit or retract theirs. It doesn't count as called off, and enabling the seeker brings it back.
 - A hidden poster is seen only by its seeker and by staff, and takes no tips or edits. Shares that were already owed on it still are.
 - A hidden poster is left out of track records, so that staff can undo a sham find. Until it's shown again, its honest finders lose their credit too, and its seeker's unpaid shares leave their record.
-- A hidden tip is read only by staff, and not by them on their own posters. It can't be edited, retracted, replied to, built on or marked. If it's on a winning trail all the same, its author gets their share.
+- A hidden tip is read only by staff, and not by them on their own posters. It can't be edited, retracted, replied to, built on, credited or marked. If it's on a winning trail all the same, its author gets their share.
 - Staff may compete for a reward. They can't hide or show anything on their own posters, or any tip on a poster where they have one, even a retracted or hidden one.
 - Whoever hides a tip can never add one to that poster, even after showing it again or ceasing to be staff, and even if other staff had just hidden it too. The page warns them first. Showing a tip or hiding a whole poster bars nobody, and nor does a tip that was hidden before there was this rule.
 - A poster has at most one photo, which the page redraws as a JPEG of up to 1,200 pixels a side, without its location. The server refuses any other format or size. A member can have 1,000 photos, of 100 MB in all.

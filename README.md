@@ -76,6 +76,7 @@ Everything else. That includes:
 
 - One person can have several accounts, since anyone can join, and bo+1@ and bo+2@ count as different addresses. So they can take several shares, tip on their own poster, or multiply the daily limits. Thousands of tips make a poster slow to open, and tens of thousands of long posters make a search take seconds. Staff can disable such accounts, and share/joining.stet can make the board invitation only.
 - Look-alike letters can still fool people. "Bo" with a Cyrillic "о", or "AI" beside "Al", counts as a different name. Only "Admin" itself is reserved, so a member can be "Admin 2" if no admin is.
+- Staff who compete can still read a tip that other staff hid. So one could hide a tip, and another post its words.
 - Answers are compressed, so a payee who can watch a seeker's network can use their lengths to test guesses at another payee's payment details.
 
 ## Finding your way
