@@ -1,33 +1,59 @@
-// Following a tip back to where its trail began.
+// Following a tip back through all that led to it.
 
-// Returns the numbers of the tips from the start of a trail to `last`. `parents` says what each of
-// a poster's tips builds on, beginning with tip 1.
-pub fn trail_to(last: Int, parents: [Int?]) -> List<Int> {
+// Returns the numbers of the tips on the trail to `last`, in order. `parents` says what each of a
+// poster's tips builds on, beginning with tip 1.
+pub fn trail_to(last: Int, parents: [List<Int>]) -> List<Int> {
   require 1 <= last <= parents.size
 
-  // It begins with a fresh tip and ends with `last`, and each tip builds on the one before it.
+  // It has each tip once, and ends with `last`.
   claim every number in result { 1 <= number <= parents.size }
-  claim result.size > 0 and parents[result[0] - 1] is none and result[result.size - 1] == last
-  claim every i in 1..result.size { parents[result[i] - 1] == result[i - 1] }
-
-  var backwards: List<Int> = [last]
-  var number = last
-  while parents[number - 1] is some(parent) {
-    invariant backwards.size > 0
-      and backwards[0] == last
-      and backwards[backwards.size - 1] == number
-    invariant every i in 1..backwards.size { parents[backwards[i - 1] - 1] == backwards[i] }
-
-    if not (1 <= parent < number) { panic("a tip can only build on an earlier one") }
-    backwards.push(parent)
-    number = parent
+  claim result.size > 0 and result[result.size - 1] == last
+  claim every i in 0..result.size - 1 {
+    result[i] != last and every j in 0..i { result[j] < result[i] }
   }
 
-  backwards.reversed()
+  // It has all that its tips build on, and nothing else.
+  claim every number in result {
+    every parent in parents[number - 1] { result.has(parent) }
+  }
+
+  claim every number in result {
+    number == last or any later in result { later > number and parents[later - 1].has(number) }
+  }
+
+  is_on_trail = reached_from([last], parents)
+  var trail = List<Int>()
+  for number in 1..=parents.size {
+    if is_on_trail[number - 1] and number != last { trail.push(number) }
+  }
+
+  trail.push(last)
+  trail
+}
+
+// Says of each tip whether it's one of `ends`, or lies behind one. There can be billions of ways
+// back to a tip, so this goes once through the tips, newest first, and doesn't follow each way.
+fn reached_from(ends: [Int], parents: [List<Int>]) -> List<Bool> {
+  var is_reached = List.filled_by(parents.size, i => ends.has(i + 1))
+  for i in reverse 0..parents.size {
+    if not is_reached[i] { continue }
+    for parent in parents[i] {
+      if not (1 <= parent <= i) { panic("a tip can only build on earlier ones") }
+      is_reached[parent - 1] = true
+    }
+  }
+
+  is_reached
 }
 
 test "a trail leaves out side branches, other trails and what came after" {
-  parents: List<Int?> = [none, none, 1, 1, 4, 5]
+  parents: List<List<Int>> = [[], [], [1], [1], [4], [5]]
   expect trail_to(5, parents) == [1, 4, 5]
   expect trail_to(2, parents) == [2]
+}
+
+test "a trail has each tip once, however many ways lead to it" {
+  parents: List<List<Int>> = [[], [1], [1], [], [4, 2, 3], [1, 3]]
+  expect trail_to(5, parents) == [1, 2, 3, 4, 5]
+  expect trail_to(6, parents) == [1, 3, 6]
 }

@@ -104,7 +104,7 @@ pub fn wordy_board() -> State {
   details = Details { title: "Lamp shade", description: "💡".repeat(2_000), reward: 10.00 }
   (time, shares) = (Moment.epoch(), [Share { person_id: "bo", amount: 10.00 }])
   find = Find { tip: 1, shares, thanks: "", found_at: time }
-  tip = Tip { author_id: "bo", parent: none, lead: Lead { text: "A lead" }, posted_at: time }
+  tip = Tip { author_id: "bo", parents: [], lead: Lead { text: "A lead" }, posted_at: time }
 
   var db = State {}
   for number in 0..1_000 {

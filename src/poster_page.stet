@@ -10,7 +10,7 @@ import ./state { Find, Payment, Poster, Stage, State }
 
 pub data ShownTip {
   key number: Int,
-  parent: Int?,
+  parents: List<Int>,
   author_id: Text,
   author: Text,
   lead: Lead?,
@@ -55,7 +55,7 @@ export query get(user: User, db: State, id: Text) -> PosterPage {
     every i in 0..result.tips.size {
       db.tips.row((id, i + 1)) is some(saved)
         and result.tips[i].number == i + 1
-        and result.tips[i].parent == saved.parent
+        and result.tips[i].parents == saved.parents
         and result.tips[i].author_id == saved.author_id
     }
   }
@@ -109,7 +109,7 @@ fn shown_tip(db: State, user: User, poster: Poster, id: Str, number: Int) -> Sho
   may_read = access.may_read_tip(user, poster, tip)
   ShownTip {
     number,
-    parent: tip.parent,
+    parents: tip.parents,
     author_id: tip.author_id,
     author: account.name_of(db, tip.author_id),
     lead: if may_read { tip.lead } else { none },

@@ -40,7 +40,7 @@ type Steps = List<Step> where it.size <= 16
 
 data ModelTip {
   author: Person,
-  parent: Int?,
+  parents: List<Int>,
   lead: Lead?,
   is_edited: Bool = false,
   replied_to: Lead? = none,  // What the tip said at the last reply. No two leads are the same.
@@ -75,7 +75,7 @@ fn Model.allows(self, who: Person, action: Action) -> Bool {
   is_open = @winner is none and not @is_called_off and not @is_hidden
   tip = @tips.get(number - 1)
   is_usable = is_open and tip?.lead is not none and tip?.is_hidden == false
-  is_locked = @tips.any(other => other.parent == number)
+  is_locked = @tips.any(other => other.parents.has(number))
   may_compete = who != :ann and not @tip_hiders.has(who) and not @is_seeker_disabled
   match action {
     :tip => is_open and may_compete
@@ -93,8 +93,8 @@ fn Model.allows(self, who: Person, action: Action) -> Bool {
 fn Model.apply(edit self, who: Person, action: Action, lead: Lead) {
   number = @number_for(action)
   match action {
-    :tip => @tips.push(ModelTip { author: who, parent: none, lead })
-    :build_on(_) => @tips.push(ModelTip { author: who, parent: number, lead })
+    :tip => @tips.push(ModelTip { author: who, parents: [], lead })
+    :build_on(_) => @tips.push(ModelTip { author: who, parents: [number], lead })
     :reword(_) => @tips[number - 1] = ModelTip { ..@tips[number - 1], lead, is_edited: true }
     :retract(_) => @tips[number - 1].lead = none
     :reply(_) => @tips[number - 1].replied_to = @tips[number - 1].lead
@@ -111,15 +111,15 @@ fn Model.apply(edit self, who: Person, action: Action, lead: Lead) {
   }
 }
 
+// A tip and all that it builds on, once for each way that leads there.
+fn Model.trail(self, number: Int) -> List<Int> {
+  @tips[number - 1].parents.flat_map(parent => @trail(parent)) + [number]
+}
+
 // Each payee's name and cents, in order of name.
 fn Model.shares(self) -> List<Text> {
   winner = @winner else return []
-  var people = Set<Person>(), next = @winner
-  while next is some(number) {
-    _ = people.add(@tips[number - 1].author)
-    next = @tips[number - 1].parent
-  }
-
+  people = Set.of(@trail(winner).map(number => @tips[number - 1].author))
   shares = Person.all.filter(person => people.has(person)).map(person => {
     leftover = if person == @tips[winner - 1].author { @reward.units % people.size } else { 0 }
     Text("{person.name} {@reward.units / people.size + leftover}")
@@ -187,7 +187,7 @@ fn expect_page(member: TestClient, who: Person, id: Str, model: Model) {
     tip = model.tips[i]
     expect shown.number == i + 1
       and shown.author.lower_ascii() == tip.author.name
-      and shown.parent == tip.parent
+      and shown.parents == tip.parents
     expect shown.lead == if tip.is_hidden and not who.is_staff() { none } else { tip.lead }
     expect (shown.edited_at is not none) == tip.is_edited
     expect (shown.reply is not none) == (tip.replied_to is not none and shown.lead is not none)

@@ -226,17 +226,16 @@ fn new_tips_are_numbered(before: State, after: State) -> Bool {
   })
 }
 
-// Nothing is deleted, a tip keeps its author and its place, and a new one builds on an earlier one.
+// Nothing is deleted, a tip keeps its author and its place, and a new one builds on earlier ones.
 fn trails_stay_whole(before: State, after: State) -> Bool {
   posters_stay = after.posters.all_changes(before.posters, (_, _, poster) => poster is not none)
   tips_stay = after.tips.all_changes(before.tips, ((id, number), old_tip, new_tip) => {
     tip = new_tip else return false
     if old_tip is some(was) {
-      return tip.author_id == was.author_id and tip.parent == was.parent
+      return tip.author_id == was.author_id and tip.parents == was.parents
     }
 
-    parent = tip.parent else return true
-    parent < number and after.tips.has((id, parent))
+    tip.parents.all(parent => parent < number and after.tips.has((id, parent)))
   })
 
   posters_stay and tips_stay
@@ -373,8 +372,8 @@ fn is_only_moderated(old_tip: Tip?, new_tip: Tip?) -> Bool {
 fn only_tips_in_play_are_used(before: State, after: State) -> Bool {
   changed_or_built_on = after.tips.all_changes(before.tips, ((id, _), was, now) => {
     if was is not none { return is_in_play(was) or is_only_moderated(was, now) }
-    parent = now?.parent else return true
-    is_in_play(after.tips.get((id, parent)))
+    added = now else return true
+    added.parents.all(parent => is_in_play(after.tips.get((id, parent))))
   })
 
   marked = after.posters.all_changes(before.posters, (id, was, now) => {

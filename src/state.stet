@@ -95,14 +95,45 @@ pub type TipKey = (Text, Int)
 
 pub data Tip {
   author_id: Text,
-  parent: Int?,  // The number of the tip that it builds on.
-  lead: Lead?,   // This is none once it has been retracted.
+  parents: List<Int>,  // The numbers of the tips that it builds on.
+  lead: Lead?,         // This is none once it has been retracted.
   reply: Reply? = none,
   posted_at: Moment,
   edited_at: Moment? = none,
   has_reply_since_edit: Bool = false,  // An earlier release didn't save this, so its rows say no.
   is_hidden: Bool = false,
 }
+
+pub Tip is store.Row {
+  version = 2
+
+  fn upgrade(take old: TipV1) -> Tip {
+    Tip {
+      author_id: old.author_id,
+      parents: if old.parent is some(parent) { [parent] } else { [] },
+      lead: old.lead,
+      reply: old.reply,
+      posted_at: old.posted_at,
+      edited_at: old.edited_at,
+      has_reply_since_edit: old.has_reply_since_edit,
+      is_hidden: old.is_hidden,
+    }
+  }
+}
+
+// A tip as it was saved while it could only build on one other.
+data TipV1 {
+  author_id: Text,
+  parent: Int?,
+  lead: Lead?,
+  reply: Reply? = none,
+  posted_at: Moment,
+  edited_at: Moment? = none,
+  has_reply_since_edit: Bool = false,
+  is_hidden: Bool = false,
+}
+
+pub TipV1 is store.Row
 
 // Whether the seeker's reply may be about something that the tip no longer says.
 pub fn Tip.is_reply_outdated(self) -> Bool {
@@ -114,7 +145,7 @@ pub fn shares_along(tips: [Tip], last: Int, reward: Reward) -> List<Share> {
   require 1 <= last <= tips.size
 
   // A rule and a mutation both call this, so only these claims would notice a mistake in it.
-  spec trail = trail_to(last, tips.map(tip => tip.parent))
+  spec trail = trail_to(last, tips.map(tip => tip.parents))
   claim every step in trail {
     any share in result { share.person_id == tips[step - 1].author_id }
   }
@@ -137,7 +168,7 @@ pub fn shares_along(tips: [Tip], last: Int, reward: Reward) -> List<Share> {
     }
   }
 
-  numbers = trail_to(last, tips.map(tip => tip.parent))
+  numbers = trail_to(last, tips.map(tip => tip.parents))
   split(reward, numbers.map(number => tips[number - 1].author_id))
 }
 
@@ -145,7 +176,7 @@ pub data TipIndexes { parent: store.Index<TipKey>, poster_and_author: store.Inde
 
 pub TipIndexes is store.Indexes<TipKey, Tip> {
   fn add_keys(edit self, key: TipKey, tip: Tip) {
-    if tip.parent is some(parent) { @parent.add((key.0, parent)) }
+    for parent in tip.parents { @parent.add((key.0, parent)) }
     @poster_and_author.add((key.0, tip.author_id))
   }
 }
@@ -228,7 +259,9 @@ pub fn State.numbered_tip(self, id: Str, number: Int) -> Tip {
 
 pub fn State.is_built_on(self, key: TipKey) -> Bool {
   // A rule and the mutations both call this, so only this claim would notice a wrong index.
-  claim result == any number: Int { @tips.row((key.0, number))?.parent == key.1 }
+  claim result == any number: Int {
+    @tips.row((key.0, number)) is some(tip) and tip.parents.has(key.1)
+  }
 
   @tips.count_by(it => it.parent, key) > 0
 }

@@ -6,8 +6,8 @@ fn lamp_poster() -> Poster {
   Poster { seeker_id: "ann", details, posted_at: Moment.epoch() }
 }
 
-fn tip_by(author_id: Str, parent: Int? = none) -> Tip {
-  Tip { author_id, parent, lead: Lead { text: "A lead" }, posted_at: Moment.epoch() }
+fn tip_by(author_id: Str, parents: List<Int> = []) -> Tip {
+  Tip { author_id, parents, lead: Lead { text: "A lead" }, posted_at: Moment.epoch() }
 }
 
 // Ann wants a lamp shade. Bo has given a tip, and Cy has built on it.
@@ -15,7 +15,7 @@ fn sample() -> State {
   var db = State {}
   db.posters.insert("lamp", lamp_poster())
   db.tips.insert(("lamp", 1), tip_by("bo"))
-  db.tips.insert(("lamp", 2), tip_by("cy", parent: 1))
+  db.tips.insert(("lamp", 2), tip_by("cy", parents: [1]))
   db
 }
 
@@ -89,7 +89,7 @@ test "the reward can't shrink once there are tips" {
 
 test "a tip is added in one's own name, to someone else's open poster" {
   rule = "a tip is added in one's own name, to someone else's open poster"
-  expect broken_rule(sample(), "di", db => db.tips.put(("lamp", 3), tip_by("di", 2))) is none
+  expect broken_rule(sample(), "di", db => db.tips.put(("lamp", 3), tip_by("di", [2]))) is none
   expect broken_rule(sample(), "di", db => db.tips.put(("lamp", 3), tip_by("bo"))) == rule
   expect broken_rule(sample(), "ann", db => db.tips.put(("lamp", 3), tip_by("ann"))) == rule
   expect broken_rule(sample(), "di", db => db.tips.put(("vase", 1), tip_by("di"))) == rule
@@ -110,7 +110,8 @@ test "a trail always leads back to its start" {
   expect broken_rule(sample(), "cy", db => db.tips.put(("lamp", 2), tip_by("cy"))) == rule
   expect broken_rule(sample(), "cy", db => db.tips.put(("lamp", 1), tip_by("cy"))) == rule
   for parent in [0, 3] {
-    expect broken_rule(sample(), "di", db => db.tips.put(("lamp", 3), tip_by("di", parent))) == rule
+    expect broken_rule(sample(), "di", db => db.tips.put(("lamp", 3), tip_by("di", [parent])))
+      == rule
   }
 }
 
@@ -155,7 +156,7 @@ test "the shares are the reward, split along the winning trail" {
 }
 
 test "someone with two tips on the winning trail isn't paid twice" {
-  db = sample_after(it => it.tips.insert(("lamp", 3), tip_by("bo", parent: 2)))
+  db = sample_after(it => it.tips.insert(("lamp", 3), tip_by("bo", parents: [2])))
   shares = shares_along(db.tips_of("lamp"), 3, 10.01)
   expect shares.map(share => "{share.person_id} {share.amount}") == ["bo 5.01", "cy 5.00"]
 }
@@ -324,7 +325,7 @@ test "a tip that's retracted or hidden isn't changed, built on or marked" {
   expect broken_rule(before, "cy", db => reword(edit db, 2)) == rule
   expect broken_rule(before, "ann", db => change_cys_tip(edit db, tip => { tip.reply = Reply {} }))
     == rule
-  expect broken_rule(before, "di", db => db.tips.put(("lamp", 3), tip_by("di", 2))) == rule
+  expect broken_rule(before, "di", db => db.tips.put(("lamp", 3), tip_by("di", [2]))) == rule
   expect broken_rule(before, "ann", settle_fairly) == rule
 }
 
@@ -349,10 +350,10 @@ test "nobody changes a tip's date, or edits it without its saying so" {
   (edited, who) = (sample_after(db => reword(edit db, 2)), each("cy", "di"))
   expect broken_rule(edited, who, db => change_cys_tip(edit db, it => { it.edited_at = none }))
     == dates_rule
-  redated = Tip { ..tip_by("cy", 1), posted_at: wrong_time() }
+  redated = Tip { ..tip_by("cy", [1]), posted_at: wrong_time() }
   expect broken_rule(sample(), who, db => db.tips.put(("lamp", 2), redated)) == dates_rule
   expect broken_rule(sample(), "cy", db => db.tips.put(("lamp", 3), redated)) == dates_rule
-  unmarked = Tip { ..tip_by("cy", 1), lead: Lead { text: "Reworded" } }
+  unmarked = Tip { ..tip_by("cy", [1]), lead: Lead { text: "Reworded" } }
   expect broken_rule(sample(), "cy", db => db.tips.put(("lamp", 2), unmarked)) == dates_rule
 }
 

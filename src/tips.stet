@@ -25,7 +25,7 @@ export mutation add(
   // The rules would let it build on any earlier tip or none, which changes who is paid.
   claim if succeeds {
     db.tips.row((id, result)) is some(added)
-      and added.parent == building_on.value?.number
+      and added.parents == if building_on.value is some(quote) { [quote.number] } else { [] }
       and added.lead == lead
   }
 
@@ -49,7 +49,8 @@ export mutation add(
     news.tell(edit db, edit tx, earlier.author_id, id, :built_on(number))
   }
 
-  db.tips.insert((id, number), Tip { author_id: user.id, parent, lead, posted_at: tx.now })
+  parents: List<Int> = if parent is some(only) { [only] } else { [] }
+  db.tips.insert((id, number), Tip { author_id: user.id, parents, lead, posted_at: tx.now })
   news.tell(edit db, edit tx, poster.seeker_id, id, :tipped(number))
   number
 }

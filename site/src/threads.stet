@@ -4,21 +4,25 @@ import ../../share/split { split }
 import ../../share/trail { trail_to }
 import ../../src/poster_page { PosterPage, ShownShare, ShownTip }
 
-// `depth` is how many tips lead up to this one. The rows are those of the map, where the poster
-// itself is in row 0.
-pub data Threaded { key number: Int, depth: Int, row: Int, parent_row: Int }
+// A tip is listed `under` the highest-numbered one that it builds on, or under 0 if it's fresh, and
+// `depth` is how many tips it's listed under in all. The rows are those of the map, where the
+// poster itself is in row 0.
+pub data Threaded { key number: Int, under: Int, depth: Int, row: Int, parent_row: Int }
 
-// Puts each tip just ahead of all that has grown from it, with older branches first. The first tip
-// that builds on another stays in its row, and each later branch begins a new one.
-pub fn threaded(parents: [Int?]) -> List<Threaded> {
-  var places = List<Threaded>(), rows = List.filled(parents.size, 0), row = 0
-  for numbers in List.filled_by(parents.size, i => trail_to(i + 1, parents)).sorted() {
-    depth = numbers.size - 1
-    number = numbers[depth]
+// Puts each tip just ahead of all that's listed under it, with older branches first. The first tip
+// under another stays in its row, and each later branch begins a new one.
+pub fn threaded(parents: [List<Int>]) -> List<Threaded> {
+  var branches = List.filled(parents.size + 1, List<Int>())
+  for i, numbers in parents { branches[numbers.max() else 0].push(i + 1) }
+
+  var places = List<Threaded>(), rows = List.filled(parents.size + 1, 0), row = 0
+  var waiting = branches[0].reversed().map(number => (number, 0))
+  while waiting.pop() is some((number, depth)) {
     if places.last() is some(previous) and depth <= previous.depth { row += 1 }
-    rows[number - 1] = row
-    parent_row = if parents[number - 1] is some(parent) { rows[parent - 1] } else { 0 }
-    places.push(Threaded { number, depth, row, parent_row })
+    rows[number] = row
+    under = parents[number - 1].max() else 0
+    places.push(Threaded { number, under, depth, row, parent_row: rows[under] })
+    for branch in reverse branches[number] { waiting.push((branch, depth + 1)) }
   }
 
   places
@@ -33,7 +37,7 @@ pub fn tip_to_preview(tips: [ShownTip], places: [Threaded], picked: Int?) -> Int
   candidates.max_by(place => (picked == place.number, place.depth, place.number))?.number
 }
 
-pub fn parents_of(tips: [ShownTip]) -> List<Int?> { tips.map(tip => tip.parent) }
+pub fn parents_of(tips: [ShownTip]) -> List<List<Int>> { tips.map(tip => tip.parents) }
 
 // The tips from the start of a trail to tip `last`.
 pub fn trail(tips: [ShownTip], last: Int) -> List<ShownTip> {
@@ -51,11 +55,16 @@ pub fn shares_if_marked(poster: PosterPage, last: Int) -> List<ShownShare> {
 }
 
 test "a late tip is listed under the one that it builds on" {
-  places = threaded([none, none, 1, 1, 3]).map(it => (it.number, it.depth))
+  places = threaded([[], [], [1], [1], [3]]).map(it => (it.number, it.depth))
   expect places == [(1, 0), (3, 1), (5, 2), (4, 1), (2, 0)]
 }
 
+test "a tip that joins trails is listed once, under the highest-numbered tip that it builds on" {
+  places = threaded([[], [1], [1], [], [2, 4, 3], [1, 3]]).map(it => (it.number, it.depth))
+  expect places == [(1, 0), (2, 1), (3, 1), (6, 2), (4, 0), (5, 1)]
+}
+
 test "each branch has a row of its own, and starts from its parent's" {
-  places = threaded([none, none, 1, 1, 2, 2]).map(it => (it.number, it.parent_row, it.row))
+  places = threaded([[], [], [1], [1], [2], [2]]).map(it => (it.number, it.parent_row, it.row))
   expect places == [(1, 0, 0), (3, 0, 0), (4, 0, 1), (2, 0, 2), (5, 2, 2), (6, 2, 3)]
 }

@@ -3,6 +3,7 @@ import calls
 import icons { Icon }
 import widgets/dialog
 import widgets/relative_time { RelativeTime }
+import ../../share/tip_names { tip_names }
 import ../../src/moderation
 import ../../src/poster_page { PosterPage, ShownTip }
 import ../../src/tips { Quote }
@@ -41,7 +42,7 @@ view TipHeader(tip: ShownTip) {
     <span class="pin">{tip.number}</span>
     <strong>{tip.author}</strong>
     <span class="small-print">
-      if tip.parent is some(parent) { "builds on tip {parent} · " }
+      if not tip.parents.is_empty() { "builds on {tip_names(tip.parents)} · " }
       <RelativeTime at={tip.posted_at} is_past/>
       if tip.edited_at is not none { " · edited" }
     </span>
