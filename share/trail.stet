@@ -1,5 +1,21 @@
 // Following a tip back through all that led to it.
 
+// How many tips one can build on.
+pub const max_parents = 3
+
+pub fn are_different(numbers: [Int]) -> Bool {
+  // A rule and a mutation both call this, so only this claim would notice a mistake in it.
+  claim result == every i in 0..numbers.size {
+    every j in 0..i { numbers[i] != numbers[j] }
+  }
+
+  for i, number in numbers {
+    if numbers[..i].has(number) { return false }
+  }
+
+  true
+}
+
 // Returns the numbers of the tips on the trail to `last`, in order. `parents` says what each of a
 // poster's tips builds on, beginning with tip 1.
 pub fn trail_to(last: Int, parents: [List<Int>]) -> List<Int> {

@@ -165,6 +165,13 @@ pub fn tip(db: State, user: User, id: Str, number: Int, action: TipAction) -> Ti
   saved
 }
 
+// The same for a request that's about several tips, whose refusal has to say which.
+pub fn one_of_tips(db: State, user: User, id: Str, number: Int, action: TipAction) -> Tip {
+  tip(db, user, id, number, action) catch calls.CallError(refused) {
+    fail calls.CallError { ..refused, message: "Tip {number} can't be chosen. {refused.message}" }
+  }
+}
+
 pub fn count_own_tips(db: State, user: User, id: Str) -> Int {
   db.tips.count_by(it => it.poster_and_author, (id, user.id))
 }

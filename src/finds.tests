@@ -27,12 +27,29 @@ pub fn lamp_hunt() -> Hunt {
   (id, bo, cy, di, ed) =
     (posted(ann, reward: 20.00), joined("bo"), joined("cy"), joined("di"), joined("ed"))
   add_tip(cy, id, "Try the market")
-  add_tip(bo, id, "On Sundays", on: 1)
-  add_tip(ed, id, "Or the other market", on: 1)
+  add_tip(bo, id, "On Sundays", on: [1])
+  add_tip(ed, id, "Or the other market", on: [1])
   add_tip(ed, id, "Ask a glazier")
-  add_tip(di, id, "Near the gate", on: 2)
-  add_tip(bo, id, "It's stall 4", on: 5)
-  add_tip(ed, id, "Me too", on: 6)
+  add_tip(di, id, "Near the gate", on: [2])
+  add_tip(bo, id, "It's stall 4", on: [5])
+  add_tip(ed, id, "Me too", on: [6])
+  Hunt { id, ann, bo, cy, di, ed }
+}
+
+// Ann offers $10.03, and gets these tips.
+//
+//     1 Bo, fresh    3 Di, on 1     5 Ed, on 2, 3 and 4
+//     2 Cy, on 1     4 Cy, fresh    6 Flo, on 1 and 3
+pub fn joined_hunt() -> Hunt {
+  ann = joined("ann")
+  (id, bo, cy, di, ed) =
+    (posted(ann, reward: 10.03), joined("bo"), joined("cy"), joined("di"), joined("ed"))
+  add_tip(bo, id, "It's a Luxo")
+  add_tip(cy, id, "The L-1", on: [1])
+  add_tip(di, id, "From 1962", on: [1])
+  add_tip(cy, id, "Try Harlow's")
+  add_tip(ed, id, "Harlow's has one", on: [2, 3, 4])
+  add_tip(joined("flo"), id, "Or 1963", on: [1, 3])
   Hunt { id, ann, bo, cy, di, ed }
 }
 
@@ -55,6 +72,14 @@ test "the reward goes to the different people on the trail, and to nobody else" 
     Hunt { id, ann, ed, .. } = lamp_hunt()
     mark_tip(ann, id, 6)
     expect shares_of(ed, id) == ["cy 6.66", "bo 6.68", "di 6.66"]
+  })
+}
+
+test "trails that join pay each person once, however many ways lead to them" with scenarios {
+  play(() => {
+    Hunt { id, ann, .. } = joined_hunt()
+    mark_tip(ann, id, 5)
+    expect shares_of(ann, id) == ["bo 2.50", "cy 2.50", "di 2.50", "ed 2.53"]
   })
 }
 
@@ -206,7 +231,7 @@ test "two people who have the same name get a share each" with scenarios, test_t
 
     id = posted(ann, reward: 10.01)
     add_tip(bo, id)
-    add_tip(other, id, on: 1)
+    add_tip(other, id, on: [1])
     tab = ann.open_tab("/posters/{id}")
     expect tab.texts(css(".shares strong")) == ["$5.00", "$5.01"]
     mark_tip(ann, id, 2)

@@ -16,7 +16,7 @@ import ./pay_to
 import ./people { invited }
 import ./photos { set_photo }
 import ./posters { page_of, posted }
-import ./tips { Quote, add_tip, edit_tip, quote, reply_to_tip, retract_tip }
+import ./tips { Quote, Revision, add_tip, edit_tip, quote, reply_to_tip, retract_tip }
 
 test "a hidden tip isn't sent to members, but keeps its place and its share"
     with scenarios, test_tabs {
@@ -26,7 +26,7 @@ test "a hidden tip isn't sent to members, but keeps its place and its share"
     office.click("Hide tip 5")
     office.click("Hide it")
     expect office.is_visible("Near the gate") and page_of(bo, id).tips[4].lead is none
-    expect add_tip(bo, id, on: 5) fails e and e.message == "Staff have hidden that tip."
+    expect add_tip(bo, id, on: [5]) fails e and e.message == "Staff have hidden that tip."
     expect mark_tip(ann, id, 5) fails e and e.message == "Staff have hidden that tip."
 
     mark_tip(ann, id, 6)
@@ -150,7 +150,7 @@ test "whoever has hidden a tip on a poster can never add one there" with scenari
     kill()
     start([])
     expect add_tip(sam, id) fails e and e.message == has_hidden
-    expect add_tip(sam, id, on: 1) fails e and e.message == has_hidden
+    expect add_tip(sam, id, on: [1]) fails e and e.message == has_hidden
     add_tip(sam, posted(ann))
   })
 }
@@ -173,7 +173,7 @@ test "of hiding a tip and adding one at the same moment, just one is saved" (see
     (id, admin) = (posted(joined("ann")), signed_in("admin"))
     add_tip(joined("bo"), id)
     hiding = Server.moderation.set_tip_hidden(id, 1, true)
-    tipping = Server.tips.add(id, 10.00, Seen.of(none), Lead { text: "A lead" })
+    tipping = Server.tips.add(id, 10.00, [], Lead { text: "A lead" })
     accepted = race(seed, [admin.new_call(hiding), admin.new_call(tipping)])
     saved = page_of(admin, id).tips
     expect accepted[0] != accepted[1]
@@ -204,7 +204,7 @@ test "the page warns staff before they hide a tip, and then doesn't offer to add
 
 fn tip_on_both(tipster: TestClient, ids: (Text, Text), text: TipText) -> scenarios.Reply {
   add_tip(tipster, ids.0, text)
-  tipster.post_call(Server.tips.add(ids.1, 10.00, Seen.of(none), Lead { text }))
+  tipster.post_call(Server.tips.add(ids.1, 10.00, [], Lead { text }))
 }
 
 test "a member can't tell what a hidden tip says, even by searching or guessing" with scenarios {
@@ -228,7 +228,8 @@ test "a member can't tell what a hidden tip says, even by searching or guessing"
     quote = Quote { number: 1, lead: guess }
     _ = bo.post_call(Server.board.list(Search { words: "market" }))
     _ = bo.post_call(Server.finds.mark(bos, Seen.of(Choice { tip: quote, reward: 10.00 }), ""))
-    _ = bo.post_call(Server.tips.add(dis, 10.00, Seen.of(some(quote)), guess))
+    revision = Revision { number: 1, lead: guess, edited_at: none }
+    _ = bo.post_call(Server.tips.add(dis, 10.00, [revision], guess))
     _ = bo.post_call(Server.tips.update(dis, 1, Edit.of(guess, guess)))
     _ = bo.post_call(Server.tips.retract(dis, Seen.of(quote)))
   })
@@ -248,7 +249,7 @@ test "a member can't tell what a hidden poster says, even if it owes them" with 
     )
 
     // Bo doesn't use `add_tip`, which would read the poster while he still may.
-    _ = bo.send(Server.tips.add(id, 10.00, Seen.of(none), Lead { text: "A lead" }))
+    _ = bo.send(Server.tips.add(id, 10.00, [], Lead { text: "A lead" }))
     set_photo(ann, id)
     mark_tip(ann, id, 1)
     admin.send(Server.moderation.set_poster_hidden(id, true))

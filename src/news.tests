@@ -21,7 +21,7 @@ pub fn headlines(member: TestClient) -> List<Text> {
 test "each member hears once of what concerns them, newest first" with scenarios, test_tabs {
   play(() => {
     Hunt { id, ann, bo, ed, .. } = lamp_hunt()
-    add_tip(ed, id, on: 4)
+    add_tip(ed, id, on: [4])
     reply_to_tip(ann, id, 4, Reply { verdict: :dead_end })
     set_reward(ann, id, 25.00)
     mark_tip(ann, id, 6)

@@ -10,7 +10,7 @@ import ./main { play }
 import ./moderation
 import ./people { id_of, invited }
 import ./posters { page_of, posted }
-import ./tips { Quote, replying }
+import ./tips { Quote, replying, revisions }
 
 // Ann is the seeker.
 type Person = ann | bo | cy | staff | admin
@@ -20,9 +20,12 @@ fn Person.is_staff(self) -> Bool { self is :staff | :admin }
 // One of the tips so far, counting back from the newest.
 type Pick = Int where 0 <= it <= 3
 
+type Picks = List<Pick> where it.size <= 4
+
 type Action =
   | tip
   | build_on(Pick)
+  | join(Picks)
   | reword(Pick)
   | retract(Pick)
   | reply(Pick)
@@ -69,6 +72,14 @@ fn Model.number_for(self, action: Action) -> Int {
   }
 }
 
+fn Model.numbers_for(self, picks: Picks) -> List<Int> {
+  picks.map(pick => @number_for(:build_on(pick)))
+}
+
+fn are_up_to_three(numbers: [Int]) -> Bool {
+  numbers.size <= 3 and Set.of(numbers).size == numbers.size
+}
+
 fn Model.allows(self, who: Person, action: Action) -> Bool {
   if who == :ann and @is_seeker_disabled { return false }
   number = @number_for(action)
@@ -80,6 +91,9 @@ fn Model.allows(self, who: Person, action: Action) -> Bool {
   match action {
     :tip => is_open and may_compete
     :build_on(_) => is_usable and may_compete
+    :join(picks) => @allows(who, :tip)
+      and are_up_to_three(@numbers_for(picks))
+      and picks.all(pick => @allows(who, :build_on(pick)))
     :reword(_) | :retract(_) => is_usable and tip?.author == who and not is_locked
     :reply(_) | :mark(_) => is_usable and who == :ann
     :toggle_tip(_) => who.is_staff() and @tips.all(other => other.author != who)
@@ -95,6 +109,7 @@ fn Model.apply(edit self, who: Person, action: Action, lead: Lead) {
   match action {
     :tip => @tips.push(ModelTip { author: who, parents: [], lead })
     :build_on(_) => @tips.push(ModelTip { author: who, parents: [number], lead })
+    :join(picks) => @tips.push(ModelTip { author: who, parents: @numbers_for(picks), lead })
     :reword(_) => @tips[number - 1] = ModelTip { ..@tips[number - 1], lead, is_edited: true }
     :retract(_) => @tips[number - 1].lead = none
     :reply(_) => @tips[number - 1].replied_to = @tips[number - 1].lead
@@ -130,23 +145,28 @@ fn Model.shares(self) -> List<Text> {
 
 // Sends the action as a screen that's up to date would.
 fn send(members: [TestClient], who: Person, id: Str, model: Model, action: Action, lead: Lead) {
-  member = members[Int(who)]
+  (member, staff) = (members[Int(who)], members[Int(Person.staff)])
   (number, reward) = (model.number_for(action), model.reward)
   tip = model.tips.get(number - 1)
   quote = Quote { number, lead: tip?.lead }
   match action {
-    :tip => _ = member.send(Server.tips.add(id, reward, Seen.of(none), lead))
-    :build_on(_) => _ = member.send(Server.tips.add(id, reward, Seen.of(some(quote)), lead))
+    :tip => _ = member.send(Server.tips.add(id, reward, [], lead))
+    :build_on(_) =>
+      _ = member.send(Server.tips.add(id, reward, revisions(staff, id, [number]), lead))
+    :join(picks) => {
+      building_on = revisions(staff, id, model.numbers_for(picks))
+      _ = member.send(Server.tips.add(id, reward, building_on, lead))
+    }
     :reword(_) =>
       _ = member.send(Server.tips.update(id, number, Edit.of(quote.lead else lead, lead)))
     :retract(_) => member.send(Server.tips.retract(id, Seen.of(quote)))
-    :reply(_) => _ = member.send(replying(members[Int(Person.staff)], id, number))
+    :reply(_) => _ = member.send(replying(staff, id, number))
     :mark(_) => member.send(Server.finds.mark(id, Seen.of(Choice { tip: quote, reward }), ""))
     :toggle_tip(_) =>
       member.send(Server.moderation.set_tip_hidden(id, number, tip?.is_hidden == false))
     :toggle_poster => member.send(Server.moderation.set_poster_hidden(id, not model.is_hidden))
     :toggle_seeker => {
-      ann_id = id_of(members[Int(Person.staff)], "ann")
+      ann_id = id_of(staff, "ann")
       member.send(Server.people.set_disabled(ann_id, not model.is_seeker_disabled))
     }
     :set_reward(wanted) => {

@@ -50,6 +50,12 @@ pub State is saved_state.Stored {
       tx.keeps_rule("a trail always leads back to its start", trails_stay_whole(before, after))
     proved require whole_trails
 
+    few_parents = tx.keeps_rule(
+      "a tip builds on up to three different tips",
+      new_tips_have_few_parents(before, after),
+    )
+    proved require few_parents
+
     own_tips = tx.keeps_rule(
       "only its author edits a tip, while the poster is open",
       edits_are_by_authors(before, after, tx.user_id),
@@ -239,6 +245,13 @@ fn trails_stay_whole(before: State, after: State) -> Bool {
   })
 
   posters_stay and tips_stay
+}
+
+fn new_tips_have_few_parents(before: State, after: State) -> Bool {
+  after.tips.all_changes(before.tips, (_, old_tip, new_tip) => {
+    (none, some(tip)) = (old_tip, new_tip) else return true
+    tip.parents.size <= max_parents and are_different(tip.parents)
+  })
 }
 
 fn edits_are_by_authors(before: State, after: State, user_id: Str) -> Bool {

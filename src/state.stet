@@ -14,7 +14,7 @@ import ../share/details { Details }
 import ../share/lead { Lead, Note, Reply }
 import ../share/money { Reward, Usd }
 import ../share/split { Share, split }
-import ../share/trail { trail_to }
+import ../share/trail { are_different, max_parents, trail_to }
 import ./roles { Role }
 
 // A form shows the message that follows each `where`.

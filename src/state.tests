@@ -112,6 +112,19 @@ test "a trail always leads back to its start" {
   for parent in [0, 3] {
     expect broken_rule(sample(), "di", db => db.tips.put(("lamp", 3), tip_by("di", [parent])))
       == rule
+    expect broken_rule(sample(), "di", db => db.tips.put(("lamp", 3), tip_by("di", [1, parent])))
+      == rule
+  }
+}
+
+test "a tip builds on up to three different tips" {
+  var four = sample()
+  for number in [3, 4] { four.tips.insert(("lamp", number), tip_by("bo")) }
+  expect broken_rule(four, "di", db => db.tips.put(("lamp", 5), tip_by("di", [4, 1, 2]))) is none
+  refused: List<List<Int>> = [[1, 2, 3, 4], [1, 2, 1]]
+  for parents in refused {
+    expect broken_rule(four, "di", db => db.tips.put(("lamp", 5), tip_by("di", parents)))
+      == "a tip builds on up to three different tips"
   }
 }
 
@@ -132,6 +145,9 @@ test "only its author edits a tip, while the poster is open" {
 
 test "a tip can't be edited after someone builds on it" {
   expect broken_rule(sample(), "bo", db => reword(edit db, 1))
+    == "a tip can't be edited after someone builds on it"
+  joined = sample_after(db => db.tips.insert(("lamp", 3), tip_by("di", [1, 2])))
+  expect broken_rule(joined, "cy", db => reword(edit db, 2))
     == "a tip can't be edited after someone builds on it"
 }
 
@@ -326,6 +342,7 @@ test "a tip that's retracted or hidden isn't changed, built on or marked" {
   expect broken_rule(before, "ann", db => change_cys_tip(edit db, tip => { tip.reply = Reply {} }))
     == rule
   expect broken_rule(before, "di", db => db.tips.put(("lamp", 3), tip_by("di", [2]))) == rule
+  expect broken_rule(before, "di", db => db.tips.put(("lamp", 3), tip_by("di", [1, 2]))) == rule
   expect broken_rule(before, "ann", settle_fairly) == rule
 }
 

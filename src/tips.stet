@@ -3,13 +3,34 @@ import calls { Edit, Seen }
 import server/backend { Tx, User }
 import ../share/lead { Lead, Reply }
 import ../share/money { Reward }
+import ../share/tip_names { tip_names }
+import ../share/trail { are_different, max_parents }
 import ./access
 import ./news
 import ./state { State, Tip }
 
-// What someone relies on when they build on a tip, or mark it as the one that worked. Its author
-// can edit it until then, so the page sends back what it showed.
+// What someone relies on when they retract a tip, or mark it as the one that worked. Its author can
+// edit it until then, so the page sends back what it showed.
 pub data Quote { key number: Int, lead: Lead? }
+
+// A tip as it was when someone chose it, or began a reply. The date tells of an edit that was
+// undone.
+pub data Revision { key number: Int, lead: Lead?, edited_at: Moment? }
+
+fn Revision.is_current(self, saved: Tip) -> Bool {
+  @lead == saved.lead and @edited_at == saved.edited_at
+}
+
+// This names every tip that was edited, since sending the request again accepts them all.
+pub fn check_unedited(db: State, id: Str, chosen: [Revision]) {
+  edited = chosen.filter(seen => not seen.is_current(db.numbered_tip(id, seen.number)))
+  if edited.is_empty() { return }
+
+  names = tip_names(edited.map(seen => seen.number))
+  (has, it) = if edited.size == 1 { ("has", "it") } else { ("have", "them") }
+  fail calls.invalid("The {names} that you chose {has} just been edited. Read {it} again first.")
+    .with_code("tip_edited")
+}
 
 // Returns the new tip's number. The reward can be lowered until the first tip arrives, so
 // `offered` is the one that the tipster was shown.
@@ -19,13 +40,13 @@ export mutation add(
   edit tx: Tx,
   id: Text,
   offered: Reward,
-  building_on: Seen<Quote?>,
+  building_on: List<Revision>,
   lead: Lead,
 ) -> Int {
-  // The rules would let it build on any earlier tip or none, which changes who is paid.
+  // The rules would let it build on any earlier tips or none, which changes who is paid.
   claim if succeeds {
     db.tips.row((id, result)) is some(added)
-      and added.parents == if building_on.value is some(quote) { [quote.number] } else { [] }
+      and added.parents == building_on.map(seen => seen.number)
       and added.lead == lead
   }
 
@@ -37,20 +58,31 @@ export mutation add(
     ).with_code("reward_lowered")
   }
 
-  number = db.tips.count_under(id) + 1
-  parent = building_on.value?.number
-  if parent is some(earlier_number) {
-    earlier = access.tip(db, user, id, earlier_number, :build_on)
-    if earlier_number >= number { panic("tips are numbered from 1, with no gaps") }
-    building_on.check_unchanged(
-      Quote { number: earlier_number, lead: earlier.lead },
-      "That tip has just been edited. Read it again before you build on it.",
-    )
-    news.tell(edit db, edit tx, earlier.author_id, id, :built_on(number))
+  parents = building_on.map(seen => seen.number)
+  if parents.size > max_parents or not are_different(parents) {
+    fail calls.invalid("A tip can build on up to {max_parents} different tips.")
   }
 
-  parents: List<Int> = if parent is some(only) { [only] } else { [] }
+  number = db.tips.count_under(id) + 1
+  var authors = Set<Text>()
+  for parent in parents {
+    earlier = if parents.size == 1 {
+      access.tip(db, user, id, parent, :build_on)
+    } else {
+      access.one_of_tips(db, user, id, parent, :build_on)
+    }
+
+    if parent >= number { panic("tips are numbered from 1, with no gaps") }
+    _ = authors.add(earlier.author_id)
+  }
+
+  check_unedited(db, id, building_on)
+
   db.tips.insert((id, number), Tip { author_id: user.id, parents, lead, posted_at: tx.now })
+  for author_id in authors {
+    news.tell(edit db, edit tx, author_id, id, :built_on(number))
+  }
+
   news.tell(edit db, edit tx, poster.seeker_id, id, :tipped(number))
   number
 }
@@ -83,9 +115,6 @@ export mutation retract(user: User, edit db: State, id: Text, seen: Seen<Quote>)
   db.tips.put((id, number), Tip { ..saved, lead: none })
 }
 
-// A tip as it was when the seeker began their reply. The date tells of an edit that was undone.
-pub data Revision { number: Int, lead: Lead?, edited_at: Moment? }
-
 export mutation reply(
   user: User,
   edit db: State,
@@ -105,7 +134,7 @@ export mutation reply(
 
   number = seen.number
   saved = access.tip(db, user, id, number, :judge)
-  if seen.lead != saved.lead or seen.edited_at != saved.edited_at {
+  if not seen.is_current(saved) {
     fail calls.invalid("That tip has just been edited. Read it again before you reply.")
       .with_code("tip_edited")
   }

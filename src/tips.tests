@@ -3,8 +3,10 @@ import test_tabs { css }
 import server/scenarios { TestClient, becomes_true, wait }
 import ../share/details { Details }
 import ../share/lead { TipText }
-import ./account { joined }
+import ./account { joined, signed_in }
+import ./finds { Hunt, joined_hunt }
 import ./main { play, race }
+import ./moderation
 import ./news { headlines }
 import ./posters { page_of, posted, set_reward }
 
@@ -12,9 +14,18 @@ pub fn quote(member: TestClient, id: Str, number: Int) -> Quote {
   Quote { number, lead: page_of(member, id).tips[number - 1].lead }
 }
 
+// These tips as the member's screen shows them. A tip that isn't there is made up.
+pub fn revisions(member: TestClient, id: Str, numbers: [Int]) -> List<Revision> {
+  shown = page_of(member, id).tips
+  numbers.map(number => {
+    tip = shown.get(number - 1)
+    Revision { number, lead: tip?.lead, edited_at: tip?.edited_at }
+  })
+}
+
 // Adds a tip from a screen that's up to date.
-pub fn add_tip(member: TestClient, id: Str, text: TipText = "A lead", on: Int? = none) {
-  building_on = Seen.of(on.map(number => quote(member, id, number)))
+pub fn add_tip(member: TestClient, id: Str, text: TipText = "A lead", on: List<Int> = []) {
+  building_on = if on.is_empty() { [] } else { revisions(member, id, on) }
   _ = member.send(Server.tips.add(id, page_of(member, id).details.reward, building_on, Lead {
     text,
   }))
@@ -49,7 +60,7 @@ test "a tip can be edited until someone builds on it, even its own author" with 
     (id, bo, cy) = (posted(joined("ann")), joined("bo"), joined("cy"))
     add_tip(bo, id)
     edit_tip(bo, id, 1, "Try the market")
-    add_tip(if each(true, false) { bo } else { cy }, id, on: 1)
+    add_tip(if each(true, false) { bo } else { cy }, id, on: [1])
 
     refusal = "Someone has built on this tip, so it can't be changed."
     expect edit_tip(bo, id, 1) fails e and e.message == refusal
@@ -69,7 +80,7 @@ test "nobody else can edit or retract a tip, and a seeker can't add one" with sc
     }
 
     expect add_tip(ann, id) fails e and e.kind is :forbidden
-    expect add_tip(ann, id, on: 1) fails e and e.kind is :forbidden
+    expect add_tip(ann, id, on: [1]) fails e and e.kind is :forbidden
   })
 }
 
@@ -78,14 +89,14 @@ test "nobody builds on a tip that has changed, been retracted or is elsewhere" w
     (ann, bo, cy) = (joined("ann"), joined("bo"), joined("cy"))
     (id, other_id) = (posted(ann), posted(ann))
     add_tip(bo, id)
-    (seen, lead) = (Seen.of(some(quote(cy, id, 1))), Lead { text: "Stall 4" })
+    (seen, lead) = (revisions(cy, id, [1]), Lead { text: "Stall 4" })
 
     expect cy.send(Server.tips.add(other_id, 10.00, seen, lead)) fails e and e.kind is :not_found
     edit_tip(bo, id, 1)
     expect cy.send(Server.tips.add(id, 10.00, seen, lead)) fails e
       and e.message.contains("just been edited")
     retract_tip(bo, id, 1)
-    expect add_tip(cy, id, on: 1) fails e and e.message == "That tip has been retracted."
+    expect add_tip(cy, id, on: [1]) fails e and e.message == "That tip has been retracted."
     expect edit_tip(bo, id, 1) fails e and e.message == "That tip has been retracted."
   })
 }
@@ -129,7 +140,86 @@ test "one member can't flood a poster, or use up anyone else's room" with scenar
   })
 }
 
+// ## Building on several tips
+
+const locked = "Someone has built on this tip, so it can't be changed."
+
+test "a tip that joins trails locks each tip, and tells each author once"
+    with scenarios, test_tabs {
+  play(() => {
+    Hunt { id, bo, cy, di, ed, .. } = joined_hunt()
+    expect headlines(cy) == ["ed built on your tip"]
+    expect headlines(di) == ["flo built on your tip", "ed built on your tip"]
+    expect headlines(bo)
+      == ["flo built on your tip", "di built on your tip", "cy built on your tip"]
+
+    for (author, number) in [(copy cy, 2), (copy di, 3), (copy cy, 4)] {
+      expect edit_tip(author, id, number) fails e and e.message == locked
+      expect retract_tip(author, id, number) fails e and e.message == locked
+    }
+
+    // Its writer isn't told, and retracting it unlocks nothing.
+    add_tip(ed, id, on: [5, 4])
+    retract_tip(ed, id, 7)
+    expect headlines(ed).is_empty()
+    expect edit_tip(ed, id, 5) fails e and e.message == locked
+  })
+}
+
+// Bo has six fresh tips, of which 5 is retracted and 6 is hidden.
+fn six_fresh_tips() -> (Text, TestClient) {
+  (id, bo) = (posted(joined("ann")), joined("bo"))
+  for number in 1..=6 { add_tip(bo, id, "Lead {number}") }
+  retract_tip(bo, id, 5)
+  signed_in("admin").send(Server.moderation.set_tip_hidden(id, 6, true))
+  (id, bo)
+}
+
+test "a tip that's refused for one of its choices locks nothing and tells nobody"
+    with scenarios, test_tabs {
+  play(() => {
+    ((id, bo), cy) = (six_fresh_tips(), joined("cy"))
+    refusals: List<(List<Int>, Text)> = [
+      ([1, 2, 3, 4], "A tip can build on up to 3 different tips."),
+      ([1, 1], "A tip can build on up to 3 different tips."),
+      ([1, 5], "Tip 5 can't be chosen. That tip has been retracted."),
+      ([1, 6], "Tip 6 can't be chosen. Staff have hidden that tip."),
+      ([1, 7], "Tip 7 can't be chosen. There's no such tip."),
+    ]
+
+    for (on, why) in refusals { expect add_tip(cy, id, on: on) fails e and e.message == why }
+    expect headlines(bo).is_empty() and page_of(cy, id).tips.size == 6
+    edit_tip(bo, id, 1)
+  })
+}
+
+test "a refusal names each chosen tip that was edited, even if that was undone" with scenarios {
+  play(() => {
+    ((id, bo), cy) = (six_fresh_tips(), joined("cy"))
+    begun = Server.tips.add(id, 10.00, revisions(cy, id, [3, 2, 1]), Lead { text: "More" })
+    for text in ["Crook's", "Lead 1"] { edit_tip(bo, id, 1, text) }
+    edit_tip(bo, id, 3)
+    expect cy.send(begun) fails e
+      and e.message
+        == "The tips 1 and 3 that you chose have just been edited. Read them again first."
+  })
+}
+
 // ## At the same moment
+
+test "of an edit and a tip that builds on it among others, just one is saved" (seed: sim.Seed)
+    with scenarios {
+  play(() => {
+    (id, bo, cy) = (posted(joined("ann")), joined("bo"), joined("cy"))
+    for _ in 0..2 { add_tip(bo, id, "Old words") }
+    editing = Server.tips.update(id, 2, Edit.of(Lead { text: "Old words" }, Lead { text: "New" }))
+    building = Server.tips.add(id, 10.00, revisions(cy, id, [1, 2]), Lead { text: "More" })
+    accepted = race(seed, [bo.new_call(editing), cy.new_call(building)])
+    saved = page_of(cy, id).tips
+    expect accepted[0] != accepted[1]
+    expect accepted == [saved[1].lead?.text == "New", saved[0].standing is :built_on]
+  })
+}
 
 test "of an edit and a tip that builds on the old words, just one is saved" (seed: sim.Seed)
     with scenarios {
@@ -137,7 +227,7 @@ test "of an edit and a tip that builds on the old words, just one is saved" (see
     (id, bo, cy) = (posted(joined("ann")), joined("bo"), joined("cy"))
     add_tip(bo, id, "Old words")
     editing = Server.tips.update(id, 1, Edit.of(Lead { text: "Old words" }, Lead { text: "New" }))
-    building = Server.tips.add(id, 10.00, Seen.of(some(quote(cy, id, 1))), Lead { text: "More" })
+    building = Server.tips.add(id, 10.00, revisions(cy, id, [1]), Lead { text: "More" })
     accepted = race(seed, [bo.new_call(editing), cy.new_call(building)])
     expect accepted[0] != accepted[1]
     texts = page_of(cy, id).tips.filter_map(tip => tip.lead?.text).join(", ")
@@ -151,7 +241,7 @@ test "of a cut in the reward and a first tip, just one is saved" (seed: sim.Seed
     id = posted(ann, reward: 10.00)
     seen = page_of(ann, id).details
     cutting = Server.posters.update(id, Edit.of(seen, Details { ..seen, reward: 1.00 }))
-    tipping = Server.tips.add(id, 10.00, Seen.of(none), Lead { text: "A lead" })
+    tipping = Server.tips.add(id, 10.00, [], Lead { text: "A lead" })
     accepted = race(seed, [ann.new_call(cutting), bo.new_call(tipping)])
     expect accepted[0] != accepted[1]
     page = page_of(bo, id)
@@ -166,7 +256,7 @@ test "of a cut in the reward and a first tip, just one is saved" (seed: sim.Seed
 test "tips that are added at once each get a number of their own" (seed: sim.Seed) with scenarios {
   play(() => {
     (id, bo, cy) = (posted(joined("ann")), joined("bo"), joined("cy"))
-    tipping = Server.tips.add(id, 10.00, Seen.of(none), Lead { text: "A lead" })
+    tipping = Server.tips.add(id, 10.00, [], Lead { text: "A lead" })
     expect race(seed, [bo, cy, cy].map(member => member.new_call(tipping))) == [true, true, true]
     saved = page_of(bo, id).tips
     expect saved.map(tip => tip.number) == [1, 2, 3]
@@ -233,7 +323,7 @@ test "an editor that was open when someone built on its tip says why it can't sa
     tab = bo.open_tab("/posters/{id}")
     tab.click("Edit tip 1")
     tab.type("What do you know?", "Too late")
-    add_tip(joined("cy"), id, on: 1)
+    add_tip(joined("cy"), id, on: [1])
     wait(2s)
     tab.click("Save")
     expect tab.is_visible("Someone has built on this tip, so it can't be changed.")
@@ -342,7 +432,7 @@ test "a huge price doesn't break the poster for its readers" with scenarios, tes
   play(() => {
     (id, bo) = (posted(joined("ann")), joined("bo"))
     lead = Lead { text: "Not cheap", price: 90_000_000_000_000_000.00 }
-    _ = bo.send(Server.tips.add(id, 10.00, Seen.of(none), lead))
+    _ = bo.send(Server.tips.add(id, 10.00, [], lead))
     expect bo.open_tab("/posters/{id}").is_visible("$90,000,000,000,000,000.00")
   })
 }

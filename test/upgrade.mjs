@@ -81,7 +81,7 @@ try {
   ])
 
   // Having hidden a tip back then doesn't bar the admin.
-  const tip = { id: lamp.id, offered: 10, building_on: null, lead: { text: "A lead" } }
+  const tip = { id: lamp.id, offered: 10, building_on: [], lead: { text: "A lead" } }
   assert.equal(await admin("tips/add", tip), 4)
 
   const ed = (await admin("people/list")).find(person => person.name === "ed")

@@ -2,8 +2,9 @@
 import editing { Draft }
 import ../../share/lead { Reply, Verdict }
 import ../../src/poster_page { ShownTip }
-import ../../src/tips { Revision }
 import ./layout { Field }
+import ./tip_choices { revision_of }
+import ../../src/tips
 
 pub view ReplyText(seeker: Str, reply: Reply, is_outdated: Bool) {
   <p class="reply typed">
@@ -50,8 +51,4 @@ pub view ReplyForm(poster_id: Str, tip: ShownTip, on.close) {
       <button type="button" on.click={on.close()}>"Cancel"</button>
     </footer>
   </form>
-}
-
-fn revision_of(tip: ShownTip) -> Revision {
-  Revision { number: tip.number, lead: tip.lead, edited_at: tip.edited_at }
 }

@@ -15,7 +15,6 @@ import ./tip_text { TipText }
 type Mode = reading | building_on | editing | replying
 
 pub view TipCard(poster: PosterPage, tip: ShownTip) {
-  live quote = Quote { number: tip.number, lead: tip.lead }
   var mode = Mode.reading
 
   <article id="tip-{tip.number}" class="tip" aria-label="Tip {tip.number}" tabindex="-1">
@@ -30,7 +29,7 @@ pub view TipCard(poster: PosterPage, tip: ShownTip) {
     }
     match @mode {
       :reading => <TipButtons poster={poster} tip={tip} mode={edit @mode}/>
-      :building_on => <NewTipForm poster={poster} building_on={@quote} on.close={@mode = :reading}/>
+      :building_on => <NewTipForm poster={poster} under={tip.number} on.close={@mode = :reading}/>
       :replying => <ReplyForm poster_id={poster.id} tip={tip} on.close={@mode = :reading}/>
       :editing => {}
     }

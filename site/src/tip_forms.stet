@@ -1,14 +1,21 @@
 // The forms for writing a tip.
-import calls
 import editing { Draft }
 import ../../share/lead { Lead }
 import ../../src/poster_page { PosterPage }
-import ../../src/tips { Quote }
+import ../../src/tips { Revision }
 import ./layout { Field }
+import ./tip_choices { brought_up_to_date, revision_of }
 
-pub view NewTipForm(poster: PosterPage, building_on: Quote? = none, on.close) {
-  live decision = calls.deciding_on(building_on)
+// `under` is the tip whose card this is in, which it starts out building on.
+pub view NewTipForm(poster: PosterPage, under: Int? = none, on.close) {
   var draft = Draft<Lead>.blank()
+
+  // These don't follow an edit, which someone who is typing may not notice.
+  var chosen: List<Revision> = if under is some(number) {
+    [revision_of(poster.tips[number - 1])]
+  } else {
+    []
+  }
 
   // This follows a raise but not a cut, which someone who is typing may not notice.
   // The server refuses their tip once, and they can then send it again.
@@ -25,9 +32,12 @@ pub view NewTipForm(poster: PosterPage, building_on: Quote? = none, on.close) {
     edits={edit @draft}
     key={poster.id}
     on.submit={
-      _ = await Server.tips.add(poster.id, @offered, @decision.seen, form) catch refusal {
+      _ = await Server.tips.add(poster.id, @offered, @chosen, form) catch refusal {
         if refusal.code == "reward_lowered" {
           @offered = (await Server.poster_page.get(poster.id)).details.reward
+        } else if refusal.code == "tip_edited" {
+          latest = await Server.poster_page.get(poster.id)
+          @chosen = brought_up_to_date(@chosen, latest.tips)
         }
 
         fail refusal
