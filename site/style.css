@@ -26,7 +26,7 @@ body { background: var(--wall) }
 .account-menu .wide-only { max-width: 12rem; overflow: hidden; text-overflow: ellipsis }
 
 /* These space their parts with a gap. */
-:where(.poster, .tip, .trail div, .mark-dialog form) > :where(:not(dialog)) { margin-block: 0 }
+:where(.poster, .tip, .trail div, .chosen-tip div, .mark-dialog form) > :where(:not(dialog)) { margin-block: 0 }
 
 /* Forms */
 form.card, .tip-form, p.alert { max-width: none }

@@ -62,7 +62,7 @@ pub fn mark_tip(member: TestClient, id: Str, number: Int) {
   member.send(marking(member, id, number))
 }
 
-fn shares_of(member: TestClient, id: Str) -> List<Text> {
+pub fn shares_of(member: TestClient, id: Str) -> List<Text> {
   find = page_of(member, id).find else return []
   find.shares.map(share => "{share.name} {share.amount}")
 }

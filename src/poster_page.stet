@@ -37,6 +37,8 @@ pub data PosterPage {
   edited_at: Moment?,
   tips: List<ShownTip>,  // In order of number.
   find: ShownFind?,
+  user_id: Text,
+  user_name: Text,
   is_mine: Bool,
   is_tip_hider: Bool,  // Whether this user has ever hidden a tip here.
   may_add_tip: Bool,
@@ -86,6 +88,8 @@ export query get(user: User, db: State, id: Text) -> PosterPage {
     edited_at: poster.edited_at,
     tips: numbers.map(number => shown_tip(db, user, poster, id, number)),
     find: poster.find().map(find => shown_find(db, id, find)),
+    user_id: user.id,
+    user_name: account.name_of(db, user.id),
     is_mine: access.is_seeker(user, poster),
     is_tip_hider: access.is_tip_hider(db, user, id),
     may_add_tip: access.may(db, user, id, poster, :add_tip),

@@ -45,9 +45,21 @@ pub fn trail(tips: [ShownTip], last: Int) -> List<ShownTip> {
 }
 
 pub fn shares_if_marked(poster: PosterPage, last: Int) -> List<ShownShare> {
-  steps = trail(poster.tips, last)
-  names = Map.of(steps, tip => (tip.author_id, tip.author))
-  split(poster.details.reward, steps.map(tip => tip.author_id)).map(share => ShownShare {
+  shares_among(poster, trail(poster.tips, last).map(tip => (tip.author_id, tip.author)))
+}
+
+// The shares if the user added a tip that builds on `parents`, and it worked.
+pub fn shares_if_added(poster: PosterPage, parents: List<Int>) -> List<ShownShare> {
+  authors =
+    poster.tips.map(tip => (tip.author_id, tip.author)) + [(poster.user_id, poster.user_name)]
+  numbers = trail_to(authors.size, parents_of(poster.tips) + [parents])
+  shares_among(poster, numbers.map(number => authors[number - 1]))
+}
+
+// `authors` has the id and the name of the author of each tip on a trail.
+fn shares_among(poster: PosterPage, authors: [(Text, Text)]) -> List<ShownShare> {
+  names = Map.of(authors, author => author)
+  split(poster.details.reward, authors.map(author => author.0)).map(share => ShownShare {
     person_id: share.person_id,
     name: names.get(share.person_id) else panic("each share is for someone on the trail"),
     amount: share.amount,

@@ -1,16 +1,18 @@
 // The forms for writing a tip.
 import editing { Draft }
 import ../../share/lead { Lead }
-import ../../src/poster_page { PosterPage }
+import ../../share/trail { max_parents }
+import ../../src/poster_page { PosterPage, ShownTip }
 import ../../src/tips { Revision }
 import ./layout { Field }
-import ./tip_choices { brought_up_to_date, revision_of }
+import ./threads
+import ./tip_choices { TipPicker, brought_up_to_date, revision_of }
+import ./tip_text { TipText }
+import ./trail_views { ShareList }
 
 // `under` is the tip whose card this is in, which it starts out building on.
 pub view NewTipForm(poster: PosterPage, under: Int? = none, on.close) {
   var draft = Draft<Lead>.blank()
-
-  // These don't follow an edit, which someone who is typing may not notice.
   var chosen: List<Revision> = if under is some(number) {
     [revision_of(poster.tips[number - 1])]
   } else {
@@ -27,31 +29,54 @@ pub view NewTipForm(poster: PosterPage, under: Int? = none, on.close) {
     if poster.details.reward > @offered { @offered = poster.details.reward }
   }
 
-  <form
-    class="tip-form"
-    edits={edit @draft}
-    key={poster.id}
-    on.submit={
-      _ = await Server.tips.add(poster.id, @offered, @chosen, form) catch refusal {
-        if refusal.code == "reward_lowered" {
-          @offered = (await Server.poster_page.get(poster.id)).details.reward
-        } else if refusal.code == "tip_edited" {
-          latest = await Server.poster_page.get(poster.id)
-          @chosen = brought_up_to_date(@chosen, latest.tips)
-        }
+  // The picker is outside the form, so that Enter in it can never send the tip.
+  <div class="tip-form stack">
+    <TipPicker
+      label="Builds on"
+      hint="Choose up to {max_parents} tips that helped you. They'll share the reward if yours works."
+      tips={poster.tips}
+      offered={poster.tips.filter(tip => tip.actions.has(:build_on)).map(tip => tip.number)}
+      limit={max_parents}
+      chosen={edit @chosen}
+    />
+    for seen in @chosen if seen.number != under { <ChosenTip tip={poster.tips[seen.number - 1]}/> }
+    <form
+      class="tip-form"
+      edits={edit @draft}
+      key={poster.id}
+      on.submit={
+        _ = await Server.tips.add(poster.id, @offered, @chosen, form) catch refusal {
+          if refusal.code == "reward_lowered" {
+            @offered = (await Server.poster_page.get(poster.id)).details.reward
+          } else if refusal.code == "tip_edited" {
+            latest = await Server.poster_page.get(poster.id)
+            @chosen = brought_up_to_date(@chosen, latest.tips)
+          }
 
-        fail refusal
+          fail refusal
+        }
+        form.reset()
+        await on.close()
       }
-      form.reset()
-      await on.close()
-    }
-  >
-    <LeadFields draft={edit @draft}/>
-    <footer>
-      <button class="primary">"Send tip"</button>
-      <button type="button" on.click={on.close()}>"Cancel"</button>
-    </footer>
-  </form>
+    >
+      <LeadFields draft={edit @draft}/>
+      <div class="stack">
+        <h3>"If your tip is the one that works"</h3>
+        <ShareList shares={threads.shares_if_added(poster, @chosen.map(seen => seen.number))}/>
+      </div>
+      <footer>
+        <button class="primary">"Send tip"</button>
+        <button type="button" on.click={on.close()}>"Cancel"</button>
+      </footer>
+    </form>
+  </div>
+}
+
+view ChosenTip(tip: ShownTip) {
+  <div class="chosen-tip">
+    <span class="pin">{tip.number}</span>
+    <div><TipText tip={tip}/></div>
+  </div>
 }
 
 pub view TipEditor(poster_id: Str, number: Int, lead: Lead, on.close) {

@@ -50,6 +50,10 @@
 }
 .reply strong { display: block; margin-bottom: 0.25rem; color: var(--foreground) }
 .locked { display: inline-flex; gap: 0.25rem; align-items: center }
+.tip-picker { display: grid; gap: 0.35rem; min-width: 0 }
+.tip-option { overflow-wrap: anywhere }
+.chosen-tip { display: flex; gap: 0.75rem; overflow-wrap: anywhere }
+.chosen-tip > div { display: grid; gap: 0.2rem }
 
 /* A trail is a red string through its tips' pins. */
 .pin.on-trail { border-color: var(--string); background: var(--string); color: var(--paper) }
