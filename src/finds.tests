@@ -5,7 +5,7 @@ import ./account { joined, name_as_earlier_release }
 import ./main { play, race }
 import ./people { invited }
 import ./posters { page_of, posted, set_reward }
-import ./tips { add_tip, edit_tip, quote, retract_tip }
+import ./tips { add_tip, edit_tip, quote, retract_tip, shown_shares }
 
 pub data Hunt {
   id: Text,
@@ -207,10 +207,30 @@ test "the map lights the trail that's picked, and says what it would pay"
 
     // Tip 1 is in the first column and row, and tip 3 in the second of each.
     expect tab.count(css("path.on-trail")) == 2
-    expect tab.attribute(css("path.on-trail:last-of-type"), "d") == "M 126 30 h 48 V 92 H 222"
+    expect tab.attribute(css("path.on-trail:last-of-type"), "d")
+      == "M 126 30 L 174 30 L 174 92 L 222 92"
 
     mark_tip(ann, id, 4)
     expect becomes_true(3s, () => tab.texts(lit) == ["4"]) and tab.texts(shares).is_empty()
+  })
+}
+
+fn strings(tab: test_tabs.BrowserTab, kind: Str) -> List<Text> {
+  pairs = List.filled_by(8 * 8, i => Text("{i / 8}-{i % 8}"))
+  pairs.filter(pair => tab.count(css("path{kind}[data-tips='{pair}']")) == 1)
+}
+
+test "a picked pin lights every string of its trail, and no other" with scenarios, test_tabs {
+  play(() => {
+    Hunt { id, ed, .. } = joined_hunt()
+    tab = ed.open_tab("/posters/{id}")
+    tab.press_in("Trail to tip 5, by ed", "enter")
+    expect tab.texts(css(".corkboard .pin")).sorted() == ["1", "2", "3", "4", "5", "6"]
+    expect tab.texts(css(".corkboard .pin.on-trail")).sorted() == ["1", "2", "3", "4", "5"]
+    expect strings(tab, ".on-trail") == ["0-1", "0-4", "1-2", "1-3", "2-5", "3-5", "4-5"]
+    expect strings(tab, ":not(.on-trail)") == ["1-6", "3-6"]
+    expect shown_shares(tab, "#trail-map")
+      == ["bo", "$2.50", "cy", "$2.50", "di", "$2.50", "ed", "$2.53"]
   })
 }
 

@@ -5,23 +5,26 @@ import ../../share/trail { trail_to }
 import ../../src/poster_page { PosterPage, ShownShare, ShownTip }
 
 // A tip is listed `under` the highest-numbered one that it builds on, or under 0 if it's fresh, and
-// `depth` is how many tips it's listed under in all. The rows are those of the map, where the
-// poster itself is in row 0.
-pub data Threaded { key number: Int, under: Int, depth: Int, row: Int, parent_row: Int }
+// `depth` is how many tips it's listed under in all. The rows and columns are those of the map,
+// where the poster itself is at 0. A tip's column counts the tips on its longest way back there.
+pub data Threaded { key number: Int, under: Int, depth: Int, row: Int, column: Int }
 
 // Puts each tip just ahead of all that's listed under it, with older branches first. The first tip
 // under another stays in its row, and each later branch begins a new one.
 pub fn threaded(parents: [List<Int>]) -> List<Threaded> {
   var branches = List.filled(parents.size + 1, List<Int>())
-  for i, numbers in parents { branches[numbers.max() else 0].push(i + 1) }
+  var columns = List<Int>()
+  for i, numbers in parents {
+    branches[numbers.max() else 0].push(i + 1)
+    columns.push((numbers.map(number => columns[number - 1]).max() else 0) + 1)
+  }
 
-  var places = List<Threaded>(), rows = List.filled(parents.size + 1, 0), row = 0
+  var places = List<Threaded>(), row = 0
   var waiting = branches[0].reversed().map(number => (number, 0))
   while waiting.pop() is some((number, depth)) {
     if places.last() is some(previous) and depth <= previous.depth { row += 1 }
-    rows[number] = row
     under = parents[number - 1].max() else 0
-    places.push(Threaded { number, under, depth, row, parent_row: rows[under] })
+    places.push(Threaded { number, under, depth, row, column: columns[number - 1] })
     for branch in reverse branches[number] { waiting.push((branch, depth + 1)) }
   }
 
@@ -34,7 +37,7 @@ pub fn is_in_play(tip: ShownTip) -> Bool { tip.standing is :loose_end | :built_o
 // still be marked.
 pub fn tip_to_preview(tips: [ShownTip], places: [Threaded], picked: Int?) -> Int? {
   candidates = places.filter(place => is_in_play(tips[place.number - 1]))
-  candidates.max_by(place => (picked == place.number, place.depth, place.number))?.number
+  candidates.max_by(place => (picked == place.number, place.column, place.number))?.number
 }
 
 pub fn parents_of(tips: [ShownTip]) -> List<List<Int>> { tips.map(tip => tip.parents) }
@@ -77,6 +80,6 @@ test "a tip that joins trails is listed once, under the highest-numbered tip tha
 }
 
 test "each branch has a row of its own, and starts from its parent's" {
-  places = threaded([[], [], [1], [1], [2], [2]]).map(it => (it.number, it.parent_row, it.row))
-  expect places == [(1, 0, 0), (3, 0, 0), (4, 0, 1), (2, 0, 2), (5, 2, 2), (6, 2, 3)]
+  places = threaded([[], [], [1], [1], [2], [2]]).map(it => (it.number, it.under, it.row))
+  expect places == [(1, 0, 0), (3, 1, 0), (4, 1, 1), (2, 0, 2), (5, 2, 2), (6, 2, 3)]
 }

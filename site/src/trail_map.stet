@@ -2,17 +2,10 @@
 // pay.
 import icons { Icon }
 import ../../src/poster_page { PosterPage, ShownTip }
+import ./map_layout { MapLayout, Point, Strand, lay_out }
 import ./threads { Threaded }
 import ./trail_views { ShareList }
 import ./wording { excerpt }
-
-// These are in pixels. The poster's own pin is one column to the left of the fresh tips.
-const column_width = 96
-const row_height = 62
-const margin = 30
-
-fn x_of(depth: Int) -> Int { margin + (depth + 1) * column_width }
-fn y_of(row: Int) -> Int { margin + row * row_height }
 
 fn is_undecided(poster: PosterPage) -> Bool { poster.stage is :open | :away }
 
@@ -41,29 +34,30 @@ pub view TrailMap(poster: PosterPage) {
 
 // The trail to tip `last` is drawn in red.
 view Corkboard(poster: PosterPage, places: [Threaded], last: Int?, on.pick: Int) {
-  lit = if last is some(number) {
-    threads.trail(poster.tips, number).map(tip => tip.number)
-  } else {
-    []
-  }
+  live layout = lay_out(places, threads.parents_of(poster.tips))
 
-  width = x_of(places.map(place => place.depth).max() else 0) + column_width / 2
-  height = y_of(places.map(place => place.row).max() else 0) + row_height * 3 / 4
+  trail = if last is some(number) { threads.trail(poster.tips, number) } else { [] }
+  lit = Set.of(trail.map(tip => tip.number))
+  MapLayout { pins, strands, width, height } = @layout
 
   <div class="corkboard">
     <svg width={width} height={height} aria-hidden="true">
       // Strings overlap where they fork, so the red ones are drawn last.
-      for place in places if not lit.has(place.number) { <StringTo place={place}/> }
-      for place in places if lit.has(place.number) { <StringTo place={place} class="on-trail"/> }
+      for strand in strands if not lit.has(strand.to) key (strand.from, strand.to) {
+        <MapString strand={strand}/>
+      }
+      for strand in strands if lit.has(strand.to) key (strand.from, strand.to) {
+        <MapString strand={strand} class="on-trail"/>
+      }
     </svg>
-    <span class="origin" style.left="{margin}px" style.top="{margin}px">
+    <span class="origin" style.left="{pins[0].x}px" style.top="{pins[0].y}px">
       <Icon name={icons.search}/>
     </span>
     for place in places {
       tip = poster.tips[place.number - 1]
       <MapPin
         tip={tip}
-        place={place}
+        at={pins[tip.number]}
         is_lit={lit.has(tip.number)}
         aria-pressed={last == tip.number}
         disabled={not is_undecided(poster) or not threads.is_in_play(tip)}
@@ -73,18 +67,17 @@ view Corkboard(poster: PosterPage, places: [Threaded], last: Int?, on.pick: Int)
   </div>
 }
 
-// A string leaves the earlier pin, turns down to its own tip's row, and goes on to that pin.
-view StringTo(place: Threaded, ...path) {
-  (from_x, from_y) = (x_of(place.depth - 1), y_of(place.parent_row))
+view MapString(strand: Strand, ...path) {
+  corners = strand.points.map(point => Text("{point.x} {point.y}")).join(" L ")
 
-  <path d="M {from_x} {from_y} h {column_width / 2} V {y_of(place.row)} H {x_of(place.depth)}" .../>
+  <path d="M {corners}" data-tips="{strand.from}-{strand.to}" .../>
 }
 
-view MapPin(tip: ShownTip, place: Threaded, is_lit: Bool, ...button) {
+view MapPin(tip: ShownTip, at: Point, is_lit: Bool, ...button) {
   <button
     class="plain"
-    style.left="{x_of(place.depth)}px"
-    style.top="{y_of(place.row)}px"
+    style.left="{at.x}px"
+    style.top="{at.y}px"
     aria-label="Trail to tip {tip.number}, by {tip.author}"
     data-tip={tip.lead.map(lead => excerpt(lead.text))}
     ...

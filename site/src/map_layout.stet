@@ -1,0 +1,115 @@
+// Where the map's pins and strings go.
+//
+// Pins are on a grid, each to the right of all that its tip builds on. The string from the tip that
+// it's listed under follows the rows, which `threads.threaded` keeps clear. Any other string is a
+// detour, which keeps to lanes between the columns and the rows. Those move apart to make room.
+import ./threads { Threaded }
+
+// These are in pixels.
+const column_width = 96
+const row_height = 62
+const margin = 30
+const lane_width = 8
+
+pub data Point { x: Int, y: Int }
+
+// A string from an earlier tip's pin to a later one's. The poster counts as tip 0.
+pub data Strand { from: Int, to: Int, points: List<Point> }
+
+// `pins` is by number, beginning with the poster's own.
+pub data MapLayout { pins: List<Point>, strands: List<Strand>, width: Int, height: Int }
+
+data Cell { column: Int, row: Int }
+data Detour { from: Int, to: Int }
+
+pub fn lay_out(places: [Threaded], parents: [List<Int>]) -> MapLayout {
+  var cells = List.filled(places.size + 1, Cell { column: 0, row: 0 }), detours = List<Detour>()
+  for place in places {
+    cells[place.number] = Cell { column: place.column, row: place.row }
+    for from in parents[place.number - 1] {
+      if from != place.under { detours.push(Detour { from, to: place.number }) }
+    }
+  }
+
+  // A detour goes up or down just right of its first pin, and then across just above its last.
+  // Only those that leave the same pin share a lane, so no string seems to join the wrong two.
+  var uprights = Map<Int, Stretch>(), crossbars = Map<Detour, Stretch>()
+  for detour in detours {
+    (from, to) = (cells[detour.from], cells[detour.to])
+    uprights.get_or_insert(detour.from, Stretch.at(from.column, 2 * from.row)).reach(2 * to.row - 1)
+    crossbars.get_or_insert(detour, Stretch.at(to.row, 2 * to.column)).reach(2 * from.column + 1)
+  }
+
+  (upright_lanes, right_of_column) = share_out_lanes(uprights, cells.size)
+  (crossbar_lanes, above_row) = share_out_lanes(crossbars, cells.size)
+  var xs: List<Int> = [margin], ys: List<Int> = [margin + above_row[0] * lane_width]
+  for i in 1..cells.size {
+    xs.push(xs[i - 1] + column_width + right_of_column[i - 1] * lane_width)
+    ys.push(ys[i - 1] + row_height + above_row[i] * lane_width)
+  }
+
+  pins = cells.map(cell => Point { x: xs[cell.column], y: ys[cell.row] })
+  var strands = places.map(place => Strand {
+    from: place.under,
+    to: place.number,
+    points: along_rows(pins[place.under], pins[place.number]),
+  })
+
+  for detour in detours {
+    Detour { from, to } = detour
+    upright = upright_lanes.get(from) else panic("each detour has an upright")
+    crossbar = crossbar_lanes.get(detour) else panic("each detour has a crossbar")
+    strands.push(Strand { from, to, points: along_lanes(pins[from], pins[to], upright, crossbar) })
+  }
+
+  points = strands.flat_map(strand => strand.points)
+  width = (points.map(point => point.x).max() else margin) + column_width / 2
+  height = (points.map(point => point.y).max() else margin) + row_height * 3 / 4
+  MapLayout { pins, strands, width, height }
+}
+
+fn along_rows(from: Point, to: Point) -> List<Point> {
+  fork = from.x + column_width / 2
+  [from, Point { x: fork, y: from.y }, Point { x: fork, y: to.y }, to]
+}
+
+// It leaves and arrives at a slant, above the strings that follow the rows.
+fn along_lanes(from: Point, to: Point, upright: Int, crossbar: Int) -> List<Point> {
+  x = from.x + column_width / 2 + (upright + 1) * lane_width
+  y = to.y - 26 - crossbar * lane_width
+  [
+    from,
+    Point { x: from.x + 28, y: from.y - 14 },
+    Point { x, y: from.y - 14 },
+    Point { x, y },
+    Point { x: if x < to.x { to.x - 18 } else { to.x + 18 }, y },
+    to,
+  ]
+}
+
+// The part of a gap between two columns, or two rows, that a string takes up. Along the gap, pins
+// are at even positions, and the gaps that cross it at odd ones.
+data Stretch { gap: Int, low: Int, high: Int }
+
+fn Stretch.at(gap: Int, position: Int) -> Stretch { Stretch { gap, low: position, high: position } }
+
+fn Stretch.reach(edit self, position: Int) {
+  @low = min(@low, position)
+  @high = max(@high, position)
+}
+
+// Gives each stretch the first lane that's free. Also returns how many lanes each gap then has.
+fn share_out_lanes<K: Key + Copy + Owned>(
+  stretches: Map<K, Stretch>,
+  gap_count: Size,
+) -> (Map<K, Int>, List<Int>) {
+  var lanes = Map<K, Int>(), taken_up_to = List.filled(gap_count, List<Int>())
+  for (key, stretch) in stretches.map((k, v) => (k, v)).sorted_by(it => it.1.low) {
+    edit ends = taken_up_to[stretch.gap]
+    lane = ends.find_where(end => end < stretch.low) else ends.size
+    if lane == ends.size { ends.push(stretch.high) } else { ends[lane] = stretch.high }
+    lanes[key] = lane
+  }
+
+  (lanes, taken_up_to.map(ends => Int(ends.size)))
+}

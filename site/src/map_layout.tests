@@ -1,0 +1,83 @@
+// Each pick is one of the earlier tips, counting back from the newest.
+type Picks = List<u8> where it.size <= 3
+type Tips = List<Picks> where it.size <= 30
+
+fn parents_from(tips: Tips) -> List<List<Int>> {
+  List.filled_by(tips.size, i => {
+    if i == 0 { return [] }
+    Set.of(tips[i].map(pick => i - Int(pick) % i)).keys()
+  })
+}
+
+data Area { left: Int, top: Int, right: Int, bottom: Int }
+
+// The smallest box around each straight piece of a string.
+fn pieces(strand: Strand) -> List<Area> {
+  List.filled_by(strand.points.size - 1, i => {
+    (a, b) = (strand.points[i], strand.points[i + 1])
+    Area { left: min(a.x, b.x), top: min(a.y, b.y), right: max(a.x, b.x), bottom: max(a.y, b.y) }
+  })
+}
+
+// A pin and the name below it, as styles/trails.css draws them.
+fn pin_area(pin: Point) -> Area {
+  Area { left: pin.x - 42, top: pin.y - 16, right: pin.x + 42, bottom: pin.y + 36 }
+}
+
+fn touch(a: Area, b: Area) -> Bool {
+  a.left <= b.right and b.left <= a.right and a.top <= b.bottom and b.top <= a.bottom
+}
+
+fn run_together(a: Area, b: Area) -> Bool {
+  are_level = a.top == a.bottom and b.top == b.bottom
+  are_upright = a.left == a.right and b.left == b.right
+  touch(a, b) and (are_level or are_upright)
+}
+
+fn expect_clear(layout: MapLayout) {
+  for number, pin in layout.pins {
+    expect layout.pins[..number].all(other => not touch(pin_area(pin), pin_area(other)))
+  }
+
+  for strand in layout.strands {
+    expect strand.points.first() == layout.pins[strand.from]
+    expect strand.points.last() == layout.pins[strand.to]
+    expect strand.points.all(it => 0 < it.x < layout.width and 0 < it.y < layout.height)
+    own = pieces(strand)
+    for number, pin in layout.pins {
+      if number == strand.from or number == strand.to { continue }
+      expect not own.any(piece => touch(piece, pin_area(pin)))
+    }
+
+    // A string may cross an unrelated one, but running along it would seem to join other pins.
+    for other in layout.strands {
+      if other.from == strand.from or other.from == strand.to or other.to == strand.from {
+        continue
+      }
+
+      expect not pieces(other).any(theirs => own.any(piece => run_together(piece, theirs)))
+    }
+  }
+}
+
+test "a tip has a string from each that it builds on, clear of other pins and strings" (
+  tips: Tips,
+) {
+  parents = parents_from(tips)
+  layout = lay_out(threads.threaded(parents), parents)
+  expect layout.pins.size == parents.size + 1
+  for i, numbers in parents {
+    tied_to = layout.strands.filter(strand => strand.to == i + 1).map(strand => strand.from)
+    expect tied_to.sorted() == if numbers.is_empty() { [0] } else { numbers.sorted() }
+    expect tied_to.all(from => layout.pins[from].x < layout.pins[i + 1].x)
+  }
+
+  expect_clear(layout)
+}
+
+test "200 tips that each build on the three before fit in one low row" {
+  parents = List.filled_by(200, i => List.filled_by(min(i, 3), back => i - back))
+  layout = lay_out(threads.threaded(parents), parents)
+  expect layout.height < 120
+  expect_clear(layout)
+}
