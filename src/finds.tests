@@ -177,6 +177,24 @@ fn expect_trail_to_tip_6(tab: test_tabs.BrowserTab, inside: Str) {
     == ["cy", "$6.66", "bo", "$6.68", "with the leftover 2¢", "di", "$6.66"]
 }
 
+test "a trail that joins says what each tip built on, and strings only those together"
+    with scenarios, test_tabs {
+  play(() => {
+    Hunt { id, ann, ed, .. } = joined_hunt()
+    mark_tip(ann, id, 5)
+    tab = ed.open_tab("/posters/{id}")
+    expect tab.texts(css(".trail .pin")) == ["1", "2", "3", "4", "5"]
+    expect tab.texts(css(".trail p:first-child")) == [
+      "bo gave a fresh tip",
+      "cy built on that",
+      "di built on tip 1",
+      "cy gave a fresh tip",
+      "ed tracked it down, building on tips 2, 3 and 4",
+    ]
+    expect tab.texts(css(".trail .leads-on .pin")) == ["1", "4"]
+  })
+}
+
 test "a seeker is stopped once if the tip is edited while they decide" with scenarios, test_tabs {
   play(() => {
     Hunt { id, ann, ed, .. } = lamp_hunt()

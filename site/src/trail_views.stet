@@ -1,23 +1,25 @@
 // A trail of tips, and what each person on it gets.
 import avatar { Avatar }
+import ../../share/tip_names { tip_names }
 import ../../src/poster_page { ShownShare, ShownTip }
 import ../../src/state { Payment }
 import ./tip_text { TipText }
 import ./wording { dollars }
 
-// Draws the tips on one string, from the first to the one that worked.
+// Lists a trail's tips, ending with the one that worked. A string joins two neighbors only if the
+// second builds on the first.
 pub view TrailSteps(trail: [ShownTip]) {
+  has_one_start = trail.count(tip => tip.parents.is_empty()) == 1
+
   <ol class="trail">
     for i, tip in trail {
-      <li>
+      next = trail.get(i + 1)
+      part = part_played(tip, trail.get(i - 1)?.number, next is none, has_one_start)
+
+      <li class.leads-on={next is some(below) and below.parents.has(tip.number)}>
         <span class="pin on-trail">{tip.number}</span>
         <div>
-          <p>
-            <strong>{tip.author}</strong>
-            <span class="muted">
-              " {part_played(is_first: i == 0, is_last: i == trail.size - 1)}"
-            </span>
-          </p>
+          <p><strong>{tip.author}</strong><span class="muted">" {part}"</span></p>
           <TipText tip={tip}/>
         </div>
       </li>
@@ -25,10 +27,22 @@ pub view TrailSteps(trail: [ShownTip]) {
   </ol>
 }
 
-table part_played(is_first: Bool, is_last: Bool) -> Str {
-  _    | true => "tracked it down"
-  true | _    => "started the trail"
-  _    | _    => "built on that"
+// `above` is the number of the tip that's listed just before this one.
+fn part_played(tip: ShownTip, above: Int?, is_last: Bool, has_one_start: Bool) -> Text {
+  if tip.parents.is_empty() {
+    if not is_last {
+      return if has_one_start { "started the trail" } else { "gave a fresh tip" }
+    }
+
+    return if has_one_start { "tracked it down" } else { "tracked it down with a fresh tip" }
+  }
+
+  if tip.parents.all(parent => parent == above) {
+    return if is_last { "tracked it down" } else { "built on that" }
+  }
+
+  sources = tip_names(tip.parents)
+  if is_last { "tracked it down, building on {sources}" } else { "built on {sources}" }
 }
 
 pub view ShareList(shares: [ShownShare]) {

@@ -59,8 +59,8 @@
 .pin.on-trail { border-color: var(--string); background: var(--string); color: var(--paper) }
 .trail { padding: 0; list-style: none }
 .trail > li { display: flex; gap: 0.75rem; margin: 0; overflow-wrap: anywhere }
-.trail > li:not(:last-child) {
-  padding-bottom: 1rem;
+.trail > li:not(:last-child) { padding-bottom: 1rem }
+.trail > .leads-on {
   background: linear-gradient(var(--string) 0 0) calc(0.8rem - 1.5px) 0 / 3px 100% no-repeat;
 }
 .trail > li > div { display: grid; gap: 0.2rem }
