@@ -16,10 +16,12 @@ pub fn are_different(numbers: [Int]) -> Bool {
   true
 }
 
-// Returns the numbers of the tips on the trail to `last`, in order. `parents` says what each of a
-// poster's tips builds on, beginning with tip 1.
-pub fn trail_to(last: Int, parents: [List<Int>]) -> List<Int> {
+// Returns the numbers of `last`, the credited tips and all that they build on. They're in order,
+// but with `last` at the end. `parents` says what each of a poster's tips builds on, beginning with
+// tip 1.
+pub fn trail_to(last: Int, credits: [Int], parents: [List<Int>]) -> List<Int> {
   require 1 <= last <= parents.size
+  require credits.all(credit => 1 <= credit <= parents.size)
 
   // It has each tip once, and ends with `last`.
   claim every number in result { 1 <= number <= parents.size }
@@ -28,16 +30,19 @@ pub fn trail_to(last: Int, parents: [List<Int>]) -> List<Int> {
     result[i] != last and every j in 0..i { result[j] < result[i] }
   }
 
-  // It has all that its tips build on, and nothing else.
+  // It has the credited tips and all that its tips build on, and nothing else.
+  claim every credit in credits { result.has(credit) }
   claim every number in result {
     every parent in parents[number - 1] { result.has(parent) }
   }
 
   claim every number in result {
-    number == last or any later in result { later > number and parents[later - 1].has(number) }
+    number == last
+      or credits.has(number)
+      or any later in result { later > number and parents[later - 1].has(number) }
   }
 
-  is_on_trail = reached_from([last], parents)
+  is_on_trail = reached_from(last, credits, parents)
   var trail = List<Int>()
   for number in 1..=parents.size {
     if is_on_trail[number - 1] and number != last { trail.push(number) }
@@ -47,10 +52,10 @@ pub fn trail_to(last: Int, parents: [List<Int>]) -> List<Int> {
   trail
 }
 
-// Says of each tip whether it's one of `ends`, or lies behind one. There can be billions of ways
-// back to a tip, so this goes once through the tips, newest first, and doesn't follow each way.
-fn reached_from(ends: [Int], parents: [List<Int>]) -> List<Bool> {
-  var is_reached = List.filled_by(parents.size, i => ends.has(i + 1))
+// Says of each tip whether it's `last`, is credited, or lies behind one of those. There can be
+// billions of ways back to a tip, so this goes through the tips just once, newest first.
+fn reached_from(last: Int, credits: [Int], parents: [List<Int>]) -> List<Bool> {
+  var is_reached = List.filled_by(parents.size, i => i + 1 == last or credits.has(i + 1))
   for i in reverse 0..parents.size {
     if not is_reached[i] { continue }
     for parent in parents[i] {
@@ -64,12 +69,17 @@ fn reached_from(ends: [Int], parents: [List<Int>]) -> List<Bool> {
 
 test "a trail leaves out side branches, other trails and what came after" {
   parents: List<List<Int>> = [[], [], [1], [1], [4], [5]]
-  expect trail_to(5, parents) == [1, 4, 5]
-  expect trail_to(2, parents) == [2]
+  expect trail_to(5, [], parents) == [1, 4, 5]
+  expect trail_to(2, [], parents) == [2]
 }
 
 test "a trail has each tip once, however many ways lead to it" {
   parents: List<List<Int>> = [[], [1], [1], [], [4, 2, 3], [1, 3]]
-  expect trail_to(5, parents) == [1, 2, 3, 4, 5]
-  expect trail_to(6, parents) == [1, 3, 6]
+  expect trail_to(5, [], parents) == [1, 2, 3, 4, 5]
+  expect trail_to(6, [], parents) == [1, 3, 6]
+}
+
+test "a credited tip brings all that it builds on, and the winner stays last" {
+  parents: List<List<Int>> = [[], [1], [], [3], [], [1]]
+  expect trail_to(2, [6, 4], parents) == [1, 3, 4, 6, 2]
 }

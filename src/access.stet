@@ -104,7 +104,8 @@ pub fn check_room_for_poster(db: State, user: User, now: Moment) {
 
 // ## Tips
 
-// To change a tip is to edit or retract it. To judge one is to reply, or say that it worked.
+// To change a tip is to edit or retract it. To judge one is to reply, credit it or say that it
+// worked.
 pub type TipAction = build_on | change | judge | moderate
 
 // What has become of a tip.

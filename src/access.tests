@@ -86,7 +86,8 @@ pub fn use_the_board(seeker: TestClient, tipster: TestClient) {
   retract_tip(tipster, id, 2)
 
   found_id = posted(seeker)
-  add_tip(tipster, found_id)
-  mark_tip(seeker, found_id, 1)
+  for _ in 0..3 { add_tip(tipster, found_id) }
+  edit_tip(tipster, found_id, 1)
+  mark_tip(seeker, found_id, 3, [1, 2])
   say(seeker, debt_to(tipster), :sent)
 }

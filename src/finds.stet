@@ -1,15 +1,18 @@
 // Marking the tip that worked, which closes a poster and settles what its seeker owes.
 import calls { Seen }
 import server/backend { Tx, User }
+import ../share/credit { came_in_time, max_credits }
 import ../share/lead { Note }
 import ../share/money { Reward }
+import ../share/trail { are_different }
 import ./access
 import ./news
 import ./state { Find, Poster, State }
-import ./tips { Quote }
+import ./tips
+import ./tips { Quote, Revision }
 
-// What the seeker saw when they decided. The shares follow from this, since the rest of the trail
-// has been built on, and so can't have changed.
+// What the seeker saw when they decided. The shares follow from this and their credits, since the
+// rest of the trail has been built on, and so can't have changed.
 pub data Choice { tip: Quote, reward: Reward }
 
 export mutation mark(
@@ -18,6 +21,7 @@ export mutation mark(
   edit tx: Tx,
   id: Text,
   seen: Seen<Choice>,
+  credited: List<Revision>,
   thanks: Note,
 ) {
   // The rules would accept a fair split along any trail. This says that it's the one they chose.
@@ -25,6 +29,8 @@ export mutation mark(
     db.posters.row(id) is some(saved)
       and saved.status is :found(settled)
       and settled.tip == seen.value.tip.number
+      and settled.credits == credited.map(picked => picked.number)
+      and saved.details.reward == seen.value.reward
   }
 
   number = seen.value.tip.number
@@ -33,8 +39,12 @@ export mutation mark(
   reward = poster.details.reward
   seen.check_unchanged(Choice { tip: Quote { number, lead: tip.lead }, reward })
 
-  shares = state.shares_along(db.tips_of(id), number, reward)
-  find = Find { tip: number, shares, thanks, found_at: tx.now }
+  credits = credited.map(picked => picked.number)
+  check_credits(db, user, id, number, credits)
+  tips.check_unedited(db, id, credited)
+
+  shares = state.shares_along(db.tips_of(id), number, credits, reward)
+  find = Find { tip: number, credits, shares, thanks, found_at: tx.now }
   db.posters.put(id, Poster { ..poster, status: :found(find) })
   news.tell_tipsters(edit db, edit tx, id, tipster_id => {
     if shares.first_where(it => it.person_id == tipster_id) is some(share) {
@@ -43,4 +53,21 @@ export mutation mark(
       :missed
     }
   })
+}
+
+fn check_credits(db: State, user: User, id: Str, winner: Int, credits: [Int]) {
+  if credits.size > max_credits or not are_different(credits) {
+    fail calls.invalid("You can credit up to {max_credits} different tips.")
+  }
+
+  own_trail = state.trail_among(db.tips_of(id), winner, [])
+  for number in credits {
+    tip = access.one_of_tips(db, user, id, number, :judge)
+    if own_trail.has(number) { fail calls.invalid("Tip {number} is already on the trail.") }
+    if not came_in_time(tip.timing(number), db.numbered_tip(id, winner).timing(winner)) {
+      fail calls.invalid(
+        "Tip {number} came after tip {winner} got its final words, so it can't be credited."
+      )
+    }
+  }
 }

@@ -1,11 +1,19 @@
+import calls { Edit }
 import sim
 import test_tabs { css }
+import server/backend
+import server/saved_state
 import server/scenarios { TestClient, becomes_true, wait }
-import ./account { joined, name_as_earlier_release }
+import server/store
+import ../share/details { Details }
+import ../share/lead { Lead }
+import ./account { joined, name_as_earlier_release, signed_in }
 import ./main { play, race }
+import ./moderation
 import ./people { invited }
 import ./posters { page_of, posted, set_reward }
-import ./tips { add_tip, edit_tip, quote, retract_tip, shown_shares }
+import ./state { Tip }
+import ./tips { add_tip, edit_tip, quote, retract_tip, revisions, shown_shares }
 
 pub data Hunt {
   id: Text,
@@ -53,13 +61,18 @@ pub fn joined_hunt() -> Hunt {
   Hunt { id, ann, bo, cy, di, ed }
 }
 
-fn marking(member: TestClient, id: Str, number: Int) -> calls.ExportCall<()> {
+pub fn marking(
+  member: TestClient,
+  id: Str,
+  number: Int,
+  credits: [Int] = [],
+) -> calls.ExportCall<()> {
   choice = Choice { tip: quote(member, id, number), reward: page_of(member, id).details.reward }
-  Server.finds.mark(id, Seen.of(choice), "")
+  Server.finds.mark(id, Seen.of(choice), revisions(member, id, credits), "")
 }
 
-pub fn mark_tip(member: TestClient, id: Str, number: Int) {
-  member.send(marking(member, id, number))
+pub fn mark_tip(member: TestClient, id: Str, number: Int, credits: [Int] = []) {
+  member.send(marking(member, id, number, credits))
 }
 
 pub fn shares_of(member: TestClient, id: Str) -> List<Text> {
@@ -141,6 +154,136 @@ test "a find is saved whole, even if the server crashes or its disk fails" with 
     same_call.send(call)
     expect shares_of(ann, id) == ["cy 6.66", "bo 6.68", "di 6.66"]
   })
+}
+
+// ## Credits
+
+// Ann offers $20. Bo adds 1, which staff hide, and Cy 2 on 1. Di adds 3, and Ed 4 on 3. Flo adds 5.
+fn hunt_with_hidden_start() -> Hunt {
+  ann = joined("ann")
+  (id, bo, cy, di, ed) =
+    (posted(ann, reward: 20.00), joined("bo"), joined("cy"), joined("di"), joined("ed"))
+  add_tip(bo, id, "Spam and a hunch")
+  add_tip(cy, id, "It's a Luxo", on: [1])
+  add_tip(di, id, "Try Harlow's")
+  add_tip(ed, id, "Harlow's has one", on: [3])
+  add_tip(joined("flo"), id, "Me too")
+  signed_in("admin").send(Server.moderation.set_tip_hidden(id, 1, true))
+  Hunt { id, ann, bo, cy, di, ed }
+}
+
+// Ann offers $10. Bo adds 1, and Cy 2 on 1. Di adds 3, and Ed 4 and 5, all fresh.
+fn hunt_with_loose_leads() -> Hunt {
+  ann = joined("ann")
+  (id, bo, cy, di, ed) =
+    (posted(ann, reward: 10.00), joined("bo"), joined("cy"), joined("di"), joined("ed"))
+  add_tip(bo, id)
+  add_tip(cy, id, on: [1])
+  for member in [copy di, copy ed, copy ed] { add_tip(member, id) }
+  Hunt { id, ann, bo, cy, di, ed }
+}
+
+test "a credit is refused if it's hidden, on the trail, too late or not there" with scenarios {
+  play(() => {
+    Hunt { id, ann, .. } = hunt_with_hidden_start()
+    refusals: List<(Int, Text)> = [
+      (1, "Tip 1 can't be chosen. Staff have hidden that tip."),
+      (3, "Tip 3 is already on the trail."),
+      (4, "Tip 4 is already on the trail."),
+      (5, "Tip 5 came after tip 4 got its final words, so it can't be credited."),
+      (6, "Tip 6 can't be chosen. There's no such tip."),
+    ]
+
+    for (credit, why) in refusals {
+      expect mark_tip(ann, id, 4, [credit]) fails e and e.message == why
+      expect mark_tip(ann, id, 4, [2, credit]) fails e and e.message == why
+    }
+
+    mark_tip(ann, id, 4, [2])
+    expect shares_of(ann, id) == ["bo 5.00", "cy 5.00", "di 5.00", "ed 5.00"]
+  })
+}
+
+test "a seeker credits up to three different tips, and one may lie behind another" with scenarios {
+  play(() => {
+    Hunt { id, ann, .. } = hunt_with_loose_leads()
+    why = "You can credit up to 3 different tips."
+    expect mark_tip(ann, id, 5, [1, 2, 3, 4]) fails e and e.message == why
+    expect mark_tip(ann, id, 5, [3, 3]) fails e and e.message == why
+    mark_tip(ann, id, 5, [2, 1])
+    expect shares_of(ann, id) == ["bo 3.33", "cy 3.33", "ed 3.34"]
+  })
+}
+
+type Mishap = edited | edited_back | retracted | hidden
+
+test "a mark settles nothing if a credited tip has changed since it was picked" with scenarios {
+  play(() => {
+    Hunt { id, ann, di, .. } = hunt_with_loose_leads()
+    late = marking(ann, id, 5, [2, 3, 4])
+    match Mishap.all[each(0..4)] {
+      :edited => edit_tip(di, id, 3)
+      :edited_back => for text in ["Crook's", "A lead"] { edit_tip(di, id, 3, text) }
+      :retracted => retract_tip(di, id, 3)
+      :hidden => signed_in("admin").send(Server.moderation.set_tip_hidden(id, 3, true))
+    }
+
+    expect ann.send(late) fails e and e.message.lower_ascii().contains("tip 3")
+    expect page_of(ann, id).stage is :open and di.send(Server.news.list()).is_empty()
+  })
+}
+
+test "of a credit and an edit of that tip, just one is saved" (seed: sim.Seed) with scenarios {
+  play(() => {
+    Hunt { id, ann, di, .. } = hunt_with_loose_leads()
+    editing = Server.tips.update(id, 3, Edit.of(Lead { text: "A lead" }, Lead { text: "New" }))
+    accepted = race(seed, [di.new_call(editing), ann.new_call(marking(ann, id, 5, [3]))])
+    expect accepted[0] != accepted[1]
+    expect accepted == [quote(ann, id, 3).lead?.text == "New", shares_of(ann, id).size == 2]
+  })
+}
+
+// Tip 1 is edited, or saved unchanged, among new tips. Each move has a time of its own, so the
+// clock may stand still or go back.
+type Move = add | edit_first | save_first
+type Minute = Int where 0 <= it <= 2
+type Moves = List<(Move, Minute)> where it.size <= 10
+
+test "just the tips from before the winner's last edit can be credited, whatever the clock does" (
+  moves: Moves,
+) {
+  (ann, bo) = (backend.fake_user("ann"), backend.fake_user("bo"))
+  details = Details { title: "Lamp shade", reward: 10.00 }
+  var db = State {}, first = Lead { text: "No idea yet" }, early = List<Int>(), all = List<Int>()
+  db.posters.insert("lamp", Poster { seeker_id: "ann", details, posted_at: Moment.epoch() })
+  db.tips.insert(("lamp", 1), Tip {
+    author_id: "bo",
+    parents: [],
+    lead: first,
+    posted_at: Moment.epoch(),
+  })
+
+  for i, (move, minute) in moves {
+    var tx = saved_state.fake_tx("bo", Moment.epoch() + 1m * minute)
+    db.notices = store.Table()  // Two fake changes at the same time would give theirs one id.
+    match move {
+      :add => all.push(tips.add(bo, edit db, edit tx, "lamp", 10.00, [], Lead { text: "A lead" }))
+      :save_first => _ = tips.update(bo, edit db, edit tx, "lamp", 1, Edit.of(first, first))
+      :edit_first => {
+        change = Edit.of(first, Lead { text: "Edit {i}" })
+        first = tips.update(bo, edit db, edit tx, "lamp", 1, change)
+        early = all
+      }
+    }
+  }
+
+  for number in all {
+    if early.has(number) {
+      check_credits(db, ann, "lamp", 1, [number])
+    } else {
+      expect check_credits(db, ann, "lamp", 1, [number]) fails _
+    }
+  }
 }
 
 // ## Through the page

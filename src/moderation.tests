@@ -227,9 +227,12 @@ test "a member can't tell what a hidden tip says, even by searching or guessing"
     guess = Lead { text: "market" }
     quote = Quote { number: 1, lead: guess }
     _ = bo.post_call(Server.board.list(Search { words: "market" }))
-    _ = bo.post_call(Server.finds.mark(bos, Seen.of(Choice { tip: quote, reward: 10.00 }), ""))
+    _ = bo.post_call(Server.finds.mark(bos, Seen.of(Choice { tip: quote, reward: 10.00 }), [], ""))
     revision = Revision { number: 1, lead: guess, edited_at: none }
     _ = bo.post_call(Server.tips.add(dis, 10.00, [revision], guess))
+    add_tip(cy, bos)
+    winner = Choice { tip: Quote { number: 2, lead: Lead { text: "A lead" } }, reward: 10.00 }
+    _ = bo.post_call(Server.finds.mark(bos, Seen.of(winner), [revision], ""))
     _ = bo.post_call(Server.tips.update(dis, 1, Edit.of(guess, guess)))
     _ = bo.post_call(Server.tips.retract(dis, Seen.of(quote)))
   })
@@ -274,7 +277,7 @@ test "a member can't tell how a hidden search ended, or whom it paid" with scena
     _ = worlds.secretly_either(
       owner: ann,
       outsiders: [copy bo, anonymous()],
-      () => ann.post_call(Server.finds.mark(id, Seen.of(choice), "")),
+      () => ann.post_call(Server.finds.mark(id, Seen.of(choice), [], "")),
       () => ann.post_call(Server.posters.call_off(id)),
     )
     admin.send(Server.moderation.set_poster_hidden(id, true))

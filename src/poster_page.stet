@@ -19,12 +19,20 @@ pub data ShownTip {
   standing: Standing,
   posted_at: Moment,
   edited_at: Moment?,
+  tips_at_edit: Int?,
   actions: List<TipAction>,  // What this user may do with it.
 }
 
 // `payment` is none for a share that's only being previewed.
 pub data ShownShare { key person_id: Text, name: Text, amount: Usd, payment: Payment? = none }
-pub data ShownFind { tip: Int, shares: List<ShownShare>, thanks: Text, found_at: Moment }
+
+pub data ShownFind {
+  tip: Int,
+  credits: List<Int>,
+  shares: List<ShownShare>,
+  thanks: Text,
+  found_at: Moment,
+}
 
 pub data PosterPage {
   key id: Text,
@@ -100,7 +108,8 @@ export query get(user: User, db: State, id: Text) -> PosterPage {
 }
 
 spec fn is_same_find(shown: ShownFind, saved: Find) -> Bool {
-  if shown.tip != saved.tip or shown.shares.size != saved.shares.size { return false }
+  if shown.tip != saved.tip or shown.credits != saved.credits { return false }
+  if shown.shares.size != saved.shares.size { return false }
   every i in 0..saved.shares.size {
     shown.shares[i].person_id == saved.shares[i].person_id
       and shown.shares[i].amount == saved.shares[i].amount
@@ -122,6 +131,7 @@ fn shown_tip(db: State, user: User, poster: Poster, id: Str, number: Int) -> Sho
     standing,
     posted_at: tip.posted_at,
     edited_at: tip.edited_at,
+    tips_at_edit: tip.tips_at_edit,
     actions: access.tip_actions(db, user, id, poster, tip.author_id, standing),
   }
 }
@@ -134,5 +144,11 @@ fn shown_find(db: State, id: Str, find: Find) -> ShownFind {
     payment: db.payment_of(id, share.person_id),
   })
 
-  ShownFind { tip: find.tip, shares, thanks: find.thanks, found_at: find.found_at }
+  ShownFind {
+    tip: find.tip,
+    credits: find.credits,
+    shares,
+    thanks: find.thanks,
+    found_at: find.found_at,
+  }
 }

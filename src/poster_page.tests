@@ -30,6 +30,7 @@ type Action =
   | retract(Pick)
   | reply(Pick)
   | mark(Pick)
+  | credit(winner: Pick, credits: Picks)
   | toggle_tip(Pick)
   | toggle_poster
   | toggle_seeker
@@ -46,7 +47,8 @@ data ModelTip {
   parents: List<Int>,
   lead: Lead?,
   is_edited: Bool = false,
-  replied_to: Lead? = none,  // What the tip said at the last reply. No two leads are the same.
+  seen_at_edit: List<Int> = [],  // The tips that were there when it was last edited.
+  replied_to: Lead? = none,      // What the tip said at the last reply. No two leads are the same.
   is_hidden: Bool = false,
 }
 
@@ -54,6 +56,7 @@ data Model {
   reward: Reward = 10.01,
   tips: List<ModelTip> = [],
   winner: Int? = none,
+  credits: List<Int> = [],
   tip_hiders: List<Person> = [],
   is_called_off: Bool = false,
   is_seeker_disabled: Bool = false,
@@ -67,6 +70,7 @@ fn Model.number_for(self, action: Action) -> Int {
       | :retract(pick)
       | :reply(pick)
       | :mark(pick)
+      | :credit(pick, _)
       | :toggle_tip(pick) => @tips.size - pick % @tips.size
     else => 0
   }
@@ -78,6 +82,11 @@ fn Model.numbers_for(self, picks: Picks) -> List<Int> {
 
 fn are_up_to_three(numbers: [Int]) -> Bool {
   numbers.size <= 3 and Set.of(numbers).size == numbers.size
+}
+
+fn Model.may_credit(self, winner: Int, credit: Int) -> Bool {
+  is_early = credit < winner or @tips[winner - 1].seen_at_edit.has(credit)
+  is_early and not @trail(winner).has(credit)
 }
 
 fn Model.allows(self, who: Person, action: Action) -> Bool {
@@ -96,6 +105,10 @@ fn Model.allows(self, who: Person, action: Action) -> Bool {
       and picks.all(pick => @allows(who, :build_on(pick)))
     :reword(_) | :retract(_) => is_usable and tip?.author == who and not is_locked
     :reply(_) | :mark(_) => is_usable and who == :ann
+    :credit(winner, picks) => @allows(who, :mark(winner))
+      and are_up_to_three(@numbers_for(picks))
+      and picks.all(pick => @allows(who, :mark(pick)))
+      and @numbers_for(picks).all(credit => @may_credit(number, credit))
     :toggle_tip(_) => who.is_staff() and @tips.all(other => other.author != who)
     :toggle_poster | :toggle_seeker => who.is_staff()
     :set_reward(reward) => is_open and who == :ann and (reward >= @reward or @tips.is_empty())
@@ -110,10 +123,17 @@ fn Model.apply(edit self, who: Person, action: Action, lead: Lead) {
     :tip => @tips.push(ModelTip { author: who, parents: [], lead })
     :build_on(_) => @tips.push(ModelTip { author: who, parents: [number], lead })
     :join(picks) => @tips.push(ModelTip { author: who, parents: @numbers_for(picks), lead })
-    :reword(_) => @tips[number - 1] = ModelTip { ..@tips[number - 1], lead, is_edited: true }
+    :reword(_) => {
+      seen_at_edit = List.filled_by(@tips.size, i => Int(i + 1))
+      @tips[number - 1] = ModelTip { ..@tips[number - 1], lead, is_edited: true, seen_at_edit }
+    }
     :retract(_) => @tips[number - 1].lead = none
     :reply(_) => @tips[number - 1].replied_to = @tips[number - 1].lead
     :mark(_) => @winner = number
+    :credit(_, picks) => {
+      @winner = number
+      @credits = @numbers_for(picks)
+    }
     :toggle_tip(_) => {
       @tips[number - 1].is_hidden = not @tips[number - 1].is_hidden
       if @tips[number - 1].is_hidden { @tip_hiders.push(who) }
@@ -134,7 +154,8 @@ fn Model.trail(self, number: Int) -> List<Int> {
 // Each payee's name and cents, in order of name.
 fn Model.shares(self) -> List<Text> {
   winner = @winner else return []
-  people = Set.of(@trail(winner).map(number => @tips[number - 1].author))
+  trail = @trail(winner) + @credits.flat_map(credit => @trail(credit))
+  people = Set.of(trail.map(number => @tips[number - 1].author))
   shares = Person.all.filter(person => people.has(person)).map(person => {
     leftover = if person == @tips[winner - 1].author { @reward.units % people.size } else { 0 }
     Text("{person.name} {@reward.units / people.size + leftover}")
@@ -161,7 +182,11 @@ fn send(members: [TestClient], who: Person, id: Str, model: Model, action: Actio
       _ = member.send(Server.tips.update(id, number, Edit.of(quote.lead else lead, lead)))
     :retract(_) => member.send(Server.tips.retract(id, Seen.of(quote)))
     :reply(_) => _ = member.send(replying(staff, id, number))
-    :mark(_) => member.send(Server.finds.mark(id, Seen.of(Choice { tip: quote, reward }), ""))
+    :mark(_) => member.send(Server.finds.mark(id, Seen.of(Choice { tip: quote, reward }), [], ""))
+    :credit(_, picks) => {
+      credited = revisions(staff, id, model.numbers_for(picks))
+      member.send(Server.finds.mark(id, Seen.of(Choice { tip: quote, reward }), credited, ""))
+    }
     :toggle_tip(_) =>
       member.send(Server.moderation.set_tip_hidden(id, number, tip?.is_hidden == false))
     :toggle_poster => member.send(Server.moderation.set_poster_hidden(id, not model.is_hidden))
@@ -224,6 +249,7 @@ fn expect_page(member: TestClient, who: Person, id: Str, model: Model) {
   }
 
   if page.find is some(find) {
+    expect find.credits == model.credits
     expect find.shares.map(it => Text("{it.name.lower_ascii()} {it.amount.units}")).sorted()
       == model.shares()
   }

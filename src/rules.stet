@@ -86,6 +86,18 @@ pub State is saved_state.Stored {
     )
     proved require fair_shares
 
+    few_credits = tx.keeps_rule(
+      "a seeker credits up to three different tips from off the winner's trail",
+      new_credits_are_few(before, after),
+    )
+    proved require few_credits
+
+    no_latecomers = tx.keeps_rule(
+      "a credited tip was there before the winner got its final words",
+      new_credits_are_early(before, after),
+    )
+    proved require no_latecomers
+
     final_finds = tx.keeps_rule("a find is final", finds_hold(before, after))
     proved require final_finds
 
@@ -132,7 +144,7 @@ pub State is saved_state.Stored {
     proved require closed_posters
 
     out_of_play = tx.keeps_rule(
-      "a tip that's retracted or hidden isn't changed, built on or marked",
+      "a tip that's retracted or hidden isn't changed, built on, credited or marked",
       only_tips_in_play_are_used(before, after),
     )
     proved require out_of_play
@@ -290,7 +302,37 @@ fn new_finds_are_fair(before: State, after: State) -> Bool {
     poster = new_poster else return true
     :found(find) = poster.status else return true
     if old_poster?.status is some(:found(_)) { return true }
-    find.shares == shares_along(before.tips_of(id), find.tip, poster.details.reward)
+    find.shares == shares_along(before.tips_of(id), find.tip, find.credits, poster.details.reward)
+  })
+}
+
+fn new_find(old_poster: Poster?, new_poster: Poster?) -> Find? {
+  if old_poster?.status is some(:found(_)) { none } else { new_poster?.find() }
+}
+
+fn new_credits_are_few(before: State, after: State) -> Bool {
+  after.posters.all_changes(before.posters, (id, was, now) => {
+    find = new_find(was, now) else return true
+    own_trail = trail_among(before.tips_of(id), find.tip, [])
+    find.credits.size <= max_credits
+      and are_different(find.credits)
+      and find.credits.all(credit => not own_trail.has(credit))
+  })
+}
+
+// This doesn't use `came_in_time`, as the mutation does, or a mistake there would change it too.
+fn new_credits_are_early(before: State, after: State) -> Bool {
+  after.posters.all_changes(before.posters, (id, was, now) => {
+    find = new_find(was, now) else return true
+    winner = before.tips.get((id, find.tip)) else return false
+    find.credits.all(credit => {
+      tip = before.tips.get((id, credit)) else return false
+      credit < find.tip or match (winner.tips_at_edit, winner.edited_at) {
+        (some(count), _) => credit <= count
+        (none, some(edited_at)) => tip.posted_at < edited_at
+        (none, none) => false
+      }
+    })
   })
 }
 
@@ -390,8 +432,9 @@ fn only_tips_in_play_are_used(before: State, after: State) -> Bool {
   })
 
   marked = after.posters.all_changes(before.posters, (id, was, now) => {
-    some(:found(find)) = now?.status else return true
-    was?.status is some(:found(_)) or is_in_play(after.tips.get((id, find.tip)))
+    find = new_find(was, now) else return true
+    is_in_play(after.tips.get((id, find.tip)))
+      and find.credits.all(credit => is_in_play(after.tips.get((id, credit))))
   })
 
   changed_or_built_on and marked
@@ -419,11 +462,16 @@ fn poster_dates_are_true(before: State, after: State, time: Moment) -> Bool {
 
 // Retracting a tip doesn't count as editing it.
 fn tip_dates_are_true(before: State, after: State, time: Moment) -> Bool {
-  after.tips.all_changes(before.tips, (_, old_tip, new_tip) => {
+  after.tips.all_changes(before.tips, ((id, _), old_tip, new_tip) => {
     now = new_tip else return true
-    was = old_tip else return now.posted_at == time and now.edited_at is none
-    edited_at = if now.lead == was.lead or now.lead is none { was.edited_at } else { some(time) }
-    now.posted_at == was.posted_at and now.edited_at == edited_at
+    was = old_tip
+      else return now.posted_at == time and now.edited_at is none and now.tips_at_edit is none
+    if now.posted_at != was.posted_at { return false }
+    if now.lead == was.lead or now.lead is none {
+      now.edited_at == was.edited_at and now.tips_at_edit == was.tips_at_edit
+    } else {
+      now.edited_at == time and now.tips_at_edit == before.tips.count_under(id)
+    }
   })
 }
 

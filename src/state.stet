@@ -10,6 +10,7 @@ import server/members
 import server/private_rows { Private }
 import server/saved_state
 import server/store
+import ../share/credit { Timing, max_credits }
 import ../share/details { Details }
 import ../share/lead { Lead, Note, Reply }
 import ../share/money { Reward, Usd }
@@ -35,8 +36,15 @@ pub NameIndexes is store.Indexes<Text, UserName> {
   fn add_keys(edit self, _id: Text, name: UserName) { @folded.add(name_key(name)) }
 }
 
-// How a search ended. `tip` is the number of the one that worked.
-pub data Find { tip: Int, shares: List<Share>, thanks: Note, found_at: Moment }
+// How a search ended. `tip` is the number of the one that worked, and `credits` are those of the
+// tips that the seeker added to its trail.
+pub data Find {
+  tip: Int,
+  shares: List<Share>,
+  thanks: Note,
+  found_at: Moment,
+  credits: List<Int> = [],
+}
 
 pub type Status = open | found(Find) | called_off
 
@@ -100,6 +108,7 @@ pub data Tip {
   reply: Reply? = none,
   posted_at: Moment,
   edited_at: Moment? = none,
+  tips_at_edit: Int? = none,  // How many its poster had then, unless an earlier release saved that.
   has_reply_since_edit: Bool = false,  // An earlier release didn't save this, so its rows say no.
   is_hidden: Bool = false,
 }
@@ -140,12 +149,22 @@ pub fn Tip.is_reply_outdated(self) -> Bool {
   @reply is not none and @edited_at is not none and not @has_reply_since_edit
 }
 
-// Splits a reward among the authors of the trail that ends with tip `last`, out of a poster's tips.
-pub fn shares_along(tips: [Tip], last: Int, reward: Reward) -> List<Share> {
+pub fn Tip.timing(self, number: Int) -> Timing {
+  Timing { number, posted_at: @posted_at, edited_at: @edited_at, tips_at_edit: @tips_at_edit }
+}
+
+// The numbers of the tips that would be paid if tip `last` won, out of all of a poster's tips.
+pub fn trail_among(tips: [Tip], last: Int, credits: [Int]) -> List<Int> {
+  trail_to(last, credits, tips.map(tip => tip.parents))
+}
+
+// Splits a reward among the authors of that trail.
+pub fn shares_along(tips: [Tip], last: Int, credits: [Int], reward: Reward) -> List<Share> {
   require 1 <= last <= tips.size
+  require credits.all(credit => 1 <= credit <= tips.size)
 
   // A rule and a mutation both call this, so only these claims would notice a mistake in it.
-  spec trail = trail_to(last, tips.map(tip => tip.parents))
+  spec trail = trail_to(last, credits, tips.map(tip => tip.parents))
   claim every step in trail {
     any share in result { share.person_id == tips[step - 1].author_id }
   }
@@ -168,7 +187,7 @@ pub fn shares_along(tips: [Tip], last: Int, reward: Reward) -> List<Share> {
     }
   }
 
-  numbers = trail_to(last, tips.map(tip => tip.parents))
+  numbers = trail_among(tips, last, credits)
   split(reward, numbers.map(number => tips[number - 1].author_id))
 }
 

@@ -129,9 +129,11 @@ test "a tip builds on up to three different tips" {
 }
 
 fn reword(edit db: State, number: Int) {
+  count = db.tips.count_under("lamp")
   _ = db.tips.update(("lamp", number), tip => {
     tip.lead = Lead { text: "Reworded" }
     tip.edited_at = Moment.epoch()
+    tip.tips_at_edit = count
     tip.has_reply_since_edit = false
   })
 }
@@ -173,11 +175,52 @@ test "the shares are the reward, split along the winning trail" {
 
 test "someone with two tips on the winning trail isn't paid twice" {
   db = sample_after(it => it.tips.insert(("lamp", 3), tip_by("bo", parents: [2])))
-  shares = shares_along(db.tips_of("lamp"), 3, 10.01)
+  shares = shares_along(db.tips_of("lamp"), 3, [], 10.01)
   expect shares.map(share => "{share.person_id} {share.amount}") == ["bo 5.01", "cy 5.00"]
 }
 
+// After the sample's two tips, Di adds four fresh ones.
+fn six_tips() -> State {
+  sample_after(db => {
+    for number in 3..=6 { db.tips.insert(("lamp", number), tip_by("di")) }
+  })
+}
+
+fn credit(edit db: State, tip: Int, credits: List<Int>) {
+  shares = shares_along(db.tips_of("lamp"), tip, credits, 10.00)
+  find = Find { tip, credits, shares, thanks: "", found_at: Moment.epoch() }
+  change_lamp(edit db, poster => { poster.status = :found(find) })
+}
+
+test "a seeker credits up to three different tips from off the winner's trail" {
+  rule = "a seeker credits up to three different tips from off the winner's trail"
+  expect broken_rule(six_tips(), "ann", db => credit(edit db, 6, [1, 2, 3])) is none
+  expect broken_rule(six_tips(), "ann", db => credit(edit db, 6, [1, 2, 3, 4])) == rule
+  expect broken_rule(six_tips(), "ann", db => credit(edit db, 6, [3, 3])) == rule
+  expect broken_rule(six_tips(), "ann", db => credit(edit db, 2, [each(1, 2)])) == rule
+}
+
+test "a credited tip was there before the winner got its final words" {
+  rule = "a credited tip was there before the winner got its final words"
+  var tips = six_tips()
+  expect broken_rule(tips, "ann", db => credit(edit db, 2, [3])) == rule
+
+  reword(edit tips, 2)
+  tips.tips.insert(("lamp", 7), tip_by("ed"))
+  expect broken_rule(tips, "ann", db => credit(edit db, 2, [6])) is none
+  expect broken_rule(tips, "ann", db => credit(edit db, 2, [6, 7])) == rule
+
+  // An earlier release saved only the edit's date.
+  change_cys_tip(edit tips, tip => { tip.tips_at_edit = none })
+  expect broken_rule(tips, "ann", db => credit(edit db, 2, [6])) == rule
+  change_cys_tip(edit tips, tip => { tip.edited_at = Moment.epoch() + 1ms })
+  expect broken_rule(tips, "ann", db => credit(edit db, 2, [6])) is none
+}
+
 test "a find is final" {
+  credited = sample_after(db => credit(edit db, 2, []))
+  expect broken_rule(credited, "ann", db => credit(edit db, 2, [1])) == "a find is final"
+
   found = sample_after(settle_fairly)
   expect broken_rule(found, "ann", call_off) == "a find is final"
   expect broken_rule(found, "ann", give_all_to_cy) == "a find is final"
@@ -331,8 +374,8 @@ test "a hidden poster can only be moderated" {
 
 fn change_cys_tip(edit db: State, change: fn(edit Tip)) { _ = db.tips.update(("lamp", 2), change) }
 
-test "a tip that's retracted or hidden isn't changed, built on or marked" {
-  rule = "a tip that's retracted or hidden isn't changed, built on or marked"
+test "a tip that's retracted or hidden isn't changed, built on, credited or marked" {
+  rule = "a tip that's retracted or hidden isn't changed, built on, credited or marked"
   is_retracted = each(true, false)
   before = sample_after(db => change_cys_tip(edit db, tip => {
     if is_retracted { tip.lead = none } else { tip.is_hidden = true }
@@ -344,6 +387,10 @@ test "a tip that's retracted or hidden isn't changed, built on or marked" {
   expect broken_rule(before, "di", db => db.tips.put(("lamp", 3), tip_by("di", [2]))) == rule
   expect broken_rule(before, "di", db => db.tips.put(("lamp", 3), tip_by("di", [1, 2]))) == rule
   expect broken_rule(before, "ann", settle_fairly) == rule
+
+  var with_third = copy before
+  with_third.tips.insert(("lamp", 3), tip_by("di"))
+  expect broken_rule(with_third, "ann", db => credit(edit db, 3, [2])) == rule
 }
 
 test "a hidden tip that's further up the winning trail still earns its share" {
@@ -367,6 +414,13 @@ test "nobody changes a tip's date, or edits it without its saying so" {
   (edited, who) = (sample_after(db => reword(edit db, 2)), each("cy", "di"))
   expect broken_rule(edited, who, db => change_cys_tip(edit db, it => { it.edited_at = none }))
     == dates_rule
+  expect broken_rule(edited, who, db => change_cys_tip(edit db, it => { it.tips_at_edit = 9 }))
+    == dates_rule
+  expect broken_rule(sample(), "cy", db => {
+    reword(edit db, 2)
+    change_cys_tip(edit db, it => { it.tips_at_edit = 9 })
+  }) == dates_rule
+
   redated = Tip { ..tip_by("cy", [1]), posted_at: wrong_time() }
   expect broken_rule(sample(), who, db => db.tips.put(("lamp", 2), redated)) == dates_rule
   expect broken_rule(sample(), "cy", db => db.tips.put(("lamp", 3), redated)) == dates_rule

@@ -98,7 +98,14 @@ export mutation update(
   saved = access.tip(db, user, id, number, :change)
   lead = change.over(saved.lead else panic("a retracted tip can't be changed"))
   if saved.lead != lead {
-    db.tips.put((id, number), Tip { ..saved, lead, edited_at: tx.now, has_reply_since_edit: false })
+    db.tips.put((id, number), Tip {
+      ..saved,
+      lead,
+      edited_at: tx.now,
+      tips_at_edit: db.tips.count_under(id),
+      has_reply_since_edit: false,
+    })
+
     if saved.reply is not none and not saved.is_reply_outdated() {
       poster = access.poster(db, user, id, :read)
       news.tell(edit db, edit tx, poster.seeker_id, id, :edited_after_reply(number))

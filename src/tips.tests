@@ -16,6 +16,7 @@ pub fn quote(member: TestClient, id: Str, number: Int) -> Quote {
 
 // These tips as the member's screen shows them. A tip that isn't there is made up.
 pub fn revisions(member: TestClient, id: Str, numbers: [Int]) -> List<Revision> {
+  if numbers.is_empty() { return [] }
   shown = page_of(member, id).tips
   numbers.map(number => {
     tip = shown.get(number - 1)
@@ -25,7 +26,7 @@ pub fn revisions(member: TestClient, id: Str, numbers: [Int]) -> List<Revision> 
 
 // Adds a tip from a screen that's up to date.
 pub fn add_tip(member: TestClient, id: Str, text: TipText = "A lead", on: List<Int> = []) {
-  building_on = if on.is_empty() { [] } else { revisions(member, id, on) }
+  building_on = revisions(member, id, on)
   _ = member.send(Server.tips.add(id, page_of(member, id).details.reward, building_on, Lead {
     text,
   }))

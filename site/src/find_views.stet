@@ -19,15 +19,15 @@ pub view MarkDialog(poster: PosterPage, tip: ShownTip, on.close) {
   <dialog.Dialog class="mark-dialog" aria-label="Mark the tip that worked" on.close={on.close()}>
     <form
       on.submit={
-        await Server.finds.mark(poster.id, @decision.seen, form)
+        await Server.finds.mark(poster.id, @decision.seen, [], form)
         await on.close()
         Window.scroll_to("winning-trail")
       }
     >
       <h2 tabindex="-1" autofocus>"Did tip {tip.number} lead you to it?"</h2>
-      <TrailSteps trail={threads.trail(poster.tips, tip.number)}/>
+      <TrailSteps trail={threads.trail(poster.tips, tip.number, [])}/>
       <h3>"You'll owe {dollars(poster.details.reward)}"</h3>
-      <ShareList shares={threads.shares_if_marked(poster, tip.number)}/>
+      <ShareList shares={threads.shares_if_marked(poster, tip.number, [])}/>
       <Field label="A word of thanks (optional)" name="thanks"/>
       <p class="muted">"This closes the poster, and can't be undone."</p>
       <footer>
@@ -44,7 +44,7 @@ pub view WinningTrail(poster: PosterPage, find: ShownFind) {
       <h2>"The winning trail"</h2>
       <span class="small-print end">"Found " <RelativeTime at={find.found_at} is_past/></span>
     </div>
-    <TrailSteps trail={threads.trail(poster.tips, find.tip)}/>
+    <TrailSteps trail={threads.trail(poster.tips, find.tip, find.credits)}/>
     if not find.thanks.is_blank() {
       <p class="thanks typed">"“{find.thanks}” — {poster.seeker}"</p>
     }

@@ -42,20 +42,20 @@ pub fn tip_to_preview(tips: [ShownTip], places: [Threaded], picked: Int?) -> Int
 
 pub fn parents_of(tips: [ShownTip]) -> List<List<Int>> { tips.map(tip => tip.parents) }
 
-// The tips from the start of a trail to tip `last`.
-pub fn trail(tips: [ShownTip], last: Int) -> List<ShownTip> {
-  trail_to(last, parents_of(tips)).map(number => tips[number - 1])
+// The tips that are paid if tip `last` wins, with that one at the end.
+pub fn trail(tips: [ShownTip], last: Int, credits: [Int]) -> List<ShownTip> {
+  trail_to(last, credits, parents_of(tips)).map(number => tips[number - 1])
 }
 
-pub fn shares_if_marked(poster: PosterPage, last: Int) -> List<ShownShare> {
-  shares_among(poster, trail(poster.tips, last).map(tip => (tip.author_id, tip.author)))
+pub fn shares_if_marked(poster: PosterPage, last: Int, credits: [Int]) -> List<ShownShare> {
+  shares_among(poster, trail(poster.tips, last, credits).map(tip => (tip.author_id, tip.author)))
 }
 
 // The shares if the user added a tip that builds on `parents`, and it worked.
 pub fn shares_if_added(poster: PosterPage, parents: List<Int>) -> List<ShownShare> {
   authors =
     poster.tips.map(tip => (tip.author_id, tip.author)) + [(poster.user_id, poster.user_name)]
-  numbers = trail_to(authors.size, parents_of(poster.tips) + [parents])
+  numbers = trail_to(authors.size, [], parents_of(poster.tips) + [parents])
   shares_among(poster, numbers.map(number => authors[number - 1]))
 }
 

@@ -27,7 +27,7 @@ pub view TrailMap(poster: PosterPage) {
         <h3>"If tip {last} is the one that works"</h3>
         <button class="link end" on.click={Window.focus("tip-{last}")}>"Read tip {last}"</button>
       </div>
-      <ShareList shares={threads.shares_if_marked(poster, last)}/>
+      <ShareList shares={threads.shares_if_marked(poster, last, [])}/>
     }
   </section>
 }
@@ -36,7 +36,8 @@ pub view TrailMap(poster: PosterPage) {
 view Corkboard(poster: PosterPage, places: [Threaded], last: Int?, on.pick: Int) {
   live layout = lay_out(places, threads.parents_of(poster.tips))
 
-  trail = if last is some(number) { threads.trail(poster.tips, number) } else { [] }
+  credits = poster.find?.credits else []
+  trail = if last is some(number) { threads.trail(poster.tips, number, credits) } else { [] }
   lit = Set.of(trail.map(tip => tip.number))
   MapLayout { pins, strands, width, height } = @layout
 

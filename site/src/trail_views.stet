@@ -13,7 +13,7 @@ pub view TrailSteps(trail: [ShownTip]) {
 
   <ol class="trail">
     for i, tip in trail {
-      next = trail.get(i + 1)
+      next: read ShownTip? = trail.get(i + 1)
       part = part_played(tip, trail.get(i - 1)?.number, next is none, has_one_start)
 
       <li class.leads-on={next is some(below) and below.parents.has(tip.number)}>
