@@ -19,6 +19,7 @@
   --cork: light-dark(#eee0c3, #241e16);
   --twine: light-dark(#a08b63, #7d6b4c);
   --string: light-dark(#b8321c, #f0836b);
+  --credit: light-dark(#1d5a9e, #8dbcf2);
 }
 
 body { background: var(--wall) }

@@ -8,12 +8,17 @@ import server/store
 import ../share/details { Details }
 import ../share/lead { Lead }
 import ./account { joined, name_as_earlier_release, signed_in }
+import ./ledger { debt_to, say }
 import ./main { play, race }
 import ./moderation
+import ./news { headlines }
 import ./people { invited }
 import ./posters { page_of, posted, set_reward }
+import ./records
 import ./state { Tip }
-import ./tips { add_tip, edit_tip, quote, retract_tip, revisions, shown_shares }
+import ./tips {
+  add_tip, choose_tip, edit_tip, offered_tips, quote, retract_tip, revisions, shown_shares,
+}
 
 pub data Hunt {
   id: Text,
@@ -349,6 +354,106 @@ test "a seeker is stopped once if the tip is edited while they decide" with scen
     expect tab.has_text(css("body"), "has changed since") and shares_of(ann, id).is_empty()
     tab.click("Yes, I found it")
     expect shares_of(ann, id) == ["ed 20.00"]
+  })
+}
+
+const credit_picker = "Credit other leads (optional)"
+
+test "a seeker credits a lead, and its whole trail is paid like any other"
+    with scenarios, test_tabs {
+  play(() => {
+    Hunt { id, ann, bo, .. } = hunt_with_hidden_start()
+    tab = ann.open_tab("/posters/{id}")
+    tab.click("Tip 4 worked")
+    expect shown_shares(tab, "dialog") == ["di", "$10.00", "ed", "$10.00"]
+    expect offered_tips(tab, credit_picker) == ["Tip 2, by cy"]
+
+    choose_tip(tab, credit_picker, 9)  // There's no such tip, and Enter doesn't confirm.
+    choose_tip(tab, credit_picker, 2)
+    expect tab.texts(css("dialog .trail .pin")) == ["1", "2", "3", "4"]
+    expect shown_shares(tab, "dialog")
+      == ["bo", "$5.00", "cy", "$5.00", "di", "$5.00", "ed", "$5.00"]
+    tab.press_in("Yes, I found it", "enter")
+
+    flo = signed_in("flo").open_tab("/posters/{id}")
+    expect flo.texts(css(".trail :is(.pin, .credited)"))
+      == ["1", "2", "Credited by the seeker", "3", "4"]
+    expect flo.count(css(".tip .credited")) == 1 and flo.is_visible(css("#tip-2 .credited"))
+    expect not flo.received_text().contains("Spam") and not flo.screen().contains("Spam")
+
+    expect headlines(bo)[0] == "ann found it, and owes you $5.00"
+    say(bo, debt_to(bo), :received)
+    expect (page_of(bo, id).record.paid, page_of(bo, id).record.shares) == (1, 4)
+    finder = bo.send(Server.records.top_finders()).first_where(it => it.name == "bo")
+    expect finder?.trails == 1 and finder?.earned == 5.00
+  })
+}
+
+test "a winner that was edited can share with a later tip, and is still listed last"
+    with scenarios, test_tabs {
+  play(() => {
+    (ann, bo, cy, di) = (joined("ann"), joined("bo"), joined("cy"), joined("di"))
+    id = posted(ann, reward: 10.01)
+    add_tip(bo, id, "No idea yet")
+    wait(1m)
+    add_tip(cy, id, "Harlow's")
+    wait(1m)
+    edit_tip(bo, id, 1, "Harlow's, $30")
+    wait(1m)
+    add_tip(di, id)
+    wait(1m)
+    edit_tip(bo, id, 1, "Harlow's, $30")
+    expect mark_tip(ann, id, 1, [3]) fails e and e.message.contains("came after tip 1")
+
+    tab = ann.open_tab("/posters/{id}")
+    tab.click("Tip 1 worked")
+    expect offered_tips(tab, credit_picker) == ["Tip 2, by cy"]
+    choose_tip(tab, credit_picker, 2)
+    tab.press_in("Yes, I found it", "enter")
+    expect shown_shares(tab, "#winning-trail") == ["cy", "$5.00", "bo", "$5.01"]
+    expect tab.texts(css(".trail .pin")) == ["2", "1"] and tab.count(css(".leads-on")) == 0
+    expect tab.texts(css(".trail p:first-child"))
+      == ["cy gave a fresh tip", "bo tracked it down with a fresh tip"]
+  })
+}
+
+test "a seeker is stopped once if a credited tip is edited, and keeps their picks"
+    with scenarios, test_tabs {
+  play(() => {
+    Hunt { id, ann, di, .. } = hunt_with_loose_leads()
+    tab = ann.open_tab("/posters/{id}")
+    tab.click("Tip 5 worked")
+    for number in [2, 3, 4] { choose_tip(tab, credit_picker, number) }
+    expect offered_tips(tab, credit_picker).is_empty()
+    edit_tip(di, id, 3, "New words")
+    wait(each(0s, 3s))  // The page may or may not have heard of the edit.
+
+    tab.click("Yes, I found it")
+    expect tab.is_visible("The tip 3 that you chose has just been edited. Read it again first.")
+    expect tab.has_text(css("dialog .trail"), "New words")
+    expect page_of(ann, id).stage is :open and headlines(di).is_empty()
+    expect ann.send(Server.ledger.mine()).to_pay.is_empty()
+
+    tab.click("Yes, I found it")
+    expect shares_of(ann, id) == ["bo 2.50", "cy 2.50", "di 2.50", "ed 2.50"]
+  })
+}
+
+test "a credit that's retracted stops the mark until the seeker takes it off"
+    with scenarios, test_tabs {
+  play(() => {
+    Hunt { id, ann, di, .. } = hunt_with_loose_leads()
+    tab = ann.open_tab("/posters/{id}")
+    tab.click("Tip 5 worked")
+    choose_tip(tab, credit_picker, 3)
+    retract_tip(di, id, 3)
+    wait(3s)
+    tab.press_in("Yes, I found it", "enter")
+    expect tab.is_visible("Tip 3 can't be chosen. That tip has been retracted.")
+    tab.click("Remove: Tip 3, by di")
+    expect shown_shares(tab, "dialog") == ["ed", "$10.00"]
+    tab.press_in("Yes, I found it", "enter")
+    expect shares_of(ann, id) == ["ed 10.00"]
   })
 }
 

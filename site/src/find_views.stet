@@ -2,11 +2,13 @@
 import calls
 import widgets/dialog
 import widgets/relative_time { RelativeTime }
+import ../../share/credit { max_credits }
 import ../../src/finds { Choice }
 import ../../src/poster_page { PosterPage, ShownFind, ShownTip }
-import ../../src/tips { Quote }
+import ../../src/tips { Quote, Revision }
 import ./layout { Field }
 import ./threads
+import ./tip_choices { TipPicker, brought_up_to_date }
 import ./trail_views { ShareList, TrailSteps }
 import ./wording { dollars }
 
@@ -16,25 +18,46 @@ pub view MarkDialog(poster: PosterPage, tip: ShownTip, on.close) {
     reward: poster.details.reward,
   })
 
+  var credited = List<Revision>()
+  live credits = @credited.map(picked => picked.number)
+
+  // The picker is outside the form, so that Enter in it can never close the poster.
   <dialog.Dialog class="mark-dialog" aria-label="Mark the tip that worked" on.close={on.close()}>
-    <form
-      on.submit={
-        await Server.finds.mark(poster.id, @decision.seen, [], form)
-        await on.close()
-        Window.scroll_to("winning-trail")
-      }
-    >
+    <div class="stack">
       <h2 tabindex="-1" autofocus>"Did tip {tip.number} lead you to it?"</h2>
-      <TrailSteps trail={threads.trail(poster.tips, tip.number, [])}/>
-      <h3>"You'll owe {dollars(poster.details.reward)}"</h3>
-      <ShareList shares={threads.shares_if_marked(poster, tip.number, [])}/>
-      <Field label="A word of thanks (optional)" name="thanks"/>
-      <p class="muted">"This closes the poster, and can't be undone."</p>
-      <footer>
-        <button class="primary">"Yes, I found it"</button>
-        <button type="button" on.click={on.close()}>"Not yet"</button>
-      </footer>
-    </form>
+      <TrailSteps trail={threads.trail(poster.tips, tip.number, @credits)} credits={@credits}/>
+      <TipPicker
+        label="Credit other leads (optional)"
+        hint="Did a tip that was left out help too? Credit up to {max_credits}, and their trails share the reward."
+        tips={poster.tips}
+        offered={threads.creditable(poster.tips, tip.number)}
+        limit={max_credits}
+        chosen={edit @credited}
+      />
+      <form
+        on.submit={
+          _ = await Server.finds.mark(poster.id, @decision.seen, @credited, form) catch refusal {
+            if refusal.code == "tip_edited" {
+              latest = await Server.poster_page.get(poster.id)
+              @credited = brought_up_to_date(@credited, latest.tips)
+            }
+
+            fail refusal
+          }
+          await on.close()
+          Window.scroll_to("winning-trail")
+        }
+      >
+        <h3>"You'll owe {dollars(poster.details.reward)}"</h3>
+        <ShareList shares={threads.shares_if_marked(poster, tip.number, @credits)}/>
+        <Field label="A word of thanks (optional)" name="thanks"/>
+        <p class="muted">"This closes the poster, and can't be undone."</p>
+        <footer>
+          <button class="primary">"Yes, I found it"</button>
+          <button type="button" on.click={on.close()}>"Not yet"</button>
+        </footer>
+      </form>
+    </div>
   </dialog.Dialog>
 }
 
@@ -44,7 +67,7 @@ pub view WinningTrail(poster: PosterPage, find: ShownFind) {
       <h2>"The winning trail"</h2>
       <span class="small-print end">"Found " <RelativeTime at={find.found_at} is_past/></span>
     </div>
-    <TrailSteps trail={threads.trail(poster.tips, find.tip, find.credits)}/>
+    <TrailSteps trail={threads.trail(poster.tips, find.tip, find.credits)} credits={find.credits}/>
     if not find.thanks.is_blank() {
       <p class="thanks typed">"“{find.thanks}” — {poster.seeker}"</p>
     }

@@ -1,5 +1,6 @@
 // Arranges a poster's tips by what builds on what. `tips` is always all of them, in order of
 // number.
+import ../../share/credit { Timing, came_in_time }
 import ../../share/split { split }
 import ../../share/trail { trail_to }
 import ../../src/poster_page { PosterPage, ShownShare, ShownTip }
@@ -45,6 +46,23 @@ pub fn parents_of(tips: [ShownTip]) -> List<List<Int>> { tips.map(tip => tip.par
 // The tips that are paid if tip `last` wins, with that one at the end.
 pub fn trail(tips: [ShownTip], last: Int, credits: [Int]) -> List<ShownTip> {
   trail_to(last, credits, parents_of(tips)).map(number => tips[number - 1])
+}
+
+// The numbers of the tips that the seeker may credit when marking tip `winner`.
+pub fn creditable(tips: [ShownTip], winner: Int) -> List<Int> {
+  own_trail = Set.of(trail_to(winner, [], parents_of(tips)))
+  tips
+    .filter(tip => {
+      is_in_play(tip)
+        and not own_trail.has(tip.number)
+        and came_in_time(timing_of(tip), timing_of(tips[winner - 1]))
+    })
+    .map(tip => tip.number)
+}
+
+fn timing_of(tip: ShownTip) -> Timing {
+  ShownTip { number, posted_at, edited_at, tips_at_edit, .. } = tip
+  Timing { number, posted_at, edited_at, tips_at_edit }
 }
 
 pub fn shares_if_marked(poster: PosterPage, last: Int, credits: [Int]) -> List<ShownShare> {

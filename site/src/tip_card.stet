@@ -11,6 +11,7 @@ import ./find_views { MarkDialog }
 import ./reply_views { ReplyForm, ReplyText }
 import ./tip_forms { NewTipForm, TipEditor }
 import ./tip_text { TipText }
+import ./trail_views { CreditBadge }
 
 type Mode = reading | building_on | editing | replying
 
@@ -18,7 +19,7 @@ pub view TipCard(poster: PosterPage, tip: ShownTip) {
   var mode = Mode.reading
 
   <article id="tip-{tip.number}" class="tip" aria-label="Tip {tip.number}" tabindex="-1">
-    <TipHeader tip={tip}/>
+    <TipHeader tip={tip} is_credited={poster.find is some(find) and find.credits.has(tip.number)}/>
     if @mode is :editing and tip.lead is some(lead) {
       <TipEditor poster_id={poster.id} number={tip.number} lead={lead} on.close={@mode = :reading}/>
     } else {
@@ -36,7 +37,7 @@ pub view TipCard(poster: PosterPage, tip: ShownTip) {
   </article>
 }
 
-view TipHeader(tip: ShownTip) {
+view TipHeader(tip: ShownTip, is_credited: Bool) {
   <header>
     <span class="pin">{tip.number}</span>
     <strong>{tip.author}</strong>
@@ -45,6 +46,7 @@ view TipHeader(tip: ShownTip) {
       <RelativeTime at={tip.posted_at} is_past/>
       if tip.edited_at is not none { " · edited" }
     </span>
+    if is_credited { <CreditBadge/> }
     if tip.standing is :built_on {
       <span
         class="small-print locked end"

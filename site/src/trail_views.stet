@@ -8,7 +8,7 @@ import ./wording { dollars }
 
 // Lists a trail's tips, ending with the one that worked. A string joins two neighbors only if the
 // second builds on the first.
-pub view TrailSteps(trail: [ShownTip]) {
+pub view TrailSteps(trail: [ShownTip], credits: [Int]) {
   has_one_start = trail.count(tip => tip.parents.is_empty()) == 1
 
   <ol class="trail">
@@ -20,6 +20,7 @@ pub view TrailSteps(trail: [ShownTip]) {
         <span class="pin on-trail">{tip.number}</span>
         <div>
           <p><strong>{tip.author}</strong><span class="muted">" {part}"</span></p>
+          if credits.has(tip.number) { <CreditBadge/> }
           <TipText tip={tip}/>
         </div>
       </li>
@@ -44,6 +45,8 @@ fn part_played(tip: ShownTip, above: Int?, is_last: Bool, has_one_start: Bool) -
   sources = tip_names(tip.parents)
   if is_last { "tracked it down, building on {sources}" } else { "built on {sources}" }
 }
+
+pub view CreditBadge() { <span class="badge credited">"Credited by the seeker"</span> }
 
 pub view ShareList(shares: [ShownShare]) {
   equal_part = shares.map(share => share.amount).min() else return

@@ -64,6 +64,7 @@
   background: linear-gradient(var(--string) 0 0) calc(0.8rem - 1.5px) 0 / 3px 100% no-repeat;
 }
 .trail > li > div { display: grid; gap: 0.2rem }
+.credited { justify-self: start; border: 1px dashed var(--credit); background: none; color: var(--credit) }
 .trail .facts { font-weight: 600 }
 .shares {
   display: grid;
