@@ -500,6 +500,17 @@ test "a picked pin lights every string of its trail, and no other" with scenario
   })
 }
 
+test "the map draws a credit differently from building on a tip" with scenarios, test_tabs {
+  play(() => {
+    Hunt { id, ann, ed, .. } = hunt_with_hidden_start()
+    mark_tip(ann, id, 4, [2])
+    tab = ed.open_tab("/posters/{id}")
+    expect tab.texts(css(".corkboard .pin.on-trail")) == ["1", "2", "3", "4"]
+    expect strings(tab, ".on-trail") == ["0-1", "0-3", "1-2", "3-4"]
+    expect strings(tab, ".credit") == ["2-4"] and strings(tab, ":not([class])") == ["0-5"]
+  })
+}
+
 test "the map doesn't offer a trail that ends in a retracted tip" with scenarios, test_tabs {
   play(() => {
     Hunt { id, ed, .. } = lamp_hunt()

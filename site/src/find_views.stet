@@ -34,30 +34,30 @@ pub view MarkDialog(poster: PosterPage, tip: ShownTip, on.close) {
         limit={max_credits}
         chosen={edit @credited}
       />
-      <form
-        on.submit={
-          _ = await Server.finds.mark(poster.id, @decision.seen, @credited, form) catch refusal {
-            if refusal.code == "tip_edited" {
-              latest = await Server.poster_page.get(poster.id)
-              @credited = brought_up_to_date(@credited, latest.tips)
-            }
-
-            fail refusal
-          }
-          await on.close()
-          Window.scroll_to("winning-trail")
-        }
-      >
-        <h3>"You'll owe {dollars(poster.details.reward)}"</h3>
-        <ShareList shares={threads.shares_if_marked(poster, tip.number, @credits)}/>
-        <Field label="A word of thanks (optional)" name="thanks"/>
-        <p class="muted">"This closes the poster, and can't be undone."</p>
-        <footer>
-          <button class="primary">"Yes, I found it"</button>
-          <button type="button" on.click={on.close()}>"Not yet"</button>
-        </footer>
-      </form>
     </div>
+    <form
+      on.submit={
+        _ = await Server.finds.mark(poster.id, @decision.seen, @credited, form) catch refusal {
+          if refusal.code == "tip_edited" {
+            latest = await Server.poster_page.get(poster.id)
+            @credited = brought_up_to_date(@credited, latest.tips)
+          }
+
+          fail refusal
+        }
+        await on.close()
+        Window.scroll_to("winning-trail")
+      }
+    >
+      <h3>"You'll owe {dollars(poster.details.reward)}"</h3>
+      <ShareList shares={threads.shares_if_marked(poster, tip.number, @credits)}/>
+      <Field label="A word of thanks (optional)" name="thanks"/>
+      <p class="muted">"This closes the poster, and can't be undone."</p>
+      <footer>
+        <button class="primary">"Yes, I found it"</button>
+        <button type="button" on.click={on.close()}>"Not yet"</button>
+      </footer>
+    </form>
   </dialog.Dialog>
 }
 

@@ -13,16 +13,18 @@ const lane_width = 8
 
 pub data Point { x: Int, y: Int }
 
-// A string from an earlier tip's pin to a later one's. The poster counts as tip 0.
-pub data Strand { from: Int, to: Int, points: List<Point> }
+// A string to a tip's pin from one that it builds on, or to the winner's from one that's credited.
+// The poster counts as tip 0.
+pub data Strand { from: Int, to: Int, is_credit: Bool = false, points: List<Point> }
 
 // `pins` is by number, beginning with the poster's own.
 pub data MapLayout { pins: List<Point>, strands: List<Strand>, width: Int, height: Int }
 
 data Cell { column: Int, row: Int }
-data Detour { from: Int, to: Int }
+data Detour { from: Int, to: Int, is_credit: Bool = false }
 
-pub fn lay_out(places: [Threaded], parents: [List<Int>]) -> MapLayout {
+// `credits` has each credited tip's number, with the winner's.
+pub fn lay_out(places: [Threaded], parents: [List<Int>], credits: [(Int, Int)]) -> MapLayout {
   var cells = List.filled(places.size + 1, Cell { column: 0, row: 0 }), detours = List<Detour>()
   for place in places {
     cells[place.number] = Cell { column: place.column, row: place.row }
@@ -31,12 +33,16 @@ pub fn lay_out(places: [Threaded], parents: [List<Int>]) -> MapLayout {
     }
   }
 
+  for (from, to) in credits { detours.push(Detour { from, to, is_credit: true }) }
+
   // A detour goes up or down just right of its first pin, and then across just above its last.
   // Only those that leave the same pin share a lane, so no string seems to join the wrong two.
-  var uprights = Map<Int, Stretch>(), crossbars = Map<Detour, Stretch>()
+  // A credit never does, or the other string would fill in its dashes.
+  var uprights = Map<(Int, Bool), Stretch>(), crossbars = Map<Detour, Stretch>()
   for detour in detours {
     (from, to) = (cells[detour.from], cells[detour.to])
-    uprights.get_or_insert(detour.from, Stretch.at(from.column, 2 * from.row)).reach(2 * to.row - 1)
+    source = (detour.from, detour.is_credit)
+    uprights.get_or_insert(source, Stretch.at(from.column, 2 * from.row)).reach(2 * to.row - 1)
     crossbars.get_or_insert(detour, Stretch.at(to.row, 2 * to.column)).reach(2 * from.column + 1)
   }
 
@@ -56,15 +62,16 @@ pub fn lay_out(places: [Threaded], parents: [List<Int>]) -> MapLayout {
   })
 
   for detour in detours {
-    Detour { from, to } = detour
-    upright = upright_lanes.get(from) else panic("each detour has an upright")
+    Detour { from, to, is_credit } = detour
+    upright = upright_lanes.get((from, is_credit)) else panic("each detour has an upright")
     crossbar = crossbar_lanes.get(detour) else panic("each detour has a crossbar")
-    strands.push(Strand { from, to, points: along_lanes(pins[from], pins[to], upright, crossbar) })
+    points = along_lanes(pins[from], pins[to], upright, crossbar)
+    strands.push(Strand { from, to, is_credit, points })
   }
 
-  points = strands.flat_map(strand => strand.points)
-  width = (points.map(point => point.x).max() else margin) + column_width / 2
-  height = (points.map(point => point.y).max() else margin) + row_height * 3 / 4
+  corners = strands.flat_map(strand => strand.points)
+  width = (corners.map(point => point.x).max() else margin) + column_width / 2
+  height = (corners.map(point => point.y).max() else margin) + row_height * 3 / 4
   MapLayout { pins, strands, width, height }
 }
 

@@ -64,7 +64,7 @@ test "a tip has a string from each that it builds on, clear of other pins and st
   tips: Tips,
 ) {
   parents = parents_from(tips)
-  layout = lay_out(threads.threaded(parents), parents)
+  layout = lay_out(threads.threaded(parents), parents, [])
   expect layout.pins.size == parents.size + 1
   for i, numbers in parents {
     tied_to = layout.strands.filter(strand => strand.to == i + 1).map(strand => strand.from)
@@ -75,9 +75,23 @@ test "a tip has a string from each that it builds on, clear of other pins and st
   expect_clear(layout)
 }
 
+test "a credit's string is clear too, wherever its two pins are" (
+  tips: Tips,
+  winner: u8,
+  picks: Picks,
+) {
+  if tips.is_empty() { return }
+  (parents, to) = (parents_from(tips), Int(winner) % tips.size + 1)
+  numbers = Set.of(picks.map(pick => Int(pick) % tips.size + 1)).keys()
+  credits = numbers.filter(from => from != to).map(from => (from, to))
+  layout = lay_out(threads.threaded(parents), parents, credits)
+  expect layout.strands.filter(it => it.is_credit).map(it => (it.from, it.to)) == credits
+  expect_clear(layout)
+}
+
 test "200 tips that each build on the three before fit in one low row" {
   parents = List.filled_by(200, i => List.filled_by(min(i, 3), back => i - back))
-  layout = lay_out(threads.threaded(parents), parents)
+  layout = lay_out(threads.threaded(parents), parents, [])
   expect layout.height < 120
   expect_clear(layout)
 }

@@ -20,6 +20,9 @@ pub view TrailMap(poster: PosterPage) {
         if is_undecided(poster) { "The trails so far" } else { "All the trails" }
       </h2>
       if is_undecided(poster) { <p>"Pick a pin to see who would share the reward."</p> }
+      if poster.find is some(find) and not find.credits.is_empty() {
+        <p>"A dashed string joins the winner to a tip that the seeker credited."</p>
+      }
     </hgroup>
     <Corkboard poster={poster} places={@places} last={@last} on.pick={@picked = value}/>
     if is_undecided(poster) and @last is some(last) {
@@ -34,7 +37,8 @@ pub view TrailMap(poster: PosterPage) {
 
 // The trail to tip `last` is drawn in red.
 view Corkboard(poster: PosterPage, places: [Threaded], last: Int?, on.pick: Int) {
-  live layout = lay_out(places, threads.parents_of(poster.tips))
+  live credit_pairs = poster.find.map(find => find.credits.map(from => (from, find.tip))) else []
+  live layout = lay_out(places, threads.parents_of(poster.tips), @credit_pairs)
 
   credits = poster.find?.credits else []
   trail = if last is some(number) { threads.trail(poster.tips, number, credits) } else { [] }
@@ -48,7 +52,7 @@ view Corkboard(poster: PosterPage, places: [Threaded], last: Int?, on.pick: Int)
         <MapString strand={strand}/>
       }
       for strand in strands if lit.has(strand.to) key (strand.from, strand.to) {
-        <MapString strand={strand} class="on-trail"/>
+        <MapString strand={strand} class={if strand.is_credit { "credit" } else { "on-trail" }}/>
       }
     </svg>
     <span class="origin" style.left="{pins[0].x}px" style.top="{pins[0].y}px">

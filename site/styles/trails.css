@@ -51,7 +51,7 @@
 .reply strong { display: block; margin-bottom: 0.25rem; color: var(--foreground) }
 .locked { display: inline-flex; gap: 0.25rem; align-items: center }
 .tip-picker { display: grid; gap: 0.35rem; min-width: 0 }
-.tip-option { overflow-wrap: anywhere }
+.tip-option { max-width: 34rem; padding-block: 0.25rem; overflow-wrap: anywhere; white-space: normal }
 .chosen-tip { display: flex; gap: 0.75rem; overflow-wrap: anywhere }
 .chosen-tip > div { display: grid; gap: 0.2rem }
 
@@ -93,6 +93,7 @@
   font-style: italic;
 }
 .mark-dialog { width: 42rem }
+.mark-dialog > .stack { margin-bottom: 1rem }
 .mark-dialog h2 { outline: none }
 #winning-trail { scroll-margin: 5rem }
 
@@ -108,6 +109,7 @@
 .corkboard > svg { display: block; max-width: none }
 .corkboard > svg path { fill: none; stroke: var(--twine); stroke-width: 2; stroke-linejoin: round }
 .corkboard > svg .on-trail { stroke: var(--string); stroke-width: 4 }
+.corkboard > svg .credit { stroke: var(--credit); stroke-width: 3; stroke-dasharray: 7 5 }
 .corkboard .origin {
   position: absolute;
   display: grid;
