@@ -3,94 +3,12 @@
 // A scene can't do that, since its <img> gets only the site's own files, with no cache or content
 // policy. It's skipped if there's no Chromium.
 import assert from "node:assert/strict"
-import { spawn, spawnSync } from "node:child_process"
-import { once } from "node:events"
-import { writeFileSync } from "node:fs"
-import { setTimeout as sleep } from "node:timers/promises"
+import { command, inPage, submit, visit, withTab } from "./support/browser.mjs"
+import { eventually, password, withServer } from "./support/server.mjs"
 
-const { env } = process
-const [email, password] = ["admin@example.com", "a-long-test-password"]
-
-const chromiumPath = [env.CHROME, env.CHROME_PATH, "chromium", "chromium-browser", "google-chrome"]
-  .find(path => path && spawnSync(path, ["--version"]).status === 0)
-if (!chromiumPath) {
-  writeFileSync(env.SKIP_FILE, "Chromium wasn't found")
-  process.exit(0)
-}
-
-// Both stop by themselves if this script hangs.
-const timeout = 120_000
-const server = spawn(env.PROGRAM, {
-  env: { ...env, ADMIN_EMAIL: email, ADMIN_PASSWORD: password, SMTP: "log" },
-  stdio: "inherit",
-  timeout,
-})
-const flags = ["--headless", "--remote-debugging-pipe", "--user-data-dir=browser"]
-if (env.STET_NO_BROWSER_SANDBOX === "1") flags.push("--no-sandbox")
-const chromium = spawn(chromiumPath, flags, {
-  stdio: ["ignore", "ignore", "inherit", "pipe", "pipe"],
-  timeout,
-})
-const exits = [server, chromium].map(child => once(child, "exit"))
-
-// ## Driving Chromium, by its DevTools protocol
-
-const awaited = []
-let unread = ""
-chromium.stdio[4].setEncoding("utf8").on("data", chunk => {
-  const messages = (unread + chunk).split("\0")
-  unread = messages.pop()
-  for (const message of messages.map(text => JSON.parse(text))) awaited[message.id]?.(message)
-})
-
-let sessionId
-async function command(method, params = {}) {
-  chromium.stdio[3].write(JSON.stringify({ id: awaited.length, sessionId, method, params }) + "\0")
-  const { result, error } = await new Promise(resolve => awaited.push(resolve))
-  if (error) throw new Error(`${method}: ${error.message}`)
-  return result
-}
-
-async function openTab() {
-  const { targetId } = await command("Target.createTarget", { url: "about:blank" })
-  sessionId = (await command("Target.attachToTarget", { targetId, flatten: true })).sessionId
-  const screen = { width: 1280, height: 1000, deviceScaleFactor: 1, mobile: false }
-  await command("Emulation.setDeviceMetricsOverride", screen)
-}
-
-const visit = path => command("Page.navigate", { url: new URL(path, env.URL).href })
-
-async function inPage(step, ...args) {
-  const expression = `(${step})(...${JSON.stringify(args)})`
-  const { result, exceptionDetails } =
-    await command("Runtime.evaluate", { expression, awaitPromise: true, returnByValue: true })
-  if (exceptionDetails) throw new Error(exceptionDetails.exception.description)
-  return result.value
-}
-
-async function eventually(step) {
-  for (const deadline = Date.now() + 20_000; ; await sleep(100)) {
-    try {
-      return await step()
-    } catch (error) {
-      if (Date.now() > deadline) throw error
-    }
-  }
-}
+const email = "admin@example.com"
 
 // ## Steps that run in the page
-
-// The server draws the first screen, and a press may not count until the page's script has taken
-// that over. Its forms then say `novalidate`.
-function submit(values) {
-  let field
-  for (const [selector, value] of Object.entries(values)) {
-    field = document.querySelector(`main form[novalidate] ${selector}`)
-    field.value = value
-    field.dispatchEvent(new Event("input", { bubbles: true }))
-  }
-  field.form.requestSubmit()
-}
 
 // The photo is twice as large as the page allows, and has a color on each half.
 async function choosePhoto(colors) {
@@ -130,9 +48,7 @@ const expectPhoto = (selector, colors) => eventually(async () => {
   assert.deepEqual(await inPage(inspect, selector, data), { size: [1200, 600], colors })
 })
 
-try {
-  await eventually(async () => assert.ok((await fetch(new URL("/healthz", env.URL))).ok))
-  await openTab()
+await withServer({ ADMIN_EMAIL: email, ADMIN_PASSWORD: password }, () => withTab(async () => {
   await visit("/new")
   await eventually(() => inPage(submit, { "[name=email]": email, "[name=password]": password }))
   await eventually(() => inPage(submit, { "[aria-label=Reward]": "10", input: "Lamp shade" }))
@@ -148,7 +64,4 @@ try {
   await expectPhoto(".photo-dialog img", second)
   await visit("/")
   await expectPhoto(".wall img.photo", second)
-} finally {
-  for (const child of [server, chromium]) child.kill()
-  await Promise.all(exits)
-}
+}))

@@ -8,58 +8,10 @@
 //
 // Ed has an open "Kite", and has been disabled.
 import assert from "node:assert/strict"
-import { spawn } from "node:child_process"
-import { randomUUID } from "node:crypto"
-import { once } from "node:events"
-import { mkdirSync, readFileSync, readdirSync, writeFileSync } from "node:fs"
-import { basename } from "node:path"
-import { setTimeout as sleep } from "node:timers/promises"
-import { gunzipSync } from "node:zlib"
+import { signIn, unpackData, withServer } from "./support/server.mjs"
 
-const { env } = process
-
-const earlier = new URL("earlier_data/", import.meta.url)
-mkdirSync("data", { mode: 0o700 })
-for (const name of readdirSync(earlier)) {
-  const contents = gunzipSync(readFileSync(new URL(name, earlier)))
-  writeFileSync(`data/${basename(name, ".gz")}`, contents, { mode: 0o600 })
-}
-
-// It stops by itself if this script hangs.
-const server = spawn(env.PROGRAM, {
-  env: { ...env, DATA: "data", SMTP: "log" },
-  stdio: "inherit",
-  timeout: 120_000,
-})
-const exit = once(server, "exit")
-
-async function untilServing() {
-  for (const deadline = Date.now() + 60_000; Date.now() < deadline; await sleep(100)) {
-    if (await fetch(new URL("/healthz", env.URL)).then(reply => reply.ok, () => false)) return
-  }
-  throw new Error("the server didn't start")
-}
-
-async function post(name, args, cookie = "") {
-  const reply = await fetch(new URL(`/_calls/${name}`, env.URL), {
-    method: "POST",
-    headers: { cookie, "content-type": "application/json", "idempotency-key": randomUUID() },
-    body: JSON.stringify(args),
-  })
-  if (!reply.ok) throw new Error(`${name}: ${await reply.text()}`)
-  return reply
-}
-
-// Returns a function that calls an export as that member.
-async function signIn(who) {
-  const login = { email: `${who}@example.com`, password: "a-long-test-password" }
-  const { headers } = await post("account/sign_in", login)
-  const cookie = headers.getSetCookie().map(line => line.split(";")[0]).join("; ")
-  return async (name, args = {}) => (await post(name, args, cookie)).json()
-}
-
-try {
-  await untilServing()
+unpackData(new URL("earlier_data/", import.meta.url))
+await withServer({}, async () => {
   for (const who of ["bo", "bo2"]) {
     const member = await signIn(who)
     assert.equal(await member("account/my_name"), "bo")
@@ -87,7 +39,4 @@ try {
   const ed = (await admin("people/list")).find(person => person.name === "ed")
   await admin("people/set_disabled", { id: ed.id, is_disabled: false })
   assert.deepEqual((await wanted()).map(card => card.details.title), ["Kite", "Lamp shade"])
-} finally {
-  server.kill()
-  await exit
-}
+})

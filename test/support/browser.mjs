@@ -1,0 +1,74 @@
+// Drives Chromium, by its DevTools protocol. A script that imports this is skipped if there's none.
+import { spawn, spawnSync } from "node:child_process"
+import { once } from "node:events"
+import { writeFileSync } from "node:fs"
+
+const { env } = process
+
+const chromiumPath = [env.CHROME, env.CHROME_PATH, "chromium", "chromium-browser", "google-chrome"]
+  .find(path => path && spawnSync(path, ["--version"]).status === 0)
+if (!chromiumPath) {
+  writeFileSync(env.SKIP_FILE, "Chromium wasn't found")
+  process.exit(0)
+}
+
+const awaited = []
+let chromium, sessionId
+
+// Runs `steps` while a tab is open. Chromium stops by itself if they hang.
+export async function withTab(steps) {
+  const flags = ["--headless", "--remote-debugging-pipe", "--user-data-dir=browser"]
+  if (env.STET_NO_BROWSER_SANDBOX === "1") flags.push("--no-sandbox")
+  chromium = spawn(chromiumPath, flags, {
+    stdio: ["ignore", "ignore", "inherit", "pipe", "pipe"],
+    timeout: 120_000,
+  })
+  const exit = once(chromium, "exit")
+
+  let unread = ""
+  chromium.stdio[4].setEncoding("utf8").on("data", chunk => {
+    const messages = (unread + chunk).split("\0")
+    unread = messages.pop()
+    for (const message of messages.map(text => JSON.parse(text))) awaited[message.id]?.(message)
+  })
+
+  try {
+    const { targetId } = await command("Target.createTarget", { url: "about:blank" })
+    sessionId = (await command("Target.attachToTarget", { targetId, flatten: true })).sessionId
+    const screen = { width: 1280, height: 1000, deviceScaleFactor: 1, mobile: false }
+    await command("Emulation.setDeviceMetricsOverride", screen)
+    await steps()
+  } finally {
+    chromium.kill()
+    await exit
+  }
+}
+
+export async function command(method, params = {}) {
+  chromium.stdio[3].write(JSON.stringify({ id: awaited.length, sessionId, method, params }) + "\0")
+  const { result, error } = await new Promise(resolve => awaited.push(resolve))
+  if (error) throw new Error(`${method}: ${error.message}`)
+  return result
+}
+
+export const visit = path => command("Page.navigate", { url: new URL(path, env.URL).href })
+
+export async function inPage(step, ...args) {
+  const expression = `(${step})(...${JSON.stringify(args)})`
+  const { result, exceptionDetails } =
+    await command("Runtime.evaluate", { expression, awaitPromise: true, returnByValue: true })
+  if (exceptionDetails) throw new Error(exceptionDetails.exception.description)
+  return result.value
+}
+
+// A step for `inPage`. The server draws the first screen, and a press may not count until the
+// page's script has taken that over. Its forms then say `novalidate`.
+export function submit(values) {
+  let field
+  for (const [selector, value] of Object.entries(values)) {
+    field = document.querySelector(`main form[novalidate] ${selector}`)
+    field.value = value
+    field.dispatchEvent(new Event("input", { bubbles: true }))
+  }
+  field.form.requestSubmit()
+}

@@ -1,0 +1,66 @@
+// Starts the built server for a script, and calls its exports.
+import { spawn } from "node:child_process"
+import { randomUUID } from "node:crypto"
+import { once } from "node:events"
+import { mkdirSync, readFileSync, readdirSync, writeFileSync } from "node:fs"
+import { basename } from "node:path"
+import { setTimeout as sleep } from "node:timers/promises"
+import { gunzipSync } from "node:zlib"
+
+const { env } = process
+export const password = "a-long-test-password"
+
+export async function eventually(step, limit = 20_000) {
+  for (const deadline = Date.now() + limit; ; await sleep(100)) {
+    try {
+      return await step()
+    } catch (error) {
+      if (Date.now() > deadline) throw error
+    }
+  }
+}
+
+// Gives the server the data in `folder`, whose files are compressed.
+export function unpackData(folder) {
+  mkdirSync("data", { mode: 0o700 })
+  for (const name of readdirSync(folder)) {
+    const contents = gunzipSync(readFileSync(new URL(name, folder)))
+    writeFileSync(`data/${basename(name, ".gz")}`, contents, { mode: 0o600 })
+  }
+}
+
+// Runs `steps` while the server is up. It stops by itself if they hang.
+export async function withServer(settings, steps) {
+  const server = spawn(env.PROGRAM, {
+    env: { ...env, DATA: "data", SMTP: "log", ...settings },
+    stdio: "inherit",
+    timeout: 120_000,
+  })
+  const exit = once(server, "exit")
+  try {
+    await eventually(async () => {
+      if (!(await fetch(new URL("/healthz", env.URL))).ok) throw new Error("the server didn't start")
+    }, 60_000)
+    await steps()
+  } finally {
+    server.kill()
+    await exit
+  }
+}
+
+async function post(name, args, cookie = "") {
+  const reply = await fetch(new URL(`/_calls/${name}`, env.URL), {
+    method: "POST",
+    headers: { cookie, "content-type": "application/json", "idempotency-key": randomUUID() },
+    body: JSON.stringify(args),
+  })
+  if (!reply.ok) throw new Error(`${name}: ${await reply.text()}`)
+  return reply
+}
+
+// Returns a function that calls an export as that member.
+export async function signIn(who) {
+  const { headers } = await post("account/sign_in", { email: `${who}@example.com`, password })
+  const cookie = headers.getSetCookie().map(line => line.split(";")[0]).join("; ")
+  return async (name, args = {}) => (await post(name, args, cookie)).json()
+}
