@@ -9,6 +9,7 @@ import { gunzipSync } from "node:zlib"
 
 const { env } = process
 export const password = "a-long-test-password"
+let log = ""  // This has the mail too.
 
 export async function eventually(step, limit = 20_000) {
   for (const deadline = Date.now() + limit; ; await sleep(100)) {
@@ -33,8 +34,12 @@ export function unpackData(folder) {
 export async function withServer(settings, steps) {
   const server = spawn(env.PROGRAM, {
     env: { ...env, DATA: "data", SMTP: "log", ...settings },
-    stdio: "inherit",
+    stdio: ["ignore", "inherit", "pipe"],
     timeout: 120_000,
+  })
+  server.stderr.setEncoding("utf8").on("data", chunk => {
+    log += chunk
+    process.stderr.write(chunk)
   })
   const exit = once(server, "exit")
   try {
@@ -63,4 +68,13 @@ export async function signIn(who) {
   const { headers } = await post("account/sign_in", { email: `${who}@example.com`, password })
   const cookie = headers.getSetCookie().map(line => line.split(";")[0]).join("; ")
   return async (name, args = {}) => (await post(name, args, cookie)).json()
+}
+
+// Adds a member, and signs them in.
+export async function join(who) {
+  const [form, since] = [{ name: who, email: `${who}@example.com`, password }, log.length]
+  await post("account/join", form)
+  const code = await eventually(() => log.slice(since).match(/mail: +(\w{4}-\w{4}-\w{4})\n/)[1])
+  await post("account/join", { ...form, code })
+  return signIn(who)
 }
