@@ -42,9 +42,18 @@ pub fn trail_to(last: Int, credits: [Int], parents: [List<Int>]) -> List<Int> {
       or any later in result { later > number and parents[later - 1].has(number) }
   }
 
+  // So it has no tip that's newer than both `last` and every credited tip.
+  claim every number in result {
+    number <= last or any credit in credits { number <= credit }
+  }
+
   is_on_trail = reached_from(last, credits, parents)
   var trail = List<Int>()
   for number in 1..=parents.size {
+    invariant every other: Int {
+      trail.has(other) == (1 <= other < number and other != last and is_on_trail[other - 1])
+    }
+
     if is_on_trail[number - 1] and number != last { trail.push(number) }
   }
 
@@ -55,16 +64,52 @@ pub fn trail_to(last: Int, credits: [Int], parents: [List<Int>]) -> List<Int> {
 // Says of each tip whether it's `last`, is credited, or lies behind one of those. There can be
 // billions of ways back to a tip, so this goes through the tips just once, newest first.
 fn reached_from(last: Int, credits: [Int], parents: [List<Int>]) -> List<Bool> {
+  claim result.size == parents.size
+  claim every i in 0..result.size {
+    if i + 1 == last or credits.has(i + 1) { result[i] }
+  }
+
+  claim is_closed_from(0, result, parents)
+  claim is_needed(result, last, credits, parents)
+
   var is_reached = List.filled_by(parents.size, i => i + 1 == last or credits.has(i + 1))
   for i in reverse 0..parents.size {
+    invariant is_closed_from(i + 1, is_reached, parents)
+    invariant is_needed(is_reached, last, credits, parents)
+
     if not is_reached[i] { continue }
-    for parent in parents[i] {
+    for done, parent in parents[i] {
+      invariant is_closed_from(i + 1, is_reached, parents) and is_reached[i]
+      invariant is_needed(is_reached, last, credits, parents)
+      invariant every earlier in parents[i][..done] {
+        1 <= earlier <= i and is_reached[earlier - 1]
+      }
+
       if not (1 <= parent <= i) { panic("a tip can only build on earlier ones") }
       is_reached[parent - 1] = true
     }
   }
 
   is_reached
+}
+
+// From index `start` on, all that a reached tip builds on has been reached too.
+spec fn is_closed_from(start: Int, is_reached: [Bool], parents: [List<Int>]) -> Bool {
+  is_reached.size == parents.size and every i in start..parents.size {
+    if is_reached[i] {
+      every parent in parents[i] { 1 <= parent <= i and is_reached[parent - 1] }
+    }
+  }
+}
+
+// No tip has been reached without a reason.
+spec fn is_needed(is_reached: [Bool], last: Int, credits: [Int], parents: [List<Int>]) -> Bool {
+  is_reached.size == parents.size and every i in 0..parents.size {
+    not is_reached[i]
+      or i + 1 == last
+      or credits.has(i + 1)
+      or any later in i + 1..parents.size { is_reached[later] and parents[later].has(i + 1) }
+  }
 }
 
 test "a trail leaves out side branches, other trails and what came after" {

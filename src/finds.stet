@@ -4,7 +4,7 @@ import server/backend { Tx, User }
 import ../share/credit { came_in_time, max_credits }
 import ../share/lead { Note }
 import ../share/money { Reward }
-import ../share/trail { are_different }
+import ../share/trail { are_different, trail_to }
 import ./access
 import ./news
 import ./state { Find, Poster, State }
@@ -33,6 +33,13 @@ export mutation mark(
       and saved.details.reward == seen.value.reward
   }
 
+  claim if succeeds { tips.are_as_seen(old db, id, credited) }
+
+  // Nobody is paid for a tip that came after the winner's final words, even by way of a credit.
+  claim if succeeds {
+    has_no_latecomers(old db, id, seen.value.tip.number, credited.map(picked => picked.number))
+  }
+
   number = seen.value.tip.number
   poster = access.poster(db, user, id, :manage)
   tip = access.tip(db, user, id, number, :judge)
@@ -53,6 +60,15 @@ export mutation mark(
       :missed
     }
   })
+}
+
+// This leaves out a winner whose last edit was saved by an earlier release, with only its date.
+spec fn has_no_latecomers(db: State, id: Str, last: Int, credits: [Int]) -> Bool {
+  winner = db.tips.row((id, last)) else return false
+  if winner.edited_at is not none and winner.tips_at_edit is none { return true }
+  every number in trail_to(last, credits, db.tips_of(id).map(tip => tip.parents)) {
+    number <= last or (winner.tips_at_edit is some(count) and number <= count)
+  }
 }
 
 fn check_credits(db: State, user: User, id: Str, winner: Int, credits: [Int]) {

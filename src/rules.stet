@@ -262,7 +262,7 @@ fn trails_stay_whole(before: State, after: State) -> Bool {
 fn new_tips_have_few_parents(before: State, after: State) -> Bool {
   after.tips.all_changes(before.tips, (_, old_tip, new_tip) => {
     (none, some(tip)) = (old_tip, new_tip) else return true
-    tip.parents.size <= max_parents and are_different(tip.parents)
+    tip.parents.size <= 3 and are_different(tip.parents)
   })
 }
 
@@ -313,8 +313,8 @@ fn new_find(old_poster: Poster?, new_poster: Poster?) -> Find? {
 fn new_credits_are_few(before: State, after: State) -> Bool {
   after.posters.all_changes(before.posters, (id, was, now) => {
     find = new_find(was, now) else return true
-    own_trail = trail_among(before.tips_of(id), find.tip, [])
-    find.credits.size <= max_credits
+    own_trail = trail_to(find.tip, [], before.tips_of(id).map(tip => tip.parents))
+    find.credits.size <= 3
       and are_different(find.credits)
       and find.credits.all(credit => not own_trail.has(credit))
   })

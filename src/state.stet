@@ -10,12 +10,12 @@ import server/members
 import server/private_rows { Private }
 import server/saved_state
 import server/store
-import ../share/credit { Timing, max_credits }
+import ../share/credit { Timing }
 import ../share/details { Details }
 import ../share/lead { Lead, Note, Reply }
 import ../share/money { Reward, Usd }
 import ../share/split { Share, split }
-import ../share/trail { are_different, max_parents, trail_to }
+import ../share/trail { are_different, trail_to }
 import ./roles { Role }
 
 // A form shows the message that follows each `where`.
@@ -195,6 +195,16 @@ pub data TipIndexes { parent: store.Index<TipKey>, poster_and_author: store.Inde
 
 pub TipIndexes is store.Indexes<TipKey, Tip> {
   fn add_keys(edit self, key: TipKey, tip: Tip) {
+    claim every other: TipKey {
+      @parent.has(other)
+        == ((old @parent).has(other) or (other.0 == key.0 and tip.parents.has(other.1)))
+    }
+
+    claim every other: (Text, Text) {
+      @poster_and_author.has(other)
+        == ((old @poster_and_author).has(other) or other == (key.0, tip.author_id))
+    }
+
     for parent in tip.parents { @parent.add((key.0, parent)) }
     @poster_and_author.add((key.0, tip.author_id))
   }

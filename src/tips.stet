@@ -21,6 +21,14 @@ fn Revision.is_current(self, saved: Tip) -> Bool {
   @lead == saved.lead and @edited_at == saved.edited_at
 }
 
+pub spec fn are_as_seen(db: State, id: Str, chosen: [Revision]) -> Bool {
+  every seen in chosen {
+    db.tips.row((id, seen.number)) is some(saved)
+      and saved.lead == seen.lead
+      and saved.edited_at == seen.edited_at
+  }
+}
+
 // This names every tip that was edited, since sending the request again accepts them all.
 pub fn check_unedited(db: State, id: Str, chosen: [Revision]) {
   edited = chosen.filter(seen => not seen.is_current(db.numbered_tip(id, seen.number)))
@@ -49,6 +57,9 @@ export mutation add(
       and added.parents == building_on.map(seen => seen.number)
       and added.lead == lead
   }
+
+  // Nobody is saved as building on words that they haven't seen.
+  claim if succeeds { are_as_seen(old db, id, building_on) }
 
   poster = access.poster(db, user, id, :add_tip)
   access.check_room_for_tip(db, user, id)
