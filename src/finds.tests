@@ -369,6 +369,7 @@ test "a seeker credits a lead, and its whole trail is paid like any other"
     expect offered_tips(tab, credit_picker) == ["Tip 2, by cy"]
 
     choose_tip(tab, credit_picker, 9)  // There's no such tip, and Enter doesn't confirm.
+    tab.press("escape")                // This closes only the picker's list.
     choose_tip(tab, credit_picker, 2)
     expect tab.texts(css("dialog .trail .pin")) == ["1", "2", "3", "4"]
     expect shown_shares(tab, "dialog")
@@ -425,6 +426,7 @@ test "a seeker is stopped once if a credited tip is edited, and keeps their pick
     tab.click("Tip 5 worked")
     for number in [2, 3, 4] { choose_tip(tab, credit_picker, number) }
     expect offered_tips(tab, credit_picker).is_empty()
+    tab.press_in(credit_picker, "escape")
     edit_tip(di, id, 3, "New words")
     wait(each(0s, 3s))  // The page may or may not have heard of the edit.
 

@@ -28,7 +28,7 @@ pub view MarkDialog(poster: PosterPage, tip: ShownTip, on.close) {
       <TrailSteps trail={threads.trail(poster.tips, tip.number, @credits)} credits={@credits}/>
       <TipPicker
         label="Credit other leads (optional)"
-        hint="Did a tip that was left out help too? Credit up to {max_credits}, and their trails share the reward."
+        hint="Credit up to {max_credits} tips that helped too. Their trails share the reward."
         tips={poster.tips}
         offered={threads.creditable(poster.tips, tip.number)}
         limit={max_credits}

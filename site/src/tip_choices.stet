@@ -31,7 +31,9 @@ pub view TipPicker(
 
   if offered.is_empty() and @chosen.is_empty() { return }
 
-  <div class="tip-picker">
+  // The widget only takes Escape while it lists some tips. Otherwise that would close a dialog
+  // around it, and lose the choices.
+  <div class="tip-picker" on.keydown.escape={if @matches.is_empty() { event.prevent_default() }}>
     <label for="picker-{@id}">{label}</label>
     <combobox.MultiSelect
       id="picker-{@id}"

@@ -33,7 +33,7 @@ pub view NewTipForm(poster: PosterPage, under: Int? = none, on.close) {
   <div class="tip-form stack">
     <TipPicker
       label="Builds on"
-      hint="Choose up to {max_parents} tips that helped you. They'll share the reward if yours works."
+      hint="Choose up to {max_parents} tips that helped you. Their trails share the reward."
       tips={poster.tips}
       offered={poster.tips.filter(tip => tip.actions.has(:build_on)).map(tip => tip.number)}
       limit={max_parents}
