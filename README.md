@@ -1,6 +1,6 @@
 # Wanted, With a Reward
 
-A wanted board for hard-to-find things. A seeker puts up a poster with a small reward, and members add tips, either fresh or building on each other's. When the seeker marks the tip that worked, the app draws the trail back to its start, splits the reward among the people on it, and keeps track of who has been paid. It moves no money itself.
+A wanted board for hard-to-find things. A seeker puts up a poster with a small reward, and members add tips, either fresh or building on up to three others. When the seeker marks the tip that worked, they can credit leads that it left out. The app draws the trail back through all of those, splits the reward among the people on it, and keeps track of who has been paid. It moves no money itself.
 
 [NOTES.md](NOTES.md) has the rules, and what was decided where [the brief](SPEC.md) is silent.
 
@@ -19,25 +19,27 @@ To have someone in charge, set ADMIN_EMAIL and ADMIN_PASSWORD. Admins give roles
 The proofs are about calls that return, and take Stet's store and sign-in on trust.
 
 For every trail and reward (share/trail.stet, share/split.stet, and `shares_along` in src/state.stet):
-- A trail runs from a fresh tip to the one that's marked, and each tip on it builds on the one before.
-- Each different member on it gets one share, and nobody else gets any. The shares are equal, apart from the leftover cents, which go to the last tipster. They add up to exactly the reward.
+- A trail has the tip that's marked, the credited tips and all that they build on, and nothing else. It has each once, in order of number, with the marked one last.
+- Each different member on it gets one share, and nobody else gets any. The shares are equal, apart from the leftover cents, which go to the marked tip's author. They add up to exactly the reward.
 
 From the request to the answer (`tips.add`, `tips.reply`, `finds.mark` and `poster_page.get`):
-- A new tip is saved as building on the tip that its author chose, and the winner is the one that the seeker chose.
-- A reply is only saved if the tip is still as the request says that the seeker saw it. That the form says so truly is only tested.
-- A poster's screen is sent the saved winner and shares, each tip's saved author and parent, and each reply's mark. Drawing them, and the names beside them, is only tested.
+- A new tip is saved as building on just the tips that its request names. A find is saved with just the winner, credits and reward that its request names. That those are the ones that the page showed, with their shares, is only tested.
+- A tip is only built on, credited or replied to if it's still as the request says that it was seen. That the page says so truly is only tested.
+- No tip on a winning trail was added after the winner got its final words, whatever the clock did. If an earlier release saved the winner's last edit, all that's proved is that each credited tip has a lower number, or a date before that edit.
+- A poster's screen is sent the saved winner, credits and shares, each tip's saved author and what it builds on, and each reply's mark. Drawing them, and the names beside them, is only tested.
 
 For every change that the server can make, though not for rows that another release saved (src/rules.stet):
-- The reward can't shrink once there are tips, and a tip can't be edited or retracted after someone builds on it.
+- The reward can't shrink once there are tips, and a tip can't be edited or retracted once any tip builds on it, alone or among others.
+- A tip builds on at most three tips, which are different, earlier and on its poster. A find credits at most three, which are different and off the winner's own trail.
 - Any edit of a tip marks its reply as coming before the edit, and only the seeker can clear that mark.
 - Nobody both hides a tip and adds one on the same poster, in either order. Whoever has a tip there can't show one either.
 - No account is given a name that has the same `name_key` as another's. That the key ignores case and spaces, and that "Admin" is reserved, is only tested.
 - A poster takes no new tips while its seeker is on the saved list of disabled accounts. Keeping that list in step with the accounts is only tested.
-- The shares that are saved are the ones above. After that they never change, and nor do the winning tip and the reward.
+- The shares that are saved are the ones above. After that they never change, and nor do the winning tip, the credits and the reward.
 - No poster or tip is deleted, and a tip keeps its author and what it builds on. A poster's tips are numbered from 1, with no gaps.
 - No account posts as another, adds a tip to its own poster, or puts up over 50 posters in a day.
 - A poster that's found, called off or hidden takes no tips, replies or edits, and can't be marked found.
-- A retracted or hidden tip can't be edited, replied to, built on or marked. A retracted one never gets words again.
+- A retracted or hidden tip can't be edited, replied to, built on, credited or marked. A retracted one never gets words again.
 - Only its author edits a tip. Only its seeker changes a poster or replies to its tips. Hiding or showing either is the exception, which only staff can do, and not to their own tips or on their own posters.
 - A poster or a tip keeps the date that it was posted. Editing its words or reward marks it as edited, for good.
 - A payment is only recorded for someone who has a share. Only the seeker says that it was sent, and only its payee that it arrived, which is final. Only you can change how you're paid.
@@ -58,7 +60,7 @@ For who may read what (src/privacy.stet, and claims on the queries):
 ## What's checked as it runs
 
 - Only staff can set someone else's name. That's checked at every change, as the proved rules on changes also are, apart from the one that names differ.
-- Two proofs rest on a check that's made on every call: that a new tip builds on an earlier one, and that whoever hides something is the user that the change is made for.
+- Two proofs rest on a check that's made on every call: that a tip builds only on earlier ones, and that whoever hides something is the user that the change is made for.
 - A start checks the numbers of tips that another release saved.
 
 ## What's only tested
@@ -67,7 +69,9 @@ Everything else. That includes:
 - That an allowed request succeeds and saves what was asked. src/poster_page.tests compares generated lives of a poster with a plain model of the rules.
 - That no route gives away an email address, payment details, a hidden poster's or tip's words, how a hidden search ended, or how much news you've read. Each is played twice with a different secret, and what outsiders are sent is compared.
 - People acting at once, with 128 seeds for each race, and lost replies, restarts and disk faults.
-- That the last release's data opens. test/upgrade.mjs starts the built server on some that has a shared name, replies, a hidden tip and a disabled seeker.
+- That earlier releases' data opens. test/upgrade.mjs starts the built server on some that has a shared name, replies, a hidden tip and a disabled seeker, and test/upgrade_trails.mjs on some with trails, a find, payments and an edit.
+- That no string on the map runs through another pin, or along an unrelated string. site/src/map_layout.tests checks generated maps.
+- That a long trail stays quick. test/long_trail.mjs opens and marks 200 joined tips in Chromium, and prints how long each step took.
 - That a photo is drawn. test/photo.mjs uploads one to the built server from Chromium, and reads the screen's pixels.
 - That no query holds every poster's words in memory at once, and that the server refuses an oversized photo.
 - That visitors are kept out, the limits on tips, saves and news, the refusal of out-of-date screens, which section lists a poster, search, track records, who is told of what, and all that the page shows.
@@ -77,13 +81,14 @@ Everything else. That includes:
 - One person can have several accounts, since anyone can join, and bo+1@ and bo+2@ count as different addresses. So they can take several shares, tip on their own poster, or multiply the daily limits. Thousands of tips make a poster slow to open, and tens of thousands of long posters make a search take seconds. Staff can disable such accounts, and share/joining.stet can make the board invitation only.
 - Look-alike letters can still fool people. "Bo" with a Cyrillic "о", or "AI" beside "Al", counts as a different name. Only "Admin" itself is reserved, so a member can be "Admin 2" if no admin is.
 - Staff who compete can still read a tip that other staff hid. So one could hide a tip, and another post its words.
+- A seeker can credit any early tip, even an empty one or one that was reworded after the winner, and so shrink the others' shares. Every member can see whom they credited.
 - Answers are compressed, so a payee who can watch a seeker's network can use their lengths to test guesses at another payee's payment details.
 
 ## Finding your way
 
 Start at src/state.stet (what's saved), src/rules.stet (how it may change) and src/access.stet (who may do what). src/privacy.stet has only proofs. Most other files in src/ export what the screens in site/src/ call, and share/ has what both sides use.
 
-The page uses Stet's look, data tables, tabs, dialogs, menus, toasts, tooltips, uploads, icons and zoomable pictures. It leaves out these parts:
+The page uses Stet's look, data tables, tabs, dialogs, menus, toasts, tooltips, uploads, icons, zoomable pictures, and MultiSelect for choosing tips. It leaves out these parts:
 - **tree_view,** for the tips. Its rows are labels to select, and a tip is a paragraph with links and a form.
 - **zoomable,** for the map of trails. It starts by fitting the whole picture, which would make a long trail's pins too small to press, so the map scrolls.
 - **combobox,** for the category. There are only seven, so a plain select does.

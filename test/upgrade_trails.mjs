@@ -17,7 +17,8 @@ await withServer({}, async () => {
   const { cards } = await ann("board/list", { search: { section: "mine" } })
   const [clock, lamp, kite] = cards.map(card => card.id)
   const page = id => ann("poster_page/get", { id })
-  const shares = async id => (await page(id)).find.shares.map(it => [it.name, it.amount, it.payment])
+  const shares = async id =>
+    (await page(id)).find.shares.map(it => [it.name, it.amount, it.payment])
 
   async function mark(id, number, credits) {
     const { tips } = await page(id)

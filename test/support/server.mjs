@@ -1,4 +1,5 @@
 // Starts the built server for a script, and calls its exports.
+import assert from "node:assert/strict"
 import { spawn } from "node:child_process"
 import { randomUUID } from "node:crypto"
 import { once } from "node:events"
@@ -43,9 +44,7 @@ export async function withServer(settings, steps) {
   })
   const exit = once(server, "exit")
   try {
-    await eventually(async () => {
-      if (!(await fetch(new URL("/healthz", env.URL))).ok) throw new Error("the server didn't start")
-    }, 60_000)
+    await eventually(async () => assert.ok((await fetch(new URL("/healthz", env.URL))).ok), 60_000)
     await steps()
   } finally {
     server.kill()
