@@ -10,11 +10,15 @@ None.
 - No new account gets a name that another has, even when two people join at once.
 - A member can read the board, put up posters, and add tips to other people's. On their own they reply instead, which earns nothing.
 - Only its seeker can edit a poster, call it off, reply to its tips, or mark the tip that worked.
+- Only its seeker can undo a poster's edit, or be sent the words that it replaced.
 - Only its author can edit or retract a tip. Nobody can post from someone else's account.
 - Staff can hide other people's posters and tips, and show them again. They can't reword them, or change what's owed.
 - Nobody both hides a tip and adds a tip on the same poster, in either order.
 - How you'd like to be paid is seen only by you, and by a seeker who owes you a share that you haven't yet received. Staff can't see it.
 - Your news is seen only by you, and your email address only by staff.
+
+### Posters
+- An undo puts back exactly what the last edit changed, or else changes nothing.
 
 ### Tips
 - A tip is fresh, or builds on up to three different earlier tips on the same poster. Who wrote it, when, and what it builds on never change. Once it's edited, it always says so.
@@ -24,7 +28,7 @@ None.
 - No poster or tip is ever deleted, so a trail always leads back to its start.
 
 ### Rewards
-- The reward can't shrink once the poster has a tip, even one that has been retracted or hidden.
+- The reward can't shrink once the poster has a tip, even one that has been retracted or hidden. That goes for an undo too.
 - The winning trail is the tip that worked, the tips that the seeker credited, and all that they build on, however far back.
 - No tip on a winning trail was posted after the winner got its final words.
 - The reward is split equally among the different people on the winning trail. Several tips on it, or several ways to one, still earn one share.
@@ -43,6 +47,11 @@ None.
 - A seeker sees the trail and the shares before they confirm which tip worked.
 - A seeker can call off a search even once it has tips, and then owes nothing. The poster stays readable.
 - A seeker can edit an open poster, which then says so unless only its photo changed, and can reopen one that they called off.
+- Whenever a poster can be edited, its seeker is offered an undo of its last edit, once, with no redo and no time limit. That puts back the title, description, category, area and reward, and leaves the photo. A save that changes nothing isn't an edit, and nor is a change of photo. An edit from before there were undos can't be undone.
+- After an undo, the poster says that it was edited at the time of the undo. If that raised the reward, the tipsters get the usual news.
+- If the last edit raised the reward and the poster now has a tip, the undo is still offered, but is refused whole and says why. The words aren't put back without the reward.
+- An undo is refused if the poster has been edited since what the screen shows, even back to the same words. Once the screen shows the newer edit, one press undoes that.
+- The words that an edit replaced stay on the server until the next edit or the undo, and its data files and backups may have them for longer. No screen shows them, and no search finds them.
 - When marking the winner, a seeker may credit up to three different tips that aren't on its own trail. One may lie behind another. Nothing is credited unless they pick it, and every member then sees "Credited by the seeker" on it.
 - A credited tip has a lower number than the winner, or was posted before the winner was last edited. Saving a tip unchanged isn't an edit. For an edit from before there were credits, the dates decide, and the same millisecond is too late.
 - A mark is refused once if a credited tip was edited after it was picked, even if the edit was undone.
@@ -51,7 +60,8 @@ None.
 - A tip is refused once if the reward was lowered while it was being written, or a tip that it builds on was edited after it was chosen, even if the edit was undone. Its writer keeps their words and choices.
 - A tip that's retracted or hidden after it was chosen, to build on or to credit, stays chosen. The new tip or the mark is refused until it's taken off, or staff show it again.
 - The list shows each tip once, under the highest-numbered tip that it builds on, and names all that it builds on.
-- The map has a string from each tip to each that it builds on, and a dashed one for each credit. No string runs through another tip's pin. Picking a pin lights its whole trail, and nothing else.
+- The map has a string from each tip to each that it builds on, and a dashed one for each credit. No string runs through another tip's pin. Where two strings cross, one is seen to pass under the other. Picking a pin lights its whole trail, and nothing else.
+- The map opens scrolled to the pin whose shares are under it, or to the winner's once it's found. That doesn't move the rest of the page.
 - A winning trail is listed in order of number, with the winner last. It never suggests that a tip built on one that it didn't.
 - Once a tip is retracted, the app never shows its words again, though the server's data files and backups may still have them. Nobody can then build on it, credit it or mark it.
 - A member can put up at most 50 posters in a day, which ends at midnight UTC, and add at most 20 tips to one poster.
