@@ -11,7 +11,8 @@ import ./state { Notice, Payment, Poster, Stage, State, Tip, max_daily_posters }
 
 // ## Posters
 
-// To manage a poster is to edit it, call it off, reply to its tips or mark the one that worked.
+// To manage a poster is to edit it, undo an edit, call it off, reply to its tips or mark the one
+// that worked.
 pub type PosterAction = read | add_tip | change_tip | manage | reopen | moderate | moderate_tip
 
 // What a user is to a poster. On their own, staff are just seekers.
@@ -84,6 +85,11 @@ pub fn poster(db: State, user: User, id: Str, action: PosterAction) -> Poster {
   if refusal(db, user, id, saved, action) is some(reason) { fail calls.forbidden(reason) }
 
   saved
+}
+
+// The id of the poster's last edit, if `user` may ask to undo it.
+pub fn edit_to_undo(db: State, user: User, id: Str, saved: Poster) -> Text? {
+  if may(db, user, id, saved, :manage) { db.last_edits.get(id)?.id } else { none }
 }
 
 // For a notice or a share, which is still listed if its poster is hidden.

@@ -10,7 +10,7 @@ import ./main { play }
 import ./pay_to
 import ./people { invited }
 import ./photos { set_photo }
-import ./posters { posted }
+import ./posters { posted, retitle, undo_last }
 import ./tips { add_tip, edit_tip, reply_to_tip, retract_tip }
 
 // This fails if a user can see or change what's another's, or use what's only for staff. It finds
@@ -79,6 +79,9 @@ fn set_up_users(name: Str) -> Customer {
 pub fn use_the_board(seeker: TestClient, tipster: TestClient) {
   id = posted(seeker)
   set_photo(seeker, id)
+  retitle(seeker, id, "Lamp")
+  undo_last(seeker, id)
+  retitle(seeker, id, "Green lamp shade")
   add_tip(tipster, id)
   add_tip(tipster, id)
   edit_tip(tipster, id, 1)

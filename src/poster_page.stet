@@ -43,6 +43,7 @@ pub data PosterPage {
   record: SeekerRecord,
   posted_at: Moment,
   edited_at: Moment?,
+  edit_to_undo: Text?,  // Its id. Not even the seeker is sent what it replaced.
   tips: List<ShownTip>,  // In order of number.
   find: ShownFind?,
   user_id: Text,
@@ -94,6 +95,7 @@ export query get(user: User, db: State, id: Text) -> PosterPage {
     record: records.of_seeker(db, poster.seeker_id),
     posted_at: poster.posted_at,
     edited_at: poster.edited_at,
+    edit_to_undo: access.edit_to_undo(db, user, id, poster),
     tips: numbers.map(number => shown_tip(db, user, poster, id, number)),
     find: poster.find().map(find => shown_find(db, id, find)),
     user_id: user.id,

@@ -1,11 +1,15 @@
+import sim
 import test_tabs { css }
 import server/scenarios { TestClient, anonymous, kill, start, wait }
+import ../share/lead { Lead }
 import ../share/details { Title }
 import ../share/money { Reward }
 import ./account { joined, signed_in }
 import ./board
-import ./main { play }
+import ./main { play, race }
+import ./photos { set_photo }
 import ./poster_page { PosterPage }
+import ./tips { add_tip, retract_tip }
 
 // Puts up a poster, and returns its id.
 pub fn posted(seeker: TestClient, title: Title = "Lamp shade", reward: Reward = 10.00) -> Text {
@@ -16,10 +20,26 @@ pub fn page_of(member: TestClient, id: Str) -> PosterPage {
   member.send(Server.poster_page.get(id))
 }
 
-pub fn set_reward(member: TestClient, id: Str, reward: Reward) {
+fn edit_poster(member: TestClient, id: Str, change: fn(Details) -> Details) {
   seen = page_of(member, id).details
-  _ = member.send(Server.posters.update(id, Edit.of(seen, Details { ..seen, reward })))
+  _ = member.send(Server.posters.update(id, Edit.of(seen, change(seen))))
 }
+
+pub fn set_reward(member: TestClient, id: Str, reward: Reward) {
+  edit_poster(member, id, it => Details { ..it, reward })
+}
+
+pub fn retitle(member: TestClient, id: Str, title: Title) {
+  edit_poster(member, id, it => Details { ..it, title })
+}
+
+// The request that the seeker's screen would send now.
+pub fn undoing(seeker: TestClient, id: Str) -> calls.ExportCall<()> {
+  edit_id = page_of(seeker, id).edit_to_undo else panic("no undo is offered")
+  Server.posters.undo_edit(id, Seen.of(edit_id))
+}
+
+pub fn undo_last(seeker: TestClient, id: Str) { seeker.send(undoing(seeker, id)) }
 
 test "a poster goes up once, even if it's sent again after a restart" with scenarios {
   play(() => {
@@ -85,6 +105,125 @@ test "one member can't fill the server by saving over and over" with scenarios {
     _ = posted(joined("bo"))
     wait(25h)
     _ = ann.send(saving)
+  })
+}
+
+// ## Undoing an edit
+
+fn title_of(member: TestClient, id: Str) -> Text { page_of(member, id).details.title }
+
+const no_edit = "There's no edit to undo."
+
+const edited_again =
+  "This poster has been edited again, so nothing was undone. Read it again first."
+
+test "an undo puts back everything that one save changed" with scenarios {
+  play(() => {
+    ann = joined("ann")
+    first = Details { title: "Lamp shade", category: :home, area: "Leeds", reward: 10.00 }
+    id = ann.send(Server.posters.post(first))
+    edit_poster(ann, id, _ => Details { title: "Lamp", area: "York", reward: 100.00 })
+    undo_last(ann, id)
+    expect page_of(ann, id).details == first
+  })
+}
+
+test "only the last edit is undone, and only once, however much later" with scenarios {
+  play(() => {
+    ann = joined("ann")
+    id = posted(ann, "A")
+    for title in ["B", "C", "C"] { retitle(ann, id, title) }
+    set_photo(ann, id)
+    photo = page_of(ann, id).photo_version else never
+    kill()
+    start([])
+    wait(7 * 24h)
+
+    undo = undoing(ann, id)
+    ann.send(undo)
+    expect title_of(ann, id) == "B" and page_of(ann, id).photo_version == photo
+    expect page_of(ann, id).edit_to_undo is none
+    expect ann.send(undo) fails e and e.message == no_edit
+
+    retitle(ann, id, "D")
+    undo_last(ann, id)
+    expect title_of(ann, id) == "B"
+  })
+}
+
+test "an undo is refused after another edit, even one that ends in the same words" with scenarios {
+  play(() => {
+    ann = joined("ann")
+    id = posted(ann, "A")
+    retitle(ann, id, "B")
+    late = undoing(ann, id)
+    if each(true, false) { undo_last(ann, id) } else { retitle(ann, id, "A") }
+    retitle(ann, id, "B")
+    expect ann.send(late) fails e and e.message == edited_again
+    expect title_of(ann, id) == "B"
+    undo_last(ann, id)
+    expect title_of(ann, id) == "A"
+  })
+}
+
+const raise_stays =
+  "That edit raised the reward, which can't go below $20.00 now that there are tips. "
+    + "So nothing was undone."
+
+test "an undo that would shrink the reward once there's a tip changes nothing" with scenarios {
+  play(() => {
+    (ann, bo) = (joined("ann"), joined("bo"))
+    id = posted(ann, reward: 10.00)
+    edit_poster(ann, id, it => Details { ..it, title: "Lamp", reward: 20.00 })
+    add_tip(bo, id)
+    if each(true, false) { retract_tip(bo, id, 1) }
+
+    before = page_of(ann, id)
+    expect undo_last(ann, id) fails e and e.message == raise_stays
+    expect page_of(ann, id) == before
+  })
+}
+
+test "of a first tip and the undo of the raise that it saw, just one is saved" (seed: sim.Seed)
+    with scenarios {
+  play(() => {
+    (ann, bo) = (joined("ann"), joined("bo"))
+    id = posted(ann, reward: 10.00)
+    set_reward(ann, id, 20.00)
+    tipping = Server.tips.add(id, 20.00, [], Lead { text: "A lead" })
+    accepted = race(seed, [ann.new_call(undoing(ann, id)), bo.new_call(tipping)])
+    page = page_of(ann, id)
+    expect accepted[0] != accepted[1]
+    expect accepted == [page.details.reward == 10.00, page.tips.size == 1]
+  })
+}
+
+test "of two undos and an edit at once, just one is saved" (seed: sim.Seed) with scenarios {
+  play(() => {
+    ann = joined("ann")
+    id = posted(ann, "A")
+    retitle(ann, id, "B")
+    (seen, undo) = (page_of(ann, id).details, undoing(ann, id))
+    editing = Server.posters.update(id, Edit.of(seen, Details { ..seen, title: "C" }))
+    accepted = race(seed, [ann.new_call(undo), ann.new_call(undo), ann.new_call(editing)])
+    expect accepted.count(it => it) == 1
+    expect title_of(ann, id) == if accepted[2] { "C" } else { "A" }
+    expect (page_of(ann, id).edit_to_undo is not none) == accepted[2]
+  })
+}
+
+test "an undo is saved whole, even if the server crashes or its disk fails" with scenarios {
+  set_time_limit(2m)
+  play(() => {
+    (ann, bo) = (joined("ann"), joined("bo"))
+    id = posted(ann, reward: 20.00)
+    set_reward(ann, id, 5.00)
+    add_tip(bo, id)
+    (same_call, call) = (ann.with_header("idempotency-key", "k1"), undoing(ann, id))
+    _ = simulate(() => same_call.post_call(call))
+    same_call.send(call)
+    expect page_of(ann, id).details.reward == 20.00 and page_of(ann, id).edit_to_undo is none
+    expect bo.send(Server.news.list()).size == 1
   })
 }
 

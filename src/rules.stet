@@ -11,8 +11,17 @@ pub State is saved_state.Stored {
 
   fn rules(before: State, after: State, edit tx: saved_state.Tx) {
     // A new table won't compile until it's listed here.
-    State { names, disabled: _, posters, tips: _, tip_hiders: _, payments: _, pay_to, notices: _ } =
-      after
+    State {
+      names,
+      disabled: _,
+      posters,
+      tips: _,
+      last_edits: _,
+      tip_hiders: _,
+      payments: _,
+      pay_to,
+      notices: _,
+    } = after
 
     only_own_name = names.all_changes(before.names, (member_id, _, _) => member_id == tx.user_id)
     tx.guard_rule(
@@ -161,6 +170,12 @@ pub State is saved_state.Stored {
     )
     proved require true_dates
 
+    exact_undos = tx.keeps_rule(
+      "an edit keeps what it replaced, until its seeker puts just that back",
+      edits_are_kept(before, after) and last_edits_are_true(before, after, tx.user_id),
+    )
+    proved require exact_undos
+
     true_news = tx.keeps_rule(
       "news names who acted, and only its reader marks it as read",
       news_is_true(before, after, tx.user_id),
@@ -220,6 +235,29 @@ fn rewards_hold(before: State, after: State) -> Bool {
   after.posters.all_changes(before.posters, (id, old_poster, new_poster) => {
     (some(was), some(now)) = (old_poster, new_poster) else return true
     now.details.reward >= was.details.reward or after.tips.count_under(id) == 0
+  })
+}
+
+// Whatever changes a poster's details is either an edit, which can be undone, or an undo.
+fn edits_are_kept(before: State, after: State) -> Bool {
+  after.posters.all_changes(before.posters, (id, old_poster, new_poster) => {
+    (some(was), some(now)) = (old_poster, new_poster) else return true
+    if now.details == was.details { return true }
+    match after.last_edits.get(id) {
+      some(kept) => kept.replaced == was.details
+      none => before.last_edits.get(id)?.replaced == now.details
+    }
+  })
+}
+
+// Nothing but the seeker's next edit, or their undo, changes what's kept.
+fn last_edits_are_true(before: State, after: State, user_id: Str) -> Bool {
+  after.last_edits.all_changes(before.last_edits, (id, old_edit, new_edit) => {
+    (some(was), some(now)) = (before.posters.get(id), after.posters.get(id)) else return false
+    was.seeker_id == user_id and match new_edit {
+      some(kept) => kept.replaced == was.details and now.details != was.details
+      none => old_edit?.replaced == now.details
+    }
   })
 }
 

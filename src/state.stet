@@ -61,6 +61,10 @@ pub data Poster {
   is_hidden: Bool = false,
 }
 
+// An edit that its seeker may undo. Each has an id of its own, so that a screen can't mistake it
+// for an earlier one that gave the same words.
+pub data LastEdit { id: Text, replaced: Details }
+
 // A poster's status, as the page is told it. An open one is away while its seeker is disabled.
 pub type Stage = open | away | found | called_off | hidden
 
@@ -237,6 +241,10 @@ pub type State {
   // By id, which puts the oldest first.
   pub posters: store.Table<Text, Poster, store.InMemory, PosterIndexes> = store.Table(),
   pub tips: store.Table<TipKey, Tip, store.InMemory, TipIndexes> = store.Table(),
+
+  // By poster. This is apart from the poster's row, so that showing one never reads what it
+  // replaced.
+  pub last_edits: store.Table<Text, LastEdit> = store.Table(),
 
   // By poster, and then by the id of each person who has ever hidden a tip on it.
   pub tip_hiders: store.Table<(Text, Text), ()> = store.Table(),

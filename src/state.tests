@@ -76,11 +76,57 @@ test "only its seeker changes a poster" {
     == "only its seeker changes a poster"
 }
 
+// Edits the poster as its seeker would, which keeps what was there before.
+fn edit_lamp(edit db: State, change: fn(edit Details)) {
+  poster = db.posters.get("lamp") else never
+  db.last_edits.put("lamp", LastEdit { id: "an edit", replaced: poster.details })
+  edit_lamp_for_good(edit db, change)
+}
+
+fn edit_lamp_for_good(edit db: State, change: fn(edit Details)) {
+  change_lamp(edit db, poster => {
+    change(edit poster.details)
+    poster.edited_at = Moment.epoch()
+  })
+}
+
+const undo_rule = "an edit keeps what it replaced, until its seeker puts just that back"
+
+test "an edit keeps what it replaced, and nothing else is kept" {
+  expect broken_rule(sample(), "ann", db => edit_lamp(edit db, it => { it.area = "York" })) is none
+  expect broken_rule(sample(), "ann", db => edit_lamp_for_good(edit db, it => { it.area = "York" }))
+    == undo_rule
+  expect broken_rule(sample(), "ann", db => {
+    for area in ["York", "Hull"] {
+      edit_lamp(edit db, it => { it.area = area })
+    }
+  }) == undo_rule
+
+  kept = LastEdit { id: "an edit", replaced: lamp_poster().details }
+  for id in ["lamp", "vase"] {
+    expect broken_rule(sample(), "ann", db => db.last_edits.put(id, kept)) == undo_rule
+  }
+}
+
+fn undo_to(edit db: State, details: Details) {
+  db.last_edits.remove("lamp")
+  edit_lamp_for_good(edit db, it => { it = details })
+}
+
+test "an undo puts back all that the edit replaced, and only its seeker makes one" {
+  first = lamp_poster().details
+  second = Details { ..first, title: "Lamp", area: "York" }
+  edited = sample_after(db => edit_lamp(edit db, it => { it = second }))
+  expect broken_rule(edited, "ann", db => undo_to(edit db, first)) is none
+  expect broken_rule(edited, "ann", db => undo_to(edit db, Details { ..first, area: "York" }))
+    == undo_rule
+  expect broken_rule(edited, each("ann", "bo"), db => db.last_edits.remove("lamp")) == undo_rule
+  expect broken_rule(edited, "bo", :admin, db => undo_to(edit db, first))
+    == "only its seeker changes a poster"
+}
+
 test "the reward can't shrink once there are tips" {
-  expect broken_rule(sample(), "ann", db => change_lamp(edit db, it => {
-    it.details.reward = 10.01
-    it.edited_at = Moment.epoch()
-  })) is none
+  expect broken_rule(sample(), "ann", db => edit_lamp(edit db, it => { it.reward = 10.01 })) is none
 
   expect broken_rule(sample(), "ann", db => change_lamp(edit db, it => {
     it.details.reward = 9.99
