@@ -43,7 +43,7 @@ pub data PosterPage {
   record: SeekerRecord,
   posted_at: Moment,
   edited_at: Moment?,
-  edit_to_undo: Text?,  // Its id. Not even the seeker is sent what it replaced.
+  edit_to_undo: Text?,   // Its id. Not even the seeker is sent what it replaced.
   tips: List<ShownTip>,  // In order of number.
   find: ShownFind?,
   user_id: Text,

@@ -1,12 +1,14 @@
 import sim
 import test_tabs { css }
-import server/scenarios { TestClient, anonymous, kill, start, wait }
+import server/scenarios { TestClient, anonymous, becomes_true, kill, start, wait }
 import ../share/lead { Lead }
 import ../share/details { Title }
 import ../share/money { Reward }
 import ./account { joined, signed_in }
-import ./board
+import ./board { Search }
 import ./main { play, race }
+import ./moderation
+import ./news { headlines }
 import ./photos { set_photo }
 import ./poster_page { PosterPage }
 import ./tips { add_tip, retract_tip }
@@ -273,5 +275,117 @@ test "a seeker calls off a search, and reopens it" with scenarios, test_tabs {
     expect tab.is_visible("Called off") and not tab.is_visible("Edit poster")
     tab.click("Reopen the search")
     expect tab.is_visible("Edit poster")
+  })
+}
+
+const undo_button = "Undo last edit"
+
+test "a seeker gets back the description that they pasted over" with scenarios, test_tabs {
+  play(() => {
+    (ann, bo, description) = (joined("ann"), joined("bo"), "Green glass, 8 inches across")
+    id = ann.send(Server.posters.post(Details { title: "Lamp shade", description, reward: 10.00 }))
+    (seeker, tipster) = (ann.open_tab("/posters/{id}"), bo.open_tab("/posters/{id}"))
+    expect not seeker.is_visible(undo_button)
+    add_tip(bo, id)
+    tips = page_of(bo, id).tips
+
+    seeker.click("Edit poster")
+    seeker.type("How would someone know it?", "asdf")
+    seeker.click("Save")
+    expect becomes_true(3s, () => tipster.is_visible("asdf"))
+    again = undoing(ann, id)
+    seeker.click(undo_button)
+    expect seeker.is_visible("Your last edit was undone")
+    wait(3s)
+    for tab in [seeker, tipster] {
+      expect tab.texts(css(".description")) == [description]
+      expect tab.has_text(css(".poster"), ", edited ") and not tab.is_visible(undo_button)
+    }
+
+    expect page_of(bo, id).tips == tips and headlines(bo).is_empty()
+    expect ann.send(again) fails e and e.message == no_edit
+  })
+}
+
+test "a tipster hears once of an undo that raises the reward" with scenarios, test_tabs {
+  play(() => {
+    (ann, bo) = (joined("ann"), joined("bo"))
+    id = posted(ann, reward: 20.00)
+    set_reward(ann, id, 5.00)
+    for _ in 0..2 { add_tip(bo, id) }
+    tab = ann.open_tab("/posters/{id}")
+    tab.click(undo_button)
+    expect tab.texts(css(".reward strong")) == ["$20"]
+    expect headlines(bo) == ["ann raised the reward to $20.00"]
+  })
+}
+
+test "a seeker is told why a raise can't be undone once there's a tip" with scenarios, test_tabs {
+  play(() => {
+    ann = joined("ann")
+    id = posted(ann, reward: 10.00)
+    set_reward(ann, id, 20.00)
+    add_tip(joined("bo"), id)
+    tab = ann.open_tab("/posters/{id}")
+    tab.click(undo_button)
+    expect tab.is_visible(raise_stays) and tab.texts(css(".reward strong")) == ["$20"]
+  })
+}
+
+test "a tab can only undo the edit that it shows" with scenarios, test_tabs {
+  play(() => {
+    ann = joined("ann")
+    id = posted(ann, "A")
+    retitle(ann, id, "B")
+    (tab, title) = (ann.open_tab("/posters/{id}"), css(".poster .title"))
+    retitle(ann, id, "C")
+    if each(true, false) {
+      expect tab.texts(title) == ["B"]
+      tab.click(undo_button)
+      expect tab.is_visible(edited_again) and title_of(ann, id) == "C"
+    }
+
+    expect becomes_true(3s, () => tab.texts(title) == ["C"])
+    tab.click(undo_button)
+    expect tab.texts(title) == ["B"]
+  })
+}
+
+test "nobody else can undo an edit, or find what it replaced" with scenarios, test_tabs {
+  play(() => {
+    (ann, phone) = (joined("ann"), "555-0142")
+    first = Details { title: "Lamp shade", description: "Call {phone}", reward: 10.00 }
+    id = ann.send(Server.posters.post(first))
+    edit_poster(ann, id, it => Details { ..it, description: "Green" })
+    for other in [joined("bo"), signed_in("admin")] {
+      tab = other.open_tab("/posters/{id}")
+      expect tab.is_visible("Green") and not tab.is_visible(undo_button)
+      expect not tab.received_text().contains(phone)
+      expect other.send(Server.board.list(Search { words: phone })).cards.is_empty()
+      expect other.send(undoing(ann, id)) fails e and e.message == "That isn't your poster."
+    }
+  })
+}
+
+test "an undo waits while the poster is called off or hidden" with scenarios, test_tabs {
+  play(() => {
+    (ann, admin) = (joined("ann"), signed_in("admin"))
+    id = posted(ann, "A")
+    retitle(ann, id, "B")
+    (undo, tab) = (undoing(ann, id), ann.open_tab("/posters/{id}"))
+
+    ann.send(Server.posters.call_off(id))
+    expect becomes_true(3s, () => tab.is_visible("Called off")) and not tab.is_visible(undo_button)
+    expect ann.send(undo) fails e and e.message == "This search has been called off."
+    ann.send(Server.posters.reopen(id))
+
+    admin.send(Server.moderation.set_poster_hidden(id, true))
+    expect becomes_true(3s, () => tab.is_visible("Hidden")) and not tab.is_visible(undo_button)
+    expect ann.send(undo) fails e and e.message == "Staff have hidden this poster."
+    admin.send(Server.moderation.set_poster_hidden(id, false))
+
+    expect becomes_true(3s, () => tab.is_visible(undo_button))
+    tab.click(undo_button)
+    expect tab.texts(css(".poster .title")) == ["A"]
   })
 }

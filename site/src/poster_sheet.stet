@@ -1,7 +1,9 @@
 // A poster at full size, and what its seeker and staff can do with it.
+import calls { Seen }
 import icons { Icon }
 import widgets/dialog
 import widgets/relative_time { RelativeTime }
+import widgets/toasts
 import ../../src/moderation
 import ../../src/poster_page { PosterPage }
 import ../../src/posters
@@ -72,6 +74,13 @@ pub view PosterButtons(poster: PosterPage) {
     if is_sure { await Server.posters.call_off(poster.id) }
   }
 
+  // This isn't `calls.deciding_on`, since an edit that the screen shows takes just one press to
+  // undo.
+  fn undo(edit_id: Text) {
+    await Server.posters.undo_edit(poster.id, Seen.of(edit_id))
+    toasts.show("Your last edit was undone", kind: :success)
+  }
+
   if poster.stage is :away {
     <p class="alert warning">
       "{poster.seeker} is away, so this poster takes no new tips for now."
@@ -98,6 +107,11 @@ pub view PosterButtons(poster: PosterPage) {
       <a class="button" href="/posters/{poster.id}/edit">
         <Icon name={icons.pencil}/>"Edit poster"
       </a>
+      if poster.edit_to_undo is some(edit_id) {
+        <button class="ghost" on.click={await undo(edit_id)}>
+          <Icon name={icons.undo_2}/>"Undo last edit"
+        </button>
+      }
       <button class="ghost" on.click={await call_off()}>"Call off"</button>
     }
     if poster.may_reopen {
