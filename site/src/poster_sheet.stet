@@ -74,9 +74,8 @@ pub view PosterButtons(poster: PosterPage) {
     if is_sure { await Server.posters.call_off(poster.id) }
   }
 
-  // This isn't `calls.deciding_on`, since an edit that the screen shows takes just one press to
-  // undo.
   fn undo(edit_id: Text) {
+    // allow(unchecked-edit): once the screen shows a newer edit, one press undoes that.
     await Server.posters.undo_edit(poster.id, Seen.of(edit_id))
     toasts.show("Your last edit was undone", kind: :success)
   }
