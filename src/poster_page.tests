@@ -2,6 +2,7 @@
 // keep every proved rule, so this checks that whatever is allowed is accepted, saved and shown.
 import calls { Edit, Seen }
 import server/scenarios { TestClient }
+import ../share/details { Title }
 import ../share/money { Reward }
 import ./account { joined, signed_in }
 import ./board { Search, Section }
@@ -35,6 +36,8 @@ type Action =
   | toggle_poster
   | toggle_seeker
   | set_reward(Reward)
+  | retitle
+  | undo
   | call_off
   | reopen
 
@@ -53,7 +56,9 @@ data ModelTip {
 }
 
 data Model {
+  title: Title = "Lamp shade",
   reward: Reward = 10.01,
+  before_edit: (Title, Reward)? = none,  // What an undo would put back.
   tips: List<ModelTip> = [],
   winner: Int? = none,
   credits: List<Int> = [],
@@ -112,7 +117,8 @@ fn Model.allows(self, who: Person, action: Action) -> Bool {
     :toggle_tip(_) => who.is_staff() and @tips.all(other => other.author != who)
     :toggle_poster | :toggle_seeker => who.is_staff()
     :set_reward(reward) => is_open and who == :ann and (reward >= @reward or @tips.is_empty())
-    :call_off => is_open and who == :ann
+    :undo => @before_edit is some((_, reward)) and @allows(who, :set_reward(reward))
+    :retitle | :call_off => is_open and who == :ann
     :reopen => @is_called_off and not @is_hidden and who == :ann
   }
 }
@@ -140,10 +146,22 @@ fn Model.apply(edit self, who: Person, action: Action, lead: Lead) {
     }
     :toggle_poster => @is_hidden = not @is_hidden
     :toggle_seeker => @is_seeker_disabled = not @is_seeker_disabled
-    :set_reward(reward) => @reward = reward
+    :set_reward(reward) => @save(copy @title, reward)
+    :retitle => @save(lead.text, @reward)
+    :undo => {
+      (title, reward) = @before_edit.take() else never
+      @title = title
+      @reward = reward
+    }
     :call_off => @is_called_off = true
     :reopen => @is_called_off = false
   }
+}
+
+fn Model.save(edit self, take title: Title, reward: Reward) {
+  if title != @title or reward != @reward { @before_edit = (@title, @reward) }
+  @title = title
+  @reward = reward
 }
 
 // A tip and all that it builds on, once for each way that leads there.
@@ -170,6 +188,7 @@ fn send(members: [TestClient], who: Person, id: Str, model: Model, action: Actio
   (number, reward) = (model.number_for(action), model.reward)
   tip = model.tips.get(number - 1)
   quote = Quote { number, lead: tip?.lead }
+  seen = Details { title: model.title, reward }
   match action {
     :tip => _ = member.send(Server.tips.add(id, reward, [], lead))
     :build_on(_) =>
@@ -194,9 +213,16 @@ fn send(members: [TestClient], who: Person, id: Str, model: Model, action: Actio
       ann_id = id_of(staff, "ann")
       member.send(Server.people.set_disabled(ann_id, not model.is_seeker_disabled))
     }
-    :set_reward(wanted) => {
-      seen = Details { title: "Lamp shade", reward }
+    :set_reward(wanted) =>
       _ = member.send(Server.posters.update(id, Edit.of(seen, Details { ..seen, reward: wanted })))
+    :retitle => {
+      change = Edit.of(seen, Details { ..seen, title: lead.text })
+      _ = member.send(Server.posters.update(id, change))
+    }
+    :undo => {
+      ann = members[Int(Person.ann)]
+      offered = if model.is_seeker_disabled { none } else { page_of(ann, id).edit_to_undo }
+      member.send(Server.posters.undo_edit(id, Seen.of(offered else "a guess")))
     }
     :call_off => member.send(Server.posters.call_off(id))
     :reopen => member.send(Server.posters.reopen(id))
@@ -224,6 +250,9 @@ fn expect_page(member: TestClient, who: Person, id: Str, model: Model) {
 
   page = page_of(member, id)
   expect page.details.reward == model.reward and page.find?.tip == model.winner
+  expect page.details.title == model.title
+  expect (page.edit_to_undo is not none)
+    == (model.before_edit is not none and model.allows(who, :retitle))
   expect page.may_add_tip == model.allows(who, :tip)
   expect page.may_manage == model.allows(who, :call_off)
   expect page.may_reopen == model.allows(who, :reopen)
@@ -255,12 +284,15 @@ fn expect_page(member: TestClient, who: Person, id: Str, model: Model) {
   }
 }
 
-test "a poster does just what a plain model of the rules does" (trail: [Person; 3], later: Steps)
-    with scenarios {
+test "a poster does just what a plain model of the rules does" (
+  reward: Reward,
+  trail: [Person; 3],
+  later: Steps,
+) with scenarios {
   set_time_limit(2m)
 
-  // It begins with a trail of three tips, since generated steps would seldom build one.
-  opening = List.filled_by(3, i => Step {
+  // It begins with an edit and a trail of three tips, since generated steps would seldom build one.
+  opening = [Step { action: :set_reward(reward), first: :ann }] + List.filled_by(3, i => Step {
     action: if i == 0 { :tip } else { :build_on(0) },
     first: trail[i],
   })

@@ -1,14 +1,18 @@
 import sim
 import test_tabs { css }
 import server/scenarios { TestClient, anonymous, becomes_true, kill, start, wait }
+import server/two_worlds
 import ../share/lead { Lead }
 import ../share/details { Title }
 import ../share/money { Reward }
+import ./access { use_the_board }
 import ./account { joined, signed_in }
 import ./board { Search }
 import ./main { play, race }
 import ./moderation
 import ./news { headlines }
+import ./pay_to
+import ./people { invited }
 import ./photos { set_photo }
 import ./poster_page { PosterPage }
 import ./tips { add_tip, retract_tip }
@@ -226,6 +230,31 @@ test "an undo is saved whole, even if the server crashes or its disk fails" with
     same_call.send(call)
     expect page_of(ann, id).details.reward == 20.00 and page_of(ann, id).edit_to_undo is none
     expect bo.send(Server.news.list()).size == 1
+  })
+}
+
+test "nobody else can tell what an edit replaced, even by searching or guessing" with scenarios {
+  set_time_limit(5m)
+  two_worlds.run(play, worlds => {
+    (admin, ann, bo) = (signed_in("admin"), invited("ann").0, invited("bo").0)
+    (id, was) = (posted(ann), Details { title: "Lamp shade", reward: 10.00 })
+    kite = Details { title: "Kite", description: "555-0142", area: "Leeds", reward: 20.00 }
+    _ = worlds.secretly_either(
+      owner: ann,
+      outsiders: [copy bo, copy admin, anonymous()],
+      () => ann.post_call(Server.posters.update(id, Edit.of(was, kite))),
+      () => ann.post_call(Server.posters.update(id, Edit.of(was, Details { ..was, area: "York" }))),
+    )
+    edit_poster(ann, id, _ => was)
+
+    use_the_board(bo, ann)
+    use_the_board(ann, bo)
+    _ = bo.send(Server.pay_to.update(Edit.of("", "Cash")))
+    for outsider in [copy bo, copy admin] {
+      _ = outsider.post_call(undoing(ann, id))
+      _ = outsider.post_call(Server.posters.update(id, Edit.of(kite, kite)))
+      _ = outsider.post_call(Server.board.list(Search { words: "555-0142" }))
+    }
   })
 }
 

@@ -18,7 +18,7 @@ import ./poster_page { PosterPage }
 import ./posters
 import ./records { Finder }
 import ./roles { Role }
-import ./state { Notice, State, Tip, TipKey }
+import ./state { LastEdit, Notice, State, Tip, TipKey }
 
 // Each query that takes the State, with its arguments. Add a case for each new one.
 pub type Query =
@@ -81,6 +81,22 @@ pub fn pay_to_is_private(
       or (any id: Text { db.still_owes(user.id, id, payee_id) })
       or identical(before, after)
   )
+}
+
+// A poster's last edit makes a difference only to its seeker.
+pub fn last_edit_is_private(
+  edit db: State,
+  user: User,
+  query: Query,
+  id: Str,
+  other: LastEdit,
+) -> ProofOnly<Bool> fails nothing {
+  claim result
+
+  before = ask(db, user, query)
+  db.last_edits.put(id, other)
+  after = ask(db, user, query)
+  proof_only(db.posters.row(id)?.seeker_id == user.id or identical(before, after))
 }
 
 // Nobody's news makes a difference to any query but two, and each of those claims that it tells
