@@ -1,0 +1,27 @@
+#!/usr/bin/env node
+// Starts the built server on before_undo_data/, which was saved by the release whose types end at
+// saved/0004, when an edit couldn't be undone. In it, Ann has changed her poster's title from "Lamp"
+// to "Lamp shade", and Bo has added a tip.
+import assert from "node:assert/strict"
+import { signIn, unpackData, withServer } from "./support/server.mjs"
+
+const saved =
+  { title: "Lamp shade", description: "Green glass", category: "home", area: "Leeds", reward: 10 }
+
+unpackData(new URL("before_undo_data/", import.meta.url))
+await withServer({}, async () => {
+  const ann = await signIn("ann")
+  const [{ id }] = (await ann("board/list")).cards
+  const page = () => ann("poster_page/get", { id })
+
+  const opened = await page()
+  assert.deepEqual([opened.details, opened.tips.length], [saved, 1])
+  assert.ok(opened.edited_at && !opened.edit_to_undo)
+  await assert.rejects(ann("posters/undo_edit", { id, seen: "" }), /There's no edit to undo/)
+
+  await ann("posters/update", { id, change: { was: saved, now: { ...saved, area: "York" } } })
+  const edited = await page()
+  assert.equal(edited.details.area, "York")
+  await ann("posters/undo_edit", { id, seen: edited.edit_to_undo })
+  assert.deepEqual((await page()).details, saved)
+})
