@@ -467,15 +467,15 @@ test "the map lights the trail that's picked, and says what it would pay"
     (lit, shares) =
       (css(".corkboard .pin.on-trail"), css("#trail-map .shares :is(.name, strong, small)"))
     expect tab.texts(lit) == ["1", "2", "5", "6", "7"]
-      and tab.count(css(".corkboard > svg path")) == 7
+      and tab.count(css(".corkboard > svg > path")) == 7
     expect tab.texts(shares) == ["cy", "$5.00", "bo", "$5.00", "di", "$5.00", "ed", "$5.00"]
 
     tab.click("Trail to tip 3, by ed")
     expect tab.texts(lit) == ["1", "3"] and tab.texts(shares) == ["cy", "$10.00", "ed", "$10.00"]
 
     // Tip 1 is in the first column and row, and tip 3 in the second of each.
-    expect tab.count(css("path.on-trail")) == 2
-    expect tab.attribute(css("path.on-trail:last-of-type"), "d")
+    expect tab.count(css("svg > path.on-trail")) == 2
+    expect tab.attribute(css("svg > path.on-trail:last-of-type"), "d")
       == "M 126 30 L 174 30 L 174 92 L 222 92"
 
     mark_tip(ann, id, 4)

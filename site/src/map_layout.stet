@@ -3,13 +3,16 @@
 // Pins are on a grid, each to the right of all that its tip builds on. The string from the tip that
 // it's listed under follows the rows, which `threads.threaded` keeps clear. Any other string is a
 // detour, which keeps to lanes between the columns and the rows. Those move apart to make room.
+// Where strings cross, the level one passes under the other.
 import ./threads { Threaded }
 
 // These are in pixels.
 const column_width = 96
 const row_height = 62
 const margin = 30
-const lane_width = 8
+const lane_height = 8
+const lane_width = 16  // This leaves room for a gap on each side of an upright.
+const bridge_foot = 6  // As far as that gap reaches, in styles/trails.css.
 
 pub data Point { x: Int, y: Int }
 
@@ -48,10 +51,10 @@ pub fn lay_out(places: [Threaded], parents: [List<Int>], credits: [(Int, Int)]) 
 
   (upright_lanes, right_of_column) = share_out_lanes(uprights, cells.size)
   (crossbar_lanes, above_row) = share_out_lanes(crossbars, cells.size)
-  var xs: List<Int> = [margin], ys: List<Int> = [margin + above_row[0] * lane_width]
+  var xs: List<Int> = [margin], ys: List<Int> = [margin + above_row[0] * lane_height]
   for i in 1..cells.size {
     xs.push(xs[i - 1] + column_width + right_of_column[i - 1] * lane_width)
-    ys.push(ys[i - 1] + row_height + above_row[i] * lane_width)
+    ys.push(ys[i - 1] + row_height + above_row[i] * lane_height)
   }
 
   pins = cells.map(cell => Point { x: xs[cell.column], y: ys[cell.row] })
@@ -83,7 +86,7 @@ fn along_rows(from: Point, to: Point) -> List<Point> {
 // It leaves and arrives at a slant, above the strings that follow the rows.
 fn along_lanes(from: Point, to: Point, upright: Int, crossbar: Int) -> List<Point> {
   x = from.x + column_width / 2 + (upright + 1) * lane_width
-  y = to.y - 26 - crossbar * lane_width
+  y = to.y - 26 - crossbar * lane_height
   [
     from,
     Point { x: from.x + 28, y: from.y - 14 },
@@ -92,6 +95,24 @@ fn along_lanes(from: Point, to: Point, upright: Int, crossbar: Int) -> List<Poin
     Point { x: if x < to.x { to.x - 18 } else { to.x + 18 }, y },
     to,
   ]
+}
+
+// The parts of a string that may pass over another, which are its upright and the slant that it
+// arrives by. Each has a foot on the level pieces beside it, so that its own corners and forks have
+// no gaps.
+pub fn Strand.bridges(self) -> List<List<Point>> {
+  match @points {
+    [from, top, bottom, to] => [[foot(top, from), top, bottom, foot(bottom, to)]]
+    [_, start, top, bottom, turn, to] => [
+      [foot(top, start), top, bottom, foot(bottom, turn)],
+      [foot(turn, bottom), turn, to],
+    ]
+    else => panic("a string follows either the rows or the lanes")
+  }
+}
+
+fn foot(corner: Point, toward: Point) -> Point {
+  Point { ..corner, x: corner.x + if toward.x < corner.x { -bridge_foot } else { bridge_foot } }
 }
 
 // The part of a gap between two columns, or two rows, that a string takes up. Along the gap, pins

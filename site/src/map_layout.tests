@@ -12,9 +12,9 @@ fn parents_from(tips: Tips) -> List<List<Int>> {
 data Area { left: Int, top: Int, right: Int, bottom: Int }
 
 // The smallest box around each straight piece of a string.
-fn pieces(strand: Strand) -> List<Area> {
-  List.filled_by(strand.points.size - 1, i => {
-    (a, b) = (strand.points[i], strand.points[i + 1])
+fn pieces(points: [Point]) -> List<Area> {
+  List.filled_by(points.size - 1, i => {
+    (a, b) = (points[i], points[i + 1])
     Area { left: min(a.x, b.x), top: min(a.y, b.y), right: max(a.x, b.x), bottom: max(a.y, b.y) }
   })
 }
@@ -34,7 +34,42 @@ fn run_together(a: Area, b: Area) -> Bool {
   touch(a, b) and (are_level or are_upright)
 }
 
+fn Area.grown(self, extra: Int) -> Area {
+  Area { left: @left - extra, top: @top - extra, right: @right + extra, bottom: @bottom + extra }
+}
+
+// Strings from different pins meet only at a pin, or else where one is on a bridge. The other has a
+// gap there unless it's on a bridge too, so those are further apart than a gap and half a string.
+fn expect_plain_crossings(layout: MapLayout) {
+  lines = layout.strands.map(strand => pieces(strand.points))
+  bridges = layout.strands.map(strand => strand.bridges().flat_map(points => pieces(points)))
+  for i, strand in layout.strands {
+    for j, other in layout.strands[..i] {
+      if other.from == strand.from { continue }
+      shared = [strand.from, strand.to].filter(end => end == other.from or end == other.to)
+      pins = shared.map(end => pin_area(layout.pins[end]).grown(-16))
+      for own in lines[i] {
+        for theirs in lines[j] {
+          if not touch(own, theirs) or pins.any(pin => touch(own, pin) and touch(theirs, pin)) {
+            continue
+          }
+
+          expect bridges[i].has(own) or bridges[j].has(theirs)
+        }
+      }
+
+      for own in bridges[i] {
+        for theirs in bridges[j] {
+          if pins.any(pin => touch(own, pin) or touch(theirs, pin)) { continue }
+          expect not touch(own.grown(7), theirs)
+        }
+      }
+    }
+  }
+}
+
 fn expect_clear(layout: MapLayout) {
+  expect_plain_crossings(layout)
   for number, pin in layout.pins {
     expect layout.pins[..number].all(other => not touch(pin_area(pin), pin_area(other)))
   }
@@ -43,7 +78,7 @@ fn expect_clear(layout: MapLayout) {
     expect strand.points.first() == layout.pins[strand.from]
     expect strand.points.last() == layout.pins[strand.to]
     expect strand.points.all(it => 0 < it.x < layout.width and 0 < it.y < layout.height)
-    own = pieces(strand)
+    own = pieces(strand.points)
     for number, pin in layout.pins {
       if number == strand.from or number == strand.to { continue }
       expect not own.any(piece => touch(piece, pin_area(pin)))
@@ -55,7 +90,7 @@ fn expect_clear(layout: MapLayout) {
         continue
       }
 
-      expect not pieces(other).any(theirs => own.any(piece => run_together(piece, theirs)))
+      expect not pieces(other.points).any(theirs => own.any(piece => run_together(piece, theirs)))
     }
   }
 }

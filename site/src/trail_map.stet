@@ -54,6 +54,7 @@ view Corkboard(poster: PosterPage, places: [Threaded], last: Int?, on.pick: Int)
       for strand in strands if lit.has(strand.to) key (strand.from, strand.to) {
         <MapString strand={strand} class={if strand.is_credit { "credit" } else { "on-trail" }}/>
       }
+      <Bridges strands={strands} lit={lit}/>
     </svg>
     <span class="origin" style.left="{pins[0].x}px" style.top="{pins[0].y}px">
       <Icon name={icons.search}/>
@@ -73,9 +74,29 @@ view Corkboard(poster: PosterPage, places: [Threaded], last: Int?, on.pick: Int)
 }
 
 view MapString(strand: Strand, ...path) {
-  corners = strand.points.map(point => Text("{point.x} {point.y}")).join(" L ")
+  <path d={line_through(strand.points)} data-tips="{strand.from}-{strand.to}" .../>
+}
 
-  <path d="M {corners}" data-tips="{strand.from}-{strand.to}" .../>
+// Clears the cork beside each part of a string that may cross another, and draws that part again.
+// This doesn't look for the crossings, since a large map can have millions.
+view Bridges(strands: [Strand], lit: Set<Int>) {
+  <g>
+    <path class="gap" d={bridges_of(strands, _ => true)}/>
+    <path d={bridges_of(strands, it => not lit.has(it.to))}/>
+    <path class="on-trail" d={bridges_of(strands, it => lit.has(it.to) and not it.is_credit)}/>
+    <path class="credit" d={bridges_of(strands, it => it.is_credit)}/>
+  </g>
+}
+
+fn bridges_of(strands: [Strand], is_wanted: fn(Strand) -> Bool) -> Text {
+  strands.filter(is_wanted)
+    .flat_map(strand => strand.bridges())
+    .map(it => line_through(it))
+    .join(" ")
+}
+
+fn line_through(points: [Point]) -> Text {
+  "M " + points.map(point => Text("{point.x} {point.y}")).join(" L ")
 }
 
 view MapPin(tip: ShownTip, at: Point, is_lit: Bool, ...button) {

@@ -110,6 +110,9 @@
 .corkboard > svg path { fill: none; stroke: var(--twine); stroke-width: 2; stroke-linejoin: round }
 .corkboard > svg .on-trail { stroke: var(--string); stroke-width: 4 }
 .corkboard > svg .credit { stroke: var(--credit); stroke-width: 3; stroke-dasharray: 7 5 }
+/* A string has a gap where another passes over it. The caps hide the seams of what's drawn again. */
+.corkboard > svg .gap { stroke: var(--cork); stroke-width: 12 }
+.corkboard > svg g > :not(.gap, .credit) { stroke-linecap: square }
 .corkboard .origin {
   position: absolute;
   display: grid;

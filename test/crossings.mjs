@@ -1,0 +1,65 @@
+#!/usr/bin/env node
+// Reads the pixels where the map's strings cross, in Chromium. It's skipped if there's none.
+//
+// Tips 1 and 4 are fresh, 2 and 3 build on 1, 5 on 2, 3 and 4, and 6 on 1 and 3. Ann marks 6 and
+// credits 5, which lights every string.
+import assert from "node:assert/strict"
+import { command, inPage, submit, visit, withTab } from "./support/browser.mjs"
+import { eventually, join, password, withServer } from "./support/server.mjs"
+
+// ## Steps that run in the page
+
+// The corners of a string, as [x, y] in the window.
+function corners(tips) {
+  const path = document.querySelector(`path[data-tips='${tips}']`)
+  const box = path.ownerSVGElement.getBoundingClientRect()
+  return path.getAttribute("d").slice(2).split(" L ").map(corner => {
+    const [x, y] = corner.split(" ").map(Number)
+    return [Math.round(box.x + x), Math.round(box.y + y)]
+  })
+}
+
+// Draws the 16 pixels around a point, across and then down, with a # for each that's red.
+async function redAround([x, y], screenshot) {
+  const bytes = Uint8Array.from(atob(screenshot), letter => letter.charCodeAt(0))
+  const screen = await createImageBitmap(new Blob([bytes]))
+  const pen = new OffscreenCanvas(screen.width, screen.height).getContext("2d")
+  pen.drawImage(screen, 0, 0)
+  return [[x - 8, y, 16, 1], [x, y - 8, 1, 16]].map(area => {
+    const greens = pen.getImageData(...area).data.filter((_, i) => i % 4 === 1)
+    return [...greens].map(green => (green < 128 ? "#" : " ")).join("")
+  })
+}
+
+// ## The test
+
+await withServer({}, () => withTab(async () => {
+  const [ann, bo] = [await join("ann"), await join("bo")]
+  const id = await ann("posters/post", { details: { title: "Lamp shade", reward: 10 } })
+  const lead = { text: "A lead" }
+  const tip = number => ({ number, lead })
+  for (const parents of [[], [1], [1], [], [2, 3, 4], [1, 3]]) {
+    await bo("tips/add", { id, offered: 10, building_on: parents.map(tip), lead })
+  }
+  await ann("finds/mark", { id, seen: { tip: tip(6), reward: 10 }, credited: [tip(5)], thanks: "" })
+
+  await visit(`/posters/${id}`)
+  const login = { "[name=email]": "ann@example.com", "[name=password]": password }
+  await eventually(() => inPage(submit, login))
+  await eventually(async () => {
+    await inPage(() => document.querySelector(".corkboard").scrollIntoView({ block: "center" }))
+    const { data } = await command("Page.captureScreenshot")
+    const [solid, withGaps] = ["################", "##    ####    ##"]
+
+    // The string from 2 to 5 goes straight over both of those that lead to 6.
+    const [x] = (await inPage(corners, "2-5"))[2]
+    for (const tips of ["1-6", "3-6"]) {
+      const [, y] = (await inPage(corners, tips)).at(-2)
+      assert.deepEqual(await inPage(redAround, [x, y], data), [withGaps, solid])
+    }
+
+    // A fork is a real join, so it has no gap.
+    const fork = (await inPage(corners, "0-4"))[1]
+    assert.deepEqual(await inPage(redAround, fork, data), [solid, "      ##########"])
+  })
+}))
