@@ -537,3 +537,72 @@ test "two people who have the same name get a share each" with scenarios, test_t
     expect shares_of(ann, id) == ["bo 5.00", "bo 5.01"]
   })
 }
+
+// Bo and Cy add 40 tips, which make one chain or else are all fresh.
+fn long_hunt(ann: TestClient, is_chain: Bool) -> Text {
+  (id, tipsters) = (posted(ann), [joined("bo"), joined("cy")])
+  for i in 0..40 {
+    add_tip(tipsters[i % 2], id, on: if is_chain and i > 0 { [i] } else { [] })
+  }
+
+  id
+}
+
+fn is_pin_in_view(tab: test_tabs.BrowserTab, number: Int) -> Bool {
+  map = tab.bounding_box(css(".corkboard"))
+  pin = tab.bounding_box(css("[aria-label^='Trail to tip {number},']"))
+  map.x <= pin.x <= map.x + map.width - pin.width
+    and map.y <= pin.y <= map.y + map.height - pin.height
+}
+
+fn is_at_top(tab: test_tabs.BrowserTab) -> Bool { tab.bounding_box(css("body")).y == 0.0 }
+
+test "a long map opens at the pin whose shares it shows, and the page stays at its top"
+    with scenarios, test_tabs {
+  set_time_limit(2m)
+  play(() => {
+    ann = joined("ann")
+    _ = long_hunt(ann, is_chain: each(true, false))
+    tab = ann.open_tab("/")
+    tab.resize(each(1280, 320), 640)
+    tab.click("Lamp shade")
+    expect tab.is_visible("If tip 40 is the one that works")
+    expect is_pin_in_view(tab, 40) and is_at_top(tab)
+    tab.reload()
+    expect is_pin_in_view(tab, 40) and is_at_top(tab)
+  })
+}
+
+test "a long map moves to the winner's pin, but not for a pick or a new tip"
+    with scenarios, test_tabs {
+  set_time_limit(2m)
+  play(() => {
+    ann = joined("ann")
+    id = long_hunt(ann, is_chain: true)
+    tab = ann.open_tab("/posters/{id}")
+    tab.click("Trail to tip 36, by cy")
+    expect is_pin_in_view(tab, 36) and is_pin_in_view(tab, 40)
+
+    tab.reload()
+    tab.scroll_by(css(".corkboard"), -10_000.0, 0.0)
+    add_tip(joined("di"), id, on: [40])
+    expect becomes_true(3s, () => tab.is_visible("If tip 41 is the one that works"))
+    expect is_pin_in_view(tab, 1)
+
+    mark_tip(ann, id, 20)
+    expect becomes_true(3s, () => tab.is_visible("The winning trail")) and is_pin_in_view(tab, 20)
+    later = ann.open_tab("/posters/{id}")
+    expect is_pin_in_view(later, 20) and is_at_top(later)
+  })
+}
+
+test "a link to a tip still opens at that tip, with the map scrolled" with scenarios, test_tabs {
+  set_time_limit(2m)
+  play(() => {
+    ann = joined("ann")
+    _ = long_hunt(ann, is_chain: true)
+    tab = ann.open_tab("/news")
+    tab.click(css("a[href$='#tip-10']"))
+    expect 0.0 < tab.bounding_box(css("#tip-10")).y < 200.0 and is_pin_in_view(tab, 40)
+  })
+}

@@ -35,17 +35,29 @@ pub view TrailMap(poster: PosterPage) {
   </section>
 }
 
+// How far from the map's left and top edges a pin is shown, in pixels. That fits the smallest
+// phone, and leaves room for the tips that led to it.
+const in_view = 200
+
 // The trail to tip `last` is drawn in red.
 view Corkboard(poster: PosterPage, places: [Threaded], last: Int?, on.pick: Int) {
   live credit_pairs = poster.find.map(find => find.credits.map(from => (from, find.tip))) else []
   live layout = lay_out(places, threads.parents_of(poster.tips), @credit_pairs)
+
+  // This doesn't follow `last`, or a new tip would move the map while someone is reading it.
+  task show_last_pin {
+    restart on poster.find?.tip
+
+    pin = @layout.pins[last else return]
+    Window.scroll("corkboard", pin.x - in_view, pin.y - in_view)
+  }
 
   credits = poster.find?.credits else []
   trail = if last is some(number) { threads.trail(poster.tips, number, credits) } else { [] }
   lit = Set.of(trail.map(tip => tip.number))
   MapLayout { pins, strands, width, height } = @layout
 
-  <div class="corkboard">
+  <div id="corkboard" class="corkboard">
     <svg width={width} height={height} aria-hidden="true">
       // Strings overlap where they fork, so the red ones are drawn last.
       for strand in strands if not lit.has(strand.to) key (strand.from, strand.to) {
