@@ -61,6 +61,16 @@ export query get(user: User, db: State, id: Text) -> PosterPage {
   claim if succeeds { db.posters.row(id)?.details == result.details }
   claim if succeeds { result.tips.size == db.tips.count_in(:under(id)) }
 
+  // Only its seeker is offered an undo, just while it's open and shown, and it's of the last edit.
+  claim if succeeds and db.posters.row(id) is some(saved) {
+    result.edit_to_undo
+      == if saved.seeker_id == user.id and saved.status is :open and not saved.is_hidden {
+        db.last_edits.row(id)?.id
+      } else {
+        none
+      }
+  }
+
   // The page draws the trail and what's owed from these, so they have to be the saved ones.
   claim if succeeds {
     every i in 0..result.tips.size {
@@ -85,7 +95,6 @@ export query get(user: User, db: State, id: Text) -> PosterPage {
   }
 
   poster = access.poster(db, user, id, :read)
-  numbers = List.filled_by(db.tips.count_under(id), i => i + 1)
   PosterPage {
     id,
     details: poster.details,
@@ -96,7 +105,7 @@ export query get(user: User, db: State, id: Text) -> PosterPage {
     posted_at: poster.posted_at,
     edited_at: poster.edited_at,
     edit_to_undo: access.edit_to_undo(db, user, id, poster),
-    tips: numbers.map(number => shown_tip(db, user, poster, id, number)),
+    tips: shown_tips(db, user, poster, id),
     find: poster.find().map(find => shown_find(db, id, find)),
     user_id: user.id,
     user_name: account.name_of(db, user.id),
@@ -116,6 +125,11 @@ spec fn is_same_find(shown: ShownFind, saved: Find) -> Bool {
     shown.shares[i].person_id == saved.shares[i].person_id
       and shown.shares[i].amount == saved.shares[i].amount
   }
+}
+
+fn shown_tips(db: State, user: User, poster: Poster, id: Str) -> List<ShownTip> {
+  numbers = List.filled_by(db.tips.count_under(id), i => i + 1)
+  numbers.map(number => shown_tip(db, user, poster, id, number))
 }
 
 fn shown_tip(db: State, user: User, poster: Poster, id: Str, number: Int) -> ShownTip {

@@ -93,10 +93,11 @@ pub fn last_edit_is_private(
 ) -> ProofOnly<Bool> fails nothing {
   claim result
 
+  if db.posters.get(id)?.seeker_id == user.id { return proof_only(true) }
   before = ask(db, user, query)
   db.last_edits.put(id, other)
   after = ask(db, user, query)
-  proof_only(db.posters.row(id)?.seeker_id == user.id or identical(before, after))
+  proof_only(identical(before, after))
 }
 
 // Nobody's news makes a difference to any query but two, and each of those claims that it tells
