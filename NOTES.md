@@ -61,7 +61,7 @@ None.
 - A tip that's retracted or hidden after it was chosen, to build on or to credit, stays chosen. The new tip or the mark is refused until it's taken off, or staff show it again.
 - The list shows each tip once, under the highest-numbered tip that it builds on, and names all that it builds on.
 - The map has a string from each tip to each that it builds on, and a dashed one for each credit. No string runs through another tip's pin. Where two strings cross, one is seen to pass under the other. Picking a pin lights its whole trail, and nothing else.
-- The map opens scrolled to the pin whose shares are under it, or to the winner's once it's found. That doesn't move the rest of the page.
+- The map opens scrolled to the pin whose shares are under it, or to the winner's once it's found. That doesn't move the rest of the page. A map that's already open moves to the winner when one is marked, but not for a new tip.
 - A winning trail is listed in order of number, with the winner last. It never suggests that a tip built on one that it didn't.
 - Once a tip is retracted, the app never shows its words again, though the server's data files and backups may still have them. Nobody can then build on it, credit it or mark it.
 - A member can put up at most 50 posters in a day, which ends at midnight UTC, and add at most 20 tips to one poster.

@@ -22,14 +22,17 @@ For every trail and reward (share/trail.stet, share/split.stet, and `shares_alon
 - A trail has the tip that's marked, the credited tips and all that they build on, and nothing else. It has each once, in order of number, with the marked one last.
 - Each different member on it gets one share, and nobody else gets any. The shares are equal, apart from the leftover cents, which go to the marked tip's author. They add up to exactly the reward.
 
-From the request to the answer (`tips.add`, `tips.reply`, `finds.mark` and `poster_page.get`):
+From the request to the answer (`tips.add`, `tips.reply`, `finds.mark`, `posters.update`, `posters.undo_edit` and `poster_page.get`):
 - A new tip is saved as building on just the tips that its request names. A find is saved with just the winner, credits and reward that its request names. That those are the ones that the page showed, with their shares, is only tested.
 - A tip is only built on, credited or replied to if it's still as the request says that it was seen. That the page says so truly is only tested.
 - No tip on a winning trail was added after the winner got its final words, whatever the clock did. If an earlier release saved the winner's last edit, all that's proved is that each credited tip has a lower number, or a date before that edit.
+- An undo is only accepted from the poster's seeker, and for the edit whose id its request names. It puts back exactly the title, description, category, area and reward that the last edit replaced, and changes nothing else on the poster but the date that it was edited. There's then nothing left to undo. That each edit has a different id, and that the page sends the one that it showed, is only tested.
+- A poster's screen is told of an edit to undo just if there is one, the reader is its seeker, and it's open and not hidden.
 - A poster's screen is sent the saved winner, credits and shares, each tip's saved author and what it builds on, and each reply's mark. Drawing them, and the names beside them, is only tested.
 
 For every change that the server can make, though not for rows that another release saved (src/rules.stet):
 - The reward can't shrink once there are tips, and a tip can't be edited or retracted once any tip builds on it, alone or among others.
+- Any change to a poster's words or reward either keeps all that it replaced, or puts back all that was kept. Nothing else changes what's kept, so a change of photo doesn't.
 - A tip builds on at most three tips, which are different, earlier and on its poster. A find credits at most three, which are different and off the winner's own trail.
 - Any edit of a tip marks its reply as coming before the edit, and only the seeker can clear that mark.
 - Nobody both hides a tip and adds one on the same poster, in either order. Whoever has a tip there can't show one either.
@@ -51,6 +54,7 @@ For who may read what (src/privacy.stet, and claims on the queries):
 |-|-|
 | How you're paid makes no difference to any query's answer or refusal, except for you and a seeker whose share you haven't yet received. The only mutation that reads it is the one that changes it, which saves no copy. | That mutation's own answer. |
 | A hidden tip's words and its reply make no difference to any query but the board's, except for staff on someone else's poster. Nor does a retracted tip's reply, even for them. | The board and its search. |
+| What a poster's last edit replaced makes no difference to any query's answer or refusal, except for its seeker. | The answers and refusals of mutations, and that no mutation copies it anywhere else. |
 | Your news lists and counts only your own notices, and no other query depends on anyone's. | That none of yours is left out, and their order. |
 | A hidden poster's screen and photo go only to its seeker and staff. Nobody else gets its card on the board, or its title in their news or ledger. | That it doesn't affect track records, the board's count of pages, or other parts of an answer. |
 | Your ledger lists only saved shares that you owe or are owed, at their saved amounts. | That none is left out, and how far each has got. |
@@ -67,10 +71,11 @@ For who may read what (src/privacy.stet, and claims on the queries):
 
 Everything else. That includes:
 - That an allowed request succeeds and saves what was asked. src/poster_page.tests compares generated lives of a poster with a plain model of the rules.
-- That no route gives away an email address, payment details, a hidden poster's or tip's words, how a hidden search ended, or how much news you've read. Each is played twice with a different secret, and what outsiders are sent is compared.
+- That no route gives away an email address, payment details, a hidden poster's or tip's words, the words that an edit replaced, how a hidden search ended, or how much news you've read. Each is played twice with a different secret, and what outsiders are sent is compared.
 - People acting at once, with 128 seeds for each race, and lost replies, restarts and disk faults.
-- That earlier releases' data opens. test/upgrade.mjs starts the built server on some that has a shared name, replies, a hidden tip and a disabled seeker, and test/upgrade_trails.mjs on some with trails, a find, payments and an edit.
+- That earlier releases' data opens. test/upgrade.mjs starts the built server on some that has a shared name, replies, a hidden tip and a disabled seeker, test/upgrade_trails.mjs on some with trails, a find, payments and an edit, and test/upgrade_undo.mjs on some with a poster that was edited before there were undos.
 - That no string on the map runs through another pin, or along an unrelated string. site/src/map_layout.tests checks generated maps.
+- That strings which cross don't look joined, and which pin the map opens at. Crossings are checked on those maps too, and test/crossings.mjs reads their pixels in Chromium.
 - That a long trail stays quick. test/long_trail.mjs opens and marks 200 joined tips in Chromium, and prints how long each step took.
 - That a photo is drawn. test/photo.mjs uploads one to the built server from Chromium, and reads the screen's pixels.
 - That no query holds every poster's words in memory at once, and that the server refuses an oversized photo.
