@@ -16,50 +16,52 @@ To have someone in charge, set ADMIN_EMAIL and ADMIN_PASSWORD. Admins give roles
 
 ## What's proved
 
-The proofs are about calls that return, and take Stet's store and sign-in on trust.
+The proofs are about calls that return, and take Stet's store and sign-in on trust. They say what can't go wrong when a request is accepted. Some things that they all rest on are only tested: that an allowed request is accepted, who counts as staff, and that the page shows what it's sent and sends what it showed.
 
 For every trail and reward (share/trail.stet, share/split.stet, and `shares_along` in src/state.stet):
 - A trail has the tip that's marked, the credited tips and all that they build on, and nothing else. It has each once, in order of number, with the marked one last.
 - Each different member on it gets one share, and nobody else gets any. The shares are equal, apart from the leftover cents, which go to the marked tip's author. They add up to exactly the reward.
 
-From the request to the answer (`tips.add`, `tips.reply`, `finds.mark`, `posters.update`, `posters.undo_edit` and `poster_page.get`):
-- A new tip is saved as building on just the tips that its request names. A find is saved with just the winner, credits and reward that its request names. That those are the ones that the page showed, with their shares, is only tested.
-- A tip is only built on, credited or replied to if it's still as the request says that it was seen. That the page says so truly is only tested.
-- No tip on a winning trail was added after the winner got its final words, whatever the clock did. If an earlier release saved the winner's last edit, all that's proved is that each credited tip has a lower number, or a date before that edit.
-- An undo is only accepted from the poster's seeker, and for the edit whose id its request names. It puts back exactly the title, description, category, area and reward that the last edit replaced, and changes nothing else on the poster but the date that it was edited. There's then nothing left to undo. That each edit has a different id, and that the page sends the one that it showed, is only tested.
-- A poster's screen is told of an edit to undo just if there is one, the reader is its seeker, and it's open and not hidden.
-- A poster's screen is sent the saved winner, credits and shares, each tip's saved author and what it builds on, and each reply's mark. Drawing them, and the names beside them, is only tested.
+For single requests (`tips.add`, `tips.reply`, `finds.mark`, `posters.update`, `posters.undo_edit` and `poster_page.get`):
+- A new tip is saved as building on just the tips that its request names. A find is saved with just the winner, credits and reward that its request names.
+- A request to build on, credit or reply to a tip says what the person read, and is refused if the tip has been edited since. That the winning tip's words are the ones that the seeker read is only tested.
+- No tip on a winning trail was added after the winner got its final words, whatever the clock did. A credited tip may still have been reworded later. If an earlier release saved the winner's last edit, all that's proved is that each credited tip has a lower number, or a date before that edit.
+- Only a poster's seeker can undo its last edit, and only once. That puts back exactly the title, description, category, area and reward that the edit replaced, and changes nothing else on the poster but the date that it was edited. The request has to give that edit's id. That no two edits share an id, which is what stops an undo from an out-of-date screen, is only tested.
+- An undo is offered just when there's an edit to undo, the reader is the seeker, and the poster is open and not hidden. It's still refused if it would shrink the reward once there are tips.
+- A poster's screen is sent the saved winner, credits and shares, each tip's author and what it builds on, and whether each reply came before its tip was edited. That it gets the right names, tips' words and state of each payment is only tested.
 
 For every change that the server can make, though not for rows that another release saved (src/rules.stet):
 - The reward can't shrink once there are tips, and a tip can't be edited or retracted once any tip builds on it, alone or among others.
-- Any change to a poster's words or reward either keeps all that it replaced, or puts back all that was kept. Nothing else changes what's kept, so a change of photo doesn't.
+- Each edit of a poster's words or reward keeps what it replaced, for an undo. That's kept until the next such edit or the undo, so changing the photo doesn't lose it.
 - A tip builds on at most three tips, which are different, earlier and on its poster. A find credits at most three, which are different and off the winner's own trail.
-- Any edit of a tip marks its reply as coming before the edit, and only the seeker can clear that mark.
-- Nobody both hides a tip and adds one on the same poster, in either order. Whoever has a tip there can't show one either.
-- No account is given a name that has the same `name_key` as another's. That the key ignores case and spaces, and that "Admin" is reserved, is only tested.
+- Once a tip is edited, its reply is labeled as coming before the edit. Only the seeker can clear that label.
+- Nobody both hides a tip and adds one on the same poster, in either order. Whoever has a tip there can't show a hidden one again either.
+- No account is given another's name. That case and spaces make no difference, and that "Admin" is reserved, is only tested. Two names can still look exactly alike, since some invisible characters count as a difference ([REVIEWS.md](REVIEWS.md)).
 - A poster takes no new tips while its seeker is on the saved list of disabled accounts. Keeping that list in step with the accounts is only tested.
 - The shares that are saved are the ones above. After that they never change, and nor do the winning tip, the credits and the reward.
 - No poster or tip is deleted, and a tip keeps its author and what it builds on. A poster's tips are numbered from 1, with no gaps.
-- No account posts as another, adds a tip to its own poster, or puts up over 50 posters in a day.
+- No account posts as another, or adds a tip to its own poster.
+- No account's count of posters for a day goes over the limit. That they're counted rightly, and that the limit is 50, is only tested.
 - A poster that's found, called off or hidden takes no tips, replies or edits, and can't be marked found.
 - A retracted or hidden tip can't be edited, replied to, built on, credited or marked. A retracted one never gets words again.
 - Only its author edits a tip. Only its seeker changes a poster or replies to its tips. Hiding or showing either is the exception, which only staff can do, and not to their own tips or on their own posters.
 - A poster or a tip keeps the date that it was posted. Editing its words or reward marks it as edited, for good.
-- A payment is only recorded for someone who has a share. Only the seeker says that it was sent, and only its payee that it arrived, which is final. Only you can change how you're paid.
+- A payment is only recorded for someone who has a share. Only the seeker says that it was sent, and only its payee that it arrived, which is final.
+- Only you can change how you're paid.
 - News names the member who acted, and only you can mark yours as read. What it says, and which items are dropped to make room, is only tested.
 
 For who may read what (src/privacy.stet, and claims on the queries):
 
 | What's proved | Where that stops, and only tests go on |
 |-|-|
-| How you're paid makes no difference to any query's answer or refusal, except for you and a seeker whose share you haven't yet received. The only mutation that reads it is the one that changes it, which saves no copy. | That mutation's own answer. |
-| A hidden tip's words and its reply make no difference to any query but the board's, except for staff on someone else's poster. Nor does a retracted tip's reply, even for them. | The board and its search. |
+| How you're paid makes no difference to any query's answer or refusal, except for you and a seeker who owes you a share that you haven't yet received. The only mutation that reads it is the one that changes it, which saves no copy. | That mutation's own answer. |
+| A hidden tip's words and its reply make no difference to any query but the board's, unless the reader is staff and it isn't their own poster. The same goes for a retracted tip's reply, even for staff. | The board and its search. |
 | What a poster's last edit replaced makes no difference to any query's answer or refusal, except for its seeker. | The answers and refusals of mutations, and that no mutation copies it anywhere else. |
 | Your news lists and counts only your own notices, and no other query depends on anyone's. | That none of yours is left out, and their order. |
 | A hidden poster's screen and photo go only to its seeker and staff. Nobody else gets its card on the board, or its title in their news or ledger. | That it doesn't affect track records, the board's count of pages, or other parts of an answer. |
-| Your ledger lists only saved shares that you owe or are owed, at their saved amounts. | That none is left out, and how far each has got. |
+| Your ledger lists only saved shares that you owe or are owed, at their saved amounts. | That none is left out, how far each payment has got, and that the name and payment details beside a share are the right person's. |
 
-"Any query" means those listed in `Query` in src/privacy.stet, which today is all but the staff's list of people and the two that tell you your role. None of these proofs covers timing, the length of a compressed answer, or what a mutation's answer or refusal gives away.
+A query is a request that only reads, and a mutation is one that saves. "Any query" means those listed in `Query` in src/privacy.stet, which today is all but the staff's list of people and the two that tell you your role. None of these proofs covers timing, the length of a compressed answer, or what a mutation's answer or refusal gives away.
 
 ## What's checked as it runs
 
