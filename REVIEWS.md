@@ -34,3 +34,36 @@ On the built server and in Chromium, unless it says otherwise.
 - **Other things:** two tip forms open at once, a poster hidden while it's being edited, a photo replaced 90 times, and staff inviting or withdrawing someone who has joined or who outranks them.
 
 Not tried: guessing payment details from the lengths of compressed answers, which README.md lists as a limit.
+
+## 2027-01-08, again, at 7b786d2
+This looked where the review above didn't. The code is the same, so its two bugs stand. All of it was tried on the built server and in Chromium.
+
+### Bugs
+Neither changes what's saved as owed.
+
+**1. One member can use up another's saves for the day, while the other only looks at the News screen.**
+- **Input:** Ann has made two saves today: a poster of her own, and a tip on Mal's. She leaves the News screen showing, and presses nothing. Mal's script calls off and reopens his poster about 2,000 times, four times a second, which takes nine minutes and fits in his own limit.
+- **Right answer:** Ann can still post, tip, mark and pay. NOTES.md's limit is 2,000 changes for each account, and she has made two. No owner would want one member to be able to lock another out.
+- **What it did:** her page spent one of her saves on marking each item as read. After that, putting up a poster, marking the tip that worked and saying how to pay her were all refused, also after a restart. The page says "There have been too many tries. Please wait a while", though the limit is for 24 hours. The same run reached an admin who had a tip there and News showing. They had one save left, and could then neither hide a poster nor disable anyone.
+
+**2. On a phone, a share's amount is broken in the middle of the number.** This one is only how it looks.
+- **Input:** a $50 poster, where Cy's tip builds on Bo's. On a screen 360 pixels wide, Ann presses "This one worked", and then confirms.
+- **Right answer:** each share reads "$25.00", on one line. Showing what's owed is what SPEC.md asks of this screen.
+- **What it did:** the dialog and "What you owe" both show "$25.0" with "0" under it. Shares of $250.00 break at a width of 390 too. At 320 they read "$25" over "0.00", and even $5.00 breaks. It depends on the font: this was DejaVu Serif, which the page asks for, and in the narrower Liberation Serif $250.00 fits at 390.
+
+### For the owner to decide
+Each of these was tried. README.md or NOTES.md allows it, or doesn't say, but it could hurt someone.
+- **Payment details can be guessed from compressed lengths,** as README.md warns. Ann owes Bo and Mal, and Bo's details are "Zelle" and a phone number. Mal changed his own details 800 times, and the length of Ann's ledger after each gave 8 of Bo's 10 digits. The script asked for her ledger itself, where Mal would have to watch her network.
+- **A found poster's photo can never be taken down by its seeker.** Once Ann has marked a tip, her request to remove it is refused, and any member can still fetch it. If it shows her home, all that she can do is ask staff to hide the poster, which also takes the find off her finders' records.
+- **Punctuation in a search hides posters.** With "Green lamp shade" on the board, `lamp green` finds it, but `shade, green` and `"lamp shade"` find nothing.
+- **A share can be $0.00, and is treated as a debt.** With 101 people on a $1 trail, the last tipster gets the whole dollar, as SPEC.md says. The others are told "owes you $0.00", the seeker is shown their payment details, and each counts as an unpaid share in her record until its payee confirms it.
+- **Look-alike letters work on "Admin" too.** Strangers joined as "Admin" with a Cyrillic "А", as "bo" with a Cyrillic "о", and as "Admin 2".
+
+### What else was tried, with no bug found
+- **Payments:** a double click on "I've sent it" as the rows move, "I got it" while a new share moves its row or pushes it off the page, a ledger of 102 shares, and payment details of nearly full length.
+- **Accounts:** an invitation from its mail to signing in, its link used twice, joining again with a member's, a disabled or an invited address, and ADMIN_EMAIL set to a member's. Staff demoted with a hidden tip and the list of people on screen, someone disabled while typing and another signing in there, and signing out in a second tab.
+- **Tips:** prices such as "1,299" and "12,50" in American and German browsers, clearing a price and a link, a reload while typing, and a tip hidden while it's being edited.
+- **Photos:** a rotated one, pure noise, 48 megapixels, 9,000 by 2, one pixel, WebP, SVG, and files that are cut short, empty or text. Fetching one as a visitor, and once its poster is hidden.
+- **The board:** fast typing and Back in a search, Japanese, and bad values in the address. With 20,000 posters of full length, a search for 100 words took 0.6 s.
+- **Long text** at widths of 360 and 1,280. Only a seeker's name of 100 letters with no space ran off the page, on their found poster.
+- **Saved data:** a kill while eight members were tipping lost none of the 617 tips that had been answered. The data opens through a link, and a file that's cut short stops the start with a clear message.
