@@ -1,7 +1,7 @@
 import calls { Edit }
 import test_tabs { css }
 import server/saved_state
-import server/scenarios { TestClient, anonymous, becomes_true, wait }
+import server/scenarios { TestClient, anonymous, becomes_true, kill, start, wait }
 import server/two_worlds
 import ../share/lead { Reply }
 import ./access { use_the_board }
@@ -71,6 +71,29 @@ test "news is counted until it's read, and leads to its tip" with scenarios, tes
     expect tab.count(css(".news li")) == 3 and tab.count(css(".news .new")) == 2
     tab.click(css(".news li:first-child a"))
     expect tab.address() == "/posters/{id}#tip-3"
+  })
+}
+
+test "news that arrives is shown as new, and is read once News is opened again"
+    with scenarios, test_tabs {
+  play(() => {
+    (ann, bo) = (joined("ann"), joined("bo"))
+    id = posted(ann)
+    for _ in 0..3 { add_tip(bo, id) }
+    tab = ann.open_tab("/news")
+    expect becomes_true(3s, () => tab.count(css("nav .count")) == 0)
+    expect tab.texts(css(".news .badge")) == ["New", "New", "New"]
+
+    add_tip(bo, id)
+    expect becomes_true(1s, () => tab.count(css(".news .badge", text: "New")) == 4)
+    wait(1s)
+    tab.click("Board")
+    if each(true, false) { tab.click(css("nav a[href='/news']")) } else { tab.back() }
+    wait(3s)
+    expect tab.count(css("nav .count")) == 0
+    kill()
+    start([])
+    expect ann.send(Server.news.unread_count()) == 0
   })
 }
 

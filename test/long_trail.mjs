@@ -3,15 +3,12 @@
 // Chromium. There are over 10^50 ways back from it, so code that followed each would never finish.
 // This prints how long each step took, and is skipped if there's no Chromium.
 import assert from "node:assert/strict"
-import { inPage, submit, visit, withTab } from "./support/browser.mjs"
-import { eventually, join, password, withServer } from "./support/server.mjs"
+import { press, signInTab, texts, withTab } from "./support/browser.mjs"
+import { eventually, join, withServer } from "./support/server.mjs"
 
 // A step takes a fraction of this, which leaves room for a busy machine.
 const limit = 10_000
 
-const texts = selector =>
-  inPage(it => [...document.querySelectorAll(it)].map(element => element.textContent), selector)
-const press = selector => inPage(it => document.querySelector(it).click(), selector)
 const upTo = last => Array.from({ length: last }, (_, i) => `${i + 1}`)
 
 async function timed(name, step, selector, expected) {
@@ -34,9 +31,7 @@ await withServer({}, () => withTab(async () => {
     added.push({ number: await members[i % 10]("tips/add", tip), lead })
   }
 
-  await visit("/")
-  const login = { "[name=email]": "ann@example.com", "[name=password]": password }
-  await eventually(() => inPage(submit, login))
+  await signInTab("ann")
   await eventually(async () => assert.equal((await texts(".wall a")).length, 1))
 
   const lit = ".corkboard .pin.on-trail"

@@ -1,7 +1,9 @@
 // Drives Chromium, by its DevTools protocol. A script that imports this is skipped if there's none.
+import assert from "node:assert/strict"
 import { spawn, spawnSync } from "node:child_process"
 import { once } from "node:events"
 import { writeFileSync } from "node:fs"
+import { eventually, password } from "./server.mjs"
 
 const { env } = process
 
@@ -71,4 +73,21 @@ export function submit(values) {
     field.dispatchEvent(new Event("input", { bubbles: true }))
   }
   field.form.requestSubmit()
+}
+
+export const texts = selector =>
+  inPage(it => [...document.querySelectorAll(it)].map(element => element.textContent), selector)
+
+export const press = selector => inPage(it => document.querySelector(it).click(), selector)
+
+export const waitFor = selector =>
+  eventually(async () => assert.ok((await texts(selector)).length > 0, `there's no ${selector}`))
+
+// Signs the tab in, in place of whoever was, and leaves it at the board.
+export async function signInTab(who) {
+  await command("Network.clearBrowserCookies")
+  await visit("/")
+  const login = { "[name=email]": `${who}@example.com`, "[name=password]": password }
+  await eventually(() => inPage(submit, login))
+  await waitFor("#board-tools")
 }
