@@ -1,7 +1,7 @@
 import calls { Edit }
 import test_tabs { css }
 import server/saved_state
-import server/scenarios { TestClient, anonymous, becomes_true, kill, start, wait }
+import server/scenarios { TestClient, anonymous, becomes_true, checkpoint, kill, start, wait }
 import server/two_worlds
 import ../share/lead { Reply }
 import ./access { use_the_board }
@@ -9,10 +9,11 @@ import ./account { joined, signed_in }
 import ./finds { Hunt, lamp_hunt, mark_tip }
 import ./ledger { debt_to, say }
 import ./main { play }
+import ./moderation
 import ./pay_to
 import ./people { invited }
-import ./posters { posted, set_reward }
-import ./tips { add_tip, reply_to_tip }
+import ./posters { page_of, posted, set_reward }
+import ./tips { add_tip, edit_tip, reply_to_tip }
 
 pub fn headlines(member: TestClient) -> List<Text> {
   member.open_tab("/news").texts(css(".news a"))
@@ -94,6 +95,77 @@ test "news that arrives is shown as new, and is read once News is opened again"
     kill()
     start([])
     expect ann.send(Server.news.unread_count()) == 0
+  })
+}
+
+// What others can do that concerns Ann. She and Mal each have a tip on the other's poster, and each
+// owes the other a share.
+type Deed =
+  | tip
+  | edit_tip
+  | build_on
+  | reply
+  | raise
+  | call_off
+  | reopen
+  | mark
+  | send_share
+  | receive_share
+  | hide_poster
+  | show_poster
+
+type Deeds = List<Deed> where 1 <= it.size <= 6
+
+test "whatever others do, a screen that's left showing asks to save nothing" (deeds: Deeds)
+    with scenarios, test_tabs {
+  set_time_limit(3m)
+  play(() => {
+    ((ann, ann_id), mal, admin) = (invited("ann", :staff), joined("mal"), signed_in("admin"))
+    for (seeker, finder) in [(copy ann, copy mal), (copy mal, copy ann)] {
+      id = posted(seeker)
+      add_tip(finder, id)
+      mark_tip(seeker, id, 1)
+    }
+
+    (hers, his) = (posted(ann), posted(mal))
+    add_tip(mal, hers)
+    reply_to_tip(ann, hers, 1, Reply {})
+    add_tip(ann, his)
+
+    // The server logs each request to save, even one that it refuses.
+    ann_asks: Text = "caller {ann_id}"
+    opening = checkpoint()
+    for screen in ["", "news", "rewards", "finders", "people", "account", "new"] {
+      _ = ann.open_tab("/{screen}")
+    }
+
+    for screen in [copy his, copy hers, "{hers}/edit"] { _ = ann.open_tab("/posters/{screen}") }
+    wait(2s)
+    expect opening.was_logged(ann_asks)  // Opening News marked it as read.
+
+    untouched = checkpoint()
+    for i, deed in deeds {
+      match deed {
+        :tip => add_tip(mal, hers)
+        :edit_tip => edit_tip(mal, hers, 1, "Reworded {i}")
+        :build_on => add_tip(admin, his, on: [1])
+        :reply => reply_to_tip(mal, his, 1, Reply { note: "Reply {i}" })
+        :raise => set_reward(mal, his, page_of(mal, his).details.reward + 1)
+        :call_off => mal.send(Server.posters.call_off(his))
+        :reopen => mal.send(Server.posters.reopen(his))
+        :mark => mark_tip(mal, his, 1)
+        :send_share => say(mal, debt_to(ann), :sent)
+        :receive_share => say(mal, debt_to(mal), :received)
+        :hide_poster => admin.send(Server.moderation.set_poster_hidden(hers, true))
+        :show_poster => admin.send(Server.moderation.set_poster_hidden(hers, false))
+      } catch calls.CallError(refusal) {
+        expect refusal.kind is :forbidden  // An earlier deed may have ruled this one out.
+      }
+
+      wait(2s)
+    }
+
+    expect not untouched.was_logged(ann_asks)
   })
 }
 
