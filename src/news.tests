@@ -75,7 +75,9 @@ test "news is counted until it's read, and leads to its tip" with scenarios, tes
   })
 }
 
-test "news that arrives is shown as new, and is read once News is opened again"
+type Reading = board_and_news | board_and_back | board_more_and_back | news_link | item
+
+test "news that arrives is shown as new, and is read once News is opened again or it's followed"
     with scenarios, test_tabs {
   play(() => {
     (ann, bo) = (joined("ann"), joined("bo"))
@@ -88,8 +90,16 @@ test "news that arrives is shown as new, and is read once News is opened again"
     add_tip(bo, id)
     expect becomes_true(1s, () => tab.count(css(".news .badge", text: "New")) == 4)
     wait(1s)
-    tab.click("Board")
-    if each(true, false) { tab.click(css("nav a[href='/news']")) } else { tab.back() }
+    news_link = css("nav a[href='/news']")
+    reading = each(Reading.all)
+    if reading is not (:news_link | :item) { tab.click("Board") }
+    if reading is :board_more_and_back { add_tip(bo, id) }
+    match reading {
+      :board_and_news | :news_link => tab.click(news_link)
+      :board_and_back | :board_more_and_back => tab.back()
+      :item => tab.click(css(".news li:first-child a"))
+    }
+
     wait(3s)
     expect tab.count(css("nav .count")) == 0
     kill()

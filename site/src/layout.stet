@@ -22,6 +22,9 @@ pub view Layout(children: view()) {
   if Server.session_ended { <title>"Sign in again"</title> }
 }
 
+// Pressing "News" opens it afresh, even if it's already showing.
+pub var news_presses = 0
+
 // Goes around the screens that need an account.
 pub view Shell(children: view()) in Layout {
   live name = await Server.account.my_name()
@@ -38,7 +41,7 @@ pub view Shell(children: view()) in Layout {
         <NavLink section="" href="/"><Icon name={icons.pin}/>"Board"</NavLink>
         <NavLink section="rewards" href="/rewards"><Icon name={icons.coins}/>"Rewards"</NavLink>
         <NavLink section="finders" href="/finders"><Icon name={icons.trophy}/>"Finders"</NavLink>
-        <NavLink section="news" href="/news">
+        <NavLink section="news" href="/news" on.click={@news_presses += 1}>
           <span class="bell">
             <Icon name={icons.bell}/>
             if @unread > 0 { <span class="count">{@unread}</span> }

@@ -2,6 +2,7 @@
 import avatar { Avatar }
 import widgets/relative_time { RelativeTime }
 import ../../src/news { Item }
+import ./layout
 import ./layout { Shell }
 import ./wording { dollars }
 
@@ -9,15 +10,24 @@ view NewsScreen() at "/news" in Shell {
   live items = await Server.news.list()
   live unread_ids = @items.filter(item => not item.is_read).map(item => item.id)
 
-  // Showing an item marks it as read, but it's highlighted until the person leaves.
+  // An item is highlighted until the person leaves, even once it's marked as read.
   var new_ids = List<Text>()
 
-  task mark_read {
+  task highlight {
     restart on @unread_ids
 
-    newest_id = @unread_ids.first() else return
-    @new_ids += @unread_ids
-    Server.news.mark_read(newest_id)
+    @new_ids = @items.filter(it => not it.is_read or @new_ids.has(it.id)).map(it => it.id)
+  }
+
+  // This spends one of the reader's saves, so it follows only what they do, and never new items.
+  fn mark_read() {
+    if @unread_ids.first() is some(newest_id) { Server.news.mark_read(newest_id) }
+  }
+
+  task read_on_opening {
+    restart on layout.news_presses
+
+    mark_read()
   }
 
   <title>"News"</title>
@@ -33,7 +43,7 @@ view NewsScreen() at "/news" in Shell {
         <li class.new={@new_ids.has(item.id)}>
           <Avatar name={item.actor}/>
           <div>
-            <a href={address_of(item)}>"{item.actor} {what_happened(item)}"</a>
+            <a href={address_of(item)} on.click={mark_read()}>"{item.actor} {what_happened(item)}"</a>
             <span class="small-print">"{item.title} · " <RelativeTime at={item.at} is_past/></span>
           </div>
           if @new_ids.has(item.id) { <span class="badge primary">"New"</span> }
