@@ -123,6 +123,7 @@ pub fn name_as_earlier_release(id: Str, name: UserName) {
 }
 
 const taken = "That name is taken. Choose another."
+const unreadable = "A name needs at least one letter or digit."
 
 fn all_names(staff: TestClient) -> List<Text> {
   staff.send(Server.people.list()).map(person => person.name)
@@ -138,6 +139,59 @@ test "nobody joins or is invited under a member's name, however it's typed" with
     join_as("ed", "Bo Leeds")
     expect since.outgoing_calls("MAIL di@").is_empty()
     expect all_names(admin) == ["Admin", "Bo Lee", "Bo Leeds"]
+  })
+}
+
+test "no punctuation, symbol or invisible character frees a name that's taken" with scenarios {
+  play(() => {
+    admin = signed_in("admin")
+    join_as("bo", "bo")
+    join_as("oneil", "O'Neil")
+    name = each(
+      "bo\u{fffc}",
+      "bo\u{fff9}",
+      "bo\u{2800}",
+      "bo\u{3164}",
+      "bo\u{fe0f}",
+      "B.O.",
+      "Bo 🙂",
+      "ONeil",
+      "Admin\u{fffc}",
+      "Admin!",
+    )
+    expect join_as("cy", name) fails e and e.message == taken
+    expect invite_as(admin, "di", name) fails e and e.message == taken
+  })
+}
+
+test "both forms refuse a name that has no letter or digit, and say why" with scenarios, test_tabs {
+  play(() => {
+    name = each("\u{ad}", "\u{2800}", "\u{3164}", "???")
+    (tab, office) = (open_tab("/"), signed_in("admin").open_tab("/people"))
+    tab.click("Create an account")
+    tab.type("Email", "bo@example.com")
+    tab.type("Name", name)
+    tab.type("Password", "a-password")
+    tab.click("Join")
+    expect tab.texts(css(".field-error")) == [unreadable] and tab.is_focused("Name")
+
+    office.type("Their name", name)
+    office.type("Their email", "cy@example.com")
+    office.click("Invite")
+    expect office.texts(css(".field-error")) == [unreadable] and office.is_focused("Their name")
+
+    // A code that was asked for under another name doesn't help.
+    expect anonymous().send(joining("di", name, code_to_join("di", "Di"))) fails e
+      and e.message == unreadable
+  })
+}
+
+test "letters, digits, accents and vowel signs tell names apart, and a name is shown as typed"
+    with scenarios {
+  play(() => {
+    names: List<Text> = ["bo", "Bö", "Bo 2", "李明", "प्रिय", "प्रिया", "Anne-Marie"]
+    for i, name in names { join_as("member{i}", name) }
+    expect all_names(signed_in("admin"))[1..] == names
   })
 }
 

@@ -70,8 +70,8 @@ export async function signIn(who) {
 }
 
 // Adds a member, and signs them in.
-export async function join(who) {
-  const [form, since] = [{ name: who, email: `${who}@example.com`, password }, log.length]
+export async function join(who, name = who) {
+  const [form, since] = [{ name, email: `${who}@example.com`, password }, log.length]
   await post("account/join", form)
   const code = await eventually(() => log.slice(since).match(/mail: +(\w{4}-\w{4}-\w{4})\n/)[1])
   await post("account/join", { ...form, code })
