@@ -1,6 +1,7 @@
 // Scenes get their users from `joined`, `signed_in` and `join_by_form`, and from people.tests.
 import sim
 import test_tabs { BrowserTab, css, open_tab }
+import unicode
 import server/rules
 import server/saved_state
 import server/scenarios {
@@ -257,6 +258,48 @@ test "a name can be as long as the form allows, even if its key is longer" with 
   })
 }
 
+// What a character is to someone who reads a name.
+type Look = letter_or_digit | accent | symbol | nothing
+
+// Unicode doesn't call these ignorable, but its charts show that they draw nothing.
+const blanks = [0x2800, 0x2d7f, 0xfffc, 0x1107f, 0x13441, 0x13442, 0x16fe4, 0x1bc9d, 0x1d159]
+
+fn look_of(code: Int, c: Char) -> Look {
+  if blanks.has(code) or unicode.is_default_ignorable(c) { return :nothing }
+  match unicode.category(c).label {
+    "Lu" | "Ll" | "Lt" | "Lm" | "Lo" | "Nd" | "Nl" => :letter_or_digit
+    "Mn" | "Mc" => :accent
+    "Cc" | "Cf" | "Co" | "Cn" | "Zs" | "Zl" | "Zp" => :nothing
+    else => :symbol
+  }
+}
+
+fn counts_as_it_looks(c: Char, look: Look) -> Bool {
+  (zoe, is_letter) = (name_key("Zoë"), look is :letter_or_digit)
+  counts_after_letter = is_letter or look is :accent
+
+  // An accent that follows an ordinary space is drawn by itself.
+  leaves_accent_on_letter = look is :nothing and c != ' '
+
+  (name_key("{c}") != "") == is_letter
+    and (name_key("{c}Zoë") != zoe) == is_letter
+    and (name_key("Zoë!{c}") != zoe) == is_letter
+    and (name_key("Zo{c}ë") != zoe) == counts_after_letter
+    and (name_key("Zoë{c}") != zoe) == counts_after_letter
+    and (not leaves_accent_on_letter or name_key("Zoe{c}\u{308}") == zoe)
+}
+
+test "of all the characters, just visible letters, digits and their accents tell names apart" {
+  set_time_limit(2m)
+  var wrong = List<Text>()
+  for code in 0..=0x10ffff {
+    c = Char.of(u32(code)) else continue
+    if not counts_as_it_looks(c, look_of(code, c)) { wrong.push("U+{code.hex(4)}") }
+  }
+
+  expect wrong.first_items(5).join(" ") == ""
+}
+
 // Spellings that have the same `family` count as one name.
 table Spelling | typed: Str                        | family: Str {
   plain        | "Zoë Weiß"                        | "zoë"
@@ -264,6 +307,8 @@ table Spelling | typed: Str                        | family: Str {
   run_together | "zoëweiß"                         | "zoë"
   odd_spaces   | "Z\toë\u{a0}We\u{200b}iß\u{3000}" | "zoë"
   loose_accent | "Zoe\u{308} Weiß"                 | "zoë"
+  punctuated   | "Z.o.ë-Weiß! 🙂"                  | "zoë"
+  blank_end    | "Zoë Weiß\u{fffc}\u{2800}"        | "zoë"
   no_accent    | "Zoe Weiß"                        | "zoe"
   longer       | "Zoë Weißer"                      | "longer"
   reserved     | "ad MIN"                          | "admin"
