@@ -7,7 +7,7 @@ None.
 
 ### Who may see and do what
 - A visitor can join or sign in, and sees nothing of the board.
-- No new account gets a name that another has, even when two people join at once.
+- No new account gets a name that another has, even when two people join at once. No invisible character gets anyone a name that's taken.
 - A member can read the board, put up posters, and add tips to other people's. On their own they reply instead, which earns nothing.
 - Only its seeker can edit a poster, call it off, reply to its tips, or mark the tip that worked.
 - Only its seeker can undo a poster's edit, or be sent the words that it replaced.
@@ -41,10 +41,12 @@ None.
 ## Other rules
 - A reward is from $1 to $500. The app shows what's owed, in US dollars, and people pay each other however they like.
 - Each account counts as a different person.
-- Joining or inviting is refused if another account has the name, even an invited or disabled one, or if it's "Admin". Case, spaces and invisible characters make no difference, but accents do. Withdrawing an invitation frees its name.
+- Joining or inviting is refused if another account has the name, even an invited or disabled one, or if it's "Admin". Withdrawing an invitation frees its name.
+- Only visible letters, digits and their accents or vowel signs tell names apart, in any script. Case, spaces, punctuation, symbols and everything else make no difference. That includes signs such as ² and ½, and an accent that isn't on a letter or a digit.
+- A name with no visible letter or digit is refused, for joining and inviting alike, and before any code is mailed. The form says why.
 - Someone who is joining only gets their name, or learns that it's taken, when they bring their code. The same code then works for another name.
 - An admin added by ADMIN_EMAIL gets the first of "Admin", "Admin 2" and so on that nobody has.
-- Names can't be changed, except by inviting someone again before they've accepted. Accounts that shared a name before names had to differ still do.
+- Names can't be changed, except by inviting someone again before they've accepted. An account keeps its name even if that now clashes or would be refused, and can be invited again under it.
 - A seeker sees the trail and the shares before they confirm which tip worked.
 - A seeker can call off a search even once it has tips, and then owes nothing. The poster stays readable.
 - A seeker can edit an open poster, which then says so unless only its photo changed, and can reopen one that they called off.

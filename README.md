@@ -36,7 +36,7 @@ For every change that the server can make, though not for rows that another rele
 - A tip builds on at most three tips, which are different, earlier and on its poster. A find credits at most three, which are different and off the winner's own trail.
 - Once a tip is edited, its reply is labeled as coming before the edit. Only the seeker can clear that label.
 - Nobody both hides a tip and adds one on the same poster, in either order. Whoever has a tip there can't show a hidden one again either.
-- No account is given another's name. That case and spaces make no difference, and that "Admin" is reserved, is only tested. Two names can still look exactly alike, since some invisible characters count as a difference ([REVIEWS.md](REVIEWS.md)).
+- No account is given another's name. Which names count as the same is only tested, with each of Unicode's characters. So is that a name needs a letter or a digit, and that "Admin" is reserved.
 - A poster takes no new tips while its seeker is on the saved list of disabled accounts. Keeping that list in step with the accounts is only tested.
 - The shares that are saved are the ones above. After that they never change, and nor do the winning tip, the credits and the reward.
 - No poster or tip is deleted, and a tip keeps its author and what it builds on. A poster's tips are numbered from 1, with no gaps.
@@ -75,7 +75,7 @@ Everything else. That includes:
 - That an allowed request succeeds and saves what was asked. src/poster_page.tests compares generated lives of a poster with a plain model of the rules.
 - That no route gives away an email address, payment details, a hidden poster's or tip's words, the words that an edit replaced, how a hidden search ended, or how much news you've read. Each is played twice with a different secret, and what outsiders are sent is compared.
 - People acting at once, with 128 seeds for each race, and lost replies, restarts and disk faults.
-- That earlier releases' data opens. test/upgrade.mjs starts the built server on some that has a shared name, replies, a hidden tip and a disabled seeker, test/upgrade_trails.mjs on some with trails, a find, payments and an edit, and test/upgrade_undo.mjs on some with a poster that was edited before there were undos.
+- That earlier releases' data opens. test/upgrade.mjs starts the built server on some that has a shared name, replies, a hidden tip and a disabled seeker, test/upgrade_trails.mjs on some with trails, a find, payments and an edit, test/upgrade_undo.mjs on some with a poster that was edited before there were undos, and test/upgrade_names.mjs on some with names that now clash or would be refused.
 - That no string on the map runs through another pin, or along an unrelated string. site/src/map_layout.tests checks generated maps.
 - That strings which cross don't look joined, and which pin the map opens at. Crossings are checked on those maps too, and test/crossings.mjs reads their pixels in Chromium.
 - That a long trail stays quick. test/long_trail.mjs opens and marks 200 joined tips in Chromium, and prints how long each step took.

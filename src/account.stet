@@ -13,8 +13,19 @@ pub fn name_of(db: State, user_id: Str) -> Text { db.names.get(user_id) else "" 
 
 const admin_name = "Admin"
 
+// UserName can't require this, since an earlier release saved names that have no letter or digit.
+fn check_readable(name: Str) {
+  if name_key(name).is_empty() {
+    fail error.with_field(error.bad_request("A name needs at least one letter or digit."), "name")
+  }
+}
+
 // Gives an account the name that was typed for it, in place of any that it had.
 pub fn give_name(edit db: State, user_id: Str, name: UserName) {
+  // It keeps its own, even one that wouldn't be given today.
+  if db.names.get(user_id) == name { return }
+
+  check_readable(name)
   db.names.remove(user_id)
   if db.count_named(name) > 0 or name_key(name) == name_key(admin_name) {
     fail error.with_field(error.bad_request("That name is taken. Choose another."), "name")
@@ -54,6 +65,7 @@ export mutation join(
 
   if not anyone_may_join { fail calls.forbidden("You need an invitation to join.") }
   account_mail.check_can_send()
+  check_readable(name)  // so that they needn't wait for a code to hear of it
   backend.sign_up_with_code(edit session, email, password, code, database, (draft, user) => {
     give_name(edit draft.state, user.id, name)
   })

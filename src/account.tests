@@ -252,7 +252,7 @@ test "nobody joins under the name Admin, and each admin who's added gets the fir
 
 test "a name can be as long as the form allows, even if its key is longer" with scenarios {
   play(() => {
-    name = each("\u{1d160}", "ΐ").repeat(100)
+    name = each("\u{fb2c}", "ΐ").repeat(100)
     join_as("bo", name)
     expect join_as("cy", name) fails e and e.message == taken
   })

@@ -22,12 +22,40 @@ import ./roles { Role }
 pub type UserName = Text
   where not it.is_blank() and it.char_count() <= 100, "Enter a name of up to 100 characters."
 
-// Two names count as the same if they have the same key. It leaves out case, spaces, and characters
-// that can't be seen, such as a space of no width.
+// Two names count as the same if they have the same key. It keeps only the visible letters and
+// digits, with their accents and vowel signs, and leaves out case.
 pub fn name_key(name: Str) -> Text {
-  parts = unicode.split_where(name, c => c.is_space() or unicode.is_default_ignorable(c))
-  unicode.name_key(parts.join(""))
+  var kept = "", is_at_letter = false
+  for c in name.chars {
+    if is_invisible(c) { continue }
+    match unicode.mark_category(c) {
+      none => is_at_letter = unicode.is_word_char(c)
+      some(:enclosing_mark) => continue
+      some(_) => {}  // An accent goes with what it's drawn on.
+    }
+
+    if is_at_letter { kept.push_char(c) }
+  }
+
+  unicode.name_key(kept)
 }
+
+fn is_invisible(c: Char) -> Bool {
+  not unicode.is_printable(c) or unicode.is_default_ignorable(c) or blanks.has(c)
+}
+
+// These draw nothing, though Unicode counts them as ordinary letters, marks or symbols.
+const blanks: [Char] = [
+  '\u{2800}',   // Braille pattern blank
+  '\u{2d7f}',   // Tifinagh consonant joiner
+  '\u{fffc}',   // Object replacement character
+  '\u{1107f}',  // Brahmi number joiner
+  '\u{13441}',  // Egyptian hieroglyph full blank
+  '\u{13442}',  // Egyptian hieroglyph half blank
+  '\u{16fe4}',  // Khitan small script filler
+  '\u{1bc9d}',  // Duployan thick letter selector
+  '\u{1d159}',  // Musical symbol null notehead
+]
 
 // This isn't unique, because accounts that an earlier release saved may share a name.
 pub data NameIndexes { folded: store.Index<Text> }

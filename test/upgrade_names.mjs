@@ -1,0 +1,37 @@
+#!/usr/bin/env node
+// Starts the built server on clashing_names_data/, which was saved by the release whose types end at
+// saved/0005, when punctuation and some invisible characters told names apart. In it, these four
+// share the $10.03 for Ann's "Lamp shade":
+//
+//     bo@   "bo"                  cy@   U+00AD alone
+//     bo2@  "bo" and U+FFFC       di@   U+202E and "nimdA"
+//
+// The admin has invited ed@ as "B.O.".
+import assert from "node:assert/strict"
+import { join, signIn, unpackData, withServer } from "./support/server.mjs"
+
+const names = { bo: "bo", bo2: "bo\uFFFC", cy: "\u00AD", di: "\u202EnimdA" }
+
+unpackData(new URL("clashing_names_data/", import.meta.url))
+await withServer({}, async () => {
+  const ann = await signIn("ann")
+  const [lamp] = (await ann("board/list", { search: { section: "found" } })).cards
+  const { shares } = (await ann("poster_page/get", { id: lamp.id })).find
+  assert.deepEqual(shares.map(share => share.name), Object.values(names))
+  assert.deepEqual(shares.map(share => share.amount), [2.5, 2.5, 2.5, 2.53])
+
+  const id = await ann("posters/post", { details: { title: "Kite", reward: 10 } })
+  for (const [who, name] of Object.entries(names)) {
+    const member = await signIn(who)
+    assert.equal(await member("account/my_name"), name)
+    await member("tips/add", { id, offered: 10, building_on: [], lead: { text: "A lead" } })
+  }
+
+  for (const name of ["Bo", "nimda"]) await assert.rejects(join("flo", name), /That name is taken/)
+
+  // An invitation can be sent again under its own name, but not under another that clashes.
+  const admin = await signIn("admin")
+  const invite = name => admin("people/invite", { name, email: "ed@example.com", role: "member" })
+  await invite("B.O.")
+  await assert.rejects(invite("Bo"), /That name is taken/)
+})
