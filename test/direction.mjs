@@ -1,0 +1,66 @@
+#!/usr/bin/env node
+// Reads what's drawn around names and titles that set the direction of text, in Chromium. It's
+// skipped if there's none. upgrade_names.mjs says what's in the data that this starts with.
+import assert from "node:assert/strict"
+import { inPage, signInTab, visit, withTab } from "./support/browser.mjs"
+import { eventually, join, signIn, unpackData, withServer } from "./support/server.mjs"
+
+// A step for `inPage`. It gives each line of each match, with its characters from left to right.
+function fromLeft(selector) {
+  return [...document.querySelectorAll(selector)].flatMap(element => {
+    const [nodes, lines] = [document.createTreeWalker(element, NodeFilter.SHOW_TEXT), []]
+    for (let node; (node = nodes.nextNode()); ) {
+      for (let i = 0; i < node.length; i++) {
+        const range = new Range()
+        range.setStart(node, i)
+        range.setEnd(node, i + 1)
+        const { x, top, bottom, width } = range.getBoundingClientRect()
+        if (width === 0) continue
+        if (!((top + bottom) / 2 < lines.at(-1)?.[0].bottom)) lines.push([])
+        lines.at(-1).push({ x, bottom, letter: node.data[i] })
+      }
+    }
+    return lines.map(line => line.sort((a, b) => a.x - b.x).map(it => it.letter).join(""))
+  })
+}
+
+const expectDrawn = (selector, lines) =>
+  eventually(async () => assert.deepEqual(await inPage(fromLeft, selector), lines), 10_000)
+
+unpackData(new URL("clashing_names_data/", import.meta.url))
+await withServer({}, () => withTab(async () => {
+  const [ann, ob, dana] = [await signIn("ann"), await join("ob", "\u202Eob"), await join("dana", "דנה")]
+  const [lamp] = (await ann("board/list", { search: { section: "found" } })).cards
+  const [lead, ids] = [{ text: "A lead" }, []]
+  for (const [seeker, title] of [[ob, "\u202Eetik"], [dana, "מנורה"]]) {
+    const was = { title, reward: 10 }
+    const id = await seeker("posters/post", { details: was })
+    await ann("tips/add", { id, offered: 10, building_on: [], lead })
+    await seeker("posters/update", { id, change: { was, now: { title, reward: 10.05 } } })
+    ids.push(id)
+  }
+
+  // Hebrew is drawn with its first letter on the right, so it's spelled backwards here.
+  const [danaFromLeft, titleFromLeft] = ["דנה", "מנורה"].map(word => [...word].reverse().join(""))
+  await signInTab("ann")
+  await visit("/news")
+  await expectDrawn(".news li:nth-child(-n + 2) a", [
+    `${danaFromLeft} raised the reward to $10.05`,
+    "ob raised the reward to $10.05",
+  ])
+  await expectDrawn(".news li:nth-child(-n + 2) .small-print", [`${titleFromLeft} · now`, "kite · now"])
+
+  const seen = { tip: { number: 1, lead }, reward: 10.05 }
+  await ob("finds/mark", { id: ids[0], seen, credited: [], thanks: "\u202EsknahT" })
+  await visit(`/posters/${ids[0]}`)
+  await expectDrawn(".thanks", ["“Thanks” — ob"])
+
+  await visit(`/posters/${lamp.id}`)
+  await expectDrawn(".shares li:last-child .name", ["nimdA"])
+  await expectDrawn(".thanks", ["“thanks” — ann"])
+
+  await signInTab("admin")
+  await visit("/people")
+  const row = "li:has([aria-label='Disable di@example.com']) > div"
+  await expectDrawn(row, ["nimdA (di@example.com)", "member"])
+}))
