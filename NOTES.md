@@ -17,6 +17,7 @@ None.
 - How you'd like to be paid is seen only by you, and by a seeker who owes you a share that you haven't yet received. Staff can't see it.
 - Your news is seen only by you, and your email address only by staff.
 - Nothing that other people do uses up your saves.
+- What a member types never changes how the app's own words and amounts read.
 
 ### Posters
 - An undo puts back exactly what the last edit changed, or else changes nothing.
@@ -44,6 +45,7 @@ None.
 - Joining or inviting is refused if another account has the name, even an invited or disabled one, or if it's "Admin". Withdrawing an invitation frees its name.
 - Only visible letters, digits and their accents or vowel signs tell names apart, in any script. Case, spaces, punctuation, symbols and everything else make no difference. That includes signs such as ² and ½, and an accent that isn't on a letter or a digit.
 - A name with no visible letter or digit is refused, for joining and inviting alike, and before any code is mailed. The form says why.
+- Characters that only set the direction of text have no effect in a name, wherever it's shown, even in one that's already saved. In anything else that's typed they can reorder that text, and nothing around it. Hebrew and Arabic read from right to left.
 - Someone who is joining only gets their name, or learns that it's taken, when they bring their code. The same code then works for another name.
 - An admin added by ADMIN_EMAIL gets the first of "Admin", "Admin 2" and so on that nobody has.
 - Names can't be changed, except by inviting someone again before they've accepted. An account keeps its name even if that now clashes or would be refused, and can be invited again under it.

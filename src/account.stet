@@ -1,6 +1,7 @@
 // Joining, signing in, and a user's own account.
 import calls
 import error
+import unicode
 import server/backend { Password, Session, User }
 import ../share/joining { anyone_may_join }
 import ./account_mail
@@ -9,7 +10,16 @@ import ./state { database, name_key, State }
 
 pub type UserName = state.UserName
 
-pub fn name_of(db: State, user_id: Str) -> Text { db.names.get(user_id) else "" }
+// Every name that's shown comes from here. What only sets the direction of text is left out, or
+// U+202E and "nimdA" would be drawn as "Admin".
+pub fn name_of(db: State, user_id: Str) -> Text {
+  saved: Text = db.names.get(user_id) else ""
+  unicode.split_where(saved, sets_direction).join("")
+}
+
+fn sets_direction(c: Char) -> Bool {
+  c is '\u{61c}' | '\u{200e}' | '\u{200f}' | '\u{202a}'..='\u{202e}' | '\u{2066}'..='\u{2069}'
+}
 
 const admin_name = "Admin"
 

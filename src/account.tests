@@ -300,6 +300,17 @@ test "of all the characters, just visible letters, digits and their accents tell
   expect wrong.first_items(5).join(" ") == ""
 }
 
+test "a name is shown with every character but those that only set the direction" {
+  controls = unicode.property_ranges("Bidi_Control") else panic("Unicode has that property")
+  var db = State {}
+  for code in 0..=0xffff {
+    c = Char.of(u32(code)) else continue
+    db.names.put("bo", "b{c}o")
+    is_control = controls.chunks(2).list().any(range => range[0] <= code <= range[1])
+    expect name_of(db, "bo") == if is_control { "bo" } else { "b{c}o" }
+  }
+}
+
 // Spellings that have the same `family` count as one name.
 table Spelling | typed: Str                        | family: Str {
   plain        | "Zoë Weiß"                        | "zoë"

@@ -10,7 +10,8 @@
 import assert from "node:assert/strict"
 import { join, signIn, unpackData, withServer } from "./support/server.mjs"
 
-const names = { bo: "bo", bo2: "bo\uFFFC", cy: "\u00AD", di: "\u202EnimdA" }
+// As they're shown, which is without what sets the direction.
+const names = { bo: "bo", bo2: "bo\uFFFC", cy: "\u00AD", di: "nimdA" }
 
 unpackData(new URL("clashing_names_data/", import.meta.url))
 await withServer({}, async () => {

@@ -9,6 +9,7 @@ import ../../src/board { Card, Order, Search, Section }
 import ./layout { Shell }
 import ./photo_views { PosterPhoto }
 import ./poster_sheet { Stamp }
+import ./typed_text { Typed }
 import ./wording { short_dollars }
 
 view BoardScreen(
@@ -133,11 +134,11 @@ view PosterCard(card: Card) {
     <h2 class="title"><a href="/posters/{card.id}">{details.title}</a></h2>
     <p class="small-print">
       {details.category.label}
-      if not details.area.is_blank() { " · {details.area}" }
+      if not details.area.is_blank() { " · " <Typed text={details.area}/> }
     </p>
     <p class="reward"><strong>{short_dollars(details.reward)}</strong>" reward"</p>
     <footer class="small-print">
-      <span>"{card.seeker}, " <RelativeTime at={card.posted_at} is_past/></span>
+      <span><Typed text={card.seeker}/>", " <RelativeTime at={card.posted_at} is_past/></span>
       <strong>
         if card.tip_count == 0 { "No tips" } else { {card.tip_count.with_noun("tip", "tips")} }
       </strong>

@@ -10,6 +10,7 @@ import ./layout { Field }
 import ./threads
 import ./tip_choices { TipPicker, brought_up_to_date }
 import ./trail_views { ShareList, TrailSteps }
+import ./typed_text { Typed }
 import ./wording { dollars }
 
 pub view MarkDialog(poster: PosterPage, tip: ShownTip, on.close) {
@@ -69,7 +70,9 @@ pub view WinningTrail(poster: PosterPage, find: ShownFind) {
     </div>
     <TrailSteps trail={threads.trail(poster.tips, find.tip, find.credits)} credits={find.credits}/>
     if not find.thanks.is_blank() {
-      <p class="thanks typed">"“{find.thanks}” — {poster.seeker}"</p>
+      <p class="thanks typed">
+        "“" <Typed text={find.thanks}/>"” — " <Typed text={poster.seeker}/>
+      </p>
     }
     <h3>
       if find.shares.all(share => share.payment is some(:received)) {
@@ -77,7 +80,7 @@ pub view WinningTrail(poster: PosterPage, find: ShownFind) {
       } else if poster.is_mine {
         "What you owe"
       } else {
-        "What {poster.seeker} owes"
+        "What " <Typed text={poster.seeker}/>" owes"
       }
     </h3>
     <ShareList shares={find.shares}/>

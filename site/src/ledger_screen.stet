@@ -9,6 +9,7 @@ import ../../src/state { Payment }
 import ./layout { Shell }
 import ./pay_to_form { PayToForm }
 import ./trail_views { PaymentBadge }
+import ./typed_text { isolated }
 import ./wording { dollars }
 
 view LedgerScreen() at "/rewards" in Shell {
@@ -112,7 +113,7 @@ view PaymentButtons(entry: Entry, is_paying: Bool) {
 
   fn record(payment: Payment) {
     if payment is :received {
-      question: Text = "Did you get {dollars(entry.amount)} from {entry.person}?"
+      question: Text = "Did you get {dollars(entry.amount)} from {isolated(entry.person)}?"
       if not await dialog.confirm(
         question,
         detail: "This settles it for good.",

@@ -4,6 +4,7 @@ import widgets/relative_time { RelativeTime }
 import ../../src/news { Item }
 import ./layout
 import ./layout { Shell }
+import ./typed_text { Typed }
 import ./wording { dollars }
 
 view NewsScreen() at "/news" in Shell {
@@ -43,8 +44,12 @@ view NewsScreen() at "/news" in Shell {
         <li class.new={@new_ids.has(item.id)}>
           <Avatar name={item.actor}/>
           <div>
-            <a href={address_of(item)} on.click={mark_read()}>"{item.actor} {what_happened(item)}"</a>
-            <span class="small-print">"{item.title} · " <RelativeTime at={item.at} is_past/></span>
+            <a href={address_of(item)} on.click={mark_read()}>
+              <Typed text={item.actor}/>" {what_happened(item)}"
+            </a>
+            <span class="small-print">
+              <Typed text={item.title}/>" · " <RelativeTime at={item.at} is_past/>
+            </span>
           </div>
           if @new_ids.has(item.id) { <span class="badge primary">"New"</span> }
         </li>

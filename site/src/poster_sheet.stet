@@ -10,6 +10,7 @@ import ../../src/posters
 import ../../src/records { SeekerRecord }
 import ../../src/state { Stage }
 import ./photo_views { EnlargeablePhoto, PhotoPicker }
+import ./typed_text { Typed }
 import ./wording { short_dollars }
 
 pub view PosterSheet(poster: PosterPage) {
@@ -29,7 +30,7 @@ pub view PosterSheet(poster: PosterPage) {
     </ul>
     <p class="reward"><strong>{short_dollars(details.reward)}</strong>" reward"</p>
     <p class="small-print">
-      "Put up by {poster.seeker} "
+      "Put up by " <Typed text={poster.seeker}/>" "
       <RelativeTime at={poster.posted_at} is_past/>
       if poster.edited_at is some(edited_at) { ", edited " <RelativeTime at={edited_at} is_past/> }
     </p>
@@ -44,11 +45,13 @@ view TrackRecord(seeker: Str, record: SeekerRecord) {
 
   if record.found > 0 {
     <p class="small-print record">
-      "{seeker} has found {things}, and paid {record.paid} of {shares}."
+      <Typed text={seeker}/>" has found {things}, and paid {record.paid} of {shares}."
     </p>
   }
   if record.called_off > 0 {
-    <p class="small-print record">"{seeker} has called off {searches} that had tips."</p>
+    <p class="small-print record">
+      <Typed text={seeker}/>" has called off {searches} that had tips."
+    </p>
   }
 }
 
@@ -82,7 +85,9 @@ pub view PosterButtons(poster: PosterPage) {
 
   if poster.stage is :away {
     <p class="alert warning">
-      "{poster.seeker} is away, so this poster takes no new tips for now."
+      <span>
+        <Typed text={poster.seeker}/>" is away, so this poster takes no new tips for now."
+      </span>
     </p>
   }
   if poster.stage is :hidden {

@@ -5,6 +5,7 @@ import ../../src/poster_page { ShownTip }
 import ./layout { Field }
 import ./tip_choices { revision_of }
 import ../../src/tips
+import ./typed_text { Typed }
 
 pub view ReplyText(seeker: Str, reply: Reply, is_outdated: Bool) {
   <p class="reply typed">
@@ -12,7 +13,11 @@ pub view ReplyText(seeker: Str, reply: Reply, is_outdated: Bool) {
     <span class="badge" class.warning={reply.verdict is :warm and not is_outdated}>
       {reply.verdict.label}
     </span>
-    if reply.note.is_blank() { " says {seeker}" } else { " {seeker}: {reply.note}" }
+    if reply.note.is_blank() {
+      " says " <Typed text={seeker}/>
+    } else {
+      " " <Typed text={seeker}/>": " <Typed text={reply.note}/>
+    }
   </p>
 }
 

@@ -5,6 +5,7 @@ import text_search
 import widgets/combobox { Option }
 import ../../src/poster_page { ShownTip }
 import ../../src/tips { Revision }
+import ./typed_text { Typed, isolated }
 import ./wording { excerpt }
 
 // `tips` is always all of the poster's, in order of number. A chosen tip that's no longer among the
@@ -51,7 +52,7 @@ pub view TipPicker(
         tip = tip_for(tips, option)
         <span class="tip-option">
           <strong>{option.label}</strong>
-          if tip.lead is some(lead) { ": {excerpt(lead.text)}" }
+          if tip.lead is some(lead) { ": " <Typed text={excerpt(lead.text)}/> }
         </span>
       }
     </combobox.MultiSelect>
@@ -60,7 +61,7 @@ pub view TipPicker(
 }
 
 fn option_for(tip: ShownTip) -> Option {
-  Option { value: "{tip.number}", label: "Tip {tip.number}, by {tip.author}" }
+  Option { value: "{tip.number}", label: "Tip {tip.number}, by {isolated(tip.author)}" }
 }
 
 fn tip_for(tips: [ShownTip], option: Option) -> ShownTip {
@@ -75,6 +76,9 @@ fn matching(tips: [ShownTip], offered: [Int], search: Str) -> List<Option> {
     .sorted_by(tip => search.trim().to_int() != tip.number)
     .map(option_for)
 }
+
+// A search doesn't see the isolate that a label has round a name.
+expect text_search.contains("by {isolated("Zoë")} A lead", "by zoe a")
 
 pub fn revision_of(tip: ShownTip) -> Revision {
   Revision { number: tip.number, lead: tip.lead, edited_at: tip.edited_at }

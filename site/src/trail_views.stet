@@ -4,6 +4,7 @@ import ../../share/tip_names { tip_names }
 import ../../src/poster_page { ShownShare, ShownTip }
 import ../../src/state { Payment }
 import ./tip_text { TipText }
+import ./typed_text { Typed }
 import ./wording { dollars }
 
 // Lists a trail's tips, ending with the one that worked. A string joins two neighbors only if the
@@ -19,7 +20,7 @@ pub view TrailSteps(trail: [ShownTip], credits: [Int]) {
       <li class.leads-on={next is some(below) and below.parents.has(tip.number)}>
         <span class="pin on-trail">{tip.number}</span>
         <div>
-          <p><strong>{tip.author}</strong><span class="muted">" {part}"</span></p>
+          <p><strong><Typed text={tip.author}/></strong><span class="muted">" {part}"</span></p>
           if credits.has(tip.number) { <CreditBadge/> }
           <TipText tip={tip}/>
         </div>
