@@ -15,6 +15,11 @@ pub fn titles(tab: BrowserTab) -> List<Text> {
   tab.texts(css(".wall .title"))
 }
 
+fn found_by(tab: BrowserTab, typed: Str) -> List<Text> {
+  tab.type("Search", typed)
+  titles(tab)
+}
+
 // Returns Ann's tab. She has two posters, and has given tips on two of Bo's.
 fn busy_board() -> BrowserTab {
   (ann, bo) = (joined("ann"), joined("bo"))
@@ -64,6 +69,23 @@ test "the board is sorted, searched and narrowed to a category" with scenarios, 
     expect titles(tab) == ["Café cups"]
     tab.type("Search", "teapot")
     expect titles(tab).is_empty() and tab.is_visible("No poster here matches that.")
+  })
+}
+
+test "punctuation at either end of a typed word is ignored" with scenarios, test_tabs {
+  play(() => {
+    ann = joined("ann")
+    everything: List<Text> = ["C++ primer", "Part AB-12, 3.5 inch", "Green lamp shade"]
+    for title in everything.reversed() { _ = posted(ann, title) }
+    tab = ann.open_tab("/")
+    for typed in ["shade, green", `"lamp shade"`, "“shade lamp”", "(green)", "lamp , shade?"] {
+      expect found_by(tab, typed) == ["Green lamp shade"]
+    }
+
+    for typed in ["AB-12,", "3.5."] { expect found_by(tab, typed) == ["Part AB-12, 3.5 inch"] }
+    expect found_by(tab, "c++!") == ["C++ primer"]
+    for typed in ["green, primer", "3,5"] { expect found_by(tab, typed).is_empty() }
+    expect found_by(tab, "?") == everything
   })
 }
 
