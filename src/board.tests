@@ -116,6 +116,75 @@ test "only the start of a very long search counts" with scenarios {
   })
 }
 
+// ## Punctuation
+
+// None of these words is in another.
+table Thing | word: Str {
+  lamp      | "lamp"
+  decimal   | "3.5"
+  european  | "3,5"
+  plus      | "c++"
+  sharp     | "c#"
+  owned     | "bo's"
+  negative  | "-12"
+  dozen     | "*12"
+  sentence  | "a(b)c!d?e:f;g"
+}
+
+const ignored = ",.:;?!()[]\{}\"'‘’‚“”„\u{201b}\u{201f}，。、：；？！（）「」『』【】〈〉《》¿¡،؛؟।"
+
+fn ignored_marks(picks: [u8]) -> Text {
+  marks = ignored.chars.map(c => Text("{c}"))
+  picks.map(pick => marks[Int(pick) % marks.size]).join("")
+}
+
+fn ids_found(db: State, words: Str) -> List<Text> {
+  list(backend.fake_user("cy"), db, Search { words }).cards.map(card => card.id).sorted()
+}
+
+// Each poster's id is its title.
+fn board_of(titles: [Text]) -> State {
+  var db = State {}
+  for title in titles {
+    details = Details { title, reward: 10.00 }
+    db.posters.put(title, Poster { seeker_id: "ann", details, posted_at: Moment.epoch() })
+  }
+
+  db
+}
+
+type Marks = List<u8> where it.size <= 4
+data TypedWord { before: Marks, thing: Thing?, after: Marks }
+type TypedWords = List<TypedWord> where it.size <= 3
+
+test "a search finds just the posters that have its words, whatever punctuation is round them" (
+  shelves: [[Thing; 3]; 8],
+  typed: TypedWords,
+) {
+  words = typed.map(it => {
+    Text("{ignored_marks(it.before)}{it.thing?.word else ""}{ignored_marks(it.after)}")
+  })
+
+  wanted = typed.filter_map(it => it.thing)
+  fitting = shelves.filter(shelf => wanted.all(thing => shelf.has(thing)))
+  expect ids_found(board_of(shelves.map(title_for)), words.join(" "))
+    == Set.of(fitting.map(title_for)).keys().sorted()
+}
+
+fn title_for(shelf: [Thing; 3]) -> Text { shelf.map(thing => Text(thing.word)).join(" ") }
+
+test "any other character counts at the end of a word, and they all count inside one" {
+  db = board_of(["lamp"])
+  for c in (ignored + "#$%&*+-/<=>@\\^_`|~«»€°").chars {
+    is_ignored = ignored.contains("{c}")
+    for typed in ["{c}lamp", "lamp{c}"] {
+      expect (typed, ids_found(db, typed).size) == (typed, if is_ignored { 1 } else { 0 })
+    }
+
+    expect ids_found(db, "la{c}mp").is_empty()
+  }
+}
+
 // ## A large board
 
 // A request may use 256 MiB. This stands in for that, so that a test needs fewer posters.
