@@ -77,6 +77,7 @@ None.
 - Changing any part of a tip marks its reply, which is then not highlighted as warm, and the seeker gets news when the mark appears. Only a new reply clears it, even one in the same words, though the tipster only gets news of one that differs. A reply from before there were marks has one if its tip was ever edited.
 - A reply is refused once if its tip was edited while it was being written, even if the edit was undone.
 - The board's search looks for every word in a poster's title, description and area, and ignores what's typed after 400 bytes. A poster that's called off is listed only for its seeker and its tipsters.
+- At either end of a typed word, that search ignores commas, full stops, colons, semicolons, question and exclamation marks, brackets, and straight or curly quotes. A word with nothing left is ignored. Inside a word they count, and so does every other character, including < and >. Quotes don't make a phrase.
 - News is shown in the app, and isn't mailed. Opening the News screen marks it all as read, which is one save if any was unread. An item that arrives while it's showing is marked "New", and stays unread until News is opened again or an item is pressed. Each member keeps 100 items. To make room, the oldest read one goes, or else the oldest from whoever has sent the most.
 - While its seeker is disabled, an open poster leaves the board's open section, takes no new tips, and says that its seeker is away. It can still be read, and its tipsters still find it under My tips, and can edit or retract theirs. It doesn't count as called off, and enabling the seeker brings it back.
 - A hidden poster is seen only by its seeker and by staff, and takes no tips or edits. Shares that were already owed on it still are.

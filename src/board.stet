@@ -1,5 +1,6 @@
 // The board, which every member can read and search.
 import text_search
+import unicode
 import server/backend { User }
 import ../share/details { Category, Details }
 import ./access
@@ -37,8 +38,7 @@ const max_search_bytes = 400
 export query list(user: User, db: State, search: Search = Search {}) -> Results {
   claim succeeds and every shown in result.cards { is_card_for(db, user, shown) }
 
-  typed = text_search.fold(search.words.first_bytes(max_search_bytes))
-  words = Set.of(typed.words().list().map(word => Text(word)))
+  words = words_to_find(search.words.first_bytes(max_search_bytes))
 
   // There may be more posters than a request has room for, so only one page of them is copied.
   var hits = List<Hit>()
@@ -55,6 +55,20 @@ export query list(user: User, db: State, search: Search = Search {}) -> Results 
 
   hits.sort_by(hit => hit.rank)  // This is stable, so ties keep the newest first.
   page_of(db, hits, search.page)
+}
+
+fn words_to_find(typed: Str) -> Set<Text> {
+  folded = text_search.fold(typed)
+  words = folded.words().list().map(word => Text(unicode.trim_where(word, is_ignored_at_ends)))
+  Set.of(words.filter(word => not word.is_empty()))
+}
+
+// Folding has already turned full-width marks and most curly quotes into the plain ones.
+const stops_and_quotes = ",.:;?!\"'\u{201b}\u{201f}¿¡。、،؛؟۔।"
+
+fn is_ignored_at_ends(c: Char) -> Bool {
+  stops_and_quotes.chars.any(mark => mark == c)
+    or unicode.category(c) is :open_punctuation | :close_punctuation
 }
 
 // A poster that fits a search. The lowest rank is listed first.
