@@ -59,7 +59,7 @@ export async function fillBoard(people, { reward, price }) {
 }
 
 // A press may not count until the page's script has taken over.
-const pressFor = (button, shown) => eventually(async () => {
+export const pressFor = (button, shown) => eventually(async () => {
   if (await inPage(it => document.querySelector(it) !== null, shown)) return
   await press(button)
   throw new Error(`${button} didn't show ${shown}`)
