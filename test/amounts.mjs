@@ -4,7 +4,7 @@
 import assert from "node:assert/strict"
 import { command, inPage, press, signInTab, texts, visit, waitFor, withTab } from "./support/browser.mjs"
 import { join, signIn, withServer } from "./support/server.mjs"
-import { annAsAdmin, pressFor } from "./support/tour.mjs"
+import { annAsAdmin, fillBoard, pressFor, tour } from "./support/tour.mjs"
 
 // A step for `inPage`. It says what's wrong with each amount that's drawn, and with the page.
 async function faults() {
@@ -70,9 +70,33 @@ async function markShares(cyName) {
   }
 }
 
+// Ann has earned $12,500 and owes as much, to a member whose name leaves little room for it.
+async function runUpTotals() {
+  const [ann, di, lead] = [await signIn("ann"), await join("di", "M".repeat(100)), { text: "A lead" }]
+  for (const [seeker, finder] of [[ann, di], [di, ann]]) {
+    for (let i = 0; i < 25; i++) {
+      const id = await seeker("posters/post", { details: { title: "Lamp shade", reward: 500 } })
+      await finder("tips/add", { id, offered: 500, building_on: [], lead })
+      const seen = { tip: { number: 1, lead }, reward: 500 }
+      await seeker("finds/mark", { id, seen, credited: [], thanks: "" })
+    }
+  }
+}
+
+// The widest amounts, beside words of each length. Five tips in a chain are as deep as the list goes.
+async function tourWithLargestAmounts() {
+  const people = ["Al", "Maximiliana", "Wide words ".repeat(7), "Ж".repeat(30), "Щ".repeat(80)]
+    .map(words => ({ name: words, words }))
+  const price = JSON.rawJSON("92233720368547758.07")
+  const widths = [320, 340, 360, 390, 430, 480, 540, 600, 660, 720, 780, 840, 900, 1024, 1280]
+  await runUpTotals()
+  await tour(await fillBoard(people, { reward: 499.99, price }), place => look(place, widths))
+}
+
 await withServer(annAsAdmin, () => withTab(async () => {
   await join("bo")
   await signInTab("ann")
   for (const name of ["Cy", "W".repeat(100)]) await markShares(name)
+  await tourWithLargestAmounts()
   assert.deepEqual(wrong, {})
 }))

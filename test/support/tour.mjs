@@ -45,8 +45,8 @@ export async function fillBoard(people, { reward, price }) {
   }
 
   await mark(ann, found, lastFound[0], "Thanks")
-  board.winner = (await tip(await join("bo"), open, leadOf("A fresh lead"))).number
-  board.toTip = await post(await join("cy"), "Kite")
+  board.winner = (await tip(await join("latecomer"), open, leadOf("A fresh lead"))).number
+  board.toTip = await post(await join("seeker"), "Kite")
   for (const [i, { words }] of people.entries()) {
     await tip(await signIn(`member${i}`), board.toTip, leadOf(words))
   }
