@@ -41,6 +41,7 @@ None.
 
 ## Other rules
 - A reward is from $1 to $500. The app shows what's owed, in US dollars, and people pay each other however they like.
+- Every amount that the app shows is whole, on one line and not cut off, at any width from 320 pixels. A tip's price that's too long for its line is drawn smaller.
 - Each account counts as a different person.
 - Joining or inviting is refused if another account has the name, even an invited or disabled one, or if it's "Admin". Withdrawing an invitation frees its name.
 - Only visible letters, digits and their accents or vowel signs tell names apart, in any script. Case, spaces, punctuation, symbols and everything else make no difference. That includes signs such as ² and ½, and an accent that isn't on a letter or a digit.

@@ -81,6 +81,7 @@ Everything else. That includes:
 - That a long trail stays quick. test/long_trail.mjs opens and marks 200 joined tips in Chromium, and prints how long each step took.
 - That nobody else can use up your saves. src/news.tests leaves every screen showing while others act, and test/news_flood.mjs sends 1,900 items to an open News screen in Chromium.
 - That what's typed can't reorder the app's own words. test/typed_text.mjs checks where each character is drawn on a tour of the screens in Chromium, and test/direction.mjs reads some lines in full.
+- That every amount is whole and on one line. test/amounts.mjs takes that tour at 15 widths from 320 pixels, with the fonts of the machine that runs it.
 - That a photo is drawn. test/photo.mjs uploads one to the built server from Chromium, and reads the screen's pixels.
 - That no query holds every poster's words in memory at once, and that the server refuses an oversized photo.
 - That visitors are kept out, the limits on tips, saves and news, the refusal of out-of-date screens, which section lists a poster, search, track records, who is told of what, and all that the page shows.

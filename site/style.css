@@ -23,6 +23,7 @@
 }
 
 body { background: var(--wall) }
+bdi, dialog h2 { overflow-wrap: anywhere }
 .brand { font-family: var(--font-heading); letter-spacing: 0.1em; text-transform: uppercase }
 .account-menu .wide-only { max-width: 12rem; overflow: hidden; text-overflow: ellipsis }
 

@@ -30,7 +30,7 @@ view FindersScreen() at "/finders" in Shell {
         view cell(finder, field) {
           match field {
             "name" => <span class="finder">
-              <Avatar name={finder.name}/><strong>{finder.name}</strong>
+              <Avatar name={finder.name} class="wide-only"/><strong>{finder.name}</strong>
             </span>
             "trails" => "{finder.trails}"
             else => "{dollars(finder.earned)}"

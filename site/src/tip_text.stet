@@ -17,7 +17,11 @@ view LeadText(lead: Lead) {
   <p class="typed">{lead.text}</p>
   <ul class="facts">
     if not lead.shop.is_blank() { <li><Icon name={icons.store}/>{lead.shop}</li> }
-    if lead.price is some(price) { <li><Icon name={icons.tag}/>{dollars(price)}</li> }
+    if lead.price.map(dollars) is some(price) {
+      <li>
+        <Icon name={icons.tag}/><span class="price" style.--length={price.size}>{price}</span>
+      </li>
+    }
     if lead.link is some(link) and safe_href(link) is some(href) {
       <li>
         <Icon name={icons.external_link}/>

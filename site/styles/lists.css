@@ -1,7 +1,12 @@
 /* Rewards and finders */
 .rewards > :not(hgroup) { margin-block: 1.25rem 0 }
-.finder { display: flex; gap: 0.6rem; align-items: center; overflow-wrap: anywhere }
-.other-party { display: grid; overflow-wrap: anywhere }
+.rewards .stats { display: flex; flex-wrap: wrap }
+.rewards .stats > div { flex: 1 0 7rem; min-width: max-content }
+/* Names and titles give way, so that they never push an amount out of sight. */
+.data-table td.wrap { overflow-wrap: anywhere }
+.data-table td:has(> .finder) { min-width: 0 }
+.finder { display: flex; gap: 0.6rem; align-items: center }
+.other-party { display: grid }
 .payment-buttons { display: flex; gap: 0.25rem; justify-content: end }
 
 /* News */

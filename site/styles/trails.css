@@ -25,6 +25,9 @@
 }
 .tip > footer:empty, .facts:empty { display: none }
 .tip .facts { font-weight: 600 }
+/* A price has no limit, so one that's too long for its line is drawn smaller. */
+.facts:has(.price) { container-type: inline-size }
+.price { font-size: min(1em, (100cqi - 1.5rem) / var(--length) * 1.5); white-space: nowrap }
 .tip > .tip-form {
   margin-top: 0.25rem;
   padding-top: 0.75rem;
@@ -53,7 +56,7 @@
 .tip-picker { display: grid; gap: 0.35rem; min-width: 0 }
 .tip-option { max-width: 34rem; padding-block: 0.25rem; overflow-wrap: anywhere; white-space: normal }
 .chosen-tip { display: flex; gap: 0.75rem; overflow-wrap: anywhere }
-.chosen-tip > div { display: grid; gap: 0.2rem }
+.chosen-tip > div { display: grid; flex: 1; gap: 0.2rem }
 
 /* A trail is a red string through its tips' pins. */
 .pin.on-trail { border-color: var(--string); background: var(--string); color: var(--paper) }
@@ -63,12 +66,12 @@
 .trail > .leads-on {
   background: linear-gradient(var(--string) 0 0) calc(0.8rem - 1.5px) 0 / 3px 100% no-repeat;
 }
-.trail > li > div { display: grid; gap: 0.2rem }
+.trail > li > div { display: grid; flex: 1; gap: 0.2rem }
 .credited { justify-self: start; border: 1px dashed var(--credit); background: none; color: var(--credit) }
 .trail .facts { font-weight: 600 }
 .shares {
   display: grid;
-  grid-template-columns: repeat(auto-fill, minmax(min(11.5rem, 48%), 1fr));
+  grid-template-columns: repeat(auto-fill, minmax(min(11.5rem, 100%), 1fr));
   gap: 0.5rem;
   padding: 0;
   list-style: none;
@@ -84,7 +87,7 @@
   overflow-wrap: anywhere;
 }
 .shares div { display: grid; align-content: start; justify-items: start }
-.shares strong { font: 700 1.25rem/1.3 var(--font-heading) }
+.shares strong { font: 700 1.25rem/1.3 var(--font-heading); white-space: nowrap }
 .shares small { color: var(--muted-foreground); font-size: 0.78rem }
 .thanks {
   padding: 0.75rem 1rem;
