@@ -89,8 +89,12 @@ Everything else. That includes:
 ## Known limits
 
 - One person can have several accounts, since anyone can join, and bo+1@ and bo+2@ count as different addresses. So they can take several shares, tip on their own poster, or multiply the daily limits. Thousands of tips make a poster slow to open, and tens of thousands of long posters make a search take seconds. Staff can disable such accounts, and share/joining.stet can make the board invitation only.
-- Look-alike letters can still fool people. "Bo" with a Cyrillic "о", or "AI" beside "Al", counts as a different name. Only "Admin" itself is reserved, so a member can be "Admin 2" if no admin is.
-- Staff who compete can still read a tip that other staff hid. So one could hide a tip, and another post its words.
+- Look-alike letters can still fool people. "Bo" with a Cyrillic "о", or "AI" beside "Al", counts as a different name, and so does one with an accent that's hard to see. Only "Admin" itself is reserved, so a member can be "Admin 2" if no admin is.
+- Staff who compete can still read a tip that other staff hid. So one could hide a tip, and another post its words. Staff who have a tip on a poster can also still disable a rival.
+- A seeker can reword a poster with no news to its tipsters, or read the tips and call it off.
+- An undo is refused whole if it would shrink the reward of a poster with tips, so those words can't be got back.
+- A found poster's photo can't be taken down by its seeker.
+- A share can be $0.00, and is listed like any other.
 - A seeker can credit any early tip, even an empty one or one that was reworded after the winner, and so shrink the others' shares. Every member can see whom they credited.
 - Answers are compressed, so a payee who can watch a seeker's network can use their lengths to test guesses at another payee's payment details.
 
