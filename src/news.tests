@@ -124,59 +124,88 @@ type Deed =
   | hide_poster
   | show_poster
 
-type Deeds = List<Deed> where 1 <= it.size <= 6
+type Screen =
+  | board
+  | news
+  | rewards
+  | finders
+  | people
+  | account
+  | new
+  | her_poster
+  | her_edit
+  | his_poster
 
-test "whatever others do, a screen that's left showing asks to save nothing" (deeds: Deeds)
+// Ann leaves these screens showing while the others act. Returns whether she asked to save
+// anything.
+fn saves_by_itself(screens: [Screen], deeds: [Deed]) -> Bool {
+  ((ann, ann_id), mal, admin) = (invited("ann", :staff), joined("mal"), signed_in("admin"))
+  setting_up = checkpoint()
+  for (seeker, finder) in [(copy ann, copy mal), (copy mal, copy ann)] {
+    id = posted(seeker)
+    add_tip(finder, id)
+    mark_tip(seeker, id, 1)
+  }
+
+  (hers, his) = (posted(ann), posted(mal))
+  add_tip(mal, hers)
+  reply_to_tip(ann, hers, 1, Reply {})
+  add_tip(ann, his)
+
+  // The server logs each request to save, even one that it refuses.
+  ann_asks: Text = "caller {ann_id}"
+  expect setting_up.was_logged(ann_asks)
+
+  for screen in screens {
+    _ = ann.open_tab(match screen {
+      :board => "/"
+      :her_poster => "/posters/{hers}"
+      :her_edit => "/posters/{hers}/edit"
+      :his_poster => "/posters/{his}"
+      else => "/{screen.name}"
+    })
+  }
+
+  wait(2s)
+  untouched = checkpoint()
+  for i, deed in deeds {
+    match deed {
+      :tip => add_tip(mal, hers)
+      :edit_tip => edit_tip(mal, hers, 1, "Reworded {i}")
+      :build_on => add_tip(admin, his, on: [1])
+      :reply => reply_to_tip(mal, his, 1, Reply { note: "Reply {i}" })
+      :raise => set_reward(mal, his, page_of(mal, his).details.reward + 1)
+      :call_off => mal.send(Server.posters.call_off(his))
+      :reopen => mal.send(Server.posters.reopen(his))
+      :mark => mark_tip(mal, his, 1)
+      :send_share => say(mal, debt_to(ann), :sent)
+      :receive_share => say(mal, debt_to(mal), :received)
+      :hide_poster => admin.send(Server.moderation.set_poster_hidden(hers, true))
+      :show_poster => admin.send(Server.moderation.set_poster_hidden(hers, false))
+    } catch calls.CallError(refusal) {
+      expect refusal.kind is :forbidden  // An earlier deed may have ruled this one out.
+    }
+
+    wait(2s)
+  }
+
+  untouched.was_logged(ann_asks)
+}
+
+test "no screen that's left showing asks to save anything, while others do each thing in turn"
     with scenarios, test_tabs {
   set_time_limit(3m)
-  play(() => {
-    ((ann, ann_id), mal, admin) = (invited("ann", :staff), joined("mal"), signed_in("admin"))
-    for (seeker, finder) in [(copy ann, copy mal), (copy mal, copy ann)] {
-      id = posted(seeker)
-      add_tip(finder, id)
-      mark_tip(seeker, id, 1)
-    }
+  play(() => { expect not saves_by_itself(Screen.all, Deed.all) })
+}
 
-    (hers, his) = (posted(ann), posted(mal))
-    add_tip(mal, hers)
-    reply_to_tip(ann, hers, 1, Reply {})
-    add_tip(ann, his)
+type Deeds = List<Deed> where 1 <= it.size <= 6
 
-    // The server logs each request to save, even one that it refuses.
-    ann_asks: Text = "caller {ann_id}"
-    opening = checkpoint()
-    for screen in ["", "news", "rewards", "finders", "people", "account", "new"] {
-      _ = ann.open_tab("/{screen}")
-    }
-
-    for screen in [copy his, copy hers, "{hers}/edit"] { _ = ann.open_tab("/posters/{screen}") }
-    wait(2s)
-    expect opening.was_logged(ann_asks)  // Opening News marked it as read.
-
-    untouched = checkpoint()
-    for i, deed in deeds {
-      match deed {
-        :tip => add_tip(mal, hers)
-        :edit_tip => edit_tip(mal, hers, 1, "Reworded {i}")
-        :build_on => add_tip(admin, his, on: [1])
-        :reply => reply_to_tip(mal, his, 1, Reply { note: "Reply {i}" })
-        :raise => set_reward(mal, his, page_of(mal, his).details.reward + 1)
-        :call_off => mal.send(Server.posters.call_off(his))
-        :reopen => mal.send(Server.posters.reopen(his))
-        :mark => mark_tip(mal, his, 1)
-        :send_share => say(mal, debt_to(ann), :sent)
-        :receive_share => say(mal, debt_to(mal), :received)
-        :hide_poster => admin.send(Server.moderation.set_poster_hidden(hers, true))
-        :show_poster => admin.send(Server.moderation.set_poster_hidden(hers, false))
-      } catch calls.CallError(refusal) {
-        expect refusal.kind is :forbidden  // An earlier deed may have ruled this one out.
-      }
-
-      wait(2s)
-    }
-
-    expect not untouched.was_logged(ann_asks)
-  })
+test "whatever others do, a screen that's left showing asks to save nothing" (
+  screen: Screen,
+  deeds: Deeds,
+) with scenarios, test_tabs {
+  set_time_limit(2m)
+  play(() => { expect not saves_by_itself([screen], deeds) })
 }
 
 test "of one sender's notices, a member keeps the newest hundred" {
