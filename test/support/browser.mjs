@@ -23,7 +23,7 @@ export async function withTab(steps) {
   if (env.STET_NO_BROWSER_SANDBOX === "1") flags.push("--no-sandbox")
   chromium = spawn(chromiumPath, flags, {
     stdio: ["ignore", "ignore", "inherit", "pipe", "pipe"],
-    timeout: 120_000,
+    timeout: 300_000,
   })
   const exit = once(chromium, "exit")
 

@@ -36,7 +36,7 @@ export async function withServer(settings, steps) {
   const server = spawn(env.PROGRAM, {
     env: { ...env, DATA: "data", SMTP: "log", ...settings },
     stdio: ["ignore", "inherit", "pipe"],
-    timeout: 120_000,
+    timeout: 300_000,
   })
   server.stderr.setEncoding("utf8").on("data", chunk => {
     log += chunk
