@@ -1,5 +1,7 @@
 # Reviews
 
+The bugs in the two reviews of 2027-01-08 are fixed, and so is punctuation in a search. The owner has settled their other questions, which README.md gives as known limits.
+
 ## 2027-01-08, at 831c0d0
 
 ### Bugs
