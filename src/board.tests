@@ -72,6 +72,31 @@ test "the board is sorted, searched and narrowed to a category" with scenarios, 
   })
 }
 
+test "a search looks in the title, description and area, and ties list the newest first"
+    with scenarios, test_tabs {
+  play(() => {
+    ann = joined("ann")
+    for details in [
+      Details { title: "Lamp shade", description: "Green glass", area: "Leeds", reward: 10.00 },
+      Details { title: "Teapot", area: "Leeds", reward: 20.00 },
+      Details { title: "Kite", area: "York", reward: 10.00 },
+    ] {
+      _ = ann.send(Server.posters.post(details))
+    }
+
+    tab = ann.open_tab("/")
+    expect found_by(tab, "leeds") == ["Teapot", "Lamp shade"]
+    expect found_by(tab, "leeds green lamp") == ["Lamp shade"]
+    expect found_by(tab, "york lamp").is_empty()
+
+    tab.type("Search", "")
+    tab.type("Order", "Biggest reward")
+    expect titles(tab) == ["Teapot", "Kite", "Lamp shade"]
+    tab.type("Order", "Fewest tips")
+    expect titles(tab) == ["Kite", "Teapot", "Lamp shade"]
+  })
+}
+
 test "punctuation at either end of a typed word is ignored" with scenarios, test_tabs {
   play(() => {
     ann = joined("ann")

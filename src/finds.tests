@@ -120,6 +120,23 @@ test "a tip isn't marked if it or the reward has changed since the seeker looked
   })
 }
 
+test "an edit that was undone doesn't stop a tip from being retracted or marked" with scenarios {
+  play(() => {
+    (ann, bo, cy) = (joined("ann"), joined("bo"), joined("cy"))
+    id = posted(ann, reward: 10.00)
+    for tipster in [copy bo, copy cy] { add_tip(tipster, id, "Harlow's") }
+    (anns, bos) = (marking(ann, id, 2), Server.tips.retract(id, Seen.of(quote(bo, id, 1))))
+    for text in ["Crook's", "Harlow's"] {
+      edit_tip(bo, id, 1, text)
+      edit_tip(cy, id, 2, text)
+    }
+
+    bo.send(bos)
+    ann.send(anns)
+    expect page_of(ann, id).tips[0].standing is :retracted and shares_of(ann, id) == ["cy 10.00"]
+  })
+}
+
 test "nothing about a poster changes once it's found" with scenarios {
   play(() => {
     Hunt { id, ann, ed, .. } = lamp_hunt()
@@ -520,6 +537,25 @@ test "the map doesn't offer a trail that ends in a retracted tip" with scenarios
     tab = ed.open_tab("/posters/{id}")
     expect tab.is_visible("If tip 6 is the one that works")
       and tab.is_disabled("Trail to tip 7, by ed")
+  })
+}
+
+test "the list indents a chain up to its fifth tip, and the map leads to a tip in it"
+    with scenarios, test_tabs {
+  play(() => {
+    (ann, bo) = (joined("ann"), joined("bo"))
+    id = posted(ann)
+    add_tip(bo, id)
+    for parent in 1..=6 { add_tip(bo, id, on: [parent]) }
+    tab = ann.open_tab("/posters/{id}")
+    tab.resize(1280, 800)
+    lefts = List.filled_by(7, i => tab.bounding_box(css("#tip-{i + 1}")).x)
+    expect lefts[0] < lefts[1] < lefts[2] < lefts[3] < lefts[4]
+    expect lefts[5] == lefts[4] and lefts[6] == lefts[4]
+
+    tab.click("Trail to tip 3, by bo")
+    tab.click("Read tip 3")
+    expect tab.is_focused(css("#tip-3"))
   })
 }
 

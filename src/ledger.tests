@@ -1,5 +1,5 @@
 import test_tabs { BrowserTab, css }
-import server/scenarios { TestClient, kill, start, wait }
+import server/scenarios { TestClient, becomes_true, kill, start, wait }
 import ./account { joined, signed_in }
 import ./finds { Hunt, lamp_hunt, mark_tip }
 import ./main { play }
@@ -88,6 +88,35 @@ test "each side sees its shares and totals, from owed to received" with scenario
     expect rows(payee, "#to-collect") == ["ann", "Lamp shade", "$6.68", "Received"]
     payee.click("Lamp shade")
     expect payee.texts(css(".shares .badge")) == ["Owed", "Received", "Owed"]
+  })
+}
+
+test "a payee is asked how to pay them just while a share is owed and they haven't said"
+    with scenarios, test_tabs {
+  play(() => {
+    (ann, bo, offer) = (joined("ann"), joined("bo"), "Say how to pay you")
+    id = posted(ann, reward: 10.00)
+    add_tip(bo, id)
+    mark_tip(ann, id, 1)
+    (seeker, payee) = (ann.open_tab("/rewards"), bo.open_tab("/rewards"))
+    expect payee.is_visible(offer)
+
+    seeker.click("I've sent it: bo, Lamp shade")
+    expect totals(seeker)[0] == "$0.00" and becomes_true(3s, () => not payee.is_visible(offer))
+    seeker.click("Undo: bo, Lamp shade")
+    expect totals(seeker)[0] == "$10.00" and becomes_true(3s, () => payee.is_visible(offer))
+
+    payee.click(offer)
+    expect payee.is_focused("How should people pay you?")
+    payee.type("How should people pay you?", "Cash")
+    expect payee.is_visible(offer)
+    payee.click("Save")
+    expect not payee.is_visible(offer)
+
+    payee.visit("/news")
+    expect payee.texts(css(".news a"))[0] == "ann says that a share is still owed"
+    payee.click(css(".news li:first-child a"))
+    expect payee.address() == "/rewards"
   })
 }
 

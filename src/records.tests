@@ -1,5 +1,6 @@
 import test_tabs { css }
-import server/scenarios
+import server/scenarios { TestClient }
+import ../share/money { Reward }
 import ./account { joined, signed_in }
 import ./finds { Hunt, lamp_hunt, mark_tip }
 import ./ledger { debt_to, say }
@@ -42,6 +43,28 @@ test "finders are ranked by their trails, and then by what they've earned"
     tab = ann.open_tab("/finders")
     expect tab.texts(css("td strong")) == ["ann", "bo", "cy", "di"]
     expect tab.texts(css("td + td")) == ["2", "$3.00", "1", "$6.68", "1", "$6.66", "1", "$6.66"]
+  })
+}
+
+fn win_alone(finder: TestClient, seeker: TestClient, reward: Reward) {
+  id = posted(seeker, reward: reward)
+  add_tip(finder, id)
+  mark_tip(seeker, id, 1)
+}
+
+fn m26_down_to(last: Int) -> List<Text> { List.filled_by(27 - last, i => Text("m{26 - i}")) }
+
+test "only the top 25 finders are listed" with scenarios, test_tabs {
+  set_time_limit(2m)
+  play(() => {
+    ann = joined("ann")
+    for number in 1..=26 { win_alone(joined("m{number}"), ann, Usd.units(100 * number)) }
+    expect ann.open_tab("/finders").texts(css("td strong")) == m26_down_to(2)
+
+    win_alone(signed_in("m1"), ann, 1.00)
+    tab = ann.open_tab("/finders")
+    expect tab.texts(css("tbody tr:first-child :is(strong, td + td)")) == ["m1", "2", "$2.00"]
+    expect tab.texts(css("td strong"))[1..] == m26_down_to(3)
   })
 }
 

@@ -366,6 +366,27 @@ test "a tip's form offers only tips that it can build on, up to three" with scen
   })
 }
 
+test "the picker finds a tip by its number, author or a phrase, with that number first"
+    with scenarios, test_tabs {
+  play(() => {
+    (id, bo) = (posted(joined("ann")), joined("bo"))
+    add_tip(bo, id, "Stall 3")
+    add_tip(joined("cy"), id, "Try the Café Royal")
+    add_tip(bo, id, "Ask a glazier")
+    tab = joined("di").open_tab("/posters/{id}")
+    tab.click("Add a fresh tip")
+    expect offered_for(tab, "3") == ["Tip 3, by bo", "Tip 1, by bo"]
+    expect offered_for(tab, "cafe royal") == ["Tip 2, by cy"]
+    expect offered_for(tab, "by bo") == ["Tip 1, by bo", "Tip 3, by bo"]
+    expect offered_for(tab, "royal cafe").is_empty() and tab.is_visible("No other tip fits.")
+  })
+}
+
+fn offered_for(tab: BrowserTab, typed: Str) -> List<Text> {
+  tab.type("Builds on", typed)
+  tab.texts(css("[role=option] strong"))
+}
+
 test "a tip is refused once if a chosen tip is edited, and keeps its words and choices"
     with scenarios, test_tabs {
   play(() => {
@@ -583,6 +604,24 @@ test "a reply is marked once its tip changes, until the seeker replies again"
     seeker.click("Send reply")
     wait(3s)
     expect tabs.all(tab => tab.texts(css(".reply")) == ["Getting warm says ann"])
+  })
+}
+
+test "a reply that's sent again clears the mark, but only a different one is news" with scenarios {
+  play(() => {
+    (ann, bo) = (joined("ann"), joined("bo"))
+    id = posted(ann)
+    add_tip(bo, id)
+    reply_to_tip(ann, id, 1, Reply { verdict: :warm })
+    expect bo.send(Server.news.list()).size == 1
+    edit_tip(bo, id, 1)
+    expect page_of(bo, id).tips[0].is_reply_outdated
+
+    reply_to_tip(ann, id, 1, Reply { verdict: :warm })
+    expect not page_of(bo, id).tips[0].is_reply_outdated
+    expect bo.send(Server.news.list()).size == 1
+    reply_to_tip(ann, id, 1, Reply { verdict: :dead_end })
+    expect bo.send(Server.news.list()).size == 2
   })
 }
 
