@@ -7,9 +7,8 @@ import ../share/money { Reward }
 import ../share/trail { are_different, trail_to }
 import ./access
 import ./news
+import ./seen_tips { Quote, Revision, are_as_seen, check_unedited }
 import ./state { Find, Poster, State }
-import ./tips
-import ./tips { Quote, Revision }
 
 // What the seeker saw when they decided. The shares follow from this and their credits, since the
 // rest of the trail has been built on, and so can't have changed.
@@ -33,7 +32,7 @@ export mutation mark(
       and saved.details.reward == seen.value.reward
   }
 
-  claim if succeeds { tips.are_as_seen(old db, id, credited) }
+  claim if succeeds { are_as_seen(old db, id, credited) }
 
   // Nobody is paid for a tip that came after the winner's final words, even by way of a credit.
   claim if succeeds {
@@ -48,7 +47,7 @@ export mutation mark(
 
   credits = credited.map(picked => picked.number)
   check_credits(db, user, id, number, credits)
-  tips.check_unedited(db, id, credited)
+  check_unedited(db, id, credited, :choosing)
 
   shares = state.shares_along(db.tips_of(id), number, credits, reward)
   find = Find { tip: number, credits, shares, thanks, found_at: tx.now }

@@ -16,7 +16,8 @@ import ./pay_to
 import ./people { invited }
 import ./photos { set_photo }
 import ./posters { page_of, posted }
-import ./tips { Quote, Revision, add_tip, edit_tip, quote, reply_to_tip, retract_tip }
+import ./seen_tips { Quote, Revision }
+import ./tips { add_tip, edit_tip, quote, reply_to_tip, retract_tip }
 
 test "a hidden tip isn't sent to members, but keeps its place and its share"
     with scenarios, test_tabs {

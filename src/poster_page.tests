@@ -11,7 +11,8 @@ import ./main { play }
 import ./moderation
 import ./people { id_of, invited }
 import ./posters { page_of, posted }
-import ./tips { Quote, replying, revisions }
+import ./seen_tips { Quote }
+import ./tips { replying, revisions }
 
 // Ann is the seeker.
 type Person = ann | bo | cy | staff | admin

@@ -3,42 +3,11 @@ import calls { Edit, Seen }
 import server/backend { Tx, User }
 import ../share/lead { Lead, Reply }
 import ../share/money { Reward }
-import ../share/tip_names { tip_names }
 import ../share/trail { are_different, max_parents }
 import ./access
 import ./news
+import ./seen_tips { Quote, Revision, are_as_seen, check_unedited }
 import ./state { State, Tip }
-
-// What someone relies on when they retract a tip, or mark it as the one that worked. Its author can
-// edit it until then, so the page sends back what it showed.
-pub data Quote { key number: Int, lead: Lead? }
-
-// A tip as it was when someone chose it, or began a reply. The date tells of an edit that was
-// undone.
-pub data Revision { key number: Int, lead: Lead?, edited_at: Moment? }
-
-fn Revision.is_current(self, saved: Tip) -> Bool {
-  @lead == saved.lead and @edited_at == saved.edited_at
-}
-
-pub spec fn are_as_seen(db: State, id: Str, chosen: [Revision]) -> Bool {
-  every seen in chosen {
-    db.tips.row((id, seen.number)) is some(saved)
-      and saved.lead == seen.lead
-      and saved.edited_at == seen.edited_at
-  }
-}
-
-// This names every tip that was edited, since sending the request again accepts them all.
-pub fn check_unedited(db: State, id: Str, chosen: [Revision]) {
-  edited = chosen.filter(seen => not seen.is_current(db.numbered_tip(id, seen.number)))
-  if edited.is_empty() { return }
-
-  names = tip_names(edited.map(seen => seen.number))
-  (has, it) = if edited.size == 1 { ("has", "it") } else { ("have", "them") }
-  fail calls.invalid("The {names} that you chose {has} just been edited. Read {it} again first.")
-    .with_code("tip_edited")
-}
 
 // Returns the new tip's number. The reward can be lowered until the first tip arrives, so
 // `offered` is the one that the tipster was shown.
@@ -77,6 +46,7 @@ export mutation add(
   number = db.tips.count_under(id) + 1
   var authors = Set<Text>()
   for parent in parents {
+    // A refusal only says which tip it's about if there are several that it could be.
     earlier = if parents.size == 1 {
       access.tip(db, user, id, parent, :build_on)
     } else {
@@ -87,7 +57,7 @@ export mutation add(
     _ = authors.add(earlier.author_id)
   }
 
-  check_unedited(db, id, building_on)
+  check_unedited(db, id, building_on, :choosing)
 
   db.tips.insert((id, number), Tip { author_id: user.id, parents, lead, posted_at: tx.now })
   for author_id in authors {
@@ -152,10 +122,7 @@ export mutation reply(
 
   number = seen.number
   saved = access.tip(db, user, id, number, :judge)
-  if not seen.is_current(saved) {
-    fail calls.invalid("That tip has just been edited. Read it again before you reply.")
-      .with_code("tip_edited")
-  }
+  check_unedited(db, id, [seen], :replying)
 
   answer = change.over(saved.reply else Reply {})
   db.tips.put((id, number), Tip { ..saved, reply: answer, has_reply_since_edit: true })

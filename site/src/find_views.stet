@@ -5,22 +5,18 @@ import widgets/relative_time { RelativeTime }
 import ../../share/credit { max_credits }
 import ../../src/finds { Choice }
 import ../../src/poster_page { PosterPage, ShownFind, ShownTip }
-import ../../src/tips { Quote, Revision }
 import ./layout { Field }
+import ./seen_tips { held_tips, quote_of }
 import ./threads
-import ./tip_choices { TipPicker, brought_up_to_date }
+import ./tip_choices { TipPicker }
 import ./trail_views { ShareList, TrailSteps }
 import ./typed_text { Typed }
 import ./wording { dollars }
 
 pub view MarkDialog(poster: PosterPage, tip: ShownTip, on.close) {
-  live decision = calls.deciding_on(Choice {
-    tip: Quote { number: tip.number, lead: tip.lead },
-    reward: poster.details.reward,
-  })
-
-  var credited = List<Revision>()
-  live credits = @credited.map(picked => picked.number)
+  live decision = calls.deciding_on(Choice { tip: quote_of(tip), reward: poster.details.reward })
+  live credited = held_tips(poster.id, [])
+  live credits = @credited.numbers
 
   // The picker is outside the form, so that Enter in it can never close the poster.
   <dialog.Dialog class="mark-dialog" aria-label="Mark the tip that worked" on.close={on.close()}>
@@ -33,17 +29,15 @@ pub view MarkDialog(poster: PosterPage, tip: ShownTip, on.close) {
         tips={poster.tips}
         offered={threads.creditable(poster.tips, tip.number)}
         limit={max_credits}
-        chosen={edit @credited}
+        chosen={@credited}
       />
     </div>
     <form
       on.submit={
-        _ = await Server.finds.mark(poster.id, @decision.seen, @credited, form) catch refusal {
-          if refusal.code == "tip_edited" {
-            latest = await Server.poster_page.get(poster.id)
-            @credited = brought_up_to_date(@credited, latest.tips)
-          }
-
+        _ = await Server.finds.mark(
+          poster.id, @decision.seen, @credited.revisions, form,
+        ) catch refusal {
+          await @credited.catch_up_after(refusal)
           fail refusal
         }
         await on.close()

@@ -2,9 +2,9 @@
 import editing { Draft }
 import ../../share/lead { Reply, Verdict }
 import ../../src/poster_page { ShownTip }
-import ./layout { Field }
-import ./tip_choices { revision_of }
 import ../../src/tips
+import ./layout { Field }
+import ./seen_tips { held_tips }
 import ./typed_text { Typed }
 
 pub view ReplyText(seeker: Str, reply: Reply, is_outdated: Bool) {
@@ -23,21 +23,15 @@ pub view ReplyText(seeker: Str, reply: Reply, is_outdated: Bool) {
 
 pub view ReplyForm(poster_id: Str, tip: ShownTip, on.close) {
   var draft = Draft.of(tip.reply else Reply {})
-
-  // This doesn't follow an edit, which someone who is typing may not notice. The server refuses
-  // their reply once, and they can then send it again.
-  var seen = revision_of(tip)
+  live seen = held_tips(poster_id, [tip])
 
   <form
     class="tip-form"
     edits={edit @draft}
     key={tip.number}
     on.submit={
-      _ = await Server.tips.reply(poster_id, @seen, form) catch refusal {
-        if refusal.code == "tip_edited" {
-          @seen = revision_of((await Server.poster_page.get(poster_id)).tips[tip.number - 1])
-        }
-
+      _ = await Server.tips.reply(poster_id, @seen.revisions[0], form) catch refusal {
+        await @seen.catch_up_after(refusal)
         fail refusal
       }
       await on.close()

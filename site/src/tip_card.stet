@@ -6,9 +6,10 @@ import widgets/relative_time { RelativeTime }
 import ../../share/tip_names { tip_names }
 import ../../src/moderation
 import ../../src/poster_page { PosterPage, ShownTip }
-import ../../src/tips { Quote }
+import ../../src/tips
 import ./find_views { MarkDialog }
 import ./reply_views { ReplyForm, ReplyText }
+import ./seen_tips { quote_of }
 import ./tip_forms { NewTipForm, TipEditor }
 import ./tip_text { TipText }
 import ./trail_views { CreditBadge }
@@ -59,7 +60,7 @@ view TipHeader(tip: ShownTip, is_credited: Bool) {
 }
 
 view TipButtons(poster: PosterPage, tip: ShownTip, edit mode: Mode) {
-  live decision = calls.deciding_on(Quote { number: tip.number, lead: tip.lead })
+  live decision = calls.deciding_on(quote_of(tip))
   var is_marking = false
 
   fn retract() {

@@ -1,10 +1,9 @@
-// Choosing some of a poster's tips. Each choice is kept as the tip was then, and doesn't follow an
-// edit, which the person may not notice. The server refuses them once, and they can try again.
+// Choosing some of a poster's tips.
 import page
 import text_search
 import widgets/combobox { Option }
 import ../../src/poster_page { ShownTip }
-import ../../src/tips { Revision }
+import ./seen_tips { held_tips }
 import ./typed_text { Typed, isolated }
 import ./wording { excerpt }
 
@@ -16,21 +15,14 @@ pub view TipPicker(
   tips: [ShownTip],
   offered: [Int],
   limit: Int,
-  edit chosen: List<Revision>,
+  chosen: held_tips,
 ) {
   var id = page.uuid()
   var search = ""
-  live is_full = @chosen.size >= limit
+  live is_full = chosen.numbers.size >= limit
   live matches = if @is_full { [] } else { matching(tips, offered, @search) }
 
-  fn choose(options: [Option]) {
-    @chosen = options.map(option => {
-      tip = tip_for(tips, option)
-      @chosen.first_where(seen => seen.number == tip.number) else revision_of(tip)
-    })
-  }
-
-  if offered.is_empty() and @chosen.is_empty() { return }
+  if offered.is_empty() and chosen.numbers.is_empty() { return }
 
   // The widget only takes Escape while it lists some tips. Otherwise that would close a dialog
   // around it, and lose the choices.
@@ -40,13 +32,13 @@ pub view TipPicker(
       id="picker-{@id}"
       aria-describedby="hint-{@id}"
       placeholder={if not @is_full { "Choose a tip" }}
-      chosen={@chosen.map(seen => option_for(tips[seen.number - 1]))}
+      chosen={chosen.numbers.map(number => option_for(tips[number - 1]))}
       options={@matches}
       no_options={
         if @is_full { "You can choose up to {limit} tips." } else { "No other tip fits." }
       }
       on.search={@search = value}
-      on.change={choose(value)}
+      on.change={chosen.hold(value.map(option => tip_for(tips, option)))}
     >
       view row(option) {
         tip = tip_for(tips, option)
@@ -79,12 +71,3 @@ fn matching(tips: [ShownTip], offered: [Int], search: Str) -> List<Option> {
 
 // A search doesn't see the isolate that a label has round a name.
 expect text_search.contains("by {isolated("Zoë")} A lead", "by zoe a")
-
-pub fn revision_of(tip: ShownTip) -> Revision {
-  Revision { number: tip.number, lead: tip.lead, edited_at: tip.edited_at }
-}
-
-// The same choices, once the person has been told of the edits.
-pub fn brought_up_to_date(chosen: [Revision], tips: [ShownTip]) -> List<Revision> {
-  chosen.map(seen => revision_of(tips[seen.number - 1]))
-}

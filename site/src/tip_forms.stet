@@ -3,21 +3,19 @@ import editing { Draft }
 import ../../share/lead { Lead }
 import ../../share/trail { max_parents }
 import ../../src/poster_page { PosterPage, ShownTip }
-import ../../src/tips { Revision }
+import ../../src/tips
 import ./layout { Field }
+import ./seen_tips { held_tips }
 import ./threads
-import ./tip_choices { TipPicker, brought_up_to_date, revision_of }
+import ./tip_choices { TipPicker }
 import ./tip_text { TipText }
 import ./trail_views { ShareList }
 
 // `under` is the tip whose card this is in, which it starts out building on.
 pub view NewTipForm(poster: PosterPage, under: Int? = none, on.close) {
   var draft = Draft<Lead>.blank()
-  var chosen: List<Revision> = if under is some(number) {
-    [revision_of(poster.tips[number - 1])]
-  } else {
-    []
-  }
+  live chosen =
+    held_tips(poster.id, if under is some(number) { [poster.tips[number - 1]] } else { [] })
 
   // This follows a raise but not a cut, which someone who is typing may not notice.
   // The server refuses their tip once, and they can then send it again.
@@ -37,22 +35,20 @@ pub view NewTipForm(poster: PosterPage, under: Int? = none, on.close) {
       tips={poster.tips}
       offered={poster.tips.filter(tip => tip.actions.has(:build_on)).map(tip => tip.number)}
       limit={max_parents}
-      chosen={edit @chosen}
+      chosen={@chosen}
     />
-    for seen in @chosen if seen.number != under { <ChosenTip tip={poster.tips[seen.number - 1]}/> }
+    for number in @chosen.numbers if number != under { <ChosenTip tip={poster.tips[number - 1]}/> }
     <form
       class="tip-form"
       edits={edit @draft}
       key={poster.id}
       on.submit={
-        _ = await Server.tips.add(poster.id, @offered, @chosen, form) catch refusal {
+        _ = await Server.tips.add(poster.id, @offered, @chosen.revisions, form) catch refusal {
           if refusal.code == "reward_lowered" {
             @offered = (await Server.poster_page.get(poster.id)).details.reward
-          } else if refusal.code == "tip_edited" {
-            latest = await Server.poster_page.get(poster.id)
-            @chosen = brought_up_to_date(@chosen, latest.tips)
           }
 
+          await @chosen.catch_up_after(refusal)
           fail refusal
         }
         form.reset()
@@ -62,7 +58,7 @@ pub view NewTipForm(poster: PosterPage, under: Int? = none, on.close) {
       <LeadFields draft={edit @draft}/>
       <div class="stack">
         <h3>"If your tip is the one that works"</h3>
-        <ShareList shares={threads.shares_if_added(poster, @chosen.map(seen => seen.number))}/>
+        <ShareList shares={threads.shares_if_added(poster, @chosen.numbers)}/>
       </div>
       <footer>
         <button class="primary">"Send tip"</button>
