@@ -200,7 +200,8 @@ pub State is saved_state.Stored {
   }
 }
 
-// In `all_changes`, a row is none before it's added, and after it's removed.
+// In `all_changes`, a row `was` one thing and `becomes` another. It's none before it's added, and
+// after it's removed.
 
 spec fn new_names_are_unique(before: State, after: State) -> Bool {
   every id: Text {
@@ -226,26 +227,26 @@ fn new_posters_are_few(before: State, after: State) -> Bool {
 // All that anyone else can do to a poster is hide it, or show it again.
 fn changes_are_by_seekers(before: State, after: State, user_id: Str) -> Bool {
   after.posters.all_changes(before.posters, (_, old_poster, new_poster) => {
-    (some(was), some(now)) = (old_poster, new_poster) else return true
-    was.seeker_id == user_id or now == Poster { ..was, is_hidden: now.is_hidden }
+    (some(was), some(becomes)) = (old_poster, new_poster) else return true
+    was.seeker_id == user_id or becomes == Poster { ..was, is_hidden: becomes.is_hidden }
   })
 }
 
 fn rewards_hold(before: State, after: State) -> Bool {
   after.posters.all_changes(before.posters, (id, old_poster, new_poster) => {
-    (some(was), some(now)) = (old_poster, new_poster) else return true
-    now.details.reward >= was.details.reward or after.tips.count_under(id) == 0
+    (some(was), some(becomes)) = (old_poster, new_poster) else return true
+    becomes.details.reward >= was.details.reward or after.tips.count_under(id) == 0
   })
 }
 
 // Whatever changes a poster's details is either an edit, which can be undone, or an undo.
 fn edits_are_kept(before: State, after: State) -> Bool {
   after.posters.all_changes(before.posters, (id, old_poster, new_poster) => {
-    (some(was), some(now)) = (old_poster, new_poster) else return true
-    if now.details == was.details { return true }
+    (some(was), some(becomes)) = (old_poster, new_poster) else return true
+    if becomes.details == was.details { return true }
     match after.last_edits.get(id) {
       some(kept) => kept.replaced == was.details
-      none => before.last_edits.get(id)?.replaced == now.details
+      none => before.last_edits.get(id)?.replaced == becomes.details
     }
   })
 }
@@ -253,10 +254,10 @@ fn edits_are_kept(before: State, after: State) -> Bool {
 // Nothing but the seeker's next edit, or their undo, changes what's kept.
 fn last_edits_are_true(before: State, after: State, user_id: Str) -> Bool {
   after.last_edits.all_changes(before.last_edits, (id, old_edit, new_edit) => {
-    (some(was), some(now)) = (before.posters.get(id), after.posters.get(id)) else return false
+    (some(was), some(becomes)) = (before.posters.get(id), after.posters.get(id)) else return false
     was.seeker_id == user_id and match new_edit {
-      some(kept) => kept.replaced == was.details and now.details != was.details
-      none => old_edit?.replaced == now.details
+      some(kept) => kept.replaced == was.details and becomes.details != was.details
+      none => old_edit?.replaced == becomes.details
     }
   })
 }
@@ -297,62 +298,69 @@ fn trails_stay_whole(before: State, after: State) -> Bool {
   posters_stay and tips_stay
 }
 
+// Three is the owner's limit. This doesn't use `max_parents`, as the mutation does, or a mistake
+// there would change it too.
+const parents_allowed = 3
+
 fn new_tips_have_few_parents(before: State, after: State) -> Bool {
   after.tips.all_changes(before.tips, (_, old_tip, new_tip) => {
     (none, some(tip)) = (old_tip, new_tip) else return true
-    tip.parents.size <= 3 and are_different(tip.parents)
+    tip.parents.size <= parents_allowed and are_different(tip.parents)
   })
 }
 
 fn edits_are_by_authors(before: State, after: State, user_id: Str) -> Bool {
   after.tips.all_changes(before.tips, ((id, _), old_tip, new_tip) => {
-    (some(was), some(now)) = (old_tip, new_tip) else return true
-    now.lead == was.lead
+    (some(was), some(becomes)) = (old_tip, new_tip) else return true
+    becomes.lead == was.lead
       or (was.author_id == user_id and before.posters.get(id)?.status is some(:open))
   })
 }
 
 fn built_on_tips_hold(before: State, after: State) -> Bool {
   after.tips.all_changes(before.tips, (key, old_tip, new_tip) => {
-    (some(was), some(now)) = (old_tip, new_tip) else return true
-    now.lead == was.lead or not before.is_built_on(key)
+    (some(was), some(becomes)) = (old_tip, new_tip) else return true
+    becomes.lead == was.lead or not before.is_built_on(key)
   })
 }
 
 fn replies_are_by_seekers(before: State, after: State, user_id: Str) -> Bool {
-  after.tips.all_changes(before.tips, ((id, _), was, now) => {
-    now?.reply == was?.reply or before.posters.get(id)?.seeker_id == user_id
+  after.tips.all_changes(before.tips, ((id, _), was, becomes) => {
+    becomes?.reply == was?.reply or before.posters.get(id)?.seeker_id == user_id
   })
 }
 
 fn outdated_replies_are_marked(before: State, after: State, user_id: Str) -> Bool {
   after.tips.all_changes(before.tips, ((id, _), old_tip, new_tip) => {
-    (some(was), some(now)) = (old_tip, new_tip) else return true
-    if was.reply is none or now.lead is none { return true }
-    if now.lead != was.lead { return now.is_reply_outdated() }
-    now.is_reply_outdated() == was.is_reply_outdated()
+    (some(was), some(becomes)) = (old_tip, new_tip) else return true
+    if was.reply is none or becomes.lead is none { return true }
+    if becomes.lead != was.lead { return becomes.is_reply_outdated() }
+    becomes.is_reply_outdated() == was.is_reply_outdated()
       or before.posters.get(id)?.seeker_id == user_id
   })
+}
+
+// The find that this change gives a poster, if it gives one.
+fn new_find(old_poster: Poster?, new_poster: Poster?) -> Find? {
+  if old_poster?.status is some(:found(_)) { none } else { new_poster?.find() }
 }
 
 fn new_finds_are_fair(before: State, after: State) -> Bool {
   after.posters.all_changes(before.posters, (id, old_poster, new_poster) => {
     poster = new_poster else return true
-    :found(find) = poster.status else return true
-    if old_poster?.status is some(:found(_)) { return true }
+    find = new_find(old_poster, new_poster) else return true
     find.shares == shares_along(before.tips_of(id), find.tip, find.credits, poster.details.reward)
   })
 }
 
-fn new_find(old_poster: Poster?, new_poster: Poster?) -> Find? {
-  if old_poster?.status is some(:found(_)) { none } else { new_poster?.find() }
-}
+// Three is the owner's limit here too, and this doesn't use `max_credits` for the same reason.
+const credits_allowed = 3
 
 fn new_credits_are_few(before: State, after: State) -> Bool {
-  after.posters.all_changes(before.posters, (id, was, now) => {
-    find = new_find(was, now) else return true
+  after.posters.all_changes(before.posters, (id, was, becomes) => {
+    find = new_find(was, becomes) else return true
     own_trail = trail_to(find.tip, [], before.tips_of(id).map(tip => tip.parents))
-    find.credits.size <= 3
+    find.credits.size <= credits_allowed
       and are_different(find.credits)
       and find.credits.all(credit => not own_trail.has(credit))
   })
@@ -360,8 +368,8 @@ fn new_credits_are_few(before: State, after: State) -> Bool {
 
 // This doesn't use `came_in_time`, as the mutation does, or a mistake there would change it too.
 fn new_credits_are_early(before: State, after: State) -> Bool {
-  after.posters.all_changes(before.posters, (id, was, now) => {
-    find = new_find(was, now) else return true
+  after.posters.all_changes(before.posters, (id, was, becomes) => {
+    find = new_find(was, becomes) else return true
     winner = before.tips.get((id, find.tip)) else return false
     find.credits.all(credit => {
       tip = before.tips.get((id, credit)) else return false
@@ -376,16 +384,16 @@ fn new_credits_are_early(before: State, after: State) -> Bool {
 
 fn finds_hold(before: State, after: State) -> Bool {
   after.posters.all_changes(before.posters, (_, old_poster, new_poster) => {
-    (some(was), some(now)) = (old_poster, new_poster) else return true
-    was.status is not :found(_) or (now.status == was.status and now.details == was.details)
+    (some(was), some(becomes)) = (old_poster, new_poster) else return true
+    was.status is not :found(_) or (becomes.status == was.status and becomes.details == was.details)
   })
 }
 
 fn payments_are_by_parties(before: State, after: State, user_id: Str) -> Bool {
-  after.payments.all_changes(before.payments, ((id, payee_id), was, now) => {
+  after.payments.all_changes(before.payments, ((id, payee_id), was, becomes) => {
     if was is some(:received) { return false }
     is_seeker = before.posters.get(id)?.seeker_id == user_id
-    match now else :owed {
+    match becomes else :owed {
       :sent => is_seeker
       :received => payee_id == user_id
       :owed => is_seeker or payee_id == user_id
@@ -396,37 +404,38 @@ fn payments_are_by_parties(before: State, after: State, user_id: Str) -> Bool {
 fn nothing_is_moderated(before: State, after: State) -> Bool {
   after.posters.all_changes(
     before.posters,
-    (_, was, now) => (was?.is_hidden else false) == (now?.is_hidden else false),
+    (_, was, becomes) => (was?.is_hidden else false) == (becomes?.is_hidden else false),
   )
     and after.tips.all_changes(
       before.tips,
-      (_, was, now) => (was?.is_hidden else false) == (now?.is_hidden else false),
+      (_, was, becomes) => (was?.is_hidden else false) == (becomes?.is_hidden else false),
     )
 }
 
 fn moderators_are_impartial(before: State, after: State, user_id: Str) -> Bool {
   others_posters = after.posters.all_changes(before.posters, (_, was, new_poster) => {
-    now = new_poster else return true
-    now.is_hidden == (was?.is_hidden else false) or now.seeker_id != user_id
+    becomes = new_poster else return true
+    becomes.is_hidden == (was?.is_hidden else false) or becomes.seeker_id != user_id
   })
 
   others_tips = after.tips.all_changes(before.tips, ((id, _), was, new_tip) => {
-    now = new_tip else return true
-    now.is_hidden == (was?.is_hidden else false)
-      or (now.author_id != user_id and before.posters.get(id)?.seeker_id != user_id)
+    becomes = new_tip else return true
+    becomes.is_hidden == (was?.is_hidden else false)
+      or (becomes.author_id != user_id and before.posters.get(id)?.seeker_id != user_id)
   })
 
   others_posters and others_tips
 }
 
 fn hiders_and_tipsters_differ(before: State, after: State, user_id: Str) -> Bool {
-  hiders_stay = after.tip_hiders.all_changes(before.tip_hiders, (_, _, now) => now is not none)
+  hiders_stay =
+    after.tip_hiders.all_changes(before.tip_hiders, (_, _, becomes) => becomes is not none)
   hiders_stay and after.tips.all_changes(before.tips, ((id, _), old_tip, new_tip) => {
-    now = new_tip else return true
+    becomes = new_tip else return true
     is_hider = after.tip_hiders.has((id, user_id))
     was = old_tip else return not is_hider
     has_tip = after.has_tip_by(id, user_id)
-    now.is_hidden == was.is_hidden or (not has_tip and (is_hider or not now.is_hidden))
+    becomes.is_hidden == was.is_hidden or (not has_tip and (is_hider or not becomes.is_hidden))
   })
 }
 
@@ -443,34 +452,34 @@ fn is_in_play(tip: Tip?) -> Bool {
 // A poster starts out open. Any other can only be hidden or shown, or reopened if it isn't hidden.
 fn closed_posters_hold(before: State, after: State) -> Bool {
   after.posters.all_changes(before.posters, (_, old_poster, new_poster) => {
-    (some(was), some(now)) = (old_poster, new_poster) else return is_open(new_poster)
+    (some(was), some(becomes)) = (old_poster, new_poster) else return is_open(new_poster)
     may_reopen = was.status is :called_off and not was.is_hidden
     is_open(old_poster)
-      or now == Poster { ..was, is_hidden: now.is_hidden }
-      or (may_reopen and now == Poster { ..was, status: :open })
+      or becomes == Poster { ..was, is_hidden: becomes.is_hidden }
+      or (may_reopen and becomes == Poster { ..was, status: :open })
   })
 }
 
 fn tips_on_closed_posters_hold(before: State, after: State) -> Bool {
-  after.tips.all_changes(before.tips, ((id, _), was, now) => {
-    is_open(before.posters.get(id)) or is_only_moderated(was, now)
+  after.tips.all_changes(before.tips, ((id, _), was, becomes) => {
+    is_open(before.posters.get(id)) or is_only_moderated(was, becomes)
   })
 }
 
 fn is_only_moderated(old_tip: Tip?, new_tip: Tip?) -> Bool {
-  (some(was), some(now)) = (old_tip, new_tip) else return false
-  now == Tip { ..was, is_hidden: now.is_hidden }
+  (some(was), some(becomes)) = (old_tip, new_tip) else return false
+  becomes == Tip { ..was, is_hidden: becomes.is_hidden }
 }
 
 fn only_tips_in_play_are_used(before: State, after: State) -> Bool {
-  changed_or_built_on = after.tips.all_changes(before.tips, ((id, _), was, now) => {
-    if was is not none { return is_in_play(was) or is_only_moderated(was, now) }
-    added = now else return true
+  changed_or_built_on = after.tips.all_changes(before.tips, ((id, _), was, becomes) => {
+    if was is not none { return is_in_play(was) or is_only_moderated(was, becomes) }
+    added = becomes else return true
     added.parents.all(parent => is_in_play(after.tips.get((id, parent))))
   })
 
-  marked = after.posters.all_changes(before.posters, (id, was, now) => {
-    find = new_find(was, now) else return true
+  marked = after.posters.all_changes(before.posters, (id, was, becomes) => {
+    find = new_find(was, becomes) else return true
     is_in_play(after.tips.get((id, find.tip)))
       and find.credits.all(credit => is_in_play(after.tips.get((id, credit))))
   })
@@ -485,30 +494,32 @@ fn payments_are_for_shares(before: State, after: State) -> Bool {
   })
 }
 
-fn poster_dates_are_true(before: State, after: State, time: Moment) -> Bool {
+fn poster_dates_are_true(before: State, after: State, now: Moment) -> Bool {
   after.posters.all_changes(before.posters, (_, old_poster, new_poster) => {
-    now = new_poster else return true
-    was = old_poster else return now.posted_at == time and now.edited_at is none
-    if was.status is not :found(_) and now.status is :found(find) and find.found_at != time {
+    becomes = new_poster else return true
+    was = old_poster else return becomes.posted_at == now and becomes.edited_at is none
+    if was.status is not :found(_) and becomes.status is :found(find) and find.found_at != now {
       return false
     }
 
-    edited_at = if now.details == was.details { was.edited_at } else { some(time) }
-    now.posted_at == was.posted_at and now.edited_at == edited_at
+    edited_at = if becomes.details == was.details { was.edited_at } else { some(now) }
+    becomes.posted_at == was.posted_at and becomes.edited_at == edited_at
   })
 }
 
 // Retracting a tip doesn't count as editing it.
-fn tip_dates_are_true(before: State, after: State, time: Moment) -> Bool {
+fn tip_dates_are_true(before: State, after: State, now: Moment) -> Bool {
   after.tips.all_changes(before.tips, ((id, _), old_tip, new_tip) => {
-    now = new_tip else return true
+    becomes = new_tip else return true
     was = old_tip
-      else return now.posted_at == time and now.edited_at is none and now.tips_at_edit is none
-    if now.posted_at != was.posted_at { return false }
-    if now.lead == was.lead or now.lead is none {
-      now.edited_at == was.edited_at and now.tips_at_edit == was.tips_at_edit
+      else return becomes.posted_at == now
+        and becomes.edited_at is none
+        and becomes.tips_at_edit is none
+    if becomes.posted_at != was.posted_at { return false }
+    if becomes.lead == was.lead or becomes.lead is none {
+      becomes.edited_at == was.edited_at and becomes.tips_at_edit == was.tips_at_edit
     } else {
-      now.edited_at == time and now.tips_at_edit == before.tips.count_under(id)
+      becomes.edited_at == now and becomes.tips_at_edit == before.tips.count_under(id)
     }
   })
 }
@@ -516,9 +527,9 @@ fn tip_dates_are_true(before: State, after: State, time: Moment) -> Bool {
 // Anyone may add a notice in their own name. It may take an older one's place.
 fn news_is_true(before: State, after: State, user_id: Str) -> Bool {
   after.notices.all_changes(before.notices, ((reader_id, _), old_notice, new_notice) => {
-    now = new_notice else return true
-    if now.actor_id == user_id and not now.is_read { return true }
+    becomes = new_notice else return true
+    if becomes.actor_id == user_id and not becomes.is_read { return true }
     was = old_notice else return false
-    reader_id == user_id and now == Notice { ..was, is_read: now.is_read }
+    reader_id == user_id and becomes == Notice { ..was, is_read: becomes.is_read }
   })
 }
