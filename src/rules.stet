@@ -50,7 +50,7 @@ pub State is saved_state.Stored {
     proved require reward_holds
 
     fair_tips = tx.keeps_rule(
-      "a tip is added in one's own name, to someone else's open poster",
+      "a tip is added in one's own name, to someone else's poster",
       new_tips_are_fair(before, after, tx.user_id),
     )
     proved require fair_tips
@@ -65,10 +65,8 @@ pub State is saved_state.Stored {
     )
     proved require few_parents
 
-    own_tips = tx.keeps_rule(
-      "only its author edits a tip, while the poster is open",
-      edits_are_by_authors(before, after, tx.user_id),
-    )
+    own_tips =
+      tx.keeps_rule("only its author edits a tip", edits_are_by_authors(before, after, tx.user_id))
     proved require own_tips
 
     locked_tips = tx.keeps_rule(
@@ -266,7 +264,7 @@ fn new_tips_are_fair(before: State, after: State, user_id: Str) -> Bool {
   after.tips.all_changes(before.tips, ((id, _), old_tip, new_tip) => {
     (none, some(tip)) = (old_tip, new_tip) else return true
     poster = before.posters.get(id) else return false
-    tip.author_id == user_id and poster.seeker_id != user_id and poster.status is :open
+    tip.author_id == user_id and poster.seeker_id != user_id
   })
 }
 
@@ -310,10 +308,9 @@ fn new_tips_have_few_parents(before: State, after: State) -> Bool {
 }
 
 fn edits_are_by_authors(before: State, after: State, user_id: Str) -> Bool {
-  after.tips.all_changes(before.tips, ((id, _), old_tip, new_tip) => {
+  after.tips.all_changes(before.tips, (_, old_tip, new_tip) => {
     (some(was), some(becomes)) = (old_tip, new_tip) else return true
-    becomes.lead == was.lead
-      or (was.author_id == user_id and before.posters.get(id)?.status is some(:open))
+    becomes.lead == was.lead or was.author_id == user_id
   })
 }
 

@@ -133,14 +133,12 @@ test "the reward can't shrink once there are tips" {
   })) == "the reward can't shrink once there are tips"
 }
 
-test "a tip is added in one's own name, to someone else's open poster" {
-  rule = "a tip is added in one's own name, to someone else's open poster"
+test "a tip is added in one's own name, to someone else's poster" {
+  rule = "a tip is added in one's own name, to someone else's poster"
   expect broken_rule(sample(), "di", db => db.tips.put(("lamp", 3), tip_by("di", [2]))) is none
   expect broken_rule(sample(), "di", db => db.tips.put(("lamp", 3), tip_by("bo"))) == rule
   expect broken_rule(sample(), "ann", db => db.tips.put(("lamp", 3), tip_by("ann"))) == rule
   expect broken_rule(sample(), "di", db => db.tips.put(("vase", 1), tip_by("di"))) == rule
-  expect broken_rule(sample_after(call_off), "di", db => db.tips.put(("lamp", 3), tip_by("di")))
-    == rule
 }
 
 test "tips are numbered from 1, with no gaps" {
@@ -184,11 +182,10 @@ fn reword(edit db: State, number: Int) {
   })
 }
 
-test "only its author edits a tip, while the poster is open" {
-  rule = "only its author edits a tip, while the poster is open"
+test "only its author edits a tip" {
+  rule = "only its author edits a tip"
   expect broken_rule(sample(), "cy", db => reword(edit db, 2)) is none
   expect broken_rule(sample(), "ann", :admin, db => reword(edit db, 2)) == rule
-  expect broken_rule(sample_after(call_off), "cy", db => reword(edit db, 2)) == rule
 }
 
 test "a tip can't be edited after someone builds on it" {
@@ -394,12 +391,17 @@ test "a poster that's called off has to be reopened before anything else" {
   expect broken_rule(called_off, "ann", settle_fairly) == closed_rule
   expect broken_rule(called_off, "ann", retitle) == closed_rule
   expect broken_rule(called_off, "ann", reply_to_bo) == closed_rule
+  expect broken_rule(called_off, "di", db => db.tips.put(("lamp", 3), tip_by("di"))) == closed_rule
+  expect broken_rule(called_off, "cy", db => reword(edit db, 2)) == closed_rule
 }
 
-test "a poster starts out open, and takes no replies once it's found" {
+test "a poster starts out open, and takes no tips, edits to them or replies once it's found" {
   closed = Poster { ..lamp_poster(), status: :called_off }
   expect broken_rule(sample(), "ann", db => db.posters.put("new", closed)) == closed_rule
-  expect broken_rule(sample_after(settle_fairly), "ann", reply_to_bo) == closed_rule
+  found = sample_after(settle_fairly)
+  expect broken_rule(found, "di", db => db.tips.put(("lamp", 3), tip_by("di"))) == closed_rule
+  expect broken_rule(found, "cy", db => reword(edit db, 2)) == closed_rule
+  expect broken_rule(found, "ann", reply_to_bo) == closed_rule
 }
 
 test "a hidden poster can only be moderated" {
