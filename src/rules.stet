@@ -1,6 +1,10 @@
 // The rules about saved data. They run after every change, whichever mutation, job or sign-up made
 // it, and if one is broken, nothing is saved. Each `proved require` also has `stet prove` show that
 // no mutation can break that rule, including any that's added later.
+//
+// Each section begins with its rules, and then has their functions in the same order. In
+// `all_changes`, a row `was` one thing and `becomes` another. It's none before it's added, and
+// after it's removed.
 part of state
 
 pub State is saved_state.Stored {
@@ -10,181 +14,36 @@ pub State is saved_state.Stored {
   staff_role = Role.staff.rank()  // The lowest rank for an export that takes `Staff`.
 
   fn rules(before: State, after: State, edit tx: saved_state.Tx) {
-    // A new table won't compile until it's listed here.
+    // A new table won't compile until it's listed here, so that its rules aren't forgotten.
     State {
-      names,
+      names: _,
       disabled: _,
-      posters,
+      posters: _,
       tips: _,
       last_edits: _,
       tip_hiders: _,
       payments: _,
-      pay_to,
+      pay_to: _,
       notices: _,
     } = after
 
-    only_own_name = names.all_changes(before.names, (member_id, _, _) => member_id == tx.user_id)
-    tx.guard_rule(
-      "only staff can set someone else's name",
-      only_own_name or tx.role >= Role.staff.rank(),
-    )
+    name_rules(before, after, edit tx)
+    poster_rules(before, after, edit tx)
+    tip_rules(before, after, edit tx)
+    find_rules(before, after, edit tx)
+    payment_rules(before, after, edit tx)
+    staff_rules(before, after, edit tx)
+    closing_rules(before, after, edit tx)
+    date_rules(before, after, edit tx)
+    news_rules(before, after, edit tx)
 
-    in_own_name = tx.keeps_rule(
-      "nobody puts up a poster in someone else's name",
-      posters.all_new_values(before.posters, poster => poster.seeker_id, id => id == tx.user_id),
-    )
-    proved require in_own_name
-
-    no_flood =
-      tx.keeps_rule("nobody puts up too many posters in a day", new_posters_are_few(before, after))
-    proved require no_flood
-
-    own_posters = tx.keeps_rule(
-      "only its seeker changes a poster",
-      changes_are_by_seekers(before, after, tx.user_id),
-    )
-    proved require own_posters
-
-    reward_holds =
-      tx.keeps_rule("the reward can't shrink once there are tips", rewards_hold(before, after))
-    proved require reward_holds
-
-    fair_tips = tx.keeps_rule(
-      "a tip is added in one's own name, to someone else's poster",
-      new_tips_are_fair(before, after, tx.user_id),
-    )
-    proved require fair_tips
-
-    whole_trails =
-      tx.keeps_rule("a trail always leads back to its start", trails_stay_whole(before, after))
-    proved require whole_trails
-
-    few_parents = tx.keeps_rule(
-      "a tip builds on up to three different tips",
-      new_tips_have_few_parents(before, after),
-    )
-    proved require few_parents
-
-    own_tips =
-      tx.keeps_rule("only its author edits a tip", edits_are_by_authors(before, after, tx.user_id))
-    proved require own_tips
-
-    locked_tips = tx.keeps_rule(
-      "a tip can't be edited after someone builds on it",
-      built_on_tips_hold(before, after),
-    )
-    proved require locked_tips
-
-    own_replies = tx.keeps_rule(
-      "only the seeker replies to a tip",
-      replies_are_by_seekers(before, after, tx.user_id),
-    )
-    proved require own_replies
-
-    marked_replies = tx.keeps_rule(
-      "editing a tip marks its reply, until the seeker replies again",
-      outdated_replies_are_marked(before, after, tx.user_id),
-    )
-    proved require marked_replies
-
-    fair_shares = tx.keeps_rule(
-      "the shares are the reward, split along the winning trail",
-      new_finds_are_fair(before, after),
-    )
-    proved require fair_shares
-
-    few_credits = tx.keeps_rule(
-      "a seeker credits up to three different tips from off the winner's trail",
-      new_credits_are_few(before, after),
-    )
-    proved require few_credits
-
-    no_latecomers = tx.keeps_rule(
-      "a credited tip was there before the winner got its final words",
-      new_credits_are_early(before, after),
-    )
-    proved require no_latecomers
-
-    final_finds = tx.keeps_rule("a find is final", finds_hold(before, after))
-    proved require final_finds
-
-    honest_payments = tx.keeps_rule(
-      "a seeker sends a share, and its payee receives it for good",
-      payments_are_by_parties(before, after, tx.user_id),
-    )
-    proved require honest_payments
-
-    own_pay_to = tx.keeps_rule(
-      "only you can say how you're paid",
-      pay_to.all_changes(before.pay_to, (member_id, _, _) => member_id == tx.user_id),
-    )
-    proved require own_pay_to
-
-    staff_hide = tx.keeps_rule(
-      "only staff hide a poster or a tip, or show it again",
-      tx.role >= Role.staff.rank() or nothing_is_moderated(before, after),
-    )
-    proved require staff_hide
-
-    impartial_staff = tx.keeps_rule(
-      "nobody hides or shows their own tips, or anything on their own posters",
-      moderators_are_impartial(before, after, tx.user_id),
-    )
-    proved require impartial_staff
-
-    no_conflicts = tx.keeps_rule(
-      "nobody both hides a tip and adds one on the same poster",
-      hiders_and_tipsters_differ(before, after, tx.user_id),
-    )
-    proved require no_conflicts
-
-    present_seekers = tx.keeps_rule(
-      "a disabled seeker's poster takes no new tips",
-      new_tips_have_seekers(before, after),
-    )
-    proved require present_seekers
-
-    closed_posters = tx.keeps_rule(
-      "a poster that's found, called off or hidden takes no tips, replies, edits or find",
-      closed_posters_hold(before, after) and tips_on_closed_posters_hold(before, after),
-    )
-    proved require closed_posters
-
-    out_of_play = tx.keeps_rule(
-      "a tip that's retracted or hidden isn't changed, built on, credited or marked",
-      only_tips_in_play_are_used(before, after),
-    )
-    proved require out_of_play
-
-    real_payments = tx.keeps_rule(
-      "a payment is only recorded for someone who has a share",
-      payments_are_for_shares(before, after),
-    )
-    proved require real_payments
-
-    true_dates = tx.keeps_rule(
-      "a date says when something was posted, edited or found",
-      poster_dates_are_true(before, after, tx.now) and tip_dates_are_true(before, after, tx.now),
-    )
-    proved require true_dates
-
-    exact_undos = tx.keeps_rule(
-      "an edit keeps what it replaced, until its seeker puts just that back",
-      edits_are_kept(before, after) and last_edits_are_true(before, after, tx.user_id),
-    )
-    proved require exact_undos
-
-    true_news = tx.keeps_rule(
-      "news names who acted, and only its reader marks it as read",
-      news_is_true(before, after, tx.user_id),
-    )
-    proved require true_news
-
-    // These are proved, and never run. Only tests may skip a proof (see package.stet).
+    // These are proved, and never run. Only tests may skip a proof (see package.stet). Keep them
+    // here, since the sections' lines are only left to each mutation while this has some of its
+    // own.
     if not tx.skips_proof {
+      proved require new_names_are_unique(before, after)
       proved require if before.has_no_gaps() { after.has_no_gaps() }
       proved require if before.has_no_tips_by_hiders() { after.has_no_tips_by_hiders() }
-      proved require new_names_are_unique(before, after)
     }
   }
 
@@ -198,8 +57,15 @@ pub State is saved_state.Stored {
   }
 }
 
-// In `all_changes`, a row `was` one thing and `becomes` another. It's none before it's added, and
-// after it's removed.
+// ## Names
+
+fn name_rules(before: State, after: State, edit tx: saved_state.Tx) {
+  only_own_name = after.names.all_changes(before.names, (id, _, _) => id == tx.user_id)
+  tx.guard_rule(
+    "only staff can set someone else's name",
+    only_own_name or tx.role >= Role.staff.rank(),
+  )
+}
 
 spec fn new_names_are_unique(before: State, after: State) -> Bool {
   every id: Text {
@@ -212,6 +78,40 @@ spec fn new_names_are_unique(before: State, after: State) -> Bool {
       }
     }
   }
+}
+
+// ## Posters
+
+fn poster_rules(before: State, after: State, edit tx: saved_state.Tx) {
+  in_own_name = tx.keeps_rule(
+    "nobody puts up a poster in someone else's name",
+    after.posters.all_new_values(
+      before.posters,
+      poster => poster.seeker_id,
+      id => id == tx.user_id,
+    ),
+  )
+  proved require in_own_name
+
+  no_flood =
+    tx.keeps_rule("nobody puts up too many posters in a day", new_posters_are_few(before, after))
+  proved require no_flood
+
+  own_posters = tx.keeps_rule(
+    "only its seeker changes a poster",
+    changes_are_by_seekers(before, after, tx.user_id),
+  )
+  proved require own_posters
+
+  reward_holds =
+    tx.keeps_rule("the reward can't shrink once there are tips", rewards_hold(before, after))
+  proved require reward_holds
+
+  exact_undos = tx.keeps_rule(
+    "an edit keeps what it replaced, until its seeker puts just that back",
+    edits_are_kept(before, after) and last_edits_are_true(before, after, tx.user_id),
+  )
+  proved require exact_undos
 }
 
 fn new_posters_are_few(before: State, after: State) -> Bool {
@@ -260,6 +160,54 @@ fn last_edits_are_true(before: State, after: State, user_id: Str) -> Bool {
   })
 }
 
+// ## Tips and replies
+
+fn tip_rules(before: State, after: State, edit tx: saved_state.Tx) {
+  fair_tips = tx.keeps_rule(
+    "a tip is added in one's own name, to someone else's poster",
+    new_tips_are_fair(before, after, tx.user_id),
+  )
+  proved require fair_tips
+
+  present_seekers = tx.keeps_rule(
+    "a disabled seeker's poster takes no new tips",
+    new_tips_have_seekers(before, after),
+  )
+  proved require present_seekers
+
+  whole_trails =
+    tx.keeps_rule("a trail always leads back to its start", trails_stay_whole(before, after))
+  proved require whole_trails
+
+  few_parents = tx.keeps_rule(
+    "a tip builds on up to three different tips",
+    new_tips_have_few_parents(before, after),
+  )
+  proved require few_parents
+
+  own_tips =
+    tx.keeps_rule("only its author edits a tip", edits_are_by_authors(before, after, tx.user_id))
+  proved require own_tips
+
+  locked_tips = tx.keeps_rule(
+    "a tip can't be edited after someone builds on it",
+    built_on_tips_hold(before, after),
+  )
+  proved require locked_tips
+
+  own_replies = tx.keeps_rule(
+    "only the seeker replies to a tip",
+    replies_are_by_seekers(before, after, tx.user_id),
+  )
+  proved require own_replies
+
+  marked_replies = tx.keeps_rule(
+    "editing a tip marks its reply, until the seeker replies again",
+    outdated_replies_are_marked(before, after, tx.user_id),
+  )
+  proved require marked_replies
+}
+
 fn new_tips_are_fair(before: State, after: State, user_id: Str) -> Bool {
   after.tips.all_changes(before.tips, ((id, _), old_tip, new_tip) => {
     (none, some(tip)) = (old_tip, new_tip) else return true
@@ -272,12 +220,6 @@ fn new_tips_have_seekers(before: State, after: State) -> Bool {
   after.tips.all_changes(before.tips, ((id, _), was, _) => {
     poster = before.posters.get(id) else return true
     was is not none or not before.disabled.has(poster.seeker_id)
-  })
-}
-
-fn new_tips_are_numbered(before: State, after: State) -> Bool {
-  after.tips.all_changes(before.tips, ((id, number), was, _) => {
-    was is not none or 1 <= number <= after.tips.count_under(id)
   })
 }
 
@@ -337,6 +279,37 @@ fn outdated_replies_are_marked(before: State, after: State, user_id: Str) -> Boo
   })
 }
 
+fn new_tips_are_numbered(before: State, after: State) -> Bool {
+  after.tips.all_changes(before.tips, ((id, number), was, _) => {
+    was is not none or 1 <= number <= after.tips.count_under(id)
+  })
+}
+
+// ## Finds
+
+fn find_rules(before: State, after: State, edit tx: saved_state.Tx) {
+  fair_shares = tx.keeps_rule(
+    "the shares are the reward, split along the winning trail",
+    new_finds_are_fair(before, after),
+  )
+  proved require fair_shares
+
+  few_credits = tx.keeps_rule(
+    "a seeker credits up to three different tips from off the winner's trail",
+    new_credits_are_few(before, after),
+  )
+  proved require few_credits
+
+  no_latecomers = tx.keeps_rule(
+    "a credited tip was there before the winner got its final words",
+    new_credits_are_early(before, after),
+  )
+  proved require no_latecomers
+
+  final_finds = tx.keeps_rule("a find is final", finds_hold(before, after))
+  proved require final_finds
+}
+
 // The find that this change gives a poster, if it gives one.
 fn new_find(old_poster: Poster?, new_poster: Poster?) -> Find? {
   if old_poster?.status is some(:found(_)) { none } else { new_poster?.find() }
@@ -386,6 +359,28 @@ fn finds_hold(before: State, after: State) -> Bool {
   })
 }
 
+// ## Payments
+
+fn payment_rules(before: State, after: State, edit tx: saved_state.Tx) {
+  honest_payments = tx.keeps_rule(
+    "a seeker sends a share, and its payee receives it for good",
+    payments_are_by_parties(before, after, tx.user_id),
+  )
+  proved require honest_payments
+
+  real_payments = tx.keeps_rule(
+    "a payment is only recorded for someone who has a share",
+    payments_are_for_shares(before, after),
+  )
+  proved require real_payments
+
+  own_pay_to = tx.keeps_rule(
+    "only you can say how you're paid",
+    after.pay_to.all_changes(before.pay_to, (member_id, _, _) => member_id == tx.user_id),
+  )
+  proved require own_pay_to
+}
+
 fn payments_are_by_parties(before: State, after: State, user_id: Str) -> Bool {
   after.payments.all_changes(before.payments, ((id, payee_id), was, becomes) => {
     if was is some(:received) { return false }
@@ -396,6 +391,35 @@ fn payments_are_by_parties(before: State, after: State, user_id: Str) -> Bool {
       :owed => is_seeker or payee_id == user_id
     }
   })
+}
+
+fn payments_are_for_shares(before: State, after: State) -> Bool {
+  after.payments.all_changes(before.payments, ((id, payee_id), _, _) => {
+    some(:found(find)) = before.posters.get(id)?.status else return false
+    find.shares.any(share => share.person_id == payee_id)
+  })
+}
+
+// ## Staff
+
+fn staff_rules(before: State, after: State, edit tx: saved_state.Tx) {
+  staff_hide = tx.keeps_rule(
+    "only staff hide a poster or a tip, or show it again",
+    tx.role >= Role.staff.rank() or nothing_is_moderated(before, after),
+  )
+  proved require staff_hide
+
+  impartial_staff = tx.keeps_rule(
+    "nobody hides or shows their own tips, or anything on their own posters",
+    moderators_are_impartial(before, after, tx.user_id),
+  )
+  proved require impartial_staff
+
+  no_conflicts = tx.keeps_rule(
+    "nobody both hides a tip and adds one on the same poster",
+    hiders_and_tipsters_differ(before, after, tx.user_id),
+  )
+  proved require no_conflicts
 }
 
 fn nothing_is_moderated(before: State, after: State) -> Bool {
@@ -434,6 +458,22 @@ fn hiders_and_tipsters_differ(before: State, after: State, user_id: Str) -> Bool
     has_tip = after.has_tip_by(id, user_id)
     becomes.is_hidden == was.is_hidden or (not has_tip and (is_hider or not becomes.is_hidden))
   })
+}
+
+// ## Closed posters, and tips that are out of play
+
+fn closing_rules(before: State, after: State, edit tx: saved_state.Tx) {
+  closed_posters = tx.keeps_rule(
+    "a poster that's found, called off or hidden takes no tips, replies, edits or find",
+    closed_posters_hold(before, after) and tips_on_closed_posters_hold(before, after),
+  )
+  proved require closed_posters
+
+  out_of_play = tx.keeps_rule(
+    "a tip that's retracted or hidden isn't changed, built on, credited or marked",
+    only_tips_in_play_are_used(before, after),
+  )
+  proved require out_of_play
 }
 
 // These two don't use `Poster.stage` or `access.standing`, as the mutations do, or a mistake there
@@ -484,11 +524,14 @@ fn only_tips_in_play_are_used(before: State, after: State) -> Bool {
   changed_or_built_on and marked
 }
 
-fn payments_are_for_shares(before: State, after: State) -> Bool {
-  after.payments.all_changes(before.payments, ((id, payee_id), _, _) => {
-    some(:found(find)) = before.posters.get(id)?.status else return false
-    find.shares.any(share => share.person_id == payee_id)
-  })
+// ## Dates
+
+fn date_rules(before: State, after: State, edit tx: saved_state.Tx) {
+  true_dates = tx.keeps_rule(
+    "a date says when something was posted, edited or found",
+    poster_dates_are_true(before, after, tx.now) and tip_dates_are_true(before, after, tx.now),
+  )
+  proved require true_dates
 }
 
 fn poster_dates_are_true(before: State, after: State, now: Moment) -> Bool {
@@ -519,6 +562,16 @@ fn tip_dates_are_true(before: State, after: State, now: Moment) -> Bool {
       becomes.edited_at == now and becomes.tips_at_edit == before.tips.count_under(id)
     }
   })
+}
+
+// ## News
+
+fn news_rules(before: State, after: State, edit tx: saved_state.Tx) {
+  true_news = tx.keeps_rule(
+    "news names who acted, and only its reader marks it as read",
+    news_is_true(before, after, tx.user_id),
+  )
+  proved require true_news
 }
 
 // Anyone may add a notice in their own name. It may take an older one's place.

@@ -267,7 +267,7 @@ test "a find is final" {
   found = sample_after(settle_fairly)
   expect broken_rule(found, "ann", call_off) == "a find is final"
   expect broken_rule(found, "ann", give_all_to_cy) == "a find is final"
-  expect broken_rule(found, "ann", db => change_lamp(edit db, it => { it.details.reward = 11.00 }))
+  expect broken_rule(found, "ann", db => edit_lamp(edit db, it => { it.reward = 11.00 }))
     == "a find is final"
 }
 
@@ -381,7 +381,7 @@ fn reopen(edit db: State) {
 }
 
 fn retitle(edit db: State) {
-  change_lamp(edit db, poster => { poster.details.title = "Green lamp shade" })
+  edit_lamp(edit db, it => { it.title = "Green lamp shade" })
 }
 
 test "a poster that's called off has to be reopened before anything else" {
@@ -477,7 +477,11 @@ test "nobody changes a tip's date, or edits it without its saying so" {
 }
 
 test "nobody changes a poster's dates, or edits it without its saying so" {
-  expect broken_rule(sample(), "ann", retitle) == dates_rule
+  expect broken_rule(sample(), "ann", db => {
+    retitle(edit db)
+    change_lamp(edit db, poster => { poster.edited_at = none })
+  }) == dates_rule
+
   redated = Poster { ..lamp_poster(), posted_at: wrong_time() }
   for id in ["lamp", "new"] {
     expect broken_rule(sample(), "ann", db => db.posters.put(id, redated)) == dates_rule
