@@ -1,5 +1,5 @@
 // These tests break each rule in rules.stet on purpose. The mutations never do, so nothing else
-// would notice if a rule were weakened or removed.
+// would notice if a rule were weakened or removed. They have the same sections as the rules.
 
 fn lamp_poster() -> Poster {
   details = Details { title: "Lamp shade", reward: 10.00 }
@@ -38,12 +38,85 @@ fn broken_rule(
   tx.broken_rule.map(error => Text("{error.text()}"))
 }
 
+// ## Edits that several sections make
+
+fn change_lamp(edit db: State, change: fn(edit Poster)) { _ = db.posters.update("lamp", change) }
+
+fn call_off(edit db: State) {
+  change_lamp(edit db, poster => { poster.status = :called_off })
+}
+
+// Edits the poster as its seeker would, which keeps what was there before.
+fn edit_lamp(edit db: State, change: fn(edit Details)) {
+  poster = db.posters.get("lamp") else never
+  db.last_edits.put("lamp", LastEdit { id: "an edit", replaced: poster.details })
+  edit_lamp_for_good(edit db, change)
+}
+
+fn edit_lamp_for_good(edit db: State, change: fn(edit Details)) {
+  change_lamp(edit db, poster => {
+    change(edit poster.details)
+    poster.edited_at = Moment.epoch()
+  })
+}
+
+fn retitle(edit db: State) {
+  edit_lamp(edit db, it => { it.title = "Green lamp shade" })
+}
+
+fn change_cys_tip(edit db: State, change: fn(edit Tip)) { _ = db.tips.update(("lamp", 2), change) }
+
+fn reword(edit db: State, number: Int) {
+  count = db.tips.count_under("lamp")
+  _ = db.tips.update(("lamp", number), tip => {
+    tip.lead = Lead { text: "Reworded" }
+    tip.edited_at = Moment.epoch()
+    tip.tips_at_edit = count
+    tip.has_reply_since_edit = false
+  })
+}
+
+fn reply_to_bo(edit db: State) {
+  _ = db.tips.update(("lamp", 1), tip => { tip.reply = Reply {} })
+}
+
+fn settle(edit db: State, shares: List<Share>) {
+  find = Find { tip: 2, shares, thanks: "", found_at: Moment.epoch() }
+  change_lamp(edit db, poster => { poster.status = :found(find) })
+}
+
+fn settle_fairly(edit db: State) {
+  settle(edit db, [
+    Share { person_id: "bo", amount: 5.00 },
+    Share { person_id: "cy", amount: 5.00 },
+  ])
+}
+
+fn credit(edit db: State, tip: Int, credits: List<Int>) {
+  shares = shares_along(db.tips_of("lamp"), tip, credits, 10.00)
+  find = Find { tip, credits, shares, thanks: "", found_at: Moment.epoch() }
+  change_lamp(edit db, poster => { poster.status = :found(find) })
+}
+
+fn hide_lamp(edit db: State) {
+  change_lamp(edit db, poster => { poster.is_hidden = true })
+}
+
+fn hide_bos_tip(edit db: State) {
+  _ = db.tips.update(("lamp", 1), tip => { tip.is_hidden = true })
+  db.tip_hiders.put(("lamp", "di"), ())
+}
+
+// ## Names
+
 test "only staff can set someone else's name" {
   expect broken_rule(sample(), "ann", db => db.names.put("ann", "Ann")) is none
   expect broken_rule(sample(), "bo", :staff, db => db.names.put("ann", "Ann")) is none
   expect broken_rule(sample(), "bo", db => db.names.put("ann", "Ann"))
     == "only staff can set someone else's name"
 }
+
+// ## Posters
 
 test "nobody puts up a poster in someone else's name" {
   expect broken_rule(sample(), "ann", db => db.posters.put("new", lamp_poster())) is none
@@ -64,30 +137,18 @@ test "nobody puts up too many posters in a day" {
   expect broken_rule(busy, "ann", call_off) is none
 }
 
-fn change_lamp(edit db: State, change: fn(edit Poster)) { _ = db.posters.update("lamp", change) }
-
-fn call_off(edit db: State) {
-  change_lamp(edit db, poster => { poster.status = :called_off })
-}
-
 test "only its seeker changes a poster" {
   expect broken_rule(sample(), "ann", call_off) is none
   expect broken_rule(sample(), "bo", each(:member, :admin), call_off)
     == "only its seeker changes a poster"
 }
 
-// Edits the poster as its seeker would, which keeps what was there before.
-fn edit_lamp(edit db: State, change: fn(edit Details)) {
-  poster = db.posters.get("lamp") else never
-  db.last_edits.put("lamp", LastEdit { id: "an edit", replaced: poster.details })
-  edit_lamp_for_good(edit db, change)
-}
+test "the reward can't shrink once there are tips" {
+  expect broken_rule(sample(), "ann", db => edit_lamp(edit db, it => { it.reward = 10.01 })) is none
 
-fn edit_lamp_for_good(edit db: State, change: fn(edit Details)) {
-  change_lamp(edit db, poster => {
-    change(edit poster.details)
-    poster.edited_at = Moment.epoch()
-  })
+  expect broken_rule(sample(), "ann", db => change_lamp(edit db, it => {
+    it.details.reward = 9.99
+  })) == "the reward can't shrink once there are tips"
 }
 
 const undo_rule = "an edit keeps what it replaced, until its seeker puts just that back"
@@ -125,13 +186,7 @@ test "an undo puts back all that the edit replaced, and only its seeker makes on
     == "only its seeker changes a poster"
 }
 
-test "the reward can't shrink once there are tips" {
-  expect broken_rule(sample(), "ann", db => edit_lamp(edit db, it => { it.reward = 10.01 })) is none
-
-  expect broken_rule(sample(), "ann", db => change_lamp(edit db, it => {
-    it.details.reward = 9.99
-  })) == "the reward can't shrink once there are tips"
-}
+// ## Tips and replies
 
 test "a tip is added in one's own name, to someone else's poster" {
   rule = "a tip is added in one's own name, to someone else's poster"
@@ -141,10 +196,11 @@ test "a tip is added in one's own name, to someone else's poster" {
   expect broken_rule(sample(), "di", db => db.tips.put(("vase", 1), tip_by("di"))) == rule
 }
 
-test "tips are numbered from 1, with no gaps" {
-  number = each(-1, 0, 4)
-  expect broken_rule(sample(), "di", db => db.tips.put(("lamp", number), tip_by("di")))
-    == "tips are numbered from 1, with no gaps"
+test "a disabled seeker's poster takes no new tips" {
+  away = sample_after(db => db.disabled.put("ann", ()))
+  expect broken_rule(away, "cy", db => reword(edit db, 2)) is none
+  expect broken_rule(away, "di", db => db.tips.put(("lamp", 3), tip_by("di")))
+    == "a disabled seeker's poster takes no new tips"
 }
 
 test "a trail always leads back to its start" {
@@ -172,16 +228,6 @@ test "a tip builds on up to three different tips" {
   }
 }
 
-fn reword(edit db: State, number: Int) {
-  count = db.tips.count_under("lamp")
-  _ = db.tips.update(("lamp", number), tip => {
-    tip.lead = Lead { text: "Reworded" }
-    tip.edited_at = Moment.epoch()
-    tip.tips_at_edit = count
-    tip.has_reply_since_edit = false
-  })
-}
-
 test "only its author edits a tip" {
   rule = "only its author edits a tip"
   expect broken_rule(sample(), "cy", db => reword(edit db, 2)) is none
@@ -196,17 +242,39 @@ test "a tip can't be edited after someone builds on it" {
     == "a tip can't be edited after someone builds on it"
 }
 
-fn settle(edit db: State, shares: List<Share>) {
-  find = Find { tip: 2, shares, thanks: "", found_at: Moment.epoch() }
-  change_lamp(edit db, poster => { poster.status = :found(find) })
+test "only the seeker replies to a tip" {
+  expect broken_rule(sample(), "ann", reply_to_bo) is none
+  expect broken_rule(sample(), "bo", reply_to_bo) == "only the seeker replies to a tip"
 }
 
-fn settle_fairly(edit db: State) {
-  settle(edit db, [
-    Share { person_id: "bo", amount: 5.00 },
-    Share { person_id: "cy", amount: 5.00 },
-  ])
+fn reply_to_cy(edit db: State) {
+  change_cys_tip(edit db, tip => {
+    tip.reply = Reply {}
+    tip.has_reply_since_edit = true
+  })
 }
+
+test "editing a tip marks its reply, until the seeker replies again" {
+  rule = "editing a tip marks its reply, until the seeker replies again"
+  var replied = sample_after(reply_to_cy)
+  expect broken_rule(replied, "cy", db => reword(edit db, 2)) is none
+  expect broken_rule(replied, "cy", db => {
+    reword(edit db, 2)
+    reply_to_cy(edit db)
+  }) == rule
+
+  reword(edit replied, 2)
+  expect broken_rule(replied, "ann", reply_to_cy) is none
+  expect broken_rule(replied, "cy", reply_to_cy) == rule
+}
+
+test "tips are numbered from 1, with no gaps" {
+  number = each(-1, 0, 4)
+  expect broken_rule(sample(), "di", db => db.tips.put(("lamp", number), tip_by("di")))
+    == "tips are numbered from 1, with no gaps"
+}
+
+// ## Finds
 
 fn give_all_to_cy(edit db: State) { settle(edit db, [Share { person_id: "cy", amount: 10.00 }]) }
 
@@ -227,12 +295,6 @@ fn six_tips() -> State {
   sample_after(db => {
     for number in 3..=6 { db.tips.insert(("lamp", number), tip_by("di")) }
   })
-}
-
-fn credit(edit db: State, tip: Int, credits: List<Int>) {
-  shares = shares_along(db.tips_of("lamp"), tip, credits, 10.00)
-  find = Find { tip, credits, shares, thanks: "", found_at: Moment.epoch() }
-  change_lamp(edit db, poster => { poster.status = :found(find) })
 }
 
 test "a seeker credits up to three different tips from off the winner's trail" {
@@ -271,6 +333,8 @@ test "a find is final" {
     == "a find is final"
 }
 
+// ## Payments
+
 fn pay_bo(edit db: State, payment: Payment) { db.payments.put(("lamp", "bo"), payment) }
 
 test "a seeker sends a share, and its payee receives it for good" {
@@ -286,6 +350,14 @@ test "a seeker sends a share, and its payee receives it for good" {
   expect broken_rule(found, "bo", db => pay_bo(edit db, :owed)) == rule
 }
 
+test "a payment is only recorded for someone who has a share" {
+  rule = "a payment is only recorded for someone who has a share"
+  expect broken_rule(sample(), "ann", db => pay_bo(edit db, :sent)) == rule
+  found = sample_after(settle_fairly)
+  expect broken_rule(found, "ann", db => db.payments.put(("lamp", "di"), :sent)) == rule
+  expect broken_rule(found, "di", db => db.payments.put(("lamp", "di"), :received)) == rule
+}
+
 fn redirect_bos_pay(edit db: State) { db.pay_to.put("bo", Private("bo", "Send it to Cy")) }
 
 test "only you can say how you're paid" {
@@ -293,51 +365,7 @@ test "only you can say how you're paid" {
   expect broken_rule(sample(), "cy", :admin, redirect_bos_pay) == "only you can say how you're paid"
 }
 
-fn reply_to_bo(edit db: State) {
-  _ = db.tips.update(("lamp", 1), tip => { tip.reply = Reply {} })
-}
-
-test "only the seeker replies to a tip" {
-  expect broken_rule(sample(), "ann", reply_to_bo) is none
-  expect broken_rule(sample(), "bo", reply_to_bo) == "only the seeker replies to a tip"
-}
-
-fn reply_to_cy(edit db: State) {
-  change_cys_tip(edit db, tip => {
-    tip.reply = Reply {}
-    tip.has_reply_since_edit = true
-  })
-}
-
-test "editing a tip marks its reply, until the seeker replies again" {
-  rule = "editing a tip marks its reply, until the seeker replies again"
-  var replied = sample_after(reply_to_cy)
-  expect broken_rule(replied, "cy", db => reword(edit db, 2)) is none
-  expect broken_rule(replied, "cy", db => {
-    reword(edit db, 2)
-    reply_to_cy(edit db)
-  }) == rule
-
-  reword(edit replied, 2)
-  expect broken_rule(replied, "ann", reply_to_cy) is none
-  expect broken_rule(replied, "cy", reply_to_cy) == rule
-}
-
-test "a disabled seeker's poster takes no new tips" {
-  away = sample_after(db => db.disabled.put("ann", ()))
-  expect broken_rule(away, "cy", db => reword(edit db, 2)) is none
-  expect broken_rule(away, "di", db => db.tips.put(("lamp", 3), tip_by("di")))
-    == "a disabled seeker's poster takes no new tips"
-}
-
-fn hide_lamp(edit db: State) {
-  change_lamp(edit db, poster => { poster.is_hidden = true })
-}
-
-fn hide_bos_tip(edit db: State) {
-  _ = db.tips.update(("lamp", 1), tip => { tip.is_hidden = true })
-  db.tip_hiders.put(("lamp", "di"), ())
-}
+// ## Staff
 
 test "only staff hide a poster or a tip, or show it again" {
   rule = "only staff hide a poster or a tip, or show it again"
@@ -373,15 +401,13 @@ test "nobody both hides a tip and adds one on the same poster" {
   expect broken_rule(hidden, "di", :admin, db => db.tip_hiders.remove(("lamp", "di"))) == rule
 }
 
+// ## Closed posters, and tips that are out of play
+
 const closed_rule =
   "a poster that's found, called off or hidden takes no tips, replies, edits or find"
 
 fn reopen(edit db: State) {
   change_lamp(edit db, poster => { poster.status = :open })
-}
-
-fn retitle(edit db: State) {
-  edit_lamp(edit db, it => { it.title = "Green lamp shade" })
 }
 
 test "a poster that's called off has to be reopened before anything else" {
@@ -420,8 +446,6 @@ test "a hidden poster can only be moderated" {
   expect broken_rule(hidden, "ann", reopen) == closed_rule
 }
 
-fn change_cys_tip(edit db: State, change: fn(edit Tip)) { _ = db.tips.update(("lamp", 2), change) }
-
 test "a tip that's retracted or hidden isn't changed, built on, credited or marked" {
   rule = "a tip that's retracted or hidden isn't changed, built on, credited or marked"
   is_retracted = each(true, false)
@@ -445,18 +469,29 @@ test "a hidden tip that's further up the winning trail still earns its share" {
   expect broken_rule(sample_after(hide_bos_tip), "ann", settle_fairly) is none
 }
 
-test "a payment is only recorded for someone who has a share" {
-  rule = "a payment is only recorded for someone who has a share"
-  expect broken_rule(sample(), "ann", db => pay_bo(edit db, :sent)) == rule
-  found = sample_after(settle_fairly)
-  expect broken_rule(found, "ann", db => db.payments.put(("lamp", "di"), :sent)) == rule
-  expect broken_rule(found, "di", db => db.payments.put(("lamp", "di"), :received)) == rule
-}
+// ## Dates
 
 const dates_rule = "a date says when something was posted, edited or found"
 
 // Each change in these tests is made at the epoch, so this is never when it happened.
 fn wrong_time() -> Moment { Moment.epoch() + 1h }
+
+test "nobody changes a poster's dates, or edits it without its saying so" {
+  expect broken_rule(sample(), "ann", db => {
+    retitle(edit db)
+    change_lamp(edit db, poster => { poster.edited_at = none })
+  }) == dates_rule
+
+  redated = Poster { ..lamp_poster(), posted_at: wrong_time() }
+  for id in ["lamp", "new"] {
+    expect broken_rule(sample(), "ann", db => db.posters.put(id, redated)) == dates_rule
+  }
+
+  shares: List<Share> = [Share { person_id: "bo", amount: 10.00 }]
+  find = Find { tip: 1, shares, thanks: "", found_at: wrong_time() }
+  misdated = Poster { ..lamp_poster(), status: :found(find) }
+  expect broken_rule(sample(), "ann", db => db.posters.put("lamp", misdated)) == dates_rule
+}
 
 test "nobody changes a tip's date, or edits it without its saying so" {
   (edited, who) = (sample_after(db => reword(edit db, 2)), each("cy", "di"))
@@ -476,22 +511,7 @@ test "nobody changes a tip's date, or edits it without its saying so" {
   expect broken_rule(sample(), "cy", db => db.tips.put(("lamp", 2), unmarked)) == dates_rule
 }
 
-test "nobody changes a poster's dates, or edits it without its saying so" {
-  expect broken_rule(sample(), "ann", db => {
-    retitle(edit db)
-    change_lamp(edit db, poster => { poster.edited_at = none })
-  }) == dates_rule
-
-  redated = Poster { ..lamp_poster(), posted_at: wrong_time() }
-  for id in ["lamp", "new"] {
-    expect broken_rule(sample(), "ann", db => db.posters.put(id, redated)) == dates_rule
-  }
-
-  shares: List<Share> = [Share { person_id: "bo", amount: 10.00 }]
-  find = Find { tip: 1, shares, thanks: "", found_at: wrong_time() }
-  misdated = Poster { ..lamp_poster(), status: :found(find) }
-  expect broken_rule(sample(), "ann", db => db.posters.put("lamp", misdated)) == dates_rule
-}
+// ## News
 
 fn tell_ann(edit db: State, event: Event, is_read: Bool = false) {
   notice = Notice { event, actor_id: "bo", poster_id: "lamp", at: Moment.epoch(), is_read }
