@@ -2,9 +2,12 @@
 // Checks that amounts are whole, on one line and not cut off, in Chromium. It's skipped if there's
 // none.
 import assert from "node:assert/strict"
-import { command, inPage, press, signInTab, texts, visit, waitFor, withTab } from "./support/browser.mjs"
-import { join, signIn, withServer } from "./support/server.mjs"
-import { annAsAdmin, fillBoard, pressFor, tour } from "./support/tour.mjs"
+import {
+  command, inPage, press, pressFor, signInTab, texts, visit, waitFor, withTab,
+} from "./support/browser.mjs"
+import { addTip, mark, post } from "./support/requests.mjs"
+import { annAsAdmin, join, signIn, withServer } from "./support/server.mjs"
+import { fillBoard, tour } from "./support/tour.mjs"
 
 // A step for `inPage`. It says what's wrong with each amount that's drawn, and with the page.
 async function faults() {
@@ -46,18 +49,15 @@ async function look(place, widths) {
 
 async function markShares(cyName) {
   const [ann, bo, cy] = [await signIn("ann"), await signIn("bo"), await join(`cy${cyName.length}`, cyName)]
-  const lead = { text: "A lead" }
   for (const [reward, shares] of [
     [10, ["$5.00", "$5.00"]],
     [50, ["$25.00", "$25.00"]],
     [500, ["$250.00", "$250.00"]],
     [500, ["$500.00"]],
   ]) {
-    const id = await ann("posters/post", { details: { title: "Lamp shade", reward } })
-    await bo("tips/add", { id, offered: reward, building_on: [], lead })
-    if (shares.length > 1) {
-      await cy("tips/add", { id, offered: reward, building_on: [{ number: 1, lead }], lead })
-    }
+    const id = await post(ann, { reward })
+    const first = await addTip(bo, id)
+    if (shares.length > 1) await addTip(cy, id, { on: [first] })
 
     await visit(`/posters/${id}`)
     await pressFor(`[aria-label='Tip ${shares.length} worked']`, ".mark-dialog")
@@ -72,13 +72,11 @@ async function markShares(cyName) {
 
 // Ann has earned $12,500 and owes as much, to a member whose name leaves little room for it.
 async function runUpTotals() {
-  const [ann, di, lead] = [await signIn("ann"), await join("di", "M".repeat(100)), { text: "A lead" }]
+  const [ann, di] = [await signIn("ann"), await join("di", "M".repeat(100))]
   for (const [seeker, finder] of [[ann, di], [di, ann]]) {
     for (let i = 0; i < 25; i++) {
-      const id = await seeker("posters/post", { details: { title: "Lamp shade", reward: 500 } })
-      await finder("tips/add", { id, offered: 500, building_on: [], lead })
-      const seen = { tip: { number: 1, lead }, reward: 500 }
-      await seeker("finds/mark", { id, seen, credited: [], thanks: "" })
+      const id = await post(seeker, { reward: 500 })
+      await mark(seeker, id, await addTip(finder, id), { reward: 500 })
     }
   }
 }

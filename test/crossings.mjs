@@ -5,13 +5,14 @@
 // credits 5, which lights every string.
 import assert from "node:assert/strict"
 import { command, inPage, submit, visit, withTab } from "./support/browser.mjs"
+import { addTip, mark, post } from "./support/requests.mjs"
 import { eventually, join, password, withServer } from "./support/server.mjs"
 
 // ## Steps that run in the page
 
 // The corners of a string, as [x, y] in the window.
-function corners(tips) {
-  const path = document.querySelector(`path[data-tips='${tips}']`)
+function corners(ends) {
+  const path = document.querySelector(`path[data-tips='${ends}']`)
   const box = path.ownerSVGElement.getBoundingClientRect()
   return path.getAttribute("d").slice(2).split(" L ").map(corner => {
     const [x, y] = corner.split(" ").map(Number)
@@ -35,13 +36,12 @@ async function redAround([x, y], screenshot) {
 
 await withServer({}, () => withTab(async () => {
   const [ann, bo] = [await join("ann"), await join("bo")]
-  const id = await ann("posters/post", { details: { title: "Lamp shade", reward: 10 } })
-  const lead = { text: "A lead" }
-  const tip = number => ({ number, lead })
+  const [id, tips] = [await post(ann), {}]
   for (const parents of [[], [1], [1], [], [2, 3, 4], [1, 3]]) {
-    await bo("tips/add", { id, offered: 10, building_on: parents.map(tip), lead })
+    const added = await addTip(bo, id, { on: parents.map(number => tips[number]) })
+    tips[added.number] = added
   }
-  await ann("finds/mark", { id, seen: { tip: tip(6), reward: 10 }, credited: [tip(5)], thanks: "" })
+  await mark(ann, id, tips[6], { credited: [tips[5]] })
 
   await visit(`/posters/${id}`)
   const login = { "[name=email]": "ann@example.com", "[name=password]": password }
@@ -53,8 +53,8 @@ await withServer({}, () => withTab(async () => {
 
     // The string from 2 to 5 goes straight over both of those that lead to 6.
     const [x] = (await inPage(corners, "2-5"))[2]
-    for (const tips of ["1-6", "3-6"]) {
-      const [, y] = (await inPage(corners, tips)).at(-2)
+    for (const ends of ["1-6", "3-6"]) {
+      const [, y] = (await inPage(corners, ends)).at(-2)
       assert.deepEqual(await inPage(redAround, [x, y], data), [withGaps, solid])
     }
 

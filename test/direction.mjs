@@ -3,6 +3,7 @@
 // skipped if there's none. upgrade_names.mjs says what's in the data that this starts with.
 import assert from "node:assert/strict"
 import { inPage, signInTab, visit, withTab } from "./support/browser.mjs"
+import { addTip, editPoster, mark, post } from "./support/requests.mjs"
 import { eventually, join, signIn, unpackData, withServer } from "./support/server.mjs"
 
 // A step for `inPage`. It gives each line of each match, with its characters from left to right.
@@ -31,13 +32,12 @@ unpackData(new URL("clashing_names_data/", import.meta.url))
 await withServer({}, () => withTab(async () => {
   const [ann, ob, dana] = [await signIn("ann"), await join("ob", "\u202Eob"), await join("dana", "דנה")]
   const [lamp] = (await ann("board/list", { search: { section: "found" } })).cards
-  const [lead, ids] = [{ text: "A lead" }, []]
+  const raised = []
   for (const [seeker, title] of [[ob, "\u202Eetik"], [dana, "מנורה"]]) {
-    const was = { title, reward: 10 }
-    const id = await seeker("posters/post", { details: was })
-    await ann("tips/add", { id, offered: 10, building_on: [], lead })
-    await seeker("posters/update", { id, change: { was, now: { title, reward: 10.05 } } })
-    ids.push(id)
+    const details = { title, reward: 10 }
+    const id = await post(seeker, details)
+    raised.push({ id, tip: await addTip(ann, id) })
+    await editPoster(seeker, id, details, { reward: 10.05 })
   }
 
   // Hebrew is drawn with its first letter on the right, so it's spelled backwards here.
@@ -50,9 +50,9 @@ await withServer({}, () => withTab(async () => {
   ])
   await expectDrawn(".news li:nth-child(-n + 2) .small-print", [`${titleFromLeft} · now`, "kite · now"])
 
-  const seen = { tip: { number: 1, lead }, reward: 10.05 }
-  await ob("finds/mark", { id: ids[0], seen, credited: [], thanks: "\u202EsknahT" })
-  await visit(`/posters/${ids[0]}`)
+  const [kite] = raised
+  await mark(ob, kite.id, kite.tip, { reward: 10.05, thanks: "\u202EsknahT" })
+  await visit(`/posters/${kite.id}`)
   await expectDrawn(".thanks", ["“Thanks” — ob"])
 
   await visit(`/posters/${lamp.id}`)

@@ -4,6 +4,7 @@
 // This prints how long each step took, and is skipped if there's no Chromium.
 import assert from "node:assert/strict"
 import { press, signInTab, texts, withTab } from "./support/browser.mjs"
+import { addTip, post } from "./support/requests.mjs"
 import { eventually, join, withServer } from "./support/server.mjs"
 
 // A step takes a fraction of this, which leaves room for a busy machine.
@@ -23,12 +24,11 @@ async function timed(name, step, selector, expected) {
 await withServer({}, () => withTab(async () => {
   const [ann, members] = [await join("ann"), []]
   for (const number of upTo(10)) members.push(await join(`member${number}`))
-  const id = await ann("posters/post", { details: { title: "Lamp shade", reward: 10 } })
+  const id = await post(ann)
 
   const [lead, added] = [{ text: "As long as a tip can be. ".repeat(40) }, []]
   for (let i = 0; i < 200; i++) {
-    const tip = { id, offered: 10, building_on: added.slice(-3), lead }
-    added.push({ number: await members[i % 10]("tips/add", tip), lead })
+    added.push(await addTip(members[i % 10], id, { lead, on: added.slice(-3) }))
   }
 
   await signInTab("ann")

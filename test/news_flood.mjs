@@ -4,15 +4,14 @@
 import assert from "node:assert/strict"
 import { setTimeout as sleep } from "node:timers/promises"
 import { signInTab, texts, visit, waitFor, withTab } from "./support/browser.mjs"
-import { eventually, join, password, signIn, withServer } from "./support/server.mjs"
+import { addTip, editPoster, post } from "./support/requests.mjs"
+import { annAsAdmin, eventually, join, signIn, withServer } from "./support/server.mjs"
 
-const settings = { ADMIN_EMAIL: "ann@example.com", ADMIN_PASSWORD: password }
-
-await withServer(settings, () => withTab(async () => {
+await withServer(annAsAdmin, () => withTab(async () => {
   const [ann, mal] = [await signIn("ann"), await join("mal")]
   const details = { title: "Lamp shade", reward: 10 }
-  const [hers, his] = [await ann("posters/post", { details }), await mal("posters/post", { details })]
-  await ann("tips/add", { id: his, offered: 10, building_on: [], lead: { text: "A lead" } })
+  const [hers, his] = [await post(ann, details), await post(mal, details)]
+  await addTip(ann, his)
 
   await signInTab("ann")
   await visit("/news")
@@ -28,7 +27,7 @@ await withServer(settings, () => withTab(async () => {
   })
 
   // She has made two of her 2,000, and keeps the last for disabling Mal.
-  const save = () => ann("posters/update", { id: hers, change: { was: details, now: details } })
+  const save = () => editPoster(ann, hers, details, {})
   for (let made = 2; made < 1_999; made++) await save()
   const { id } = (await ann("people/list")).find(person => person.name === "mal")
   await ann("people/set_disabled", { id, is_disabled: true })

@@ -3,8 +3,8 @@
 // screen, the app's own characters must still be drawn in order. It's skipped if there's no Chromium.
 import assert from "node:assert/strict"
 import { inPage, withTab } from "./support/browser.mjs"
-import { withServer } from "./support/server.mjs"
-import { annAsAdmin, fillBoard, tour } from "./support/tour.mjs"
+import { annAsAdmin, withServer } from "./support/server.mjs"
+import { fillBoard, tour } from "./support/tour.mjs"
 
 // There's one of each class in Unicode's rules for direction. None is a character that the app uses.
 const pieces = [

@@ -8,6 +8,7 @@
 //
 // Ed has an open "Kite", and has been disabled.
 import assert from "node:assert/strict"
+import { addTip } from "./support/requests.mjs"
 import { signIn, unpackData, withServer } from "./support/server.mjs"
 
 unpackData(new URL("earlier_data/", import.meta.url))
@@ -33,8 +34,7 @@ await withServer({}, async () => {
   ])
 
   // Having hidden a tip back then doesn't bar the admin.
-  const tip = { id: lamp.id, offered: 10, building_on: [], lead: { text: "A lead" } }
-  assert.equal(await admin("tips/add", tip), 4)
+  assert.equal((await addTip(admin, lamp.id)).number, 4)
 
   const ed = (await admin("people/list")).find(person => person.name === "ed")
   await admin("people/set_disabled", { id: ed.id, is_disabled: false })

@@ -8,6 +8,7 @@
 //
 // The admin has invited ed@ as "B.O.".
 import assert from "node:assert/strict"
+import { addTip, post } from "./support/requests.mjs"
 import { join, signIn, unpackData, withServer } from "./support/server.mjs"
 
 // As they're shown, which is without what sets the direction.
@@ -21,11 +22,11 @@ await withServer({}, async () => {
   assert.deepEqual(shares.map(share => share.name), Object.values(names))
   assert.deepEqual(shares.map(share => share.amount), [2.5, 2.5, 2.5, 2.53])
 
-  const id = await ann("posters/post", { details: { title: "Kite", reward: 10 } })
+  const id = await post(ann, { title: "Kite" })
   for (const [who, name] of Object.entries(names)) {
     const member = await signIn(who)
     assert.equal(await member("account/my_name"), name)
-    await member("tips/add", { id, offered: 10, building_on: [], lead: { text: "A lead" } })
+    await addTip(member, id)
   }
 
   for (const name of ["Bo", "nimda"]) await assert.rejects(join("flo", name), /That name is taken/)

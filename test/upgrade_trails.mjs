@@ -7,6 +7,7 @@
 //     Lamp shade, $10  Bo's 1, Cy's 2 on 1, and Di's 3.
 //     Clock, $10       Bo's 1, Cy's 2 and Di's 3. Bo edited 1 between the other two.
 import assert from "node:assert/strict"
+import { addTip, mark } from "./support/requests.mjs"
 import { signIn, unpackData, withServer } from "./support/server.mjs"
 
 const revision = ({ number, lead, edited_at }) => ({ number, lead, edited_at })
@@ -20,11 +21,10 @@ await withServer({}, async () => {
   const shares = async id =>
     (await page(id)).find.shares.map(it => [it.name, it.amount, it.payment])
 
-  async function mark(id, number, credits) {
+  async function markByNumber(id, number, credits) {
     const { tips } = await page(id)
-    const seen = { tip: { number, lead: tips[number - 1].lead }, reward: 10 }
     const credited = credits.map(credit => revision(tips[credit - 1]))
-    await ann("finds/mark", { id, seen, credited, thanks: "" })
+    await mark(ann, id, tips[number - 1], { credited })
   }
 
   const found = await page(kite)
@@ -39,13 +39,12 @@ await withServer({}, async () => {
   const [first, ...others] = (await page(lamp)).tips
   const retraction = { id: lamp, seen: { number: 1, lead: first.lead } }
   await assert.rejects(bo("tips/retract", retraction), /Someone has built on this tip/)
-  const lead = { text: "Both" }
-  await ed("tips/add", { id: lamp, offered: 10, building_on: others.map(revision), lead })
-  await mark(lamp, 4, [])
+  await addTip(ed, lamp, { lead: { text: "Both" }, on: others.map(revision) })
+  await markByNumber(lamp, 4, [])
   assert.deepEqual(await shares(lamp), ["bo", "cy", "di", "ed"].map(name => [name, 2.5, "owed"]))
 
   // That release saved only the date of an edit.
-  await assert.rejects(mark(clock, 1, [3]), /came after tip 1/)
-  await mark(clock, 1, [2])
+  await assert.rejects(markByNumber(clock, 1, [3]), /came after tip 1/)
+  await markByNumber(clock, 1, [2])
   assert.deepEqual(await shares(clock), [["cy", 5, "owed"], ["bo", 5, "owed"]])
 })

@@ -3,6 +3,7 @@
 // saved/0004, when an edit couldn't be undone. In it, Ann has changed her poster's title from "Lamp"
 // to "Lamp shade", and Bo has added a tip.
 import assert from "node:assert/strict"
+import { editPoster } from "./support/requests.mjs"
 import { signIn, unpackData, withServer } from "./support/server.mjs"
 
 const saved =
@@ -19,7 +20,7 @@ await withServer({}, async () => {
   assert.ok(opened.edited_at && !opened.edit_to_undo)
   await assert.rejects(ann("posters/undo_edit", { id, seen: "" }), /There's no edit to undo/)
 
-  await ann("posters/update", { id, change: { was: saved, now: { ...saved, area: "York" } } })
+  await editPoster(ann, id, saved, { area: "York" })
   const edited = await page()
   assert.equal(edited.details.area, "York")
   await ann("posters/undo_edit", { id, seen: edited.edit_to_undo })

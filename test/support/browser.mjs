@@ -83,6 +83,13 @@ export const press = selector => inPage(it => document.querySelector(it).click()
 export const waitFor = selector =>
   eventually(async () => assert.ok((await texts(selector)).length > 0, `there's no ${selector}`))
 
+// A press may not count until the page's script has taken over.
+export const pressFor = (button, shown) => eventually(async () => {
+  if (await inPage(it => document.querySelector(it) !== null, shown)) return
+  await press(button)
+  throw new Error(`${button} didn't show ${shown}`)
+})
+
 // Signs the tab in, in place of whoever was, and leaves it at the board.
 export async function signInTab(who) {
   await command("Network.clearBrowserCookies")

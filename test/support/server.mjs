@@ -10,6 +10,10 @@ import { gunzipSync } from "node:zlib"
 
 const { env } = process
 export const password = "a-long-test-password"
+
+// The settings that make Ann an admin, who can sign in without joining.
+export const annAsAdmin = { ADMIN_EMAIL: "ann@example.com", ADMIN_PASSWORD: password }
+
 let log = ""  // This has the mail too.
 
 export async function eventually(step, limit = 20_000) {
@@ -52,7 +56,7 @@ export async function withServer(settings, steps) {
   }
 }
 
-async function post(name, args, cookie = "") {
+async function send(name, args, cookie = "") {
   const reply = await fetch(new URL(`/_calls/${name}`, env.URL), {
     method: "POST",
     headers: { cookie, "content-type": "application/json", "idempotency-key": randomUUID() },
@@ -64,16 +68,16 @@ async function post(name, args, cookie = "") {
 
 // Returns a function that calls an export as that member.
 export async function signIn(who) {
-  const { headers } = await post("account/sign_in", { email: `${who}@example.com`, password })
+  const { headers } = await send("account/sign_in", { email: `${who}@example.com`, password })
   const cookie = headers.getSetCookie().map(line => line.split(";")[0]).join("; ")
-  return async (name, args = {}) => (await post(name, args, cookie)).json()
+  return async (name, args = {}) => (await send(name, args, cookie)).json()
 }
 
 // Adds a member, and signs them in.
 export async function join(who, name = who) {
   const [form, since] = [{ name, email: `${who}@example.com`, password }, log.length]
-  await post("account/join", form)
+  await send("account/join", form)
   const code = await eventually(() => log.slice(since).match(/mail: +(\w{4}-\w{4}-\w{4})\n/)[1])
-  await post("account/join", { ...form, code })
+  await send("account/join", { ...form, code })
   return signIn(who)
 }

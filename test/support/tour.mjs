@@ -1,54 +1,49 @@
 // Fills a board, and shows Ann each screen, form and dialog that has others' words or an amount.
 // A new one belongs here too.
-import { command, inPage, press, signInTab, visit, waitFor } from "./browser.mjs"
-import { eventually, join, password, signIn } from "./server.mjs"
+import { command, inPage, press, pressFor, signInTab, visit, waitFor } from "./browser.mjs"
+import { addTip, editPoster, mark, post } from "./requests.mjs"
+import { join, signIn } from "./server.mjs"
 
-export const annAsAdmin = { ADMIN_EMAIL: "ann@example.com", ADMIN_PASSWORD: password }
+const detailsOf = (words, reward) => ({ title: words, description: words, area: words, reward })
 
 // Each of `people` is a { name, words }, and types those words in every field. Each poster offers
 // `reward`, and each tip names `price`.
 export async function fillBoard(people, { reward, price }) {
   const ann = await signIn("ann")
-  const post = (seeker, words, offered = reward) => seeker("posters/post", {
-    details: { title: words, description: words, area: words, reward: offered },
-  })
   const leadOf = words => ({ text: words, shop: words, price })
-  const tip = async (member, id, lead, building_on = []) =>
-    ({ number: await member("tips/add", { id, offered: 1, building_on, lead }), lead })
-  const mark = (seeker, id, winner, thanks) =>
-    seeker("finds/mark", { id, seen: { tip: winner, reward }, credited: [], thanks })
 
-  const [open, found] = [await post(ann, "Lamp shade"), await post(ann, "Teapot")]
+  const open = await post(ann, detailsOf("Lamp shade", reward))
+  const found = await post(ann, detailsOf("Teapot", reward))
   const board = { open, found: [found], away: [] }
   let [lastOpen, lastFound] = [[], []]
   for (const [i, { name, words }] of people.entries()) {
-    const member = await join(`member${i}`, name)
+    const [member, details, lead] = [await join(`member${i}`, name), detailsOf(words, reward), leadOf(words)]
     await member("pay_to/update", { change: { was: "", now: words } })
-    lastOpen = [await tip(member, open, leadOf(words), lastOpen)]
-    lastFound = [await tip(member, found, leadOf(words), lastFound)]
+    lastOpen = [await addTip(member, open, { lead, on: lastOpen })]
+    lastFound = [await addTip(member, found, { lead, on: lastFound })]
 
-    const [won, calledOff] = [await post(member, words), await post(member, words)]
-    const [first, winner] = [await tip(ann, won, leadOf("A lead")), await tip(ann, won, leadOf("More"))]
+    const [won, calledOff] = [await post(member, details), await post(member, details)]
+    const first = await addTip(ann, won, { lead: leadOf("A lead") })
+    const winner = await addTip(ann, won, { lead: leadOf("More") })
     for (const [seen, note] of [[first, words], [winner, ""]]) {
       await member("tips/reply", { id: won, seen, change: { was: {}, now: { note } } })
     }
-    await mark(member, won, winner, words)
-    await tip(ann, calledOff, leadOf("A lead"))
+    await mark(member, won, winner, { reward, thanks: words })
+    await addTip(ann, calledOff, { lead: leadOf("A lead") })
     await member("posters/call_off", { id: calledOff })
 
-    const away = await post(member, words, 1)
-    await tip(ann, away, leadOf("A lead"))
-    const was = { title: words, description: words, area: words, reward: 1 }
-    await member("posters/update", { id: away, change: { was, now: { ...was, reward } } })
+    const away = await post(member, detailsOf(words, 1))
+    await addTip(ann, away, { lead: leadOf("A lead"), offered: 1 })
+    await editPoster(member, away, detailsOf(words, 1), { reward })
     board.found.push(won)
     board.away.push(away)
   }
 
-  await mark(ann, found, lastFound[0], "Thanks")
-  board.winner = (await tip(await join("latecomer"), open, leadOf("A fresh lead"))).number
-  board.toTip = await post(await join("seeker"), "Kite")
+  await mark(ann, found, lastFound[0], { reward, thanks: "Thanks" })
+  board.winner = (await addTip(await join("latecomer"), open, { lead: leadOf("A fresh lead") })).number
+  board.toTip = await post(await join("seeker"), detailsOf("Kite", reward))
   for (const [i, { words }] of people.entries()) {
-    await tip(await signIn(`member${i}`), board.toTip, leadOf(words))
+    await addTip(await signIn(`member${i}`), board.toTip, { lead: leadOf(words) })
   }
 
   for (const { id, email } of await ann("people/list")) {
@@ -57,13 +52,6 @@ export async function fillBoard(people, { reward, price }) {
 
   return board
 }
-
-// A press may not count until the page's script has taken over.
-export const pressFor = (button, shown) => eventually(async () => {
-  if (await inPage(it => document.querySelector(it) !== null, shown)) return
-  await press(button)
-  throw new Error(`${button} didn't show ${shown}`)
-})
 
 async function pressKey(key, windowsVirtualKeyCode) {
   for (const type of ["rawKeyDown", "keyUp"]) {
