@@ -4,13 +4,12 @@
 // Tips 1 and 4 are fresh, 2 and 3 build on 1, 5 on 2, 3 and 4, and 6 on 1 and 3. Ann marks 6 and
 // credits 5, which lights every string.
 import assert from "node:assert/strict"
-import { command, inPage, submit, visit, withTab } from "./support/browser.mjs"
+import { inPage, signInTab, withTab } from "./support/browser.mjs"
+import { pixelsIn } from "./support/drawn.mjs"
 import { addTip, mark, post } from "./support/requests.mjs"
-import { eventually, join, password, withServer } from "./support/server.mjs"
+import { eventually, join, withServer } from "./support/server.mjs"
 
-// ## Steps that run in the page
-
-// The corners of a string, as [x, y] in the window.
+// A step for `inPage`. It gives the corners of a string, as [x, y] in the window.
 function corners(ends) {
   const path = document.querySelector(`path[data-tips='${ends}']`)
   const box = path.ownerSVGElement.getBoundingClientRect()
@@ -21,18 +20,10 @@ function corners(ends) {
 }
 
 // Draws the 16 pixels around a point, across and then down, with a # for each that's red.
-async function redAround([x, y], screenshot) {
-  const bytes = Uint8Array.from(atob(screenshot), letter => letter.charCodeAt(0))
-  const screen = await createImageBitmap(new Blob([bytes]))
-  const pen = new OffscreenCanvas(screen.width, screen.height).getContext("2d")
-  pen.drawImage(screen, 0, 0)
-  return [[x - 8, y, 16, 1], [x, y - 8, 1, 16]].map(area => {
-    const greens = pen.getImageData(...area).data.filter((_, i) => i % 4 === 1)
-    return [...greens].map(green => (green < 128 ? "#" : " ")).join("")
-  })
+async function redAround([x, y]) {
+  const strips = await pixelsIn([[x - 8, y, 16, 1], [x, y - 8, 1, 16]])
+  return strips.map(strip => strip.map(([, green]) => (green < 128 ? "#" : " ")).join(""))
 }
-
-// ## The test
 
 await withServer({}, () => withTab(async () => {
   const [ann, bo] = [await join("ann"), await join("bo")]
@@ -43,23 +34,20 @@ await withServer({}, () => withTab(async () => {
   }
   await mark(ann, id, tips[6], { credited: [tips[5]] })
 
-  await visit(`/posters/${id}`)
-  const login = { "[name=email]": "ann@example.com", "[name=password]": password }
-  await eventually(() => inPage(submit, login))
+  await signInTab("ann", `/posters/${id}`)
   await eventually(async () => {
     await inPage(() => document.querySelector(".corkboard").scrollIntoView({ block: "center" }))
-    const { data } = await command("Page.captureScreenshot")
     const [solid, withGaps] = ["################", "##    ####    ##"]
 
     // The string from 2 to 5 goes straight over both of those that lead to 6.
     const [x] = (await inPage(corners, "2-5"))[2]
     for (const ends of ["1-6", "3-6"]) {
       const [, y] = (await inPage(corners, ends)).at(-2)
-      assert.deepEqual(await inPage(redAround, [x, y], data), [withGaps, solid])
+      assert.deepEqual(await redAround([x, y]), [withGaps, solid])
     }
 
     // A fork is a real join, so it has no gap.
     const fork = (await inPage(corners, "0-4"))[1]
-    assert.deepEqual(await inPage(redAround, fork, data), [solid, "      ##########"])
+    assert.deepEqual(await redAround(fork), [solid, "      ##########"])
   })
 }))

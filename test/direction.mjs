@@ -2,31 +2,13 @@
 // Reads what's drawn around names and titles that set the direction of text, in Chromium. It's
 // skipped if there's none. upgrade_names.mjs says what's in the data that this starts with.
 import assert from "node:assert/strict"
-import { inPage, signInTab, visit, withTab } from "./support/browser.mjs"
+import { signInTab, visit, withTab } from "./support/browser.mjs"
+import { fromLeft, linesIn } from "./support/drawn.mjs"
 import { addTip, editPoster, mark, post } from "./support/requests.mjs"
 import { eventually, join, signIn, unpackData, withServer } from "./support/server.mjs"
 
-// A step for `inPage`. It gives each line of each match, with its characters from left to right.
-function fromLeft(selector) {
-  return [...document.querySelectorAll(selector)].flatMap(element => {
-    const [nodes, lines] = [document.createTreeWalker(element, NodeFilter.SHOW_TEXT), []]
-    for (let node; (node = nodes.nextNode()); ) {
-      for (let i = 0; i < node.length; i++) {
-        const range = new Range()
-        range.setStart(node, i)
-        range.setEnd(node, i + 1)
-        const { x, top, bottom, width } = range.getBoundingClientRect()
-        if (width === 0) continue
-        if (!((top + bottom) / 2 < lines.at(-1)?.[0].bottom)) lines.push([])
-        lines.at(-1).push({ x, bottom, letter: node.data[i] })
-      }
-    }
-    return lines.map(line => line.sort((a, b) => a.x - b.x).map(it => it.letter).join(""))
-  })
-}
-
 const expectDrawn = (selector, lines) =>
-  eventually(async () => assert.deepEqual(await inPage(fromLeft, selector), lines), 10_000)
+  eventually(async () => assert.deepEqual((await linesIn(selector)).map(fromLeft), lines), 10_000)
 
 unpackData(new URL("clashing_names_data/", import.meta.url))
 await withServer({}, () => withTab(async () => {

@@ -3,10 +3,9 @@
 // A scene can't do that, since its <img> gets only the site's own files, with no cache or content
 // policy. It's skipped if there's no Chromium.
 import assert from "node:assert/strict"
-import { command, inPage, submit, visit, withTab } from "./support/browser.mjs"
-import { eventually, password, withServer } from "./support/server.mjs"
-
-const email = "admin@example.com"
+import { inPage, press, signInTab, submit, visit, withTab } from "./support/browser.mjs"
+import { pixelsIn } from "./support/drawn.mjs"
+import { annAsAdmin, eventually, withServer } from "./support/server.mjs"
 
 // ## Steps that run in the page
 
@@ -25,32 +24,27 @@ async function choosePhoto(colors) {
   input.dispatchEvent(new Event("change", { bubbles: true }))
 }
 
-// Returns the picture's own size, and what the screenshot has in the middle of each half of it.
-async function inspect(selector, screenshot) {
+// Returns the picture's own size, and the pixel in the middle of each half of it, as an area.
+function measure(selector) {
   const image = document.querySelector(selector)
-  const bytes = Uint8Array.from(atob(screenshot), letter => letter.charCodeAt(0))
-  const screen = await createImageBitmap(new Blob([bytes]))
-  const pen = new OffscreenCanvas(screen.width, screen.height).getContext("2d")
-  pen.drawImage(screen, 0, 0)
   const box = image.getBoundingClientRect()
-  const colors = [0.25, 0.75].map(across => {
-    const pixel = pen.getImageData(box.x + box.width * across, box.y + box.height / 2, 1, 1).data
-    // A JPEG shifts a color slightly, so this keeps one digit of each channel.
-    return "#" + [...pixel.slice(0, 3)].map(level => Math.round(level / 17).toString(16)).join("")
-  })
-  return { size: [image.naturalWidth, image.naturalHeight], colors }
+  const middles = [0.25, 0.75].map(across => [box.x + box.width * across, box.y + box.height / 2, 1, 1])
+  return { size: [image.naturalWidth, image.naturalHeight], middles }
 }
 
 // ## The test
 
+// A JPEG shifts a color slightly, so this keeps one digit of each channel.
+const roughly = pixel => "#" + pixel.map(level => Math.round(level / 17).toString(16)).join("")
+
 const expectPhoto = (selector, colors) => eventually(async () => {
-  const { data } = await command("Page.captureScreenshot")
-  assert.deepEqual(await inPage(inspect, selector, data), { size: [1200, 600], colors })
+  const { size, middles } = await inPage(measure, selector)
+  assert.deepEqual(size, [1200, 600])
+  assert.deepEqual((await pixelsIn(middles)).flat().map(roughly), colors)
 })
 
-await withServer({ ADMIN_EMAIL: email, ADMIN_PASSWORD: password }, () => withTab(async () => {
-  await visit("/new")
-  await eventually(() => inPage(submit, { "[name=email]": email, "[name=password]": password }))
+await withServer(annAsAdmin, () => withTab(async () => {
+  await signInTab("ann", "/new")
   await eventually(() => inPage(submit, { "[aria-label=Reward]": "10", input: "Lamp shade" }))
 
   // The second photo has to replace the first, which the browser may have cached.
@@ -60,7 +54,7 @@ await withServer({ ADMIN_EMAIL: email, ADMIN_PASSWORD: password }, () => withTab
     await expectPhoto(".full-size img.photo", colors)
   }
 
-  await inPage(() => document.querySelector(".enlarge").click())
+  await press(".enlarge")
   await expectPhoto(".photo-dialog img", second)
   await visit("/")
   await expectPhoto(".wall img.photo", second)

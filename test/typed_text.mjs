@@ -2,7 +2,8 @@
 // Members type text that may change the direction of what's around it, in every field. On each
 // screen, the app's own characters must still be drawn in order. It's skipped if there's no Chromium.
 import assert from "node:assert/strict"
-import { inPage, withTab } from "./support/browser.mjs"
+import { withTab } from "./support/browser.mjs"
+import { fromLeft, linesIn } from "./support/drawn.mjs"
 import { annAsAdmin, withServer } from "./support/server.mjs"
 import { fillBoard, tour } from "./support/tour.mjs"
 
@@ -24,29 +25,13 @@ const typed = [
   ...Array.from({ length: 8 }, drawn),
 ]
 
-// A step for `inPage`. It gives each line in which one of the app's characters has something on the
-// wrong side of it.
-function linesOutOfOrder() {
-  const [nodes, lines] = [document.createTreeWalker(document.body, NodeFilter.SHOW_TEXT), []]
-  for (let node; (node = nodes.nextNode()); ) {
-    let block = node.parentElement
-    while (/^(inline|contents)$/.test(getComputedStyle(block).display)) block = block.parentElement
-    for (const { 0: letter, index } of node.data.matchAll(/[\p{L}\p{N}\p{P}\p{S}]/gu)) {
-      const range = new Range()
-      range.setStart(node, index)
-      range.setEnd(node, index + letter.length)
-      const { x, top, bottom, width } = range.getBoundingClientRect()
-      if (width === 0) continue
-      const last = lines.at(-1)?.at(-1)
-      if (last?.block !== block || (top + bottom) / 2 > last.bottom) lines.push([])
-      lines.at(-1).push({ block, x: x + width / 2, bottom, letter })
-    }
-  }
+// Whether this is one of the app's characters, and has something on the wrong side of it.
+const isMisplaced = (it, i, line) => /[!-~·“”—¢…]/.test(it.letter)
+  && line.some((other, j) => (j < i ? other.x > it.x : other.x < it.x))
 
-  const isMisplaced = (it, i, line) => /[!-~·“”—¢…]/.test(it.letter)
-    && line.some((other, j) => (j < i ? other.x > it.x : other.x < it.x))
-  return lines.filter(line => line.some(isMisplaced))
-    .map(line => line.sort((a, b) => a.x - b.x).map(it => it.letter).join(""))
+async function linesOutOfOrder() {
+  const lines = await linesIn("body", /[\p{L}\p{N}\p{P}\p{S}]/u)
+  return lines.filter(line => line.some(isMisplaced)).map(fromLeft)
 }
 
 await withServer(annAsAdmin, () => withTab(async () => {
@@ -58,7 +43,7 @@ await withServer(annAsAdmin, () => withTab(async () => {
 
   const wrong = {}
   await tour(await fillBoard(people, { reward: 10.05, price: 12.5 }), async place => {
-    for (const line of await inPage(linesOutOfOrder)) wrong[place] ??= line
+    for (const line of await linesOutOfOrder()) wrong[place] ??= line
   })
   assert.deepEqual(wrong, {})
 }))

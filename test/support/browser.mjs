@@ -90,11 +90,11 @@ export const pressFor = (button, shown) => eventually(async () => {
   throw new Error(`${button} didn't show ${shown}`)
 })
 
-// Signs the tab in, in place of whoever was, and leaves it at the board.
-export async function signInTab(who) {
+// Signs the tab in, in place of whoever was, and leaves it at `path`.
+export async function signInTab(who, path = "/") {
   await command("Network.clearBrowserCookies")
-  await visit("/")
+  await visit(path)
   const login = { "[name=email]": `${who}@example.com`, "[name=password]": password }
   await eventually(() => inPage(submit, login))
-  await waitFor("#board-tools")
+  await waitFor(".shell > main")
 }
