@@ -75,7 +75,7 @@ Everything else. That includes:
 - That an allowed request succeeds and saves what was asked. src/poster_page.tests compares generated lives of a poster with a plain model of the rules.
 - That no route gives away an email address, payment details, a hidden poster's or tip's words, the words that an edit replaced, how a hidden search ended, or how much news you've read. Each is played twice with a different secret, and what outsiders are sent is compared.
 - People acting at once, with 128 seeds for each race, and lost replies, restarts and disk faults.
-- That earlier releases' data opens. test/upgrade.mjs starts the built server on some that has a shared name, replies, a hidden tip and a disabled seeker, test/upgrade_trails.mjs on some with trails, a find, payments and an edit, test/upgrade_undo.mjs on some with a poster that was edited before there were undos, and test/upgrade_names.mjs on some with names that now clash or would be refused.
+- That earlier releases' data opens. test/upgrade_0002_shared_names.mjs starts the built server on some that has a shared name, replies, a hidden tip and a disabled seeker, test/upgrade_0003_single_trails.mjs on some with trails, a find, payments and an edit, test/upgrade_0004_no_undo.mjs on some with a poster that was edited before there were undos, and test/upgrade_0005_clashing_names.mjs on some with names that now clash or would be refused.
 - That no string on the map runs through another pin, or along an unrelated string. site/src/map_layout.tests checks generated maps.
 - That strings which cross don't look joined, and which pin the map opens at. Crossings are checked on those maps too, and test/crossings.mjs reads their pixels in Chromium.
 - That a long trail stays quick. test/long_trail.mjs opens and marks 200 joined tips in Chromium, and prints how long each step took.

@@ -1,6 +1,6 @@
 #!/usr/bin/env node
 // Reads what's drawn around names and titles that set the direction of text, in Chromium. It's
-// skipped if there's none. upgrade_names.mjs says what's in the data that this starts with.
+// skipped if there's none. upgrade_0005_clashing_names.mjs says what's in its data.
 import assert from "node:assert/strict"
 import { signInTab, visit, withTab } from "./support/browser.mjs"
 import { fromLeft, linesIn } from "./support/drawn.mjs"
@@ -10,7 +10,7 @@ import { eventually, join, signIn, unpackData, withServer } from "./support/serv
 const expectDrawn = (selector, lines) =>
   eventually(async () => assert.deepEqual((await linesIn(selector)).map(fromLeft), lines), 10_000)
 
-unpackData(new URL("clashing_names_data/", import.meta.url))
+unpackData("0005_clashing_names")
 await withServer({}, () => withTab(async () => {
   const [ann, ob, dana] = [await signIn("ann"), await join("ob", "\u202Eob"), await join("dana", "דנה")]
   const [lamp] = (await ann("board/list", { search: { section: "found" } })).cards

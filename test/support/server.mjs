@@ -26,8 +26,11 @@ export async function eventually(step, limit = 20_000) {
   }
 }
 
-// Gives the server the data in `folder`, whose files are compressed.
-export function unpackData(folder) {
+// Gives the server the data that an earlier release saved. Each folder in earlier_releases/ is
+// numbered for that release's last file in saved/, and its files are compressed. The upgrade script
+// of the same name says what's in it.
+export function unpackData(release) {
+  const folder = new URL(`../earlier_releases/${release}/`, import.meta.url)
   mkdirSync("data", { mode: 0o700 })
   for (const name of readdirSync(folder)) {
     const contents = gunzipSync(readFileSync(new URL(name, folder)))

@@ -1,6 +1,6 @@
 #!/usr/bin/env node
-// Starts the built server on earlier_data/, which was saved by the release whose types end at
-// saved/0002. In it, Ann's "Lamp shade" has these tips:
+// Starts the built server on data from when two accounts could have the same name. In it, Ann's
+// "Lamp shade" has these tips:
 //
 //     1  by bo@, who is named "bo". Ann replied.
 //     2  by bo2@, who is also named "bo". It builds on 1, and he edited it before Ann replied.
@@ -11,7 +11,7 @@ import assert from "node:assert/strict"
 import { addTip } from "./support/requests.mjs"
 import { signIn, unpackData, withServer } from "./support/server.mjs"
 
-unpackData(new URL("earlier_data/", import.meta.url))
+unpackData("0002_shared_names")
 await withServer({}, async () => {
   for (const who of ["bo", "bo2"]) {
     const member = await signIn(who)

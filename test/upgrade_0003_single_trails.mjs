@@ -1,6 +1,6 @@
 #!/usr/bin/env node
-// Starts the built server on single_trail_data/, which was saved by the release whose types end at
-// saved/0003, when a tip could only build on one other. In it, Ann has these posters:
+// Starts the built server on data from when a tip could only build on one other. In it, Ann has
+// these posters:
 //
 //     Kite, $20        Bo's 1, Cy's 2 on 1, Ed's 3 on 1, and Di's 4 on 2, which worked.
 //                      Bo's share has been received, and Cy's sent.
@@ -12,7 +12,7 @@ import { signIn, unpackData, withServer } from "./support/server.mjs"
 
 const revision = ({ number, lead, edited_at }) => ({ number, lead, edited_at })
 
-unpackData(new URL("single_trail_data/", import.meta.url))
+unpackData("0003_single_trails")
 await withServer({}, async () => {
   const [ann, bo, ed] = [await signIn("ann"), await signIn("bo"), await signIn("ed")]
   const { cards } = await ann("board/list", { search: { section: "mine" } })

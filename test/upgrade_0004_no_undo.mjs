@@ -1,7 +1,6 @@
 #!/usr/bin/env node
-// Starts the built server on before_undo_data/, which was saved by the release whose types end at
-// saved/0004, when an edit couldn't be undone. In it, Ann has changed her poster's title from "Lamp"
-// to "Lamp shade", and Bo has added a tip.
+// Starts the built server on data from when an edit couldn't be undone. In it, Ann has changed her
+// poster's title from "Lamp" to "Lamp shade", and Bo has added a tip.
 import assert from "node:assert/strict"
 import { editPoster } from "./support/requests.mjs"
 import { signIn, unpackData, withServer } from "./support/server.mjs"
@@ -9,7 +8,7 @@ import { signIn, unpackData, withServer } from "./support/server.mjs"
 const saved =
   { title: "Lamp shade", description: "Green glass", category: "home", area: "Leeds", reward: 10 }
 
-unpackData(new URL("before_undo_data/", import.meta.url))
+unpackData("0004_no_undo")
 await withServer({}, async () => {
   const ann = await signIn("ann")
   const [{ id }] = (await ann("board/list")).cards

@@ -1,7 +1,6 @@
 #!/usr/bin/env node
-// Starts the built server on clashing_names_data/, which was saved by the release whose types end at
-// saved/0005, when punctuation and some invisible characters told names apart. In it, these four
-// share the $10.03 for Ann's "Lamp shade":
+// Starts the built server on data from when punctuation and some invisible characters told names
+// apart. In it, these four share the $10.03 for Ann's "Lamp shade":
 //
 //     bo@   "bo"                  cy@   U+00AD alone
 //     bo2@  "bo" and U+FFFC       di@   U+202E and "nimdA"
@@ -14,7 +13,7 @@ import { join, signIn, unpackData, withServer } from "./support/server.mjs"
 // As they're shown, which is without what sets the direction.
 const names = { bo: "bo", bo2: "bo\uFFFC", cy: "\u00AD", di: "nimdA" }
 
-unpackData(new URL("clashing_names_data/", import.meta.url))
+unpackData("0005_clashing_names")
 await withServer({}, async () => {
   const ann = await signIn("ann")
   const [lamp] = (await ann("board/list", { search: { section: "found" } })).cards
