@@ -8,9 +8,10 @@ import server/store
 import ../share/details { Details }
 import ../share/lead { Lead }
 import ./account { joined, name_as_earlier_release, signed_in }
+import ./hunts { Hunt, hunt_with_hidden_start, hunt_with_loose_leads, joined_hunt, lamp_hunt }
 import ./ledger { debt_to, say }
 import ./main { play, race }
-import ./moderation
+import ./moderation { hide_tip }
 import ./news { headlines }
 import ./people { invited }
 import ./posters { page_of, posted, set_reward }
@@ -18,52 +19,6 @@ import ./records
 import ./state { Tip }
 import ./tips {
   add_tip, choose_tip, edit_tip, offered_tips, quote, retract_tip, revisions, shown_shares,
-}
-
-pub data Hunt {
-  id: Text,
-  ann: TestClient,
-  bo: TestClient,
-  cy: TestClient,
-  di: TestClient,
-  ed: TestClient,
-}
-
-// Ann offers $20, and gets these tips. Tip 6 is the one that works in most tests, and it pays Bo
-// $6.68, and Cy and Di $6.66 each.
-//
-//     1 Cy ─┬─ 2 Bo ─── 5 Di ─── 6 Bo ─── 7 Ed
-//           └─ 3 Ed
-//     4 Ed
-pub fn lamp_hunt() -> Hunt {
-  ann = joined("ann")
-  (id, bo, cy, di, ed) =
-    (posted(ann, reward: 20.00), joined("bo"), joined("cy"), joined("di"), joined("ed"))
-  add_tip(cy, id, "Try the market")
-  add_tip(bo, id, "On Sundays", on: [1])
-  add_tip(ed, id, "Or the other market", on: [1])
-  add_tip(ed, id, "Ask a glazier")
-  add_tip(di, id, "Near the gate", on: [2])
-  add_tip(bo, id, "It's stall 4", on: [5])
-  add_tip(ed, id, "Me too", on: [6])
-  Hunt { id, ann, bo, cy, di, ed }
-}
-
-// Ann offers $10.03, and gets these tips.
-//
-//     1 Bo, fresh    3 Di, on 1     5 Ed, on 2, 3 and 4
-//     2 Cy, on 1     4 Cy, fresh    6 Flo, on 1 and 3
-pub fn joined_hunt() -> Hunt {
-  ann = joined("ann")
-  (id, bo, cy, di, ed) =
-    (posted(ann, reward: 10.03), joined("bo"), joined("cy"), joined("di"), joined("ed"))
-  add_tip(bo, id, "It's a Luxo")
-  add_tip(cy, id, "The L-1", on: [1])
-  add_tip(di, id, "From 1962", on: [1])
-  add_tip(cy, id, "Try Harlow's")
-  add_tip(ed, id, "Harlow's has one", on: [2, 3, 4])
-  add_tip(joined("flo"), id, "Or 1963", on: [1, 3])
-  Hunt { id, ann, bo, cy, di, ed }
 }
 
 pub fn marking(
@@ -180,31 +135,6 @@ test "a find is saved whole, even if the server crashes or its disk fails" with 
 
 // ## Credits
 
-// Ann offers $20. Bo adds 1, which staff hide, and Cy 2 on 1. Di adds 3, and Ed 4 on 3. Flo adds 5.
-fn hunt_with_hidden_start() -> Hunt {
-  ann = joined("ann")
-  (id, bo, cy, di, ed) =
-    (posted(ann, reward: 20.00), joined("bo"), joined("cy"), joined("di"), joined("ed"))
-  add_tip(bo, id, "Spam and a hunch")
-  add_tip(cy, id, "It's a Luxo", on: [1])
-  add_tip(di, id, "Try Harlow's")
-  add_tip(ed, id, "Harlow's has one", on: [3])
-  add_tip(joined("flo"), id, "Me too")
-  signed_in("admin").send(Server.moderation.set_tip_hidden(id, 1, true))
-  Hunt { id, ann, bo, cy, di, ed }
-}
-
-// Ann offers $10. Bo adds 1, and Cy 2 on 1. Di adds 3, and Ed 4 and 5, all fresh.
-fn hunt_with_loose_leads() -> Hunt {
-  ann = joined("ann")
-  (id, bo, cy, di, ed) =
-    (posted(ann, reward: 10.00), joined("bo"), joined("cy"), joined("di"), joined("ed"))
-  add_tip(bo, id)
-  add_tip(cy, id, on: [1])
-  for member in [copy di, copy ed, copy ed] { add_tip(member, id) }
-  Hunt { id, ann, bo, cy, di, ed }
-}
-
 test "a credit is refused if it's hidden, on the trail, too late or not there" with scenarios {
   play(() => {
     Hunt { id, ann, .. } = hunt_with_hidden_start()
@@ -247,7 +177,7 @@ test "a mark settles nothing if a credited tip has changed since it was picked" 
       :edited => edit_tip(di, id, 3)
       :edited_back => for text in ["Crook's", "A lead"] { edit_tip(di, id, 3, text) }
       :retracted => retract_tip(di, id, 3)
-      :hidden => signed_in("admin").send(Server.moderation.set_tip_hidden(id, 3, true))
+      :hidden => hide_tip(signed_in("admin"), id, 3)
     }
 
     expect ann.send(late) fails e and e.message.lower_ascii().contains("tip 3")

@@ -1,7 +1,8 @@
 import test_tabs { BrowserTab, css }
 import server/scenarios { TestClient, becomes_true, kill, start, wait }
 import ./account { joined, signed_in }
-import ./finds { Hunt, lamp_hunt, mark_tip }
+import ./finds { mark_tip }
+import ./hunts { Hunt, lamp_hunt }
 import ./main { play }
 import ./posters { posted }
 import ./tips { add_tip }

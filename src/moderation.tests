@@ -8,7 +8,8 @@ import ../share/lead { Lead, Reply, TipText }
 import ./access { use_the_board }
 import ./account { joined, signed_in }
 import ./board { Search, Section }
-import ./finds { Choice, Hunt, lamp_hunt, mark_tip }
+import ./finds { Choice, mark_tip }
+import ./hunts { Hunt, lamp_hunt }
 import ./ledger { Debt, debt_to, say }
 import ./main { play, race }
 import ./news
@@ -18,6 +19,22 @@ import ./photos { set_photo }
 import ./posters { page_of, posted }
 import ./seen_tips { Quote, Revision }
 import ./tips { add_tip, edit_tip, quote, reply_to_tip, retract_tip }
+
+pub fn hide_tip(staff: TestClient, id: Str, number: Int) {
+  staff.send(Server.moderation.set_tip_hidden(id, number, true))
+}
+
+pub fn show_tip(staff: TestClient, id: Str, number: Int) {
+  staff.send(Server.moderation.set_tip_hidden(id, number, false))
+}
+
+pub fn hide_poster(staff: TestClient, id: Str) {
+  staff.send(Server.moderation.set_poster_hidden(id, true))
+}
+
+pub fn show_poster(staff: TestClient, id: Str) {
+  staff.send(Server.moderation.set_poster_hidden(id, false))
+}
 
 test "a hidden tip isn't sent to members, but keeps its place and its share"
     with scenarios, test_tabs {
@@ -44,11 +61,7 @@ test "a reply goes when its tip is hidden or retracted, since it may quote it" w
   play(() => {
     Hunt { id, ann, bo, ed, .. } = lamp_hunt()
     reply_to_tip(ann, id, 4, Reply { note: "Which glazier?" })
-    if each(true, false) {
-      signed_in("admin").send(Server.moderation.set_tip_hidden(id, 4, true))
-    } else {
-      retract_tip(ed, id, 4)
-    }
+    if each(true, false) { hide_tip(signed_in("admin"), id, 4) } else { retract_tip(ed, id, 4) }
 
     expect page_of(bo, id).tips[3].reply is none
   })
@@ -85,7 +98,7 @@ test "a hidden poster takes no tips or edits" with scenarios {
     Hunt { id, ann, .. } = lamp_hunt()
     admin = signed_in("admin")
     add_tip(admin, id)
-    admin.send(Server.moderation.set_poster_hidden(id, true))
+    hide_poster(admin, id)
     expect add_tip(admin, id) fails e and e.message == "Staff have hidden this poster."
     expect edit_tip(admin, id, 8) fails e and e.message == "Staff have hidden this poster."
     expect mark_tip(ann, id, 6) fails e and e.message == "Staff have hidden this poster."
@@ -99,11 +112,9 @@ test "members can't moderate, and staff can't moderate themselves" with scenario
     add_tip(ann, admins)
     add_tip(admin, anns)
     for member in [ann, admin] {
-      expect member.send(Server.moderation.set_poster_hidden(admins, true)) fails e
-        and e.kind is :forbidden
+      expect hide_poster(member, admins) fails e and e.kind is :forbidden
       for id in [copy anns, copy admins] {
-        expect member.send(Server.moderation.set_tip_hidden(id, 1, true)) fails e
-          and e.kind is :forbidden
+        expect hide_tip(member, id, 1) fails e and e.kind is :forbidden
       }
     }
   })
@@ -113,14 +124,6 @@ test "members can't moderate, and staff can't moderate themselves" with scenario
 
 const has_tip = "You have a tip on this poster, so its tips are for other staff to hide or show."
 const has_hidden = "You've hidden a tip on this poster, so you can't add one."
-
-fn hide_tip(staff: TestClient, id: Str, number: Int) {
-  staff.send(Server.moderation.set_tip_hidden(id, number, true))
-}
-
-fn show_tip(staff: TestClient, id: Str, number: Int) {
-  staff.send(Server.moderation.set_tip_hidden(id, number, false))
-}
 
 test "staff who have a tip on a poster can't hide or show its tips, but can hide all of it"
     with scenarios {
@@ -133,7 +136,7 @@ test "staff who have a tip on a poster can't hide or show its tips, but can hide
     expect hide_tip(sam, id, 1) fails e and e.message == has_tip
     hide_tip(admin, id, 1)
     expect show_tip(sam, id, 1) fails e and e.message == has_tip
-    sam.send(Server.moderation.set_poster_hidden(id, true))
+    hide_poster(sam, id)
     expect page_of(sam, id).stage is :hidden
   })
 }
@@ -162,7 +165,8 @@ test "showing a tip, or hiding a whole poster, bars nobody" with scenarios {
     add_tip(joined("bo"), id)
     hide_tip(signed_in("admin"), id, 1)
     show_tip(sam, id, 1)
-    for is_hidden in [true, false] { sam.send(Server.moderation.set_poster_hidden(id, is_hidden)) }
+    hide_poster(sam, id)
+    show_poster(sam, id)
     add_tip(sam, id)
     expect page_of(sam, id).tips.size == 2
   })
@@ -219,7 +223,7 @@ test "a member can't tell what a hidden tip says, even by searching or guessing"
       () => tip_on_both(cy, (bos, dis), "market"),
       () => tip_on_both(cy, (bos, dis), "glazier"),
     )
-    for id in [copy bos, copy dis] { admin.send(Server.moderation.set_tip_hidden(id, 1, true)) }
+    for id in [copy bos, copy dis] { hide_tip(admin, id, 1) }
 
     use_the_board(bo, cy)
     use_the_board(cy, bo)
@@ -256,7 +260,7 @@ test "a member can't tell what a hidden poster says, even if it owes them" with 
     _ = bo.send(Server.tips.add(id, 10.00, [], Lead { text: "A lead" }))
     set_photo(ann, id)
     mark_tip(ann, id, 1)
-    admin.send(Server.moderation.set_poster_hidden(id, true))
+    hide_poster(admin, id)
 
     use_the_board(bo, ann)
     use_the_board(ann, bo)
@@ -281,7 +285,7 @@ test "a member can't tell how a hidden search ended, or whom it paid" with scena
       () => ann.post_call(Server.finds.mark(id, Seen.of(choice), [], "")),
       () => ann.post_call(Server.posters.call_off(id)),
     )
-    admin.send(Server.moderation.set_poster_hidden(id, true))
+    hide_poster(admin, id)
 
     use_the_board(bo, ann)
     use_the_board(ann, bo)

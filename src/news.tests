@@ -6,10 +6,11 @@ import server/two_worlds
 import ../share/lead { Reply }
 import ./access { use_the_board }
 import ./account { joined, signed_in }
-import ./finds { Hunt, lamp_hunt, mark_tip }
+import ./finds { mark_tip }
+import ./hunts { Hunt, lamp_hunt }
 import ./ledger { debt_to, say }
 import ./main { play }
-import ./moderation
+import ./moderation { hide_poster, show_poster }
 import ./pay_to
 import ./people { invited }
 import ./posters { page_of, posted, set_reward }
@@ -180,8 +181,8 @@ fn saves_by_itself(screens: [Screen], deeds: [Deed]) -> Bool {
       :mark => mark_tip(mal, his, 1)
       :send_share => say(mal, debt_to(ann), :sent)
       :receive_share => say(mal, debt_to(mal), :received)
-      :hide_poster => admin.send(Server.moderation.set_poster_hidden(hers, true))
-      :show_poster => admin.send(Server.moderation.set_poster_hidden(hers, false))
+      :hide_poster => hide_poster(admin, hers)
+      :show_poster => show_poster(admin, hers)
     } catch calls.CallError(refusal) {
       expect refusal.kind is :forbidden  // An earlier deed may have ruled this one out.
     }

@@ -4,7 +4,8 @@ import server/two_worlds
 import ./access { use_the_board }
 import ./account { signed_in }
 import ./board
-import ./finds { Hunt, lamp_hunt, mark_tip }
+import ./finds { mark_tip }
+import ./hunts { Hunt, lamp_hunt }
 import ./ledger { debt_to, say }
 import ./main { play }
 import ./people { invited }

@@ -4,7 +4,7 @@ import server/scenarios { TestClient, anonymous, becomes_true }
 import ./account { joined, signed_in }
 import ./jpeg_size { sample_jpeg }
 import ./main { play }
-import ./moderation
+import ./moderation { hide_poster }
 import ./posters { posted }
 
 const green_dot =
@@ -43,7 +43,7 @@ test "a photo is sent only to those who may read its poster" with scenarios {
     set_photo(ann, id)
     expect bo.get("/photos/{id}").status() == 200
       and anonymous().get("/photos/{id}").status() == 401
-    signed_in("admin").send(Server.moderation.set_poster_hidden(id, true))
+    hide_poster(signed_in("admin"), id)
     expect bo.get("/photos/{id}").status() == 403
   })
 }

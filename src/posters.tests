@@ -9,7 +9,7 @@ import ./access { use_the_board }
 import ./account { joined, signed_in }
 import ./board { Search }
 import ./main { play, race }
-import ./moderation
+import ./moderation { hide_poster, show_poster }
 import ./news { headlines }
 import ./pay_to
 import ./people { invited }
@@ -408,10 +408,10 @@ test "an undo waits while the poster is called off or hidden" with scenarios, te
     expect ann.send(undo) fails e and e.message == "This search has been called off."
     ann.send(Server.posters.reopen(id))
 
-    admin.send(Server.moderation.set_poster_hidden(id, true))
+    hide_poster(admin, id)
     expect becomes_true(3s, () => tab.is_visible("Hidden")) and not tab.is_visible(undo_button)
     expect ann.send(undo) fails e and e.message == "Staff have hidden this poster."
-    admin.send(Server.moderation.set_poster_hidden(id, false))
+    show_poster(admin, id)
 
     expect becomes_true(3s, () => tab.is_visible(undo_button))
     tab.click(undo_button)

@@ -2,10 +2,11 @@ import test_tabs { css }
 import server/scenarios { TestClient }
 import ../share/money { Reward }
 import ./account { joined, signed_in }
-import ./finds { Hunt, lamp_hunt, mark_tip }
+import ./finds { mark_tip }
+import ./hunts { Hunt, lamp_hunt }
 import ./ledger { debt_to, say }
 import ./main { play }
-import ./moderation
+import ./moderation { hide_poster, show_poster }
 import ./posters { posted }
 import ./tips { add_tip }
 
@@ -78,11 +79,11 @@ test "a poster doesn't count in anyone's record while it's hidden" with scenario
     ann.send(Server.posters.call_off(given_up))
 
     cy = joined("cy")
-    for id in [copy sham, given_up] { admin.send(Server.moderation.set_poster_hidden(id, true)) }
+    for id in [copy sham, given_up] { hide_poster(admin, id) }
     expect cy.open_tab("/finders").texts(css("td strong")).is_empty()
     expect cy.open_tab("/posters/{posted(ann)}").texts(css(".record")).is_empty()
 
-    admin.send(Server.moderation.set_poster_hidden(sham, false))
+    show_poster(admin, sham)
     expect cy.open_tab("/finders").texts(css("td + td")) == ["1", "$500.00"]
     expect cy.open_tab("/posters/{posted(ann)}").texts(css(".record"))
       == ["ann has found 1 thing, and paid 1 of 1 share."]

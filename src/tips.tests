@@ -4,9 +4,10 @@ import server/scenarios { TestClient, becomes_true, wait }
 import ../share/details { Details }
 import ../share/lead { TipText }
 import ./account { joined, signed_in }
-import ./finds { Hunt, joined_hunt, mark_tip, shares_of }
+import ./finds { mark_tip, shares_of }
+import ./hunts { Hunt, joined_hunt }
 import ./main { play, race }
-import ./moderation
+import ./moderation { hide_tip }
 import ./news { headlines }
 import ./posters { page_of, posted, set_reward }
 
@@ -172,7 +173,7 @@ fn six_fresh_tips() -> (Text, TestClient) {
   (id, bo) = (posted(joined("ann")), joined("bo"))
   for number in 1..=6 { add_tip(bo, id, "Lead {number}") }
   retract_tip(bo, id, 5)
-  signed_in("admin").send(Server.moderation.set_tip_hidden(id, 6, true))
+  hide_tip(signed_in("admin"), id, 6)
   (id, bo)
 }
 
