@@ -11,7 +11,8 @@ import ./pay_to
 import ./people { invited }
 import ./photos { set_photo }
 import ./posters { posted, retitle, undo_last }
-import ./tips { add_tip, edit_tip, reply_to_tip, retract_tip }
+import ./replies { reply_to_tip }
+import ./tips { add_tip, edit_tip, retract_tip }
 
 // This fails if a user can see or change what's another's, or use what's only for staff. It finds
 // each export by itself, so keep it when you replace the example. If the app is meant to share

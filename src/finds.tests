@@ -17,9 +17,8 @@ import ./people { invited }
 import ./posters { page_of, posted, set_reward }
 import ./records
 import ./state { Tip }
-import ./tips {
-  add_tip, choose_tip, edit_tip, offered_tips, quote, retract_tip, revisions, shown_shares,
-}
+import ./tip_picker { choose_tip, offered_tips }
+import ./tips { add_tip, edit_tip, quote, retract_tip, revisions, shown_shares }
 
 pub fn marking(
   member: TestClient,

@@ -4,7 +4,7 @@ import ../share/money { Reward }
 import ./account { joined, signed_in }
 import ./moderation { hide_tip }
 import ./posters { posted }
-import ./tips { add_tip }
+import ./tips { add_tip, retract_tip }
 
 pub data Hunt {
   id: Text,
@@ -78,4 +78,13 @@ pub fn hunt_with_loose_leads() -> Hunt {
   add_tip(cy, id, on: [1])
   for member in [copy di, copy ed, copy ed] { add_tip(member, id) }
   hunt
+}
+
+// Bo has six fresh tips, of which 5 is retracted and 6 is hidden. Returns the poster's id, and Bo.
+pub fn six_fresh_tips() -> (Text, TestClient) {
+  (id, bo) = (posted(joined("ann")), joined("bo"))
+  for number in 1..=6 { add_tip(bo, id, "Lead {number}") }
+  retract_tip(bo, id, 5)
+  hide_tip(signed_in("admin"), id, 6)
+  (id, bo)
 }

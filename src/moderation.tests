@@ -17,8 +17,9 @@ import ./pay_to
 import ./people { invited }
 import ./photos { set_photo }
 import ./posters { page_of, posted }
+import ./replies { reply_to_tip }
 import ./seen_tips { Quote, Revision }
-import ./tips { add_tip, edit_tip, quote, reply_to_tip, retract_tip }
+import ./tips { add_tip, edit_tip, quote, retract_tip }
 
 pub fn hide_tip(staff: TestClient, id: Str, number: Int) {
   staff.send(Server.moderation.set_tip_hidden(id, number, true))

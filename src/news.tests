@@ -14,7 +14,8 @@ import ./moderation { hide_poster, show_poster }
 import ./pay_to
 import ./people { invited }
 import ./posters { page_of, posted, set_reward }
-import ./tips { add_tip, edit_tip, reply_to_tip }
+import ./replies { reply_to_tip }
+import ./tips { add_tip, edit_tip }
 
 pub fn headlines(member: TestClient) -> List<Text> {
   member.open_tab("/news").texts(css(".news a"))

@@ -11,8 +11,9 @@ import ./main { play }
 import ./moderation
 import ./people { id_of, invited }
 import ./posters { page_of, posted }
+import ./replies { replying }
 import ./seen_tips { Quote }
-import ./tips { replying, revisions }
+import ./tips { revisions }
 
 // Ann is the seeker.
 type Person = ann | bo | cy | staff | admin

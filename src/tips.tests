@@ -1,13 +1,12 @@
+// Scenes of adding, editing and retracting tips. See also tip_picker.tests and replies.tests.
 import sim
 import test_tabs { BrowserTab, css }
 import server/scenarios { TestClient, becomes_true, wait }
 import ../share/details { Details }
 import ../share/lead { TipText }
-import ./account { joined, signed_in }
-import ./finds { mark_tip, shares_of }
-import ./hunts { Hunt, joined_hunt }
+import ./account { joined }
+import ./hunts { Hunt, joined_hunt, six_fresh_tips }
 import ./main { play, race }
-import ./moderation { hide_tip }
 import ./news { headlines }
 import ./posters { page_of, posted, set_reward }
 
@@ -42,20 +41,11 @@ pub fn retract_tip(member: TestClient, id: Str, number: Int) {
   member.send(Server.tips.retract(id, Seen.of(quote(member, id, number))))
 }
 
-pub fn replying(
-  member: TestClient,
-  id: Str,
-  number: Int,
-  answer: Reply = Reply {},
-) -> calls.ExportCall<Reply> {
-  shown = page_of(member, id).tips[number - 1]
-  seen = Revision { number, lead: shown.lead, edited_at: shown.edited_at }
-  Server.tips.reply(id, seen, Edit.of(shown.reply else Reply {}, answer))
+pub fn shown_shares(tab: BrowserTab, inside: Str) -> List<Text> {
+  tab.texts(css("{inside} .shares :is(.name, strong)"))
 }
 
-pub fn reply_to_tip(member: TestClient, id: Str, number: Int, answer: Reply = Reply {}) {
-  _ = member.send(replying(member, id, number, answer))
-}
+pub const locked = "Someone has built on this tip, so it can't be changed."
 
 test "a tip can be edited until someone builds on it, even its own author" with scenarios {
   play(() => {
@@ -64,9 +54,8 @@ test "a tip can be edited until someone builds on it, even its own author" with 
     edit_tip(bo, id, 1, "Try the market")
     add_tip(if each(true, false) { bo } else { cy }, id, on: [1])
 
-    refusal = "Someone has built on this tip, so it can't be changed."
-    expect edit_tip(bo, id, 1) fails e and e.message == refusal
-    expect retract_tip(bo, id, 1) fails e and e.message == refusal
+    expect edit_tip(bo, id, 1) fails e and e.message == locked
+    expect retract_tip(bo, id, 1) fails e and e.message == locked
     expect quote(cy, id, 1).lead?.text == "Try the market"
   })
 }
@@ -144,8 +133,6 @@ test "one member can't flood a poster, or use up anyone else's room" with scenar
 
 // ## Building on several tips
 
-const locked = "Someone has built on this tip, so it can't be changed."
-
 test "a tip that joins trails locks each tip, and tells each author once"
     with scenarios, test_tabs {
   play(() => {
@@ -166,15 +153,6 @@ test "a tip that joins trails locks each tip, and tells each author once"
     expect headlines(ed).is_empty()
     expect edit_tip(ed, id, 5) fails e and e.message == locked
   })
-}
-
-// Bo has six fresh tips, of which 5 is retracted and 6 is hidden.
-fn six_fresh_tips() -> (Text, TestClient) {
-  (id, bo) = (posted(joined("ann")), joined("bo"))
-  for number in 1..=6 { add_tip(bo, id, "Lead {number}") }
-  retract_tip(bo, id, 5)
-  hide_tip(signed_in("admin"), id, 6)
-  (id, bo)
 }
 
 test "a tip that's refused for one of its choices locks nothing and tells nobody"
@@ -302,138 +280,6 @@ test "a vague lead grows into a shop and a price" with scenarios, test_tabs {
   })
 }
 
-// Picks a tip by keyboard alone.
-pub fn choose_tip(tab: BrowserTab, picker: Str, number: Int) {
-  tab.type(picker, "{number}")
-  tab.press("enter")
-}
-
-pub fn offered_tips(tab: BrowserTab, picker: Str) -> List<Text> {
-  tab.press_in(picker, "down")
-  offered = tab.texts(css("[role=option] strong"))
-  tab.press("tab")
-  offered
-}
-
-pub fn shown_shares(tab: BrowserTab, inside: Str) -> List<Text> {
-  tab.texts(css("{inside} .shares :is(.name, strong)"))
-}
-
-test "a tipster joins two leads, and sees who would get what" with scenarios, test_tabs {
-  play(() => {
-    (ann, bo, cy) = (joined("ann"), joined("bo"), joined("cy"))
-    id = posted(ann, reward: 10.00)
-    add_tip(bo, id, "It's a Luxo 2")
-    add_tip(cy, id, "Try Harlow's")
-    tab = joined("di").open_tab("/posters/{id}")
-    if each(true, false) {
-      tab.click("Build on tip 1")
-      expect tab.is_focused("What do you know?")
-    } else {
-      tab.click("Add a fresh tip")
-      expect shown_shares(tab, "form") == ["di", "$10.00"]
-      choose_tip(tab, "Builds on", 1)
-    }
-
-    expect shown_shares(tab, "form") == ["bo", "$5.00", "di", "$5.00"]
-    tab.type("What do you know?", "Harlow's has a Luxo")
-    choose_tip(tab, "Builds on", 9)  // There's no such tip, and Enter doesn't send this one.
-    choose_tip(tab, "Builds on", 2)
-    expect shown_shares(tab, "form") == ["bo", "$3.33", "cy", "$3.33", "di", "$3.34"]
-    tab.click("Send tip")
-
-    expect tab.texts(css(".tip header .pin")) == ["1", "2", "3"]
-    expect tab.has_text(css("#tip-3"), "builds on tips 1 and 2")
-    for (author, number) in [(copy bo, 1), (copy cy, 2)] {
-      expect edit_tip(author, id, number) fails e and e.message == locked
-      expect retract_tip(author, id, number) fails e and e.message == locked
-    }
-
-    mark_tip(ann, id, 3)
-    expect shares_of(ann, id) == ["bo 3.33", "cy 3.33", "di 3.34"]
-  })
-}
-
-test "a tip's form offers only tips that it can build on, up to three" with scenarios, test_tabs {
-  play(() => {
-    (id, _) = six_fresh_tips()
-    tab = joined("cy").open_tab("/posters/{id}")
-    tab.click("Build on tip 2")
-    expect offered_tips(tab, "Builds on") == ["Tip 1, by bo", "Tip 3, by bo", "Tip 4, by bo"]
-    for number in [4, 1] { choose_tip(tab, "Builds on", number) }
-    expect offered_tips(tab, "Builds on").is_empty()
-    tab.press_in("Builds on", "backspace")
-    expect offered_tips(tab, "Builds on") == ["Tip 1, by bo", "Tip 3, by bo"]
-  })
-}
-
-test "the picker finds a tip by its number, author or a phrase, with that number first"
-    with scenarios, test_tabs {
-  play(() => {
-    (id, bo) = (posted(joined("ann")), joined("bo"))
-    add_tip(bo, id, "Stall 3")
-    add_tip(joined("cy"), id, "Try the Café Royal")
-    add_tip(bo, id, "Ask a glazier")
-    tab = joined("di").open_tab("/posters/{id}")
-    tab.click("Add a fresh tip")
-    expect offered_for(tab, "3") == ["Tip 3, by bo", "Tip 1, by bo"]
-    expect offered_for(tab, "cafe royal") == ["Tip 2, by cy"]
-    expect offered_for(tab, "by bo") == ["Tip 1, by bo", "Tip 3, by bo"]
-    expect offered_for(tab, "royal cafe").is_empty() and tab.is_visible("No other tip fits.")
-  })
-}
-
-fn offered_for(tab: BrowserTab, typed: Str) -> List<Text> {
-  tab.type("Builds on", typed)
-  tab.texts(css("[role=option] strong"))
-}
-
-test "a tip is refused once if a chosen tip is edited, and keeps its words and choices"
-    with scenarios, test_tabs {
-  play(() => {
-    ((id, bo), cy) = (six_fresh_tips(), joined("cy"))
-    tab = cy.open_tab("/posters/{id}")
-    tab.click("Build on tip 1")
-    choose_tip(tab, "Builds on", 2)
-    tab.type("What do you know?", "Stall 4")
-    edit_tip(bo, id, 2, "New words")
-    wait(each(0s, 3s))  // The page may or may not have heard of the edit.
-
-    // Changing another choice doesn't count as having read the edit.
-    choose_tip(tab, "Builds on", 3)
-    tab.press_in("Builds on", "backspace")
-    tab.click("Send tip")
-    expect tab.is_visible("The tip 2 that you chose has just been edited. Read it again first.")
-    expect tab.texts(css(".chosen-tip .typed")) == ["New words"]
-    expect tab.value("What do you know?") == "Stall 4"
-    expect headlines(bo).is_empty() and page_of(bo, id).tips[0].standing is :loose_end
-
-    tab.click("Send tip")
-    expect page_of(cy, id).tips[6].parents == [1, 2] and headlines(bo) == ["cy built on your tip"]
-    retract_tip(cy, id, 7)
-    for number in [1, 2] {
-      expect edit_tip(bo, id, number) fails e and e.message == locked
-    }
-  })
-}
-
-test "a chosen tip that's retracted isn't dropped without its chooser" with scenarios, test_tabs {
-  play(() => {
-    (id, bo) = six_fresh_tips()
-    tab = joined("cy").open_tab("/posters/{id}")
-    tab.click("Build on tip 1")
-    choose_tip(tab, "Builds on", 2)
-    tab.type("What do you know?", "Stall 4")
-    retract_tip(bo, id, 2)
-    wait(3s)
-    tab.click("Send tip")
-    expect tab.is_visible("Tip 2 can't be chosen. That tip has been retracted.")
-    tab.click("Remove: Tip 2, by bo")
-    tab.click("Send tip")
-    expect page_of(bo, id).tips[6].parents == [1]
-  })
-}
-
 test "a tipster edits a tip, and then retracts it" with scenarios, test_tabs {
   play(() => {
     (id, bo) = (posted(joined("ann")), joined("bo"))
@@ -460,7 +306,7 @@ test "an editor that was open when someone built on its tip says why it can't sa
     add_tip(joined("cy"), id, on: [1])
     wait(2s)
     tab.click("Save")
-    expect tab.is_visible("Someone has built on this tip, so it can't be changed.")
+    expect tab.is_visible(locked)
     expect tab.value("What do you know?") == "Too late"
   })
 }
@@ -475,27 +321,6 @@ test "a tip is added once, whatever the network does" with scenarios, test_tabs 
     tab.click("Send tip")
     wait(45s)
     expect page_of(bo, id).tips.size == 1 and tab.is_visible("1 tip")
-  })
-}
-
-test "a seeker's reply is shown to everyone, and doesn't lock the tip" with scenarios, test_tabs {
-  play(() => {
-    (ann, bo) = (joined("ann"), joined("bo"))
-    id = posted(ann)
-    add_tip(bo, id)
-    tab = ann.open_tab("/posters/{id}")
-    tab.click("Reply to tip 1")
-    tab.click("Send reply")
-    expect tab.texts(css(".reply")) == ["Getting warm says ann"]
-
-    tab.click("Reply to tip 1")
-    tab.click("Dead end")
-    tab.type("Anything to add?", "They've shut.")
-    tab.click("Send reply")
-    tipster = bo.open_tab("/posters/{id}")
-    expect tipster.texts(css(".reply")) == ["Dead end ann: They've shut."]
-    expect tipster.is_visible("Edit tip 1") and not tipster.is_visible("Reply to tip 1")
-    expect reply_to_tip(bo, id, 1) fails e and e.kind is :forbidden
   })
 }
 
@@ -568,167 +393,5 @@ test "a huge price doesn't break the poster for its readers" with scenarios, tes
     lead = Lead { text: "Not cheap", price: 90_000_000_000_000_000.00 }
     _ = bo.send(Server.tips.add(id, 10.00, [], lead))
     expect bo.open_tab("/posters/{id}").is_visible("$90,000,000,000,000,000.00")
-  })
-}
-
-// ## Replies to tips that change
-
-const mark = "Replied before this tip was edited"
-
-test "a reply is marked once its tip changes, until the seeker replies again"
-    with scenarios, test_tabs {
-  play(() => {
-    (ann, bo, cy) = (joined("ann"), joined("bo"), joined("cy"))
-    id = posted(ann)
-    add_tip(bo, id)
-    reply_to_tip(ann, id, 1)
-    tabs = [copy ann, bo, cy].map(member => member.open_tab("/posters/{id}"))
-    (seeker, tipster) = (tabs[0], tabs[1])
-
-    tipster.click("Edit tip 1")
-    tipster.click("Save")
-    wait(3s)
-    expect tabs.all(tab => not tab.is_visible(mark))
-    expect headlines(ann) == ["bo gave you a tip"]
-
-    // The second edit puts the tip back as it was.
-    for link in ["https://crook.example", ""] {
-      tipster.click("Edit tip 1")
-      tipster.type("Link", link)
-      tipster.click("Save")
-      wait(3s)
-      expect tabs.all(tab => tab.is_visible(mark) and tab.is_visible("Getting warm"))
-      expect headlines(ann) == ["bo edited a tip after you replied to it", "bo gave you a tip"]
-    }
-
-    seeker.click("Reply to tip 1")
-    seeker.click("Send reply")
-    wait(3s)
-    expect tabs.all(tab => tab.texts(css(".reply")) == ["Getting warm says ann"])
-  })
-}
-
-test "a reply that's sent again clears the mark, but only a different one is news" with scenarios {
-  play(() => {
-    (ann, bo) = (joined("ann"), joined("bo"))
-    id = posted(ann)
-    add_tip(bo, id)
-    reply_to_tip(ann, id, 1, Reply { verdict: :warm })
-    expect bo.send(Server.news.list()).size == 1
-    edit_tip(bo, id, 1)
-    expect page_of(bo, id).tips[0].is_reply_outdated
-
-    reply_to_tip(ann, id, 1, Reply { verdict: :warm })
-    expect not page_of(bo, id).tips[0].is_reply_outdated
-    expect bo.send(Server.news.list()).size == 1
-    reply_to_tip(ann, id, 1, Reply { verdict: :dead_end })
-    expect bo.send(Server.news.list()).size == 2
-  })
-}
-
-test "a reply to a tip that was edited meanwhile is refused once, and keeps its words"
-    with scenarios, test_tabs {
-  play(() => {
-    (ann, bo) = (joined("ann"), joined("bo"))
-    (id, lead) = (posted(ann), Lead { text: "A lead" })
-    add_tip(bo, id)
-    tab = ann.open_tab("/posters/{id}")
-    tab.click("Reply to tip 1")
-    tab.type("Anything to add?", "They're genuine")
-    _ = bo.send(Server.tips.update(id, 1, Edit.of(lead, Lead { ..lead, shop: "Crook's" })))
-    wait(each(0s, 3s))  // The page may or may not have heard of the edit.
-    tab.click("Send reply")
-    expect page_of(ann, id).tips[0].reply is none
-    expect tab.value("Anything to add?") == "They're genuine" and tab.is_visible("Crook's")
-    expect tab.is_visible("That tip has just been edited. Read it again before you reply.")
-
-    tab.click("Send reply")
-    expect tab.texts(css(".reply")) == ["Getting warm ann: They're genuine"]
-    expect headlines(ann) == ["bo gave you a tip"]
-  })
-}
-
-test "a reply is refused even if the edit that it missed has been undone" with scenarios {
-  play(() => {
-    (ann, bo) = (joined("ann"), joined("bo"))
-    id = posted(ann)
-    add_tip(bo, id, "Harlow's")
-    begun = replying(ann, id, 1)
-    for text in ["Crook's", "Harlow's"] { edit_tip(bo, id, 1, text) }
-    expect ann.send(begun) fails e and e.code == "tip_edited"
-  })
-}
-
-test "a reply that races an edit is either refused or marked" (seed: sim.Seed) with scenarios {
-  play(() => {
-    (ann, bo) = (joined("ann"), joined("bo"))
-    id = posted(ann)
-    add_tip(bo, id, "Old words")
-    editing = Server.tips.update(id, 1, Edit.of(Lead { text: "Old words" }, Lead { text: "New" }))
-    accepted = race(seed, [bo.new_call(editing), ann.new_call(replying(ann, id, 1))])
-    shown = page_of(bo, id).tips[0]
-    expect accepted[0] and (shown.reply is not none) == accepted[1]
-    expect shown.is_reply_outdated == accepted[1]
-  })
-}
-
-type Part = text | shop | price | link
-
-// Each part has two values, so changing it twice puts it back.
-fn with_changed(lead: Lead, part: Part) -> Lead {
-  match part {
-    :text => Lead { ..lead, text: if lead.text == "A lead" { "Another" } else { "A lead" } }
-    :shop => Lead { ..lead, shop: if lead.shop == "" { "Crook's" } else { "" } }
-    :price => Lead { ..lead, price: if lead.price is none { 5.00 } else { none } }
-    :link => Lead { ..lead, link: if lead.link is none { "https://crook.example" } else { none } }
-  }
-}
-
-// The seeker's button opens the reply form, or sends it if it's open.
-type Turn = tipster_changes(Part) | tipster_saves_unchanged | seeker_presses
-type Turns = List<Turn> where it.size <= 10
-
-test "a reply passes as current only if its tip is untouched since the seeker read it" (
-  later: Turns,
-) with scenarios, test_tabs {
-  set_time_limit(2m)
-  play(() => {
-    (ann, bo) = (joined("ann"), joined("bo"))
-    id = posted(ann)
-    add_tip(bo, id)
-    reply_to_tip(ann, id, 1)
-    tab = ann.open_tab("/posters/{id}")
-    var is_marked = false, times_marked = 0, is_writing = false, has_missed_edit = false
-    for turn in later {
-      lead = quote(bo, id, 1).lead else panic("it isn't retracted")
-      match turn {
-        :tipster_changes(part) => {
-          _ = bo.send(Server.tips.update(id, 1, Edit.of(lead, with_changed(lead, part))))
-          if not is_marked { times_marked += 1 }
-          is_marked = true
-          has_missed_edit = is_writing
-        }
-        :tipster_saves_unchanged => _ = bo.send(Server.tips.update(id, 1, Edit.of(lead, lead)))
-        :seeker_presses if is_writing => {
-          tab.click("Send reply")
-          if not has_missed_edit {
-            is_marked = false
-            is_writing = false
-          }
-
-          has_missed_edit = false
-        }
-        :seeker_presses => {
-          tab.click("Reply to tip 1")
-          is_writing = true
-        }
-      }
-
-      wait(3s)
-      expect tab.is_visible(mark) == is_marked
-      expect tab.is_visible(css(".reply .warning")) != is_marked
-      expect tab.is_visible("Send reply") == is_writing
-      expect ann.send(Server.news.list()).size == 1 + times_marked
-    }
   })
 }
