@@ -15,8 +15,8 @@ import ./replies { reply_to_tip }
 import ./tips { add_tip, edit_tip, retract_tip }
 
 // This fails if a user can see or change what's another's, or use what's only for staff. It finds
-// each export by itself, so keep it when you replace the example. If the app is meant to share
-// something, list that here.
+// each export by itself. Those listed here are open to visitors, or are the board, which every
+// member may read and add tips to.
 test "each route keeps users apart" with scenarios {
   set_time_limit(5m)
   access_test.run(play, set_up_users, [
@@ -31,8 +31,8 @@ test "each route keeps users apart" with scenarios {
 }
 
 // The test above lets a `:shared` route send anything. This one plays a scene twice, changing only
-// a secret, and fails if any route then sends an outsider something different. Copy it for each
-// thing that your app hides, such as a private title or a bid.
+// a secret, and fails if any route then sends an outsider something different. Each of the
+// app's other secrets has a test like it, beside the exports that keep it.
 test "only staff can tell what a member's email address is" with scenarios {
   set_time_limit(5m)
   two_worlds.run(play, worlds => {
@@ -43,9 +43,7 @@ test "only staff can tell what a member's email address is" with scenarios {
       () => admin.post_call(Server.people.invite("Ann", "ann@example.com", :member)),
       () => admin.post_call(Server.people.invite("Ann", "amy@example.com", :member)),
     )
-    use_the_board(admin, bo)
-    use_the_board(bo, admin)
-    _ = bo.send(Server.pay_to.update(Edit.of("", "Cash")))
+    take_every_part(bo, admin)
   })
 }
 
@@ -94,4 +92,13 @@ pub fn use_the_board(seeker: TestClient, tipster: TestClient) {
   edit_tip(tipster, found_id, 1)
   mark_tip(seeker, found_id, 3, [1, 2])
   say(seeker, debt_to(tipster), :sent)
+}
+
+// A test that plays two worlds tries every route as each outsider, but can't make up arguments that
+// have to match what's saved, and would miss a leak in such a route. So its scene has the outsider
+// make those calls: as a seeker, as a tipster, and to say how they're paid.
+pub fn take_every_part(outsider: TestClient, other: TestClient) {
+  use_the_board(outsider, other)
+  use_the_board(other, outsider)
+  _ = outsider.send(Server.pay_to.update(Edit.of("", "Cash")))
 }

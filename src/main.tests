@@ -5,7 +5,7 @@ import tasks
 import server/scenarios { Call, wait }
 import ./account { joined }  // so that stet eval has it
 
-// Starts the server and runs a scene. Put any settings that the server needs here, as in "LIMIT=5".
+// Starts the server, with an admin and a simulated mail relay, and runs a scene.
 pub fn play(scene: fn()) { play_with_admin("admin@example.com", scene) }
 
 // If the address is "", no admin is added.

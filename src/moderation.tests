@@ -5,7 +5,7 @@ import server/scenarios { TestClient, anonymous, kill, start, wait }
 import server/two_worlds
 import ../share/details { Details }
 import ../share/lead { Lead, Reply, TipText }
-import ./access { use_the_board }
+import ./access { take_every_part }
 import ./account { joined, signed_in }
 import ./board { Search, Section }
 import ./finds { Choice, mark_tip }
@@ -13,7 +13,6 @@ import ./hunts { Hunt, lamp_hunt }
 import ./ledger { Debt, debt_to, say }
 import ./main { play, race }
 import ./news
-import ./pay_to
 import ./people { invited }
 import ./photos { set_photo }
 import ./posters { page_of, posted }
@@ -226,9 +225,7 @@ test "a member can't tell what a hidden tip says, even by searching or guessing"
     )
     for id in [copy bos, copy dis] { hide_tip(admin, id, 1) }
 
-    use_the_board(bo, cy)
-    use_the_board(cy, bo)
-    _ = bo.send(Server.pay_to.update(Edit.of("", "Cash")))
+    take_every_part(bo, cy)
 
     guess = Lead { text: "market" }
     quote = Quote { number: 1, lead: guess }
@@ -263,9 +260,7 @@ test "a member can't tell what a hidden poster says, even if it owes them" with 
     mark_tip(ann, id, 1)
     hide_poster(admin, id)
 
-    use_the_board(bo, ann)
-    use_the_board(ann, bo)
-    _ = bo.send(Server.pay_to.update(Edit.of("", "Cash")))
+    take_every_part(bo, ann)
     _ = bo.post_call(Server.posters.update(id, Edit.of(kite, kite)))
     for section in Section.all {
       _ = bo.post_call(Server.board.list(Search { section, words: "kite" }))
@@ -288,9 +283,7 @@ test "a member can't tell how a hidden search ended, or whom it paid" with scena
     )
     hide_poster(admin, id)
 
-    use_the_board(bo, ann)
-    use_the_board(ann, bo)
-    _ = bo.send(Server.pay_to.update(Edit.of("", "Cash")))
+    take_every_part(bo, ann)
     guess = Debt { poster_id: id, payee_id: cy_id, payment: :owed }
     _ = bo.post_call(Server.ledger.record(Seen.of(guess), :sent))
   })

@@ -1,17 +1,16 @@
-import calls { Edit }
+import calls
 import test_tabs { css }
 import server/saved_state
 import server/scenarios { TestClient, anonymous, becomes_true, checkpoint, kill, start, wait }
 import server/two_worlds
 import ../share/lead { Reply }
-import ./access { use_the_board }
+import ./access { take_every_part }
 import ./account { joined, signed_in }
 import ./finds { mark_tip }
 import ./hunts { Hunt, lamp_hunt }
 import ./ledger { debt_to, say }
 import ./main { play }
 import ./moderation { hide_poster, show_poster }
-import ./pay_to
 import ./people { invited }
 import ./posters { page_of, posted, set_reward }
 import ./replies { reply_to_tip }
@@ -267,9 +266,7 @@ test "nobody can tell how much of your news you've read, not even an admin" with
   set_time_limit(5m)
   two_worlds.run(play, worlds => {
     (admin, bo) = (signed_in("admin"), invited("bo").0)
-    use_the_board(bo, admin)
-    use_the_board(admin, bo)
-    _ = admin.send(Server.pay_to.update(Edit.of("", "Cash")))
+    take_every_part(admin, bo)
     items = bo.send(Server.news.list())
     _ = worlds.secretly_either(
       owner: bo,

@@ -5,13 +5,12 @@ import server/two_worlds
 import ../share/lead { Lead }
 import ../share/details { Title }
 import ../share/money { Reward }
-import ./access { use_the_board }
+import ./access { take_every_part }
 import ./account { joined, signed_in }
 import ./board { Search }
 import ./main { play, race }
 import ./moderation { hide_poster, show_poster }
 import ./news { headlines }
-import ./pay_to
 import ./people { invited }
 import ./photos { set_photo }
 import ./poster_page { PosterPage }
@@ -247,9 +246,7 @@ test "nobody else can tell what an edit replaced, even by searching or guessing"
     )
     edit_poster(ann, id, _ => was)
 
-    use_the_board(bo, ann)
-    use_the_board(ann, bo)
-    _ = bo.send(Server.pay_to.update(Edit.of("", "Cash")))
+    take_every_part(bo, ann)
     for outsider in [copy bo, copy admin] {
       _ = outsider.post_call(undoing(ann, id))
       _ = outsider.post_call(Server.posters.update(id, Edit.of(kite, kite)))
