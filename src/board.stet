@@ -4,7 +4,7 @@ import unicode
 import server/backend { User }
 import ../share/details { Category, Details }
 import ./access
-import ./account
+import ./names
 import ./state { Poster, Stage, State }
 
 pub type Section = open | found | mine | helping | hidden
@@ -125,7 +125,7 @@ fn card(db: State, id: Str) -> Card {
     details: poster.details,
     photo_version: poster.photo?.version,
     stage: poster.stage(db),
-    seeker: account.name_of(db, poster.seeker_id),
+    seeker: names.name_of(db, poster.seeker_id),
     posted_at: poster.posted_at,
     tip_count: db.tips.count_under(id),
   }

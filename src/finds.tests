@@ -7,11 +7,12 @@ import server/scenarios { TestClient, becomes_true, wait }
 import server/store
 import ../share/details { Details }
 import ../share/lead { Lead }
-import ./account { joined, name_as_earlier_release, signed_in }
+import ./account { joined, signed_in }
 import ./hunts { Hunt, hunt_with_hidden_start, hunt_with_loose_leads, joined_hunt, lamp_hunt }
 import ./ledger { debt_to, say }
 import ./main { play, race }
 import ./moderation { hide_tip }
+import ./names { name_as_earlier_release }
 import ./news { headlines }
 import ./people { invited }
 import ./posters { page_of, posted, set_reward }

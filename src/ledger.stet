@@ -5,7 +5,7 @@ import server/backend { Tx, User }
 import ../share/money { Usd }
 import ../share/split { Share }
 import ./access
-import ./account
+import ./names
 import ./news
 import ./state { Payment, Poster, State }
 
@@ -90,7 +90,7 @@ fn entry(db: State, user: User, id: Str, poster: Poster, share: Share) -> Entry 
   Entry {
     debt: Debt { poster_id: id, payee_id: share.person_id, payment },
     title: access.title(db, user, id),
-    person: account.name_of(db, if party is :seeker { share.person_id } else { poster.seeker_id }),
+    person: names.name_of(db, if party is :seeker { share.person_id } else { poster.seeker_id }),
     amount: share.amount,
     may_become: access.next_payments(party, payment),
   }

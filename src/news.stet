@@ -1,7 +1,7 @@
 // Tells each member what others have done with their posters, tips and shares.
 import server/backend { Tx, User }
 import ./access
-import ./account
+import ./names
 import ./state { Event, Notice, State }
 
 pub data Item {
@@ -22,7 +22,7 @@ export query list(user: User, db: State) -> List<Item> {
   claim succeeds and every item in result {
     db.notices.row((user.id, item.id)) is some(notice)
       and (item.event, item.poster_id, item.at) == (notice.event, notice.poster_id, notice.at)
-      and item.actor == account.name_of(db, notice.actor_id)
+      and item.actor == names.name_of(db, notice.actor_id)
       and item.is_read == notice.is_read
   }
 
@@ -32,7 +32,7 @@ export query list(user: User, db: State) -> List<Item> {
   access.own_notices(db, user).map(((key, notice)) => {
     Notice { event, actor_id, poster_id, at, is_read } = notice
     title = access.title(db, user, poster_id)
-    actor = account.name_of(db, actor_id)
+    actor = names.name_of(db, actor_id)
     Item { id: key.1, event, actor, poster_id, title, at, is_read }
   })
 }

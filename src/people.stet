@@ -8,9 +8,8 @@ import server/backend { After, Staff, Tx }
 import server/members
 import server/password_reset
 import server/rules
-import ./account
-import ./account { UserName }
 import ./account_mail
+import ./names { UserName }
 import ./roles
 import ./roles { Role }
 import ./state { database, State }
@@ -24,7 +23,7 @@ pub fn add_first_admin() {
     database,
     Role.admin.rank(),
     (draft, admin) => {
-      draft.state.names.insert(admin.id, account.free_admin_name(draft.state))
+      draft.state.names.insert(admin.id, names.free_admin_name(draft.state))
     },
   )
 }
@@ -54,7 +53,7 @@ pub data Person {
 export query list(staff: Staff) -> List<Person> {
   database.members().list().items.map(member => Person {
     id: member.id,
-    name: account.name_of(database.state(), member.id),
+    name: names.name_of(database.state(), member.id),
     email: member.name,
     role: roles.with_rank(member.role),
     is_invited: member.invited,
@@ -79,7 +78,7 @@ Invitation is backend.Change {
     if @role is not :member { roles.check_at_least(staff.role, :admin) }
     member = password_reset.invite(edit tx, @email, members.as_staff(staff), database)
     members.set_role(edit tx, member.id, @role.rank(), members.as_staff(staff), database)
-    account.give_name(edit db, member.id, @name)
+    names.give_name(edit db, member.id, @name)
   }
 }
 

@@ -4,7 +4,7 @@ import ../share/details { Details }
 import ../share/lead { Lead, Reply }
 import ../share/money { Usd }
 import ./access { Standing, TipAction }
-import ./account
+import ./names
 import ./records { SeekerRecord }
 import ./state { Find, Payment, Poster, Stage, State }
 
@@ -100,7 +100,7 @@ export query get(user: User, db: State, id: Text) -> PosterPage {
     details: poster.details,
     photo_version: poster.photo?.version,
     stage: poster.stage(db),
-    seeker: account.name_of(db, poster.seeker_id),
+    seeker: names.name_of(db, poster.seeker_id),
     record: records.of_seeker(db, poster.seeker_id),
     posted_at: poster.posted_at,
     edited_at: poster.edited_at,
@@ -108,7 +108,7 @@ export query get(user: User, db: State, id: Text) -> PosterPage {
     tips: shown_tips(db, user, poster, id),
     find: poster.find().map(find => shown_find(db, id, find)),
     user_id: user.id,
-    user_name: account.name_of(db, user.id),
+    user_name: names.name_of(db, user.id),
     is_mine: access.is_seeker(user, poster),
     is_tip_hider: access.is_tip_hider(db, user, id),
     may_add_tip: access.may(db, user, id, poster, :add_tip),
@@ -140,7 +140,7 @@ fn shown_tip(db: State, user: User, poster: Poster, id: Str, number: Int) -> Sho
     number,
     parents: tip.parents,
     author_id: tip.author_id,
-    author: account.name_of(db, tip.author_id),
+    author: names.name_of(db, tip.author_id),
     lead: if may_read { tip.lead } else { none },
     reply: if may_read { tip.reply } else { none },
     is_reply_outdated: may_read and tip.is_reply_outdated(),
@@ -155,7 +155,7 @@ fn shown_tip(db: State, user: User, poster: Poster, id: Str, number: Int) -> Sho
 fn shown_find(db: State, id: Str, find: Find) -> ShownFind {
   shares = find.shares.map(share => ShownShare {
     person_id: share.person_id,
-    name: account.name_of(db, share.person_id),
+    name: names.name_of(db, share.person_id),
     amount: share.amount,
     payment: db.payment_of(id, share.person_id),
   })

@@ -3,7 +3,7 @@
 import fields
 import server/backend { User }
 import ../share/money { Usd }
-import ./account
+import ./names
 import ./state { State }
 
 // This lets a tipster judge whether a seeker is likely to pay. `called_off` counts only searches
@@ -51,7 +51,7 @@ export query top_finders(_: User, db: State) -> List<Finder> {
     if poster.is_hidden { continue }
     for share in poster.shares() {
       id = share.person_id
-      edit finder = finders.get_or_insert(id, Finder { id, name: account.name_of(db, id) })
+      edit finder = finders.get_or_insert(id, Finder { id, name: names.name_of(db, id) })
       finder.trails += 1
       finder.earned += share.amount
     }

@@ -3,7 +3,6 @@
 part rules
 
 import time
-import unicode
 import server/attachments
 import server/backend_uploads { SavedFile }
 import server/members
@@ -16,53 +15,8 @@ import ../share/lead { Lead, Note, Reply }
 import ../share/money { Reward, Usd }
 import ../share/split { Share, split }
 import ../share/trail { are_different, trail_to }
+import ./names { NameIndexes, UserName, name_key }
 import ./roles { Role }
-
-// A form shows the message that follows each `where`.
-pub type UserName = Text
-  where not it.is_blank() and it.char_count() <= 100, "Enter a name of up to 100 characters."
-
-// Two names count as the same if they have the same key. It keeps only the visible letters and
-// digits, with their accents and vowel signs, and leaves out case.
-pub fn name_key(name: Str) -> Text {
-  var kept = "", is_at_letter = false
-  for c in name.chars {
-    if is_invisible(c) { continue }
-    match unicode.mark_category(c) {
-      none => is_at_letter = unicode.is_word_char(c)
-      some(:enclosing_mark) => continue
-      some(_) => {}  // An accent goes with what it's drawn on.
-    }
-
-    if is_at_letter { kept.push_char(c) }
-  }
-
-  unicode.name_key(kept)
-}
-
-fn is_invisible(c: Char) -> Bool {
-  not unicode.is_printable(c) or unicode.is_default_ignorable(c) or blanks.has(c)
-}
-
-// These draw nothing, though Unicode counts them as ordinary letters, marks or symbols.
-const blanks: [Char] = [
-  '\u{2800}',   // Braille pattern blank
-  '\u{2d7f}',   // Tifinagh consonant joiner
-  '\u{fffc}',   // Object replacement character
-  '\u{1107f}',  // Brahmi number joiner
-  '\u{13441}',  // Egyptian hieroglyph full blank
-  '\u{13442}',  // Egyptian hieroglyph half blank
-  '\u{16fe4}',  // Khitan small script filler
-  '\u{1bc9d}',  // Duployan thick letter selector
-  '\u{1d159}',  // Musical symbol null notehead
-]
-
-// This isn't unique, because accounts that an earlier release saved may share a name.
-pub data NameIndexes { folded: store.Index<Text> }
-
-pub NameIndexes is store.Indexes<Text, UserName> {
-  fn add_keys(edit self, _id: Text, name: UserName) { @folded.add(name_key(name)) }
-}
 
 // How a search ended. `tip` is the number of the one that worked, and `credits` are those of the
 // tips that the seeker added to its trail.
@@ -303,10 +257,6 @@ spec fn State.has_no_tips_by_hiders(self) -> Bool {
   every key: TipKey {
     if @tips.row(key) is some(tip) { @tip_hiders.row((key.0, tip.author_id)) is none }
   }
-}
-
-pub fn State.count_named(self, name: Str) -> Int {
-  @names.count_by(it => it.folded, name_key(name))
 }
 
 // All of a poster's tips, in order of number.
