@@ -18,7 +18,7 @@ To have someone in charge, set ADMIN_EMAIL and ADMIN_PASSWORD. Admins give roles
 
 The proofs are about calls that return, and take Stet's store and sign-in on trust. They say what can't go wrong when a request is accepted. Some things that they all rest on are only tested: that an allowed request is accepted, who counts as staff, and that the page shows what it's sent and sends what it showed.
 
-For every trail and reward (share/trail.stet, share/split.stet, and `shares_along` in src/state.stet):
+For every trail and reward (share/trail.stet, share/split.stet, and src/payout.stet):
 - A trail has the tip that's marked, the credited tips and all that they build on, and nothing else. It has each once, in order of number, with the marked one last.
 - Each different member on it gets one share, and nobody else gets any. The shares are equal, apart from the leftover cents, which go to the marked tip's author. They add up to exactly the reward.
 

@@ -7,6 +7,7 @@ import ../share/money { Reward }
 import ../share/trail { are_different, trail_to }
 import ./access
 import ./news
+import ./payout { shares_along, trail_among }
 import ./seen_tips { Quote, Revision, are_as_seen, check_unedited }
 import ./state { Find, Poster, State }
 
@@ -49,7 +50,7 @@ export mutation mark(
   check_credits(db, user, id, number, credits)
   check_unedited(db, id, credited, :choosing)
 
-  shares = state.shares_along(db.tips_of(id), number, credits, reward)
+  shares = shares_along(db.tips_of(id), number, credits, reward)
   find = Find { tip: number, credits, shares, thanks, found_at: tx.now }
   db.posters.put(id, Poster { ..poster, status: :found(find) })
   news.tell_tipsters(edit db, edit tx, id, tipster_id => {
@@ -75,7 +76,7 @@ fn check_credits(db: State, user: User, id: Str, winner: Int, credits: [Int]) {
     fail calls.invalid("You can credit up to {max_credits} different tips.")
   }
 
-  own_trail = state.trail_among(db.tips_of(id), winner, [])
+  own_trail = trail_among(db.tips_of(id), winner, [])
   for number in credits {
     tip = access.one_of_tips(db, user, id, number, :judge)
     if own_trail.has(number) { fail calls.invalid("Tip {number} is already on the trail.") }
