@@ -42,7 +42,7 @@ fn Area.grown(self, extra: Int) -> Area {
 // gap there unless it's on a bridge too, so those are further apart than a gap and half a string.
 fn expect_plain_crossings(layout: MapLayout) {
   lines = layout.strands.map(strand => pieces(strand.points))
-  bridges = layout.strands.map(strand => strand.bridges().flat_map(points => pieces(points)))
+  bridges = layout.strands.map(strand => strand.bridges.flat_map(points => pieces(points)))
   for i, strand in layout.strands {
     for j, other in layout.strands[..i] {
       if other.from == strand.from { continue }
@@ -95,11 +95,19 @@ fn expect_clear(layout: MapLayout) {
   }
 }
 
+test "each branch has a row of its own, and starts from its parent's" {
+  parents: List<List<Int>> = [[], [], [1], [1], [2], [2]]
+  listed = threads.in_list_order(parents)
+  cells = cells_of(listed, parents)
+  expect listed.map(it => (it.number, it.under, cells[it.number].row))
+    == [(1, 0, 0), (3, 1, 0), (4, 1, 1), (2, 0, 2), (5, 2, 2), (6, 2, 3)]
+}
+
 test "a tip has a string from each that it builds on, clear of other pins and strings" (
   tips: Tips,
 ) {
   parents = parents_from(tips)
-  layout = lay_out(threads.threaded(parents), parents, [])
+  layout = lay_out(threads.in_list_order(parents), parents, [])
   expect layout.pins.size == parents.size + 1
   for i, numbers in parents {
     tied_to = layout.strands.filter(strand => strand.to == i + 1).map(strand => strand.from)
@@ -119,14 +127,14 @@ test "a credit's string is clear too, wherever its two pins are" (
   (parents, to) = (parents_from(tips), Int(winner) % tips.size + 1)
   numbers = Set.of(picks.map(pick => Int(pick) % tips.size + 1)).keys()
   credits = numbers.filter(from => from != to).map(from => (from, to))
-  layout = lay_out(threads.threaded(parents), parents, credits)
+  layout = lay_out(threads.in_list_order(parents), parents, credits)
   expect layout.strands.filter(it => it.is_credit).map(it => (it.from, it.to)) == credits
   expect_clear(layout)
 }
 
 test "200 tips that each build on the three before fit in one low row" {
   parents = List.filled_by(200, i => List.filled_by(min(i, 3), back => i - back))
-  layout = lay_out(threads.threaded(parents), parents, [])
+  layout = lay_out(threads.in_list_order(parents), parents, [])
   expect layout.height < 120
   expect_clear(layout)
 }

@@ -6,39 +6,41 @@ import ../../share/trail { trail_to }
 import ../../src/poster_page { PosterPage, ShownShare, ShownTip }
 
 // A tip is listed `under` the highest-numbered one that it builds on, or under 0 if it's fresh, and
-// `depth` is how many tips it's listed under in all. The rows and columns are those of the map,
-// where the poster itself is at 0. A tip's column counts the tips on its longest way back there.
-pub data Threaded { key number: Int, under: Int, depth: Int, row: Int, column: Int }
+// `depth` is how many tips it's listed under in all.
+pub data Listed { key number: Int, under: Int, depth: Int }
 
-// Puts each tip just ahead of all that's listed under it, with older branches first. The first tip
-// under another stays in its row, and each later branch begins a new one.
-pub fn threaded(parents: [List<Int>]) -> List<Threaded> {
+// Puts each tip just ahead of all that's listed under it, with older branches first.
+pub fn in_list_order(parents: [List<Int>]) -> List<Listed> {
   var branches = List.filled(parents.size + 1, List<Int>())
-  var columns = List<Int>()
-  for i, numbers in parents {
-    branches[numbers.max() else 0].push(i + 1)
-    columns.push((numbers.map(number => columns[number - 1]).max() else 0) + 1)
-  }
+  for i, numbers in parents { branches[numbers.max() else 0].push(i + 1) }
 
-  var places = List<Threaded>(), row = 0
+  var listed = List<Listed>()
   var waiting = branches[0].reversed().map(number => (number, 0))
   while waiting.pop() is some((number, depth)) {
-    if places.last() is some(previous) and depth <= previous.depth { row += 1 }
-    under = parents[number - 1].max() else 0
-    places.push(Threaded { number, under, depth, row, column: columns[number - 1] })
+    listed.push(Listed { number, under: parents[number - 1].max() else 0, depth })
     for branch in reverse branches[number] { waiting.push((branch, depth + 1)) }
   }
 
-  places
+  listed
+}
+
+// For each tip, in order of number, this counts the tips on its longest way back to the poster.
+pub fn longest_ways_back(parents: [List<Int>]) -> List<Int> {
+  var lengths = List<Int>()
+  for numbers in parents {
+    lengths.push((numbers.map(number => lengths[number - 1]).max() else 0) + 1)
+  }
+
+  lengths
 }
 
 pub fn is_in_play(tip: ShownTip) -> Bool { tip.standing is :loose_end | :built_on }
 
 // Returns the tip that was picked, or else the one with the longest trail, out of those that could
-// still be marked.
-pub fn tip_to_preview(tips: [ShownTip], places: [Threaded], picked: Int?) -> Int? {
-  candidates = places.filter(place => is_in_play(tips[place.number - 1]))
-  candidates.max_by(place => (picked == place.number, place.column, place.number))?.number
+// still be marked. `lengths` is from `longest_ways_back`.
+pub fn tip_to_preview(tips: [ShownTip], lengths: [Int], picked: Int?) -> Int? {
+  candidates = tips.filter_map(tip => if is_in_play(tip) { some(tip.number) } else { none })
+  candidates.max_by(number => (picked == number, lengths[number - 1], number))
 }
 
 pub fn parents_of(tips: [ShownTip]) -> List<List<Int>> { tips.map(tip => tip.parents) }
@@ -88,16 +90,11 @@ fn shares_among(poster: PosterPage, authors: [(Text, Text)]) -> List<ShownShare>
 }
 
 test "a late tip is listed under the one that it builds on" {
-  places = threaded([[], [], [1], [1], [3]]).map(it => (it.number, it.depth))
-  expect places == [(1, 0), (3, 1), (5, 2), (4, 1), (2, 0)]
+  listed = in_list_order([[], [], [1], [1], [3]]).map(it => (it.number, it.depth))
+  expect listed == [(1, 0), (3, 1), (5, 2), (4, 1), (2, 0)]
 }
 
 test "a tip that joins trails is listed once, under the highest-numbered tip that it builds on" {
-  places = threaded([[], [1], [1], [], [2, 4, 3], [1, 3]]).map(it => (it.number, it.depth))
-  expect places == [(1, 0), (2, 1), (3, 1), (6, 2), (4, 0), (5, 1)]
-}
-
-test "each branch has a row of its own, and starts from its parent's" {
-  places = threaded([[], [], [1], [1], [2], [2]]).map(it => (it.number, it.under, it.row))
-  expect places == [(1, 0, 0), (3, 1, 0), (4, 1, 1), (2, 0, 2), (5, 2, 2), (6, 2, 3)]
+  listed = in_list_order([[], [1], [1], [], [2, 4, 3], [1, 3]]).map(it => (it.number, it.depth))
+  expect listed == [(1, 0), (2, 1), (3, 1), (6, 2), (4, 0), (5, 1)]
 }

@@ -9,7 +9,7 @@ import ./tip_forms { NewTipForm }
 const max_indent = 4
 
 pub view TipList(poster: PosterPage) {
-  live places = threads.threaded(threads.parents_of(poster.tips))
+  live listed = threads.in_list_order(threads.parents_of(poster.tips))
   var is_adding = false
 
   <section class="stack">
@@ -36,7 +36,7 @@ pub view TipList(poster: PosterPage) {
       </p>
     }
     <ol class="thread">
-      for place in @places {
+      for place in @listed {
         <li style.--depth={min(place.depth, max_indent)}>
           <TipCard poster={poster} tip={poster.tips[place.number - 1]}/>
         </li>

@@ -3,7 +3,7 @@
 import icons { Icon }
 import ../../src/poster_page { PosterPage, ShownTip }
 import ./map_layout { MapLayout, Point, Strand, lay_out }
-import ./threads { Threaded }
+import ./threads
 import ./trail_views { ShareList }
 import ./wording { excerpt }
 
@@ -11,8 +11,8 @@ fn is_undecided(poster: PosterPage) -> Bool { poster.stage is :open | :away }
 
 pub view TrailMap(poster: PosterPage) {
   var picked: Int? = none
-  live places = threads.threaded(threads.parents_of(poster.tips))
-  live last = poster.find?.tip else threads.tip_to_preview(poster.tips, @places, @picked)
+  live lengths = threads.longest_ways_back(threads.parents_of(poster.tips))
+  live last = poster.find?.tip else threads.tip_to_preview(poster.tips, @lengths, @picked)
 
   <section id="trail-map" class="stack">
     <hgroup>
@@ -24,7 +24,7 @@ pub view TrailMap(poster: PosterPage) {
         <p>"A dashed string joins the winner to a tip that the seeker credited."</p>
       }
     </hgroup>
-    <Corkboard poster={poster} places={@places} last={@last} on.pick={@picked = value}/>
+    <Corkboard poster={poster} last={@last} on.pick={@picked = value}/>
     if is_undecided(poster) and @last is some(last) {
       <div class="row">
         <h3>"If tip {last} is the one that works"</h3>
@@ -40,9 +40,11 @@ pub view TrailMap(poster: PosterPage) {
 const in_view = 200
 
 // The trail to tip `last` is drawn in red.
-view Corkboard(poster: PosterPage, places: [Threaded], last: Int?, on.pick: Int) {
+view Corkboard(poster: PosterPage, last: Int?, on.pick: Int) {
   live credit_pairs = poster.find.map(find => find.credits.map(from => (from, find.tip))) else []
-  live layout = lay_out(places, threads.parents_of(poster.tips), @credit_pairs)
+  live parents = threads.parents_of(poster.tips)
+  live listed = threads.in_list_order(@parents)
+  live layout = lay_out(@listed, @parents, @credit_pairs)
 
   // This doesn't follow `last`, or a new tip would move the map while someone is reading it.
   task show_last_pin {
@@ -71,7 +73,8 @@ view Corkboard(poster: PosterPage, places: [Threaded], last: Int?, on.pick: Int)
     <span class="origin" style.left="{pins[0].x}px" style.top="{pins[0].y}px">
       <Icon name={icons.search}/>
     </span>
-    for place in places {
+    // Tab goes through the pins in the order of the list.
+    for place in @listed {
       tip = poster.tips[place.number - 1]
       <MapPin
         tip={tip}
@@ -102,7 +105,7 @@ view Bridges(strands: [Strand], lit: Set<Int>) {
 
 fn bridges_of(strands: [Strand], is_wanted: fn(Strand) -> Bool) -> Text {
   strands.filter(is_wanted)
-    .flat_map(strand => strand.bridges())
+    .flat_map(strand => strand.bridges)
     .map(it => line_through(it))
     .join(" ")
 }
