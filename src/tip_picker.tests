@@ -107,7 +107,7 @@ test "a tip is refused once if a chosen tip is edited, and keeps its words and c
     tab.press_in("Builds on", "backspace")
     tab.click("Send tip")
     expect tab.is_visible("The tip 2 that you chose has just been edited. Read it again first.")
-    expect tab.texts(css(".chosen-tip .typed")) == ["New words"]
+    expect tab.texts(css(".chosen-tip .keeps-lines")) == ["New words"]
     expect tab.value("What do you know?") == "Stall 4"
     expect headlines(bo).is_empty() and page_of(bo, id).tips[0].standing is :loose_end
 

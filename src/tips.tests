@@ -271,7 +271,8 @@ test "a vague lead grows into a shop and a price" with scenarios, test_tabs {
     cy.click("Send tip")
 
     expect becomes_true(3s, () => seeker.is_visible("3 tips") and bo.is_visible("3 tips"))
-    expect seeker.texts(css(".tip .typed")) == ["Try the market", "It's stall 4", "Ask a glazier"]
+    expect seeker.texts(css(".tip .keeps-lines"))
+      == ["Try the market", "It's stall 4", "Ask a glazier"]
     expect seeker.texts(css(".tip header strong")) == ["bo", "cy", "bo"]
     expect seeker.has_text(css("#tip-3"), "builds on tip 1")
     expect seeker.texts(css("#tip-3 .facts li")) == ["Lumen", "$24.50", "lumen.example"]

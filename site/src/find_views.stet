@@ -64,7 +64,7 @@ pub view WinningTrail(poster: PosterPage, find: ShownFind) {
     </div>
     <TrailSteps trail={threads.trail(poster.tips, find.tip, find.credits)} credits={find.credits}/>
     if not find.thanks.is_blank() {
-      <p class="thanks typed">
+      <p class="thanks keeps-lines">
         "“" <Typed text={find.thanks}/>"” — " <Typed text={poster.seeker}/>
       </p>
     }

@@ -8,7 +8,7 @@ import ./seen_tips { held_tips }
 import ./typed_text { Typed }
 
 pub view ReplyText(seeker: Str, reply: Reply, is_outdated: Bool) {
-  <p class="reply typed">
+  <p class="reply keeps-lines">
     if is_outdated { <strong>"Replied before this tip was edited"</strong> }
     <span class="badge" class.warning={reply.verdict is :warm and not is_outdated}>
       {reply.verdict.label}

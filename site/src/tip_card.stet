@@ -10,8 +10,8 @@ import ../../src/tips
 import ./find_views { MarkDialog }
 import ./reply_views { ReplyForm, ReplyText }
 import ./seen_tips { quote_of }
+import ./tip_body { TipBody }
 import ./tip_forms { NewTipForm, TipEditor }
-import ./tip_text { TipText }
 import ./trail_views { CreditBadge }
 
 type Mode = reading | building_on | editing | replying
@@ -24,7 +24,7 @@ pub view TipCard(poster: PosterPage, tip: ShownTip) {
     if @mode is :editing and tip.lead is some(lead) {
       <TipEditor poster_id={poster.id} number={tip.number} lead={lead} on.close={@mode = :reading}/>
     } else {
-      <TipText tip={tip}/>
+      <TipBody tip={tip}/>
     }
     if tip.reply is some(reply) {
       <ReplyText seeker={poster.seeker} reply={reply} is_outdated={tip.is_reply_outdated}/>

@@ -7,8 +7,8 @@ import ../../src/tips
 import ./layout { Field }
 import ./seen_tips { held_tips }
 import ./threads
+import ./tip_body { TipBody }
 import ./tip_choices { TipPicker }
-import ./tip_text { TipText }
 import ./trail_views { ShareList }
 
 // `under` is the tip whose card this is in, which it starts out building on.
@@ -71,7 +71,7 @@ pub view NewTipForm(poster: PosterPage, under: Int? = none, on.close) {
 view ChosenTip(tip: ShownTip) {
   <div class="chosen-tip">
     <span class="pin">{tip.number}</span>
-    <div><TipText tip={tip}/></div>
+    <div><TipBody tip={tip}/></div>
   </div>
 }
 

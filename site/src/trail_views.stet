@@ -3,7 +3,7 @@ import avatar { Avatar }
 import ../../share/tip_names { tip_names }
 import ../../src/poster_page { ShownShare, ShownTip }
 import ../../src/state { Payment }
-import ./tip_text { TipText }
+import ./tip_body { TipBody }
 import ./typed_text { Typed }
 import ./wording { dollars }
 
@@ -22,7 +22,7 @@ pub view TrailSteps(trail: [ShownTip], credits: [Int]) {
         <div>
           <p><strong><Typed text={tip.author}/></strong><span class="muted">" {part}"</span></p>
           if credits.has(tip.number) { <CreditBadge/> }
-          <TipText tip={tip}/>
+          <TipBody tip={tip}/>
         </div>
       </li>
     }

@@ -114,7 +114,8 @@
   font-size: 1.05rem;
 }
 .full-size .stamp { top: 1.6rem; font-size: 1.6rem }
-.typed { white-space: pre-line; overflow-wrap: anywhere }
+/* For a paragraph that a member wrote, with its line breaks. */
+.keeps-lines { white-space: pre-line; overflow-wrap: anywhere }
 .description { text-align: start }
 .facts {
   display: flex;

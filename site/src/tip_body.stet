@@ -4,7 +4,7 @@ import ../../share/lead { Lead }
 import ../../src/poster_page { ShownTip }
 import ./wording { dollars }
 
-pub view TipText(tip: ShownTip) {
+pub view TipBody(tip: ShownTip) {
   match tip.standing {
     :retracted => <p class="muted">"Its author retracted this tip."</p>
     :hidden => <p class="muted">"Staff have hidden this tip."</p>
@@ -14,7 +14,7 @@ pub view TipText(tip: ShownTip) {
 }
 
 view LeadText(lead: Lead) {
-  <p class="typed">{lead.text}</p>
+  <p class="keeps-lines">{lead.text}</p>
   <ul class="facts">
     if not lead.shop.is_blank() { <li><Icon name={icons.store}/>{lead.shop}</li> }
     if lead.price.map(dollars) is some(price) {
