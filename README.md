@@ -1,90 +1,81 @@
 # Wanted, With a Reward
 
-A wanted board for hard-to-find things. A seeker puts up a poster with a small reward, and members add tips, either fresh or building on up to three others. When the seeker marks the tip that worked, they can credit leads that it left out. The app draws the trail back through all of those, splits the reward among the people on it, and keeps track of who has been paid. It moves no money itself.
+This is a wanted board for hard-to-find things. A seeker puts up a poster with a reward of $1 to $500, and other members add tips. A tip is either fresh or builds on up to three earlier ones, so a vague lead can grow into a shop and a price. When the seeker marks the tip that worked, they can credit up to three leads that it left out. The app draws the trail back through all of those, splits the reward among the people on it, and keeps track of who has been paid. It moves no money itself.
 
-[NOTES.md](NOTES.md) has the rules, and what was decided where [the brief](SPEC.md) is silent.
+[SPEC.md](SPEC.md) is the owner's brief, and [NOTES.md](NOTES.md) has the rest of the rules.
 
-## Starting it
+## Trying it
 
-    stet run --watch    # serves it at http://127.0.0.1:8081, and needs Node 22.15 or later
+You need Stet, and Node 22.15 or later. Run this in the project's folder, wait for the line `Open http://127.0.0.1:8081`, and open that address.
+
+    stet run --watch
+
+It needs no settings, and saves what you do in data/. In this example you play four members. Tabs of one browser share a sign-in, so to change member, choose **Sign out** from the menu at the top right. To have two on screen at once, use a private window or another browser for the second.
+
+1. **Join as Ann.** Press **Create an account**. Enter `ann@example.com`, the name `Ann` and the password `a-password`, and press **Join**. No mail is sent, and her code is printed in the terminal instead. Type it into **Code**, and press **Join** again. Yours will differ from this one:
+
+       mail: not sent, to "ann@example.com": "Your code to join"
+       mail:   xpmi-2r42-33ki
+
+2. **Put up a poster.** Press **Put up a poster**. Ask for a `Green lamp shade`, enter a reward of `10`, and press **Put it up**.
+3. **Add three tips.** For each row below, sign out, join as that member in the same way, and open the poster from the board. Press the button, write the tip, and press **Send tip**. The form shows who would get what if that tip worked.
+
+   | Name | Email | Button | Tip |
+   |-|-|-|-|
+   | `Bo` | `bo@example.com` | **Add a fresh tip** | `Try the Sunday market` |
+   | `Cy` | `cy@example.com` | **Build on this**, on tip 1 | `Ask near the gate` |
+   | `Di` | `di@example.com` | **Build on this**, on tip 2 | `Stall 4 has one for $24` |
+
+4. **Mark the tip that worked.** Sign out, sign in as Ann, and open the poster. Press **This one worked** on tip 3. She sees the trail and the shares before she confirms. Press **Yes, I found it**.
+
+The poster now shows the winning trail of tips 1, 2 and 3. Ann owes **Bo $3.33, Cy $3.33 and Di $3.34**, since the leftover cent goes to the last tipster. **Settle up** leads to her Rewards screen, where she ticks off each share as she sends it. Each finder confirms on their own Rewards screen that it arrived.
+
+To have someone in charge, set ADMIN_EMAIL and ADMIN_PASSWORD before you start it. Admins give roles, and can demote or disable each other. Staff hide spam, and invite and disable members.
+
+## What's proved and what's tested
+
+These two commands run the proofs and the tests. Some of the tests need Chromium.
+
     stet prove --thorough
-    stet test --thorough --scripts    # some of these need Chromium
+    stet test --thorough --scripts
 
-It needs no settings and no data. Anyone can join, with a code that's mailed to them. `stet run` prints the mail, and so does a built server if you set SMTP=log.
+The proofs say what can't go wrong when a request is accepted. They're about calls that return, and they take Stet's store and sign-in on trust. They cover every change that this server can make, but not the rows that another release saved. It's only tested that an allowed request is accepted, who counts as staff, and that the page shows what it's sent and sends what it showed.
 
-To have someone in charge, set ADMIN_EMAIL and ADMIN_PASSWORD. Admins give roles, and can demote or disable each other. Staff hide spam, and invite and disable members.
+### The brief's three rules are proved
 
-## What's proved
+1. **The reward is split equally among the different people on the winning trail.** The trail has the marked tip, the credited tips and all that they build on, and nothing else. Each member on it gets one share, and nobody else gets any. The leftover cents go to the marked tip's author, and the shares add up to exactly the reward. Those are the shares that are saved and sent to the poster's screen, and they never change. That each has the right name beside it is only tested.
+2. **A tip can't be edited after someone builds on it.** It can't be retracted then either.
+3. **The reward can't shrink once there are tips,** even by undoing an edit.
 
-The proofs are about calls that return, and take Stet's store and sign-in on trust. They say what can't go wrong when a request is accepted. Some things that they all rest on are only tested: that an allowed request is accepted, who counts as staff, and that the page shows what it's sent and sends what it showed.
+### These are proved too
 
-For every trail and reward (share/trail.stet, share/split.stet, and src/payout.stet):
-- A trail has the tip that's marked, the credited tips and all that they build on, and nothing else. It has each once, in order of number, with the marked one last.
-- Each different member on it gets one share, and nobody else gets any. The shares are equal, apart from the leftover cents, which go to the marked tip's author. They add up to exactly the reward.
+- **Requests.** A tip is saved as building on just the tips that its request names, and a find with just the winner, credits and reward that its request names. A request to build on, credit or reply to a tip is refused unless it gives that tip's current words and the date of its last edit. That the winner's words are the ones that the seeker read is only tested.
+- **Trails.** No poster or tip is deleted, and a tip keeps its author and what it builds on. It builds on at most three different earlier tips, and a find credits at most three from off the winner's own trail. No tip on a winning trail was added after the winner got its final words, though a credited one may have been reworded later. If an earlier release saved the winner's last edit, all that's proved is that each credited tip has a lower number, or a date before that edit.
+- **Who may act.** No account posts as another, or tips on its own poster. Only its author edits a tip, and only its seeker changes a poster or replies to its tips. The exception is hiding or showing either, which only staff can do, and never to their own tips or on their own posters. Nobody both hides a tip and adds one on the same poster.
+- **What's closed.** A poster that's found, called off or hidden takes no tips, replies or edits, and can't be marked found. A retracted or hidden tip can't be edited, replied to, built on, credited or marked. A poster takes no new tips while its seeker is on the saved list of disabled accounts. Keeping that list in step with the accounts is only tested.
+- **Edits.** Rewording a poster or a tip, or changing a reward, marks it as edited for good. Editing a tip also labels its reply until the seeker clears that. Only the seeker can undo a poster's last edit, just once, and that puts back exactly what the edit replaced. That an out-of-date screen can't undo a newer edit is only tested.
+- **Payments.** One is only recorded for someone who has a share. Only the seeker says that it was sent, and only its payee that it arrived, which is final. Only you can change how you're paid.
+- **Names and news.** No account is given another's name, but which names count as the same is only tested. News names the member who acted, and only you can mark yours as read.
 
-For single requests (`tips.add`, `tips.reply`, `finds.mark`, `posters.update`, `posters.undo_edit` and `poster_page.get`):
-- A new tip is saved as building on just the tips that its request names. A find is saved with just the winner, credits and reward that its request names.
-- A request to build on, credit or reply to a tip says what the person read, and is refused if the tip has been edited since. That the winning tip's words are the ones that the seeker read is only tested.
-- No tip on a winning trail was added after the winner got its final words, whatever the clock did. A credited tip may still have been reworded later. If an earlier release saved the winner's last edit, all that's proved is that each credited tip has a lower number, or a date before that edit.
-- Only a poster's seeker can undo its last edit, and only once. That puts back exactly the title, description, category, area and reward that the edit replaced, and changes nothing else on the poster but the date that it was edited. The request has to give that edit's id. That no two edits share an id, which is what stops an undo from an out-of-date screen, is only tested.
-- An undo is offered just when there's an edit to undo, the reader is the seeker, and the poster is open and not hidden. It's still refused if it would shrink the reward once there are tips.
-- A poster's screen is sent the saved winner, credits and shares, each tip's author and what it builds on, and whether each reply came before its tip was edited. That it gets the right names, tips' words and state of each payment is only tested.
+src/rules.stet has a few smaller ones, such as that tips are numbered with no gaps. Two proofs rest on a check that's made on every call: that a tip builds only on earlier ones, and that whoever hides something is the user that the change is made for. That only staff can set someone else's name is checked at every change, and isn't proved.
 
-For every change that the server can make, though not for rows that another release saved (src/rules.stet):
-- The reward can't shrink once there are tips, and a tip can't be edited or retracted once any tip builds on it, alone or among others.
-- Each edit of a poster's words or reward keeps what it replaced, for an undo. That's kept until the next such edit or the undo, so changing the photo doesn't lose it.
-- A tip builds on at most three tips, which are different, earlier and on its poster. A find credits at most three, which are different and off the winner's own trail.
-- Once a tip is edited, its reply is labeled as coming before the edit. Only the seeker can clear that label.
-- Nobody both hides a tip and adds one on the same poster, in either order. Whoever has a tip there can't show a hidden one again either.
-- No account is given another's name. Which names count as the same is only tested, with each of Unicode's characters. So is that a name needs a letter or a digit, and that "Admin" is reserved.
-- A poster takes no new tips while its seeker is on the saved list of disabled accounts. Keeping that list in step with the accounts is only tested.
-- The shares that are saved are the ones above. After that they never change, and nor do the winning tip, the credits and the reward.
-- No poster or tip is deleted, and a tip keeps its author and what it builds on. A poster's tips are numbered from 1, with no gaps.
-- No account posts as another, or adds a tip to its own poster.
-- No account's count of posters for a day goes over the limit. That they're counted rightly, and that the limit is 50, is only tested.
-- A poster that's found, called off or hidden takes no tips, replies or edits, and can't be marked found.
-- A retracted or hidden tip can't be edited, replied to, built on, credited or marked. A retracted one never gets words again.
-- Only its author edits a tip. Only its seeker changes a poster or replies to its tips. Hiding or showing either is the exception, which only staff can do, and not to their own tips or on their own posters.
-- A poster or a tip keeps the date that it was posted. Editing its words or reward marks it as edited, for good.
-- A payment is only recorded for someone who has a share. Only the seeker says that it was sent, and only its payee that it arrived, which is final.
-- Only you can change how you're paid.
-- News names the member who acted, and only you can mark yours as read. What it says, and which items are dropped to make room, is only tested.
+### Privacy is proved for queries
 
-For who may read what (src/privacy.stet, and claims on the queries):
+A query is a request that only reads. These proofs cover those listed in src/privacy.stet, which today is all but the staff's list of people and the two that tell you your role. They don't cover timing, the length of a compressed answer, or what the answer to a request that saves gives away.
 
-| What's proved | Where that stops, and only tests go on |
-|-|-|
-| How you're paid makes no difference to any query's answer or refusal, except for you and a seeker who owes you a share that you haven't yet received. The only mutation that reads it is the one that changes it, which saves no copy. | That mutation's own answer. |
-| A hidden tip's words and its reply make no difference to any query but the board's, unless the reader is staff and it isn't their own poster. The same goes for a retracted tip's reply, even for staff. | The board and its search. |
-| What a poster's last edit replaced makes no difference to any query's answer or refusal, except for its seeker. | The answers and refusals of mutations, and that no mutation copies it anywhere else. |
-| Your news lists and counts only your own notices, and no other query depends on anyone's. | That none of yours is left out, and their order. |
-| A hidden poster's screen and photo go only to its seeker and staff. Nobody else gets its card on the board, or its title in their news or ledger. | That it doesn't affect track records, the board's count of pages, or other parts of an answer. |
-| Your ledger lists only saved shares that you owe or are owed, at their saved amounts. | That none is left out, how far each payment has got, and that the name and payment details beside a share are the right person's. |
+- How you're paid makes no difference to any query, except for you and a seeker who owes you a share that you haven't yet received.
+- A hidden tip's words and its reply make no difference to any query but the board's, unless the reader is staff and it isn't their own poster. The board and its search are only tested.
+- What a poster's last edit replaced makes no difference to any query, except for its seeker. That it's never copied anywhere else is only tested.
+- A hidden poster's screen and photo go only to its seeker and staff. Nobody else gets its card on the board, or its title in their news or ledger. That it affects no other part of an answer, such as a track record, is only tested.
+- Your news has only your own notices, and your ledger only the saved shares that you owe or are owed. It's only tested that none is left out, and that the name and payment details beside a share are the right person's.
 
-A query is a request that only reads, and a mutation is one that saves. "Any query" means those listed in `Query` in src/privacy.stet, which today is all but the staff's list of people and the two that tell you your role. None of these proofs covers timing, the length of a compressed answer, or what a mutation's answer or refusal gives away.
+### The rest is only tested
 
-## What's checked as it runs
-
-- Only staff can set someone else's name. That's checked at every change, as the proved rules on changes also are, apart from the one that names differ.
-- Two proofs rest on a check that's made on every call: that a tip builds only on earlier ones, and that whoever hides something is the user that the change is made for.
-- A start checks the numbers of tips that another release saved.
-
-## What's only tested
-
-Everything else. That includes:
-- That an allowed request succeeds and saves what was asked. src/poster_page.tests compares generated lives of a poster with a plain model of the rules.
-- That no route gives away an email address, payment details, a hidden poster's or tip's words, the words that an edit replaced, how a hidden search ended, or how much news you've read. Each is played twice with a different secret, and what outsiders are sent is compared.
-- People acting at once, with 128 seeds for each race, and lost replies, restarts and disk faults.
-- That earlier releases' data opens. test/upgrade_0002_shared_names.mjs starts the built server on some that has a shared name, replies, a hidden tip and a disabled seeker, test/upgrade_0003_single_trails.mjs on some with trails, a find, payments and an edit, test/upgrade_0004_no_undo.mjs on some with a poster that was edited before there were undos, and test/upgrade_0005_clashing_names.mjs on some with names that now clash or would be refused.
-- That no string on the map runs through another pin, or along an unrelated string. site/src/map_layout.tests checks generated maps.
-- That strings which cross don't look joined, and which pin the map opens at. Crossings are checked on those maps too, and test/crossings.mjs reads their pixels in Chromium.
-- That a long trail stays quick. test/long_trail.mjs opens and marks 200 joined tips in Chromium, and prints how long each step took.
-- That nobody else can use up your saves. src/news.tests leaves every screen showing while others act, and test/news_flood.mjs sends 1,900 items to an open News screen in Chromium.
-- That what's typed can't reorder the app's own words. test/typed_text.mjs checks where each character is drawn on a tour of the screens in Chromium, and test/direction.mjs reads some lines in full.
-- That every amount is whole and on one line. test/amounts.mjs takes that tour at 15 widths from 320 pixels, with the fonts of the machine that runs it.
-- That a photo is drawn. test/photo.mjs uploads one to the built server from Chromium, and reads the screen's pixels.
-- That no query holds every poster's words in memory at once, and that the server refuses an oversized photo.
-- That visitors are kept out, the limits on tips, saves and news, the refusal of out-of-date screens, which section lists a poster, search, track records, who is told of what, and all that the page shows.
+- Generated lives of a poster are compared with a plain model of the rules, which shows that what's allowed is accepted.
+- A scene is played twice with a different secret, and what outsiders are sent is compared. The secrets are an email address, payment details, hidden or replaced words, how a hidden search ended, and how much news you've read.
+- Scenes have people act at once, and try lost replies, restarts and disk faults. Others cover the example above, visitors, limits, search, news, track records and what each screen shows.
+- Generated maps are checked for strings that run through a pin or seem to join.
+- The scripts in test/ run the built server. They open the data of four earlier releases. In Chromium they check photos, crossings on the map, a trail of 200 tips, a flood of news, text that runs from right to left, and amounts on narrow screens.
 
 ## Known limits
 
@@ -100,7 +91,7 @@ Everything else. That includes:
 
 ## Finding your way
 
-Start at src/state.stet (what's saved), src/rules.stet (how it may change) and src/access.stet (who may do what). src/privacy.stet has only proofs. Most other files in src/ export what the screens in site/src/ call, and share/ has what both sides use.
+The server is in src/, the page is in site/src/, and share/ has what both use. Start at src/state.stet, which says what's saved. Then read src/rules.stet for how that may change, and src/access.stet for who may do what. [AGENTS.md](AGENTS.md) says where new code and tests go.
 
 The page uses Stet's look, data tables, tabs, dialogs, menus, toasts, tooltips, uploads, icons, zoomable pictures, and MultiSelect for choosing tips. It leaves out these parts:
 - **tree_view,** for the tips. Its rows are labels to select, and a tip is a paragraph with links and a form.
@@ -115,4 +106,4 @@ For a hosting service, run `stet release --verify --target x86_64-linux-gnu` and
 - STET_BEHIND_PROXY=https says that a proxy in front of it handles TLS. With no proxy, as on a local network, set it to `none`. Passwords and cookies then travel unencrypted.
 - DATA is the folder that it saves in, which has to be on a disk that lasts. After the first start, set DATA_THERE=1, so that it won't start empty if that disk is missing. Back it up with `out/backup --from FOLDER --to NEW_FOLDER`, and never with cp. Do that before an upgrade too, since an earlier release may refuse what a later one has saved.
 - ADMIN_EMAIL and ADMIN_PASSWORD add an admin. Use an address that's yours, since its mail can reset the password. If no admin can sign in, a new address adds another.
-- SMTP is the mail relay's HOST:PORT, and SMTP_LOGIN is user:password@HOST if it needs a login. MAIL_FROM is the sender's address, and SITE_URL is where a mail's links lead.
+- SMTP is the mail relay's HOST:PORT, and SMTP_LOGIN is user:password@HOST if it needs a login. MAIL_FROM is the sender's address, and SITE_URL is where a mail's links lead. To print the mail instead, as `stet run` does, set SMTP=log.
