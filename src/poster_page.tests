@@ -1,4 +1,4 @@
-// Compares a poster's life with a plain model of NOTES.md. A server that refused everything would
+// Compares a poster's life with a plain model of the rules. A server that refused everything would
 // keep every proved rule, so this checks that whatever is allowed is accepted, saved and shown.
 import calls { Edit, Seen }
 import server/scenarios { TestClient }
