@@ -23,7 +23,9 @@ pub view PosterSheet(poster: PosterPage) {
       <EnlargeablePhoto poster_id={poster.id} version={version} title={details.title}/>
     }
     <h1 class="title">{details.title}</h1>
-    if not details.description.is_blank() { <p class="description keeps-lines">{details.description}</p> }
+    if not details.description.is_blank() {
+      <p class="description keeps-lines">{details.description}</p>
+    }
     <ul class="facts">
       <li><Icon name={icons.tag}/>{details.category.label}</li>
       if not details.area.is_blank() { <li><Icon name={icons.map_pin}/>{details.area}</li> }

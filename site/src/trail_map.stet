@@ -104,10 +104,7 @@ view Bridges(strands: [Strand], lit: Set<Int>) {
 }
 
 fn bridges_of(strands: [Strand], is_wanted: fn(Strand) -> Bool) -> Text {
-  strands.filter(is_wanted)
-    .flat_map(strand => strand.bridges)
-    .map(it => line_through(it))
-    .join(" ")
+  strands.filter(is_wanted).flat_map(strand => strand.bridges).map(it => line_through(it)).join(" ")
 }
 
 fn line_through(points: [Point]) -> Text {
