@@ -47,7 +47,7 @@ None.
 - The seeker can mark a tip in the middle of a thread, and the tips that build on it then earn nothing.
 - A credited tip has a lower number than the winner, or was posted before the winner was last edited. Saving a tip unchanged isn't an edit. For an edit from before there were credits, the dates decide, and the same millisecond is too late.
 - Of the tips that are credited or built on together, one may lie behind another. The picker finds them by a phrase from their number, author and words, and lists a typed number's tip first.
-- A new tip, a credit or a reply is refused once if a tip that it relies on was edited meanwhile, even if the edit was undone. So is a new tip if the reward was lowered. The person keeps their words and choices. Retracting or marking a tip is refused only if its words are different.
+- A new tip, a credit or a reply is refused once if a tip that it relies on was edited meanwhile, even if the edit was undone. So is a new tip if the reward was lowered. The person keeps their words and choices. An edit that was undone doesn't stop a request to retract that tip, or to mark it as the winner.
 - A chosen tip that's then retracted or hidden stays chosen, and the request is refused until it's taken off or shown again.
 - A reply says that a tip is getting warm, is a dead end, or that the seeker isn't sure. It earns nothing, and doesn't lock the tip or stop it from winning. Whoever can't read a tip can't read its reply.
 - Changing any part of a tip marks its reply, which is then not highlighted as warm, and the seeker gets news when the mark appears. Any new reply clears it, though the tipster only gets news of one that differs. A reply from before there were marks has one if its tip was ever edited.
